@@ -1,0 +1,23 @@
+# Notes
+
+## Open questions
+SPEC.md doesn't settle these, and games differ. Each says what the package does today.
+
+- **May a unit that starts in an enemy's zone leave it?** Yes, since it didn't enter it in this
+  move. It may also step straight into another cell of a zone, and stops there.
+- **Does a friend cancel a zone on its cell?** No. A unit would have to stop there, and can't, so
+  that cell is closed to it.
+- **Does a zone reach across a river?** Yes. It's all six cells beside the enemy.
+- **What does a river do?** Crossing one costs extra points, or is impossible for some units. It
+  doesn't end the move.
+- **What is a route's exposure?** The sum of the threat counts of the cells that it enters. The
+  counts are made with the moving unit off the board, because it shields nothing once it has left.
+
+## Rules that must always hold
+1. No route costs more than my unit's allowance.
+2. No route goes on after it enters an enemy's zone, and none goes through an enemy.
+3. My unit can pass through its friends, but never stops on one.
+4. My unit's movement area has every cell where it can legally stop, and no other.
+5. Each enemy that can strike a cell counts exactly once toward its threat, however many ways it
+   can attack it.
+6. If my unit can stop on a cell, I get a route to it, and no legal route is less exposed.
