@@ -2,6 +2,7 @@
 
 pub module
 
+import ./core/board
 import ./core/grid
 
 // A place on the grid, written `Cell(column, row)`. Odd rows sit half a cell further east.
@@ -9,3 +10,13 @@ pub type Cell = grid.Cell
 
 // One of a cell's six sides.
 pub type Direction = grid.Direction
+
+// The terrain and rivers of a rectangular map. Make it once, with `Board(terrain, rivers, gaits)`.
+pub type Board = board.Board
+
+// What each kind of terrain, and crossing a river, costs one kind of unit.
+pub type Gait = board.Gait
+
+pub type Cost = board.Cost
+pub type River = board.River
+pub type BoardError = board.BoardError

@@ -1,0 +1,107 @@
+// The part of a game that stays the same from one placement to the next: the terrain, the rivers,
+// and what they cost. It's turned into bitboards once, so that no query has to.
+import ./grid { Cell, Direction }
+import ./planes { Layout, Plane }
+
+// The movement points that it takes to enter a cell. No step is free.
+pub type Cost = Size where it >= 1
+
+// A way of getting about, such as on foot, on horseback or by boat.
+pub data Gait {
+  // The cost of entering each kind of terrain, or none where that's impossible.
+  costs: List<Cost?>,
+  // The extra points for crossing a river, or none if that's impossible.
+  river: Size?,
+}
+
+// A river along one side of a cell. It's also along the facing side of that cell's neighbor.
+pub data River { cell: Cell, side: Direction }
+
+pub type BoardError = uneven_row(Int) | unknown_terrain(Cell) | river_off_board(Cell)
+
+BoardError is Shown {
+  fn text(self) -> Text {
+    match self {
+      :uneven_row(row) => "row {row} isn't as long as row 0"
+      :unknown_terrain(cell) => "a gait doesn't list the terrain at {cell}"
+      :river_off_board(cell) => "the river at {cell} is off the board"
+    }
+  }
+}
+
+// All the cells that a gait can enter for the same cost.
+pub data Ground { cost: Cost, cells: Plane }
+
+// A gait, as it applies to one board. The grounds don't overlap, and the cheapest comes first.
+pub data Going { grounds: List<Ground>, river: Size? }
+
+pub type Board {
+  internal readonly layout: Layout,
+  // For each direction, the cells that have a river on that side.
+  internal readonly rivers: List<Plane>,
+  // For each gait.
+  internal readonly goings: List<Going>,
+}
+
+// The kind of terrain in a cell is `terrain[row][column]`, which is an index into each gait's
+// costs.
+pub fn Board.new(terrain: [List<Size>], rivers: [River], gaits: [Gait]) -> Board fails BoardError {
+  layout = Layout(terrain.first()?.size else 0, terrain.size)
+  if terrain.find_where(row => row.size != layout.width) is some(row) { fail :uneven_row(row) }
+
+  Board {
+    layout,
+    rivers: river_planes(layout, rivers),
+    goings: gaits.map(gait => Going { grounds: grounds(layout, terrain, gait), river: gait.river }),
+  }
+}
+
+fn river_planes(layout: Layout, rivers: [River]) -> List<Plane> {
+  var by_side = Direction.all.map(_ => layout.empty_plane())
+  for river in rivers {
+    if not layout.has(river.cell) { fail BoardError.river_off_board(river.cell) }
+    layout.set(edit by_side[Int(river.side)], river.cell)
+    across = river.cell.neighbor(river.side)
+    if layout.has(across) { layout.set(edit by_side[Int(river.side.opposite())], across) }
+  }
+
+  by_side
+}
+
+fn grounds(layout: Layout, terrain: [List<Size>], gait: Gait) -> List<Ground> {
+  var by_cost = Map<Cost, Plane>()
+  for row, kinds in terrain {
+    for column, kind in kinds {
+      cell = Cell { column, row }
+      if kind >= gait.costs.size { fail BoardError.unknown_terrain(cell) }
+      cost = gait.costs[kind] else continue
+      layout.set(edit by_cost.get_or_insert_by(cost, () => layout.empty_plane()), cell)
+    }
+  }
+
+  by_cost.map((cost, cells) => Ground { cost, cells }).sorted_by(ground => ground.cost)
+}
+
+pub fn Board.width(self) -> Size { @layout.width }
+
+pub fn Board.height(self) -> Size { @layout.height }
+
+pub fn Board.has(self, cell: Cell) -> Bool { @layout.has(cell) }
+
+pub fn Board.has_river(self, cell: Cell, side: Direction) -> Bool {
+  @has(cell) and @layout.is_set(@rivers[Int(side)], cell)
+}
+
+// Returns what the terrain and any river charge a gait for one step. It's none if they forbid the
+// step, or if either end of it is off the board.
+pub fn Board.step_cost(self, gait: Size, start: Cell, direction: Direction) -> Int? {
+  require gait < @goings.size
+  claim if result is some(cost) { cost >= 1 }
+
+  if not @has(start) { return none }
+  end = start.neighbor(direction)
+  if not @has(end) { return none }
+  going = @goings[gait]
+  ground = try going.grounds.first_where(each => @layout.is_set(each.cells, end))
+  if @has_river(start, direction) { ground.cost + try going.river } else { ground.cost }
+}

@@ -1,0 +1,48 @@
+// Bitboards of any size. The board is cut into strips of 32 columns, and a plane has a word for
+// each row of each strip, whose lowest bit is the westmost cell. A strip's rows are next to each
+// other in memory, since a unit's surroundings are a few rows of one or two strips.
+import ./grid { Cell }
+
+pub const strip_width = 32
+
+// One bit for each cell of a board. Bits that aren't on the board are always 0.
+pub type Plane = List<u32>
+
+// Says where each cell's bit is. The stride is the number of words in a strip.
+pub type Layout {
+  pub readonly width: Size,
+  pub readonly height: Size,
+  pub readonly strips: Size,
+  pub readonly stride: Size,
+}
+
+pub fn Layout.new(width: Size, height: Size) -> Layout {
+  Layout { width, height, strips: width.ceil_div(strip_width), stride: height }
+}
+
+pub fn Layout.has(self, cell: Cell) -> Bool {
+  0 <= cell.column < @width and 0 <= cell.row < @height
+}
+
+// Returns the number of words in a plane.
+pub fn Layout.size(self) -> Size { @strips * @stride }
+
+pub fn Layout.empty_plane(self) -> Plane { List.filled(@size(), u32(0)) }
+
+pub fn Layout.index(self, strip: Int, row: Int) -> Int { strip * @stride + row }
+
+pub fn Layout.index_of(self, cell: Cell) -> Int {
+  require @has(cell)
+
+  @index(strip_of(cell), cell.row)
+}
+
+pub fn Layout.is_set(self, plane: [u32], cell: Cell) -> Bool {
+  plane[@index_of(cell)] & bit_of(cell) != 0
+}
+
+pub fn Layout.set(self, edit plane: [u32], cell: Cell) { plane[@index_of(cell)] |= bit_of(cell) }
+
+pub fn strip_of(cell: Cell) -> Int { cell.column.floor_div(strip_width) }
+
+pub fn bit_of(cell: Cell) -> u32 { u32(1) << cell.column.floor_mod(strip_width) }
