@@ -1,0 +1,50 @@
+// A number for each cell of a board, packed as one plane for each binary digit. One operation on
+// a word then works on the numbers of 32 cells.
+import ./grid { Cell }
+import ./planes { Layout }
+
+// The planes follow each other in one list, with the lowest digit first.
+pub type Numbers {
+  pub readonly layout: Layout,
+  pub readonly digits: Int where 0 <= it < 64,
+  pub readonly words: List<u32>,
+}
+
+// Returns zeros, with enough digits for numbers up to the largest.
+pub fn Numbers.new(layout: Layout, largest: Int) -> Numbers {
+  require largest >= 0
+
+  digits = largest.bit_width()
+  Numbers { layout, digits, words: List.filled(digits * layout.size(), u32(0)) }
+}
+
+// Returns one digit of the 32 numbers at an index of the layout.
+pub fn Numbers.word(self, digit: Int, index: Int) -> u32 { @words[digit * @layout.size() + index] }
+
+pub fn Numbers.get(self, cell: Cell) -> Int {
+  index = @layout.index_of(cell)
+  var number = 0
+  for digit in 0..@digits {
+    number |= Int(@word(digit, index) & planes.bit_of(cell) != 0) << digit
+  }
+
+  number
+}
+
+pub fn Numbers.set(edit self, cell: Cell, number: Int) {
+  require number >> @digits == 0
+
+  index = @layout.index_of(cell)
+  bit = planes.bit_of(cell)
+  for digit in 0..@digits {
+    edit word = @words[digit * @layout.size() + index]
+    word = (word & ~bit) | (repeated_digit(number, digit) & bit)
+  }
+}
+
+// Returns a word whose bits are all the given digit of a number.
+pub inline fn repeated_digit(number: Int, digit: Int) -> u32 {
+  require 0 <= digit < 64
+
+  u32.wrap(-((number >> digit) & 1))
+}

@@ -1,0 +1,62 @@
+// Units, and the bitboards that say where each side's units stand.
+import ./board { Board }
+import ./grid { Cell, Direction }
+import ./numbers { Numbers }
+
+// Units of the same side are friends, and all others are their enemies.
+pub data Unit {
+  cell: Cell,
+  side: Size,
+  // The movement points that it may spend.
+  allowance: Size,
+  // An index into the gaits that the board was made with.
+  gait: Size = 0,
+}
+
+// Each case has the index of the unit that's at fault.
+pub type PlacementError = off_board(Int) | cell_taken(Int) | unknown_gait(Int)
+
+PlacementError is Shown {
+  fn text(self) -> Text {
+    match self {
+      :off_board(index) => "unit {index} is off the board"
+      :cell_taken(index) => "unit {index} is on the same cell as an earlier unit"
+      :unknown_gait(index) => "unit {index} has a gait that the board doesn't have"
+    }
+  }
+}
+
+// A cell's mark is 0 if it's empty, and otherwise one more than its unit's side. So two sides take
+// two planes, and a thousand take ten.
+pub type Occupancy { pub readonly marks: Numbers }
+
+pub inline fn mark_of(side: Size) -> Int { side + 1 }
+
+pub fn Occupancy.new(board: Board, units: [Unit]) -> Occupancy fails PlacementError {
+  var last_side: Size = 0
+  for unit in units { last_side = max(last_side, unit.side) }
+
+  var marks = Numbers(board.layout, mark_of(last_side))
+  for index, unit in units {
+    if not board.has(unit.cell) { fail :off_board(index) }
+    if unit.gait >= board.goings.size { fail :unknown_gait(index) }
+    if marks.get(unit.cell) != 0 { fail :cell_taken(index) }
+    marks.set(unit.cell, mark_of(unit.side))
+  }
+
+  Occupancy { marks }
+}
+
+pub fn Occupancy.has_unit(self, cell: Cell) -> Bool { @marks.get(cell) != 0 }
+
+// The cell may be off the board.
+pub fn Occupancy.has_enemy(self, side: Size, cell: Cell) -> Bool {
+  if not @marks.layout.has(cell) { return false }
+  mark = @marks.get(cell)
+  mark != 0 and mark != mark_of(side)
+}
+
+// Says whether a unit of the given side has to stop when it enters a cell.
+pub fn Occupancy.is_in_zone(self, side: Size, cell: Cell) -> Bool {
+  Direction.all.any(direction => @has_enemy(side, cell.neighbor(direction)))
+}
