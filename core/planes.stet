@@ -37,6 +37,12 @@ pub fn Layout.index_of(self, cell: Cell) -> Int {
   @index(strip_of(cell), cell.row)
 }
 
+// Returns the bits of a word that are on the board, which is none of them if the word isn't.
+pub fn Layout.bits_on_board(self, strip: Int, row: Int) -> u32 {
+  if not (0 <= strip < @strips and 0 <= row < @height) { return 0 }
+  u32.max_value() >> max((strip + 1) * strip_width - @width, 0)
+}
+
 pub fn Layout.is_set(self, plane: [u32], cell: Cell) -> Bool {
   plane[@index_of(cell)] & bit_of(cell) != 0
 }
