@@ -2,8 +2,11 @@
 
 pub module
 
+import ./core/area
 import ./core/board
 import ./core/grid
+import ./core/placement
+import ./core/units
 
 // A place on the grid, written `Cell(column, row)`. Odd rows sit half a cell further east.
 pub type Cell = grid.Cell
@@ -20,3 +23,15 @@ pub type Gait = board.Gait
 pub type Cost = board.Cost
 pub type River = board.River
 pub type BoardError = board.BoardError
+
+// A unit's cell, its side and what it can do. Units of different sides are enemies.
+pub type Unit = units.Unit
+
+pub type PlacementError = units.PlacementError
+
+// A set of cells, with `has`, `count` and `cells`.
+pub type Area = area.Area
+
+// Some units on a board, which is what you ask questions of. Make one for each placement that you
+// imagine, with `Placement(board, units)`.
+pub type Placement = placement.Placement

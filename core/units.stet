@@ -60,3 +60,20 @@ pub fn Occupancy.has_enemy(self, side: Size, cell: Cell) -> Bool {
 pub fn Occupancy.is_in_zone(self, side: Size, cell: Cell) -> Bool {
   Direction.all.any(direction => @has_enemy(side, cell.neighbor(direction)))
 }
+
+// Returns the occupied cells of the word at an index.
+pub fn Occupancy.units_in(self, index: Int) -> u32 {
+  var occupied: u32 = 0
+  for digit in 0..@marks.digits { occupied |= @marks.word(digit, index) }
+  occupied
+}
+
+// Returns the cells of the word at an index that hold enemies of a side that has units.
+pub fn Occupancy.enemies_in(self, side: Size, index: Int) -> u32 {
+  var differing: u32 = 0
+  for digit in 0..@marks.digits {
+    differing |= @marks.word(digit, index) ^ numbers.repeated_digit(mark_of(side), digit)
+  }
+
+  differing & @units_in(index)
+}

@@ -1,0 +1,21 @@
+// The questions that a game can ask about some units on a board.
+import ./area { Area }
+import ./board { Board }
+import ./units { Occupancy, PlacementError, Unit }
+import ./waves { Sweep }
+
+// It borrows the board and the units, and is cheap to make. Its methods name a unit by its index,
+// and change nothing.
+pub type Placement { board: read Board, units: [Unit], occupancy: Occupancy }
+
+pub fn Placement.new(board: Board, units: [Unit]) -> Placement fails PlacementError {
+  Placement { board, units, occupancy: Occupancy(board, units) }
+}
+
+// Returns the cells where a unit can end its move, including the one that it's on.
+pub fn Placement.movement_area(self, unit: Size) -> Area {
+  require unit < @units.size
+
+  var sweep = Sweep(@board.layout)
+  Area.of(sweep.stops(@board, @occupancy, @units[unit]))
+}

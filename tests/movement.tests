@@ -1,0 +1,80 @@
+import hexthreat { Cell, Gait, Placement, River }
+import ./plain { Rules }
+import ./scenes { Scene, drawn, generated }
+
+// Draws unit 0's movement area, with an o for each of its cells.
+fn stops(scene: Scene) -> List<Text> {
+  board = scene.board()
+  area = Placement(board, scene.units).movement_area(0)
+  List.filled_by(board.height(), row => {
+    List
+      .filled_by(board.width(), column => if area.has(Cell(column, row)) { "o" } else { "-" })
+      .join("")
+  })
+}
+
+test "a unit spends its whole allowance, and no more" {
+  expect stops(drawn(["....@22."], 3)) == ["-ooooo--"]
+  expect stops(drawn(["....@22."], 4)) == ["ooooooo-"]
+  expect stops(drawn([".@."], 0)) == ["-o-"]
+}
+
+test "a unit goes around terrain that's dear or closed" {
+  expect stops(drawn(["@ 9 . #", " . . # ."], 4)) == ["o-o-", "oo--"]
+}
+
+test "a unit passes through friends, and doesn't stop on them" {
+  expect stops(drawn(["@FF.F."], 4)) == ["o--o--"]
+}
+
+test "a unit stops when it enters a zone" {
+  expect stops(drawn(["@ . . . .", " # # E # #"], 9)) == ["ooo--", "-----"]
+}
+
+test "a unit can leave the zone that it starts in, but not through an enemy" {
+  expect stops(drawn(["..@E.."], 9)) == ["ooo---"]
+  expect stops(drawn([". @ . .", " # E # #"], 9)) == ["ooo-", "----"]
+}
+
+test "a friend in a zone closes the way" {
+  expect stops(drawn(["@ . F . .", " # # T # #"], 9)) == ["oo---", "-----"]
+}
+
+test "a river costs extra, or can't be crossed" {
+  var scene = drawn(["@...."], 5)
+  scene.rivers = [River { cell: Cell(2, 0), side: :west }]
+  expect stops(scene) == ["oooo-"]
+  scene.gaits[0].river = none
+  expect stops(scene) == ["oo---"]
+}
+
+test "a zone reaches across a river" {
+  var scene = drawn(["@ . .", " # E #"], 9)
+  scene.rivers = [River { cell: Cell(1, 0), side: :south_east }]
+  expect stops(scene) == ["oo-", "---"]
+}
+
+test "a unit can leave terrain that it couldn't enter" {
+  var scene = drawn(["@.#"], 2)
+  scene.terrain[0][0] = 0
+  expect stops(scene) == ["oo-"]
+  scene.gaits[0].costs[1] = none
+  expect stops(scene) == ["o--"]
+}
+
+test "the largest costs and allowances take no longer than small ones" {
+  var scene = drawn(["..@..."], 1 << 56)
+  scene.gaits = [Gait { costs: [1, 1 << 55], river: 1 << 56 }]
+  scene.rivers = [River { cell: Cell(0, 0), side: :east }]
+  expect stops(scene) == ["-oooo-"]
+}
+
+test "movement areas agree with the plain version" (seed: u64) {
+  scene = generated(seed)
+  board = scene.board()
+  placement = Placement(board, scene.units)
+  rules = Rules(scene)
+  for index, unit in scene.units {
+    expect placement.movement_area(index).cells() == rules.stops(unit)
+  }
+}

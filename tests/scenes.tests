@@ -1,0 +1,90 @@
+// The games that the tests play, drawn by hand or generated.
+import hexthreat { Board, Cell, Cost, Direction, Gait, River, Unit }
+import random { Rng }
+
+pub data Scene {
+  terrain: List<List<Size>>,
+  rivers: List<River>,
+  gaits: List<Gait>,
+  units: List<Unit>,
+}
+
+pub fn Scene.board(self) -> Board { Board(@terrain, @rivers, @gaits) }
+
+pub fn Scene.cells(self) -> List<Cell> {
+  var cells = List<Cell>()
+  for row, kinds in @terrain {
+    for column in 0..kinds.size { cells.push(Cell(column, row)) }
+  }
+
+  cells
+}
+
+// Reads a drawing in which a period costs 1, a digit costs that much, and # can't be entered. The
+// other cells cost 1 and hold a unit with the given allowance: @ is unit 0, F is a friend of it, E
+// is an enemy, and T is of a third side. Crossing a river costs 2 more.
+pub fn drawn(rows: [Str], allowance: Size) -> Scene {
+  var costs: List<Cost?> = [none], terrain = List<List<Size>>(), units = List<Unit>()
+  for cost in 1..=9 { costs.push(cost) }
+  for row, line in rows {
+    var kinds = List<Size>()
+    for column, symbol in line.replace(" ", "").bytes {
+      kinds.push(if symbol == '#' { 0 } else { symbol.to_digit(10) else 1 })
+      side = (if symbol == '@' { 0 } else { "FET".find(symbol) }) else continue
+      unit = Unit { cell: Cell(column, row), side, allowance }
+      units.insert(if symbol == '@' { 0 } else { units.size }, unit)
+    }
+
+    terrain.push(kinds)
+  }
+
+  Scene { terrain, rivers: [], gaits: [Gait { costs, river: 2 }], units }
+}
+
+// Makes a scene whose units are close enough to get in each other's way. The sizes favor the ends
+// of strips, and the allowances go from nothing to more than enough to cross the board.
+pub fn generated(seed: u64) -> Scene {
+  var rng = random.new(seed)
+  (width, height) =
+    pick(edit rng, [(1, 40), (40, 1), (5, 6), (9, 9), (32, 5), (33, 7), (70, 4), (7, 37), (36, 35)])
+  rough = pick(edit rng, [0.0, 0.2, 0.7])
+  terrain = List.filled_by(height, _ => {
+    List.filled_by(width, _ => Size(if rng.chance(rough) { rng.below(4) } else { 0 }))
+  })
+
+  gaits = List.filled_by(2, _ => any_gait(edit rng))
+  var scene = Scene { terrain, rivers: [], gaits, units: [] }
+  cells = scene.cells()
+  for _ in 0..pick(edit rng, [0, cells.size / 8, cells.size]) {
+    scene.rivers.push(River { cell: pick(edit rng, cells), side: pick(edit rng, Direction.all) })
+  }
+
+  center = pick(edit rng, cells)
+  spread = pick(edit rng, [3, 6, 70])
+  for cell in rng.sample(cells.filter(each => each.distance(center) <= spread), rng.between(1, 9)) {
+    scene.units.push(any_unit(edit rng, cell))
+  }
+
+  scene
+}
+
+fn any_gait(edit rng: Rng) -> Gait {
+  cheapest = pick(edit rng, [1, 1, 1, 2, 5])
+  var costs: List<Cost?> = [cheapest]
+  for _ in 0..3 {
+    costs.push(if rng.chance(0.2) { none } else { cheapest + rng.below(4) })
+  }
+
+  Gait { costs, river: if rng.chance(0.25) { none } else { rng.below(4) } }
+}
+
+fn any_unit(edit rng: Rng, cell: Cell) -> Unit {
+  Unit {
+    cell,
+    side: pick(edit rng, [0, 0, 0, 1, 1, 1, 2, 7]),
+    allowance: rng.below(pick(edit rng, [5, 9, 18, 45])),
+    gait: rng.below(2),
+  }
+}
+
+fn pick<T: Copy>(edit rng: Rng, choices: [T]) -> T { choices[rng.below(choices.size)] }
