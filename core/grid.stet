@@ -23,6 +23,8 @@ pub table Direction | half_cells: Int | rows: Int {
 
 pub fn Direction.opposite(self) -> Direction { Direction.all[(Int(self) + 3) % 6] }
 
+pub fn Direction.clockwise(self) -> Direction { Direction.all[(Int(self) + 1) % 6] }
+
 // Returns how a step from the given row changes the column.
 pub inline fn Direction.columns_from(self, row: Int) -> Int {
   claim -1 <= result <= 1

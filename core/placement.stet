@@ -19,3 +19,11 @@ pub fn Placement.movement_area(self, unit: Size) -> Area {
   var sweep = Sweep(@board.layout)
   Area.of(sweep.stops(@board, @occupancy, @units[unit]))
 }
+
+// Returns the cells that a unit can attack this turn, with or without moving first.
+pub fn Placement.strike_area(self, unit: Size) -> Area {
+  require unit < @units.size
+
+  var sweep = Sweep(@board.layout)
+  Area.of(sweep.strikes(@board, @occupancy, @units[unit]))
+}

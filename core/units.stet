@@ -3,6 +3,9 @@ import ./board { Board }
 import ./grid { Cell, Direction }
 import ./numbers { Numbers }
 
+// One way to attack. It reaches every cell whose distance is in its range, whatever is in between.
+pub data Attack { min_range: Size = 1, max_range: Size = 1 } where min_range <= max_range
+
 // Units of the same side are friends, and all others are their enemies.
 pub data Unit {
   cell: Cell,
@@ -11,6 +14,18 @@ pub data Unit {
   allowance: Size,
   // An index into the gaits that the board was made with.
   gait: Size = 0,
+  // It may use any of these from any cell where it can end its move.
+  attacks: List<Attack> = [],
+}
+
+internal inline fn Unit.strikes_at(self, distance: Int) -> Bool {
+  @attacks.any(attack => attack.min_range <= distance <= attack.max_range)
+}
+
+internal inline fn Unit.longest_range(self) -> Size {
+  var longest: Size = 0
+  for attack in @attacks { longest = max(longest, attack.max_range) }
+  longest
 }
 
 // Each case has the index of the unit that's at fault.

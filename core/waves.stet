@@ -1,4 +1,4 @@
-// Finds where a unit can go, however far that is, with sparse bitboards.
+// Finds where a unit can go and strike, however far that is, with sparse bitboards.
 //
 // Wave n is the cells that the unit first reaches by spending n points. Each wave takes a step in
 // all six directions, and the cells that it lands on join later waves, by what they cost. A wave
@@ -55,6 +55,36 @@ pub fn Sweep.stops(edit self, board: Board, occupancy: Occupancy, unit: Unit) ->
 
   @wave.add(start)
   @wave.drain()
+}
+
+// Returns the cells that a unit can attack from any of its stops.
+//
+// The ring at some distance from a cell has six sides. Each side is where that many steps lead, if
+// they all go in one of two adjacent directions, so the sides grow outward apart from each other.
+// Taking one disc from another wouldn't do, since what's too near one stop may be in range of the
+// next.
+pub fn Sweep.strikes(edit self, board: Board, occupancy: Occupancy, unit: Unit) -> List<Piece> {
+  stops = @stops(board, occupancy, unit)
+  longest = unit.longest_range()
+  for direction in Direction.all {
+    var side = stops, distance = 0
+    while not side.is_empty() {
+      if unit.strikes_at(distance) {
+        for piece in side { @reached.add(piece) }
+      }
+
+      if distance == longest { break }
+      for piece in side {
+        @wave.add_step(piece, direction)
+        @wave.add_step(piece, direction.clockwise())
+      }
+
+      side = @wave.drain()
+      distance += 1
+    }
+  }
+
+  @reached.drain()
 }
 
 fn Sweep.step(edit self, board: Board, piece: Piece) {

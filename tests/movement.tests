@@ -2,15 +2,9 @@ import hexthreat { Cell, Gait, Placement, River }
 import ./plain { Rules }
 import ./scenes { Scene, drawn, generated }
 
-// Draws unit 0's movement area, with an o for each of its cells.
 fn stops(scene: Scene) -> List<Text> {
   board = scene.board()
-  area = Placement(board, scene.units).movement_area(0)
-  List.filled_by(board.height(), row => {
-    List
-      .filled_by(board.width(), column => if area.has(Cell(column, row)) { "o" } else { "-" })
-      .join("")
-  })
+  scene.picture_of(Placement(board, scene.units).movement_area(0))
 }
 
 test "a unit spends its whole allowance, and no more" {

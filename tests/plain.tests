@@ -71,3 +71,13 @@ pub fn Rules.stops(self, unit: Unit) -> List<Cell> {
 
   cheapest.keys().filter(cell => @may_stop(unit, cell)).sorted_by(cell => (cell.row, cell.column))
 }
+
+// Returns the cells that a unit can attack this turn, in reading order.
+pub fn Rules.strikes(self, unit: Unit) -> List<Cell> {
+  stops = @stops(unit)
+  @scene.cells().filter(target => {
+    unit.attacks.any(attack => {
+      stops.any(stop => attack.min_range <= distance(stop, target) <= attack.max_range)
+    })
+  })
+}

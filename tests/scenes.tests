@@ -1,5 +1,5 @@
 // The games that the tests play, drawn by hand or generated.
-import hexthreat { Board, Cell, Cost, Direction, Gait, River, Unit }
+import hexthreat { Area, Attack, Board, Cell, Cost, Direction, Gait, River, Unit }
 import random { Rng }
 
 pub data Scene {
@@ -20,9 +20,21 @@ pub fn Scene.cells(self) -> List<Cell> {
   cells
 }
 
+// Returns a line for each row, with a symbol for each cell.
+pub fn Scene.picture(self, symbol: fn(Cell) -> Text) -> List<Text> {
+  List.filled_by(@terrain.size, row => {
+    List.filled_by(@terrain[row].size, column => symbol(Cell(column, row))).join("")
+  })
+}
+
+// Draws an o for each cell of an area.
+pub fn Scene.picture_of(self, area: Area) -> List<Text> {
+  @picture(cell => if area.has(cell) { "o" } else { "-" })
+}
+
 // Reads a drawing in which a period costs 1, a digit costs that much, and # can't be entered. The
 // other cells cost 1 and hold a unit with the given allowance: @ is unit 0, F is a friend of it, E
-// is an enemy, and T is of a third side. Crossing a river costs 2 more.
+// is an enemy, and T is of a third side. All attack their neighbors. Crossing a river costs 2 more.
 pub fn drawn(rows: [Str], allowance: Size) -> Scene {
   var costs: List<Cost?> = [none], terrain = List<List<Size>>(), units = List<Unit>()
   for cost in 1..=9 { costs.push(cost) }
@@ -31,7 +43,7 @@ pub fn drawn(rows: [Str], allowance: Size) -> Scene {
     for column, symbol in line.replace(" ", "").bytes {
       kinds.push(if symbol == '#' { 0 } else { symbol.to_digit(10) else 1 })
       side = (if symbol == '@' { 0 } else { "FET".find(symbol) }) else continue
-      unit = Unit { cell: Cell(column, row), side, allowance }
+      unit = Unit { cell: Cell(column, row), side, allowance, attacks: [Attack {}] }
       units.insert(if symbol == '@' { 0 } else { units.size }, unit)
     }
 
@@ -84,7 +96,13 @@ fn any_unit(edit rng: Rng, cell: Cell) -> Unit {
     side: pick(edit rng, [0, 0, 0, 1, 1, 1, 2, 7]),
     allowance: rng.below(pick(edit rng, [5, 9, 18, 45])),
     gait: rng.below(2),
+    attacks: List.filled_by(pick(edit rng, [0, 1, 1, 1, 2, 3]), _ => any_attack(edit rng)),
   }
+}
+
+fn any_attack(edit rng: Rng) -> Attack {
+  min_range = pick(edit rng, [0, 1, 1, 1, 1, 2, 3, 6])
+  Attack { min_range, max_range: min_range + pick(edit rng, [0, 0, 0, 1, 1, 2, 5, 30]) }
 }
 
 fn pick<T: Copy>(edit rng: Rng, choices: [T]) -> T { choices[rng.below(choices.size)] }
