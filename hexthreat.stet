@@ -6,6 +6,7 @@ import ./core/area
 import ./core/board
 import ./core/grid
 import ./core/placement
+import ./core/threats
 import ./core/units
 
 // A place on the grid, written `Cell(column, row)`. Odd rows sit half a cell further east.
@@ -34,6 +35,9 @@ pub type PlacementError = units.PlacementError
 
 // A set of cells, with `has`, `count` and `cells`.
 pub type Area = area.Area
+
+// How many enemies can strike each cell, with `at` and `at_least`.
+pub type ThreatMap = threats.ThreatMap
 
 // Some units on a board, which is what you ask questions of. Make one for each placement that you
 // imagine, with `Placement(board, units)`.

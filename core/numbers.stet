@@ -42,6 +42,33 @@ pub fn Numbers.set(edit self, cell: Cell, number: Int) {
   }
 }
 
+// Adds 1 to those of the numbers at an index whose bits are set.
+pub fn Numbers.increment(edit self, index: Int, bits: u32) {
+  var carry = bits
+  for digit in 0..@digits {
+    edit word = @words[digit * @layout.size() + index]
+    (word, carry) = (word ^ carry, word & carry)
+    if carry == 0 { break }
+  }
+
+  if carry != 0 { panic("a number outgrew its digits") }
+}
+
+// Returns a bit for each of the numbers at an index, which is set if it's no less than the given
+// one.
+pub fn Numbers.at_least(self, index: Int, least: Size) -> u32 {
+  if least >> @digits != 0 { return 0 }
+
+  // This is the answer for the digits so far. A higher digit overrules it unless it's a tie.
+  var enough = u32.max_value()
+  for digit in 0..@digits {
+    word = @word(digit, index)
+    enough = if (least >> digit) & 1 == 1 { enough & word } else { enough | word }
+  }
+
+  enough
+}
+
 // Returns a word whose bits are all the given digit of a number.
 pub inline fn repeated_digit(number: Int, digit: Int) -> u32 {
   require 0 <= digit < 64

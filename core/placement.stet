@@ -1,6 +1,7 @@
 // The questions that a game can ask about some units on a board.
 import ./area { Area }
 import ./board { Board }
+import ./threats { ThreatMap }
 import ./units { Occupancy, PlacementError, Unit }
 import ./waves { Sweep }
 
@@ -26,4 +27,10 @@ pub fn Placement.strike_area(self, unit: Size) -> Area {
 
   var sweep = Sweep(@board.layout)
   Area.of(sweep.strikes(@board, @occupancy, @units[unit]))
+}
+
+// Returns how many of a side's enemies can strike each cell. Each enemy is taken by itself, with
+// all the other units where they stand.
+pub fn Placement.threats_to(self, side: Size) -> ThreatMap {
+  ThreatMap.of(@board, @occupancy, @units, side)
 }

@@ -81,3 +81,14 @@ pub fn Rules.strikes(self, unit: Unit) -> List<Cell> {
     })
   })
 }
+
+// Returns how many of a side's enemies can strike each cell, leaving out the cells that none can.
+pub fn Rules.threats_to(self, side: Size) -> Map<Cell, Int> {
+  var counts = Map<Cell, Int>()
+  for unit in @scene.units {
+    if unit.side == side { continue }
+    for cell in @strikes(unit) { counts.increment(cell) }
+  }
+
+  counts
+}

@@ -1,0 +1,48 @@
+// How many enemies can strike each cell.
+import ./area { Area, Piece }
+import ./board { Board }
+import ./grid { Cell }
+import ./numbers { Numbers }
+import ./units { Occupancy, Unit }
+import ./waves { Sweep }
+
+pub type ThreatMap { counts: Numbers }
+
+// Counts the units that aren't of the given side. Each one's attacks are merged into one set of
+// cells before that's added, which is why it can't count twice.
+internal fn ThreatMap.of(
+  board: Board,
+  occupancy: Occupancy,
+  units: [Unit],
+  side: Size,
+) -> ThreatMap {
+  var counts = Numbers(board.layout, units.count(unit => unit.side != side))
+  var sweep = Sweep(board.layout)
+  for unit in units {
+    if unit.side == side { continue }
+    for piece in sweep.strikes(board, occupancy, unit) {
+      counts.increment(board.layout.index(piece.strip, piece.row), piece.bits)
+    }
+  }
+
+  ThreatMap { counts }
+}
+
+// Returns how many enemies can strike a cell. None can strike one that's off the board.
+pub fn ThreatMap.at(self, cell: Cell) -> Int {
+  if @counts.layout.has(cell) { @counts.get(cell) } else { 0 }
+}
+
+// Returns the cells that this many enemies or more can strike.
+pub fn ThreatMap.at_least(self, enemies: Size) -> Area {
+  layout = @counts.layout
+  var pieces = List<Piece>()
+  for row in 0..layout.height {
+    for strip in 0..layout.strips {
+      bits = @counts.at_least(layout.index(strip, row), enemies) & layout.bits_on_board(strip, row)
+      if bits != 0 { pieces.push(Piece { row, strip, bits }) }
+    }
+  }
+
+  Area.of(pieces)
+}

@@ -1,0 +1,62 @@
+import hexthreat { Attack, Cell, Placement, Unit }
+import ./plain { Rules }
+import ./scenes { Scene, drawn, generated }
+
+// Draws the threats to side 0.
+fn threats(scene: Scene) -> List<Text> {
+  board = scene.board()
+  map = Placement(board, scene.units).threats_to(0)
+  scene.picture(cell => "{map.at(cell)}")
+}
+
+test "every other side's units are counted, and friends aren't" {
+  expect threats(drawn(["F....E...T..."], 1)) == ["0001111211110"]
+  expect threats(drawn(["@.F"], 1)) == ["000"]
+  expect threats(drawn(["..."], 1)) == ["000"]
+}
+
+test "an enemy counts once, however many ways it can attack" {
+  var scene = drawn([". . .", " . E .", ". . ."], 5)
+  scene.units[0].attacks = [Attack {}, Attack {}, Attack { min_range: 0, max_range: 3 }]
+  expect threats(scene) == ["111", "111", "111"]
+}
+
+test "a unit shields the cells behind it" { expect threats(drawn(["E..@..."], 9)) == ["1111000"] }
+
+test "enemies of different sides get in each other's way" {
+  expect threats(drawn(["E.E...."], 4)) == ["2222221"]
+  expect threats(drawn(["E.T...."], 4)) == ["2221111"]
+}
+
+test "a count doesn't overflow, whatever the number of enemies" {
+  enemies = each(1, 2, 15, 16, 255, 256)
+  var scene = drawn(List.filled(16, "................"), 0)
+  archer = drawn(["E"], 0).units[0]
+  for cell in scene.cells()[..enemies] {
+    scene.units.push(Unit { ..archer, cell, attacks: [Attack { min_range: 0, max_range: 12 }] })
+  }
+
+  board = scene.board()
+  map = Placement(board, scene.units).threats_to(0)
+  expect map.at(Cell(8, 7)) == enemies
+  expect map.at_least(enemies).has(Cell(8, 7)) and map.at_least(enemies + 1).count() == 0
+}
+
+test "nothing off the board is threatened" (cell: Cell) {
+  scene = drawn(["E."], 1)
+  board = scene.board()
+  expect Placement(board, scene.units).threats_to(0).at(cell) == Int(board.has(cell))
+}
+
+test "threat counts agree with the plain version" (seed: u64) {
+  scene = generated(seed)
+  board = scene.board()
+  side = Size(seed % 4)
+  map = Placement(board, scene.units).threats_to(side)
+  expected = Rules(scene).threats_to(side)
+  cells = scene.cells()
+  expect cells.map(cell => map.at(cell)) == cells.map(cell => expected.get(cell) else 0)
+  for least in 0..=scene.units.size + 1 {
+    expect map.at_least(least).cells() == cells.filter(cell => (expected.get(cell) else 0) >= least)
+  }
+}
