@@ -6,6 +6,7 @@ import ./core/area
 import ./core/board
 import ./core/grid
 import ./core/placement
+import ./core/routes
 import ./core/threats
 import ./core/units
 
@@ -38,6 +39,9 @@ pub type Area = area.Area
 
 // How many enemies can strike each cell, with `at` and `at_least`.
 pub type ThreatMap = threats.ThreatMap
+
+// The cells of one move, with its cost and its exposure.
+pub type Route = routes.Route
 
 // Some units on a board, which is what you ask questions of. Make one for each placement that you
 // imagine, with `Placement(board, units)`.

@@ -1,6 +1,8 @@
 // The questions that a game can ask about some units on a board.
 import ./area { Area }
 import ./board { Board }
+import ./grid { Cell }
+import ./routes { Route }
 import ./threats { ThreatMap }
 import ./units { Occupancy, PlacementError, Unit }
 import ./waves { Sweep }
@@ -33,4 +35,16 @@ pub fn Placement.strike_area(self, unit: Size) -> Area {
 // all the other units where they stand.
 pub fn Placement.threats_to(self, side: Size) -> ThreatMap {
   ThreatMap.of(@board, @occupancy, @units, side)
+}
+
+// Returns the least exposed route that takes a unit to a goal in this move, or none if the goal
+// isn't in its movement area. Of equally exposed routes, it returns one of the cheapest.
+//
+// The threats are counted with the unit off the board, since it shields nothing once it has left.
+pub fn Placement.safest_route(self, unit: Size, goal: Cell) -> Route? {
+  require unit < @units.size
+
+  mover = @units[unit]
+  threats = ThreatMap.of(@board, @occupancy.without(mover.cell), @units, mover.side)
+  routes.safest(@board, @occupancy, threats, mover, goal)
 }

@@ -62,6 +62,11 @@ pub fn Occupancy.new(board: Board, units: [Unit]) -> Occupancy fails PlacementEr
   Occupancy { marks }
 }
 
+pub fn Occupancy.without(take self, cell: Cell) -> Occupancy {
+  @marks.set(cell, 0)
+  self
+}
+
 pub fn Occupancy.has_unit(self, cell: Cell) -> Bool { @marks.get(cell) != 0 }
 
 // The cell may be off the board.

@@ -92,3 +92,29 @@ pub fn Rules.threats_to(self, side: Size) -> Map<Cell, Int> {
 
   counts
 }
+
+// Returns the least exposure, and then the least cost, with which a unit can stop on each cell. It
+// keeps the least exposure for every cell and every exact number of points spent.
+pub fn Rules.safest(self, unit: Unit, threats: Map<Cell, Int>) -> Map<Cell, (Int, Int)> {
+  var by_spent = List.filled(unit.allowance + 1, Map<Cell, Int>()), best = Map<Cell, (Int, Int)>()
+  by_spent[0][unit.cell] = 0
+  for spent in 0..=unit.allowance {
+    for cell, exposure in copy by_spent[spent] {
+      if @may_stop(unit, cell) {
+        edit known = best.get_or_insert(cell, (exposure, spent))
+        if exposure < known.0 { known = (exposure, spent) }
+      }
+
+      for direction in Direction.all {
+        next = beside(cell, direction)
+        total = spent + (@step(unit, cell, next, spent == 0) else continue)
+        if total > unit.allowance { continue }
+        after = exposure + (threats.get(next) else 0)
+        edit least = by_spent[total].get_or_insert(next, after)
+        least = min(least, after)
+      }
+    }
+  }
+
+  best
+}

@@ -1,0 +1,101 @@
+import hexthreat { Attack, Cell, Placement, River, Route, Unit }
+import random
+import ./plain { Rules }
+import ./scenes { Scene, drawn, generated }
+
+fn route(scene: Scene, goal: Cell) -> Route? {
+  board = scene.board()
+  Placement(board, scene.units).safest_route(0, goal)
+}
+
+fn totals(scene: Scene, goal: Cell) -> (Int, Int)? {
+  route(scene, goal).map(found => (found.cost, found.exposure))
+}
+
+// Makes every enemy stay where it is, and attack at just one distance.
+fn with_towers(take scene: Scene, range: Size) -> Scene {
+  for edit unit in scene.units[1..] {
+    unit.allowance = 0
+    unit.attacks = [Attack { min_range: range, max_range: range }]
+  }
+
+  scene
+}
+
+// The tower at (1, 0) covers (1, 2) and (2, 2), on the straight road east.
+fn two_roads(allowance: Size) -> Scene {
+  with_towers(drawn(["# E # # # #", " # # # # # #", "@ . . . . .", " . . . # # #"], allowance), 2)
+}
+
+test "a route goes the long way to stay out of range" {
+  expect route(two_roads(4), Cell(3, 2)) == Route {
+    cells: [Cell(0, 2), Cell(0, 3), Cell(1, 3), Cell(2, 3), Cell(3, 2)],
+    cost: 4,
+    exposure: 0,
+  }
+}
+
+test "a route takes the risk when the safe way to a cell leaves too little to go on with" {
+  expect totals(two_roads(6), Cell(5, 2)) == (6, 0)
+  expect totals(two_roads(5), Cell(5, 2)) == (5, 2)
+  expect totals(two_roads(4), Cell(5, 2)) is none
+}
+
+test "of equally safe routes, the cheapest is chosen" {
+  var scene = drawn(["@ 5 .", " . . #"], 1 << 56)
+  expect totals(scene, Cell(2, 0)) == (3, 0)
+  scene.rivers = [River { cell: Cell(0, 1), side: :east }]
+  expect totals(scene, Cell(2, 0)) == (5, 0)
+}
+
+test "a route passes through a friend, but can't end on one" {
+  expect totals(drawn(["@F."], 2), Cell(2, 0)) == (2, 0)
+  expect route(drawn(["@F."], 2), Cell(1, 0)) is none
+}
+
+test "a route may end in a zone, but not go on from it" {
+  scene = drawn(["@ . . . .", " # # E # #"], 9)
+  expect totals(scene, Cell(2, 0)) == (2, 2)
+  expect route(scene, Cell(3, 0)) is none and route(scene, Cell(2, 1)) is none
+}
+
+test "a unit that retreats doesn't shield its own way back" {
+  expect totals(drawn(["E.@...."], 4), Cell(6, 0)) == (4, 3)
+}
+
+test "staying put costs nothing, and no route leaves the board" (goal: Cell) {
+  expect route(drawn(["@E"], 0), Cell(0, 0)) == Route { cells: [Cell(0, 0)], cost: 0, exposure: 0 }
+  expect (route(drawn(["@"], 9), goal) is none) == (goal != Cell(0, 0))
+}
+
+// Walks a route by the plain rules, and expects it to be legal and to add up to what it says.
+fn expect_legal(rules: Rules, unit: Unit, threats: Map<Cell, Int>, found: Route, goal: Cell) {
+  expect found.cells.first() == unit.cell and found.cells.last() == goal
+  var cost = 0, exposure = 0
+  for at in 1..found.cells.size {
+    step = rules.step(unit, found.cells[at - 1], found.cells[at], at == 1)
+    cost += step else panic("step {at} of {found.cells} is illegal")
+    exposure += threats.get(found.cells[at]) else 0
+  }
+
+  expect cost <= unit.allowance and rules.may_stop(unit, goal)
+  expect found.cost == cost and found.exposure == exposure
+}
+
+test "routes are legal, and as safe and as cheap as the plain version's" (seed: u64) {
+  scene = generated(seed)
+  unit = scene.units[0]
+  board = scene.board()
+  placement = Placement(board, scene.units)
+  rules = Rules(scene)
+  threats = Rules(Scene { ..scene, units: scene.units[1..] }).threats_to(unit.side)
+  best = rules.safest(unit, threats)
+
+  var rng = random.new(seed)
+  for goal in rng.sample(best.keys(), 8) + rng.sample(scene.cells(), 4) {
+    found = placement.safest_route(0, goal)
+    expect found.map(each => (each.exposure, each.cost)) == best.get(goal)
+    expect (found is not none) == placement.movement_area(0).has(goal)
+    if found is some(each) { expect_legal(rules, unit, threats, each, goal) }
+  }
+}
