@@ -5,6 +5,10 @@ import ./grid { Cell }
 
 pub const strip_width = 32
 
+// A strip is padded to an even number of rows, and to at least this many, so that a frame always
+// fits in it (frames.stet).
+pub const min_stride = 32
+
 // One bit for each cell of a board. Bits that aren't on the board are always 0.
 pub type Plane = List<u32>
 
@@ -17,7 +21,8 @@ pub type Layout {
 }
 
 pub fn Layout.new(width: Size, height: Size) -> Layout {
-  Layout { width, height, strips: width.ceil_div(strip_width), stride: height }
+  stride = max(height.round_up(2), min_stride)
+  Layout { width, height, strips: width.ceil_div(strip_width), stride }
 }
 
 pub fn Layout.has(self, cell: Cell) -> Bool {
