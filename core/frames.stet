@@ -15,8 +15,8 @@ pub type Frame {
   // How many of that strip's columns are west of the frame.
   shift: Int where 0 <= it < strip_width,
   // The indexes of its top row's two words. They're the same if it's all in one strip.
-  west: Size,
-  east: Size,
+  pub readonly west: Size,
+  pub readonly east: Size,
 }
 
 // Returns a frame that has all of the board's cells within some distance of one, if any frame does.
@@ -80,7 +80,7 @@ pub inline fn Frame.on_board<n>(self, layout: Layout) -> [u32; n] {
 inline fn Frame.left(self) -> Int { @strip * strip_width + @shift }
 
 // Returns the parts of a window's row that are in the frame's west and east strips.
-inline fn Frame.split(self, row: u32) -> (u32, u32) {
+pub inline fn Frame.split(self, row: u32) -> (u32, u32) {
   (row <<% @shift, (row >> 1) >> (31 - @shift))
 }
 

@@ -1,5 +1,6 @@
 // A number for each cell of a board, packed as one plane for each binary digit. One operation on
 // a word then works on the numbers of 32 cells.
+import ./frames { Frame }
 import ./grid { Cell }
 import ./planes { Layout }
 
@@ -16,6 +17,10 @@ pub fn Numbers.new(layout: Layout, largest: Int) -> Numbers {
 
   digits = largest.bit_width()
   Numbers { layout, digits, words: List.filled(digits * layout.size(), u32(0)) }
+}
+
+pub inline fn Numbers.plane(self, digit: Int) -> [u32] {
+  @words[digit * @layout.size()..][..@layout.size()]
 }
 
 // Returns one digit of the 32 numbers at an index of the layout.
@@ -52,6 +57,31 @@ pub fn Numbers.increment(edit self, index: Int, bits: u32) {
   }
 
   if carry != 0 { panic("a number outgrew its digits") }
+}
+
+// Adds 1 to the number of each cell in a window.
+pub simd fn Numbers.increment_window<n>(edit self, frame: Frame, window: [u32; n]) {
+  var west = [u32(0); n], east = [u32(0); n]
+  for k in 0..n { (west[k], east[k]) = frame.split(window[k]) }
+  @increment_rows(frame.west, west)
+  if frame.east != frame.west { @increment_rows(frame.east, east) }
+}
+
+// It doesn't stop when the carry runs out, since that branch would cost more than it saves.
+inline fn Numbers.increment_rows<n>(edit self, index: Int, bits: [u32; n]) {
+  var carry = bits
+  for digit in 0..@digits {
+    at = digit * @layout.size() + index
+    edit words = @words[at..at + n]
+    var before = [u32(0); n]
+    for k in 0..n { before[k] = words[k] }
+    for k in 0..n { words[k] = before[k] ^ carry[k] }
+    for k in 0..n { carry[k] &= before[k] }
+  }
+
+  var lost: u32 = 0
+  for k in 0..n { lost |= carry[k] }
+  if lost != 0 { panic("a number outgrew its digits") }
 }
 
 // Returns a bit for each of the numbers at an index, which is set if it's no less than the given

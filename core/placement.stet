@@ -3,9 +3,9 @@ import ./area { Area }
 import ./board { Board }
 import ./grid { Cell }
 import ./routes { Route }
+import ./scout { Scout }
 import ./threats { ThreatMap }
 import ./units { Occupancy, PlacementError, Unit }
-import ./waves { Sweep }
 
 // It borrows the board and the units, and is cheap to make. Its methods name a unit by its index,
 // and change nothing.
@@ -19,16 +19,16 @@ pub fn Placement.new(board: Board, units: [Unit]) -> Placement fails PlacementEr
 pub fn Placement.movement_area(self, unit: Size) -> Area {
   require unit < @units.size
 
-  var sweep = Sweep(@board.layout)
-  Area.of(sweep.stops(@board, @occupancy, @units[unit]))
+  var scout = Scout(@board, @occupancy)
+  Area.of(scout.find(@units[unit], :stops))
 }
 
 // Returns the cells that a unit can attack this turn, with or without moving first.
 pub fn Placement.strike_area(self, unit: Size) -> Area {
   require unit < @units.size
 
-  var sweep = Sweep(@board.layout)
-  Area.of(sweep.strikes(@board, @occupancy, @units[unit]))
+  var scout = Scout(@board, @occupancy)
+  Area.of(scout.find(@units[unit], :strikes))
 }
 
 // Returns how many of a side's enemies can strike each cell. Each enemy is taken by itself, with

@@ -3,8 +3,8 @@ import ./area { Area, Piece }
 import ./board { Board }
 import ./grid { Cell }
 import ./numbers { Numbers }
+import ./scout { Scout }
 import ./units { Occupancy, Unit }
-import ./waves { Sweep }
 
 pub type ThreatMap { counts: Numbers }
 
@@ -17,12 +17,9 @@ internal fn ThreatMap.of(
   side: Size,
 ) -> ThreatMap {
   var counts = Numbers(board.layout, units.count(unit => unit.side != side))
-  var sweep = Sweep(board.layout)
+  var scout = Scout(board, occupancy)
   for unit in units {
-    if unit.side == side { continue }
-    for piece in sweep.strikes(board, occupancy, unit) {
-      counts.increment(board.layout.index(piece.strip, piece.row), piece.bits)
-    }
+    if unit.side != side { scout.count_strikes(unit, edit counts) }
   }
 
   ThreatMap { counts }

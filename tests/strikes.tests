@@ -1,4 +1,4 @@
-import hexthreat { Attack, Placement }
+import hexthreat { Attack, Cell, Cost, Placement, Unit }
 import ./plain { Rules }
 import ./scenes { Scene, drawn, generated }
 
@@ -43,4 +43,39 @@ test "strike areas agree with the plain version" (seed: u64) {
   for index, unit in scene.units {
     expect placement.strike_area(index).cells() == rules.strikes(unit)
   }
+}
+
+// Units with such large allowances get the sparse search, wherever they stand.
+test "the answers are the same when every cost and allowance is a thousand times as large" (
+  seed: u64,
+) {
+  scene = generated(seed)
+  var scaled = copy scene
+  for edit gait in scaled.gaits {
+    gait.costs = gait.costs.map(cost => cost.map(points => Cost(points * 1000)))
+    gait.river = gait.river.map(points => Size(points * 1000))
+  }
+
+  for edit unit in scaled.units { unit.allowance = unit.allowance * 1000 + 999 }
+
+  (board, scaled_board) = (scene.board(), scaled.board())
+  placement = Placement(board, scene.units)
+  scaled_placement = Placement(scaled_board, scaled.units)
+  for index in 0..scene.units.size {
+    expect scaled_placement.movement_area(index) == placement.movement_area(index)
+    expect scaled_placement.strike_area(index) == placement.strike_area(index)
+  }
+}
+
+// A wrong frame would only show when a unit gets to its rim, which takes open ground.
+test "a unit in the open strikes a hexagon, at each size where the search changes" {
+  (allowance, reach) =
+    each((6, 1), (7, 1), (2, 5), (14, 1), (15, 1), (0, 15), (0, 16), (15, 0), (16, 0))
+  center = Cell(each(16, 17, 31, 32, 46), each(20, 21))
+  var scene = drawn(["@"], allowance)
+  scene.terrain = List.filled(42, List.filled(66, 1))
+  scene.units[0] = Unit { ..scene.units[0], cell: center, attacks: [range(0, reach)] }
+  board = scene.board()
+  expect Placement(board, scene.units).strike_area(0).cells()
+    == scene.cells().filter(cell => cell.distance(center) <= allowance + reach)
 }
