@@ -35,6 +35,11 @@ pub data Ground { cost: Cost, cells: Plane }
 // A gait, as it applies to one board. The grounds don't overlap, and the cheapest comes first.
 pub data Going { grounds: List<Ground>, river: Size? }
 
+// Returns the most steps that some points could pay for.
+pub inline fn Going.most_steps(self, points: Size) -> Size {
+  if @grounds.first() is some(cheapest) { points / cheapest.cost } else { 0 }
+}
+
 pub type Board {
   internal readonly layout: Layout,
   // For each direction, the cells that have a river on that side.

@@ -7,6 +7,9 @@ import ./planes { Layout, strip_width }
 pub const short_rows = 16
 pub const tall_rows = planes.min_stride
 
+// A radius up to this one always fits in a frame.
+pub const max_radius = 15
+
 // A frame may straddle two strips. Its top row is even, so a lane is odd just when its row is.
 pub type Frame {
   pub readonly rows: Size,
@@ -67,14 +70,29 @@ pub inline fn Frame.only<n>(self, cell: Cell) -> [u32; n] {
 
 // Returns a window of the cells that are on the board.
 pub inline fn Frame.on_board<n>(self, layout: Layout) -> [u32; n] {
-  lanes = u32(min(layout.height - @top, n))
-  bits = u32.max_value() >> max(@left() + strip_width - layout.width, 0)
+  @rectangle<n>(Cell(0, 0), Cell(layout.width, layout.height))
+}
+
+// Returns a window of the cells whose column and row are both within some distance of a cell's.
+pub inline fn Frame.square<n>(self, center: Cell, radius: Int) -> [u32; n] {
+  start = Cell(center.column - radius, center.row - radius)
+  @rectangle<n>(start, Cell(center.column + radius + 1, center.row + radius + 1))
+}
+
+// The end's column and row aren't included, and whatever is outside the frame is cut off.
+inline fn Frame.rectangle<n>(self, start: Cell, end: Cell) -> [u32; n] {
+  bits = @columns_before(end.column) & ~@columns_before(start.column)
+  (first, last) = (u32((start.row - @top).clamp(0, n)), u32((end.row - @top).clamp(0, n)))
   var window = [u32(0); n]
   for k in 0..n {
-    window[k] = if u32(k) < lanes { bits } else { 0 }
+    window[k] = if (first <= u32(k)) & (u32(k) < last) { bits } else { 0 }
   }
 
   window
+}
+
+inline fn Frame.columns_before(self, column: Int) -> u32 {
+  u32((1 << (column - @left()).clamp(0, strip_width)) - 1)
 }
 
 inline fn Frame.left(self) -> Int { @strip * strip_width + @shift }
@@ -132,6 +150,12 @@ pub inline fn neighbors<n>(window: [u32; n]) -> [u32; n] {
   south = either(step(window, :south_east), step(window, :south_west))
   north = either(step(window, :north_east), step(window, :north_west))
   either(level, either(south, north))
+}
+
+pub inline fn is_empty<n>(window: [u32; n]) -> Bool {
+  var bits: u32 = 0
+  for k in 0..n { bits |= window[k] }
+  bits == 0
 }
 
 pub inline fn either<n>(a: [u32; n], b: [u32; n]) -> [u32; n] { combine(a, b, (x, y) => x | y) }

@@ -79,9 +79,7 @@ inline fn Numbers.increment_rows<n>(edit self, index: Int, bits: [u32; n]) {
     for k in 0..n { carry[k] &= before[k] }
   }
 
-  var lost: u32 = 0
-  for k in 0..n { lost |= carry[k] }
-  if lost != 0 { panic("a number outgrew its digits") }
+  if not frames.is_empty(carry) { panic("a number outgrew its digits") }
 }
 
 // Returns a bit for each of the numbers at an index, which is set if it's no less than the given

@@ -12,47 +12,65 @@ const max_allowance = 500
 
 pub type Question = stops | strikes
 
-// Returns a frame that has every cell that the answer depends on, if there is one. Enemies beyond
-// it don't matter, since a unit that gets to the frame's rim can't afford another step.
-pub inline fn frame_for(board: Board, unit: Unit, question: Question) -> Frame? {
+// A frame to search in. If the unit stays within `radius` rows and columns of its cell, the frame
+// has every cell that the answer depends on.
+pub data Plan { frame: Frame, radius: Int }
+
+pub inline fn plan_for(board: Board, unit: Unit, question: Question) -> Plan? {
   if unit.allowance > max_allowance { return none }
-  cheapest = board.goings[unit.gait].grounds.first()
-  steps = if cheapest is some(ground) { unit.allowance / ground.cost } else { 0 }
+  steps = board.goings[unit.gait].most_steps(unit.allowance)
   range = if question is :strikes { unit.longest_range() } else { 0 }
-  Frame.around(board.layout, unit.cell, steps + range)
+
+  // Enemies beyond this frame don't matter, since a unit at its rim can't afford another step.
+  if Frame.around(board.layout, unit.cell, steps + range) is some(frame) {
+    return Plan { frame, radius: steps }
+  }
+
+  // One road on the board makes `steps` large for every unit, though few get that far. So try the
+  // largest frame, with a rim that's wide enough to show the next step and the longest attack.
+  radius = frames.max_radius - max(range, 1)
+  if radius < 0 { return none }
+  Plan { frame: try Frame.around(board.layout, unit.cell, frames.max_radius), radius }
 }
 
-// The history is scratch space, which can be passed from one call to the next.
+// Returns none if the unit gets further than the plan allows. The history is scratch space, which
+// can be passed from one call to the next.
 pub simd fn search<n>(
   board: Board,
   occupancy: Occupancy,
   unit: Unit,
-  frame: Frame,
+  plan: Plan,
   question: Question,
   edit history: List<u32>,
-) -> [u32; n] {
-  require frame.rows == n, unit.allowance <= max_allowance
+) -> [u32; n]? {
+  require plan.frame.rows == n, unit.allowance <= max_allowance
 
   history.grow_to(2 * n * unit.allowance, 0)
-  found = stops<n>(board, occupancy, unit, frame, edit history)
+  frame = plan.frame
+  (occupied, enemies) = units_in<n>(occupancy, frame, unit.side)
+  reached = reach(board, unit, frame, enemies, edit history)
+  if not frames.is_empty(without(reached, frame.square<n>(unit.cell, plan.radius))) { return none }
+
+  stops = either(without(reached, occupied), frame.only<n>(unit.cell))
   match question {
-    :stops => found
-    :strikes => both(strikes(found, unit), frame.on_board<n>(board.layout))
+    :stops => stops
+    :strikes => both(strikes(stops, unit), frame.on_board<n>(board.layout))
   }
 }
 
+// Returns the cells that a unit can get to, including those of its friends.
+//
 // The history has two windows for each number of points that has been spent. One is where that
 // wave's steps lead. The other is the cells whose border can be crossed for that many points, by a
 // dry step from that wave or a wet one from an earlier wave.
-inline fn stops<n>(
+inline fn reach<n>(
   board: Board,
-  occupancy: Occupancy,
   unit: Unit,
   frame: Frame,
+  enemies: [u32; n],
   edit history: [u32],
 ) -> [u32; n] {
   going = board.goings[unit.gait]
-  (occupied, enemies) = units_in<n>(occupancy, frame, unit.side)
   zones = neighbors(enemies)
   var rivers = [[u32(0); n]; 6]
   for side in 0..6 { rivers[side] = frame.load<n>(board.rivers[side]) }
@@ -86,7 +104,7 @@ inline fn stops<n>(
     closed = either(closed, wave)
   }
 
-  either(without(closed, occupied), start)
+  without(closed, enemies)
 }
 
 // Returns the cells that hold any unit, and those that hold an enemy of a side.

@@ -79,3 +79,20 @@ test "a unit in the open strikes a hexagon, at each size where the search change
   expect Placement(board, scene.units).strike_area(0).cells()
     == scene.cells().filter(cell => cell.distance(center) <= allowance + reach)
 }
+
+// The road makes every unit look fast, and only those that are near it get far.
+test "a road may or may not take a unit out of its frame" {
+  var scene = drawn(["@"], each(17, 18, 19, 20))
+  scene.terrain = List.filled(44, List.filled(66, 3))
+  for column in 0..66 { scene.terrain[20][column] = 1 }
+  for row in 0..44 { scene.terrain[row][60] = 1 }
+  cell = each(Cell(30, 22), Cell(31, 23), Cell(58, 30), Cell(30, 35))
+  scene.units[0] = Unit { ..scene.units[0], cell, attacks: [range(1, each(1, 2))] }
+  board = scene.board()
+  placement = Placement(board, scene.units)
+  rules = Rules(scene)
+  struck = rules.strikes(scene.units[0])
+  expect placement.movement_area(0).cells() == rules.stops(scene.units[0])
+  expect placement.strike_area(0).cells() == struck
+  expect placement.threats_to(1).at_least(1).cells() == struck
+}
