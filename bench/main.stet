@@ -95,6 +95,32 @@ fn fight(battle: Battle) {
   })
 }
 
+// One unit crosses the whole board, past towers that don't move. It's timed with all the points
+// that it could want, and then with too few for the safest way, which is the hard case.
+fn march(width: Size) {
+  var rng = random.new(1), taken = Set<Cell>()
+  board = any_board(edit rng, width)
+  var units: List<Unit> = [Unit { cell: Cell(5, 5), side: 0, allowance: 1 << 56 }]
+  taken.add(units[0].cell)
+  for _ in 0..width * width / 100 {
+    cell = claim_cell(edit rng, width, edit taken)
+    units.push(Unit { cell, side: 1, allowance: 0, attacks: [Attack { max_range: 8 }] })
+  }
+
+  area = Placement(board, units).movement_area(0)
+  goal = area.cells().last() else panic("a unit can always stay put")
+  Console.print("A march across a board of width {width}")
+  time("movement area", 1, _ => Placement(board, units).movement_area(0).count())
+  for name in ["safest route", "safest route, in a hurry"] {
+    time(name, 1, _ => {
+      route = Placement(board, units).safest_route(0, goal) else panic("the goal is out of reach")
+      units[0].allowance = route.cost * 9 / 10
+      route.exposure
+    })
+  }
+}
+
 fn main() {
   for battle in battles { fight(battle) }
+  for width in [64, 256, 500] { march(width) }
 }

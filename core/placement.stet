@@ -2,7 +2,7 @@
 import ./area { Area }
 import ./board { Board }
 import ./grid { Cell }
-import ./routes { Route }
+import ./routes { Route, Trip }
 import ./scout { Scout }
 import ./threats { ThreatMap }
 import ./units { Occupancy, PlacementError, Unit }
@@ -34,7 +34,7 @@ pub fn Placement.strike_area(self, unit: Size) -> Area {
 // Returns how many of a side's enemies can strike each cell. Each enemy is taken by itself, with
 // all the other units where they stand.
 pub fn Placement.threats_to(self, side: Size) -> ThreatMap {
-  ThreatMap.of(@board, @occupancy, @units, side)
+  ThreatMap.of(@board, @occupancy, @units, unit => unit.side != side)
 }
 
 // Returns the least exposed route that takes a unit to a goal in this move, or none if the goal
@@ -45,6 +45,15 @@ pub fn Placement.safest_route(self, unit: Size, goal: Cell) -> Route? {
   require unit < @units.size
 
   mover = @units[unit]
-  threats = ThreatMap.of(@board, @occupancy.without(mover.cell), @units, mover.side)
-  routes.safest(@board, @occupancy, threats, mover, goal)
+  threats = ThreatMap.of(@board, @occupancy.without(mover.cell), @units, other => {
+    other.side != mover.side and @may_strike_route(other, mover)
+  })
+
+  Trip { board: @board, occupancy: @occupancy, unit: mover, goal }.safest_route(threats)
+}
+
+// This is only false if the two are too far apart, even on the cheapest ground.
+fn Placement.may_strike_route(self, enemy: Unit, mover: Unit) -> Bool {
+  enemy.cell.distance(mover.cell)
+    <= mover.most_steps(@board) + enemy.most_steps(@board) + enemy.longest_range()
 }

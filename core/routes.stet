@@ -1,8 +1,9 @@
 // Finds the least exposed route that a unit can afford.
 //
 // The safest way to a cell may be too dear to go on from, so one route to each cell isn't enough.
-// The search takes routes in order of exposure, and follows each one that gets to its cell more
-// cheaply than all those before it.
+// The search takes routes in order of the best totals that they could end with, and follows each
+// one that gets to its cell more cheaply than all those before it. Two searches back from the goal
+// say what each cell has left to pay, at the least, which rules out most routes early.
 import ./board { Board }
 import ./grid { Cell, Direction }
 import ./threats { ThreatMap }
@@ -17,54 +18,105 @@ pub data Route {
   exposure: Int,
 }
 
+pub data Trip { board: read Board, occupancy: read Occupancy, unit: read Unit, goal: Cell }
+
+data Totals { exposure: Int, cost: Int }
+
+fn Totals.plus(self, other: Totals) -> Totals {
+  Totals { exposure: @exposure + other.exposure, cost: @cost + other.cost }
+}
+
 // The end of a route from the unit's cell. The rest of it is the trail at index `previous`. The
 // first trail is the route that goes nowhere.
-data Trail { cell: Cell, cost: Int, exposure: Int, previous: Size }
+data Trail { cell: Cell, totals: Totals, previous: Size }
 
-// A trail that's waiting to be followed.
-data Lead { exposure: Int, cost: Int, trail: Size }
+// Something that's waiting in a search's queue.
+data Lead<T> { totals: Totals, item: T }
 
-fn is_before(a: Lead, b: Lead) -> Bool { (a.exposure, a.cost) < (b.exposure, b.cost) }
+fn is_before<T>(a: Lead<T>, b: Lead<T>) -> Bool {
+  (a.totals.exposure, a.totals.cost) < (b.totals.exposure, b.totals.cost)
+}
 
 // Of the least exposed routes, this returns one of the cheapest.
-pub fn safest(
-  board: Board,
-  occupancy: Occupancy,
-  threats: ThreatMap,
-  unit: Unit,
-  goal: Cell,
-) -> Route? {
-  if not board.has(goal) or (goal != unit.cell and occupancy.has_unit(goal)) { return none }
+pub fn Trip.safest_route(self, threats: ThreatMap) -> Route? {
+  if not @board.has(@goal) or (@goal != @unit.cell and @occupancy.has_unit(@goal)) { return none }
 
-  var trails: List<Trail> = [Trail { cell: unit.cell, cost: 0, exposure: 0, previous: 0 }]
-  var leads = Heap<Lead>(), cheapest = Map<Cell, Int>()
-  leads.push(Lead { exposure: 0, cost: 0, trail: 0 }, is_before)
+  going = @board.goings[@unit.gait]
+  cheapest_left = @search_back(
+    _ => 0,
+    (cell, cost) => {
+      cost <= @unit.allowance
+        and @unit.cell.distance(cell) <= going.most_steps(@unit.allowance - cost)
+    },
+  )
+
+  safest_left = @search_back(cell => threats.at(cell), (cell, _) => cheapest_left.has(cell))
+
+  start = Trail { cell: @unit.cell, totals: Totals { exposure: 0, cost: 0 }, previous: 0 }
+  var trails: List<Trail> = [start], leads = Heap<Lead<Size>>(), followed = Map<Cell, Int>()
+  leads.push(Lead { totals: try safest_left.get(start.cell), item: 0 }, is_before)
   while leads.pop(is_before) is some(lead) {
-    trail = trails[lead.trail]
-    if trail.cell == goal { return route_of(trails, lead.trail) }
-    if is_beaten(cheapest, trail.cell, trail.cost) { continue }
-    cheapest[trail.cell] = trail.cost
+    trail = trails[lead.item]
+    if trail.cell == @goal { return route_of(trails, lead.item) }
+    if is_beaten(followed, trail.cell, trail.totals.cost) { continue }
+    followed[trail.cell] = trail.totals.cost
 
-    // Only entering a zone stops a unit, so it can leave the one that it starts in.
-    if lead.trail != 0 and occupancy.is_in_zone(unit.side, trail.cell) { continue }
     for direction in Direction.all {
-      cost = trail.cost + (board.step_cost(unit.gait, trail.cell, direction) else continue)
+      cost = @step_cost(trail.cell, direction) else continue
       cell = trail.cell.neighbor(direction)
-      if cost > unit.allowance or occupancy.has_enemy(unit.side, cell) { continue }
-      if is_beaten(cheapest, cell, cost) { continue }
+      totals = trail.totals.plus(Totals { exposure: threats.at(cell), cost })
+      cheapest = cheapest_left.get(cell) else continue
+      if totals.cost + cheapest.cost > @unit.allowance { continue }
+      if is_beaten(followed, cell, totals.cost) { continue }
 
-      exposure = trail.exposure + threats.at(cell)
-      leads.push(Lead { exposure, cost, trail: trails.size }, is_before)
-      trails.push(Trail { cell, cost, exposure, previous: lead.trail })
+      safest = safest_left.get(cell) else panic("both searches back reach the same cells")
+      leads.push(Lead { totals: totals.plus(safest), item: trails.size }, is_before)
+      trails.push(Trail { cell, totals, previous: lead.item })
     }
   }
 
   none
 }
 
+// Returns what a step costs the unit, or none if it may not take it.
+fn Trip.step_cost(self, start: Cell, direction: Direction) -> Int? {
+  cost = try @board.step_cost(@unit.gait, start, direction)
+  end = start.neighbor(direction)
+  if end == @unit.cell or @occupancy.has_enemy(@unit.side, end) { return none }
+
+  // Only entering a zone stops a unit, so it can leave the one that it starts in.
+  if start != @unit.cell and @occupancy.is_in_zone(@unit.side, start) { return none }
+  cost
+}
+
+// Returns the least totals from each cell to the goal, with exposure counting first. It only goes
+// through cells that are worth it, given the cost that they have left.
+fn Trip.search_back(
+  self,
+  threat: fn(Cell) -> Int,
+  is_worth_it: fn(Cell, Int) -> Bool,
+) -> Map<Cell, Totals> {
+  var left = Map<Cell, Totals>(), leads = Heap<Lead<Cell>>()
+  leads.push(Lead { totals: Totals { exposure: 0, cost: 0 }, item: @goal }, is_before)
+  while leads.pop(is_before) is some(lead) {
+    if left.has(lead.item) { continue }
+    left[lead.item] = lead.totals
+    exposure = threat(lead.item)
+    for direction in Direction.all {
+      cell = lead.item.neighbor(direction)
+      if left.has(cell) { continue }
+      cost = @step_cost(cell, direction.opposite()) else continue
+      totals = lead.totals.plus(Totals { exposure, cost })
+      if is_worth_it(cell, totals.cost) { leads.push(Lead { totals, item: cell }, is_before) }
+    }
+  }
+
+  left
+}
+
 // Says whether a route that's already been followed, and so is as safe, was also as cheap.
-fn is_beaten(cheapest: Map<Cell, Int>, cell: Cell, cost: Int) -> Bool {
-  cheapest.get(cell) is some(known) and known <= cost
+fn is_beaten(followed: Map<Cell, Int>, cell: Cell, cost: Int) -> Bool {
+  followed.get(cell) is some(known) and known <= cost
 }
 
 fn route_of(trails: [Trail], last: Size) -> Route {
@@ -75,5 +127,5 @@ fn route_of(trails: [Trail], last: Size) -> Route {
   }
 
   cells.reverse()
-  Route { cells, cost: trails[last].cost, exposure: trails[last].exposure }
+  Route { cells, cost: trails[last].totals.cost, exposure: trails[last].totals.exposure }
 }

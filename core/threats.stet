@@ -8,18 +8,18 @@ import ./units { Occupancy, Unit }
 
 pub type ThreatMap { counts: Numbers }
 
-// Counts the units that aren't of the given side. Each one's attacks are merged into one set of
+// Counts the units that pass a test. Each one's attacks are merged into one set of
 // cells before that's added, which is why it can't count twice.
 internal fn ThreatMap.of(
   board: Board,
   occupancy: Occupancy,
   units: [Unit],
-  side: Size,
+  is_counted: fn(Unit) -> Bool,
 ) -> ThreatMap {
-  var counts = Numbers(board.layout, units.count(unit => unit.side != side))
+  var counts = Numbers(board.layout, units.count(is_counted))
   var scout = Scout(board, occupancy)
   for unit in units {
-    if unit.side != side { scout.count_strikes(unit, edit counts) }
+    if is_counted(unit) { scout.count_strikes(unit, edit counts) }
   }
 
   ThreatMap { counts }

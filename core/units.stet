@@ -18,6 +18,10 @@ pub data Unit {
   attacks: List<Attack> = [],
 }
 
+internal inline fn Unit.most_steps(self, board: Board) -> Size {
+  board.goings[@gait].most_steps(@allowance)
+}
+
 internal inline fn Unit.strikes_at(self, distance: Int) -> Bool {
   @attacks.any(attack => attack.min_range <= distance <= attack.max_range)
 }

@@ -18,7 +18,7 @@ pub data Plan { frame: Frame, radius: Int }
 
 pub inline fn plan_for(board: Board, unit: Unit, question: Question) -> Plan? {
   if unit.allowance > max_allowance { return none }
-  steps = board.goings[unit.gait].most_steps(unit.allowance)
+  steps = unit.most_steps(board)
   range = if question is :strikes { unit.longest_range() } else { 0 }
 
   // Enemies beyond this frame don't matter, since a unit at its rim can't afford another step.
