@@ -44,12 +44,27 @@ pub fn Placement.threats_to(self, side: Size) -> ThreatMap {
 pub fn Placement.safest_route(self, unit: Size, goal: Cell) -> Route? {
   require unit < @units.size
 
+  claim if result is some(route) { @trip(@units[unit], goal).is_legal(route) }
+
+  // A player who follows it never leaves the board, or walks on past an enemy.
+  claim if result is some(route) {
+    every at in 1..route.cells.size {
+      @board.has(route.cells[at])
+        and (at == route.cells.size - 1
+          or not @occupancy.is_in_zone(@units[unit].side, route.cells[at]))
+    }
+  }
+
   mover = @units[unit]
   threats = ThreatMap.of(@board, @occupancy.without(mover.cell), @units, other => {
     other.side != mover.side and @may_strike_route(other, mover)
   })
 
-  Trip { board: @board, occupancy: @occupancy, unit: mover, goal }.safest_route(threats)
+  @trip(mover, goal).safest_route(threats)
+}
+
+fn Placement.trip(self, unit: Unit, goal: Cell) -> Trip {
+  Trip { board: @board, occupancy: @occupancy, unit, goal }
 }
 
 // This is only false if the two are too far apart, even on the cheapest ground.

@@ -12,7 +12,8 @@ import ./units { Occupancy, Unit }
 pub data Route {
   // From the unit's own cell to the goal, including both.
   cells: List<Cell>,
-  // The movement points that it spends.
+  // The movement points spent on getting to each of those cells, and in all.
+  spent: List<Int>,
   cost: Int,
   // The sum of the threat counts of the cells that it enters.
   exposure: Int,
@@ -39,6 +40,8 @@ fn is_before<T>(a: Lead<T>, b: Lead<T>) -> Bool {
 
 // Of the least exposed routes, this returns one of the cheapest.
 pub fn Trip.safest_route(self, threats: ThreatMap) -> Route? {
+  claim if result is some(route) { @is_legal(route) }
+
   if not @board.has(@goal) or (@goal != @unit.cell and @occupancy.has_unit(@goal)) { return none }
 
   going = @board.goings[@unit.gait]
@@ -56,17 +59,21 @@ pub fn Trip.safest_route(self, threats: ThreatMap) -> Route? {
   var trails: List<Trail> = [start], leads = Heap<Lead<Size>>(), followed = Map<Cell, Int>()
   leads.push(Lead { totals: try safest_left.get(start.cell), item: 0 }, is_before)
   while leads.pop(is_before) is some(lead) {
+    invariant @are_legal(trails)
+
     trail = trails[lead.item]
-    if trail.cell == @goal { return route_of(trails, lead.item) }
+    if trail.cell == @goal { return @route_of(trails, lead.item) }
     if is_beaten(followed, trail.cell, trail.totals.cost) { continue }
     followed[trail.cell] = trail.totals.cost
 
     for direction in Direction.all {
+      invariant @are_legal(trails) and lead.item < trails.size and trails[lead.item] == trail
+
       cost = @step_cost(trail.cell, direction) else continue
       cell = trail.cell.neighbor(direction)
       totals = trail.totals.plus(Totals { exposure: threats.at(cell), cost })
       cheapest = cheapest_left.get(cell) else continue
-      if totals.cost + cheapest.cost > @unit.allowance { continue }
+      if totals.cost > @unit.allowance or cheapest.cost > @unit.allowance - totals.cost { continue }
       if is_beaten(followed, cell, totals.cost) { continue }
 
       safest = safest_left.get(cell) else panic("both searches back reach the same cells")
@@ -119,13 +126,74 @@ fn is_beaten(followed: Map<Cell, Int>, cell: Cell, cost: Int) -> Bool {
   followed.get(cell) is some(known) and known <= cost
 }
 
-fn route_of(trails: [Trail], last: Size) -> Route {
-  var cells: List<Cell> = [trails[last].cell], at = last
+fn Trip.route_of(self, trails: [Trail], last: Size) -> Route {
+  proved require @are_legal(trails) and last < trails.size
+  claim @is_walk(result) and result.cells.last() == trails[last].cell
+
+  var back: List<Trail> = [trails[last]], at = last
   while at != 0 {
+    invariant at < trails.size and back.size >= 1
+    invariant back[0] == trails[last] and back[back.size - 1] == trails[at]
+    invariant every i in 1..back.size {
+      @is_step(back[i].cell, back[i - 1].cell, back[i - 1].totals.cost - back[i].totals.cost)
+    }
+
     at = trails[at].previous
-    cells.push(trails[at].cell)
+    back.push(trails[at])
   }
 
-  cells.reverse()
-  Route { cells, cost: trails[last].totals.cost, exposure: trails[last].totals.exposure }
+  back.reverse()
+  Route {
+    cells: back.map(trail => trail.cell),
+    spent: back.map(trail => trail.totals.cost),
+    cost: trails[last].totals.cost,
+    exposure: trails[last].totals.exposure,
+  }
+}
+
+// The claims above are written in terms of these definitions, which are never compiled.
+
+// A legal route ends at the goal, and not on another unit.
+pub spec fn Trip.is_legal(self, route: Route) -> Bool {
+  @is_walk(route)
+    and route.cells.last() == @goal
+    and (@goal == @unit.cell or not @occupancy.has_unit(@goal))
+}
+
+// It starts at the unit's cell, takes legal steps, and pays for each of them within the allowance.
+spec fn Trip.is_walk(self, route: Route) -> Bool {
+  route.cells.first() == @unit.cell
+    and route.spent.size == route.cells.size
+    and route.spent.first() == 0
+    and route.spent.last() == route.cost
+    and route.cost <= @unit.allowance
+    and every i in 1..route.cells.size {
+      @is_step(route.cells[i - 1], route.cells[i], route.spent[i] - route.spent[i - 1])
+    }
+}
+
+// A step goes to a neighbor that holds no enemy, for what the board charges. Only a route's first
+// step can be from a cell in a zone, since no step leads back to the unit's own cell.
+spec fn Trip.is_step(self, start: Cell, end: Cell, cost: Int) -> Bool {
+  end != @unit.cell
+    and not @occupancy.has_enemy(@unit.side, end)
+    and (start == @unit.cell or not @occupancy.is_in_zone(@unit.side, start))
+    and any direction: Direction {
+      start.neighbor(direction) == end and @board.step_cost(@unit.gait, start, direction) == cost
+    }
+}
+
+spec fn Trip.are_legal(self, trails: [Trail]) -> Bool {
+  trails.size >= 1
+    and trails[0].cell == @unit.cell
+    and trails[0].totals.cost == 0
+    and (every trail in trails { trail.totals.cost <= @unit.allowance })
+    and every i in 1..trails.size {
+      trails[i].previous < i
+        and @is_step(
+          trails[trails[i].previous].cell,
+          trails[i].cell,
+          trails[i].totals.cost - trails[trails[i].previous].totals.cost,
+        )
+    }
 }

@@ -30,6 +30,7 @@ fn two_roads(allowance: Size) -> Scene {
 test "a route goes the long way to stay out of range" {
   expect route(two_roads(4), Cell(3, 2)) == Route {
     cells: [Cell(0, 2), Cell(0, 3), Cell(1, 3), Cell(2, 3), Cell(3, 2)],
+    spent: [0, 1, 2, 3, 4],
     cost: 4,
     exposure: 0,
   }
@@ -64,7 +65,8 @@ test "a unit that retreats doesn't shield its own way back" {
 }
 
 test "staying put costs nothing, and no route leaves the board" (goal: Cell) {
-  expect route(drawn(["@E"], 0), Cell(0, 0)) == Route { cells: [Cell(0, 0)], cost: 0, exposure: 0 }
+  expect route(drawn(["@E"], 0), Cell(0, 0))
+    == Route { cells: [Cell(0, 0)], spent: [0], cost: 0, exposure: 0 }
   expect (route(drawn(["@"], 9), goal) is none) == (goal != Cell(0, 0))
 }
 
@@ -75,6 +77,7 @@ fn expect_legal(rules: Rules, unit: Unit, threats: Map<Cell, Int>, found: Route,
   for at in 1..found.cells.size {
     step = rules.step(unit, found.cells[at - 1], found.cells[at], at == 1)
     cost += step else panic("step {at} of {found.cells} is illegal")
+    expect found.spent[at] == cost
     exposure += threats.get(found.cells[at]) else 0
   }
 
