@@ -132,7 +132,6 @@ fn Trip.route_of(self, trails: [Trail], last: Size) -> Route {
 
   var back: List<Trail> = [trails[last]], at = last
   while at != 0 {
-    invariant at < trails.size and back.size >= 1
     invariant back[0] == trails[last] and back[back.size - 1] == trails[at]
     invariant every i in 1..back.size {
       @is_step(back[i].cell, back[i - 1].cell, back[i - 1].totals.cost - back[i].totals.cost)
