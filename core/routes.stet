@@ -113,7 +113,13 @@ fn Trip.search_back(
       cell = lead.item.neighbor(direction)
       if left.has(cell) { continue }
       cost = @step_cost(cell, direction.opposite()) else continue
-      totals = lead.totals.plus(Totals { exposure, cost })
+
+      // Any cost over the allowance is as bad as another, and adding them all up could overflow.
+      totals = Totals {
+        exposure: lead.totals.exposure + exposure,
+        cost: min(lead.totals.cost + cost, @unit.allowance + 1),
+      }
+
       if is_worth_it(cell, totals.cost) { leads.push(Lead { totals, item: cell }, is_before) }
     }
   }

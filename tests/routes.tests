@@ -102,3 +102,12 @@ test "routes are legal, and as safe and as cheap as the plain version's" (seed: 
     if found is some(each) { expect_legal(rules, unit, threats, each, goal) }
   }
 }
+
+test "a safe road with more tolls than an Int can add up is passed over" {
+  road = ".".repeat(300)
+  var scene =
+    with_towers(drawn(["@{road}", ".{road}", "#".repeat(301), "E".repeat(301)], 1 << 56), 2)
+  scene.gaits[0].river = 1 << 56
+  scene.rivers = List.filled_by(300, column => River { cell: Cell(column, 0), side: :east })
+  expect route(scene, Cell(300, 0))?.cells.last() == Cell(300, 0)
+}
