@@ -1,0 +1,76 @@
+// Runs the built package at full size: thousands of placements on all cores, and then a board of a
+// million cells. Each answer is compared with one that's found another way.
+import hexthreat { Attack, Board, Cell, Direction, Gait, Placement, River, Unit }
+import random
+
+data Game { board: Board, units: List<Unit> }
+
+// Scaling every cost and allowance changes no answer, but a large scale rules out the vector
+// search.
+fn game(width: Size, unit_count: Size, scale: Int) -> Game {
+  var rng = random.new(7)
+  terrain = List.filled_by(width, _ => List.filled_by(width, _ => Size(max(rng.between(-6, 3), 0))))
+  rivers = List.filled_by(width * width / 4, _ => {
+    River { cell: Cell(rng.below(width), rng.below(width)), side: Direction.all[rng.below(6)] }
+  })
+
+  var cells = Set<Cell>()
+  while cells.size < unit_count { cells.add(Cell(rng.below(width), rng.below(width))) }
+  units = cells.keys().map(cell => {
+    attack = Attack { min_range: rng.between(1, 2), max_range: rng.between(2, 3) }
+    Unit { cell, side: rng.below(3), allowance: scale * rng.between(1, 14), attacks: [attack] }
+  })
+
+  gait = Gait { costs: [scale, 2 * scale, 3 * scale, none], river: scale }
+  Game { board: Board(terrain, rivers, [gait]), units }
+}
+
+// Returns how many cells would be under two threats or more, with unit 0 on the given cell.
+fn danger(game: Game, cell: Cell) -> Int? {
+  var units = copy game.units
+  units[0].cell = cell
+  placement = Placement(game.board, units) catch _ { return none }
+  placement.threats_to(units[0].side).at_least(2).count()
+}
+
+fn check_placements() {
+  (near, far) = (game(48, 24, 1), game(48, 24, 1000))
+  cells = List.filled_by(48 * 48, at => Cell(at % 48, at / 48))
+  var found = List.filled(cells.size, 0)
+  found.parallel_each((at, edit count) => { count = danger(near, cells[at]) else -1 })
+  if found.count(count => count < 0) != 23 {
+    panic("just the other units' cells should be refused")
+  }
+
+  for at, cell in cells {
+    if found[at] != (danger(far, cell) else -1) { panic("the two searches differ for {cell}") }
+  }
+}
+
+fn check_large_board() {
+  (near, far) = (game(1000, 20_000, 1), game(1000, 20_000, 1000))
+  placement = Placement(near.board, near.units)
+  far_placement = Placement(far.board, far.units)
+  var expected = List.filled(1000 * 1000, 0)
+  for index, unit in near.units {
+    if unit.side == 0 { continue }
+    for cell in far_placement.strike_area(index).cells() {
+      expected[cell.row * 1000 + cell.column] += 1
+    }
+  }
+
+  threats = placement.threats_to(0)
+  for at, count in expected {
+    if threats.at(Cell(at % 1000, at / 1000)) != count { panic("the count at index {at} is wrong") }
+  }
+
+  for index in 0..100 {
+    goal = placement.movement_area(index).cells()[0]
+    if placement.safest_route(index, goal) is none { panic("unit {index} has no route to {goal}") }
+  }
+}
+
+fn main() {
+  check_placements()
+  check_large_board()
+}
