@@ -111,3 +111,26 @@ test "a safe road with more tolls than an Int can add up is passed over" {
   scene.rivers = List.filled_by(300, column => River { cell: Cell(column, 0), side: :east })
   expect route(scene, Cell(300, 0))?.cells.last() == Cell(300, 0)
 }
+
+// Towers behind a wall put rings of danger all along a rough valley. The unit can afford only some
+// of the detours, so it has to pass up early ones for better ones later.
+test "a unit spends its spare points on the detours that help most" (seed: u64) {
+  var rng = random.new(seed)
+  rows: List<Text> = ["@" + ".".repeat(15)] + List.filled(3, ".".repeat(16))
+  var scene = drawn((rows + ["#".repeat(16), "E".repeat(16)]).map(row => row[..]), 0)
+  for edit kinds in scene.terrain[..4] { kinds = List.filled_by(16, _ => Size(rng.between(1, 5))) }
+  for edit tower in scene.units[1..] {
+    range = rng.between(2, 7)
+    tower.attacks = [Attack { min_range: range, max_range: range }]
+  }
+
+  threats = Rules(Scene { ..scene, units: scene.units[1..] }).threats_to(0)
+  for allowance in 28..=48 by 4 {
+    scene.units[0].allowance = allowance
+    best = Rules(scene).safest(scene.units[0], threats)
+    for row in 0..4 {
+      goal = Cell(15, row)
+      expect route(scene, goal).map(found => (found.exposure, found.cost)) == best.get(goal)
+    }
+  }
+}

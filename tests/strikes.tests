@@ -96,3 +96,11 @@ test "a road may or may not take a unit out of its frame" {
   expect placement.strike_area(0).cells() == struck
   expect placement.threats_to(1).at_least(1).cells() == struck
 }
+
+test "a long range reaches the far corner of a board that fits one frame" {
+  var scene = drawn(["@"], 0)
+  scene.terrain = List.filled(each(16, 32), List.filled(32, 1))
+  scene.units[0].attacks = [range(1, 1000)]
+  board = scene.board()
+  expect Placement(board, scene.units).strike_area(0).cells() == scene.cells()[1..]
+}
