@@ -21,3 +21,16 @@ SPEC.md doesn't settle these, and games differ. Each says what the package does 
 5. Each enemy that can strike a cell counts exactly once toward its threat, however many ways it
    can attack it.
 6. If my unit can stop on a cell, I get a route to it, and no legal route is less exposed.
+
+## Other rules
+- There can be any number of sides, and every other side is an enemy. So two enemies of different
+  sides block each other, and have zones against each other.
+- A threat map takes each enemy by itself, with its whole allowance and everyone else standing still.
+  Two enemies both count even if they'd need the same cell to attack from.
+- Terrain, rivers and units never block an attack. Any cell on the board can be threatened, even one
+  that's occupied or closed, and no cell off it is.
+- A unit with no attacks threatens nothing, but still has a zone.
+- An attack whose `min_range` is 0 also strikes the cell that it's made from.
+- A unit has to pay a step's whole cost. There's no free first step into terrain that it can't afford.
+- A unit may be placed on terrain that it couldn't enter, and can leave it.
+- The route to a unit's own cell has no steps, so its cost and its exposure are 0.
