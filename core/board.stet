@@ -1,5 +1,6 @@
 // The part of a game that stays the same from one placement to the next: the terrain, the rivers,
 // and what they cost. It's turned into bitboards once, so that no query has to.
+import ./goings { Going }
 import ./grid { Cell, Direction }
 import ./planes { Layout, Plane }
 
@@ -29,21 +30,12 @@ BoardError is Shown {
   }
 }
 
-// All the cells that a gait can enter for the same cost.
-pub data Ground { cost: Cost, cells: Plane }
-
-// A gait, as it applies to one board. The grounds don't overlap, and the cheapest comes first.
-pub data Going { grounds: List<Ground>, river: Size? }
-
-// Returns the most steps that some points could pay for.
-pub inline fn Going.most_steps(self, points: Size) -> Size {
-  if @grounds.first() is some(cheapest) { points / cheapest.cost } else { 0 }
-}
-
 pub type Board {
   internal readonly layout: Layout,
   // For each direction, the cells that have a river on that side.
   internal readonly rivers: List<Plane>,
+  // The cells that have a river on any side.
+  internal readonly banks: Plane,
   // For each gait.
   internal readonly goings: List<Going>,
 }
@@ -54,10 +46,14 @@ pub fn Board.new(terrain: [List<Size>], rivers: [River], gaits: [Gait]) -> Board
   layout = Layout(terrain.first()?.size else 0, terrain.size)
   if terrain.find_where(row => row.size != layout.width) is some(row) { fail :uneven_row(row) }
 
+  by_side = river_planes(layout, rivers)
   Board {
     layout,
-    rivers: river_planes(layout, rivers),
-    goings: gaits.map(gait => Going { grounds: grounds(layout, terrain, gait), river: gait.river }),
+    banks: List.filled_by(layout.size(), index => banks_in(by_side, index)),
+    rivers: by_side,
+    goings: gaits.map(
+      gait => Going(grounds(layout, terrain, gait), gait.river, not rivers.is_empty())
+    ),
   }
 }
 
@@ -73,7 +69,14 @@ fn river_planes(layout: Layout, rivers: [River]) -> List<Plane> {
   by_side
 }
 
-fn grounds(layout: Layout, terrain: [List<Size>], gait: Gait) -> List<Ground> {
+fn banks_in(rivers: [Plane], index: Int) -> u32 {
+  var banks: u32 = 0
+  for plane in rivers { banks |= plane[index] }
+  banks
+}
+
+// Returns the cells that a gait can enter for each cost.
+fn grounds(layout: Layout, terrain: [List<Size>], gait: Gait) -> Map<Cost, Plane> {
   var by_cost = Map<Cost, Plane>()
   for row, kinds in terrain {
     for column, kind in kinds {
@@ -84,7 +87,7 @@ fn grounds(layout: Layout, terrain: [List<Size>], gait: Gait) -> List<Ground> {
     }
   }
 
-  by_cost.map((cost, cells) => Ground { cost, cells }).sorted_by(ground => ground.cost)
+  by_cost
 }
 
 pub fn Board.width(self) -> Size { @layout.width }

@@ -1,155 +1,148 @@
 // A frame is a part of the board that's 32 columns by 16 or 32 rows, and a window is a bitboard of
 // one. A window fits in a few vector registers, with a row in each lane.
-import ./area { Piece }
 import ./grid { Cell, Direction }
 import ./planes { Layout, strip_width }
 
 pub const short_rows = 16
 pub const tall_rows = planes.min_stride
 
-// A radius up to this one always fits in a frame.
-pub const max_radius = 15
+// A frame has at least this many columns on each side of its center, unless the board ends first.
+pub const frame_radius = 15
+
+// Some rows of one strip, which is how a search hands over the cells that it has found.
+pub type Block = [u32; short_rows]
 
 // A frame may straddle two strips. Its top row is even, so a lane is odd just when its row is.
 pub type Frame {
-  pub readonly rows: Size,
-  top: Size,
-  strip: Size,
-  // How many of that strip's columns are west of the frame.
-  shift: Int where 0 <= it < strip_width,
+  pub readonly top: Size,
+  pub readonly left: Size,
   // The indexes of its top row's two words. They're the same if it's all in one strip.
-  pub readonly west: Size,
-  pub readonly east: Size,
+  west: Size,
+  east: Size,
 }
 
-// Returns a frame that has all of the board's cells within some distance of one, if any frame does.
-pub inline fn Frame.around(layout: Layout, center: Cell, radius: Int) -> Frame? {
-  require layout.has(center), radius >= 0
+// Returns the frame of n rows that has a cell in its middle, or as near as the board's edges allow.
+pub inline fn Frame.around<n>(layout: Layout, center: Cell) -> Frame {
+  require layout.has(center)
 
-  (left, right) = (max(center.column - radius, 0), min(center.column + radius, layout.width - 1))
-  (top, bottom) = (max(center.row - radius, 0) & ~1, min(center.row + radius, layout.height - 1))
-  if right - left >= strip_width or bottom - top >= tall_rows { return none }
-
-  rows = if bottom - top < short_rows { short_rows } else { tall_rows }
-  first_row = min(top, layout.stride - rows)
-  (west_strip, east_strip) = (left / strip_width, right / strip_width)
-  Frame {
-    rows,
-    top: first_row,
-    strip: west_strip,
-    shift: if west_strip == east_strip { 0 } else { left % strip_width },
-    west: layout.index(west_strip, first_row),
-    east: layout.index(east_strip, first_row),
-  }
+  left = max(min(center.column - frame_radius, layout.width - strip_width), 0)
+  top = max(min(center.row - (n / 2 - 1), layout.height + 1 - n), 0) & ~1
+  west = layout.index(left / strip_width, top)
+  Frame { top, left, west, east: if left % strip_width == 0 { west } else { west + layout.stride } }
 }
 
 // Returns the part of a plane that's in the frame.
 pub inline fn Frame.load<n>(self, plane: [u32]) -> [u32; n] {
   (west, east) = (plane[@west..@west + n], plane[@east..@east + n])
-  var window = [u32(0); n]
-
-  // The east word is shifted twice, so that none of it is left if the frame is in one strip.
-  for k in 0..n {
-    window[k] = (west[k] >> @shift) | ((east[k] <<% 1) <<% (31 - @shift))
-  }
-
-  window
+  shift = @left & (strip_width - 1)
+  in_west = u32.max_value() <<% shift
+  window_of<n>(k => ((west[k] & in_west) | (east[k] & ~in_west)).rotate_right(shift))
 }
 
 // Returns a window of one cell.
 pub inline fn Frame.only<n>(self, cell: Cell) -> [u32; n] {
   lane = u32(cell.row - @top)
-  bit = u32(1) << (cell.column - @left())
-  var window = [u32(0); n]
+  bit = u32(1) << (cell.column - @left)
+  window_of<n>(k => if u32(k) == lane { bit } else { 0 })
+}
+
+// Returns a window of a short frame, as a tall frame around the same cell sees it.
+pub inline fn Frame.heighten(self, short: Frame, window: Block) -> [u32; tall_rows] {
+  above = u32(short.top - @top)
+  window_of<tall_rows>(k => {
+    lane = u32(k) -% above
+    bits = window[Int(lane & 15)]
+    if lane < short_rows { bits } else { 0 }
+  })
+}
+
+// Says whether the frame has all of the board's rows that are within some distance of a window's.
+pub inline fn Frame.has_rows_near<n>(self, layout: Layout, window: [u32; n], margin: Int) -> Bool {
+  var rows: u32 = 0
   for k in 0..n {
-    window[k] = if u32(k) == lane { bit } else { 0 }
+    rows |= if window[k] != 0 { u32(1) << k } else { 0 }
   }
 
-  window
+  has_margin(rows, margin, @top, n, layout.height)
 }
 
-// Returns a window of the cells that are on the board.
-pub inline fn Frame.on_board<n>(self, layout: Layout) -> [u32; n] {
-  @rectangle<n>(Cell(0, 0), Cell(layout.width, layout.height))
+pub inline fn Frame.has_columns_near<n>(
+  self,
+  layout: Layout,
+  window: [u32; n],
+  margin: Int,
+) -> Bool {
+  var columns: u32 = 0
+  for k in 0..n { columns |= window[k] }
+  has_margin(columns, margin, @left, strip_width, layout.width)
 }
 
-// Returns a window of the cells whose column and row are both within some distance of a cell's.
-pub inline fn Frame.square<n>(self, center: Cell, radius: Int) -> [u32; n] {
-  start = Cell(center.column - radius, center.row - radius)
-  @rectangle<n>(start, Cell(center.column + radius + 1, center.row + radius + 1))
+// A frame has `size` of the board's `total` rows or columns, from `start`, and a bit is set for
+// each that's in use. This says whether each end has a margin of unused ones, or is the board's
+// edge.
+pub inline fn has_margin(used: u64, margin: Int, start: Int, size: Int, total: Int) -> Bool {
+  (start == 0 or used.trailing_zeros() >= margin)
+    and (start + size >= total or used.bit_width() + margin <= size)
 }
 
-// The end's column and row aren't included, and whatever is outside the frame is cut off.
-inline fn Frame.rectangle<n>(self, start: Cell, end: Cell) -> [u32; n] {
-  bits = @columns_before(end.column) & ~@columns_before(start.column)
-  (first, last) = (u32((start.row - @top).clamp(0, n)), u32((end.row - @top).clamp(0, n)))
-  var window = [u32(0); n]
-  for k in 0..n {
-    window[k] = if (first <= u32(k)) & (u32(k) < last) { bits } else { 0 }
-  }
-
-  window
-}
-
-inline fn Frame.columns_before(self, column: Int) -> u32 {
-  u32((1 << (column - @left()).clamp(0, strip_width)) - 1)
-}
-
-inline fn Frame.left(self) -> Int { @strip * strip_width + @shift }
-
-// Returns the parts of a window's row that are in the frame's west and east strips.
-pub inline fn Frame.split(self, row: u32) -> (u32, u32) {
-  (row <<% @shift, (row >> 1) >> (31 - @shift))
-}
-
-// Returns a window's cells, in reading order.
-pub fn Frame.pieces(self, window: [u32]) -> List<Piece> {
-  var pieces = List<Piece>()
-  pieces.reserve(2 * window.size)
-  for lane, bits in window {
-    (west, east) = @split(bits)
-    if west != 0 {
-      pieces.push(Piece { row: @top + lane, strip: @strip, bits: west })
-    }
-
-    if east != 0 {
-      pieces.push(Piece { row: @top + lane, strip: @strip + 1, bits: east })
+// Hands over a window's cells, as blocks with their strips and their top rows.
+pub inline fn Frame.split<n>(self, window: [u32; n], put: fn(Int, Int, Block)) {
+  shift = @left & (strip_width - 1)
+  in_west = u32.max_value() <<% shift
+  for part in 0..n / short_rows {
+    rows = window_of<short_rows>(k => window[part * short_rows + k].rotate_left(shift))
+    for side in 0..2 {
+      mask = if side == 0 { in_west } else { ~in_west }
+      block = window_of<short_rows>(k => rows[k] & mask)
+      if not is_empty(block) {
+        put(@left / strip_width + side, @top + part * short_rows, block)
+      }
     }
   }
-
-  pieces
 }
 
 // Moves every cell of a window a step. Those that leave the frame are lost.
 pub inline fn step<n>(window: [u32; n], direction: Direction) -> [u32; n] {
-  var from_row = [u32(0); n], moved = [u32(0); n]
-  match direction {
-    :east | :west => from_row = window
-    :south_east | :south_west => for k in 0..n {
-      from_row[k] = if k > 0 { window[k - 1] } else { 0 }
-    }
-    :north_east | :north_west => for k in 0..n {
-      from_row[k] = if k < n - 1 { window[k + 1] } else { 0 }
-    }
-  }
-
   // A step to an even row comes from an odd one, which sits further east, and the other way about.
   match direction {
-    :east => for k in 0..n { moved[k] = from_row[k] <<% 1 }
-    :west => for k in 0..n { moved[k] = from_row[k] >> 1 }
-    :south_east | :north_east => for k in 0..n { moved[k] = from_row[k] <<% (1 - (k & 1)) }
-    :south_west | :north_west => for k in 0..n { moved[k] = from_row[k] >> (k & 1) }
+    :east => window_of<n>(k => window[k] <<% 1)
+    :west => window_of<n>(k => window[k] >> 1)
+    :south_east => slant_east(to_south(window))
+    :south_west => slant_west(to_south(window))
+    :north_east => slant_east(to_north(window))
+    :north_west => slant_west(to_north(window))
+  }
+}
+
+inline fn to_south<n>(window: [u32; n]) -> [u32; n] {
+  var moved = [u32(0); n]
+  for k in 0..n {
+    moved[k] = if k > 0 { window[k - 1] } else { 0 }
   }
 
   moved
 }
 
+inline fn to_north<n>(window: [u32; n]) -> [u32; n] {
+  var moved = [u32(0); n]
+  for k in 0..n {
+    moved[k] = if k < n - 1 { window[k + 1] } else { 0 }
+  }
+
+  moved
+}
+
+inline fn slant_east<n>(window: [u32; n]) -> [u32; n] {
+  window_of<n>(k => window[k] <<% (1 - (k & 1)))
+}
+
+inline fn slant_west<n>(window: [u32; n]) -> [u32; n] { window_of<n>(k => window[k] >> (k & 1)) }
+
 // Returns the cells that are beside any of a window's.
 pub inline fn neighbors<n>(window: [u32; n]) -> [u32; n] {
-  level = either(step(window, :east), step(window, :west))
-  south = either(step(window, :south_east), step(window, :south_west))
-  north = either(step(window, :north_east), step(window, :north_west))
-  either(level, either(south, north))
+  (east, west) = (step(window, :east), step(window, :west))
+  touched = window_of<n>(k => window[k] | (if k & 1 == 1 { east[k] } else { west[k] }))
+  either(either(to_south(touched), to_north(touched)), either(east, west))
 }
 
 pub inline fn is_empty<n>(window: [u32; n]) -> Bool {
@@ -158,14 +151,14 @@ pub inline fn is_empty<n>(window: [u32; n]) -> Bool {
   bits == 0
 }
 
-pub inline fn either<n>(a: [u32; n], b: [u32; n]) -> [u32; n] { combine(a, b, (x, y) => x | y) }
+pub inline fn either<n>(a: [u32; n], b: [u32; n]) -> [u32; n] { window_of<n>(k => a[k] | b[k]) }
 
-pub inline fn both<n>(a: [u32; n], b: [u32; n]) -> [u32; n] { combine(a, b, (x, y) => x & y) }
+pub inline fn both<n>(a: [u32; n], b: [u32; n]) -> [u32; n] { window_of<n>(k => a[k] & b[k]) }
 
-pub inline fn without<n>(a: [u32; n], b: [u32; n]) -> [u32; n] { combine(a, b, (x, y) => x & ~y) }
+pub inline fn without<n>(a: [u32; n], b: [u32; n]) -> [u32; n] { window_of<n>(k => a[k] & ~b[k]) }
 
-pub inline fn combine<n>(a: [u32; n], b: [u32; n], operation: fn(u32, u32) -> u32) -> [u32; n] {
+pub inline fn window_of<n>(row: fn(Int) -> u32) -> [u32; n] {
   var window = [u32(0); n]
-  for k in 0..n { window[k] = operation(a[k], b[k]) }
+  for k in 0..n { window[k] = row(k) }
   window
 }

@@ -1,9 +1,20 @@
-import ./area { Area }
+import ./area { Area, Piece }
 
-fn cells_of(frame: Frame, window: [u32]) -> List<Cell> { Area.of(frame.pieces(window)).cells() }
+fn cells_of<n>(frame: Frame, window: [u32; n]) -> List<Cell> {
+  var pieces = List<Piece>()
+  frame.split(window, (strip, top, block) => {
+    for lane, bits in block {
+      if bits != 0 { pieces.push(Piece { row: top + lane, strip, bits }) }
+    }
+  })
 
-// Expects a frame to show every cell within the radius in its place, and nothing off the board.
-fn expect_covers<n>(frame: Frame, layout: Layout, center: Cell, radius: Int) {
+  Area.of(pieces).cells()
+}
+
+// Expects a frame to say whether it has every cell within the radius, and if so to show each in its
+// place. It returns the answer.
+fn covers<n>(layout: Layout, center: Cell, radius: Int) -> Bool {
+  frame = Frame.around<n>(layout, center)
   var plane = layout.empty_plane(), near = List<Cell>()
   for row in 0..layout.height {
     for column in 0..layout.width {
@@ -12,10 +23,12 @@ fn expect_covers<n>(frame: Frame, layout: Layout, center: Cell, radius: Int) {
   }
 
   for cell in near { layout.set(edit plane, cell) }
-  expect cells_of(frame, frame.load<n>(plane)) == near
-  expect cells_of(frame, frame.only<n>(center)) == [center]
-  on_board = Set.of(cells_of(frame, frame.on_board<n>(layout)))
-  expect on_board.all(cell => layout.has(cell)) and near.all(cell => on_board.has(cell))
+  only = frame.only<n>(center)
+  is_covered =
+    frame.has_rows_near(layout, only, radius) and frame.has_columns_near(layout, only, radius)
+  expect cells_of(frame, only) == [center]
+  expect (cells_of(frame, frame.load<n>(plane)) == near) == is_covered
+  is_covered
 }
 
 type Extent = Int where 1 <= it <= 70
@@ -24,20 +37,24 @@ type Radius = Int where 0 <= it <= 20
 test "a frame covers its radius" (width: Extent, height: Extent, x: u8, y: u8, radius: Radius) {
   layout = Layout(width, height)
   center = Cell(x % width, y % height)
-  match Frame.around(layout, center, radius) {
-    none => expect radius > 15 and max(width, height) > 32
-    some(frame) if frame.rows == short_rows =>
-      expect_covers<short_rows>(frame, layout, center, radius)
-    some(frame) => {
-      expect radius > 7
-      expect_covers<tall_rows>(frame, layout, center, radius)
-    }
-  }
+  expect covers<short_rows>(layout, center, radius) or radius > 7
+  expect covers<tall_rows>(layout, center, radius) or (radius > 15 and max(width, height) > 32)
+}
+
+test "a tall frame shows a short one's cells in their places" (
+  height: Extent,
+  y: u8,
+  window: Block,
+) {
+  (layout, center) = (Layout(32, height), Cell(0, y % height))
+  (short, tall) =
+    (Frame.around<short_rows>(layout, center), Frame.around<tall_rows>(layout, center))
+  expect cells_of(tall, tall.heighten(short, window)) == cells_of(short, window)
 }
 
 test "a step moves each cell to its neighbor" (window: [u32; 16], direction: Direction) {
   layout = Layout(32, 16)
-  frame = Frame.around(layout, Cell(0, 0), 32) else panic("the board is one frame")
+  frame = Frame.around<16>(layout, Cell(0, 0))
   expected = cells_of(frame, window).map(cell => cell.neighbor(direction))
   expect cells_of(frame, step(window, direction)) == expected.filter(cell => layout.has(cell))
 }

@@ -1,6 +1,6 @@
 // A number for each cell of a board, packed as one plane for each binary digit. One operation on
 // a word then works on the numbers of 32 cells.
-import ./frames { Frame }
+import ./frames { Block, short_rows }
 import ./grid { Cell }
 import ./planes { Layout }
 
@@ -59,27 +59,17 @@ pub fn Numbers.increment(edit self, index: Int, bits: u32) {
   if carry != 0 { panic("a number outgrew its digits") }
 }
 
-// Adds 1 to the number of each cell in a window.
-pub simd fn Numbers.increment_window<n>(edit self, frame: Frame, window: [u32; n]) {
-  var west = [u32(0); n], east = [u32(0); n]
-  for k in 0..n { (west[k], east[k]) = frame.split(window[k]) }
-  @increment_rows(frame.west, west)
-  if frame.east != frame.west { @increment_rows(frame.east, east) }
-}
-
-// It doesn't stop when the carry runs out, since that branch would cost more than it saves.
-inline fn Numbers.increment_rows<n>(edit self, index: Int, bits: [u32; n]) {
-  var carry = bits
-  for digit in 0..@digits {
-    at = digit * @layout.size() + index
-    edit words = @words[at..at + n]
-    var before = [u32(0); n]
-    for k in 0..n { before[k] = words[k] }
-    for k in 0..n { words[k] = before[k] ^ carry[k] }
-    for k in 0..n { carry[k] &= before[k] }
+// Adds 1 to the number of each cell of a block, whose top row is at an index.
+pub inline fn Numbers.increment_block(edit self, index: Int, block: Block) {
+  var carry = block, at = index
+  loop {
+    edit words = @words[at..at + short_rows]
+    before = frames.window_of<short_rows>(k => words[k])
+    for k in 0..short_rows { words[k] = before[k] ^ carry[k] }
+    carry = frames.both(carry, before)
+    if frames.is_empty(carry) { return }
+    at += @layout.size()
   }
-
-  if not frames.is_empty(carry) { panic("a number outgrew its digits") }
 }
 
 // Returns a bit for each of the numbers at an index, which is set if it's no less than the given

@@ -1,62 +1,152 @@
-// Chooses the fastest search that a unit's reach allows, and keeps scratch space between units.
+// Tries the fastest search that a unit's reach is likely to fit, and then the larger ones. It keeps
+// their scratch space from one unit to the next.
 import ./area { Piece }
-import ./board { Board }
-import ./frames { short_rows, tall_rows }
 import ./numbers { Numbers }
+import ./planes { Layout }
+import ./board { Board }
+import ./goings { Going }
+import ./frames { Block, Frame, frame_radius, short_rows, tall_rows }
+import ./ranges { Ranges }
 import ./units { Occupancy, Unit }
 import ./waves { Sweep }
-import ./windows { Plan, Question }
+import ./windows
 
-// The sweep is as large as the board, so it isn't made until a unit needs it.
-pub type Scout { board: read Board, occupancy: read Occupancy, history: List<u32>, sweep: Sweep? }
+// A window has to take every wave, even an empty one, so past this the sparse search is better.
+const max_waves = 500
 
-pub fn Scout.new(board: Board, occupancy: Occupancy) -> Scout {
-  Scout { board, occupancy, history: [], sweep: none }
+pub type Question = stops | strikes
+
+// Each search's scratch space is made when a unit first needs it.
+pub type Scout {
+  board: read Board,
+  occupancy: read Occupancy,
+  short_history: List<[u32; short_rows]> = [],
+  tall_history: List<[u32; tall_rows]> = [],
+  sweep: Sweep? = none,
 }
 
-pub fn Scout.find(edit self, unit: Unit, question: Question) -> List<Piece> {
-  if windows.plan_for(@board, unit, question) is some(plan) {
-    if plan.frame.rows == short_rows {
-      if @find_near<short_rows>(unit, plan, question) is some(window) {
-        return plan.frame.pieces(window)
-      }
-    } else if @find_near<tall_rows>(unit, plan, question) is some(window) {
-      return plan.frame.pieces(window)
+pub fn Scout.new(board: Board, occupancy: Occupancy) -> Scout { Scout { board, occupancy } }
+
+// What a search in a window is asked.
+data Task { unit: read Unit, going: read Going, waves: Size, ranges: Ranges }
+
+// Finds the cells that answer a question about a unit, and hands each of them over just once. If a
+// window has them, they go to `put_block`, which may get some that are off the board too.
+pub inline fn Scout.search(
+  edit self,
+  unit: Unit,
+  question: Question,
+  put_block: fn(Int, Int, Block),
+) -> List<Piece> {
+  going = @board.goings[unit.gait]
+  task = Task {
+    unit,
+    going,
+    waves: going.waves(unit.allowance),
+    ranges: if question is :stops { ranges.in_place } else { Ranges.of(unit.attacks) },
+  }
+
+  if task.ranges.is_empty() { return [] }
+  if task.waves <= max_waves {
+    if task.waves < short_rows / 2 * going.usual_delay - 2 and @search_short(task, put_block) {
+      return []
     }
+
+    if @search_tall(task, put_block) { return [] }
   }
 
-  @find_far(unit, question)
+  @search_sparse(unit, question)
 }
 
-// Adds 1 to the count of each cell that a unit can strike.
-pub fn Scout.count_strikes(edit self, unit: Unit, edit counts: Numbers) {
-  is_counted = match windows.plan_for(@board, unit, :strikes) {
-    some(plan) if plan.frame.rows == short_rows => @count_near<short_rows>(unit, plan, edit counts)
-    some(plan) => @count_near<tall_rows>(unit, plan, edit counts)
-    none => false
+inline fn Scout.search_short(edit self, task: Task, put_block: fn(Int, Int, Block)) -> Bool {
+  (layout, margin) = (@board.layout, task.ranges.longest())
+  frame = Frame.around<short_rows>(layout, task.unit.cell)
+  stops = windows.stops(
+    @board,
+    @occupancy,
+    task.unit,
+    task.going,
+    task.waves,
+    frame,
+    edit @short_history,
+  ) else return false
+  if task.waves + margin > frame_radius and not frame.has_columns_near(layout, stops, margin) {
+    return false
   }
 
-  if is_counted { return }
-  for piece in @find_far(unit, :strikes) {
-    counts.increment(@board.layout.index(piece.strip, piece.row), piece.bits)
+  if frame.has_rows_near(layout, stops, margin) {
+    frame.split(windows.strikes(task.ranges, stops), put_block)
+    return true
   }
+
+  tall = Frame.around<tall_rows>(layout, task.unit.cell)
+  strike_tall(layout, tall, tall.heighten(frame, stops), task.ranges, put_block)
 }
 
-inline fn Scout.count_near<n>(edit self, unit: Unit, plan: Plan, edit counts: Numbers) -> Bool {
-  window = @find_near<n>(unit, plan, :strikes) else return false
-  counts.increment_window(plan.frame, window)
+simd fn Scout.search_tall(edit self, task: Task, put_block: fn(Int, Int, Block)) -> Bool {
+  layout = @board.layout
+  frame = Frame.around<tall_rows>(layout, task.unit.cell)
+  stops = windows.stops(
+    @board,
+    @occupancy,
+    task.unit,
+    task.going,
+    task.waves,
+    frame,
+    edit @tall_history,
+  ) else return false
+  frame.has_columns_near(layout, stops, task.ranges.longest())
+    and strike_tall(layout, frame, stops, task.ranges, put_block)
+}
+
+simd fn strike_tall(
+  layout: Layout,
+  frame: Frame,
+  stops: [u32; tall_rows],
+  ranges: Ranges,
+  put_block: fn(Int, Int, Block),
+) -> Bool {
+  if not frame.has_rows_near(layout, stops, ranges.longest()) { return false }
+  frame.split(windows.strikes(ranges, stops), put_block)
   true
 }
 
-inline fn Scout.find_near<n>(edit self, unit: Unit, plan: Plan, question: Question) -> [u32; n]? {
-  windows.search<n>(@board, @occupancy, unit, plan, question, edit @history)
-}
-
-fn Scout.find_far(edit self, unit: Unit, question: Question) -> List<Piece> {
+fn Scout.search_sparse(edit self, unit: Unit, question: Question) -> List<Piece> {
   if @sweep is none { @sweep = Sweep(@board.layout) }
   edit sweep = @sweep else panic("it was just made")
   match question {
     :stops => sweep.stops(@board, @occupancy, unit)
     :strikes => sweep.strikes(@board, @occupancy, unit)
+  }
+}
+
+pub simd fn Scout.find(edit self, unit: Unit, question: Question) -> List<Piece> {
+  layout = @board.layout
+  var pieces = List<Piece>()
+  sparse = @search(
+    unit,
+    question,
+    (strip, top, block) => add_pieces(layout, strip, top, block, edit pieces),
+  )
+  if sparse.is_empty() { pieces } else { sparse }
+}
+
+fn add_pieces(layout: Layout, strip: Int, top: Int, block: Block, edit pieces: List<Piece>) {
+  for lane, row_bits in block {
+    bits = row_bits & layout.bits_on_board(strip, top + lane)
+    if bits != 0 { pieces.push(Piece { row: top + lane, strip, bits }) }
+  }
+}
+
+// Adds 1 to the count of each cell that a unit can strike.
+pub inline fn Scout.count_strikes(edit self, unit: Unit, edit counts: Numbers) {
+  layout = @board.layout
+  sparse = @search(
+    unit,
+    :strikes,
+    (strip, top, block) => counts.increment_block(layout.index(strip, top), block),
+  )
+  for piece in sparse {
+    counts.increment(layout.index(piece.strip, piece.row), piece.bits)
   }
 }

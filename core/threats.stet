@@ -10,7 +10,7 @@ pub type ThreatMap { counts: Numbers }
 
 // Counts the units that pass a test. Each one's attacks are merged into one set of
 // cells before that's added, which is why it can't count twice.
-internal fn ThreatMap.of(
+internal simd fn ThreatMap.of(
   board: Board,
   occupancy: Occupancy,
   units: [Unit],

@@ -5,7 +5,8 @@
 // that gets no cells is never visited, so large costs take no longer than small ones.
 import sorted { SortedMap }
 import ./area { Canvas, Piece }
-import ./board { Board, Ground }
+import ./board { Board }
+import ./goings { Ground }
 import ./grid { Direction }
 import ./planes { Layout }
 import ./units { Occupancy, Unit }

@@ -5,8 +5,8 @@ import random
 
 data Game { board: Board, units: List<Unit> }
 
-// Scaling every cost and allowance changes no answer, but a large scale rules out the vector
-// search.
+// Scaling every cost and allowance changes no answer, and nor does a toll that's a point dearer
+// than its scale. But then costs have no common factor, which rules out the vector searches.
 fn game(width: Size, unit_count: Size, scale: Int) -> Game {
   var rng = random.new(7)
   terrain = List.filled_by(width, _ => List.filled_by(width, _ => Size(max(rng.between(-6, 3), 0))))
@@ -18,10 +18,15 @@ fn game(width: Size, unit_count: Size, scale: Int) -> Game {
   while cells.size < unit_count { cells.add(Cell(rng.below(width), rng.below(width))) }
   units = cells.keys().map(cell => {
     attack = Attack { min_range: rng.between(1, 2), max_range: rng.between(2, 3) }
-    Unit { cell, side: rng.below(3), allowance: scale * rng.between(1, 14), attacks: [attack] }
+    Unit {
+      cell,
+      side: rng.below(3),
+      allowance: scale * (rng.between(1, 14) + 1) - 1,
+      attacks: [attack],
+    }
   })
 
-  gait = Gait { costs: [scale, 2 * scale, 3 * scale, none], river: scale }
+  gait = Gait { costs: [scale, 2 * scale, 3 * scale, none], river: scale + Int(scale > 1) }
   Game { board: Board(terrain, rivers, [gait]), units }
 }
 

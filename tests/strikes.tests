@@ -45,15 +45,17 @@ test "strike areas agree with the plain version" (seed: u64) {
   }
 }
 
-// Units with such large allowances get the sparse search, wherever they stand.
+// With a little added to each cost, they have no common factor, so units with such large allowances
+// get the sparse search, wherever they stand. No route is long enough for that to add up to 999.
 test "the answers are the same when every cost and allowance is a thousand times as large" (
   seed: u64,
 ) {
   scene = generated(seed)
+  added = each(0, 1)
   var scaled = copy scene
   for edit gait in scaled.gaits {
-    gait.costs = gait.costs.map(cost => cost.map(points => Cost(points * 1000)))
-    gait.river = gait.river.map(points => Size(points * 1000))
+    gait.costs = gait.costs.map(cost => cost.map(points => Cost(points * 1000 + added)))
+    gait.river = gait.river.map(points => Size(points * 1000 + 2 * added))
   }
 
   for edit unit in scaled.units { unit.allowance = unit.allowance * 1000 + 999 }
