@@ -49,7 +49,7 @@ pub fn Board.new(terrain: [List<Size>], rivers: [River], gaits: [Gait]) -> Board
   by_side = river_planes(layout, rivers)
   Board {
     layout,
-    banks: List.filled_by(layout.size(), index => banks_in(by_side, index)),
+    banks: List.filled_by(layout.size, index => banks_in(by_side, index)),
     rivers: by_side,
     goings: gaits.map(
       gait => Going(grounds(layout, terrain, gait), gait.river, not rivers.is_empty())

@@ -16,15 +16,15 @@ pub fn Numbers.new(layout: Layout, largest: Int) -> Numbers {
   require largest >= 0
 
   digits = largest.bit_width()
-  Numbers { layout, digits, words: List.filled(digits * layout.size(), u32(0)) }
+  Numbers { layout, digits, words: List.filled(digits * layout.size, u32(0)) }
 }
 
 pub inline fn Numbers.plane(self, digit: Int) -> [u32] {
-  @words[digit * @layout.size()..][..@layout.size()]
+  @words[digit * @layout.size..][..@layout.size]
 }
 
 // Returns one digit of the 32 numbers at an index of the layout.
-pub fn Numbers.word(self, digit: Int, index: Int) -> u32 { @words[digit * @layout.size() + index] }
+pub fn Numbers.word(self, digit: Int, index: Int) -> u32 { @words[digit * @layout.size + index] }
 
 pub fn Numbers.get(self, cell: Cell) -> Int {
   index = @layout.index_of(cell)
@@ -42,7 +42,7 @@ pub fn Numbers.set(edit self, cell: Cell, number: Int) {
   index = @layout.index_of(cell)
   bit = planes.bit_of(cell)
   for digit in 0..@digits {
-    edit word = @words[digit * @layout.size() + index]
+    edit word = @words[digit * @layout.size + index]
     word = (word & ~bit) | (repeated_digit(number, digit) & bit)
   }
 }
@@ -51,7 +51,7 @@ pub fn Numbers.set(edit self, cell: Cell, number: Int) {
 pub fn Numbers.increment(edit self, index: Int, bits: u32) {
   var carry = bits
   for digit in 0..@digits {
-    edit word = @words[digit * @layout.size() + index]
+    edit word = @words[digit * @layout.size + index]
     (word, carry) = (word ^ carry, word & carry)
     if carry == 0 { break }
   }
@@ -68,7 +68,7 @@ pub inline fn Numbers.increment_block(edit self, index: Int, block: Block) {
     for k in 0..short_rows { words[k] = before[k] ^ carry[k] }
     carry = frames.both(carry, before)
     if frames.is_empty(carry) { return }
-    at += @layout.size()
+    at += @layout.size
   }
 }
 

@@ -9,6 +9,9 @@ pub const strip_width = 32
 // fits in it (frames.stet).
 pub const min_stride = 32
 
+// A board that's larger than a frame is padded until a field fits in it (tiles.stet).
+pub const field_rows = 64
+
 // One bit for each cell of a board. Bits that aren't on the board are always 0.
 pub type Plane = List<u32>
 
@@ -18,21 +21,28 @@ pub type Layout {
   pub readonly height: Size,
   pub readonly strips: Size,
   pub readonly stride: Size,
+  // The number of words in a plane.
+  pub readonly size: Size,
 }
 
 pub fn Layout.new(width: Size, height: Size) -> Layout {
-  stride = max(height.round_up(2), min_stride)
-  Layout { width, height, strips: width.ceil_div(strip_width), stride }
+  strips = width.ceil_div(strip_width)
+  if strips <= 1 and height <= min_stride {
+    return Layout { width, height, strips, stride: min_stride, size: min_stride }
+  }
+
+  stride = max(height.round_up(2), field_rows)
+  Layout { width, height, strips, stride, size: max(strips, 2) * stride }
 }
+
+// Says whether one frame has the whole board.
+pub fn Layout.is_small(self) -> Bool { @stride == min_stride }
 
 pub fn Layout.has(self, cell: Cell) -> Bool {
   0 <= cell.column < @width and 0 <= cell.row < @height
 }
 
-// Returns the number of words in a plane.
-pub fn Layout.size(self) -> Size { @strips * @stride }
-
-pub fn Layout.empty_plane(self) -> Plane { List.filled(@size(), u32(0)) }
+pub fn Layout.empty_plane(self) -> Plane { List.filled(@size, u32(0)) }
 
 pub fn Layout.index(self, strip: Int, row: Int) -> Int { strip * @stride + row }
 

@@ -5,6 +5,8 @@ import ./numbers { Numbers }
 import ./planes { Layout }
 import ./board { Board }
 import ./goings { Going }
+import ./fields { Notes }
+import ./tiles { Field }
 import ./frames { Block, Frame, frame_radius, short_rows, tall_rows }
 import ./ranges { Ranges }
 import ./units { Occupancy, Unit }
@@ -14,6 +16,9 @@ import ./windows
 // A window has to take every wave, even an empty one, so past this the sparse search is better.
 const max_waves = 500
 
+// A unit that gets this many steps on its usual ground is likely to fit in a short frame.
+const short_radius = 6
+
 pub type Question = stops | strikes
 
 // Each search's scratch space is made when a unit first needs it.
@@ -22,6 +27,7 @@ pub type Scout {
   occupancy: read Occupancy,
   short_history: List<[u32; short_rows]> = [],
   tall_history: List<[u32; tall_rows]> = [],
+  notes: Notes = Notes(),
   sweep: Sweep? = none,
 }
 
@@ -47,15 +53,24 @@ pub inline fn Scout.search(
   }
 
   if task.ranges.is_empty() { return [] }
-  if task.waves <= max_waves {
-    if task.waves < short_rows / 2 * going.usual_delay - 2 and @search_short(task, put_block) {
-      return []
-    }
+  if task.waves <= max_waves and @search_windows(task, put_block) { return [] }
+  @search_sparse(unit, question)
+}
 
-    if @search_tall(task, put_block) { return [] }
+// Returns false, and hands nothing over, if the unit gets too far.
+inline fn Scout.search_windows(edit self, task: Task, put_block: fn(Int, Int, Block)) -> Bool {
+  // How far a unit gets on its usual ground is only a guess, but a wrong one just wastes a search.
+  usual = task.going.usual_delay
+  is_near = task.waves <= short_radius * usual
+  if is_near and @search_short(task, put_block) { return true }
+
+  margin = task.ranges.longest()
+  if (task.waves + margin <= frame_radius or @board.layout.is_small())
+      and @search_tall(task, put_block) {
+    return true
   }
 
-  @search_sparse(unit, question)
+  margin < ranges.far and @search_field(task, put_block)
 }
 
 inline fn Scout.search_short(edit self, task: Task, put_block: fn(Int, Int, Block)) -> Bool {
@@ -108,6 +123,22 @@ simd fn strike_tall(
 ) -> Bool {
   if not frame.has_rows_near(layout, stops, ranges.longest()) { return false }
   frame.split(windows.strikes(ranges, stops), put_block)
+  true
+}
+
+simd fn Scout.search_field(edit self, task: Task, put_block: fn(Int, Int, Block)) -> Bool {
+  field = Field.around(@board.layout, task.unit.cell)
+  stops = fields.stops(
+    @board,
+    @occupancy,
+    task.unit,
+    task.going,
+    task.waves,
+    field,
+    task.ranges.longest(),
+    edit @notes,
+  ) else return false
+  field.split(fields.strikes(task.ranges, stops), put_block)
   true
 }
 

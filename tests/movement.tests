@@ -1,6 +1,6 @@
 import hexthreat { Cell, Gait, Placement, River }
 import ./plain { Rules }
-import ./scenes { Scene, drawn, generated }
+import ./scenes { Scene, campaign, drawn, generated }
 
 fn stops(scene: Scene) -> List<Text> {
   board = scene.board()
@@ -64,7 +64,14 @@ test "the largest costs and allowances take no longer than small ones" {
 }
 
 test "movement areas agree with the plain version" (seed: u64) {
-  scene = generated(seed)
+  expect_plain_stops(generated(seed))
+}
+
+test "movement areas agree with the plain version across a large board" (seed: u64) {
+  expect_plain_stops(campaign(seed))
+}
+
+fn expect_plain_stops(scene: Scene) {
   board = scene.board()
   placement = Placement(board, scene.units)
   rules = Rules(scene)

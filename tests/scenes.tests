@@ -80,6 +80,77 @@ pub fn generated(seed: u64) -> Scene {
   scene
 }
 
+// Makes a larger scene, with many kinds of terrain, and roads that take some units a long way. Most
+// units stand on or near a road, so that they get to the rims of their frames and fields.
+pub fn campaign(seed: u64) -> Scene {
+  var rng = random.new(seed)
+  (width, height) =
+    pick(edit rng, [(30, 24), (20, 90), (90, 20), (64, 64), (65, 65), (97, 71), (128, 80)])
+  kinds = pick(edit rng, [3, 4, 9])
+  (road_column, road_row) = (rng.below(width), rng.below(height))
+  terrain = List.filled_by(height, row => {
+    List.filled_by(width, column => {
+      if row == road_row or column == road_column {
+        0
+      } else if rng.chance(0.6) {
+        1
+      } else {
+        Size(rng.between(1, kinds - 1))
+      }
+    })
+  })
+
+  dearest = pick(edit rng, [4, 8, 9, 20])
+  gaits: List<Gait> = [Gait { costs: List.filled(kinds, Cost(rng.between(1, 2))), river: 0 }]
+    + List.filled_by(2, _ => road_gait(edit rng, kinds, dearest))
+  var scene = Scene { terrain, rivers: [], gaits, units: [] }
+  for _ in 0..pick(edit rng, [0, 20, width * height / 4]) {
+    cell = Cell(rng.below(width), rng.below(height))
+    scene.rivers.push(River { cell, side: pick(edit rng, Direction.all) })
+  }
+
+  for _ in 0..6 {
+    (column, row, aside) = (rng.below(width), rng.below(height), pick(edit rng, [0, 0, 1, 2, 9]))
+    cell = if rng.chance(0.5) {
+      Cell((road_column + aside) % width, row)
+    } else {
+      Cell(column, (road_row + aside) % height)
+    }
+
+    if scene.units.any(unit => unit.cell == cell) { continue }
+    scene.units.push(Unit {
+      ..any_unit(edit rng, cell),
+      allowance: rng.between(5, pick(edit rng, [14, 36])),
+      gait: rng.below(3),
+    })
+  }
+
+  scene
+}
+
+fn road_gait(edit rng: Rng, kinds: Size, dearest: Int) -> Gait {
+  var costs: List<Cost?> = [Cost(rng.between(1, 2)), Cost(rng.between(2, 3))]
+  while costs.size < kinds {
+    costs.push(if rng.chance(0.15) { none } else { Cost(rng.between(2, dearest)) })
+  }
+
+  Gait { costs, river: if rng.chance(0.2) { none } else { rng.below(dearest + 1) } }
+}
+
+// Multiplies every cost and allowance by a thousand, which changes no area. Nor does adding a point
+// to each cost, as long as no route has 300 steps. But then the costs have no common factor, so
+// a unit gets the sparse search, unless its gait pays the same for every step.
+pub fn Scene.scaled(self, added: Int) -> Scene {
+  var scaled = copy self
+  for edit gait in scaled.gaits {
+    gait.costs = gait.costs.map(cost => cost.map(points => Cost(points * 1000 + added)))
+    gait.river = gait.river.map(points => Size(points * 1000 + 2 * added))
+  }
+
+  for edit unit in scaled.units { unit.allowance = unit.allowance * 1000 + 999 }
+  scaled
+}
+
 fn any_gait(edit rng: Rng) -> Gait {
   cheapest = pick(edit rng, [1, 1, 1, 2, 5])
   var costs: List<Cost?> = [cheapest]

@@ -1,6 +1,6 @@
-import hexthreat { Attack, Cell, Cost, Placement, Unit }
+import hexthreat { Attack, Cell, Placement, River, Unit }
 import ./plain { Rules }
-import ./scenes { Scene, drawn, generated }
+import ./scenes { Scene, campaign, drawn, generated }
 
 fn strikes(rows: [Str], allowance: Size, attacks: [Attack]) -> List<Text> {
   var scene = drawn(rows, allowance)
@@ -45,21 +45,21 @@ test "strike areas agree with the plain version" (seed: u64) {
   }
 }
 
-// With a little added to each cost, they have no common factor, so units with such large allowances
-// get the sparse search, wherever they stand. No route is long enough for that to add up to 999.
 test "the answers are the same when every cost and allowance is a thousand times as large" (
   seed: u64,
 ) {
-  scene = generated(seed)
-  added = each(0, 1)
-  var scaled = copy scene
-  for edit gait in scaled.gaits {
-    gait.costs = gait.costs.map(cost => cost.map(points => Cost(points * 1000 + added)))
-    gait.river = gait.river.map(points => Size(points * 1000 + 2 * added))
-  }
+  expect_same_when_scaled(generated(seed), each(0, 1))
+}
 
-  for edit unit in scaled.units { unit.allowance = unit.allowance * 1000 + 999 }
+test "the sparse search agrees with the others across a large board" (seed: u64) {
+  // A river makes sure that no gait pays the same for every step.
+  var scene = campaign(seed)
+  scene.rivers.push(River { cell: Cell(0, 0), side: :east })
+  expect_same_when_scaled(scene, 1)
+}
 
+fn expect_same_when_scaled(scene: Scene, added: Int) {
+  scaled = scene.scaled(added)
   (board, scaled_board) = (scene.board(), scaled.board())
   placement = Placement(board, scene.units)
   scaled_placement = Placement(scaled_board, scaled.units)
@@ -80,6 +80,27 @@ test "a unit in the open strikes a hexagon, at each size where the search change
   board = scene.board()
   expect Placement(board, scene.units).strike_area(0).cells()
     == scene.cells().filter(cell => cell.distance(center) <= allowance + reach)
+}
+
+test "a unit in the open strikes a hexagon, at each size where it outgrows a field" {
+  (allowance, reach) = each((27, 0), (28, 0), (30, 1), (31, 1), (32, 0), (3, 28), (3, 29))
+  center = Cell(each(31, 32, 40), each(34, 35))
+  var scene = drawn(["@"], allowance)
+  scene.terrain = List.filled(70, List.filled(76, 1))
+  scene.units[0] = Unit { ..scene.units[0], cell: center, attacks: [range(0, reach)] }
+  board = scene.board()
+  expect Placement(board, scene.units).strike_area(0).cells()
+    == scene.cells().filter(cell => cell.distance(center) <= allowance + reach)
+}
+
+test "a range that's too long for a field's searches reaches the far corner of one" {
+  var scene = drawn(["@"], 0)
+  scene.terrain = List.filled(64, List.filled(64, 1))
+  longest = each(62, 63, 64, 1000)
+  scene.units[0].attacks = [range(1, longest)]
+  board = scene.board()
+  expect Placement(board, scene.units).strike_area(0).cells()
+    == scene.cells()[1..].filter(cell => cell.distance(Cell(0, 0)) <= longest)
 }
 
 // The road makes every unit look fast, and only those that are near it get far.
