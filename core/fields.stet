@@ -5,8 +5,8 @@ import ./goings { Going, held_grounds }
 import ./grid { Direction }
 import ./ranges { Ranges }
 import ./tiles {
-  Field, Tile, TileIndex, Tiles, both, either, field_tiles, map_around, no_cells, tile_of,
-  tile_rows, tiles_of, without,
+  BandIndex, Field, Tile, TileIndex, Tiles, both, either, field_tiles, map_around, no_cells,
+  tile_of, tile_rows, tiles_of, without,
 }
 import ./units { Occupancy, Unit, mark_of }
 
@@ -84,16 +84,16 @@ pub inline fn stops(
   )
 }
 
-// Takes in any tile that the next wave could step into, and calls `enter` for it.
-inline fn Extent.widen(edit self, reached: Reached, enter: fn(TileIndex)) {
+// Takes in any tile that the next wave could step into, and calls `enter` for each band that's new.
+inline fn Extent.widen(edit self, reached: Reached, enter: fn(BandIndex)) {
   if @first > 0 and reached[@first][0] != 0 {
     @first -= 1
-    enter(@first)
+    if @first % 2 == 1 { enter(@first / 2) }
   }
 
   if @last < field_tiles - 1 and reached[@last][tile_rows - 1] != 0 {
     @last += 1
-    enter(@last)
+    if @last % 2 == 0 { enter(@last / 2) }
   }
 }
 
@@ -137,11 +137,11 @@ inline fn reach(
   has_unheld = going.unheld < going.grounds.size
 
   var extent = Extent { first: home, last: home }
-  enter(board, going, field, home, edit patches[home], edit borders, edit fords)
+  enter(board, going, field, home / 2, edit patches, edit borders, edit fords)
   for spent in 0..waves {
     extent.widen(
       reached,
-      index => enter(board, going, field, index, edit patches[index], edit borders, edit fords),
+      band => enter(board, going, field, band, edit patches, edit borders, edit fords),
     )
     if spent == waves - 1 { blocked = [no_cells; field_tiles] }
     extent.advance(edit reached, blocked, (index, above, here, below) => {
@@ -168,7 +168,7 @@ inline fn reach(
             wave,
             both(
               borders[(spent + 1 - ground.delay) & mask][index],
-              field.load(ground.cells, index),
+              field.load(ground.cells, index / 2)[index % 2],
             ),
           )
         }
@@ -179,29 +179,40 @@ inline fn reach(
   }
 }
 
-// Reads a tile's terrain, and forgets what the last search left in it.
-inline fn enter(
+// Reads a band's terrain, and forgets what the last search left in it.
+simd fn enter(
   board: Board,
   going: Going,
   field: Field,
-  index: TileIndex,
-  edit patch: Patch,
+  band: BandIndex,
+  edit patches: [Patch],
   edit borders: [Tiles],
   edit fords: [Tiles],
 ) {
-  for edit border in borders { border[index] = no_cells }
-  for edit ford in fords { ford[index] = no_cells }
-  patch.fastest = if going.grounds[0].delay == 1 {
-    field.load(going.grounds[0].cells, index)
+  require patches.size == field_tiles, fords.size == borders.size
+
+  (upper, lower) = (2 * band, 2 * band + 1)
+  for slot in 0..borders.size {
+    (borders[slot][upper], borders[slot][lower]) = (no_cells, no_cells)
+    (fords[slot][upper], fords[slot][lower]) = (no_cells, no_cells)
+  }
+
+  fastest = if going.grounds[0].delay == 1 {
+    field.load(going.grounds[0].cells, band)
   } else {
-    no_cells
+    [no_cells; 2]
   }
 
+  (patches[upper].fastest, patches[lower].fastest) = (fastest[0], fastest[1])
   for slot in 0..held_grounds {
-    patch.held[slot] = field.load(going.grounds[going.held[slot]].cells, index)
+    held = field.load(going.grounds[going.held[slot]].cells, band)
+    (patches[upper].held[slot], patches[lower].held[slot]) = (held[0], held[1])
   }
 
-  for side in 0..6 { patch.rivers[side] = field.load(board.rivers[side], index) }
+  for side in 0..6 {
+    rivers = field.load(board.rivers[side], band)
+    (patches[upper].rivers[side], patches[lower].rivers[side]) = (rivers[0], rivers[1])
+  }
 }
 
 // This is `reach` for a gait that pays the same for every step, and so needs no history.
@@ -213,11 +224,10 @@ inline fn reach_evenly(
   edit blocked: Tiles,
   edit reached: Reached,
 ) {
-  plane = going.grounds[0].cells
-  var ground = [no_cells; field_tiles], extent = Extent { first: home, last: home }
-  ground[home] = field.load(plane, home)
+  ground = field.load_all(going.grounds[0].cells)
+  var extent = Extent { first: home, last: home }
   for spent in 0..waves {
-    extent.widen(reached, index => { ground[index] = field.load(plane, index) })
+    extent.widen(reached, _ => {})
     if spent == waves - 1 { blocked = [no_cells; field_tiles] }
     extent.advance(
       edit reached,
@@ -229,18 +239,22 @@ inline fn reach_evenly(
 
 // Returns the cells that hold any unit, and those that hold an enemy of a side.
 inline fn units_in(occupancy: Occupancy, field: Field, side: Size) -> (Tiles, Tiles) {
-  var occupied = [no_cells; field_tiles], differing = [no_cells; field_tiles]
-  for digit in 0..occupancy.marks.digits {
-    plane = occupancy.marks.plane(digit)
-    own = u64.wrap(-((mark_of(side) >> digit) & 1))
-    for index in 0..field_tiles {
-      marks = field.load(plane, index)
-      occupied[index] = either(occupied[index], marks)
-      differing[index] = tile_of(k => differing[index][k] | (marks[k] ^ own))
-    }
+  var differing = differences(occupancy, field, side, 1), digit = 2
+  while digit < occupancy.marks.digits {
+    more = differences(occupancy, field, side, digit)
+    differing = tiles_of(index => either(differing[index], more[index]))
+    digit += 1
   }
 
+  occupied = field.load_all(occupancy.marks.plane(0))
   (occupied, tiles_of(index => both(occupied[index], differing[index])))
+}
+
+// Returns the cells where a digit isn't the same as in a side's mark.
+inline fn differences(occupancy: Occupancy, field: Field, side: Size, digit: Int) -> Tiles {
+  marks = field.load_all(occupancy.marks.plane(digit))
+  own = u64.wrap(-((mark_of(side) >> digit) & 1))
+  tiles_of(index => tile_of(k => marks[index][k] ^ own))
 }
 
 pub inline fn strikes(ranges: Ranges, origins: Tiles) -> Tiles {

@@ -58,12 +58,7 @@ pub inline fn Frame.heighten(self, short: Frame, window: Block) -> [u32; tall_ro
 
 // Says whether the frame has all of the board's rows that are within some distance of a window's.
 pub inline fn Frame.has_rows_near<n>(self, layout: Layout, window: [u32; n], margin: Int) -> Bool {
-  var rows: u32 = 0
-  for k in 0..n {
-    rows |= if window[k] != 0 { u32(1) << k } else { 0 }
-  }
-
-  has_margin(rows, margin, @top, n, layout.height)
+  has_margin(used_rows(window), margin, @top, n, layout.height)
 }
 
 pub inline fn Frame.has_columns_near<n>(
@@ -145,10 +140,19 @@ pub inline fn neighbors<n>(window: [u32; n]) -> [u32; n] {
   either(either(to_south(touched), to_north(touched)), either(east, west))
 }
 
+// A bit for each row takes one instruction, and merging the rows would take several.
 pub inline fn is_empty<n>(window: [u32; n]) -> Bool {
-  var bits: u32 = 0
-  for k in 0..n { bits |= window[k] }
-  bits == 0
+  merged = window_of<short_rows>(k => window[k] | window[n - short_rows + k])
+  used_rows(merged) == 0
+}
+
+inline fn used_rows<n>(window: [u32; n]) -> u32 {
+  var rows: u32 = 0
+  for k in 0..n {
+    rows |= if window[k] != 0 { u32(1) << k } else { 0 }
+  }
+
+  rows
 }
 
 pub inline fn either<n>(a: [u32; n], b: [u32; n]) -> [u32; n] { window_of<n>(k => a[k] | b[k]) }

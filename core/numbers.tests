@@ -2,7 +2,7 @@ type Column = Int where 0 <= it < 34
 type Row = Int where 0 <= it < 2
 
 test "each cell keeps the last number that it was given" (changes: List<(Column, Row, u8)>) {
-  var numbers = Numbers(Layout(34, 2), 255), model = Map<Cell, Int>()
+  var numbers = Numbers(Layout(34, 2), 2), model = Map<Cell, Int>()
   for (column, row, number) in changes {
     numbers.set(Cell(column, row), number)
     model[Cell(column, row)] = number

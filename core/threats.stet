@@ -16,7 +16,7 @@ internal simd fn ThreatMap.of(
   units: [Unit],
   is_counted: fn(Unit) -> Bool,
 ) -> ThreatMap {
-  var counts = Numbers(board.layout, units.count(is_counted))
+  var counts = Numbers(board.layout, 4)
   var scout = Scout(board, occupancy)
   for unit in units {
     if is_counted(unit) { scout.count_strikes(unit, edit counts) }
@@ -26,7 +26,7 @@ internal simd fn ThreatMap.of(
 }
 
 // Returns how many enemies can strike a cell. None can strike one that's off the board.
-pub fn ThreatMap.at(self, cell: Cell) -> Int {
+pub inline fn ThreatMap.at(self, cell: Cell) -> Int {
   if @counts.layout.has(cell) { @counts.get(cell) } else { 0 }
 }
 

@@ -8,12 +8,17 @@ pub const tile_rows = 8
 pub const field_tiles = field_rows / tile_rows
 const field_columns = 2 * strip_width
 
-// A field has at least this many columns on each side of its center, unless the board ends first.
+// A field has at least this many rows and columns on each side of its center, unless the board ends
+// first.
 pub const field_radius = 31
 
 // Eight rows of a field, which is one vector.
 pub type Tile = [u64; tile_rows]
 pub type TileIndex = Int where 0 <= it < field_tiles
+
+// A band is two tiles, which are as tall as a block.
+pub const field_bands = field_tiles / 2
+pub type BandIndex = Int where 0 <= it < field_bands
 
 // A bitboard of a whole field.
 pub type Tiles = [Tile; field_tiles]
@@ -36,9 +41,7 @@ pub inline fn Field.around(layout: Layout, center: Cell) -> Field {
 
   left = max(min(center.column - field_radius, layout.width - field_columns), 0)
 
-  // The center is halfway down a tile, which puts off the need for a second.
-  top = max(min(center.row - (field_rows - tile_rows) / 2 + 1, layout.height + 1 - field_rows), 0)
-    & ~1
+  top = max(min(center.row - field_radius, layout.height + 1 - field_rows), 0) & ~1
   west = layout.index(left / strip_width, top)
   middle = west + layout.stride
   Field {
@@ -50,19 +53,34 @@ pub inline fn Field.around(layout: Layout, center: Cell) -> Field {
   }
 }
 
-// Returns the part of a plane that's in one tile.
-pub inline fn Field.load(self, plane: [u32], index: TileIndex) -> Tile {
-  at = index * tile_rows
-  west = plane[@west + at..@west + at + tile_rows]
-  middle = plane[@middle + at..@middle + at + tile_rows]
-  east = plane[@east + at..@east + at + tile_rows]
+// Returns the part of a plane that's in one band.
+pub inline fn Field.load(self, plane: [u32], band: BandIndex) -> [Tile; 2] {
+  at = band * short_rows
+  west = plane[@west + at..@west + at + short_rows]
+  middle = plane[@middle + at..@middle + at + short_rows]
+  east = plane[@east + at..@east + at + short_rows]
   shift = @left & (strip_width - 1)
-
-  // The east word is shifted twice, so that none of it is left if the field is in two strips.
-  tile_of(
-    k => ((u64(west[k]) | (u64(middle[k]) <<% 32)) >> shift)
-      | ((u64(east[k]) <<% 32) <<% (32 - shift))
+  in_west = u32.max_value() <<% shift
+  low = frames.window_of<short_rows>(
+    k => ((west[k] & in_west) | (middle[k] & ~in_west)).rotate_right(shift)
   )
+  high = frames.window_of<short_rows>(
+    k => ((middle[k] & in_west) | (east[k] & ~in_west)).rotate_right(shift)
+  )
+  var rows = [u64(0); short_rows]
+  for k in 0..short_rows { rows[k] = (u64(high[k]) <<% 32) | u64(low[k]) }
+  [tile_of(k => rows[k]), tile_of(k => rows[tile_rows + k])]
+}
+
+pub inline fn Field.load_all(self, plane: [u32]) -> Tiles {
+  var tiles = [no_cells; field_tiles]
+  for band in 0..field_bands {
+    loaded = @load(plane, band)
+    tiles[2 * band] = loaded[0]
+    tiles[2 * band + 1] = loaded[1]
+  }
+
+  tiles
 }
 
 pub inline fn Field.tile_at(self, cell: Cell) -> TileIndex { (cell.row - @top) / tile_rows }
@@ -79,12 +97,7 @@ pub inline fn Field.only(self, cell: Cell) -> Tile {
 pub inline fn Field.has_cells_near(self, layout: Layout, tiles: Tiles, margin: Int) -> Bool {
   var rows: u64 = 0, merged = no_cells, columns: u64 = 0
   for index in 0..field_tiles {
-    var lanes: u8 = 0
-    for k in 0..tile_rows {
-      lanes |= if tiles[index][k] != 0 { u8(1) << k } else { 0 }
-    }
-
-    rows |= u64(lanes) << (index * tile_rows)
+    rows |= u64(used_rows(tiles[index])) << (index * tile_rows)
     merged = either(merged, tiles[index])
   }
 
@@ -161,10 +174,15 @@ pub inline fn neighbors(above: Tile, here: Tile, below: Tile) -> Tile {
   tile_of(k => straight[k] | (eastward[k] <<% 1) | (westward[k] >> 1))
 }
 
-pub inline fn is_empty(tile: Tile) -> Bool {
-  var bits: u64 = 0
-  for k in 0..tile_rows { bits |= tile[k] }
-  bits == 0
+pub inline fn is_empty(tile: Tile) -> Bool { used_rows(tile) == 0 }
+
+inline fn used_rows(tile: Tile) -> u8 {
+  var rows: u8 = 0
+  for k in 0..tile_rows {
+    rows |= if tile[k] != 0 { u8(1) << k } else { 0 }
+  }
+
+  rows
 }
 
 pub inline fn either(a: Tile, b: Tile) -> Tile { tile_of(k => a[k] | b[k]) }

@@ -2,6 +2,7 @@
 import ./board { Board }
 import ./grid { Cell, Direction }
 import ./numbers { Numbers }
+import ./planes { Layout, strip_width }
 
 // One way to attack. It reaches every cell whose distance is in its range, whatever is in between.
 pub data Attack { min_range: Size = 1, max_range: Size = 1 } where min_range <= max_range
@@ -45,25 +46,47 @@ PlacementError is Shown {
   }
 }
 
-// A cell's mark is 0 if it's empty, and otherwise one more than its unit's side. So two sides take
-// two planes, and a thousand take ten.
+// A cell's mark is 0 if it's empty. Otherwise its lowest digit is 1, and the rest are its unit's
+// side. So two sides take two planes, and a thousand take eleven.
 pub type Occupancy { pub readonly marks: Numbers }
 
-pub inline fn mark_of(side: Size) -> Int { side + 1 }
+pub inline fn mark_of(side: Size) -> Int { 2 * side + 1 }
 
 pub fn Occupancy.new(board: Board, units: [Unit]) -> Occupancy fails PlacementError {
-  var last_side: Size = 0
-  for unit in units { last_side = max(last_side, unit.side) }
+  (layout, gaits) = (board.layout, board.goings.size)
+  var words = List.filled(2 * layout.size, u32(0))
+  sides = mark_units(layout, gaits, units, edit words[..layout.size], edit words[layout.size..])
 
-  var marks = Numbers(board.layout, mark_of(last_side))
-  for index, unit in units {
-    if not board.has(unit.cell) { fail :off_board(index) }
-    if unit.gait >= board.goings.size { fail :unknown_gait(index) }
-    if marks.get(unit.cell) != 0 { fail :cell_taken(index) }
-    marks.set(unit.cell, mark_of(unit.side))
+  var marks = Numbers.of_two_digits(layout, words)
+  if sides > 1 {
+    for unit in units { marks.set(unit.cell, mark_of(unit.side)) }
   }
 
   Occupancy { marks }
+}
+
+// Sets the lowest two digits of each unit's mark, and returns the bits of all the sides, merged.
+inline fn mark_units(
+  layout: Layout,
+  gaits: Size,
+  units: [Unit],
+  edit occupied: [u32],
+  edit odd: [u32],
+) -> Int fails PlacementError {
+  require odd.size == occupied.size
+
+  var sides = 0
+  for index, unit in units {
+    if not layout.has(unit.cell) { fail :off_board(index) }
+    if unit.gait >= gaits { fail :unknown_gait(index) }
+    (at, shift) = (layout.index_of(unit.cell), unit.cell.column & (strip_width - 1))
+    if (occupied[at] >> shift) & 1 != 0 { fail :cell_taken(index) }
+    occupied[at] |= u32(1) << shift
+    odd[at] |= u32(unit.side & 1) << shift
+    sides |= unit.side
+  }
+
+  sides
 }
 
 pub fn Occupancy.without(take self, cell: Cell) -> Occupancy {
@@ -86,11 +109,7 @@ pub fn Occupancy.is_in_zone(self, side: Size, cell: Cell) -> Bool {
 }
 
 // Returns the occupied cells of the word at an index.
-pub fn Occupancy.units_in(self, index: Int) -> u32 {
-  var occupied: u32 = 0
-  for digit in 0..@marks.digits { occupied |= @marks.word(digit, index) }
-  occupied
-}
+pub fn Occupancy.units_in(self, index: Int) -> u32 { @marks.word(0, index) }
 
 // Returns the cells of the word at an index that hold enemies of a side that has units.
 pub fn Occupancy.enemies_in(self, side: Size, index: Int) -> u32 {

@@ -156,15 +156,21 @@ inline fn reach_evenly<n>(
 
 // Returns the cells that hold any unit, and those that hold an enemy of a side.
 inline fn units_in<n>(occupancy: Occupancy, frame: Frame, side: Size) -> ([u32; n], [u32; n]) {
-  var occupied = [u32(0); n], differing = [u32(0); n]
-  for digit in 0..occupancy.marks.digits {
-    marks = frame.load<n>(occupancy.marks.plane(digit))
-    own = numbers.repeated_digit(mark_of(side), digit)
-    occupied = either(occupied, marks)
-    differing = window_of<n>(k => differing[k] | (marks[k] ^ own))
+  occupied = frame.load<n>(occupancy.marks.plane(0))
+  var differing = differences<n>(occupancy, frame, side, 1), digit = 2
+  while digit < occupancy.marks.digits {
+    differing = either(differing, differences<n>(occupancy, frame, side, digit))
+    digit += 1
   }
 
   (occupied, both(occupied, differing))
+}
+
+// Returns the cells where a digit isn't the same as in a side's mark.
+inline fn differences<n>(occupancy: Occupancy, frame: Frame, side: Size, digit: Int) -> [u32; n] {
+  marks = frame.load<n>(occupancy.marks.plane(digit))
+  own = numbers.repeated_digit(mark_of(side), digit)
+  window_of<n>(k => marks[k] ^ own)
 }
 
 pub inline fn strikes<n>(ranges: Ranges, origins: [u32; n]) -> [u32; n] {
