@@ -110,6 +110,17 @@ pub fn Board.step_cost(self, gait: Size, start: Cell, direction: Direction) -> I
   end = start.neighbor(direction)
   if not @has(end) { return none }
   going = @goings[gait]
-  ground = try going.grounds.first_where(each => @layout.is_set(each.cells, end))
-  if @has_river(start, direction) { ground.cost + try going.river } else { ground.cost }
+  cost = try going.entry_cost(@layout, end)
+  if @has_river(start, direction) { cost + try going.river } else { cost }
+}
+
+// Returns a bit for each direction in which a cell has a river.
+internal inline fn Board.rivers_at(self, cell: Cell) -> u8 {
+  if not @layout.is_set(@banks, cell) { return 0 }
+  var sides: u8 = 0
+  for side in 0..6 {
+    sides |= u8(Int(@layout.is_set(@rivers[side], cell))) << side
+  }
+
+  sides
 }

@@ -1,7 +1,8 @@
 // A gait as it applies to one board, laid out for the searches.
 import arrays
 import ./board { Cost }
-import ./planes { Plane }
+import ./grid { Cell }
+import ./planes { Layout, Plane }
 
 // A search in a window keeps this many grounds at hand, besides one whose delay is 1.
 pub const held_grounds = 3
@@ -55,6 +56,12 @@ pub fn Going.new(take by_cost: Map<Cost, Plane>, river: Size?, has_rivers: Bool)
     lag: max(grounds.last()?.delay else 1, extra / scale + 1),
     grounds,
   }
+}
+
+// Returns what it costs to enter a cell, or none if that's impossible.
+pub inline fn Going.entry_cost(self, layout: Layout, cell: Cell) -> Cost? {
+  (index, bit) = (layout.index_of(cell), planes.bit_of(cell))
+  @grounds.first_where(ground => ground.cells[index] & bit != 0)?.cost
 }
 
 // Returns the most steps that some points could pay for.

@@ -2,6 +2,7 @@
 import ./area { Area }
 import ./board { Board }
 import ./grid { Cell }
+import ./guides { Bounds }
 import ./routes { Route, Trip }
 import ./scout { Scout }
 import ./threats { ThreatMap }
@@ -56,19 +57,19 @@ pub fn Placement.safest_route(self, unit: Size, goal: Cell) -> Route? {
   }
 
   mover = @units[unit]
-  threats = ThreatMap.of(@board, @occupancy.without(mover.cell), @units, other => {
-    other.side != mover.side and @may_strike_route(other, mover)
+  @trip(mover, goal).safest_route(bounds => {
+    ThreatMap.of(@board, @occupancy.without(mover.cell), @units, other => {
+      other.side != mover.side and @may_strike(other, bounds)
+    })
   })
-
-  @trip(mover, goal).safest_route(threats)
 }
 
 fn Placement.trip(self, unit: Unit, goal: Cell) -> Trip {
   Trip { board: @board, occupancy: @occupancy, unit, goal }
 }
 
-// This is only false if the two are too far apart, even on the cheapest ground.
-fn Placement.may_strike_route(self, enemy: Unit, mover: Unit) -> Bool {
-  enemy.cell.distance(mover.cell)
-    <= mover.most_steps(@board) + enemy.most_steps(@board) + enemy.longest_range()
+// This is only false if the enemy is too far away, even on the cheapest ground.
+inline fn Placement.may_strike(self, enemy: Unit, bounds: Bounds) -> Bool {
+  steps = bounds.gap_to(enemy.cell) - enemy.longest_range()
+  steps <= enemy.allowance and steps <= enemy.most_steps(@board)
 }

@@ -2,12 +2,16 @@
 //
 // The safest way to a cell may be too dear to go on from, so one route to each cell isn't enough.
 // The search takes routes in order of the best totals that they could end with, and follows each
-// one that gets to its cell more cheaply than all those before it. Two searches back from the goal
-// say what each cell has left to pay, at the least, which rules out most routes early.
+// one that gets to its cell more cheaply than all those before it. A guide says what each cell has
+// left to pay, at the least, which rules out most routes early.
 import ./board { Board }
 import ./grid { Cell, Direction }
+import ./guides { Bounds, Guide, Lead, Totals, is_before }
 import ./threats { ThreatMap }
 import ./units { Occupancy, Unit }
+
+// Room for this many saves most searches from growing their lists.
+const expected_trails = 32
 
 pub data Route {
   // From the unit's own cell to the goal, including both.
@@ -21,115 +25,62 @@ pub data Route {
 
 pub data Trip { board: read Board, occupancy: read Occupancy, unit: read Unit, goal: Cell }
 
-data Totals { exposure: Int, cost: Int }
-
-fn Totals.plus(self, other: Totals) -> Totals {
-  Totals { exposure: @exposure + other.exposure, cost: @cost + other.cost }
-}
-
 // The end of a route from the unit's cell. The rest of it is the trail at index `previous`. The
 // first trail is the route that goes nowhere.
 data Trail { cell: Cell, totals: Totals, previous: Size }
 
-// Something that's waiting in a search's queue.
-data Lead<T> { totals: Totals, item: T }
-
-fn is_before<T>(a: Lead<T>, b: Lead<T>) -> Bool {
-  (a.totals.exposure, a.totals.cost) < (b.totals.exposure, b.totals.cost)
-}
-
-// Of the least exposed routes, this returns one of the cheapest.
-pub fn Trip.safest_route(self, threats: ThreatMap) -> Route? {
+// Of the least exposed routes, this returns one of the cheapest. The threat map only has to be
+// right within the bounds that it's asked for.
+pub fn Trip.safest_route(self, threats_in: fn(Bounds) -> ThreatMap) -> Route? {
   claim if result is some(route) { @is_legal(route) }
 
   if not @board.has(@goal) or (@goal != @unit.cell and @occupancy.has_unit(@goal)) { return none }
 
-  going = @board.goings[@unit.gait]
-  cheapest_left = @search_back(
-    _ => 0,
-    (cell, cost) => {
-      cost <= @unit.allowance
-        and @unit.cell.distance(cell) <= going.most_steps(@unit.allowance - cost)
-    },
-  )
-
-  safest_left = @search_back(cell => threats.at(cell), (cell, _) => cheapest_left.has(cell))
+  var guide = try Guide(@board, @occupancy, @unit, @goal)
+  guide.find_safest(@board.goings[@unit.gait], @unit.allowance, threats_in(guide.extent()))
 
   start = Trail { cell: @unit.cell, totals: Totals { exposure: 0, cost: 0 }, previous: 0 }
-  var trails: List<Trail> = [start], leads = Heap<Lead<Size>>(), followed = Map<Cell, Int>()
-  leads.push(Lead { totals: try safest_left.get(start.cell), item: 0 }, is_before)
+  var trails = List<Trail>(), leads = Heap<Lead<Size>>()
+  trails.reserve(expected_trails)
+  leads.reserve(expected_trails)
+  trails.push(start)
+  leads.push(Lead { totals: start.totals, item: 0 }, is_before)
+
+  // For each spot, the least cost of the routes that have been followed from it. They're as safe as
+  // any that come later, so a later one has to be cheaper.
+  var followed = List.filled(guide.spots.size, @unit.allowance + 1)
   while leads.pop(is_before) is some(lead) {
     invariant @are_legal(trails)
 
     trail = trails[lead.item]
     if trail.cell == @goal { return @route_of(trails, lead.item) }
-    if is_beaten(followed, trail.cell, trail.totals.cost) { continue }
-    followed[trail.cell] = trail.totals.cost
+    here = guide.find(trail.cell) else panic("every trail ends at a spot")
+    if followed[here] <= trail.totals.cost { continue }
+    followed[here] = trail.totals.cost
 
+    // Only entering a zone stops a unit, so it can leave the one that it starts in.
+    if trail.cell != @unit.cell and @occupancy.is_in_zone(@unit.side, trail.cell) { continue }
     for direction in Direction.all {
       invariant @are_legal(trails) and lead.item < trails.size and trails[lead.item] == trail
 
-      cost = @step_cost(trail.cell, direction) else continue
       cell = trail.cell.neighbor(direction)
-      totals = trail.totals.plus(Totals { exposure: threats.at(cell), cost })
-      cheapest = cheapest_left.get(cell) else continue
-      if totals.cost > @unit.allowance or cheapest.cost > @unit.allowance - totals.cost { continue }
-      if is_beaten(followed, cell, totals.cost) { continue }
+      next = guide.find(cell) else continue
+      spot = guide.spots[next]
 
-      safest = safest_left.get(cell) else panic("both searches back reach the same cells")
-      leads.push(Lead { totals: totals.plus(safest), item: trails.size }, is_before)
+      // A river can only add to this, and most steps are ruled out without looking for one.
+      limit = min(@unit.allowance - spot.cheapest, followed[next] - 1)
+      if trail.totals.cost + spot.entry > limit { continue }
+      if cell == @unit.cell or @occupancy.has_enemy(@unit.side, cell) { continue }
+      cost = @board.step_cost(@unit.gait, trail.cell, direction) else continue
+      totals = trail.totals.plus(Totals { exposure: spot.threat, cost })
+      if totals.cost > min(limit, @unit.allowance) { continue }
+
+      leads.push(Lead { totals: totals.plus(spot.safest), item: trails.size }, is_before)
       trails.push(Trail { cell, totals, previous: lead.item })
     }
   }
 
   none
-}
-
-// Returns what a step costs the unit, or none if it may not take it.
-fn Trip.step_cost(self, start: Cell, direction: Direction) -> Int? {
-  cost = try @board.step_cost(@unit.gait, start, direction)
-  end = start.neighbor(direction)
-  if end == @unit.cell or @occupancy.has_enemy(@unit.side, end) { return none }
-
-  // Only entering a zone stops a unit, so it can leave the one that it starts in.
-  if start != @unit.cell and @occupancy.is_in_zone(@unit.side, start) { return none }
-  cost
-}
-
-// Returns the least totals from each cell to the goal, with exposure counting first. It only goes
-// through cells that are worth it, given the cost that they have left.
-fn Trip.search_back(
-  self,
-  threat: fn(Cell) -> Int,
-  is_worth_it: fn(Cell, Int) -> Bool,
-) -> Map<Cell, Totals> {
-  var left = Map<Cell, Totals>(), leads = Heap<Lead<Cell>>()
-  leads.push(Lead { totals: Totals { exposure: 0, cost: 0 }, item: @goal }, is_before)
-  while leads.pop(is_before) is some(lead) {
-    if left.has(lead.item) { continue }
-    left[lead.item] = lead.totals
-    exposure = threat(lead.item)
-    for direction in Direction.all {
-      cell = lead.item.neighbor(direction)
-      if left.has(cell) { continue }
-      cost = @step_cost(cell, direction.opposite()) else continue
-
-      // Any cost over the allowance is as bad as another, and adding them all up could overflow.
-      totals = Totals {
-        exposure: lead.totals.exposure + exposure,
-        cost: min(lead.totals.cost + cost, @unit.allowance + 1),
-      }
-
-      if is_worth_it(cell, totals.cost) { leads.push(Lead { totals, item: cell }, is_before) }
-    }
-  }
-
-  left
-}
-
-// Says whether a route that's already been followed, and so is as safe, was also as cheap.
-fn is_beaten(followed: Map<Cell, Int>, cell: Cell, cost: Int) -> Bool {
-  followed.get(cell) is some(known) and known <= cost
 }
 
 fn Trip.route_of(self, trails: [Trail], last: Size) -> Route {

@@ -94,13 +94,13 @@ pub fn Occupancy.without(take self, cell: Cell) -> Occupancy {
   self
 }
 
-pub fn Occupancy.has_unit(self, cell: Cell) -> Bool { @marks.get(cell) != 0 }
+pub inline fn Occupancy.has_unit(self, cell: Cell) -> Bool {
+  @marks.layout.is_set(@marks.words, cell)
+}
 
 // The cell may be off the board.
-pub fn Occupancy.has_enemy(self, side: Size, cell: Cell) -> Bool {
-  if not @marks.layout.has(cell) { return false }
-  mark = @marks.get(cell)
-  mark != 0 and mark != mark_of(side)
+pub inline fn Occupancy.has_enemy(self, side: Size, cell: Cell) -> Bool {
+  @marks.layout.has(cell) and @has_unit(cell) and @marks.get(cell) != mark_of(side)
 }
 
 // Says whether a unit of the given side has to stop when it enters a cell.
