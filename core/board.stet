@@ -32,8 +32,8 @@ BoardError is Shown {
 
 pub type Board {
   internal readonly layout: Layout,
-  // For each direction, the cells that have a river on that side.
-  internal readonly rivers: List<Plane>,
+  // For each direction, a plane of the cells that have a river on that side.
+  internal readonly rivers: List<u32>,
   // The cells that have a river on any side.
   internal readonly banks: Plane,
   // For each gait.
@@ -50,9 +50,9 @@ pub fn Board.new(terrain: [List<Size>], rivers: [River], gaits: [Gait]) -> Board
   Board {
     layout,
     banks: List.filled_by(layout.size, index => banks_in(by_side, index)),
-    rivers: by_side,
+    rivers: by_side.flatten(),
     goings: gaits.map(
-      gait => Going(grounds(layout, terrain, gait), gait.river, not rivers.is_empty())
+      gait => Going(layout, grounds(layout, terrain, gait), gait.river, not rivers.is_empty())
     ),
   }
 }
@@ -97,7 +97,7 @@ pub fn Board.height(self) -> Size { @layout.height }
 pub fn Board.has(self, cell: Cell) -> Bool { @layout.has(cell) }
 
 pub fn Board.has_river(self, cell: Cell, side: Direction) -> Bool {
-  @has(cell) and @layout.is_set(@rivers[Int(side)], cell)
+  @has(cell) and @layout.is_set(@rivers[Int(side) * @layout.size..], cell)
 }
 
 // Returns what the terrain and any river charge a gait for one step. It's none if they forbid the
@@ -119,7 +119,7 @@ internal inline fn Board.rivers_at(self, cell: Cell) -> u8 {
   if not @layout.is_set(@banks, cell) { return 0 }
   var sides: u8 = 0
   for side in 0..6 {
-    sides |= u8(Int(@layout.is_set(@rivers[side], cell))) << side
+    sides |= u8(Int(@layout.is_set(@rivers[side * @layout.size..], cell))) << side
   }
 
   sides

@@ -1,7 +1,8 @@
 // Finds where a unit can go, when all of that is in one field. It's the search of windows.stet, but
 // a wave only visits the tiles that the unit has got to, and their terrain isn't read until then.
+import arrays
 import ./board { Board }
-import ./goings { Going, held_grounds }
+import ./goings { Going, slots }
 import ./grid { Direction }
 import ./ranges { Ranges }
 import ./tiles {
@@ -11,7 +12,7 @@ import ./tiles {
 import ./units { Occupancy, Unit, mark_of }
 
 // The planes that each wave reads, for one tile.
-data Patch { fastest: Tile, held: [Tile; held_grounds], rivers: [Tile; 6] }
+data Patch { grounds: [Tile; slots], banks: Tile, rivers: [Tile; 6] }
 
 // Scratch space, which can be passed from one search to the next.
 pub type Notes { patches: List<Patch> = [], history: List<Tiles> = [] }
@@ -37,7 +38,7 @@ pub inline fn stops(
   margin: Int,
   edit notes: Notes,
 ) -> Tiles? {
-  (home, start) = (field.tile_at(unit.cell), field.only(unit.cell))
+  (home, start) = (TileIndex(field.row_of(unit.cell) / tile_rows), field.only(unit.cell))
   (occupied, enemies) = units_in(occupancy, field, unit.side)
   var blocked =
     map_around(enemies, (above, here, below) => either(here, tiles.neighbors(above, here, below)))
@@ -46,14 +47,14 @@ pub inline fn stops(
   var reached = [no_cells; field_tiles + 1]
   reached[home] = start
   if going.is_even {
-    reach_evenly(going, waves, field, home, edit blocked, edit reached)
+    reach_evenly(going, waves, field, field.row_of(unit.cell), blocked, edit reached)
   } else if waves > 0 {
     span = going.span(waves)
     if notes.history.size < 2 * span { notes.history.grow_to(2 * span, [no_cells; field_tiles]) }
     if notes.patches.is_empty() {
       notes.patches.grow_to(field_tiles, Patch {
-        fastest: no_cells,
-        held: [no_cells; held_grounds],
+        grounds: [no_cells; slots],
+        banks: no_cells,
         rivers: [no_cells; 6],
       })
     }
@@ -86,12 +87,12 @@ pub inline fn stops(
 
 // Takes in any tile that the next wave could step into, and calls `enter` for each band that's new.
 inline fn Extent.widen(edit self, reached: Reached, enter: fn(BandIndex)) {
-  if @first > 0 and reached[@first][0] != 0 {
+  if @first > 0 and tiles.used_rows(reached[@first]) & 1 != 0 {
     @first -= 1
     if @first % 2 == 1 { enter(@first / 2) }
   }
 
-  if @last < field_tiles - 1 and reached[@last][tile_rows - 1] != 0 {
+  if @last < field_tiles - 1 and tiles.used_rows(reached[@last]) >> (tile_rows - 1) != 0 {
     @last += 1
     if @last % 2 == 0 { enter(@last / 2) }
   }
@@ -101,13 +102,12 @@ inline fn Extent.widen(edit self, reached: Reached, enter: fn(BandIndex)) {
 inline fn Extent.advance(
   self,
   edit reached: Reached,
-  blocked: Tiles,
   wave: fn(TileIndex, Tile, Tile, Tile) -> Tile,
 ) {
   var above = no_cells, here = reached[@first], index: Size = @first
   while index <= @last {
     below = reached[index + 1]
-    reached[index] = either(here, without(wave(index, above, here, below), blocked[index]))
+    reached[index] = either(here, wave(index, above, here, below))
     (above, here) = (here, below)
     index += 1
   }
@@ -128,111 +128,155 @@ inline fn reach(
   require patches.size == field_tiles, borders.size.is_power_of_two(), fords.size == borders.size
 
   mask = borders.size - 1
-  var delays = [0; held_grounds]
-  for slot in 0..held_grounds {
-    delays[slot] = min(going.grounds[going.held[slot]].delay - 1, waves)
+  lags = arrays.map(going.delays, delay => min(delay - 1, waves))
+  var extent = Extent { first: home, last: home }, spent: Size = 0
+
+  // Rivers make no difference until a wave gets to a bank.
+  enter_grounds(board, going, field, home / 2, edit patches, edit borders)
+  var on_banks = both(reached[home], patches[home].banks)
+  while spent < waves and tiles.is_empty(on_banks) {
+    extent.widen(reached, band => {
+      enter_grounds(board, going, field, band, edit patches, edit borders)
+    })
+
+    if spent == waves - 1 { blocked = [no_cells; field_tiles] }
+    extent.advance(edit reached, (index, above, here, below) => {
+      border = tiles.neighbors(above, here, below)
+      wave = without(
+        entered(going, field, patches[index], index, lags, spent, border, edit borders),
+        blocked[index],
+      )
+      on_banks = either(on_banks, both(wave, patches[index].banks))
+      wave
+    })
+
+    spent += 1
+  }
+
+  if spent == waves { return }
+  for band in extent.first / 2..=extent.last / 2 {
+    enter_rivers(board, field, band, edit patches, edit fords)
   }
 
   toll = min(going.toll, waves)
-  has_unheld = going.unheld < going.grounds.size
+  while spent < waves {
+    extent.widen(reached, band => {
+      enter_grounds(board, going, field, band, edit patches, edit borders)
+      enter_rivers(board, field, band, edit patches, edit fords)
+    })
 
-  var extent = Extent { first: home, last: home }
-  enter(board, going, field, home / 2, edit patches, edit borders, edit fords)
-  for spent in 0..waves {
-    extent.widen(
-      reached,
-      band => enter(board, going, field, band, edit patches, edit borders, edit fords),
-    )
     if spent == waves - 1 { blocked = [no_cells; field_tiles] }
-    extent.advance(edit reached, blocked, (index, above, here, below) => {
-      patch = patches[index]
-      var border = no_cells, ford = no_cells
+    extent.advance(edit reached, (index, above, here, below) => {
+      var border = fords[spent & mask][index], ford = no_cells
       for side in 0..6 {
         landed = tiles.step(above, here, below, Direction.all[side])
         ford = either(ford, landed)
-        border = either(border, without(landed, patch.rivers[(side + 3) % 6]))
+        border = either(border, without(landed, patches[index].rivers[(side + 3) % 6]))
       }
 
       if spent + toll < waves { fords[(spent + toll) & mask][index] = ford }
-      border = either(border, fords[spent & mask][index])
-      borders[spent & mask][index] = border
-      var wave = both(border, patch.fastest)
-      for slot in 0..held_grounds {
-        wave = either(wave, both(borders[(spent - delays[slot]) & mask][index], patch.held[slot]))
-      }
-
-      if has_unheld {
-        for ground in going.grounds[going.unheld..] {
-          if ground.delay > spent + 1 { break }
-          wave = either(
-            wave,
-            both(
-              borders[(spent + 1 - ground.delay) & mask][index],
-              field.load(ground.cells, index / 2)[index % 2],
-            ),
-          )
-        }
-      }
-
-      wave
+      without(
+        entered(going, field, patches[index], index, lags, spent, border, edit borders),
+        blocked[index],
+      )
     })
+
+    spent += 1
   }
 }
 
-// Reads a band's terrain, and forgets what the last search left in it.
-simd fn enter(
+// Notes a tile's latest border, and returns its cells that one more point pays for.
+inline fn entered(
+  going: Going,
+  field: Field,
+  patch: Patch,
+  index: TileIndex,
+  lags: [Int; slots],
+  spent: Size,
+  border: Tile,
+  edit borders: [Tiles],
+) -> Tile {
+  require borders.size.is_power_of_two()
+
+  mask = borders.size - 1
+  borders[spent & mask][index] = border
+  var wave = both(border, patch.grounds[0])
+  for slot in 1..slots {
+    wave = either(wave, both(borders[(spent - lags[slot]) & mask][index], patch.grounds[slot]))
+  }
+
+  if going.is_simple { return wave }
+  for ground in going.grounds[going.slotted..] {
+    if ground.delay > spent + 1 { break }
+    cells = field.load(going.planes, ground.offset, index / 2)[index % 2]
+    wave = either(wave, both(borders[(spent + 1 - ground.delay) & mask][index], cells))
+  }
+
+  wave
+}
+
+// Reads a band's grounds and banks, and forgets the borders that the last search left in it.
+simd fn enter_grounds(
   board: Board,
   going: Going,
   field: Field,
   band: BandIndex,
   edit patches: [Patch],
   edit borders: [Tiles],
-  edit fords: [Tiles],
 ) {
-  require patches.size == field_tiles, fords.size == borders.size
+  require patches.size == field_tiles
 
   (upper, lower) = (2 * band, 2 * band + 1)
-  for slot in 0..borders.size {
-    (borders[slot][upper], borders[slot][lower]) = (no_cells, no_cells)
-    (fords[slot][upper], fords[slot][lower]) = (no_cells, no_cells)
+  for edit border in borders { (border[upper], border[lower]) = (no_cells, no_cells) }
+  for slot in 0..slots {
+    cells = field.load(going.planes, slot * board.layout.size, band)
+    (patches[upper].grounds[slot], patches[lower].grounds[slot]) = (cells[0], cells[1])
   }
 
-  fastest = if going.grounds[0].delay == 1 {
-    field.load(going.grounds[0].cells, band)
-  } else {
-    [no_cells; 2]
-  }
+  banks = if going.toll == 0 { [no_cells; 2] } else { field.load(board.banks, 0, band) }
+  (patches[upper].banks, patches[lower].banks) = (banks[0], banks[1])
+}
 
-  (patches[upper].fastest, patches[lower].fastest) = (fastest[0], fastest[1])
-  for slot in 0..held_grounds {
-    held = field.load(going.grounds[going.held[slot]].cells, band)
-    (patches[upper].held[slot], patches[lower].held[slot]) = (held[0], held[1])
-  }
+// Reads a band's rivers, and forgets the fords that the last search left in it.
+simd fn enter_rivers(
+  board: Board,
+  field: Field,
+  band: BandIndex,
+  edit patches: [Patch],
+  edit fords: [Tiles],
+) {
+  require patches.size == field_tiles
 
+  (upper, lower) = (2 * band, 2 * band + 1)
+  for edit ford in fords { (ford[upper], ford[lower]) = (no_cells, no_cells) }
   for side in 0..6 {
-    rivers = field.load(board.rivers[side], band)
-    (patches[upper].rivers[side], patches[lower].rivers[side]) = (rivers[0], rivers[1])
+    cells = field.load(board.rivers, side * board.layout.size, band)
+    (patches[upper].rivers[side], patches[lower].rivers[side]) = (cells[0], cells[1])
   }
 }
 
-// This is `reach` for a gait that pays the same for every step, and so needs no history.
+// This is `reach` for a gait that pays the same for every step, and so needs no history. Each wave
+// is taken to get a row further, which is quicker than looking to see if it did.
 inline fn reach_evenly(
   going: Going,
   waves: Size,
   field: Field,
-  home: TileIndex,
-  edit blocked: Tiles,
+  row: Int,
+  blocked: Tiles,
   edit reached: Reached,
 ) {
-  ground = field.load_all(going.grounds[0].cells)
-  var extent = Extent { first: home, last: home }
-  for spent in 0..waves {
-    extent.widen(reached, _ => {})
-    if spent == waves - 1 { blocked = [no_cells; field_tiles] }
+  ground = field.load_all(going.planes)
+  var free = tiles_of(index => without(ground[index], blocked[index]))
+  for spent in 1..=waves {
+    extent = Extent {
+      first: max(row - spent, 0) / tile_rows,
+      last: min((row + spent) / tile_rows, field_tiles - 1),
+    }
+
+    if spent == waves { free = ground }
     extent.advance(
       edit reached,
-      blocked,
-      (index, above, here, below) => both(tiles.neighbors(above, here, below), ground[index]),
+      (index, above, here, below) => both(tiles.neighbors(above, here, below), free[index]),
     )
   }
 }

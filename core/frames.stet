@@ -17,8 +17,8 @@ pub type Frame {
   pub readonly top: Size,
   pub readonly left: Size,
   // The indexes of its top row's two words. They're the same if it's all in one strip.
-  west: Size,
-  east: Size,
+  pub readonly west: Size,
+  pub readonly east: Size,
 }
 
 // Returns the frame of n rows that has a cell in its middle, or as near as the board's edges allow.
@@ -31,12 +31,22 @@ pub inline fn Frame.around<n>(layout: Layout, center: Cell) -> Frame {
   Frame { top, left, west, east: if left % strip_width == 0 { west } else { west + layout.stride } }
 }
 
-// Returns the part of a plane that's in the frame.
-pub inline fn Frame.load<n>(self, plane: [u32]) -> [u32; n] {
-  (west, east) = (plane[@west..@west + n], plane[@east..@east + n])
+// Returns the part of a plane that's in the frame. The plane starts at an offset in some words.
+pub inline fn Frame.load<n>(self, words: [u32], offset: Size) -> [u32; n] {
+  (west, east) =
+    (words[offset + @west..offset + @west + n], words[offset + @east..offset + @east + n])
   shift = @left & (strip_width - 1)
   in_west = u32.max_value() <<% shift
   window_of<n>(k => ((west[k] & in_west) | (east[k] & ~in_west)).rotate_right(shift))
+}
+
+// Loads each of several planes that follow each other, and checks their bounds just once.
+pub inline fn Frame.load_each<n, count>(self, layout: Layout, words: [u32]) -> [[u32; n]; count] {
+  require @west <= @east, (count - 1) * layout.size + @east + n <= words.size
+
+  var windows = [[u32(0); n]; count]
+  for plane in 0..count { windows[plane] = @load<n>(words, plane * layout.size) }
+  windows
 }
 
 // Returns a window of one cell.
@@ -135,7 +145,8 @@ inline fn slant_west<n>(window: [u32; n]) -> [u32; n] { window_of<n>(k => window
 
 // Returns the cells that are beside any of a window's.
 pub inline fn neighbors<n>(window: [u32; n]) -> [u32; n] {
-  (east, west) = (step(window, :east), step(window, :west))
+  east = window_of<n>(k => window[k] +% window[k])
+  west = step(window, :west)
   touched = window_of<n>(k => window[k] | (if k & 1 == 1 { east[k] } else { west[k] }))
   either(either(to_south(touched), to_north(touched)), either(east, west))
 }
@@ -146,7 +157,7 @@ pub inline fn is_empty<n>(window: [u32; n]) -> Bool {
   used_rows(merged) == 0
 }
 
-inline fn used_rows<n>(window: [u32; n]) -> u32 {
+pub inline fn used_rows<n>(window: [u32; n]) -> u32 {
   var rows: u32 = 0
   for k in 0..n {
     rows |= if window[k] != 0 { u32(1) << k } else { 0 }

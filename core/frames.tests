@@ -27,7 +27,7 @@ fn covers<n>(layout: Layout, center: Cell, radius: Int) -> Bool {
   is_covered =
     frame.has_rows_near(layout, only, radius) and frame.has_columns_near(layout, only, radius)
   expect cells_of(frame, only) == [center]
-  expect (cells_of(frame, frame.load<n>(plane)) == near) == is_covered
+  expect (cells_of(frame, frame.load<n>(plane, 0)) == near) == is_covered
   is_covered
 }
 

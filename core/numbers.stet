@@ -4,6 +4,9 @@ import ./frames { Block, short_rows }
 import ./grid { Cell }
 import ./planes { Layout, strip_width }
 
+// Threat counts start with this many digits, since few cells have more than 15 threats.
+pub const count_digits = 4
+
 // The planes follow each other in one list, with the lowest digit first. There are always at least
 // two, and more are added as the numbers need them.
 pub type Numbers {
@@ -12,9 +15,13 @@ pub type Numbers {
   pub readonly words: List<u32>,
 }
 
-// Returns zeros, with room for the given number of digits.
-pub fn Numbers.new(layout: Layout, digits: Int) -> Numbers {
-  Numbers { layout, digits, words: List.filled(digits * layout.size, u32(0)) }
+// Returns zeros to count with. It sets room aside for counts up to the largest, but doesn't touch
+// it.
+pub fn Numbers.for_counting(layout: Layout, largest: Size) -> Numbers {
+  var words = List<u32>()
+  words.reserve(max(largest.bit_width(), count_digits) * layout.size)
+  words.grow_to(count_digits * layout.size, 0)
+  Numbers { layout, digits: count_digits, words }
 }
 
 // Takes the words of two planes.
@@ -36,14 +43,20 @@ pub inline fn Numbers.plane(self, digit: Int) -> [u32] {
 // Returns one digit of the 32 numbers at an index of the layout.
 pub fn Numbers.word(self, digit: Int, index: Int) -> u32 { @words[digit * @layout.size + index] }
 
-pub inline fn Numbers.get(self, cell: Cell) -> Int {
-  index = @layout.index_of(cell)
-  (size, shift) = (@layout.size, cell.column & (strip_width - 1))
-  var number = Int((@words[index] >> shift) & 1) | (Int((@words[index + size] >> shift) & 1) << 1)
-  var digit = 2, at = index + 2 * size
-  while at < @words.size {
-    number |= Int((@words[at] >> shift) & 1) << digit
-    (digit, at) = (digit + 1, at + size)
+// The numbers must have at least the given count of digits, which are read without a loop.
+pub inline fn Numbers.get<least>(self, cell: Cell) -> Int {
+  (index, size, shift) =
+    (Size(@layout.index_of(cell)), @layout.size, cell.column & (strip_width - 1))
+  lowest = @words[..index + (least - 1) * size + 1]
+  var shifted = 0
+  for digit in 0..least {
+    shifted += Int(lowest[index + digit * size] & (u32(1) << shift)) << digit
+  }
+
+  var number = shifted >> shift, digit = least
+  while digit < @digits {
+    number |= Int((@word(digit, index) >> shift) & 1) << digit
+    digit += 1
   }
 
   number
@@ -72,27 +85,29 @@ pub fn Numbers.increment(edit self, index: Int, bits: u32) {
   }
 }
 
-// Adds 1 to the number of each cell of a block, whose top row is at an index.
+// Adds 1 to the number of each cell of a block, whose top row is at an index. It doesn't stop when
+// the carry runs out, until it's past the first few digits, since that would cost more than it
+// saves.
 pub inline fn Numbers.increment_block(edit self, index: Size, block: Block) {
   size = @layout.size
-  var carry = @add_block(index, block)
-  carry = @add_block(index + size, carry)
-  carry = @add_block(index + 2 * size, carry)
-  if not frames.is_empty(carry) { @carry_on(index + 3 * size, carry) }
+  edit lowest = @words[..index + (count_digits - 1) * size + short_rows]
+  var carry = block
+  for digit in 0..count_digits { carry = add_block(edit lowest, index + digit * size, carry) }
+  if not frames.is_empty(carry) { @carry_on(index + count_digits * size, carry) }
 }
 
 simd fn Numbers.carry_on(edit self, index: Size, block: Block) {
   var carry = block, at = index
   while not frames.is_empty(carry) {
     if at >= @words.size { @add_digit() }
-    carry = @add_block(at, carry)
+    carry = add_block(edit @words, at, carry)
     at += @layout.size
   }
 }
 
 // Adds a block to one digit, and returns the carry.
-inline fn Numbers.add_block(edit self, at: Size, block: Block) -> Block {
-  edit words = @words[at..at + short_rows]
+inline fn add_block(edit all: [u32], at: Size, block: Block) -> Block {
+  edit words = all[at..at + short_rows]
   before = frames.window_of<short_rows>(k => words[k])
   for k in 0..short_rows { words[k] = before[k] ^ block[k] }
   frames.both(block, before)

@@ -4,7 +4,7 @@ import ./board { Board }
 import ./grid { Cell }
 import ./guides { Bounds }
 import ./routes { Route, Trip }
-import ./scout { Scout }
+import ./scout
 import ./threats { ThreatMap }
 import ./units { Occupancy, PlacementError, Unit }
 
@@ -20,16 +20,14 @@ pub fn Placement.new(board: Board, units: [Unit]) -> Placement fails PlacementEr
 pub fn Placement.movement_area(self, unit: Size) -> Area {
   require unit < @units.size
 
-  var scout = Scout(@board, @occupancy)
-  Area.of(scout.find(@units[unit], :stops))
+  scout.area(@board, @occupancy, @units[unit], :stops)
 }
 
 // Returns the cells that a unit can attack this turn, with or without moving first.
 pub fn Placement.strike_area(self, unit: Size) -> Area {
   require unit < @units.size
 
-  var scout = Scout(@board, @occupancy)
-  Area.of(scout.find(@units[unit], :strikes))
+  scout.area(@board, @occupancy, @units[unit], :strikes)
 }
 
 // Returns how many of a side's enemies can strike each cell. Each enemy is taken by itself, with

@@ -1,6 +1,6 @@
 // Tries the fastest search that a unit's reach is likely to fit, and then the larger ones. It keeps
 // their scratch space from one unit to the next.
-import ./area { Piece }
+import ./area { Area, Piece }
 import ./numbers { Numbers }
 import ./planes { Layout }
 import ./board { Board }
@@ -21,8 +21,11 @@ const short_radius = 6
 
 pub type Question = stops | strikes
 
+// Where a scout puts the cells that it finds for a unit. Each of them is put there just once.
+type Findings = counts(Numbers) | pieces(List<Piece>)
+
 // Each search's scratch space is made when a unit first needs it.
-pub type Scout {
+type Scout {
   board: read Board,
   occupancy: read Occupancy,
   short_history: List<[u32; short_rows]> = [],
@@ -31,19 +34,13 @@ pub type Scout {
   sweep: Sweep? = none,
 }
 
-pub fn Scout.new(board: Board, occupancy: Occupancy) -> Scout { Scout { board, occupancy } }
+fn Scout.new(board: Board, occupancy: Occupancy) -> Scout { Scout { board, occupancy } }
 
 // What a search in a window is asked.
 data Task { unit: read Unit, going: read Going, waves: Size, ranges: Ranges }
 
-// Finds the cells that answer a question about a unit, and hands each of them over just once. If a
-// window has them, they go to `put_block`, which may get some that are off the board too.
-pub inline fn Scout.search(
-  edit self,
-  unit: Unit,
-  question: Question,
-  put_block: fn(Int, Int, Block),
-) -> List<Piece> {
+// Finds the cells that answer a question about a unit.
+simd fn Scout.search(edit self, unit: Unit, question: Question, edit found: Findings) {
   going = @board.goings[unit.gait]
   task = Task {
     unit,
@@ -52,66 +49,68 @@ pub inline fn Scout.search(
     ranges: if question is :stops { ranges.in_place } else { Ranges.of(unit.attacks) },
   }
 
-  if task.ranges.is_empty() { return [] }
-  if task.waves <= max_waves and @search_windows(task, put_block) { return [] }
-  @search_sparse(unit, question)
+  if task.ranges.is_empty() { return }
+  if task.waves <= max_waves and @search_windows(task, edit found) { return }
+  @search_sparse(unit, question, edit found)
 }
 
-// Returns false, and hands nothing over, if the unit gets too far.
-inline fn Scout.search_windows(edit self, task: Task, put_block: fn(Int, Int, Block)) -> Bool {
+// Each of these searches returns false, and adds nothing, if the unit gets too far for it.
+inline fn Scout.search_windows(edit self, task: Task, edit found: Findings) -> Bool {
   // How far a unit gets on its usual ground is only a guess, but a wrong one just wastes a search.
-  usual = task.going.usual_delay
-  is_near = task.waves <= short_radius * usual
-  if is_near and @search_short(task, put_block) { return true }
+  is_near = task.waves <= short_radius * task.going.usual_delay
+  if is_near and @search_short(task, edit found) { return true }
 
   margin = task.ranges.longest()
   if (task.waves + margin <= frame_radius or @board.layout.is_small())
-      and @search_tall(task, put_block) {
+      and @search_tall(task, edit found) {
     return true
   }
 
-  margin < ranges.far and @search_field(task, put_block)
+  margin < ranges.far and @search_field(task, edit found)
 }
 
-inline fn Scout.search_short(edit self, task: Task, put_block: fn(Int, Int, Block)) -> Bool {
+inline fn Scout.search_short(edit self, task: Task, edit found: Findings) -> Bool {
   (layout, margin) = (@board.layout, task.ranges.longest())
   frame = Frame.around<short_rows>(layout, task.unit.cell)
-  stops = windows.stops(
-    @board,
-    @occupancy,
-    task.unit,
-    task.going,
-    task.waves,
-    frame,
-    edit @short_history,
-  ) else return false
+  stops = stops_in(@board, @occupancy, task, frame, edit @short_history) else return false
   if task.waves + margin > frame_radius and not frame.has_columns_near(layout, stops, margin) {
     return false
   }
 
   if frame.has_rows_near(layout, stops, margin) {
-    frame.split(windows.strikes(task.ranges, stops), put_block)
+    frame.split(
+      windows.strikes(task.ranges, stops),
+      (strip, top, block) => found.add_block(layout, strip, top, block),
+    )
     return true
   }
 
   tall = Frame.around<tall_rows>(layout, task.unit.cell)
-  strike_tall(layout, tall, tall.heighten(frame, stops), task.ranges, put_block)
+  strike_tall(layout, tall, tall.heighten(frame, stops), task.ranges, edit found)
 }
 
-simd fn Scout.search_tall(edit self, task: Task, put_block: fn(Int, Int, Block)) -> Bool {
-  layout = @board.layout
+simd fn Scout.search_tall(edit self, task: Task, edit found: Findings) -> Bool {
+  (layout, margin) = (@board.layout, task.ranges.longest())
   frame = Frame.around<tall_rows>(layout, task.unit.cell)
-  stops = windows.stops(
-    @board,
-    @occupancy,
-    task.unit,
-    task.going,
-    task.waves,
-    frame,
-    edit @tall_history,
-  ) else return false
-  frame.has_columns_near(layout, stops, task.ranges.longest())
-    and strike_tall(layout, frame, stops, task.ranges, put_block)
+  stops = stops_in(@board, @occupancy, task, frame, edit @tall_history) else return false
+  (task.waves + margin <= frame_radius or frame.has_columns_near(layout, stops, margin))
+    and strike_tall(layout, frame, stops, task.ranges, edit found)
+}
+
+inline fn stops_in<n>(
+  board: Board,
+  occupancy: Occupancy,
+  task: Task,
+  frame: Frame,
+  edit history: List<[u32; n]>,
+) -> [u32; n]? {
+  windows.stops<n>(board, occupancy, task.unit, task.waves, frame, (start, blocked) => {
+    if task.going.is_simple {
+      windows.reach_simply(board, task.going, task.waves, frame, start, blocked)
+    } else {
+      windows.reach_anyhow(board, task.going, task.waves, frame, start, blocked, edit history)
+    }
+  })
 }
 
 simd fn strike_tall(
@@ -119,15 +118,19 @@ simd fn strike_tall(
   frame: Frame,
   stops: [u32; tall_rows],
   ranges: Ranges,
-  put_block: fn(Int, Int, Block),
+  edit found: Findings,
 ) -> Bool {
   if not frame.has_rows_near(layout, stops, ranges.longest()) { return false }
-  frame.split(windows.strikes(ranges, stops), put_block)
+  frame.split(
+    windows.strikes(ranges, stops),
+    (strip, top, block) => found.add_block(layout, strip, top, block),
+  )
   true
 }
 
-simd fn Scout.search_field(edit self, task: Task, put_block: fn(Int, Int, Block)) -> Bool {
-  field = Field.around(@board.layout, task.unit.cell)
+simd fn Scout.search_field(edit self, task: Task, edit found: Findings) -> Bool {
+  layout = @board.layout
+  field = Field.around(layout, task.unit.cell)
   stops = fields.stops(
     @board,
     @occupancy,
@@ -138,46 +141,69 @@ simd fn Scout.search_field(edit self, task: Task, put_block: fn(Int, Int, Block)
     task.ranges.longest(),
     edit @notes,
   ) else return false
-  field.split(fields.strikes(task.ranges, stops), put_block)
+  field.split(
+    fields.strikes(task.ranges, stops),
+    (strip, top, block) => found.add_block(layout, strip, top, block),
+  )
   true
 }
 
-fn Scout.search_sparse(edit self, unit: Unit, question: Question) -> List<Piece> {
+fn Scout.search_sparse(edit self, unit: Unit, question: Question, edit found: Findings) {
   if @sweep is none { @sweep = Sweep(@board.layout) }
   edit sweep = @sweep else panic("it was just made")
-  match question {
+  pieces = match question {
     :stops => sweep.stops(@board, @occupancy, unit)
     :strikes => sweep.strikes(@board, @occupancy, unit)
   }
+
+  match edit found {
+    :counts(counts) => for piece in pieces {
+      counts.increment(@board.layout.index(piece.strip, piece.row), piece.bits)
+    }
+    :pieces(all) => all.append(pieces)
+  }
 }
 
-pub simd fn Scout.find(edit self, unit: Unit, question: Question) -> List<Piece> {
-  layout = @board.layout
-  var pieces = List<Piece>()
-  sparse = @search(
-    unit,
-    question,
-    (strip, top, block) => add_pieces(layout, strip, top, block, edit pieces),
-  )
-  if sparse.is_empty() { pieces } else { sparse }
+// Some of a block's cells may be off the board. They're counted, since no one can ask about them.
+inline fn Findings.add_block(edit self, layout: Layout, strip: Int, top: Int, block: Block) {
+  match edit self {
+    :counts(counts) => counts.increment_block(layout.index(strip, top), block)
+    :pieces(pieces) => add_pieces(layout, strip, top, block, edit pieces)
+  }
 }
 
-fn add_pieces(layout: Layout, strip: Int, top: Int, block: Block, edit pieces: List<Piece>) {
-  for lane, row_bits in block {
-    bits = row_bits & layout.bits_on_board(strip, top + lane)
+simd fn add_pieces(layout: Layout, strip: Int, top: Int, block: Block, edit pieces: List<Piece>) {
+  var lanes = frames.used_rows(block)
+  pieces.reserve(short_rows)
+  while lanes != 0 {
+    lane = lanes.trailing_zeros()
+    lanes &= lanes - 1
+    bits = block[lane] & layout.bits_on_board(strip, top + lane)
     if bits != 0 { pieces.push(Piece { row: top + lane, strip, bits }) }
   }
 }
 
-// Adds 1 to the count of each cell that a unit can strike.
-pub inline fn Scout.count_strikes(edit self, unit: Unit, edit counts: Numbers) {
-  layout = @board.layout
-  sparse = @search(
-    unit,
-    :strikes,
-    (strip, top, block) => counts.increment_block(layout.index(strip, top), block),
-  )
-  for piece in sparse {
-    counts.increment(layout.index(piece.strip, piece.row), piece.bits)
+// Returns the cells that answer a question about one unit.
+pub fn area(board: Board, occupancy: Occupancy, unit: Unit, question: Question) -> Area {
+  var scout = Scout(board, occupancy), found = Findings.pieces([])
+  scout.search(unit, question, edit found)
+  :pieces(pieces) = take found else panic("a scout keeps the kind of findings that it's given")
+  Area.of(pieces)
+}
+
+// Returns how many of the units that pass a test can strike each cell.
+pub fn counts(
+  board: Board,
+  occupancy: Occupancy,
+  units: [Unit],
+  is_counted: fn(Unit) -> Bool,
+) -> Numbers {
+  var scout = Scout(board, occupancy)
+  var found = Findings.counts(Numbers.for_counting(board.layout, units.size))
+  for unit in units {
+    if is_counted(unit) { scout.search(unit, :strikes, edit found) }
   }
+
+  :counts(totals) = take found else panic("a scout keeps the kind of findings that it's given")
+  totals
 }

@@ -2,32 +2,26 @@
 import ./area { Area, Piece }
 import ./board { Board }
 import ./grid { Cell }
-import ./numbers { Numbers }
-import ./scout { Scout }
+import ./numbers { Numbers, count_digits }
+import ./scout
 import ./units { Occupancy, Unit }
 
 pub type ThreatMap { counts: Numbers }
 
 // Counts the units that pass a test. Each one's attacks are merged into one set of
 // cells before that's added, which is why it can't count twice.
-internal simd fn ThreatMap.of(
+internal fn ThreatMap.of(
   board: Board,
   occupancy: Occupancy,
   units: [Unit],
   is_counted: fn(Unit) -> Bool,
 ) -> ThreatMap {
-  var counts = Numbers(board.layout, 4)
-  var scout = Scout(board, occupancy)
-  for unit in units {
-    if is_counted(unit) { scout.count_strikes(unit, edit counts) }
-  }
-
-  ThreatMap { counts }
+  ThreatMap { counts: scout.counts(board, occupancy, units, is_counted) }
 }
 
 // Returns how many enemies can strike a cell. None can strike one that's off the board.
 pub inline fn ThreatMap.at(self, cell: Cell) -> Int {
-  if @counts.layout.has(cell) { @counts.get(cell) } else { 0 }
+  if @counts.layout.has(cell) { @counts.get<count_digits>(cell) } else { 0 }
 }
 
 // Returns the cells that this many enemies or more can strike.

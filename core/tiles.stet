@@ -1,5 +1,6 @@
 // A field is a part of the board that's 64 columns by 64 rows, for a unit that gets too far for a
 // frame. Its bitboards are too large for the registers, so they're worked on a tile at a time.
+import arrays
 import ./frames { Block, has_margin, short_rows }
 import ./grid { Cell, Direction }
 import ./planes { Layout, field_rows, strip_width }
@@ -23,6 +24,7 @@ pub type BandIndex = Int where 0 <= it < field_bands
 // A bitboard of a whole field.
 pub type Tiles = [Tile; field_tiles]
 
+const even_rows: Tile = arrays.map([1, 0, 1, 0, 1, 0, 1, 0], bit => u64.wrap(-bit))
 pub const no_cells: Tile = [0; tile_rows]
 
 // A field may straddle three strips. Its top row is even, so a lane is odd just when its row is.
@@ -40,8 +42,7 @@ pub inline fn Field.around(layout: Layout, center: Cell) -> Field {
   require layout.has(center), not layout.is_small()
 
   left = max(min(center.column - field_radius, layout.width - field_columns), 0)
-
-  top = max(min(center.row - field_radius, layout.height + 1 - field_rows), 0) & ~1
+  top = max(min(center.row - field_radius, layout.stride - field_rows), 0) & ~1
   west = layout.index(left / strip_width, top)
   middle = west + layout.stride
   Field {
@@ -53,12 +54,12 @@ pub inline fn Field.around(layout: Layout, center: Cell) -> Field {
   }
 }
 
-// Returns the part of a plane that's in one band.
-pub inline fn Field.load(self, plane: [u32], band: BandIndex) -> [Tile; 2] {
-  at = band * short_rows
-  west = plane[@west + at..@west + at + short_rows]
-  middle = plane[@middle + at..@middle + at + short_rows]
-  east = plane[@east + at..@east + at + short_rows]
+// Returns the part of a plane that's in one band. The plane starts at an offset in some words.
+pub inline fn Field.load(self, words: [u32], offset: Size, band: BandIndex) -> [Tile; 2] {
+  at = offset + band * short_rows
+  west = words[@west + at..@west + at + short_rows]
+  middle = words[@middle + at..@middle + at + short_rows]
+  east = words[@east + at..@east + at + short_rows]
   shift = @left & (strip_width - 1)
   in_west = u32.max_value() <<% shift
   low = frames.window_of<short_rows>(
@@ -75,7 +76,7 @@ pub inline fn Field.load(self, plane: [u32], band: BandIndex) -> [Tile; 2] {
 pub inline fn Field.load_all(self, plane: [u32]) -> Tiles {
   var tiles = [no_cells; field_tiles]
   for band in 0..field_bands {
-    loaded = @load(plane, band)
+    loaded = @load(plane, 0, band)
     tiles[2 * band] = loaded[0]
     tiles[2 * band + 1] = loaded[1]
   }
@@ -83,7 +84,7 @@ pub inline fn Field.load_all(self, plane: [u32]) -> Tiles {
   tiles
 }
 
-pub inline fn Field.tile_at(self, cell: Cell) -> TileIndex { (cell.row - @top) / tile_rows }
+pub inline fn Field.row_of(self, cell: Cell) -> Int { cell.row - @top }
 
 // Returns the tile that a cell is in, with just that cell.
 pub inline fn Field.only(self, cell: Cell) -> Tile {
@@ -169,14 +170,14 @@ inline fn slant_west(tile: Tile) -> Tile { tile_of(k => tile[k] >> (k & 1)) }
 // Returns the cells of a tile that any step leads to.
 pub inline fn neighbors(above: Tile, here: Tile, below: Tile) -> Tile {
   straight = either(to_south(above, here), to_north(here, below))
-  eastward = tile_of(k => if k & 1 == 0 { here[k] | straight[k] } else { here[k] })
-  westward = tile_of(k => if k & 1 == 1 { here[k] | straight[k] } else { here[k] })
-  tile_of(k => straight[k] | (eastward[k] <<% 1) | (westward[k] >> 1))
+  eastward = tile_of(k => here[k] | (straight[k] & even_rows[k]))
+  westward = tile_of(k => here[k] | (straight[k] & ~even_rows[k]))
+  tile_of(k => straight[k] | ((eastward[k] +% eastward[k]) | (westward[k] >> 1)))
 }
 
 pub inline fn is_empty(tile: Tile) -> Bool { used_rows(tile) == 0 }
 
-inline fn used_rows(tile: Tile) -> u8 {
+pub inline fn used_rows(tile: Tile) -> u8 {
   var rows: u8 = 0
   for k in 0..tile_rows {
     rows |= if tile[k] != 0 { u8(1) << k } else { 0 }

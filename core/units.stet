@@ -100,7 +100,7 @@ pub inline fn Occupancy.has_unit(self, cell: Cell) -> Bool {
 
 // The cell may be off the board.
 pub inline fn Occupancy.has_enemy(self, side: Size, cell: Cell) -> Bool {
-  @marks.layout.has(cell) and @has_unit(cell) and @marks.get(cell) != mark_of(side)
+  @marks.layout.has(cell) and @has_unit(cell) and @marks.get<2>(cell) != mark_of(side)
 }
 
 // Says whether a unit of the given side has to stop when it enters a cell.

@@ -6,7 +6,7 @@
 import sorted { SortedMap }
 import ./area { Canvas, Piece }
 import ./board { Board }
-import ./goings { Ground }
+import ./goings { Going }
 import ./grid { Direction }
 import ./planes { Layout }
 import ./units { Occupancy, Unit }
@@ -44,9 +44,9 @@ pub fn Sweep.stops(edit self, board: Board, occupancy: Occupancy, unit: Unit) ->
 
     dry = without_enemies(@dry.drain(), occupancy, unit.side)
     wet = without_enemies(@wet.drain(), occupancy, unit.side)
-    schedule(edit arrivals, board.layout, going.grounds, dry, spent, unit.allowance)
+    schedule(edit arrivals, board.layout, going, dry, spent, unit.allowance)
     if going.river is some(toll) {
-      schedule(edit arrivals, board.layout, going.grounds, wet, spent + toll, unit.allowance)
+      schedule(edit arrivals, board.layout, going, wet, spent + toll, unit.allowance)
     }
   }
 
@@ -91,7 +91,7 @@ pub fn Sweep.strikes(edit self, board: Board, occupancy: Occupancy, unit: Unit) 
 fn Sweep.step(edit self, board: Board, piece: Piece) {
   index = board.layout.index(piece.strip, piece.row)
   for direction in Direction.all {
-    river = board.rivers[Int(direction)][index]
+    river = board.rivers[Int(direction) * board.layout.size + index]
     @dry.add_step(piece.only(~river), direction)
     @wet.add_step(piece.only(river), direction)
   }
@@ -101,16 +101,16 @@ fn Sweep.step(edit self, board: Board, piece: Piece) {
 fn schedule(
   edit arrivals: Arrivals,
   layout: Layout,
-  grounds: [Ground],
+  going: Going,
   landed: [Piece],
   spent: Int,
   allowance: Size,
 ) {
-  for ground in grounds {
+  for ground in going.grounds {
     total = spent + ground.cost
     if total > allowance { return }
     entered = landed.filter_map(piece => {
-      part = piece.only(ground.cells[layout.index(piece.strip, piece.row)])
+      part = piece.only(going.planes[ground.offset + layout.index(piece.strip, piece.row)])
       if part.bits == 0 { none } else { part }
     })
 
