@@ -33,7 +33,8 @@ pub type Going {
   pub readonly toll: Int where 0 <= it <= impassable,
   // How many waves back a search may have to look.
   lag: Int where 1 <= it <= impassable,
-  // The delay of the ground that has the most cells.
+  // The delays of the cheapest ground, and of the one that has the most cells.
+  pub readonly least_delay: Cost,
   pub readonly usual_delay: Cost,
   pub readonly is_simple: Bool,
   // Whether every step costs the same, which puts all of its cells in the first slot.
@@ -74,6 +75,7 @@ pub fn Going.new(
     scale,
     toll,
     lag,
+    least_delay: grounds.first()?.delay else 1,
     usual_delay,
     is_simple: next_slot <= slots and lag <= simple_span,
     is_even: grounds.size == 1 and toll == 0,

@@ -19,7 +19,7 @@ pub type Numbers {
 // it.
 pub fn Numbers.for_counting(layout: Layout, largest: Size) -> Numbers {
   var words = List<u32>()
-  words.reserve(max(largest.bit_width(), count_digits) * layout.size)
+  if largest >> count_digits != 0 { words.reserve(largest.bit_width() * layout.size) }
   words.grow_to(count_digits * layout.size, 0)
   Numbers { layout, digits: count_digits, words }
 }

@@ -61,10 +61,8 @@ inline fn Scout.search_windows(edit self, task: Task, edit found: Findings) -> B
   if is_near and @search_short(task, edit found) { return true }
 
   margin = task.ranges.longest()
-  if (task.waves + margin <= frame_radius or @board.layout.is_small())
-      and @search_tall(task, edit found) {
-    return true
-  }
+  is_framed = task.waves < (frame_radius + 1 - margin) * task.going.least_delay
+  if (is_framed or @board.layout.is_small()) and @search_tall(task, edit found) { return true }
 
   margin < ranges.far and @search_field(task, edit found)
 }
