@@ -43,6 +43,12 @@ fn any_terrain(edit rng: Rng, cell: Cell) -> Size {
   }
 }
 
+fn any_map(edit rng: Rng, battle: Battle) -> List<List<Size>> {
+  List.filled_by(battle.height, row => {
+    List.filled_by(battle.width, column => any_terrain(edit rng, Cell(column, row)))
+  })
+}
+
 // Each river runs from north to south, and has a bridge wherever a road meets it.
 fn rivers(battle: Battle) -> List<River> {
   var rivers = List<River>()
@@ -139,10 +145,7 @@ fn find_routes(placement: Placement, mover: Size, cells: [Cell], edit tally: Tal
 // The sides take turns, and the armies are drawn up afresh for each.
 fn fight(battle: Battle, turns: Int) {
   var rng = random.new(1), placements = Tally {}, routes = Tally {}
-  terrain = List.filled_by(battle.height, row => {
-    List.filled_by(battle.width, column => any_terrain(edit rng, Cell(column, row)))
-  })
-
+  terrain = any_map(edit rng, battle)
   start = Clock.monotonic()
   board = Board(terrain, rivers(battle), gaits)
   Console.print("{battle}, made in {Clock.monotonic() - start}")

@@ -113,6 +113,8 @@ inline fn Extent.advance(
   }
 }
 
+// Adds every wave to `reached`. The last one may stop anywhere, so `blocked` is emptied for it. The
+// borders and the fords are rings, as in windows.stet.
 inline fn reach(
   board: Board,
   going: Going,

@@ -143,7 +143,8 @@ inline fn slant_east<n>(window: [u32; n]) -> [u32; n] {
 
 inline fn slant_west<n>(window: [u32; n]) -> [u32; n] { window_of<n>(k => window[k] >> (k & 1)) }
 
-// Returns the cells that are beside any of a window's.
+// Returns the cells that are beside any of a window's. It adds rather than shifts to go east, since
+// more of a processor's units can add.
 pub inline fn neighbors<n>(window: [u32; n]) -> [u32; n] {
   east = window_of<n>(k => window[k] +% window[k])
   west = step(window, :west)
@@ -151,7 +152,7 @@ pub inline fn neighbors<n>(window: [u32; n]) -> [u32; n] {
   either(either(to_south(touched), to_north(touched)), either(east, west))
 }
 
-// A bit for each row takes one instruction, and merging the rows would take several.
+// Finding a bit for each row takes one instruction, and merging all the rows would take several.
 pub inline fn is_empty<n>(window: [u32; n]) -> Bool {
   merged = window_of<short_rows>(k => window[k] | window[n - short_rows + k])
   used_rows(merged) == 0

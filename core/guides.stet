@@ -18,6 +18,7 @@ pub inline fn Totals.plus(self, other: Totals) -> Totals {
 // Something that's waiting in a search's queue.
 pub data Lead<T> { totals: Totals, item: T }
 
+// It has no branches, since a processor couldn't predict them.
 pub inline fn is_before<T>(a: Lead<T>, b: Lead<T>) -> Bool {
   (a.totals.exposure < b.totals.exposure)
     | ((a.totals.exposure == b.totals.exposure) & (a.totals.cost < b.totals.cost))
@@ -47,6 +48,9 @@ pub data Spot {
 
 // The steps into a spot from some of its sides, which have a bit each.
 data Steps { spot: u32, sides: u8 }
+
+// Room for this many saves most searches from growing their lists.
+const expected_spots = 64
 
 const all_sides: u8 = 63
 
@@ -88,8 +92,8 @@ pub fn Guide.new(board: Board, occupancy: Occupancy, unit: Unit, goal: Cell) -> 
     leads: Heap(),
   }
 
-  guide.spots.reserve(min(guide.places.size, 64))
-  guide.leads.reserve(64)
+  guide.spots.reserve(expected_spots)
+  guide.leads.reserve(expected_spots)
   guide.rule_out_zones(occupancy, unit)
   guide.find_cheapest(board, unit, goal)
   if guide.find(unit.cell) is none { return none }
@@ -217,7 +221,13 @@ inline fn Guide.add_spot(edit self, board: Board, going: Going, unit: Unit, cell
   }
 
   @places[@place_of(cell)] = u32(first_spot + @spots.size)
-  if entry <= unit.allowance - cost { offer(edit @leads, going, unit.allowance, @spots.size, spot) }
+
+  // The steps into it are only worth queuing if the nearest cell beside it could be kept.
+  spare = unit.allowance - cost - entry
+  if spare >= 0 and unit.cell.distance(cell) - 1 <= going.most_steps(spare) {
+    offer(edit @leads, going, unit.allowance, @spots.size, spot)
+  }
+
   @spots.push(spot)
 }
 

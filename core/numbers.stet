@@ -43,7 +43,7 @@ pub inline fn Numbers.plane(self, digit: Int) -> [u32] {
 // Returns one digit of the 32 numbers at an index of the layout.
 pub fn Numbers.word(self, digit: Int, index: Int) -> u32 { @words[digit * @layout.size + index] }
 
-// The numbers must have at least the given count of digits, which are read without a loop.
+// There must be at least `least` digits, which are read without a loop.
 pub inline fn Numbers.get<least>(self, cell: Cell) -> Int {
   (index, size, shift) =
     (Size(@layout.index_of(cell)), @layout.size, cell.column & (strip_width - 1))

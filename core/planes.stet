@@ -64,6 +64,7 @@ pub fn Layout.is_set(self, plane: [u32], cell: Cell) -> Bool {
 
 pub fn Layout.set(self, edit plane: [u32], cell: Cell) { plane[@index_of(cell)] |= bit_of(cell) }
 
+// A shift rounds down, as a cell that's west of the board needs.
 pub fn strip_of(cell: Cell) -> Int { cell.column >> 5 }
 
 pub fn bit_of(cell: Cell) -> u32 { u32(1) << (cell.column & (strip_width - 1)) }

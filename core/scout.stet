@@ -1,14 +1,14 @@
 // Tries the fastest search that a unit's reach is likely to fit, and then the larger ones. It keeps
 // their scratch space from one unit to the next.
 import ./area { Area, Piece }
+import ./board { Board }
+import ./fields { Notes }
+import ./frames { Block, Frame, frame_radius, short_rows, tall_rows }
+import ./goings { Going }
 import ./numbers { Numbers }
 import ./planes { Layout }
-import ./board { Board }
-import ./goings { Going }
-import ./fields { Notes }
-import ./tiles { Field }
-import ./frames { Block, Frame, frame_radius, short_rows, tall_rows }
 import ./ranges { Ranges }
+import ./tiles { Field }
 import ./units { Occupancy, Unit }
 import ./waves { Sweep }
 import ./windows

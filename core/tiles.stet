@@ -11,21 +11,21 @@ const field_columns = 2 * strip_width
 
 // A field has at least this many rows and columns on each side of its center, unless the board ends
 // first.
-pub const field_radius = 31
+const field_radius = 31
 
 // Eight rows of a field, which is one vector.
 pub type Tile = [u64; tile_rows]
 pub type TileIndex = Int where 0 <= it < field_tiles
 
 // A band is two tiles, which are as tall as a block.
-pub const field_bands = field_tiles / 2
+const field_bands = field_tiles / 2
 pub type BandIndex = Int where 0 <= it < field_bands
 
 // A bitboard of a whole field.
 pub type Tiles = [Tile; field_tiles]
 
-const even_rows: Tile = arrays.map([1, 0, 1, 0, 1, 0, 1, 0], bit => u64.wrap(-bit))
 pub const no_cells: Tile = [0; tile_rows]
+const even_rows: Tile = arrays.map([1, 0, 1, 0, 1, 0, 1, 0], bit => u64.wrap(-bit))
 
 // A field may straddle three strips. Its top row is even, so a lane is odd just when its row is.
 pub type Field {

@@ -5,8 +5,8 @@
 // border is the cells that a step from it leads to, once any river has been paid for. So the next
 // wave is the cells of each ground that were on the border as long ago as that ground costs.
 import ./board { Board }
-import ./goings { Going, simple_span, slots }
 import ./frames { Frame, both, either, neighbors, step, window_of, without }
+import ./goings { Going, simple_span, slots }
 import ./grid { Direction }
 import ./numbers
 import ./ranges { Ranges }
@@ -152,7 +152,8 @@ inline fn Search.advance_to_bank(
   none
 }
 
-// The fords are a ring of where each wave's steps lead, whether or not they cross a river.
+// The fords are a ring of where each wave's steps lead, whether or not they cross a river. Each is
+// kept in the place of the wave that will have paid its toll.
 inline fn Search.advance_over_rivers(
   edit self,
   board: Board,
@@ -181,6 +182,7 @@ inline fn Search.advance_over_rivers(
 }
 
 // Spends a point, given the latest wave's border, and returns the answer if that was the last.
+// `others` gives the cells that it pays for in any grounds that have no slots.
 inline fn Search.advance(
   edit self,
   border: [u32; n],
