@@ -94,13 +94,24 @@ pub fn Occupancy.without(take self, cell: Cell) -> Occupancy {
   self
 }
 
-pub inline fn Occupancy.has_unit(self, cell: Cell) -> Bool {
-  @marks.layout.is_set(@marks.words, cell)
-}
+pub fn Occupancy.has_unit(self, cell: Cell) -> Bool { @mark_at(cell) != 0 }
 
 // The cell may be off the board.
-pub inline fn Occupancy.has_enemy(self, side: Size, cell: Cell) -> Bool {
-  @marks.layout.has(cell) and @has_unit(cell) and @marks.get<2>(cell) != mark_of(side)
+pub fn Occupancy.has_enemy(self, side: Size, cell: Cell) -> Bool {
+  mark = @mark_at(cell)
+  mark != 0 and mark != mark_of(side)
+}
+
+// Most cells are empty, which the lowest digit shows by itself.
+fn Occupancy.mark_at(self, cell: Cell) -> Int {
+  if not @marks.layout.has(cell) { return 0 }
+  if not @marks.layout.is_set(@marks.words, cell) { return 0 }
+  var mark = 0
+  for digit in 0..@marks.digits {
+    mark |= Int(@marks.layout.is_set(@marks.plane(digit), cell)) << digit
+  }
+
+  mark
 }
 
 // Says whether a unit of the given side has to stop when it enters a cell.
