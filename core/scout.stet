@@ -87,12 +87,12 @@ inline fn Scout.search_short(edit self, task: Task, edit found: Findings) -> Boo
   strike_tall(layout, tall, tall.heighten(frame, stops), task.ranges, edit found)
 }
 
+// The frame must have every column that the unit could strike.
 simd fn Scout.search_tall(edit self, task: Task, edit found: Findings) -> Bool {
-  (layout, margin) = (@board.layout, task.ranges.longest())
+  layout = @board.layout
   frame = Frame.around<tall_rows>(layout, task.unit.cell)
   stops = stops_in(@board, @occupancy, task, frame, edit @tall_history) else return false
-  (task.waves + margin <= frame_radius or frame.has_columns_near(layout, stops, margin))
-    and strike_tall(layout, frame, stops, task.ranges, edit found)
+  strike_tall(layout, frame, stops, task.ranges, edit found)
 }
 
 inline fn stops_in<n>(

@@ -56,6 +56,12 @@ test "a unit can leave terrain that it couldn't enter" {
   expect stops(scene) == ["o--"]
 }
 
+test "the dearest of many kinds of terrain is paid for exactly, however far a unit gets" {
+  beyond = each(2, 5, 25)
+  expect stops(drawn(["@9{".".repeat(40)}345"], 9 + beyond))
+    == ["o".repeat(2 + beyond) + "-".repeat(43 - beyond)]
+}
+
 test "the largest costs and allowances take no longer than small ones" {
   var scene = drawn(["..@..."], 1 << 56)
   scene.gaits = [Gait { costs: [1, 1 << 55], river: 1 << 56 }]

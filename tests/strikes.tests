@@ -120,6 +120,16 @@ test "a road may or may not take a unit out of its frame" {
   expect placement.threats_to(1).at_least(1).cells() == struck
 }
 
+test "a unit on a road gets to the very last column of its frame, and past it" {
+  (allowance, reach) = (each(13..=17), each(0, 1, 2))
+  var scene = drawn(["@"], allowance)
+  scene.terrain = [List.filled(66, 1), List.filled(66, 3), List.filled(66, 3)]
+  scene.units[0] = Unit { ..scene.units[0], cell: Cell(33, 0), attacks: [range(0, reach)] }
+  board = scene.board()
+  expect Placement(board, scene.units).strike_area(0).cells()
+    == Rules(scene).strikes(scene.units[0])
+}
+
 test "a long range reaches the far corner of a board that fits one frame" {
   var scene = drawn(["@"], 0)
   scene.terrain = List.filled(each(16, 32), List.filled(32, 1))

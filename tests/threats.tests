@@ -31,7 +31,9 @@ test "enemies of different sides get in each other's way" {
 test "a count doesn't overflow, whatever the number of enemies" {
   enemies = each(1, 2, 15, 16, 255, 256)
   var scene = drawn(List.filled(16, "................"), 0)
-  archer = drawn(["E"], 0).units[0]
+
+  // An allowance as large as the second gets the sparse search.
+  archer = drawn(["E"], each(0, 1000)).units[0]
   for cell in scene.cells()[..enemies] {
     scene.units.push(Unit { ..archer, cell, attacks: [Attack { min_range: 0, max_range: 12 }] })
   }
