@@ -54,22 +54,40 @@ NOTES.md has the finer rules. demo/main.stet draws a small battle:
     stet build demo/main.stet -o tmp/demo && tmp/demo
 
 ## Speed
-A unit's move is found in waves, with one bitboard for each point spent. If its move and its range
-together come to 15 cells or fewer, or the board is at most 32 by 32, each bitboard is a few vector
-registers (core/windows.stet). A unit that gets further, or has over 500 points, takes a sparse
-search that has no such limits, but is tens of times slower for each cell (core/waves.stet).
+A unit's move is found in waves, with one bitboard for each point spent. Each unit gets the fastest
+of three searches that its move and its range fit in.
 
-These are from bench/main.stet, on one core of a shared Xeon with AVX-512.
+| Search | How far it goes | Where |
+|-|-|-|
+| A frame, held in vector registers | 15 cells, or any board up to 32 by 32 | core/windows.stet |
+| A field, worked on eight rows at a time | About 30 cells, or any board up to 64 by 64 with ranges under 63 | core/fields.stet |
+| Sparse bitboards, tens of times slower for each cell | Any distance | core/waves.stet |
+
+A unit with over 500 points also takes the sparse search. Points are counted in the greatest common
+divisor of its gait's costs, so costs of 10, 20 and 50 are as quick as 1, 2 and 5.
+
+These times are the best of several runs on one core of a shared Xeon with AVX-512. With only AVX2,
+threat maps take about twice as long. In bench/turns.stet, a computer player imagines each of its
+infantry, archers, cavalry, guns and fliers on every cell that it can move to, and asks for ten
+routes for each. The whole program takes under 600 KB.
+
+| Board | Units a side | New placement, threat map and counts | Route | Placements in a turn | Turn |
+|-|-:|-:|-:|-:|-:|
+| 30 by 24 | 20 | 2.7 µs | 10 µs | 1,600 | 6 ms |
+| 64 by 48 | 40 | 8 µs | 13 µs | 5,300 | 48 ms |
+| 128 by 80 | 100 | 20 µs | 13 µs | 15,000 | 0.31 s |
+
+bench/main.stet has a wider range of sizes.
 
 | Board | Units a side | Allowance up to | New placement and threat map | Movement area | Route |
 |-|-:|-:|-:|-:|-:|
-| 32 by 32 | 20 | 5 | 3 µs | 0.15 µs | 10 µs |
-| 64 by 64 | 50 | 12 | 35 µs | 0.5 µs | 55 µs |
-| 1000 by 1000 | 10,000 | 8 | 8 ms | 0.6 µs | 0.4 ms |
-| 256 by 256, sparse | 200 | 40 | 70 ms | 270 µs | 12 ms |
+| 32 by 32 | 20 | 5 | 1.6 µs | 0.1 µs | 1.4 µs |
+| 64 by 64 | 50 | 12 | 9 µs | 0.3 µs | 6 µs |
+| 1000 by 1000 | 10,000 | 8 | 3 ms | 0.6 µs | 0.2 ms |
+| 256 by 256, partly sparse | 200 | 40 | 27 ms | 110 µs | 4 ms |
 
-Routes are exact, so a very long one that can't afford its safest way is slow: about 0.1 s across a
-board of 256 by 256, and 4 s across one of 500 by 500.
+Routes are exact, so a very long one that can't afford its safest way is slow: about 25 ms across a
+board of 256 by 256, and 2 s across one of 500 by 500.
 
 ## What's proved, and what's tested
 **Proved,** for every route that's returned:
@@ -83,7 +101,7 @@ and which cells are in a zone. Getting those right from your input is only teste
 
 **Only tested,** by examples and against a plain version that goes a cell at a time
 (tests/plain.tests):
-- Movement areas and strike areas have exactly the right cells, by both searches.
+- Movement areas and strike areas have exactly the right cells, by all three searches.
 - Each enemy counts once toward a cell's threat.
 - A route is found whenever there is one, its exposure is added up correctly, and no other is less
   exposed.

@@ -7,7 +7,7 @@ fn drawn_up(battle: Battle) -> Scene {
   Scene { units: armies(edit rng, battle, terrain), terrain, rivers: rivers(battle), gaits }
 }
 
-// The plain version takes too long over the largest battle, which test/large.stet stands in for.
+// The plain version takes too long over the largest battle.
 test "the benchmark's threats and routes agree with the plain version" {
   set_time_limit(120s)
   scene = drawn_up(battles[each(0, 1)])
