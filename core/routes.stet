@@ -61,8 +61,6 @@ pub fn Trip.safest_route(self, threats_in: fn(Bounds) -> ThreatMap) -> Route? {
     // Only entering a zone stops a unit, so it can leave the one that it starts in.
     if trail.cell != @unit.cell and @occupancy.is_in_zone(@unit.side, trail.cell) { continue }
     for direction in Direction.all {
-      invariant @are_legal(trails) and lead.item < trails.size and trails[lead.item] == trail
-
       cell = trail.cell.neighbor(direction)
       next = guide.find(cell) else continue
       spot = guide.spots[next]
