@@ -1,6 +1,5 @@
 // Finds where a unit can go, when all of that is in one field. It's the search of windows.stet, but
 // a wave only visits the tiles that the unit has got to, and their terrain isn't read until then.
-import arrays
 import ./board { Board }
 import ./goings { Going, slots }
 import ./grid { Direction }
@@ -130,7 +129,8 @@ inline fn reach(
   require patches.size == field_tiles, borders.size.is_power_of_two(), fords.size == borders.size
 
   mask = borders.size - 1
-  lags = arrays.map(going.delays, delay => min(delay - 1, waves))
+  var lags = [0; slots]
+  for slot in 0..slots { lags[slot] = min(going.delays[slot] - 1, waves) }
   var extent = Extent { first: home, last: home }, spent: Size = 0
 
   // Rivers make no difference until a wave gets to a bank.

@@ -1,6 +1,5 @@
 // A field is a part of the board that's 64 columns by 64 rows, for a unit that gets too far for a
 // frame. Its bitboards are too large for the registers, so they're worked on a tile at a time.
-import arrays
 import ./frames { Block, has_margin, short_rows }
 import ./grid { Cell, Direction }
 import ./planes { Layout, field_rows, strip_width }
@@ -25,7 +24,7 @@ pub type BandIndex = Int where 0 <= it < field_bands
 pub type Tiles = [Tile; field_tiles]
 
 pub const no_cells: Tile = [0; tile_rows]
-const even_rows: Tile = arrays.map([1, 0, 1, 0, 1, 0, 1, 0], bit => u64.wrap(-bit))
+const even_rows: Tile = tile_of(k => if k % 2 == 0 { u64.max_value() } else { 0 })
 
 // A field may straddle three strips. Its top row is even, so a lane is odd just when its row is.
 pub type Field {
