@@ -1,7 +1,7 @@
-import hexthreat { Attack, Cell, Placement, River, Route, Unit }
+import hexthreat { Attack, Cell, Direction, Placement, River, Route, Unit }
 import random
 import ./plain { Rules }
-import ./scenes { Scene, drawn, generated }
+import ./scenes { Scene, campaign, drawn, generated }
 
 fn route(scene: Scene, goal: Cell) -> Route? {
   board = scene.board()
@@ -86,7 +86,17 @@ fn expect_legal(rules: Rules, unit: Unit, threats: Map<Cell, Int>, found: Route,
 }
 
 test "routes are legal, and as safe and as cheap as the plain version's" (seed: u64) {
-  scene = generated(seed)
+  expect_plain_routes(generated(seed), seed)
+}
+
+test "routes agree with the plain version across a large board" (seed: u64) {
+  set_time_limit(120s)
+  expect_plain_routes(campaign(seed), seed)
+}
+
+// Tries some goals that unit 0 can stop on, and some from the whole board. The dearest goals are
+// always tried, since their routes go nearest to the guide's bounds.
+fn expect_plain_routes(scene: Scene, seed: u64) {
   unit = scene.units[0]
   board = scene.board()
   placement = Placement(board, scene.units)
@@ -95,7 +105,8 @@ test "routes are legal, and as safe and as cheap as the plain version's" (seed: 
   best = rules.safest(unit, threats)
 
   var rng = random.new(seed)
-  for goal in rng.sample(best.keys(), 8) + rng.sample(scene.cells(), 4) {
+  dearest = best.entry_list().sorted_by(entry => entry.value.1).map(entry => entry.key)
+  for goal in rng.sample(best.keys(), 8) + rng.sample(scene.cells(), 4) + dearest.last_items(4) {
     found = placement.safest_route(0, goal)
     expect found.map(each => (each.exposure, each.cost)) == best.get(goal)
     expect (found is not none) == placement.movement_area(0).has(goal)
@@ -133,4 +144,51 @@ test "a unit spends its spare points on the detours that help most" (seed: u64) 
       expect route(scene, goal).map(found => (found.exposure, found.cost)) == best.get(goal)
     }
   }
+}
+
+// Each step costs 2, so the enemy needs a spare point for the fifth, which brings it in range.
+test "an enemy that can only just strike a route is counted" {
+  (direction, reach, spare) = (each(Direction.all), each(1, 3), each(0, 1))
+  var scene = drawn(["@"], 2)
+  scene.terrain = List.filled(31, List.filled(31, 2))
+  goal = Cell(15, 15).neighbor(direction)
+  var far = goal
+  for _ in 0..5 + reach { far = far.neighbor(direction) }
+  scene.units = [
+    Unit { cell: Cell(15, 15), side: 0, allowance: 2 },
+    Unit { cell: far, side: 1, allowance: 9 + spare, attacks: [Attack { max_range: reach }] },
+  ]
+
+  expect totals(scene, goal) == (2, spare)
+}
+
+// The wall's one gap is as far aside as the unit can afford to go.
+test "a route may spend all its points on a detour, to any side" {
+  (is_across, gap, shift) = (each(false, true), each(3, 21), each(0, 1))
+  var scene = drawn(["@"], 99)
+  scene.terrain = List.filled_by(26, row => {
+    List.filled_by(26, column => {
+      (along, aside) = if is_across { (row, column) } else { (column, row) }
+      Size(if along == 12 + shift and aside != gap { 0 } else { 1 })
+    })
+  })
+
+  (start, goal) = if is_across {
+    (Cell(12, 11 + shift), Cell(12, 13 + shift))
+  } else {
+    (Cell(11 + shift, 12), Cell(13 + shift, 12))
+  }
+
+  scene.units[0].cell = start
+  (_, cost) = Rules(scene).safest(scene.units[0], Map()).get(goal) else panic("there's a gap")
+  scene.units[0].allowance = cost
+  expect totals(scene, goal) == (cost, 0)
+  scene.units[0].allowance = cost - 1
+  expect totals(scene, goal) is none
+}
+
+test "a unit that can enter no terrain can still stay put" {
+  var scene = drawn(["@..E"], 9)
+  scene.gaits[0].costs[1] = none
+  expect totals(scene, Cell(0, 0)) == (0, 0) and totals(scene, Cell(1, 0)) is none
 }
