@@ -21,6 +21,9 @@ const short_radius = 6
 
 pub type Question = stops | strikes
 
+// The search that answered a question. A unit with no attacks needs none to say what it strikes.
+pub type Method = needless | short_frame | tall_frame | field | sparse
+
 // Where a scout puts the cells that it finds for a unit. Each of them is put there just once.
 type Findings = counts(Numbers) | pieces(List<Piece>)
 
@@ -39,32 +42,43 @@ fn Scout.new(board: Board, occupancy: Occupancy) -> Scout { Scout { board, occup
 // What a search in a window is asked.
 data Task { unit: read Unit, going: read Going, waves: Size, ranges: Ranges }
 
-// Finds the cells that answer a question about a unit.
-simd fn Scout.search(edit self, unit: Unit, question: Question, edit found: Findings) {
-  going = @board.goings[unit.gait]
-  task = Task {
+inline fn Task.new(board: Board, unit: Unit, question: Question) -> Task {
+  going = board.goings[unit.gait]
+  Task {
     unit,
     going,
     waves: going.waves(unit.allowance),
     ranges: if question is :stops { ranges.in_place } else { Ranges.of(unit.attacks) },
   }
+}
 
-  if task.ranges.is_empty() { return }
-  if task.waves <= max_waves and @search_windows(task, edit found) { return }
+// Finds the cells that answer a question about a unit.
+simd fn Scout.search(
+  edit self,
+  unit: Unit,
+  question: Question,
+  edit found: Findings,
+) -> ignorable Method {
+  task = Task(@board, unit, question)
+  if task.ranges.is_empty() { return :needless }
+  if task.waves <= max_waves and @search_windows(task, edit found) is some(method) { return method }
   @search_sparse(unit, question, edit found)
+  :sparse
 }
 
 // Each of these searches returns false, and adds nothing, if the unit gets too far for it.
-inline fn Scout.search_windows(edit self, task: Task, edit found: Findings) -> Bool {
+inline fn Scout.search_windows(edit self, task: Task, edit found: Findings) -> Method? {
   // How far a unit gets on its usual ground is only a guess, but a wrong one just wastes a search.
   is_near = task.waves <= short_radius * task.going.usual_delay
-  if is_near and @search_short(task, edit found) { return true }
+  if is_near and @search_short(task, edit found) { return :short_frame }
+  if task.fits_columns(@board.layout) and @search_tall(task, edit found) { return :tall_frame }
+  if task.ranges.longest() < ranges.far and @search_field(task, edit found) { return :field }
+  none
+}
 
-  margin = task.ranges.longest()
-  is_framed = task.waves < (frame_radius + 1 - margin) * task.going.least_delay
-  if (is_framed or @board.layout.is_small()) and @search_tall(task, edit found) { return true }
-
-  margin < ranges.far and @search_field(task, edit found)
+// Says whether a frame is sure to have every column that the unit could strike.
+inline fn Task.fits_columns(self, layout: Layout) -> Bool {
+  @waves < (frame_radius + 1 - @ranges.longest()) * @going.least_delay or layout.is_small()
 }
 
 inline fn Scout.search_short(edit self, task: Task, edit found: Findings) -> Bool {
@@ -187,6 +201,12 @@ pub fn area(board: Board, occupancy: Occupancy, unit: Unit, question: Question) 
   scout.search(unit, question, edit found)
   :pieces(pieces) = take found else panic("a scout keeps the kind of findings that it's given")
   Area.of(pieces)
+}
+
+// Returns the search that `area` would use, so that a test can be sure of what it compares.
+pub fn method(board: Board, occupancy: Occupancy, unit: Unit, question: Question) -> Method {
+  var scout = Scout(board, occupancy), found = Findings.pieces([])
+  scout.search(unit, question, edit found)
 }
 
 // Returns how many of the units that pass a test can strike each cell.

@@ -2,6 +2,8 @@
 // million cells. Each answer is compared with one that's found another way.
 import hexthreat { Attack, Board, Cell, Direction, Gait, Placement, River, Unit }
 import random
+import /core/scout
+import /core/units { Occupancy }
 
 data Game { board: Board, units: List<Unit> }
 
@@ -30,6 +32,17 @@ fn game(width: Size, unit_count: Size, scale: Int) -> Game {
   Game { board: Board(terrain, rivers, [gait]), units }
 }
 
+// The comparisons below would show nothing if both games got the same search.
+fn check_methods(near: Game, far: Game) {
+  if sparse_searches(near) != 0 { panic("a unit of the unscaled game gets the sparse search") }
+  if sparse_searches(far) != far.units.size { panic("a unit of the scaled game gets a window") }
+}
+
+fn sparse_searches(game: Game) -> Int {
+  occupancy = Occupancy(game.board, game.units)
+  game.units.count(unit => scout.method(game.board, occupancy, unit, :strikes) is :sparse)
+}
+
 // Returns how many cells would be under two threats or more, with unit 0 on the given cell.
 fn danger(game: Game, cell: Cell) -> Int? {
   var units = copy game.units
@@ -40,6 +53,7 @@ fn danger(game: Game, cell: Cell) -> Int? {
 
 fn check_placements() {
   (near, far) = (game(48, 24, 1), game(48, 24, 1000))
+  check_methods(near, far)
   cells = List.filled_by(48 * 48, at => Cell(at % 48, at / 48))
   var found = List.filled(cells.size, 0)
   found.parallel_each((at, edit count) => { count = danger(near, cells[at]) else -1 })
@@ -54,6 +68,7 @@ fn check_placements() {
 
 fn check_large_board() {
   (near, far) = (game(1000, 20_000, 1), game(1000, 20_000, 1000))
+  check_methods(near, far)
   placement = Placement(near.board, near.units)
   far_placement = Placement(far.board, far.units)
   var expected = List.filled(1000 * 1000, 0)

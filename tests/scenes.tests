@@ -138,8 +138,8 @@ fn road_gait(edit rng: Rng, kinds: Size, dearest: Int) -> Gait {
 }
 
 // Multiplies every cost and allowance by a thousand, which changes no area. Nor does adding a point
-// to each cost, as long as no route has 300 steps. But then the costs have no common factor, so
-// a unit gets the sparse search, unless its gait pays the same for every step.
+// to each cost, as long as no route has 300 steps. But then the costs seldom have a common factor,
+// so most units get the sparse search. A test that counts on that has to check it.
 pub fn Scene.scaled(self, added: Int) -> Scene {
   var scaled = copy self
   for edit gait in scaled.gaits {

@@ -1,4 +1,6 @@
-import hexthreat { Attack, Cell, Placement, River, Unit }
+import hexthreat { Attack, Cell, Cost, Placement, River, Unit }
+import /core/scout { Method }
+import /core/units { Occupancy }
 import ./plain { Rules }
 import ./scenes { Scene, campaign, drawn, generated }
 
@@ -52,10 +54,21 @@ test "the answers are the same when every cost and allowance is a thousand times
 }
 
 test "the sparse search agrees with the others across a large board" (seed: u64) {
-  // A river makes sure that no gait pays the same for every step.
+  // A cell that's a point dearer than the road makes sure that no gait pays the same for every
+  // step.
   var scene = campaign(seed)
   scene.rivers.push(River { cell: Cell(0, 0), side: :east })
+  scene.terrain[0][0] = scene.gaits[0].costs.size
+  for edit gait in scene.gaits { gait.costs.push(gait.costs[0].map(cost => Cost(cost + 1))) }
   expect_same_when_scaled(scene, 1)
+  expect methods(scene.scaled(1)).all(method => method is :sparse)
+}
+
+// Returns the search that finds each unit's movement area.
+fn methods(scene: Scene) -> List<Method> {
+  board = scene.board()
+  occupancy = Occupancy(board, scene.units)
+  scene.units.map(unit => scout.method(board, occupancy, unit, :stops))
 }
 
 fn expect_same_when_scaled(scene: Scene, added: Int) {

@@ -1,6 +1,8 @@
 import hexthreat { Attack, Cell, Placement, Unit }
+import /core/scout
+import /core/units { Occupancy }
 import ./plain { Rules }
-import ./scenes { Scene, drawn, generated }
+import ./scenes { Scene, campaign, drawn, generated }
 
 // Draws the threats to side 0.
 fn threats(scene: Scene) -> List<Text> {
@@ -40,6 +42,8 @@ test "a count doesn't overflow, whatever the number of enemies" {
 
   board = scene.board()
   map = Placement(board, scene.units).threats_to(0)
+  method = scout.method(board, Occupancy(board, scene.units), scene.units[0], :strikes)
+  expect (method is :sparse) == (archer.allowance > 0)
   expect map.at(Cell(8, 7)) == enemies
   expect map.at_least(enemies).has(Cell(8, 7)) and map.at_least(enemies + 1).count() == 0
 }
@@ -51,9 +55,16 @@ test "nothing off the board is threatened" (cell: Cell) {
 }
 
 test "threat counts agree with the plain version" (seed: u64) {
-  scene = generated(seed)
+  expect_plain_threats(generated(seed), Size(seed % 4))
+}
+
+test "threat counts agree with the plain version across a large board" (seed: u64) {
+  set_time_limit(120s)
+  expect_plain_threats(campaign(seed), Size(seed % 4))
+}
+
+fn expect_plain_threats(scene: Scene, side: Size) {
   board = scene.board()
-  side = Size(seed % 4)
   map = Placement(board, scene.units).threats_to(side)
   expected = Rules(scene).threats_to(side)
   cells = scene.cells()
