@@ -1,5 +1,7 @@
 // The part of a game that stays the same from one placement to the next: the terrain, the rivers,
 // and what they cost. It's turned into bitboards once, so that no query has to.
+part proofs/board
+
 import ./goings { Going }
 import ./grid { Cell, Direction }
 import ./planes { Layout, Plane }
@@ -39,47 +41,124 @@ pub type Board {
   // For each gait.
   internal readonly goings: List<Going>,
 }
+  claim is_sound(@layout, @rivers, @banks, @goings)
 
 // The kind of terrain in a cell is `terrain[row][column]`, which is an index into each gait's
 // costs.
 pub fn Board.new(terrain: [List<Size>], rivers: [River], gaits: [Gait]) -> Board fails BoardError {
+  claim succeeds == is_valid(terrain, rivers, gaits)
+  claim if succeeds {
+    result.goings.size == gaits.size
+      and every cell: Cell { result.has(cell) == is_on(terrain, cell) }
+  }
+
+  // Each step costs what the caller's terrain, rivers and gaits say.
+  claim if succeeds {
+    every index, gait in gaits {
+      every start: Cell {
+        every direction: Direction {
+          result.charge(index, start, direction)
+            == listed_cost(terrain, rivers, gait, start, direction)
+        }
+      }
+    }
+  }
+
   layout = Layout(terrain.first()?.size else 0, terrain.size)
   if terrain.find_where(row => row.size != layout.width) is some(row) { fail :uneven_row(row) }
 
+  prove is_shape_of(layout, terrain)
   by_side = river_planes(layout, rivers)
-  Board {
-    layout,
-    banks: List.filled_by(layout.size, index => banks_in(by_side, index)),
-    rivers: by_side.flatten(),
-    goings: gaits.map(
-      gait => Going(layout, grounds(layout, terrain, gait), gait.river, not rivers.is_empty())
-    ),
+  var all_goings = List<Going>()
+  for at, gait in gaits {
+    invariant all_goings.size == at
+    invariant every i in 0..at {
+      is_going_of(layout, terrain, rivers, gaits[i], all_goings[i]) and lists_all(gaits[i], terrain)
+    }
+
+    all_goings.push(going_of(layout, terrain, rivers, gait))
   }
+
+  banks = List.filled_by(layout.size, index => banks_in(by_side, index))
+  words = by_side.flatten()
+  proof rivers_are_flattened(layout, rivers, by_side, words)
+  proof banks_are_merged(layout, by_side, banks)
+  proof new_board_is_sound(layout, terrain, rivers, gaits, words, banks, all_goings)
+  board = Board { layout, banks, rivers: words, goings: all_goings }
+  prove every index, gait in gaits {
+    every start: Cell {
+      every direction: Direction {
+        board.charge(index, start, direction)
+          == listed_cost(terrain, rivers, gait, start, direction)
+      }
+    }
+  } by {
+    unfold board.charge(index, start, direction)
+  }
+
+  board
+}
+
+fn going_of(layout: Layout, terrain: [List<Size>], rivers: [River], gait: Gait) -> Going {
+  proved require is_shape_of(layout, terrain)
+  claim succeeds == lists_all(gait, terrain)
+  claim if succeeds { is_going_of(layout, terrain, rivers, gait, result) }
+
+  Going(layout, grounds(layout, terrain, gait), gait.river, not rivers.is_empty())
 }
 
 fn river_planes(layout: Layout, rivers: [River]) -> List<Plane> {
+  claim succeeds == every river in rivers { layout.has(river.cell) }
+  claim if succeeds { are_rivers(layout, rivers, result) }
+
   var by_side = Direction.all.map(_ => layout.empty_plane())
-  for river in rivers {
+  for at, river in rivers {
+    invariant are_rivers(layout, rivers[..at], by_side)
+
+    spec before = by_side
     if not layout.has(river.cell) { fail BoardError.river_off_board(river.cell) }
     layout.set(edit by_side[Int(river.side)], river.cell)
     across = river.cell.neighbor(river.side)
     if layout.has(across) { layout.set(edit by_side[Int(river.side.opposite())], across) }
+    proof river_is_added(layout, rivers, at, before, by_side)
   }
 
   by_side
 }
 
 fn banks_in(rivers: [Plane], index: Int) -> u32 {
+  proved require every plane in rivers { 0 <= index < plane.size }
+  claim every k in 0..32 {
+    has_bit32(result, k) == any plane in rivers { has_bit32(plane[index], k) }
+  }
+
   var banks: u32 = 0
-  for plane in rivers { banks |= plane[index] }
+  for at, plane in rivers {
+    invariant every k in 0..32 {
+      has_bit32(banks, k) == any i in 0..at { has_bit32(rivers[i][index], k) }
+    }
+
+    banks |= plane[index]
+  }
+
   banks
 }
 
 // Returns the cells that a gait can enter for each cost.
 fn grounds(layout: Layout, terrain: [List<Size>], gait: Gait) -> Map<Cost, Plane> {
+  proved require is_shape_of(layout, terrain)
+  claim succeeds == lists_all(gait, terrain)
+  claim if succeeds { are_grounds(layout, terrain, gait, result, terrain.size, 0) }
+
   var by_cost = Map<Cost, Plane>()
   for row, kinds in terrain {
+    invariant are_grounds(layout, terrain, gait, by_cost, row, 0)
+      and lists_all(gait, terrain[..row])
+
     for column, kind in kinds {
+      invariant are_grounds(layout, terrain, gait, by_cost, row, column)
+      invariant every i in 0..column { kinds[i] < gait.costs.size }
+
       cell = Cell { column, row }
       if kind >= gait.costs.size { fail BoardError.unknown_terrain(cell) }
       cost = gait.costs[kind] else continue
@@ -97,6 +176,8 @@ pub fn Board.height(self) -> Size { @layout.height }
 pub fn Board.has(self, cell: Cell) -> Bool { @layout.has(cell) }
 
 pub fn Board.has_river(self, cell: Cell, side: Direction) -> Bool {
+  claim result == (@has(cell) and @river(cell, side))
+
   @has(cell) and @layout.is_set(@rivers[Int(side) * @layout.size..], cell)
 }
 
@@ -105,7 +186,10 @@ pub fn Board.has_river(self, cell: Cell, side: Direction) -> Bool {
 pub fn Board.step_cost(self, gait: Size, start: Cell, direction: Direction) -> Int? {
   require gait < @goings.size
   claim if result is some(cost) { cost >= 1 }
+  claim result == @charge(gait, start, direction)
 
+  proof going_is_sound(self, gait)
+  proof unfold @charge(gait, start, direction)
   if not @has(start) { return none }
   end = start.neighbor(direction)
   if not @has(end) { return none }
@@ -116,11 +200,81 @@ pub fn Board.step_cost(self, gait: Size, start: Cell, direction: Direction) -> I
 
 // Returns a bit for each direction in which a cell has a river.
 internal inline fn Board.rivers_at(self, cell: Cell) -> u8 {
+  claim every side in 0..6 { has_side(result, side) == @river(cell, Direction.all[side]) }
+  claim result < 64
+
+  proof rivers_are_sound(self)
   if not @layout.is_set(@banks, cell) { return 0 }
   var sides: u8 = 0
   for side in 0..6 {
+    invariant sides >> side == 0
+    invariant every i in 0..side { has_side(sides, i) == @river(cell, Direction.all[i]) }
+
     sides |= u8(Int(@layout.is_set(@rivers[side * @layout.size..], cell))) << side
   }
 
   sides
 }
+
+// The claims above are written in terms of these definitions, which are never compiled. The first
+// ones only read what the caller gave.
+
+pub spec fn is_on(terrain: [List<Size>], cell: Cell) -> Bool {
+  0 <= cell.row < terrain.size and 0 <= cell.column < terrain[cell.row].size
+}
+
+spec fn lists_all(gait: Gait, terrain: [List<Size>]) -> Bool {
+  every kinds in terrain {
+    every kind in kinds { kind < gait.costs.size }
+  }
+}
+
+spec fn is_valid(terrain: [List<Size>], rivers: [River], gaits: [Gait]) -> Bool {
+  (every kinds in terrain { kinds.size == terrain[0].size })
+    and (every river in rivers { is_on(terrain, river.cell) })
+    and every gait in gaits { lists_all(gait, terrain) }
+}
+
+// What a gait pays to enter a cell, or 0 if it can't.
+spec fn listed_entry(terrain: [List<Size>], gait: Gait, cell: Cell) -> Int {
+  if not is_on(terrain, cell) { return 0 }
+  if gait.costs.get(terrain[cell.row][cell.column]) is some(some(cost)) { cost } else { 0 }
+}
+
+// A river may have been listed from either bank.
+spec fn is_listed(rivers: [River], cell: Cell, side: Direction) -> Bool {
+  cell.is_finite() and any river in rivers {
+    (river.cell == cell and river.side == side)
+      or (river.cell == cell.neighbor(side) and river.side == side.opposite())
+  }
+}
+
+pub spec fn listed_cost(
+  terrain: [List<Size>],
+  rivers: [River],
+  gait: Gait,
+  start: Cell,
+  direction: Direction,
+) -> Int? {
+  if not is_on(terrain, start) or not start.is_finite() { return none }
+  entry = listed_entry(terrain, gait, start.neighbor(direction))
+  if entry == 0 { return none }
+  if is_listed(rivers, start, direction) { entry + try gait.river } else { entry }
+}
+
+// The same, read from the board's planes.
+pub spec fn Board.charge(self, gait: Int, start: Cell, direction: Direction) -> Int? {
+  opaque
+
+  if not @layout.has(start) { return none }
+  going = try @goings.get(gait)
+  entry = going.price(@layout, start.neighbor(direction))
+  if entry == 0 { return none }
+  if @river(start, direction) { entry + try going.river } else { entry }
+}
+
+pub spec fn Board.river(self, cell: Cell, side: Direction) -> Bool {
+  @layout.bit(@rivers, Int(side) * @layout.size, cell)
+}
+
+pub spec fn has_side(sides: u8, side: Int) -> Bool { 0 <= side < 8 and (sides >> side) & 1 == 1 }

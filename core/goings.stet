@@ -1,4 +1,6 @@
 // A gait as it applies to one board, laid out for the searches.
+part proofs/goings
+
 import ./board { Cost }
 import ./grid { Cell }
 import ./planes { Layout, Plane }
@@ -11,7 +13,7 @@ pub const slots = 4
 pub const simple_span = 8
 
 // No unit has this many points.
-const impassable = (1 << 56) + 1
+pub const impassable = (1 << 56) + 1
 
 // All the cells that a gait can enter for the same cost. The delay is that cost in waves, and the
 // offset is where its plane starts.
@@ -28,11 +30,11 @@ pub type Going {
   pub readonly slotted: Size,
   pub readonly river: Size?,
   // The points that one wave stands for. Every cost is a multiple of it, so no total is in between.
-  scale: Cost,
+  pub readonly scale: Cost,
   // The waves that crossing a river takes, which is 0 if the board has none.
   pub readonly toll: Int where 0 <= it <= impassable,
   // How many waves back a search may have to look.
-  lag: Int where 1 <= it <= impassable,
+  pub readonly lag: Int where 1 <= it <= impassable,
   // The delays of the cheapest ground, and of the one that has the most cells.
   pub readonly least_delay: Cost,
   pub readonly usual_delay: Cost,
@@ -47,27 +49,59 @@ pub fn Going.new(
   river: Size?,
   has_rivers: Bool,
 ) -> Going {
+  proved require is_split(layout, by_cost)
+  claim result.fits(layout) and result.river == river and result.tolls_match(has_rivers)
+  claim every cell: Cell {
+    every cost: Cost {
+      (result.price(layout, cell) == cost) == costs_at(layout, by_cost, cost, cell)
+    }
+  }
+
   extra = if has_rivers { river else 0 } else { 0 }
-  var divisor: Int = extra
-  for cost, _ in by_cost { divisor = divisor.gcd(cost) }
-  scale = max(divisor, 1)
+  costs = by_cost.keys().sorted()
+  scale = common_divisor(extra, costs)
+  prove every j in 0..costs.size {
+    every i in 0..j { costs[i] < costs[j] }
+  }
+
+  prove every cost in costs { by_cost.has(cost) }
+  prove every cost, _ in by_cost { costs.has(cost) }
 
   var grounds = List<Ground>(), delays: [Cost; slots] = [1, 2, 2, 2], next_slot = 2
   var words = List.filled(slots * layout.size, u32(0)), usual_delay: Cost = 1, most_cells = 0
-  for cost in by_cost.keys().sorted() {
+
+  // The cost of the ground that's in each plane, or 0 if there's none.
+  spec var owners: List<Int> = [0, 0, 0, 0]
+  prove are_planes(layout, by_cost, owners, words)
+  for at, cost in costs {
+    invariant grounds.size == at and next_slot >= 2 and owners.size == max(next_slot, slots)
+    invariant every i in 0..at {
+      grounds[i].cost == costs[i] and grounds[i].delay * scale == costs[i]
+    }
+
+    invariant are_planes(layout, by_cost, owners, words)
+    invariant are_placed(layout, grounds, owners, delays, next_slot)
+
     delay = cost / scale
+    prove delay * scale == cost
+    prove every i in 0..at { grounds[i].delay < delay }
+    spec (placed, old_delays, old_next) = (grounds, delays, next_slot)
     slot = if delay <= 2 { delay - 1 } else { replace(edit next_slot, next_slot + 1) }
+    spec before = words
     if slot < slots { delays[slot] = delay } else { words.grow_by(layout.size, 0) }
     cells = by_cost.get(cost) else panic("it's one of the keys")
     words[slot * layout.size..][..layout.size].copy_from(cells)
     grounds.push(Ground { cost, delay, offset: slot * layout.size })
+    proof plane_is_added(layout, by_cost, owners, before, slot, cost, words)
+    proof ground_is_placed(layout, placed, owners, old_delays, old_next, grounds[at], delays)
+    spec owners = with_owner(owners, slot, cost)
     count = cells.sum(word => word.count_ones())
     if count > most_cells { (usual_delay, most_cells) = (delay, count) }
   }
 
   toll = if has_rivers and river is none { impassable } else { extra / scale }
   lag = max(max(grounds.last()?.delay else 0, 2), extra / scale + 1)
-  Going {
+  going = Going {
     planes: words,
     delays,
     slotted: grounds.size - max(next_slot - slots, 0),
@@ -81,16 +115,48 @@ pub fn Going.new(
     is_even: grounds.size == 1 and toll == 0,
     grounds,
   }
+
+  proof prices_match(layout, by_cost, owners, going, next_slot)
+  proof going_fits(layout, by_cost, owners, going, next_slot)
+  going
+}
+
+// Returns the greatest number that divides a toll and some costs, or 1 if any would.
+fn common_divisor(toll: Size, costs: [Cost]) -> Cost {
+  claim toll % result == 0 and every cost in costs { cost % result == 0 }
+  claim if toll == 0 and costs.size == 1 { result == costs[0] }
+
+  var divisor: Size = toll
+  for at, cost in costs {
+    invariant if at == 0 { divisor == toll } else { divisor > 0 }
+    invariant if toll == 0 and at == 1 { divisor == costs[0] }
+    invariant if divisor > 0 {
+      toll % divisor == 0 and every i in 0..at { costs[i] % divisor == 0 }
+    }
+
+    spec before = divisor
+    divisor = divisor.gcd(cost)
+    proof if before > 0 { divides_in_turn(divisor, before, toll) }
+    prove every i in 0..at { costs[i] % divisor == 0 } by {
+      divides_in_turn(divisor, before, costs[i])
+    }
+  }
+
+  max(divisor, 1)
 }
 
 // Returns what it costs to enter a cell, or none if that's impossible.
 pub inline fn Going.entry_cost(self, layout: Layout, cell: Cell) -> Cost? {
+  claim if @fits(layout) { (result else 0) == @price(layout, cell) }
+
   (index, bit) = (layout.index_of(cell), planes.bit_of(cell))
   @grounds.first_where(ground => @planes[ground.offset + index] & bit != 0)?.cost
 }
 
 // Returns the most steps that some points could pay for.
 pub inline fn Going.most_steps(self, points: Size) -> Size {
+  claim result == @steps_for(points)
+
   if @grounds.first() is some(cheapest) { points / cheapest.cost } else { 0 }
 }
 
@@ -101,3 +167,94 @@ pub inline fn Going.waves(self, points: Size) -> Size {
 
 // Returns how many waves a search has to remember, as a power of two.
 pub inline fn Going.span(self, waves: Size) -> Size { 1 << min(@lag - 1, waves).bit_width() }
+
+// What it costs to enter a cell, or 0 if that's impossible.
+pub spec fn Going.price(self, layout: Layout, cell: Cell) -> Int {
+  opaque
+
+  claim result >= 0
+
+  @grounds.first_where(ground => layout.bit(@planes, ground.offset, cell))?.cost else 0
+}
+
+pub spec fn Going.steps_for(self, points: Int) -> Int {
+  if @grounds.first() is some(cheapest) { points / cheapest.cost } else { 0 }
+}
+
+// The toll is what a river costs in waves, if the board has any.
+pub spec fn Going.tolls_match(self, has_rivers: Bool) -> Bool {
+  if not has_rivers { return @toll == 0 }
+  if @river is some(extra) { @toll * @scale == extra and @toll < @lag } else { @toll == impassable }
+}
+
+// All that the searches rely on, for a going that was made for a layout.
+pub spec fn Going.fits(self, layout: Layout) -> Bool {
+  opaque
+
+  @has_grounds(layout) and @has_slots(layout) and @has_delays()
+}
+
+// Each ground has just the cells of its cost, and they're all on the board.
+pub spec fn Going.has_grounds(self, layout: Layout) -> Bool {
+  (every ground in @grounds {
+    every cell: Cell {
+      layout.bit(@planes, ground.offset, cell) == (@price(layout, cell) == ground.cost)
+    }
+  })
+    and every cell: Cell {
+      if @price(layout, cell) != 0 {
+        layout.has(cell) and any ground in @grounds { ground.cost == @price(layout, cell) }
+      }
+    }
+}
+
+// A slot only has cells of its delay, and the first grounds are each in one.
+pub spec fn Going.has_slots(self, layout: Layout) -> Bool {
+  @slotted <= @grounds.size
+    and (every slot in 0..slots {
+      every cell: Cell {
+        if layout.bit(@planes, slot * layout.size, cell) {
+          @price(layout, cell) == @delays[slot] * @scale
+        }
+      }
+    })
+    and every ground in @grounds[..@slotted] {
+      any slot in 0..slots {
+        ground.offset == slot * layout.size and ground.delay == @delays[slot]
+      }
+    }
+}
+
+pub spec fn Going.has_delays(self) -> Bool {
+  @delays[0] == 1
+    and @delays[1] == 2
+    and (every delay in @delays { delay <= @lag })
+    and (every ground in @grounds {
+      ground.delay * @scale == ground.cost and @least_delay <= ground.delay <= @lag
+    })
+    and (every j in 0..@grounds.size {
+      every i in 0..j { @grounds[i].delay < @grounds[j].delay }
+    })
+    and (if @is_simple { @slotted == @grounds.size and @lag <= simple_span })
+    and (if @is_even {
+      @toll == 0 and @grounds.size == 1 and @grounds[0].delay == 1 and @grounds[0].offset == 0
+    })
+}
+
+// Says whether a cell is in the plane for a cost.
+pub spec fn costs_at(layout: Layout, by_cost: Map<Cost, Plane>, cost: Int, cell: Cell) -> Bool {
+  by_cost.get(cost) is some(plane) and layout.bit(plane, 0, cell)
+}
+
+// The planes only have cells of the board, and no two have the same one.
+pub spec fn is_split(layout: Layout, by_cost: Map<Cost, Plane>) -> Bool {
+  (every _, plane in by_cost { plane.size == layout.size }) and every cell: Cell {
+    every a: Cost {
+      if costs_at(layout, by_cost, a, cell) {
+        layout.has(cell) and every b: Cost {
+          if costs_at(layout, by_cost, b, cell) { a == b }
+        }
+      }
+    }
+  }
+}

@@ -21,7 +21,11 @@ pub table Direction | half_cells: Int | rows: Int {
   north_east        | 1               | -1
 }
 
-pub fn Direction.opposite(self) -> Direction { Direction.all[(Int(self) + 3) % 6] }
+pub fn Direction.opposite(self) -> Direction {
+  claim result.half_cells == -@half_cells and result.rows == -@rows
+
+  Direction.all[(Int(self) + 3) % 6]
+}
 
 pub fn Direction.clockwise(self) -> Direction { Direction.all[(Int(self) + 1) % 6] }
 
@@ -50,4 +54,13 @@ pub fn Cell.distance(self, other: Cell) -> Int {
 
   // Each change of row also covers half a cell sideways.
   rows + max(half_cells - rows, 0) / 2
+}
+
+// Says whether a cell is near enough to (0, 0) that no step or distance from it overflows.
+pub spec fn Cell.is_finite(self) -> Bool { @column.abs() <= 1 << 58 and @row.abs() <= 1 << 58 }
+
+pub proof fn steps_lead_back(cell: Cell, direction: Direction) {
+  require cell.is_finite()
+  claim cell.neighbor(direction).neighbor(direction.opposite()) == cell
+  claim direction.opposite().opposite() == direction
 }

@@ -24,8 +24,17 @@ pub type Layout {
   // The number of words in a plane.
   pub readonly size: Size,
 }
+  claim (@strips - 1) * strip_width < @width <= @strips * strip_width
+  claim @height <= @stride and @stride % 2 == 0
+  claim if @strips <= 1 and @height <= min_stride {
+    @stride == min_stride and @size == min_stride
+  } else {
+    @stride >= field_rows and @size == max(@strips, 2) * @stride
+  }
 
 pub fn Layout.new(width: Size, height: Size) -> Layout {
+  claim result.width == width and result.height == height
+
   strips = width.ceil_div(strip_width)
   if strips <= 1 and height <= min_stride {
     return Layout { width, height, strips, stride: min_stride, size: min_stride }
@@ -42,12 +51,17 @@ pub fn Layout.has(self, cell: Cell) -> Bool {
   0 <= cell.column < @width and 0 <= cell.row < @height
 }
 
-pub fn Layout.empty_plane(self) -> Plane { List.filled(@size, u32(0)) }
+pub fn Layout.empty_plane(self) -> Plane {
+  claim result.size == @size and every cell: Cell { not @bit(result, 0, cell) }
+
+  List.filled(@size, u32(0))
+}
 
 pub fn Layout.index(self, strip: Int, row: Int) -> Int { strip * @stride + row }
 
 pub fn Layout.index_of(self, cell: Cell) -> Int {
   require @has(cell)
+  claim result == @word_of(cell)
 
   @index(strip_of(cell), cell.row)
 }
@@ -59,12 +73,65 @@ pub fn Layout.bits_on_board(self, strip: Int, row: Int) -> u32 {
 }
 
 pub fn Layout.is_set(self, plane: [u32], cell: Cell) -> Bool {
+  claim result == @bit(plane, 0, cell)
+
   plane[@index_of(cell)] & bit_of(cell) != 0
 }
 
-pub fn Layout.set(self, edit plane: [u32], cell: Cell) { plane[@index_of(cell)] |= bit_of(cell) }
+pub fn Layout.set(self, edit plane: [u32], cell: Cell) {
+  claim every other: Cell {
+    @bit(plane, 0, other) == (other == cell or @bit(old plane, 0, other))
+  }
+
+  plane[@index_of(cell)] |= bit_of(cell)
+}
 
 // A shift rounds down, as a cell that's west of the board needs.
 pub fn strip_of(cell: Cell) -> Int { cell.column >> 5 }
 
 pub fn bit_of(cell: Cell) -> u32 { u32(1) << (cell.column & (strip_width - 1)) }
+
+// Says whether a plane has room for a cell, which is on the board or in its padding.
+pub spec fn Layout.covers(self, cell: Cell) -> Bool {
+  strips = if @stride == min_stride { 1 } else { max(@strips, 2) }
+  0 <= cell.column < strips * strip_width and 0 <= cell.row < @stride
+}
+
+// The index of the word that has a cell.
+pub spec fn Layout.word_of(self, cell: Cell) -> Int { (cell.column >> 5) * @stride + cell.row }
+
+// Says whether a cell is in the plane that starts at an offset in some words.
+pub spec fn Layout.bit(self, words: [u32], offset: Int, cell: Cell) -> Bool {
+  opaque
+
+  claim if result { @covers(cell) }
+
+  @covers(cell)
+    and words.get(offset + @word_of(cell)) is some(word)
+    and has_bit32(word, cell.column & 31)
+}
+
+pub proof fn word_is_in_plane(layout: Layout, cell: Cell) {
+  about layout.word_of(cell)
+
+  require layout.covers(cell)
+
+  claim 0 <= layout.word_of(cell) < layout.size
+}
+
+pub proof fn cells_are_apart(layout: Layout, a: Cell, b: Cell) {
+  require layout.covers(a), layout.covers(b), layout.word_of(a) == layout.word_of(b)
+  claim a.row == b.row and a.column >> 5 == b.column >> 5
+}
+
+// The planes of a list don't overlap.
+pub proof fn planes_are_apart(size: Int, a: Int, b: Int) {
+  require size >= 0, a < b
+  claim a * size + size <= b * size
+}
+
+// A plane has the same cells, wherever its words are.
+pub proof fn same_plane(layout: Layout, a: [u32], a_at: Int, b: [u32], b_at: Int) {
+  require every i in 0..layout.size { (a.get(a_at + i) else 0) == (b.get(b_at + i) else 0) }
+  claim every cell: Cell { layout.bit(a, a_at, cell) == layout.bit(b, b_at, cell) }
+}
