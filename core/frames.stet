@@ -154,13 +154,22 @@ pub inline fn neighbors<n>(window: [u32; n]) -> [u32; n] {
 
 // Finding a bit for each row takes one instruction, and merging all the rows would take several.
 pub inline fn is_empty<n>(window: [u32; n]) -> Bool {
+  claim result == every k in 0..n { window[k] == 0 }
+
   merged = window_of<short_rows>(k => window[k] | window[n - short_rows + k])
   used_rows(merged) == 0
 }
 
 pub inline fn used_rows<n>(window: [u32; n]) -> u32 {
+  claim every k in 0..32 { has_bit32(result, k) == (k < n and window[k] != 0) }
+  claim (result == 0) == every k in 0..n { window[k] == 0 }
+
   var rows: u32 = 0
   for k in 0..n {
+    invariant every i in 0..32 { has_bit32(rows, i) == (i < k and window[i] != 0) }
+    invariant (rows == 0) == every i in 0..k { window[i] == 0 }
+
+    proof set_bit_if32(rows, k, window[k] != 0)
     rows |= if window[k] != 0 { u32(1) << k } else { 0 }
   }
 

@@ -1,0 +1,367 @@
+// How a cell's number follows from its digits, and what adding to a plane does to it.
+part of numbers
+
+spec fn weight(is_set: Bool, digit: Int) -> Int {
+  if is_set and digit >= 0 { 1 << digit } else { 0 }
+}
+
+spec fn low_part(number: Int, digits: Int) -> Int { number & ((1 << max(digits, 0)) - 1) }
+
+proof fn low_part_grows(number: Int, digit: Int) {
+  require 0 <= number < 1 << 63, 0 <= digit < 63
+  claim low_part(number, digit + 1)
+    == low_part(number, digit) + weight(has_digit(number, digit), digit) by bits
+  claim 0 <= low_part(number, digit) < 1 << digit by bits
+}
+
+pub proof fn fits_digits(number: Int, digits: Int) {
+  require 0 <= number < 1 << 63, 0 <= digits < 64
+  claim (number >> digits == 0) == (number < 1 << digits) by bits
+  claim if number >> digits == 0 { low_part(number, digits) == number } by bits
+}
+
+pub proof fn digit_is_added(number: Int, digit: Int) {
+  require 0 <= digit < 63, 0 <= number < 1 << digit
+  claim number | (1 << digit) == number + (1 << digit) by bits
+}
+
+proof fn masked_bit(word: u32, shift: Int) {
+  require 0 <= shift < 32
+  claim word & (u32(1) << shift) == weight(has_bit32(word, shift), shift) by bits
+}
+
+proof fn digits_match(layout: Layout, words: [u32], cell: Cell, number: Int, digits: Int) {
+  require 0 <= number < 1 << 63, 0 <= digits < 64
+  require every digit in 0..digits {
+    layout.bit(words, digit * layout.size, cell) == has_digit(number, digit)
+  }
+
+  claim low_digits(layout, words, cell, digits) == low_part(number, digits)
+
+  unfold low_digits(layout, words, cell, digits)
+  if digits > 0 {
+    digits_match(layout, words, cell, number, digits - 1)
+    low_part_grows(number, digits - 1)
+  }
+}
+
+proof fn top_digit_is_apart(low: Int, top: Int, digit: Int) {
+  require 0 <= top < 63, 0 <= low < 1 << top, 0 <= digit < 64
+  claim has_digit(low + (1 << top), digit) == (digit == top or has_digit(low, digit)) by bits
+  claim if digit >= top { not has_digit(low, digit) } by bits
+}
+
+proof fn digit_is_kept(layout: Layout, words: [u32], cell: Cell, digits: Int, digit: Int) {
+  require 0 <= digit < digits < 64
+  claim has_digit(low_digits(layout, words, cell, digits), digit)
+    == layout.bit(words, digit * layout.size, cell)
+
+  unfold low_digits(layout, words, cell, digits)
+  top_digit_is_apart(low_digits(layout, words, cell, digits - 1), digits - 1, digit)
+  if digit < digits - 1 { digit_is_kept(layout, words, cell, digits - 1, digit) }
+}
+
+// Each plane has one digit of every number, and a number has no other digits.
+pub proof fn planes_are_digits(numbers: Numbers, cell: Cell) {
+  claim every digit in 0..63 {
+    numbers.layout.bit(numbers.words, digit * numbers.layout.size, cell)
+      == has_digit(numbers.value(cell), digit)
+  } by {
+    digit_is_kept(numbers.layout, numbers.words, cell, 63, digit)
+  }
+
+  claim numbers.value(cell) == low_digits(numbers.layout, numbers.words, cell, numbers.digits) by {
+    no_more_digits(numbers.layout, numbers.words, cell, numbers.digits, 63)
+  }
+}
+
+proof fn no_more_digits(layout: Layout, words: [u32], cell: Cell, digits: Int, more: Int) {
+  require 0 <= digits <= more, words.size <= digits * layout.size
+  claim low_digits(layout, words, cell, more) == low_digits(layout, words, cell, digits)
+  decreases more - digits
+
+  if more > digits {
+    unfold low_digits(layout, words, cell, more)
+    unfold layout.bit(words, (more - 1) * layout.size, cell)
+    planes.planes_are_apart(layout.size, digits - 1, more - 1)
+    no_more_digits(layout, words, cell, digits, more - 1)
+  }
+}
+
+proof fn same_digits(layout: Layout, a: [u32], b: [u32], cell: Cell, digits: Int) {
+  require every digit in 0..digits {
+    layout.bit(a, digit * layout.size, cell) == layout.bit(b, digit * layout.size, cell)
+  }
+
+  claim low_digits(layout, a, cell, digits) == low_digits(layout, b, cell, digits)
+
+  unfold low_digits(layout, a, cell, digits)
+  unfold low_digits(layout, b, cell, digits)
+  if digits > 0 { same_digits(layout, a, b, cell, digits - 1) }
+}
+
+// The two lists differ in one plane at most.
+spec fn differ_at(layout: Layout, a: [u32], b: [u32], digit: Int) -> Bool {
+  a.size == b.size and every i in 0..a.size {
+    a[i] == b[i] or digit * layout.size <= i < digit * layout.size + layout.size
+  }
+}
+
+proof fn other_digit_is_kept(
+  layout: Layout,
+  a: [u32],
+  b: [u32],
+  digit: Int,
+  other: Int,
+  cell: Cell,
+) {
+  require differ_at(layout, a, b, digit), other != digit
+  claim layout.bit(a, other * layout.size, cell) == layout.bit(b, other * layout.size, cell)
+
+  planes.planes_are_apart(layout.size, min(digit, other), max(digit, other))
+  planes.same_plane(layout, a, other * layout.size, b, other * layout.size)
+}
+
+proof fn one_digit_changes(
+  layout: Layout,
+  a: [u32],
+  b: [u32],
+  digit: Int,
+  cell: Cell,
+  digits: Int,
+) {
+  require differ_at(layout, a, b, digit), 0 <= digit
+  claim low_digits(layout, b, cell, digits) - low_digits(layout, a, cell, digits)
+    == if digit >= digits {
+      0
+    } else {
+      weight(layout.bit(b, digit * layout.size, cell), digit)
+        - weight(layout.bit(a, digit * layout.size, cell), digit)
+    }
+
+  unfold low_digits(layout, a, cell, digits)
+  unfold low_digits(layout, b, cell, digits)
+  if digits > 0 {
+    one_digit_changes(layout, a, b, digit, cell, digits - 1)
+    if digit != digits - 1 { other_digit_is_kept(layout, a, b, digit, digits - 1, cell) }
+  }
+}
+
+// A cell's lowest digits have been replaced with a number's.
+spec fn is_written(
+  layout: Layout,
+  before: [u32],
+  words: [u32],
+  cell: Cell,
+  number: Int,
+  digits: Int,
+) -> Bool {
+  every other: Cell {
+    every digit in 0..63 {
+      layout.bit(words, digit * layout.size, other)
+        == if other == cell and digit < digits {
+          has_digit(number, digit)
+        } else {
+          layout.bit(before, digit * layout.size, other)
+        }
+    }
+  }
+}
+
+proof fn digit_is_written(
+  layout: Layout,
+  before: [u32],
+  last: [u32],
+  words: [u32],
+  cell: Cell,
+  number: Int,
+  digit: Int,
+) {
+  spec at = digit * layout.size + layout.word_of(cell)
+
+  require layout.has(cell), 0 <= digit < 63, is_written(layout, before, last, cell, number, digit)
+  require 0 <= at < last.size,
+    words.size == last.size,
+    every i in 0..last.size { i == at or words[i] == last[i] }
+  require every k in 0..32 {
+    has_bit32(words[at], k)
+      == if k == cell.column & 31 { has_digit(number, digit) } else { has_bit32(last[at], k) }
+  }
+
+  claim is_written(layout, before, words, cell, number, digit + 1)
+
+  prove differ_at(layout, last, words, digit)
+  prove every other: Cell {
+    every kept in 0..63 {
+      if kept != digit {
+        layout.bit(words, kept * layout.size, other) == layout.bit(last, kept * layout.size, other)
+      }
+    }
+  } by {
+    other_digit_is_kept(layout, last, words, digit, kept, other)
+  }
+
+  prove every other: Cell {
+    layout.bit(words, digit * layout.size, other)
+      == if other == cell {
+        has_digit(number, digit)
+      } else {
+        layout.bit(last, digit * layout.size, other)
+      }
+  } by {
+    unfold layout.bit(words, digit * layout.size, other)
+    unfold layout.bit(last, digit * layout.size, other)
+    if layout.covers(other) and layout.word_of(other) == layout.word_of(cell) {
+      planes.cells_are_apart(layout, cell, other)
+    }
+  }
+}
+
+proof fn number_is_written(
+  layout: Layout,
+  before: [u32],
+  words: [u32],
+  cell: Cell,
+  number: Int,
+  digits: Int,
+) {
+  require 0 <= number < 1 << 63,
+    0 <= digits < 64,
+    number >> digits == 0,
+    words.size == digits * layout.size
+  require is_written(layout, before, words, cell, number, digits)
+  claim every other: Cell {
+    low_digits(layout, words, other, 63)
+      == if other == cell { number } else { low_digits(layout, before, other, 63) }
+  } by {
+    if other != cell { same_digits(layout, before, words, other, 63) }
+  }
+
+  digits_match(layout, words, cell, number, digits)
+  no_more_digits(layout, words, cell, digits, 63)
+  fits_digits(number, digits)
+}
+
+proof fn word_is_added(
+  layout: Layout,
+  before: [u32],
+  words: [u32],
+  index: Int,
+  digit: Int,
+  added: u32,
+  carry: u32,
+) {
+  spec at = index + digit * layout.size
+
+  require 0 <= index < layout.size,
+    0 <= digit < 63,
+    0 <= at < before.size,
+    words.size == before.size
+  require every i in 0..before.size { i == at or words[i] == before[i] }
+  require words[at] == before[at] ^ added, carry == before[at] & added
+
+  claim every cell: Cell {
+    low_digits(layout, words, cell, 63) + weight(layout.in_word(index, carry, cell), digit + 1)
+      == low_digits(layout, before, cell, 63) + weight(layout.in_word(index, added, cell), digit)
+  } by {
+    one_digit_changes(layout, before, words, digit, cell, 63)
+    unfold layout.bit(words, digit * layout.size, cell)
+    unfold layout.bit(before, digit * layout.size, cell)
+  }
+}
+
+// A block has been added to the words from an index on, leaving a carry.
+spec fn is_block_sum(before: [u32], words: [u32], at: Int, added: Block, carry: Block) -> Bool {
+  words.size == before.size
+    and 0 <= at <= words.size - short_rows
+    and (every i in 0..words.size {
+      words[i] == if at <= i < at + short_rows { before[i] ^ added[i - at] } else { before[i] }
+    })
+    and every k in 0..short_rows { carry[k] == added[k] & before[at + k] }
+}
+
+// The numbers and what's still carried add up to the old numbers and the block.
+spec fn is_carried(
+  layout: Layout,
+  before: [u32],
+  words: [u32],
+  index: Int,
+  block: Block,
+  carry: Block,
+  digit: Int,
+) -> Bool {
+  every cell: Cell {
+    low_digits(layout, words, cell, 63) + weight(in_block(layout, index, carry, cell), digit)
+      == low_digits(layout, before, cell, 63) + Int(in_block(layout, index, block, cell))
+  }
+}
+
+proof fn block_is_added(
+  layout: Layout,
+  before: [u32],
+  words: [u32],
+  index: Int,
+  digit: Int,
+  added: Block,
+  carry: Block,
+) {
+  require 0 <= index <= layout.size - short_rows, 0 <= digit < 63
+  require is_block_sum(before, words, index + digit * layout.size, added, carry)
+  claim every cell: Cell {
+    low_digits(layout, words, cell, 63) + weight(in_block(layout, index, carry, cell), digit + 1)
+      == low_digits(layout, before, cell, 63) + weight(in_block(layout, index, added, cell), digit)
+  } by {
+    one_digit_changes(layout, before, words, digit, cell, 63)
+    unfold layout.bit(words, digit * layout.size, cell)
+    unfold layout.bit(before, digit * layout.size, cell)
+  }
+}
+
+// A bit is set for each number at the index whose lowest digits come to no less than `least`'s.
+spec fn are_compared(
+  layout: Layout,
+  words: [u32],
+  index: Int,
+  least: Int,
+  digits: Int,
+  enough: u32,
+) -> Bool {
+  every cell: Cell {
+    if layout.covers(cell) and layout.word_of(cell) == index {
+      has_bit32(enough, cell.column & 31)
+        == (low_digits(layout, words, cell, digits) >= low_part(least, digits))
+    }
+  }
+}
+
+proof fn digit_is_compared(
+  layout: Layout,
+  words: [u32],
+  index: Int,
+  least: Size,
+  digit: Int,
+  enough: u32,
+  word: u32,
+) {
+  require 0 <= digit < 63, words.get(digit * layout.size + index) == word
+  require are_compared(layout, words, index, least, digit, enough)
+  claim are_compared(
+    layout,
+    words,
+    index,
+    least,
+    digit + 1,
+    if has_digit(least, digit) { enough & word } else { enough | word },
+  )
+
+  low_part_grows(least, digit)
+  prove every cell: Cell {
+    if layout.covers(cell) and layout.word_of(cell) == index {
+      low_digits(layout, words, cell, digit + 1)
+        == low_digits(layout, words, cell, digit) + weight(has_bit32(word, cell.column & 31), digit)
+    }
+  } by {
+    unfold low_digits(layout, words, cell, digit + 1)
+    unfold layout.bit(words, digit * layout.size, cell)
+  }
+}
