@@ -277,7 +277,7 @@ inline fn add_block(edit all: [u32], at: Size, block: Block) -> Block {
 pub fn Numbers.at_least(self, index: Int, least: Size) -> u32 {
   proved require 0 <= index < @layout.size
   claim every cell: Cell {
-    if @layout.covers(cell) and @layout.word_of(cell) == index {
+    if @layout.is_at(index, cell) {
       has_bit32(result, cell.column & 31) == (@value(cell) >= least)
     }
   }

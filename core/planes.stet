@@ -111,9 +111,13 @@ pub spec fn Layout.bit(self, words: [u32], offset: Int, cell: Cell) -> Bool {
     and has_bit32(word, cell.column & 31)
 }
 
+pub spec fn Layout.is_at(self, index: Int, cell: Cell) -> Bool {
+  @covers(cell) and @word_of(cell) == index
+}
+
 // Says whether a cell is among some bits that belong at an index.
 pub spec fn Layout.in_word(self, index: Int, bits: u32, cell: Cell) -> Bool {
-  @covers(cell) and @word_of(cell) == index and has_bit32(bits, cell.column & 31)
+  @is_at(index, cell) and has_bit32(bits, cell.column & 31)
 }
 
 pub proof fn word_is_in_plane(layout: Layout, cell: Cell) {

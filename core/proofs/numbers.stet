@@ -327,7 +327,7 @@ spec fn are_compared(
   enough: u32,
 ) -> Bool {
   every cell: Cell {
-    if layout.covers(cell) and layout.word_of(cell) == index {
+    if layout.is_at(index, cell) {
       has_bit32(enough, cell.column & 31)
         == (low_digits(layout, words, cell, digits) >= low_part(least, digits))
     }
@@ -356,7 +356,7 @@ proof fn digit_is_compared(
 
   low_part_grows(least, digit)
   prove every cell: Cell {
-    if layout.covers(cell) and layout.word_of(cell) == index {
+    if layout.is_at(index, cell) {
       low_digits(layout, words, cell, digit + 1)
         == low_digits(layout, words, cell, digit) + weight(has_bit32(word, cell.column & 31), digit)
     }
@@ -364,4 +364,18 @@ proof fn digit_is_compared(
     unfold low_digits(layout, words, cell, digit + 1)
     unfold layout.bit(words, digit * layout.size, cell)
   }
+}
+
+// Two numbers that the planes have room for are equal if all their digits are.
+pub proof fn digits_decide(numbers: Numbers, cell: Cell, number: Int) {
+  require 0 <= number < 1 << numbers.digits
+  require every digit in 0..numbers.digits {
+    numbers.layout.bit(numbers.words, digit * numbers.layout.size, cell) == has_digit(number, digit)
+  }
+
+  claim numbers.value(cell) == number
+
+  planes_are_digits(numbers, cell)
+  digits_match(numbers.layout, numbers.words, cell, number, numbers.digits)
+  fits_digits(number, numbers.digits)
 }
