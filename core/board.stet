@@ -266,6 +266,8 @@ pub spec fn listed_cost(
 pub spec fn Board.charge(self, gait: Int, start: Cell, direction: Direction) -> Int? {
   opaque
 
+  claim if result is some(cost) { cost >= 1 and @has(start) }
+
   if not @layout.has(start) { return none }
   going = try @goings.get(gait)
   entry = going.price(@layout, start.neighbor(direction))

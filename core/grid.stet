@@ -48,6 +48,7 @@ pub fn Cell.neighbor(self, direction: Direction) -> Cell {
 // Returns the fewest steps between two cells, whatever is in the way.
 pub fn Cell.distance(self, other: Cell) -> Int {
   claim result >= 0 and (result == 0) == (self == other)
+  claim result == steps_between(self, other)
 
   rows = (@row - other.row).abs()
   half_cells = (2 * (@column - other.column) + (@row & 1) - (other.row & 1)).abs()
@@ -63,4 +64,48 @@ pub proof fn steps_lead_back(cell: Cell, direction: Direction) {
   require cell.is_finite()
   claim cell.neighbor(direction).neighbor(direction.opposite()) == cell
   claim direction.opposite().opposite() == direction
+}
+
+// How many half cells a cell is from the west.
+pub spec fn Cell.half_cells(self) -> Int { 2 * @column + (@row & 1) }
+
+// The distance, with no limit on its size. The next two lemmas show that it's the fewest steps.
+pub spec fn steps_between(a: Cell, b: Cell) -> Int {
+  opaque
+
+  claim result >= (a.row - b.row).abs() and result >= (a.column - b.column).abs()
+  claim (result == 0) == (a == b)
+
+  (rows, half_cells) = ((a.row - b.row).abs(), (a.half_cells() - b.half_cells()).abs())
+  max(rows, (rows + half_cells) / 2)
+}
+
+pub proof fn a_step_is_one(start: Cell, cell: Cell, side: Direction) {
+  require cell.is_finite()
+  claim (steps_between(start, cell.neighbor(side)) - steps_between(start, cell)).abs() <= 1
+
+  unfold steps_between(start, cell)
+  unfold steps_between(start, cell.neighbor(side))
+}
+
+pub proof fn some_step_is_nearer(start: Cell, cell: Cell) {
+  require cell.is_finite(), cell != start
+  claim any side: Direction {
+    steps_between(start, cell.neighbor(side)) == steps_between(start, cell) - 1
+  }
+
+  spec is_east = cell.half_cells() > start.half_cells()
+  spec side: Direction = if cell.row == start.row {
+    if is_east { :west } else { :east }
+  } else if cell.row > start.row {
+    if is_east { :north_west } else { :north_east }
+  } else if is_east {
+    :south_west
+  } else {
+    :south_east
+  }
+
+  unfold steps_between(start, cell)
+  unfold steps_between(start, cell.neighbor(side))
+  prove steps_between(start, cell.neighbor(side)) == steps_between(start, cell) - 1
 }

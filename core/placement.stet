@@ -4,15 +4,21 @@ import ./board { Board }
 import ./grid { Cell }
 import ./guides { Bounds }
 import ./routes { Route, Trip }
+import ./rules { is_enemy, is_zone }
 import ./scout
 import ./threats { ThreatMap }
-import ./units { Occupancy, PlacementError, Unit }
+import ./units { Occupancy, PlacementError, Unit, are_placed }
 
 // It borrows the board and the units, and is cheap to make. Its methods name a unit by its index,
 // and change nothing.
 pub type Placement { board: read Board, units: [Unit], occupancy: Occupancy }
+  claim @occupancy.units == @units and @occupancy.marks.layout == @board.layout
+  claim are_placed(@board.layout, @board.goings.size, @units)
 
 pub fn Placement.new(board: Board, units: [Unit]) -> Placement fails PlacementError {
+  claim succeeds == are_placed(board.layout, board.goings.size, units)
+  claim if succeeds { identical(result.board, board) and result.units == units }
+
   Placement { board, units, occupancy: Occupancy(board, units) }
 }
 
@@ -49,12 +55,13 @@ pub fn Placement.safest_route(self, unit: Size, goal: Cell) -> Route? {
   claim if result is some(route) {
     every at in 1..route.cells.size {
       @board.has(route.cells[at])
-        and (at == route.cells.size - 1
-          or not @occupancy.is_in_zone(@units[unit].side, route.cells[at]))
+        and not is_enemy(@units, @units[unit].side, route.cells[at])
+        and (at == route.cells.size - 1 or not is_zone(@units, @units[unit].side, route.cells[at]))
     }
   }
 
   mover = @units[unit]
+  proof rules.steps_keep_off_enemies(@trip(mover, goal).move())
   @trip(mover, goal).safest_route(bounds => {
     ThreatMap.of(@board, @occupancy.without(mover.cell), @units, other => {
       other.side != mover.side and @may_strike(other, bounds)

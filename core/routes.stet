@@ -7,6 +7,7 @@
 import ./board { Board }
 import ./grid { Cell, Direction }
 import ./guides { Bounds, Guide, Lead, Totals, is_before }
+import ./rules { Move, is_taken }
 import ./threats { ThreatMap }
 import ./units { Occupancy, Unit }
 
@@ -73,6 +74,7 @@ pub fn Trip.safest_route(self, threats_in: fn(Bounds) -> ThreatMap) -> Route? {
       totals = trail.totals.plus(Totals { exposure: spot.threat, cost })
       if totals.cost > min(limit, @unit.allowance) { continue }
 
+      proof rules.step_is_allowed(@move(), trail.cell, direction)
       leads.push(Lead { totals: totals.plus(spot.safest), item: trails.size }, is_before)
       trails.push(Trail { cell, totals, previous: lead.item })
     }
@@ -111,7 +113,7 @@ fn Trip.route_of(self, trails: [Trail], last: Size) -> Route {
 pub spec fn Trip.is_legal(self, route: Route) -> Bool {
   @is_walk(route)
     and route.cells.last() == @goal
-    and (@goal == @unit.cell or not @occupancy.has_unit(@goal))
+    and (@goal == @unit.cell or not is_taken(@occupancy.units, @goal))
 }
 
 // It starts at the unit's cell, takes legal steps, and pays for each of them within the allowance.
@@ -129,13 +131,12 @@ spec fn Trip.is_walk(self, route: Route) -> Bool {
 // A step goes to a neighbor that holds no enemy, for what the board charges. Only a route's first
 // step can be from a cell in a zone, since no step leads back to the unit's own cell.
 spec fn Trip.is_step(self, start: Cell, end: Cell, cost: Int) -> Bool {
-  end != @unit.cell
-    and not @occupancy.has_enemy(@unit.side, end)
-    and (start == @unit.cell or not @occupancy.is_in_zone(@unit.side, start))
-    and any direction: Direction {
-      start.neighbor(direction) == end and @board.step_cost(@unit.gait, start, direction) == cost
-    }
+  end != @unit.cell and any side: Direction {
+    @move().step_into(end, side) == cost and end.neighbor(side) == start
+  }
 }
+
+pub spec fn Trip.move(self) -> Move { Move { board: @board, units: @occupancy.units, unit: @unit } }
 
 spec fn Trip.are_legal(self, trails: [Trail]) -> Bool {
   trails.size >= 1
