@@ -68,6 +68,12 @@ pub fn Layout.index_of(self, cell: Cell) -> Int {
 
 // Returns the bits of a word that are on the board, which is none of them if the word isn't.
 pub fn Layout.bits_on_board(self, strip: Int, row: Int) -> u32 {
+  claim every k in 0..32 {
+    has_bit32(result, k) == (0 <= strip * strip_width + k < @width and 0 <= row < @height)
+  }
+
+  claim result == 0 or (0 <= strip < @strips and 0 <= row < @height)
+
   if not (0 <= strip < @strips and 0 <= row < @height) { return 0 }
   u32.max_value() >> max((strip + 1) * strip_width - @width, 0)
 }
