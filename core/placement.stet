@@ -2,7 +2,7 @@
 import ./area { Area }
 import ./board { Board }
 import ./grid { Cell }
-import ./guides { Bounds }
+import ./guides { Bounds, Guide }
 import ./routes { Route, Trip }
 import ./rules { is_enemy, is_zone }
 import ./scout
@@ -62,11 +62,24 @@ pub fn Placement.safest_route(self, unit: Size, goal: Cell) -> Route? {
 
   mover = @units[unit]
   proof rules.steps_keep_off_enemies(@trip(mover, goal).move())
-  @trip(mover, goal).safest_route(bounds => {
-    ThreatMap.of(@board, @occupancy.without(mover.cell), @units, other => {
-      other.side != mover.side and @may_strike(other, bounds)
-    })
-  })
+  if not @board.has(goal) or (goal != mover.cell and @occupancy.has_unit(goal)) { return none }
+
+  guide = try Guide(@board, @occupancy, mover, goal)
+  @trip(mover, goal).safest_route(guide, @threats_without(mover, guide.extent()))
+}
+
+// Returns the threats to a unit that has left its cell. They're only right within some bounds.
+fn Placement.threats_without(self, mover: Unit, bounds: Bounds) -> ThreatMap {
+  proved require @units.has(mover)
+
+  occupancy = @occupancy.without(mover.cell)
+  proof units.sides_are_known(occupancy)
+  ThreatMap.of(
+    @board,
+    occupancy,
+    @units,
+    other => other.side != mover.side and @may_strike(other, bounds),
+  )
 }
 
 fn Placement.trip(self, unit: Unit, goal: Cell) -> Trip {

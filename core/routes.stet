@@ -6,7 +6,7 @@
 // left to pay, at the least, which rules out most routes early.
 import ./board { Board }
 import ./grid { Cell, Direction }
-import ./guides { Bounds, Guide, Lead, Totals, is_before }
+import ./guides { Guide, Lead, Totals, is_before }
 import ./rules { Move, is_taken }
 import ./threats { ThreatMap }
 import ./units { Occupancy, Unit }
@@ -31,14 +31,12 @@ pub data Trip { board: read Board, occupancy: read Occupancy, unit: read Unit, g
 data Trail { cell: Cell, totals: Totals, previous: Size }
 
 // Of the least exposed routes, this returns one of the cheapest. The threat map only has to be
-// right within the bounds that it's asked for.
-pub fn Trip.safest_route(self, threats_in: fn(Bounds) -> ThreatMap) -> Route? {
+// right for the guide's spots.
+pub fn Trip.safest_route(self, take guide: Guide, threats: ThreatMap) -> Route? {
+  proved require @goal == @unit.cell or not is_taken(@occupancy.units, @goal)
   claim if result is some(route) { @is_legal(route) }
 
-  if not @board.has(@goal) or (@goal != @unit.cell and @occupancy.has_unit(@goal)) { return none }
-
-  var guide = try Guide(@board, @occupancy, @unit, @goal)
-  guide.find_safest(@board.goings[@unit.gait], @unit.allowance, threats_in(guide.extent()))
+  guide.find_safest(@board.goings[@unit.gait], @unit.allowance, threats)
 
   start = Trail { cell: @unit.cell, totals: Totals { exposure: 0, cost: 0 }, previous: 0 }
   var trails = List<Trail>(), leads = Heap<Lead<Size>>()
@@ -136,7 +134,7 @@ spec fn Trip.is_step(self, start: Cell, end: Cell, cost: Int) -> Bool {
   }
 }
 
-pub spec fn Trip.move(self) -> Move { Move { board: @board, units: @occupancy.units, unit: @unit } }
+pub spec fn Trip.move(self) -> Move { @occupancy.move(@board, @unit) }
 
 spec fn Trip.are_legal(self, trails: [Trail]) -> Bool {
   trails.size >= 1

@@ -37,6 +37,10 @@ type Scout {
   sweep: Sweep? = none,
 }
 
+spec fn Scout.is_ready(self) -> Bool {
+  if @sweep is some(sweep) { sweep.is_clear(@board.layout) }
+}
+
 fn Scout.new(board: Board, occupancy: Occupancy) -> Scout { Scout { board, occupancy } }
 
 // What a search in a window is asked.
@@ -59,6 +63,9 @@ simd fn Scout.search(
   question: Question,
   edit found: Findings,
 ) -> ignorable Method {
+  proved require @occupancy.suits(@board, unit) and @is_ready()
+  claim @is_ready() and identical(@board, old @board) and identical(@occupancy, old @occupancy)
+
   task = Task(@board, unit, question)
   if task.ranges.is_empty() { return :needless }
   if task.waves <= max_waves and @search_windows(task, edit found) is some(method) { return method }
@@ -161,6 +168,9 @@ simd fn Scout.search_field(edit self, task: Task, edit found: Findings) -> Bool 
 }
 
 fn Scout.search_sparse(edit self, unit: Unit, question: Question, edit found: Findings) {
+  proved require @occupancy.suits(@board, unit) and @is_ready()
+  claim @is_ready()
+
   if @sweep is none { @sweep = Sweep(@board.layout) }
   edit sweep = @sweep else panic("it was just made")
   pieces = match question {
@@ -197,6 +207,8 @@ simd fn add_pieces(layout: Layout, strip: Int, top: Int, block: Block, edit piec
 
 // Returns the cells that answer a question about one unit.
 pub fn area(board: Board, occupancy: Occupancy, unit: Unit, question: Question) -> Area {
+  proved require occupancy.suits(board, unit)
+
   var scout = Scout(board, occupancy), found = Findings.pieces([])
   scout.search(unit, question, edit found)
   :pieces(pieces) = take found else panic("a scout keeps the kind of findings that it's given")
@@ -205,6 +217,8 @@ pub fn area(board: Board, occupancy: Occupancy, unit: Unit, question: Question) 
 
 // Returns the search that `area` would use, so that a test can be sure of what it compares.
 pub fn method(board: Board, occupancy: Occupancy, unit: Unit, question: Question) -> Method {
+  proved require occupancy.suits(board, unit)
+
   var scout = Scout(board, occupancy), found = Findings.pieces([])
   scout.search(unit, question, edit found)
 }
@@ -216,9 +230,15 @@ pub fn counts(
   units: [Unit],
   is_counted: fn(Unit) -> Bool,
 ) -> Numbers {
+  proved require every unit in units { occupancy.suits(board, unit) or not is_counted(unit) }
+
   var scout = Scout(board, occupancy)
   var found = Findings.counts(Numbers.for_counting(board.layout, units.size))
   for unit in units {
+    invariant scout.is_ready()
+      and identical(scout.board, board)
+      and identical(scout.occupancy, occupancy)
+
     if is_counted(unit) { scout.search(unit, :strikes, edit found) }
   }
 

@@ -16,6 +16,8 @@ internal fn ThreatMap.of(
   units: [Unit],
   is_counted: fn(Unit) -> Bool,
 ) -> ThreatMap {
+  proved require every unit in units { occupancy.suits(board, unit) or not is_counted(unit) }
+
   ThreatMap { counts: scout.counts(board, occupancy, units, is_counted) }
 }
 

@@ -5,7 +5,7 @@ import ./board { Board }
 import ./grid { Cell, Direction }
 import ./numbers { Numbers, has_digit }
 import ./planes { Layout, strip_width }
-import ./rules { is_enemy, is_taken, is_zone, others }
+import ./rules { Move, is_enemy, is_taken, is_zone, others }
 
 // One way to attack. It reaches every cell whose distance is in its range, whatever is in between.
 pub data Attack { min_range: Size = 1, max_range: Size = 1 } where min_range <= max_range
@@ -253,4 +253,16 @@ pub spec fn Occupancy.differs(self, side: Size, cell: Cell, digits: Int) -> Bool
     @marks.layout.bit(@marks.words, digit * @marks.layout.size, cell)
       != has_digit(mark_of(side), digit)
   }
+}
+
+// What every search needs of a unit and the occupancy around it.
+pub spec fn Occupancy.suits(self, board: Board, unit: Unit) -> Bool {
+  @marks.layout == board.layout
+    and board.has(unit.cell)
+    and unit.gait < board.goings.size
+    and @knows(unit.side)
+}
+
+pub spec fn Occupancy.move(self, board: Board, unit: Unit) -> Move {
+  Move { board, units: @units, unit }
 }

@@ -1,6 +1,8 @@
 // What follows from the rules alone.
 part of rules
 
+import ../board { going_is_sound, rivers_are_sound }
+
 // A step that the board charges for is allowed, unless an enemy stops it.
 pub proof fn step_is_allowed(move: Move, start: Cell, direction: Direction) {
   spec (end, side) = (start.neighbor(direction), direction.opposite())
@@ -17,7 +19,7 @@ pub proof fn step_is_allowed(move: Move, start: Cell, direction: Direction) {
         }
 
   grid.steps_lead_back(start, direction)
-  board.going_is_sound(move.board, move.unit.gait)
+  going_is_sound(move.board, move.unit.gait)
   unfold move.step_into(end, side)
   unfold move.board.charge(move.unit.gait, start, direction)
 }
@@ -34,4 +36,64 @@ pub proof fn steps_keep_off_enemies(move: Move) {
   } by {
     unfold move.step_into(cell, side)
   }
+}
+
+pub proof fn more_points_reach(move: Move, cell: Cell, points: Int, more: Int) {
+  require move.reaches(cell, points), points <= more
+  claim move.reaches(cell, more)
+  decreases points
+
+  unfold move.reaches(cell, points)
+  unfold move.reaches(cell, more)
+  prove every side: Direction {
+    if move.step_into(cell, side) is some(cost)
+        and move.reaches(cell.neighbor(side), points - cost) {
+      move.reaches(cell.neighbor(side), more - cost)
+    }
+  } by {
+    if move.step_into(cell, side) is some(cost) {
+      more_points_reach(move, cell.neighbor(side), points - cost, more - cost)
+    }
+  }
+}
+
+// A step costs the price of the cell that it enters, and the toll of any river on that side.
+pub proof fn steps_in_planes(move: Move, cell: Cell) {
+  require move.unit.gait < move.board.goings.size, cell.is_finite()
+
+  spec (board, going) = (move.board, move.board.goings[move.unit.gait])
+  spec price = going.price(board.layout, cell)
+  claim every side: Direction {
+    move.step_into(cell, side)
+      == if price == 0
+          or not move.may_leave(cell.neighbor(side))
+          or is_enemy(move.units, move.unit.side, cell) {
+            none
+          } else if not board.river(cell, side) {
+            price
+          } else if going.river is some(toll) {
+            price + toll
+          } else {
+            none
+          }
+  } by {
+    grid.steps_lead_back(cell, side)
+    unfold move.step_into(cell, side)
+    unfold board.charge(move.unit.gait, cell.neighbor(side), side.opposite())
+  }
+
+  claim every side: Direction {
+    if board.has(cell) and board.has(cell.neighbor(side)) {
+      board.river(cell, side) == board.river(cell.neighbor(side), side.opposite())
+    }
+  } by {
+    grid.steps_lead_back(cell, side)
+  }
+
+  going_is_sound(board, move.unit.gait)
+  rivers_are_sound(board)
+}
+
+pub spec fn Move.may_leave(self, cell: Cell) -> Bool {
+  @board.has(cell) and (cell == @unit.cell or not is_zone(@units, @unit.side, cell))
 }

@@ -69,6 +69,12 @@ pub proof fn mark_says(occupancy: Occupancy, cell: Cell, side: Size) {
     == has_digit(marks.value(cell), 0)
 }
 
+pub proof fn sides_are_known(occupancy: Occupancy) {
+  claim every unit in occupancy.units { occupancy.knows(unit.side) } by {
+    unfold occupancy.knows(unit.side)
+  }
+}
+
 pub proof fn digits_say(occupancy: Occupancy, cell: Cell, side: Size) {
   spec marks = occupancy.marks
   claim if occupancy.knows(side) {
