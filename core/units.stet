@@ -27,10 +27,14 @@ internal inline fn Unit.most_steps(self, board: Board) -> Size {
 }
 
 internal inline fn Unit.strikes_at(self, distance: Int) -> Bool {
+  claim result == rules.is_in_range(self, distance)
+
   @attacks.any(attack => attack.min_range <= distance <= attack.max_range)
 }
 
 internal inline fn Unit.longest_range(self) -> Size {
+  claim every attack in @attacks { attack.max_range <= result }
+
   var longest: Size = 0
   for attack in @attacks { longest = max(longest, attack.max_range) }
   longest

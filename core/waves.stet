@@ -11,7 +11,7 @@ import ./board { Board, going_is_sound }
 import ./goings { Going, Ground }
 import ./grid { Cell, Direction }
 import ./planes { Layout }
-import ./rules { Move, is_enemy, is_taken, is_zone }
+import ./rules { Move, Region, is_enemy, is_in_range, is_taken, is_zone }
 import ./units { Occupancy, Unit }
 
 // Scratch space for one board, which is empty between calls.
@@ -173,30 +173,95 @@ fn Sweep.leave(
 // Taking one disc from another wouldn't do, since what's too near one stop may be in range of the
 // next.
 pub fn Sweep.strikes(edit self, board: Board, occupancy: Occupancy, unit: Unit) -> List<Piece> {
+  spec move = occupancy.move(board, unit)
   proved require occupancy.suits(board, unit) and @is_clear(board.layout)
-  claim @is_clear(board.layout)
+  claim @is_clear(board.layout) and are_on(board.layout, result)
+  claim every cell: Cell { any_holds(result, cell) == move.can_strike(cell) }
 
   stops = @stops(board, occupancy, unit)
   longest = unit.longest_range()
-  for direction in Direction.all {
+  spec whole = whole_board(move)
+  proof rules.sides_start(move, whole)
+  for at, direction in Direction.all {
+    invariant @has_layout(board.layout) and @wave.is_clear() and @dry.is_clear() and @wet.is_clear()
+    invariant are_struck(move, @reached, at, 0)
+
     var side = stops, distance = 0
+    proof all_hold(side)
     while not side.is_empty() {
-      if unit.strikes_at(distance) {
-        for piece in side { @reached.add(piece) }
+      invariant @has_layout(board.layout)
+        and @wave.is_clear()
+        and @dry.is_clear()
+        and @wet.is_clear()
+      invariant 0 <= distance <= longest and are_struck(move, @reached, at, distance)
+      invariant every cell: Cell {
+        any_holds(side, cell) == move.has_side(whole, direction, distance, cell)
       }
 
+      spec before = @reached
+      if unit.strikes_at(distance) { add_all(edit @reached, side) }
+      proof side_is_struck(move, before, @reached, at, distance)
       if distance == longest { break }
-      for piece in side {
-        @wave.add_step(piece, direction)
-        @wave.add_step(piece, direction.clockwise())
-      }
-
-      side = @wave.drain()
+      side = grown(edit @wave, side, direction)
+      proof rules.sides_grow(move, whole, direction, distance)
       distance += 1
     }
+
+    proof all_hold(side)
+    proof side_is_done(move, @reached, at, if side.is_empty() { distance } else { distance + 1 })
   }
 
+  proof all_is_struck(move, @reached)
   @reached.drain()
+}
+
+inline fn add_all(edit canvas: Canvas, pieces: [Piece]) {
+  claim canvas.layout == old canvas.layout
+  claim every cell: Cell {
+    canvas.holds(cell)
+      == ((old canvas).holds(cell) or canvas.layout.has(cell) and any_holds(pieces, cell))
+  }
+
+  for at, piece in pieces {
+    invariant canvas.layout == old canvas.layout
+    invariant every cell: Cell {
+      canvas.holds(cell)
+        == ((old canvas).holds(cell) or canvas.layout.has(cell) and first_hold(pieces, at, cell))
+    }
+
+    canvas.add(piece)
+  }
+
+  proof all_hold(pieces)
+}
+
+// Returns the same side of the next ring. The canvas is scratch space.
+inline fn grown(edit canvas: Canvas, side: [Piece], direction: Direction) -> List<Piece> {
+  spec first = direction.opposite()
+  spec second = direction.clockwise().opposite()
+  proved require canvas.is_clear()
+  claim canvas.layout == old canvas.layout and canvas.is_clear()
+  claim every cell: Cell {
+    any_holds(result, cell)
+      == (canvas.layout.has(cell)
+        and (any_holds(side, cell.neighbor(first)) or any_holds(side, cell.neighbor(second))))
+  }
+
+  for at, piece in side {
+    invariant canvas.layout == old canvas.layout
+    invariant every cell: Cell {
+      canvas.holds(cell)
+        == (canvas.layout.has(cell)
+          and (first_hold(side, at, cell.neighbor(first))
+            or first_hold(side, at, cell.neighbor(second))))
+    }
+
+    canvas.add_step(piece, direction)
+    canvas.add_step(piece, direction.clockwise())
+  }
+
+  proof all_hold(side)
+  canvas.drain()
 }
 
 fn Sweep.step(edit self, board: Board, piece: Piece) {

@@ -497,3 +497,85 @@ proof fn search_ends(move: Move, reached: Canvas, arrivals: Arrivals) {
     unfold is_under_way(move, reached, arrivals)
   }
 }
+
+spec fn whole_board(move: Move) -> Region {
+  Region { left: 0, top: 0, right: move.board.layout.width, bottom: move.board.layout.height }
+}
+
+// The canvas has only cells that can be struck. It has all those on the first few sides of each
+// ring, and on the next side of the first few rings.
+spec fn are_struck(move: Move, struck: Canvas, sides: Int, rings: Int) -> Bool {
+  (every cell: Cell {
+    if struck.holds(cell) { move.can_strike(cell) }
+  })
+    and every cell: Cell {
+      every side: Direction {
+        every distance: Size {
+          if move.has_side(whole_board(move), side, distance, cell)
+              and is_in_range(move.unit, distance)
+              and (Int(side) < sides or Int(side) == sides and distance < rings) {
+            struck.holds(cell)
+          }
+        }
+      }
+    }
+}
+
+proof fn side_is_struck(move: Move, before: Canvas, struck: Canvas, at: Int, distance: Size) {
+  require 0 <= at < 6, are_struck(move, before, at, distance)
+  require every cell: Cell {
+    struck.holds(cell)
+      == (before.holds(cell)
+        or is_in_range(move.unit, distance)
+          and move.has_side(whole_board(move), Direction.all[at], distance, cell))
+  }
+
+  claim are_struck(move, struck, at, distance + 1)
+
+  prove every cell: Cell {
+    if struck.holds(cell) and not before.holds(cell) { move.can_strike(cell) }
+  } by {
+    rules.ring_has_six_sides(move, whole_board(move), distance, cell)
+    rules.strikes_are_rings(move, cell)
+  }
+}
+
+proof fn side_is_done(move: Move, struck: Canvas, at: Int, rings: Int) {
+  require 0 <= at < 6,
+    rings >= 0,
+    are_struck(move, struck, at, rings),
+    move.stays_in(whole_board(move))
+
+  spec (whole, side) = (whole_board(move), Direction.all[at])
+
+  require (every attack in move.unit.attacks { attack.max_range < rings })
+    or every cell: Cell { not move.has_side(whole, side, rings, cell) }
+
+  claim are_struck(move, struck, at + 1, 0)
+
+  prove every distance: Size {
+    every cell: Cell {
+      if distance >= rings and is_in_range(move.unit, distance) {
+        not move.has_side(whole, side, distance, cell)
+      }
+    }
+  } by {
+    rules.an_empty_side_stays_empty(move, whole, side, rings, distance)
+  }
+}
+
+proof fn all_is_struck(move: Move, struck: Canvas) {
+  require are_struck(move, struck, 6, 0)
+  claim every cell: Cell { struck.holds(cell) == move.can_strike(cell) } by {
+    rules.strikes_are_rings(move, cell)
+    prove every distance: Size {
+      if move.board.has(cell)
+          and move.has_ring(distance, cell)
+          and is_in_range(move.unit, distance) {
+        struck.holds(cell)
+      }
+    } by {
+      rules.ring_has_six_sides(move, whole_board(move), distance, cell)
+    }
+  }
+}
