@@ -97,3 +97,40 @@ pub proof fn steps_in_planes(move: Move, cell: Cell) {
 pub spec fn Move.may_leave(self, cell: Cell) -> Bool {
   @board.has(cell) and (cell == @unit.cell or not is_zone(@units, @unit.side, cell))
 }
+
+// No step costs less than the cheapest ground, which limits how far some points can take a unit.
+pub proof fn steps_cost_at_least(move: Move, cheapest: Int) {
+  require move.unit.gait < move.board.goings.size
+  require every ground in move.board.goings[move.unit.gait].grounds { ground.cost >= cheapest }
+  claim every cell: Cell {
+    every side: Direction {
+      if move.step_into(cell, side) is some(cost) { cost >= cheapest }
+    }
+  } by {
+    steps_in_planes(move, cell)
+  }
+
+  going_is_sound(move.board, move.unit.gait)
+  unfold move.board.goings[move.unit.gait].fits(move.board.layout)
+}
+
+pub proof fn reach_is_limited(move: Move, cheapest: Int, cell: Cell, points: Int) {
+  require move.unit.gait < move.board.goings.size, cheapest >= 1, move.reaches(cell, points)
+  require every ground in move.board.goings[move.unit.gait].grounds { ground.cost >= cheapest }
+  claim steps_between(move.unit.cell, cell) * cheapest <= points
+  decreases points
+
+  unfold move.reaches(cell, points)
+  steps_cost_at_least(move, cheapest)
+  prove every side: Direction {
+    if move.step_into(cell, side) is some(cost)
+        and move.reaches(cell.neighbor(side), points - cost) {
+      steps_between(move.unit.cell, cell) * cheapest <= points
+    }
+  } by {
+    grid.a_step_is_one(move.unit.cell, cell, side)
+    if move.step_into(cell, side) is some(cost) {
+      reach_is_limited(move, cheapest, cell.neighbor(side), points - cost)
+    }
+  }
+}
