@@ -166,7 +166,11 @@ pub inline fn Going.waves(self, points: Size) -> Size {
 }
 
 // Returns how many waves a search has to remember, as a power of two.
-pub inline fn Going.span(self, waves: Size) -> Size { 1 << min(@lag - 1, waves).bit_width() }
+pub inline fn Going.span(self, waves: Size) -> Size {
+  claim result & (result - 1) == 0 and result > min(@lag - 1, waves)
+
+  1 << min(@lag - 1, waves).bit_width()
+}
 
 // What it costs to enter a cell, or 0 if that's impossible.
 pub spec fn Going.price(self, layout: Layout, cell: Cell) -> Int {

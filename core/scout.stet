@@ -46,6 +46,10 @@ fn Scout.new(board: Board, occupancy: Occupancy) -> Scout { Scout { board, occup
 // What a search in a window is asked.
 data Task { unit: read Unit, going: read Going, waves: Size, ranges: Ranges }
 
+spec fn Task.suits(self, board: Board, occupancy: Occupancy) -> Bool {
+  occupancy.suits(board, @unit) and occupancy.move(board, @unit).counts_in(@going, @waves)
+}
+
 inline fn Task.new(board: Board, unit: Unit, question: Question) -> Task {
   going = board.goings[unit.gait]
   Task {
@@ -89,6 +93,8 @@ inline fn Task.fits_columns(self, layout: Layout) -> Bool {
 }
 
 inline fn Scout.search_short(edit self, task: Task, edit found: Findings) -> Bool {
+  proved require task.suits(@board, @occupancy)
+
   (layout, margin) = (@board.layout, task.ranges.longest())
   frame = Frame.around<short_rows>(layout, task.unit.cell)
   stops = stops_in(@board, @occupancy, task, frame, edit @short_history) else return false
@@ -110,6 +116,8 @@ inline fn Scout.search_short(edit self, task: Task, edit found: Findings) -> Boo
 
 // The frame must have every column that the unit could strike.
 simd fn Scout.search_tall(edit self, task: Task, edit found: Findings) -> Bool {
+  proved require task.suits(@board, @occupancy)
+
   layout = @board.layout
   frame = Frame.around<tall_rows>(layout, task.unit.cell)
   stops = stops_in(@board, @occupancy, task, frame, edit @tall_history) else return false
@@ -123,13 +131,7 @@ inline fn stops_in<n>(
   frame: Frame,
   edit history: List<[u32; n]>,
 ) -> [u32; n]? {
-  windows.stops<n>(board, occupancy, task.unit, task.waves, frame, (start, blocked) => {
-    if task.going.is_simple {
-      windows.reach_simply(board, task.going, task.waves, frame, start, blocked)
-    } else {
-      windows.reach_anyhow(board, task.going, task.waves, frame, start, blocked, edit history)
-    }
-  })
+  windows.stops<n>(board, occupancy, task.unit, task.going, task.waves, frame, edit history)
 }
 
 simd fn strike_tall(

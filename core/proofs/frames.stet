@@ -68,3 +68,8 @@ proof fn neighbors_are_shown(frame: Frame, window: [u32], beside: [u32], cell: C
   unfold frame.shows(window, cell.neighbor(:north_east))
   cases cell.row & 1
 }
+
+pub proof fn zeros_show_nothing(frame: Frame, window: [u32]) {
+  require every bits in window { bits == 0 }
+  claim every cell: Cell { not frame.shows(window, cell) } by { unfold frame.shows(window, cell) }
+}

@@ -379,3 +379,24 @@ pub proof fn digits_decide(numbers: Numbers, cell: Cell, number: Int) {
   digits_match(numbers.layout, numbers.words, cell, number, numbers.digits)
   fits_digits(number, numbers.digits)
 }
+
+pub proof fn plane_is_apart(numbers: Numbers, digit: Int) {
+  spec (layout, words) = (numbers.layout, numbers.words)
+
+  require 0 <= digit < numbers.digits
+
+  claim digit * layout.size + layout.size <= words.size
+  claim every cell: Cell {
+    layout.bit(words[digit * layout.size..][..layout.size], 0, cell)
+      == layout.bit(words, digit * layout.size, cell)
+  }
+
+  planes.planes_are_apart(layout.size, digit, numbers.digits)
+  planes.same_plane(
+    layout,
+    words[digit * layout.size..][..layout.size],
+    0,
+    words,
+    digit * layout.size,
+  )
+}

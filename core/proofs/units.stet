@@ -115,3 +115,9 @@ proof fn digit_is_read(marks: Numbers, cell: Cell, digit: Int) {
   unfold numbers.low_digits(layout, words, cell, digit + 1)
   numbers.digit_is_added(numbers.low_digits(layout, words, cell, digit), digit)
 }
+
+pub proof fn units_are_on_board(occupancy: Occupancy) {
+  claim every unit in occupancy.units { occupancy.marks.layout.has(unit.cell) }
+
+  unfold are_marks(occupancy.marks, occupancy.units)
+}

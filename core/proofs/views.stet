@@ -498,3 +498,136 @@ pub proof fn the_view_is_right(view: View) {
 
   unfold view.is_trusted()
 }
+
+// The unit's gait is this going, and its allowance pays for this many waves.
+pub spec fn Move.counts_in(self, going: Going, waves: Int) -> Bool {
+  @unit.gait < @board.goings.size
+    and identical(going, @board.goings[@unit.gait])
+    and waves == @unit.allowance / going.scale
+}
+
+pub proof fn the_first_wave(view: View) {
+  require view.is_valid()
+  claim every cell: Cell { view.leaves(0, cell) == (cell == view.move.unit.cell) }
+
+  a_wave_is_entered(view, 0)
+}
+
+pub proof fn no_waves_go_nowhere(view: View) {
+  require view.is_valid(),
+    view.waves() == 0,
+    every unit in view.move.units { view.move.board.has(unit.cell) }
+  claim every cell: Cell { view.move.can_stop(cell) == (cell == view.move.unit.cell) }
+
+  the_view_is_right(view)
+}
+
+// If every step costs the same, each wave is the last one and its neighbors.
+pub proof fn even_waves(view: View, wave: Int) {
+  require view.is_valid(), view.going.is_even, wave >= 1
+  claim every cell: Cell {
+    view.enters(wave, cell)
+      == (view.region.has(cell)
+        and view.delay(cell) == 1
+        and any side: Direction { view.leaves(wave - 1, cell.neighbor(side)) })
+  } by {
+    unfold view.touches(wave - 1, cell)
+  }
+
+  claim every cell: Cell {
+    view.leaves(wave, cell)
+      == (view.leaves(wave - 1, cell) or view.enters(wave, cell) and not view.is_blocked(cell))
+  }
+
+  grounds_make_a_wave(view, wave)
+  dry_borders_touch(view, wave - 1)
+  a_wave_is_entered(view, wave)
+  a_wave_is_entered(view, wave - 1)
+  borders_grow(view, wave - 1, wave)
+}
+
+pub proof fn no_other_grounds(view: View, wave: Int) {
+  claim every cell: Cell { not view.enters_others(wave, view.going.slotted, cell) } by {
+    unfold view.enters_others(wave, view.going.slotted, cell)
+  }
+}
+
+// The grounds are in order, so if one is too dear for a wave then the rest are too.
+pub proof fn one_more_ground(view: View, wave: Int, index: Int) {
+  require view.going.has_delays(), view.going.slotted <= index < view.going.grounds.size
+
+  spec (going, ground) = (view.going, view.going.grounds[index])
+  claim every cell: Cell {
+    view.enters_others(wave, index + 1, cell)
+      == (view.enters_others(wave, index, cell)
+        or view.move.board.layout.bit(going.planes, ground.offset, cell)
+          and view.borders(wave - ground.delay, cell))
+  } by {
+    unfold view.enters_others(wave, index + 1, cell)
+    unfold view.enters_others(wave, index, cell)
+  }
+
+  claim every cell: Cell {
+    if ground.delay > wave {
+      view.enters_others(wave, going.grounds.size, cell) == view.enters_others(wave, index, cell)
+    }
+  } by {
+    unfold view.enters_others(wave, going.grounds.size, cell)
+    unfold view.enters_others(wave, index, cell)
+  }
+}
+
+// A step in one of the first few directions leads to a cell, perhaps without crossing a river.
+pub spec fn steps_land(
+  view: View,
+  wave: Int,
+  directions: Int,
+  must_be_dry: Bool,
+  cell: Cell,
+) -> Bool {
+  opaque
+
+  claim if result { directions > 0 }
+
+  view.region.has(cell) and any side: Direction {
+    Int(side.opposite()) < directions
+      and view.leaves(wave, cell.neighbor(side))
+      and not (must_be_dry and view.move.board.river(cell, side))
+  }
+}
+
+pub proof fn one_more_side(view: View, wave: Int, at: Int) {
+  require 0 <= at < 6
+
+  spec side = Direction.all[at].opposite()
+  claim Int(side) == (at + 3) % 6
+  claim every cell: Cell {
+    every must_be_dry: Bool {
+      steps_land(view, wave, at + 1, must_be_dry, cell)
+        == (steps_land(view, wave, at, must_be_dry, cell)
+          or view.region.has(cell)
+            and view.leaves(wave, cell.neighbor(side))
+            and not (must_be_dry and view.move.board.river(cell, side)))
+    }
+  } by {
+    unfold steps_land(view, wave, at + 1, must_be_dry, cell)
+    unfold steps_land(view, wave, at, must_be_dry, cell)
+    prove Int(side.opposite()) == at
+  }
+}
+
+pub proof fn all_six_sides(view: View, wave: Int) {
+  claim every cell: Cell {
+    steps_land(view, wave, 6, false, cell) == view.touches(wave, cell)
+  } by {
+    unfold steps_land(view, wave, 6, false, cell)
+    unfold view.touches(wave, cell)
+  }
+
+  claim every cell: Cell {
+    steps_land(view, wave, 6, true, cell) == view.lands(wave, false, cell)
+  } by {
+    unfold steps_land(view, wave, 6, true, cell)
+    unfold view.lands(wave, false, cell)
+  }
+}
