@@ -5,8 +5,8 @@ import ./goings { Going, slots }
 import ./grid { Direction }
 import ./ranges { Ranges }
 import ./tiles {
-  BandIndex, Field, Tile, TileIndex, Tiles, both, either, field_tiles, map_around, no_cells,
-  tile_of, tile_rows, tiles_of, without,
+  BandIndex, Field, Tile, TileIndex, Tiles, all_both, all_either, all_neighbors, all_without, both,
+  either, field_tiles, no_cells, tile_of, tile_rows, tiles_of, without,
 }
 import ./units { Occupancy, Unit, mark_of }
 
@@ -39,8 +39,7 @@ pub inline fn stops(
 ) -> Tiles? {
   (home, start) = (TileIndex(field.row_of(unit.cell) / tile_rows), field.only(unit.cell))
   (occupied, enemies) = units_in(occupancy, field, unit.side)
-  var blocked =
-    map_around(enemies, (above, here, below) => either(here, tiles.neighbors(above, here, below)))
+  var blocked = all_either(enemies, all_neighbors(enemies))
 
   // Only entering a zone stops a unit, so it can leave the one that it starts in.
   var reached = [no_cells; field_tiles + 1]
@@ -268,7 +267,7 @@ inline fn reach_evenly(
   edit reached: Reached,
 ) {
   ground = field.load_all(going.planes)
-  var free = tiles_of(index => without(ground[index], blocked[index]))
+  var free = all_without(ground, blocked)
   for spent in 1..=waves {
     extent = Extent {
       first: max(row - spent, 0) / tile_rows,
@@ -288,12 +287,12 @@ inline fn units_in(occupancy: Occupancy, field: Field, side: Size) -> (Tiles, Ti
   var differing = differences(occupancy, field, side, 1), digit = 2
   while digit < occupancy.marks.digits {
     more = differences(occupancy, field, side, digit)
-    differing = tiles_of(index => either(differing[index], more[index]))
+    differing = all_either(differing, more)
     digit += 1
   }
 
   occupied = field.load_all(occupancy.marks.plane(0))
-  (occupied, tiles_of(index => both(occupied[index], differing[index])))
+  (occupied, all_both(occupied, differing))
 }
 
 // Returns the cells where a digit isn't the same as in a side's mark.
@@ -306,17 +305,10 @@ inline fn differences(occupancy: Occupancy, field: Field, side: Size, digit: Int
 pub inline fn strikes(ranges: Ranges, origins: Tiles) -> Tiles {
   ranges.strikes(
     origins,
-    (all, direction) => map_around(
-      all,
-      (above, here, below) => tiles.step(above, here, below, direction),
-    ),
-    all => map_around(all, (above, here, below) => tiles.neighbors(above, here, below)),
-    (a, b) => tiles_of(index => either(a[index], b[index])),
-    (a, b) => tiles_of(index => without(a[index], b[index])),
-    all => {
-      var merged = no_cells
-      for index in 0..field_tiles { merged = either(merged, all[index]) }
-      tiles.is_empty(merged)
-    },
+    (all, direction) => tiles.step_all(all, direction),
+    all => all_neighbors(all),
+    (a, b) => all_either(a, b),
+    (a, b) => all_without(a, b),
+    all => tiles.are_empty(all),
   )
 }
