@@ -150,6 +150,8 @@ simd fn strike_tall(
 }
 
 simd fn Scout.search_field(edit self, task: Task, edit found: Findings) -> Bool {
+  proved require task.suits(@board, @occupancy)
+
   layout = @board.layout
   field = Field.around(layout, task.unit.cell)
   stops = fields.stops(

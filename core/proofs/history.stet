@@ -34,6 +34,7 @@ pub proof fn places_differ(wave: Int, span: Int) {
   }
 
   claim place(wave + span, span) == place(wave, span) by bits
+  claim place(wave - span, span) == place(wave, span) by bits
 }
 
 // Whether a cell is in the ford for a coming wave is right: it only is if a step can lead there by
@@ -102,4 +103,20 @@ pub proof fn fords_move_on(view: View, spent: Size, span: Int) {
   grounds_make_a_wave(view, spent)
   borders_have_fords(view, spent)
   borders_grow(view, spent - toll, spent + span - toll)
+}
+
+// A cell that no step has led to has been on no border, and is due in no ford.
+pub proof fn untouched_cells_are_clear(view: View, last: Int, cell: Cell) {
+  require not view.touches(last, cell)
+  claim every wave: Int {
+    if view.borders(wave, cell) { wave > last }
+  } by {
+    borders_are_touched(view, wave, last, cell)
+  }
+
+  claim every wave: Int { view.is_ford(last + 1, wave, cell, false) } by {
+    unfold view.is_ford(last + 1, wave, cell, false)
+    borders_have_fords(view, wave - view.going.toll)
+    if wave - view.going.toll <= last { borders_grow(view, wave - view.going.toll, last) }
+  }
 }

@@ -161,3 +161,25 @@ proof fn neighbors_are_marked(
   prove field.marks_beside(above, here, below, cell, :south_east)
     == has_bit(lower, column + max(slant, 0))
 }
+
+pub proof fn no_cells_are_marked(field: Field) {
+  claim every cell: Cell { not field.marks(no_cells, cell) } by {
+    unfold field.marks(no_cells, cell)
+  }
+}
+
+proof fn a_word_has_a_bit(word: u64) {
+  require word != 0
+  claim word.trailing_zeros() < 64 and has_bit(word, word.trailing_zeros())
+}
+
+pub proof fn a_tile_is_empty_or_marks(field: Field, tile: Tile) {
+  claim every k in 0..tile_rows {
+    tile[k] == 0 or any cell: Cell { field.marks(tile, cell) }
+  } by {
+    spec cell = Cell(field.left + tile[k].trailing_zeros(), field.top + k)
+    a_word_has_a_bit(tile[k])
+    unfold field.marks(tile, cell)
+    prove field.marks(tile, cell)
+  }
+}

@@ -631,3 +631,35 @@ pub proof fn all_six_sides(view: View, wave: Int) {
     unfold view.lands(wave, false, cell)
   }
 }
+
+pub proof fn touches_are_steps(view: View, wave: Int) {
+  claim every cell: Cell {
+    view.touches(wave, cell)
+      == (view.region.has(cell) and any side: Direction { view.leaves(wave, cell.neighbor(side)) })
+  } by {
+    unfold view.touches(wave, cell)
+  }
+}
+
+pub proof fn borders_are_touched(view: View, wave: Int, later: Int, cell: Cell) {
+  claim if view.borders(wave, cell) and wave <= later { view.touches(later, cell) }
+
+  if wave > later { return }
+  unfold view.borders(wave, cell)
+  unfold view.touches(later, cell)
+  borders_grow(view, wave, later)
+  borders_grow(view, wave - view.going.toll, later)
+}
+
+// The region has every row of the board that's within a margin of a stop, or every such column.
+pub spec fn Move.has_rows_in(self, region: Region, margin: Int) -> Bool {
+  every cell: Cell {
+    if @can_stop(cell) { region.has_rows_near(@board.layout, cell, margin) }
+  }
+}
+
+pub spec fn Move.has_columns_in(self, region: Region, margin: Int) -> Bool {
+  every cell: Cell {
+    if @can_stop(cell) { region.has_columns_near(@board.layout, cell, margin) }
+  }
+}
