@@ -5,8 +5,8 @@ part proofs/fields
 import ./board { Board }
 import ./goings { Going, slots }
 import ./grid { Cell, Direction }
-import ./ranges { Ranges }
-import ./rules { View, is_enemy, is_taken, place, steps_land }
+import ./ranges { Ranges, far }
+import ./rules { Move, View, is_enemy, is_taken, place, steps_land }
 import ./tiles {
   BandIndex, Field, Tile, TileIndex, Tiles, all_both, all_either, all_neighbors, all_without, both,
   either, field_tiles, no_cells, tile_of, tile_rows, tiles_of, without,
@@ -728,7 +728,17 @@ inline fn differences(occupancy: Occupancy, field: Field, side: Size, digit: Int
   differing
 }
 
-pub inline fn strikes(ranges: Ranges, origins: Tiles) -> Tiles {
+pub inline fn strikes(
+  ranges: Ranges,
+  origins: Tiles,
+  move: ProofOnly<Move>,
+  field: Field,
+) -> Tiles {
+  proved require every cell: Cell { field.shows(origins, cell) == move.can_stop(cell) }
+  claim every cell: Cell {
+    field.shows(result, cell) == ranges.hit(move, field.region(), far, cell)
+  }
+
   ranges.strikes(
     origins,
     (all, direction) => tiles.step_all(all, direction),
@@ -736,5 +746,7 @@ pub inline fn strikes(ranges: Ranges, origins: Tiles) -> Tiles {
     (a, b) => all_either(a, b),
     (a, b) => all_without(a, b),
     all => tiles.are_empty(all),
+    move,
+    Tiling { field },
   )
 }

@@ -5,9 +5,11 @@ import ./board { Board }
 import ./fields { Notes }
 import ./frames { Block, Frame, frame_radius, short_rows, tall_rows }
 import ./goings { Going }
+import ./grid { Cell }
 import ./numbers { Numbers }
 import ./planes { Layout }
 import ./ranges { Ranges }
+import ./rules { Move }
 import ./tiles { Field }
 import ./units { Occupancy, Unit }
 import ./waves { Sweep }
@@ -44,19 +46,22 @@ spec fn Scout.is_ready(self) -> Bool {
 fn Scout.new(board: Board, occupancy: Occupancy) -> Scout { Scout { board, occupancy } }
 
 // What a search in a window is asked.
-data Task { unit: read Unit, going: read Going, waves: Size, ranges: Ranges }
+data Task { unit: read Unit, going: read Going, waves: Size, ranges: Ranges, move: ProofOnly<Move> }
 
 spec fn Task.suits(self, board: Board, occupancy: Occupancy) -> Bool {
-  occupancy.suits(board, @unit) and occupancy.move(board, @unit).counts_in(@going, @waves)
+  occupancy.suits(board, @unit)
+    and identical(@move, occupancy.move(board, @unit))
+    and @move.counts_in(@going, @waves)
 }
 
-inline fn Task.new(board: Board, unit: Unit, question: Question) -> Task {
+inline fn Task.new(board: Board, occupancy: Occupancy, unit: Unit, question: Question) -> Task {
   going = board.goings[unit.gait]
   Task {
     unit,
     going,
     waves: going.waves(unit.allowance),
     ranges: if question is :stops { ranges.in_place } else { Ranges.of(unit.attacks) },
+    move: proof_only(occupancy.move(board, unit)),
   }
 }
 
@@ -70,7 +75,7 @@ simd fn Scout.search(
   proved require @occupancy.suits(@board, unit) and @is_ready()
   claim @is_ready() and identical(@board, old @board) and identical(@occupancy, old @occupancy)
 
-  task = Task(@board, unit, question)
+  task = Task(@board, @occupancy, unit, question)
   if task.ranges.is_empty() { return :needless }
   if task.waves <= max_waves and @search_windows(task, edit found) is some(method) { return method }
   @search_sparse(unit, question, edit found)
@@ -104,14 +109,14 @@ inline fn Scout.search_short(edit self, task: Task, edit found: Findings) -> Boo
 
   if frame.has_rows_near(layout, stops, margin) {
     frame.split(
-      windows.strikes(task.ranges, stops),
+      windows.strikes(task.ranges, stops, task.move, frame),
       (strip, top, block) => found.add_block(layout, strip, top, block),
     )
     return true
   }
 
   tall = Frame.around<tall_rows>(layout, task.unit.cell)
-  strike_tall(layout, tall, tall.heighten(frame, stops), task.ranges, edit found)
+  strike_tall(layout, tall, tall.heighten(frame, stops), task.ranges, task.move, edit found)
 }
 
 // The frame must have every column that the unit could strike.
@@ -121,7 +126,7 @@ simd fn Scout.search_tall(edit self, task: Task, edit found: Findings) -> Bool {
   layout = @board.layout
   frame = Frame.around<tall_rows>(layout, task.unit.cell)
   stops = stops_in(@board, @occupancy, task, frame, edit @tall_history) else return false
-  strike_tall(layout, frame, stops, task.ranges, edit found)
+  strike_tall(layout, frame, stops, task.ranges, task.move, edit found)
 }
 
 inline fn stops_in<n>(
@@ -139,11 +144,14 @@ simd fn strike_tall(
   frame: Frame,
   stops: [u32; tall_rows],
   ranges: Ranges,
+  move: ProofOnly<Move>,
   edit found: Findings,
 ) -> Bool {
+  proved require every cell: Cell { frame.shows(stops, cell) == move.can_stop(cell) }
+
   if not frame.has_rows_near(layout, stops, ranges.longest()) { return false }
   frame.split(
-    windows.strikes(ranges, stops),
+    windows.strikes(ranges, stops, move, frame),
     (strip, top, block) => found.add_block(layout, strip, top, block),
   )
   true
@@ -165,7 +173,7 @@ simd fn Scout.search_field(edit self, task: Task, edit found: Findings) -> Bool 
     edit @notes,
   ) else return false
   field.split(
-    fields.strikes(task.ranges, stops),
+    fields.strikes(task.ranges, stops, task.move, field),
     (strip, top, block) => found.add_block(layout, strip, top, block),
   )
   true

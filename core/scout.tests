@@ -1,6 +1,5 @@
 import /tests/plain { Rules }
 import /tests/scenes { Scene, campaign, drawn, generated }
-import ./grid { Cell }
 import ./units { Attack }
 
 // Runs one search, whichever the thresholds would have picked. It returns false if that search
@@ -12,7 +11,7 @@ fn Scout.force(
   question: Question,
   edit found: Findings,
 ) -> Bool {
-  task = Task(@board, unit, question)
+  task = Task(@board, @occupancy, unit, question)
   if task.ranges.is_empty() and method is not :sparse { return method is :needless }
   match method {
     :needless => false

@@ -11,8 +11,8 @@ import ./frames { Frame, both, either, neighbors, step, window_of, without }
 import ./goings { Going, simple_span, slots }
 import ./grid { Cell, Direction }
 import ./numbers
-import ./ranges { Ranges }
-import ./rules { View, is_enemy, is_taken, place, steps_land }
+import ./ranges { Ranges, far }
+import ./rules { Move, View, is_enemy, is_taken, place, steps_land }
 import ./units { Occupancy, Unit, mark_of }
 
 // A search returns the cells that a step was paid into, and those that one was taken from.
@@ -446,7 +446,17 @@ inline fn differences<n>(marks: [u32; n], side: Size, digit: Int) -> [u32; n] {
   window_of<n>(k => marks[k] ^ own)
 }
 
-pub inline fn strikes<n>(ranges: Ranges, origins: [u32; n]) -> [u32; n] {
+pub inline fn strikes<n>(
+  ranges: Ranges,
+  origins: [u32; n],
+  move: ProofOnly<Move>,
+  frame: Frame,
+) -> [u32; n] {
+  proved require every cell: Cell { frame.shows(origins, cell) == move.can_stop(cell) }
+  claim every cell: Cell {
+    frame.shows(result, cell) == ranges.hit(move, frame.region(n), far, cell)
+  }
+
   ranges.strikes(
     origins,
     (window, direction) => step(window, direction),
@@ -454,5 +464,7 @@ pub inline fn strikes<n>(ranges: Ranges, origins: [u32; n]) -> [u32; n] {
     (a, b) => either(a, b),
     (a, b) => without(a, b),
     window => frames.is_empty(window),
+    move,
+    Framing<n> { frame },
   )
 }

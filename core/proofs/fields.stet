@@ -650,3 +650,14 @@ proof fn untouched_cells_are_idle(search: Search, borders: [Tiles], fords: [Tile
 
   rules.places_differ(spent, borders.size)
 }
+
+// These tell the proof of `Ranges.strikes` which cells a field's bitboard stands for.
+data Tiling { field: Field }
+
+Tiling is ranges.Place {
+  Window = Tiles
+
+  spec fn region(self) -> rules.Region { @field.region() }
+
+  spec fn shows(self, all: Tiles, cell: Cell) -> Bool { @field.shows(all, cell) }
+}

@@ -203,3 +203,53 @@ pub proof fn strikes_are_rings(move: Move, cell: Cell) {
     unfold move.has_ring(distance, cell)
   }
 }
+
+pub proof fn the_first_ring(move: Move, cell: Cell) {
+  claim move.has_ring(0, cell) == move.can_stop(cell)
+
+  unfold move.has_ring(0, cell)
+  prove steps_between(cell, cell) == 0
+}
+
+pub proof fn a_ring_is_beside_the_last(move: Move, region: Region, distance: Int, cell: Cell) {
+  require move.stays_in(region), region.has(cell), distance >= 0
+  claim if move.has_ring(distance + 1, cell) {
+    any side: Direction {
+      region.has(cell.neighbor(side)) and move.has_ring(distance, cell.neighbor(side))
+    }
+  }
+
+  ring_has_six_sides(move, region, distance + 1, cell)
+  prove every side: Direction {
+    if move.has_side(region, side, distance + 1, cell) {
+      any back: Direction {
+        region.has(cell.neighbor(back)) and move.has_ring(distance, cell.neighbor(back))
+      }
+    }
+  } by {
+    spec (first, second) =
+      (cell.neighbor(side.opposite()), cell.neighbor(side.clockwise().opposite()))
+    side_reaches(move, region, side, distance, cell)
+    if region.has(first) { ring_has_six_sides(move, region, distance, first) }
+    if region.has(second) { ring_has_six_sides(move, region, distance, second) }
+  }
+}
+
+pub proof fn a_neighbor_is_a_ring_away(move: Move, distance: Int, cell: Cell, side: Direction) {
+  require cell.is_finite(), move.has_ring(distance, cell.neighbor(side))
+  claim move.has_ring(distance - 1, cell)
+    or move.has_ring(distance, cell)
+    or move.has_ring(distance + 1, cell)
+
+  unfold move.has_ring(distance, cell.neighbor(side))
+  prove every stop: Cell {
+    if move.can_stop(stop) and steps_between(stop, cell.neighbor(side)) == distance {
+      move.has_ring(distance - 1, cell)
+        or move.has_ring(distance, cell)
+        or move.has_ring(distance + 1, cell)
+    }
+  } by {
+    grid.a_step_is_one(stop, cell, side)
+    unfold move.has_ring(steps_between(stop, cell), cell)
+  }
+}

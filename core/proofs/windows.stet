@@ -262,3 +262,14 @@ proof fn ford_is_kept<n>(
   prove is_border(view, frame, border, spent)
   unfold are_fords(view, frame, ring, spent + 1)
 }
+
+// These tell the proof of `Ranges.strikes` which cells a window stands for.
+data Framing<n> { frame: Frame }
+
+Framing<n> is ranges.Place {
+  Window = [u32; n]
+
+  spec fn region(self) -> rules.Region { @frame.region(n) }
+
+  spec fn shows(self, window: [u32; n], cell: Cell) -> Bool { @frame.shows(window, cell) }
+}
