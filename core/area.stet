@@ -45,11 +45,15 @@ pub inline fn Piece.step(self, direction: Direction) -> [Piece; 2] {
 
 // The pieces are in reading order, and none is empty, so equal sets have equal lists.
 pub type Area { internal readonly pieces: List<Piece> }
+  claim every j in 0..@pieces.size {
+    every i in 0..j { @pieces[i].is_before(@pieces[j]) }
+  }
 
 pub Area is Equal
 
 // Each piece has to have some cells, and be at a different word.
 internal fn Area.of(take pieces: List<Piece>) -> Area {
+  proved require are_apart(pieces)
   claim every cell: Cell { result.holds(cell) == any_holds(pieces, cell) }
 
   spec unsorted = pieces
@@ -59,6 +63,9 @@ internal fn Area.of(take pieces: List<Piece>) -> Area {
 }
 
 pub fn Area.has(self, cell: Cell) -> Bool {
+  claim result == @holds(cell)
+
+  proof unfold any_holds(@pieces, cell)
   wanted = Piece.of(cell)
   at = @pieces.partition_point(piece => (piece.row, piece.strip) < (wanted.row, wanted.strip))
   @pieces.get(at) is some(piece) and piece.only(wanted.bits) == wanted

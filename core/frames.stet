@@ -190,20 +190,31 @@ pub inline fn has_margin(used: u64, margin: Int, start: Int, size: Int, total: I
     and (start + size >= total or used.bit_width() + margin <= size)
 }
 
-// Hands over a window's cells, as blocks with their strips and their top rows.
-pub inline fn Frame.split<n>(self, window: [u32; n], put: fn(Int, Int, Block)) {
+// Returns a band of a window's rows, as a block for each strip that the frame may be in.
+pub inline fn Frame.split<n>(self, window: [u32; n], band: Size) -> [Block; 2] {
+  require band < n / short_rows
+  claim every cell: Cell {
+    are_in_blocks(@left >> 5, @top + band * short_rows, result, cell)
+      == (@shows(window, cell) and (cell.row - @top) >> 4 == band)
+  } by {
+    row_is_split(self, window, band, result, cell)
+  }
+
+  claim if @left & 31 == 0 {
+    every bits in result[1] { bits == 0 }
+  }
+
   shift = @left & (strip_width - 1)
   in_west = u32.max_value() <<% shift
-  for part in 0..n / short_rows {
-    rows = window_of<short_rows>(k => window[part * short_rows + k].rotate_left(shift))
-    for side in 0..2 {
-      mask = if side == 0 { in_west } else { ~in_west }
-      block = window_of<short_rows>(k => rows[k] & mask)
-      if not is_empty(block) {
-        put(@left / strip_width + side, @top + part * short_rows, block)
-      }
-    }
-  }
+  rows = window_of<short_rows>(k => window[band * short_rows + k].rotate_left(shift))
+  [window_of<short_rows>(k => rows[k] & in_west), window_of<short_rows>(k => rows[k] & ~in_west)]
+}
+
+// Says whether a cell is in one of some blocks, which are side by side from a strip on.
+pub spec fn are_in_blocks(strip: Int, top: Int, blocks: [Block], cell: Cell) -> Bool {
+  blocks.get((cell.column >> 5) - strip) is some(block)
+    and block.get(cell.row - top) is some(bits)
+    and has_bit32(bits, cell.column & 31)
 }
 
 // Moves every cell of a window a step. Those that leave the frame are lost.

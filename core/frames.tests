@@ -2,11 +2,14 @@ import ./area { Area, Piece }
 
 fn cells_of<n>(frame: Frame, window: [u32; n]) -> List<Cell> {
   var pieces = List<Piece>()
-  frame.split(window, (strip, top, block) => {
-    for lane, bits in block {
-      if bits != 0 { pieces.push(Piece { row: top + lane, strip, bits }) }
+  for band in 0..n / short_rows {
+    for side, block in frame.split(window, band) {
+      (strip, top) = (frame.left / strip_width + side, frame.top + band * short_rows)
+      for lane, bits in block {
+        if bits != 0 { pieces.push(Piece { row: top + lane, strip, bits }) }
+      }
     }
-  })
+  }
 
   Area.of(pieces).cells()
 }

@@ -27,6 +27,10 @@ pub inline fn is_before<T>(a: Lead<T>, b: Lead<T>) -> Bool {
 // The cells from `first` to `last`, in both their columns and their rows.
 pub data Bounds { first: Cell, last: Cell }
 
+pub spec fn Bounds.has(self, cell: Cell) -> Bool {
+  @first.column <= cell.column <= @last.column and @first.row <= cell.row <= @last.row
+}
+
 // Returns a number of steps that it takes at least, to get from a cell to any of these.
 pub inline fn Bounds.gap_to(self, cell: Cell) -> Int {
   columns = max(@first.column - cell.column, cell.column - @last.column)

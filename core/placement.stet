@@ -4,7 +4,7 @@ import ./board { Board }
 import ./grid { Cell }
 import ./guides { Bounds, Guide }
 import ./routes { Route, Trip }
-import ./rules { is_enemy, is_zone }
+import ./rules { Move, is_enemy, is_zone, threat }
 import ./scout
 import ./threats { ThreatMap }
 import ./units { Occupancy, PlacementError, Unit, are_placed }
@@ -26,6 +26,18 @@ pub fn Placement.new(board: Board, units: [Unit]) -> Placement fails PlacementEr
 pub fn Placement.movement_area(self, unit: Size) -> Area {
   require unit < @units.size
 
+  claim every cell: Cell { result.has(cell) == @move(unit).can_stop(cell) }
+
+  // It never has another unit's cell, or one off the board.
+  claim every cell: Cell {
+    if result.has(cell) {
+      @board.has(cell) and every index, other in @units { index == unit or other.cell != cell }
+    }
+  } by {
+    unfold rules.is_taken(@units, cell)
+  }
+
+  proof units.sides_are_known(@occupancy)
   scout.area(@board, @occupancy, @units[unit], :stops)
 }
 
@@ -33,13 +45,28 @@ pub fn Placement.movement_area(self, unit: Size) -> Area {
 pub fn Placement.strike_area(self, unit: Size) -> Area {
   require unit < @units.size
 
+  claim every cell: Cell { result.has(cell) == @move(unit).can_strike(cell) }
+
+  proof units.sides_are_known(@occupancy)
   scout.area(@board, @occupancy, @units[unit], :strikes)
 }
 
 // Returns how many of a side's enemies can strike each cell. Each enemy is taken by itself, with
 // all the other units where they stand.
 pub fn Placement.threats_to(self, side: Size) -> ThreatMap {
-  ThreatMap.of(@board, @occupancy, @units, unit => unit.side != side)
+  claim every cell: Cell {
+    result.count(cell) == if @board.has(cell) { threat(@board, @units, side, cell) } else { 0 }
+  }
+
+  // No cell has more threats than there are enemies.
+  claim every cell: Cell {
+    result.count(cell) <= @units.count(unit => unit.side != side)
+  } by {
+    unfold rules.strikers(@board, @units, @units, side, cell)
+  }
+
+  proof units.sides_are_known(@occupancy)
+  ThreatMap.of(@board, @occupancy, @units, side, none)
 }
 
 // Returns the least exposed route that takes a unit to a goal in this move, or none if the goal
@@ -74,20 +101,15 @@ fn Placement.threats_without(self, mover: Unit, bounds: Bounds) -> ThreatMap {
 
   occupancy = @occupancy.without(mover.cell)
   proof units.sides_are_known(occupancy)
-  ThreatMap.of(
-    @board,
-    occupancy,
-    @units,
-    other => other.side != mover.side and @may_strike(other, bounds),
-  )
+  ThreatMap.of(@board, occupancy, @units, mover.side, bounds)
 }
 
 fn Placement.trip(self, unit: Unit, goal: Cell) -> Trip {
   Trip { board: @board, occupancy: @occupancy, unit, goal }
 }
 
-// This is only false if the enemy is too far away, even on the cheapest ground.
-inline fn Placement.may_strike(self, enemy: Unit, bounds: Bounds) -> Bool {
-  steps = bounds.gap_to(enemy.cell) - enemy.longest_range()
-  steps <= enemy.allowance and steps <= enemy.most_steps(@board)
+pub spec fn Placement.move(self, unit: Int) -> Move {
+  require 0 <= unit < @units.size
+
+  Move { board: @board, units: @units, unit: @units[unit] }
 }

@@ -75,7 +75,16 @@ pub spec fn is_in_range(unit: Unit, distance: Int) -> Bool {
   any attack in unit.attacks { attack.min_range <= distance <= attack.max_range }
 }
 
-// Each enemy counts once if it can strike the cell at all.
+// How many of a side's enemies can strike a cell. Each counts once, if it can strike it at all.
 pub spec fn threat(board: Board, units: [Unit], side: Int, cell: Cell) -> Int {
-  units.count(unit => unit.side != side and Move { board, units, unit }.can_strike(cell))
+  strikers(board, units, units, side, cell)
+}
+
+// The same, counting only the listed units.
+pub spec fn strikers(board: Board, units: [Unit], listed: [Unit], side: Int, cell: Cell) -> Int {
+  opaque
+
+  claim 0 <= result <= listed.size
+
+  listed.count(unit => unit.side != side and Move { board, units, unit }.can_strike(cell))
 }

@@ -1,15 +1,19 @@
 // Tries the fastest search that a unit's reach is likely to fit, and then the larger ones. It keeps
 // their scratch space from one unit to the next.
-import ./area { Area, Piece }
+part proofs/scout
+
+import ./area { Area, any_holds }
 import ./board { Board }
 import ./fields { Notes }
-import ./frames { Block, Frame, frame_radius, short_rows, tall_rows }
+import ./findings { Findings }
+import ./frames { Frame, frame_radius, short_rows, tall_rows }
 import ./goings { Going }
 import ./grid { Cell }
+import ./guides { Bounds }
 import ./numbers { Numbers }
 import ./planes { Layout }
 import ./ranges { Ranges }
-import ./rules { Move }
+import ./rules { Move, Region }
 import ./tiles { Field }
 import ./units { Occupancy, Unit }
 import ./waves { Sweep }
@@ -26,9 +30,6 @@ pub type Question = stops | strikes
 // The search that answered a question. A unit with no attacks needs none to say what it strikes.
 pub type Method = needless | short_frame | tall_frame | field | sparse
 
-// Where a scout puts the cells that it finds for a unit. Each of them is put there just once.
-type Findings = counts(Numbers) | pieces(List<Piece>)
-
 // Each search's scratch space is made when a unit first needs it.
 type Scout {
   board: read Board,
@@ -39,22 +40,24 @@ type Scout {
   sweep: Sweep? = none,
 }
 
-spec fn Scout.is_ready(self) -> Bool {
-  if @sweep is some(sweep) { sweep.is_clear(@board.layout) }
-}
-
 fn Scout.new(board: Board, occupancy: Occupancy) -> Scout { Scout { board, occupancy } }
 
 // What a search in a window is asked.
-data Task { unit: read Unit, going: read Going, waves: Size, ranges: Ranges, move: ProofOnly<Move> }
-
-spec fn Task.suits(self, board: Board, occupancy: Occupancy) -> Bool {
-  occupancy.suits(board, @unit)
-    and identical(@move, occupancy.move(board, @unit))
-    and @move.counts_in(@going, @waves)
+data Task {
+  unit: read Unit,
+  going: read Going,
+  waves: Size,
+  ranges: Ranges,
+  move: ProofOnly<Move>,
+  question: ProofOnly<Question>,
 }
 
 inline fn Task.new(board: Board, occupancy: Occupancy, unit: Unit, question: Question) -> Task {
+  proved require occupancy.suits(board, unit)
+  claim result.suits(board, occupancy)
+    and result.question == question
+    and identical(result.unit, unit)
+
   going = board.goings[unit.gait]
   Task {
     unit,
@@ -62,6 +65,7 @@ inline fn Task.new(board: Board, occupancy: Occupancy, unit: Unit, question: Que
     waves: going.waves(unit.allowance),
     ranges: if question is :stops { ranges.in_place } else { Ranges.of(unit.attacks) },
     move: proof_only(occupancy.move(board, unit)),
+    question: proof_only(question),
   }
 }
 
@@ -72,10 +76,12 @@ simd fn Scout.search(
   question: Question,
   edit found: Findings,
 ) -> ignorable Method {
-  proved require @occupancy.suits(@board, unit) and @is_ready()
+  proved require @occupancy.suits(@board, unit) and @is_ready() and found.is_ready(@board.layout)
   claim @is_ready() and identical(@board, old @board) and identical(@occupancy, old @occupancy)
+  claim is_answered(@occupancy.move(@board, unit), question, old found, found)
 
   task = Task(@board, @occupancy, unit, question)
+  proof if task.ranges.is_empty() { no_ranges_strike_nothing(task) }
   if task.ranges.is_empty() { return :needless }
   if task.waves <= max_waves and @search_windows(task, edit found) is some(method) { return method }
   @search_sparse(unit, question, edit found)
@@ -84,6 +90,9 @@ simd fn Scout.search(
 
 // Each of these searches returns false, and adds nothing, if the unit gets too far for it.
 inline fn Scout.search_windows(edit self, task: Task, edit found: Findings) -> Method? {
+  proved require task.suits(@board, @occupancy) and found.is_ready(@board.layout)
+  claim @is_like(old self) and task.is_done(result is not none, old found, found)
+
   // How far a unit gets on its usual ground is only a guess, but a wrong one just wastes a search.
   is_near = task.waves <= short_radius * task.going.usual_delay
   if is_near and @search_short(task, edit found) { return :short_frame }
@@ -94,11 +103,14 @@ inline fn Scout.search_windows(edit self, task: Task, edit found: Findings) -> M
 
 // Says whether a frame is sure to have every column that the unit could strike.
 inline fn Task.fits_columns(self, layout: Layout) -> Bool {
+  claim if result { @has_room(layout) }
+
   @waves < (frame_radius + 1 - @ranges.longest()) * @going.least_delay or layout.is_small()
 }
 
 inline fn Scout.search_short(edit self, task: Task, edit found: Findings) -> Bool {
-  proved require task.suits(@board, @occupancy)
+  proved require task.suits(@board, @occupancy) and found.is_ready(@board.layout)
+  claim @is_like(old self) and task.is_done(result, old found, found)
 
   (layout, margin) = (@board.layout, task.ranges.longest())
   frame = Frame.around<short_rows>(layout, task.unit.cell)
@@ -107,26 +119,24 @@ inline fn Scout.search_short(edit self, task: Task, edit found: Findings) -> Boo
     return false
   }
 
-  if frame.has_rows_near(layout, stops, margin) {
-    frame.split(
-      windows.strikes(task.ranges, stops, task.move, frame),
-      (strip, top, block) => found.add_block(layout, strip, top, block),
-    )
-    return true
-  }
+  proof if task.waves + margin <= frame_radius { columns_fit(task, frame, short_rows) }
+  if strike(layout, task, frame, stops, edit found) { return true }
 
   tall = Frame.around<tall_rows>(layout, task.unit.cell)
-  strike_tall(layout, tall, tall.heighten(frame, stops), task.ranges, task.move, edit found)
+  strike_tall(layout, task, tall, tall.heighten(frame, stops), edit found)
 }
 
-// The frame must have every column that the unit could strike.
 simd fn Scout.search_tall(edit self, task: Task, edit found: Findings) -> Bool {
   proved require task.suits(@board, @occupancy)
+    and found.is_ready(@board.layout)
+    and task.has_room(@board.layout)
+  claim @is_like(old self) and task.is_done(result, old found, found)
 
   layout = @board.layout
   frame = Frame.around<tall_rows>(layout, task.unit.cell)
   stops = stops_in(@board, @occupancy, task, frame, edit @tall_history) else return false
-  strike_tall(layout, frame, stops, task.ranges, task.move, edit found)
+  proof columns_fit(task, frame, tall_rows)
+  strike_tall(layout, task, frame, stops, edit found)
 }
 
 inline fn stops_in<n>(
@@ -139,26 +149,42 @@ inline fn stops_in<n>(
   windows.stops<n>(board, occupancy, task.unit, task.going, task.waves, frame, edit history)
 }
 
-simd fn strike_tall(
+// Adds the cells that are in range of some stops, unless those are too near the frame's top or
+// bottom.
+inline fn strike<n>(
   layout: Layout,
+  task: Task,
   frame: Frame,
-  stops: [u32; tall_rows],
-  ranges: Ranges,
-  move: ProofOnly<Move>,
+  stops: [u32; n],
   edit found: Findings,
 ) -> Bool {
-  proved require every cell: Cell { frame.shows(stops, cell) == move.can_stop(cell) }
+  proved require task.is_framed(layout, frame, stops) and found.is_ready(layout)
+  claim task.is_done(result, old found, found)
 
-  if not frame.has_rows_near(layout, stops, ranges.longest()) { return false }
-  frame.split(
-    windows.strikes(ranges, stops, move, frame),
-    (strip, top, block) => found.add_block(layout, strip, top, block),
-  )
+  if not frame.has_rows_near(layout, stops, task.ranges.longest()) { return false }
+  proof hits_are_the_answer(task, frame.region(n))
+  found.add_window(layout, frame, windows.strikes(task.ranges, stops, task.move, frame))
   true
+}
+
+simd fn strike_tall(
+  layout: Layout,
+  task: Task,
+  frame: Frame,
+  stops: [u32; tall_rows],
+  edit found: Findings,
+) -> Bool {
+  proved require task.is_framed(layout, frame, stops) and found.is_ready(layout)
+  claim task.is_done(result, old found, found)
+
+  strike(layout, task, frame, stops, edit found)
 }
 
 simd fn Scout.search_field(edit self, task: Task, edit found: Findings) -> Bool {
   proved require task.suits(@board, @occupancy)
+    and found.is_ready(@board.layout)
+    and task.ranges.longest() < ranges.far
+  claim @is_like(old self) and task.is_done(result, old found, found)
 
   layout = @board.layout
   field = Field.around(layout, task.unit.cell)
@@ -172,16 +198,15 @@ simd fn Scout.search_field(edit self, task: Task, edit found: Findings) -> Bool 
     task.ranges.longest(),
     edit @notes,
   ) else return false
-  field.split(
-    fields.strikes(task.ranges, stops, task.move, field),
-    (strip, top, block) => found.add_block(layout, strip, top, block),
-  )
+  proof hits_are_the_answer(task, field.region())
+  found.add_tiles(layout, field, fields.strikes(task.ranges, stops, task.move, field))
   true
 }
 
 fn Scout.search_sparse(edit self, unit: Unit, question: Question, edit found: Findings) {
-  proved require @occupancy.suits(@board, unit) and @is_ready()
-  claim @is_ready()
+  proved require @occupancy.suits(@board, unit) and @is_ready() and found.is_ready(@board.layout)
+  claim @is_ready() and identical(@board, old @board) and identical(@occupancy, old @occupancy)
+  claim is_answered(@occupancy.move(@board, unit), question, old found, found)
 
   if @sweep is none { @sweep = Sweep(@board.layout) }
   edit sweep = @sweep else panic("it was just made")
@@ -190,39 +215,19 @@ fn Scout.search_sparse(edit self, unit: Unit, question: Question, edit found: Fi
     :strikes => sweep.strikes(@board, @occupancy, unit)
   }
 
-  match edit found {
-    :counts(counts) => for piece in pieces {
-      counts.increment(@board.layout.index(piece.strip, piece.row), piece.bits)
-    }
-    :pieces(all) => all.append(pieces)
-  }
-}
-
-// Some of a block's cells may be off the board. They're counted, since no one can ask about them.
-inline fn Findings.add_block(edit self, layout: Layout, strip: Int, top: Int, block: Block) {
-  match edit self {
-    :counts(counts) => counts.increment_block(layout.index(strip, top), block)
-    :pieces(pieces) => add_pieces(layout, strip, top, block, edit pieces)
-  }
-}
-
-simd fn add_pieces(layout: Layout, strip: Int, top: Int, block: Block, edit pieces: List<Piece>) {
-  var lanes = frames.used_rows(block)
-  pieces.reserve(short_rows)
-  while lanes != 0 {
-    lane = lanes.trailing_zeros()
-    lanes &= lanes - 1
-    bits = block[lane] & layout.bits_on_board(strip, top + lane)
-    if bits != 0 { pieces.push(Piece { row: top + lane, strip, bits }) }
-  }
+  found.add_pieces(@board.layout, pieces)
 }
 
 // Returns the cells that answer a question about one unit.
 pub fn area(board: Board, occupancy: Occupancy, unit: Unit, question: Question) -> Area {
   proved require occupancy.suits(board, unit)
+  claim every cell: Cell {
+    result.holds(cell) == answers(occupancy.move(board, unit), question, cell)
+  }
 
   var scout = Scout(board, occupancy), found = Findings.pieces([])
   scout.search(unit, question, edit found)
+  proof pieces_are_the_answer(occupancy.move(board, unit), question, found)
   :pieces(pieces) = take found else panic("a scout keeps the kind of findings that it's given")
   Area.of(pieces)
 }
@@ -235,25 +240,63 @@ pub fn method(board: Board, occupancy: Occupancy, unit: Unit, question: Question
   scout.search(unit, question, edit found)
 }
 
-// Returns how many of the units that pass a test can strike each cell.
+// Returns how many of a side's enemies can strike each cell. If there are bounds, it leaves out the
+// enemies that are too far from them, so the counts are only right within those.
 pub fn counts(
   board: Board,
   occupancy: Occupancy,
   units: [Unit],
-  is_counted: fn(Unit) -> Bool,
+  side: Size,
+  bounds: Bounds?,
 ) -> Numbers {
-  proved require every unit in units { occupancy.suits(board, unit) or not is_counted(unit) }
+  proved require every unit in units { unit.side == side or occupancy.suits(board, unit) }
+  claim result.layout == board.layout
+  claim every cell: Cell {
+    if is_asked(board, bounds, cell) {
+      result.value(cell) == rules.strikers(board, occupancy.units, units, side, cell)
+    }
+  }
 
   var scout = Scout(board, occupancy)
   var found = Findings.counts(Numbers.for_counting(board.layout, units.size))
-  for unit in units {
+  for at, unit in units {
     invariant scout.is_ready()
       and identical(scout.board, board)
       and identical(scout.occupancy, occupancy)
+    invariant found is :counts(_) and found.is_ready(board.layout)
+    invariant every cell: Cell {
+      if is_asked(board, bounds, cell) {
+        found.tally(cell) == rules.strikers(board, occupancy.units, units[..at], side, cell)
+      }
+    }
 
-    if is_counted(unit) { scout.search(unit, :strikes, edit found) }
+    proof rules.one_more_striker(board, occupancy.units, units, at, side)
+    if unit.side == side { continue }
+    if bounds is some(near) and not may_strike(board, occupancy, unit, near) { continue }
+    scout.search(unit, :strikes, edit found)
   }
 
   :counts(totals) = take found else panic("a scout keeps the kind of findings that it's given")
   totals
+}
+
+// This is only false if the enemy is too far away, even on the cheapest ground.
+inline fn may_strike(board: Board, occupancy: Occupancy, enemy: Unit, bounds: Bounds) -> Bool {
+  proved require occupancy.suits(board, enemy)
+  claim every cell: Cell {
+    if bounds.has(cell) and occupancy.move(board, enemy).can_strike(cell) { result }
+  } by {
+    rules.strikes_are_near(occupancy.move(board, enemy), cell)
+  }
+
+  steps = bounds.gap_to(enemy.cell) - enemy.longest_range()
+  steps <= enemy.allowance and steps <= enemy.most_steps(board)
+}
+
+pub spec fn answers(move: Move, question: Question, cell: Cell) -> Bool {
+  if question is :stops { move.can_stop(cell) } else { move.can_strike(cell) }
+}
+
+pub spec fn is_asked(board: Board, bounds: Bounds?, cell: Cell) -> Bool {
+  board.has(cell) and if bounds is some(near) { near.has(cell) }
 }

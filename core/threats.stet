@@ -2,40 +2,86 @@
 import ./area { Area, Piece }
 import ./board { Board }
 import ./grid { Cell }
+import ./guides { Bounds }
 import ./numbers { Numbers, count_digits }
+import ./rules
 import ./scout
 import ./units { Occupancy, Unit }
 
 pub type ThreatMap { counts: Numbers }
 
-// Counts the units that pass a test. Each one's attacks are merged into one set of
-// cells before that's added, which is why it can't count twice.
+pub spec fn ThreatMap.count(self, cell: Cell) -> Int {
+  if @has(cell) { @counts.value(cell) } else { 0 }
+}
+
+pub spec fn ThreatMap.has(self, cell: Cell) -> Bool { @counts.layout.has(cell) }
+
+// Counts a side's enemies. Each one's attacks are merged into one set of cells before that's added,
+// which is why it can't count twice. If there are bounds, the counts are only right within them.
 internal fn ThreatMap.of(
   board: Board,
   occupancy: Occupancy,
   units: [Unit],
-  is_counted: fn(Unit) -> Bool,
+  side: Size,
+  bounds: Bounds?,
 ) -> ThreatMap {
-  proved require every unit in units { occupancy.suits(board, unit) or not is_counted(unit) }
+  proved require every unit in units { unit.side == side or occupancy.suits(board, unit) }
+  claim every cell: Cell { result.has(cell) == board.has(cell) }
+  claim every cell: Cell {
+    if scout.is_asked(board, bounds, cell) {
+      result.count(cell) == rules.strikers(board, occupancy.units, units, side, cell)
+    }
+  }
 
-  ThreatMap { counts: scout.counts(board, occupancy, units, is_counted) }
+  ThreatMap { counts: scout.counts(board, occupancy, units, side, bounds) }
 }
 
 // Returns how many enemies can strike a cell. None can strike one that's off the board.
 pub inline fn ThreatMap.at(self, cell: Cell) -> Int {
+  claim result == @count(cell)
+
   if @counts.layout.has(cell) { @counts.get<count_digits>(cell) } else { 0 }
 }
 
 // Returns the cells that this many enemies or more can strike.
 pub fn ThreatMap.at_least(self, enemies: Size) -> Area {
+  claim every cell: Cell {
+    result.holds(cell) == (@has(cell) and @count(cell) >= enemies)
+  }
+
   layout = @counts.layout
   var pieces = List<Piece>()
   for row in 0..layout.height {
+    invariant @are_listed(pieces, enemies, row, 0)
+
     for strip in 0..layout.strips {
+      invariant @are_listed(pieces, enemies, row, strip)
+
+      proof area.piece_is_word(layout, Piece { row, strip, bits: 0 })
       bits = @counts.at_least(layout.index(strip, row), enemies) & layout.bits_on_board(strip, row)
       if bits != 0 { pieces.push(Piece { row, strip, bits }) }
     }
   }
 
+  prove every cell: Cell {
+    area.any_holds(pieces, cell) == (@has(cell) and @count(cell) >= enemies)
+  } by {
+    unfold area.any_holds(pieces, cell)
+  }
+
   Area.of(pieces)
+}
+
+// The pieces have the cells with enough threats, up to a strip of a row.
+spec fn ThreatMap.are_listed(self, pieces: [Piece], enemies: Int, row: Int, strip: Int) -> Bool {
+  area.are_apart(pieces)
+    and (every piece in pieces {
+      piece.row < row or (piece.row == row and piece.strip < strip)
+    })
+    and every cell: Cell {
+      (any piece in pieces { piece.holds(cell) })
+        == (@has(cell)
+          and @count(cell) >= enemies
+          and (cell.row < row or (cell.row == row and cell.column >> 5 < strip)))
+    }
 }

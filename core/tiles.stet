@@ -20,7 +20,7 @@ pub type Tile = [u64; tile_rows]
 pub type TileIndex = Int where 0 <= it < field_tiles
 
 // A band is two tiles, which are as tall as a block.
-const field_bands = field_tiles / 2
+pub const field_bands = field_tiles / 2
 pub type BandIndex = Int where 0 <= it < field_bands
 
 // A bitboard of a whole field.
@@ -206,30 +206,33 @@ pub inline fn Field.has_cells_near(self, layout: Layout, tiles: Tiles, margin: I
     and has_margin(columns, margin, @left, field_columns, layout.width)
 }
 
-// Hands over some cells, as blocks with their strips and their top rows.
-pub inline fn Field.split(self, tiles: Tiles, put: fn(Int, Int, Block)) {
+// Returns a band's cells, as a block for each strip that the field may be in.
+pub inline fn Field.split(self, tiles: Tiles, band: BandIndex) -> [Block; 3] {
+  claim every cell: Cell {
+    frames.are_in_blocks(@left >> 5, @top + band * short_rows, result, cell)
+      == (@shows(tiles, cell) and @tile_at(cell) >> 1 == band)
+  } by {
+    band_is_split(self, tiles, band, result, cell)
+  }
+
+  claim if @left & 31 == 0 {
+    every bits in result[2] { bits == 0 }
+  }
+
   shift = @left & (strip_width - 1)
   in_west = u32.max_value() <<% shift
-  for part in 0..field_rows / short_rows {
-    (upper, lower) = (tiles[2 * part], tiles[2 * part + 1])
-    if is_empty(either(upper, lower)) { continue }
-    var rows = [u64(0); short_rows]
-    for k in 0..tile_rows { rows[k] = upper[k] }
-    for k in 0..tile_rows { rows[tile_rows + k] = lower[k] }
-    low = frames.window_of<short_rows>(k => u32.wrap(rows[k]).rotate_left(shift))
-    high = frames.window_of<short_rows>(k => u32.wrap(rows[k] >> 32).rotate_left(shift))
-    blocks = [
-      frames.window_of<short_rows>(k => low[k] & in_west),
-      frames.window_of<short_rows>(k => (low[k] & ~in_west) | (high[k] & in_west)),
-      frames.window_of<short_rows>(k => high[k] & ~in_west),
-    ]
-
-    for side in 0..3 {
-      if not frames.is_empty(blocks[side]) {
-        put(@left / strip_width + side, @top + part * short_rows, blocks[side])
-      }
-    }
-  }
+  (upper, lower) = (tiles[2 * band], tiles[2 * band + 1])
+  var rows = [u64(0); short_rows]
+  for k in 0..tile_rows { rows[k] = upper[k] }
+  for k in 0..tile_rows { rows[tile_rows + k] = lower[k] }
+  prove every k in 0..short_rows { rows[k] == tiles[2 * band + (k >> 3)][k & 7] }
+  low = frames.window_of<short_rows>(k => u32.wrap(rows[k]).rotate_left(shift))
+  high = frames.window_of<short_rows>(k => u32.wrap(rows[k] >> 32).rotate_left(shift))
+  [
+    frames.window_of<short_rows>(k => low[k] & in_west),
+    frames.window_of<short_rows>(k => (low[k] & ~in_west) | (high[k] & in_west)),
+    frames.window_of<short_rows>(k => high[k] & ~in_west),
+  ]
 }
 
 // Returns the cells of a tile that a step leads to, from it or from the tile above or below it.

@@ -73,3 +73,28 @@ pub proof fn zeros_show_nothing(frame: Frame, window: [u32]) {
   require every bits in window { bits == 0 }
   claim every cell: Cell { not frame.shows(window, cell) } by { unfold frame.shows(window, cell) }
 }
+
+// The part of a row that falls in the western of the two words that it straddles, or the eastern.
+pub spec fn spilled(bits: u32, shift: Int, is_west: Bool) -> u32 {
+  require 0 <= shift < 32
+  claim every k in 0..32 {
+    has_bit32(result, k) == has_bit32(bits, if is_west { k - shift } else { k + 32 - shift })
+  } by bits
+
+  in_west = u32.max_value() <<% shift
+  bits.rotate_left(shift) & if is_west { in_west } else { ~in_west }
+}
+
+proof fn row_is_split(frame: Frame, window: [u32], band: Int, blocks: [Block; 2], cell: Cell) {
+  require 0 <= band, (band + 1) * short_rows <= window.size <= tall_rows
+  require every k in 0..short_rows {
+    blocks[0][k] == spilled(window[band * short_rows + k], frame.left & 31, true)
+      and blocks[1][k] == spilled(window[band * short_rows + k], frame.left & 31, false)
+  }
+
+  claim are_in_blocks(frame.left >> 5, frame.top + band * short_rows, blocks, cell)
+    == (frame.shows(window, cell) and (cell.row - frame.top) >> 4 == band)
+
+  unfold frame.shows(window, cell)
+  cases cell.column >> 5 == frame.left >> 5, cell.column >> 5 == (frame.left >> 5) + 1
+}

@@ -134,3 +134,63 @@ pub proof fn reach_is_limited(move: Move, cheapest: Int, cell: Cell, points: Int
     }
   }
 }
+
+pub proof fn stops_are_near_in_waves(move: Move, going: Going, waves: Int, cell: Cell) {
+  require move.counts_in(going, waves), move.can_stop(cell)
+  claim steps_between(move.unit.cell, cell) * going.least_delay <= waves
+
+  going_is_sound(move.board, move.unit.gait)
+  unfold going.fits(move.board.layout)
+  if cell != move.unit.cell {
+    reach_is_limited(move, going.least_delay * going.scale, cell, move.unit.allowance)
+    quotient_bound(
+      move.unit.allowance,
+      going.scale,
+      steps_between(move.unit.cell, cell) * going.least_delay,
+    )
+  }
+}
+
+pub proof fn reach_is_near(move: Move, cell: Cell, points: Int) {
+  require move.unit.gait < move.board.goings.size, move.reaches(cell, points)
+
+  spec going = move.board.goings[move.unit.gait]
+  claim steps_between(move.unit.cell, cell) <= going.steps_for(points) <= points
+
+  going_is_sound(move.board, move.unit.gait)
+  unfold going.fits(move.board.layout)
+  spec cheapest = if going.grounds.first() is some(ground) { ground.cost } else { points + 1 }
+  prove every ground in going.grounds { ground.cost >= cheapest }
+  reach_is_limited(move, cheapest, cell, points)
+  quotient_bound(points, cheapest, steps_between(move.unit.cell, cell))
+}
+
+pub proof fn strikes_are_near(move: Move, cell: Cell) {
+  require move.unit.gait < move.board.goings.size, move.can_strike(cell)
+
+  spec (home, steps) =
+    (move.unit.cell, move.board.goings[move.unit.gait].steps_for(move.unit.allowance))
+  claim steps <= move.unit.allowance
+  claim any attack in move.unit.attacks {
+    max((cell.column - home.column).abs(), (cell.row - home.row).abs()) <= steps + attack.max_range
+  }
+
+  unfold move.can_strike(cell)
+  prove every stop: Cell {
+    if move.can_stop(stop) { steps_between(home, stop) <= steps }
+  } by {
+    if stop != home { reach_is_near(move, stop, move.unit.allowance) }
+  }
+}
+
+pub proof fn one_more_striker(board: Board, units: [Unit], listed: [Unit], at: Int, side: Int) {
+  require 0 <= at < listed.size
+  claim every cell: Cell {
+    strikers(board, units, listed[..at + 1], side, cell)
+      == strikers(board, units, listed[..at], side, cell)
+        + Int(listed[at].side != side and Move { board, units, unit: listed[at] }.can_strike(cell))
+  } by {
+    unfold strikers(board, units, listed[..at + 1], side, cell)
+    unfold strikers(board, units, listed[..at], side, cell)
+  }
+}

@@ -183,3 +183,46 @@ pub proof fn a_tile_is_empty_or_marks(field: Field, tile: Tile) {
     prove field.marks(tile, cell)
   }
 }
+
+// The part of a row that falls in one of the three words that it straddles.
+spec fn spilled(bits: u64, shift: Int, strip: Int) -> u32 {
+  require 0 <= shift < 32, 0 <= strip < 3
+
+  (low, high) = (u32.wrap(bits), u32.wrap(bits >> 32))
+  match strip {
+    0 => frames.spilled(low, shift, true)
+    1 => frames.spilled(low, shift, false) | frames.spilled(high, shift, true)
+    else => frames.spilled(high, shift, false)
+  }
+}
+
+proof fn row_is_spilled(bits: u64, shift: Int, strip: Int, k: Int) {
+  require 0 <= shift < 32, 0 <= strip < 3, 0 <= k < 32
+  claim has_bit32(spilled(bits, shift, strip), k) == has_bit(bits, strip * 32 + k - shift) by bits
+}
+
+proof fn band_is_split(
+  field: Field,
+  tiles: Tiles,
+  band: BandIndex,
+  blocks: [Block; 3],
+  cell: Cell,
+) {
+  spec (shift, strip, k) = (
+    field.left & 31,
+    (cell.column >> 5) - (field.left >> 5),
+    cell.row - field.top - band * short_rows,
+  )
+
+  require if 0 <= k < short_rows and 0 <= strip < 3 {
+    blocks[strip][k] == spilled(tiles[2 * band + (k >> 3)][k & 7], shift, strip)
+  }
+
+  claim frames.are_in_blocks(field.left >> 5, field.top + band * short_rows, blocks, cell)
+    == (field.shows(tiles, cell) and field.tile_at(cell) >> 1 == band)
+
+  if not (0 <= k < short_rows and 0 <= strip < 3) { return }
+  prove field.tile_at(cell) == 2 * band + (k >> 3) and (cell.row - field.top) & 7 == k & 7
+  row_is_spilled(tiles[2 * band + (k >> 3)][k & 7], shift, strip, cell.column & 31)
+  unfold field.marks(tiles[field.tile_at(cell)], cell)
+}
