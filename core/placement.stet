@@ -2,7 +2,8 @@
 import ./area { Area }
 import ./board { Board }
 import ./grid { Cell }
-import ./guides { Bounds, Guide }
+import ./guides { Guide }
+import ./places { Bounds }
 import ./routes { Route, Trip }
 import ./rules { Move, is_enemy, is_zone, threat }
 import ./scout
@@ -91,6 +92,7 @@ pub fn Placement.safest_route(self, unit: Size, goal: Cell) -> Route? {
   proof rules.steps_keep_off_enemies(@trip(mover, goal).move())
   if not @board.has(goal) or (goal != mover.cell and @occupancy.has_unit(goal)) { return none }
 
+  proof units.sides_are_known(@occupancy)
   guide = try Guide(@board, @occupancy, mover, goal)
   @trip(mover, goal).safest_route(guide, @threats_without(mover, guide.extent()))
 }

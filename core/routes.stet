@@ -6,7 +6,8 @@
 // left to pay, at the least, which rules out most routes early.
 import ./board { Board }
 import ./grid { Cell, Direction }
-import ./guides { Guide, Lead, Totals, is_before }
+import ./guides { Guide }
+import ./leads { Lead, Leads, Totals }
 import ./rules { Move, is_taken }
 import ./threats { ThreatMap }
 import ./units { Occupancy, Unit }
@@ -33,23 +34,26 @@ data Trail { cell: Cell, totals: Totals, previous: Size }
 // Of the least exposed routes, this returns one of the cheapest. The threat map only has to be
 // right for the guide's spots.
 pub fn Trip.safest_route(self, take guide: Guide, threats: ThreatMap) -> Route? {
+  proved require guide.knows_cheapest()
+    and identical(guide.quest.move, @move())
+    and guide.quest.goal == @goal
   proved require @goal == @unit.cell or not is_taken(@occupancy.units, @goal)
   claim if result is some(route) { @is_legal(route) }
 
+  proof guides.a_new_guide_is_valid(guide)
   guide.find_safest(@board.goings[@unit.gait], @unit.allowance, threats)
 
   start = Trail { cell: @unit.cell, totals: Totals { exposure: 0, cost: 0 }, previous: 0 }
-  var trails = List<Trail>(), leads = Heap<Lead<Size>>()
+  var trails = List<Trail>(), leads = Leads<Size>(expected_trails)
   trails.reserve(expected_trails)
-  leads.reserve(expected_trails)
   trails.push(start)
-  leads.push(Lead { totals: start.totals, item: 0 }, is_before)
+  leads.push(Lead { totals: start.totals, item: 0 })
 
   // For each spot, the least cost of the routes that have been followed from it. They're as safe as
   // any that come later, so a later one has to be cheaper.
   var followed = List.filled(guide.spots.size, @unit.allowance + 1)
-  while leads.pop(is_before) is some(lead) {
-    invariant @are_legal(trails)
+  while leads.pop() is some(lead) {
+    invariant @are_legal(trails) and every trail in trails { guide.index_of(trail.cell) >= 0 }
 
     trail = trails[lead.item]
     if trail.cell == @goal { return @route_of(trails, lead.item) }
@@ -73,7 +77,7 @@ pub fn Trip.safest_route(self, take guide: Guide, threats: ThreatMap) -> Route? 
       if totals.cost > min(limit, @unit.allowance) { continue }
 
       proof rules.step_is_allowed(@move(), trail.cell, direction)
-      leads.push(Lead { totals: totals.plus(spot.safest), item: trails.size }, is_before)
+      leads.push(Lead { totals: totals.plus(spot.safest), item: trails.size })
       trails.push(Trail { cell, totals, previous: lead.item })
     }
   }

@@ -9,7 +9,7 @@ import ./findings { Findings }
 import ./frames { Frame, frame_radius, short_rows, tall_rows }
 import ./goings { Going }
 import ./grid { Cell }
-import ./guides { Bounds }
+import ./places { Bounds }
 import ./numbers { Numbers }
 import ./planes { Layout }
 import ./ranges { Ranges }

@@ -2,7 +2,7 @@
 import ./area { Area, Piece }
 import ./board { Board }
 import ./grid { Cell }
-import ./guides { Bounds }
+import ./places { Bounds }
 import ./numbers { Numbers, count_digits }
 import ./rules
 import ./scout
