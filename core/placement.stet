@@ -78,6 +78,7 @@ pub fn Placement.safest_route(self, unit: Size, goal: Cell) -> Route? {
   require unit < @units.size
 
   claim if result is some(route) { @trip(@units[unit], goal).is_legal(route) }
+  claim if result is some(route) { route.exposure == @move(unit).exposure(route.cells) }
 
   // A player who follows it never leaves the board, or walks on past an enemy.
   claim if result is some(route) {
@@ -94,12 +95,19 @@ pub fn Placement.safest_route(self, unit: Size, goal: Cell) -> Route? {
 
   proof units.sides_are_known(@occupancy)
   guide = try Guide(@board, @occupancy, mover, goal)
+  proof guides.a_new_guide_is_valid(guide)
   @trip(mover, goal).safest_route(guide, @threats_without(mover, guide.extent()))
 }
 
 // Returns the threats to a unit that has left its cell. They're only right within some bounds.
 fn Placement.threats_without(self, mover: Unit, bounds: Bounds) -> ThreatMap {
+  spec move = @occupancy.move(@board, mover)
   proved require @units.has(mover)
+  claim every cell: Cell {
+    if @board.has(cell) and bounds.has(cell) { result.count(cell) == move.risk(cell) }
+  } by {
+    rules.the_mover_is_no_striker(move, cell)
+  }
 
   occupancy = @occupancy.without(mover.cell)
   proof units.sides_are_known(occupancy)

@@ -38,7 +38,10 @@ pub fn Trip.safest_route(self, take guide: Guide, threats: ThreatMap) -> Route? 
     and identical(guide.quest.move, @move())
     and guide.quest.goal == @goal
   proved require @goal == @unit.cell or not is_taken(@occupancy.units, @goal)
-  claim if result is some(route) { @is_legal(route) }
+  proved require every spot in guide.spots { threats.count(spot.cell) == @move().risk(spot.cell) }
+  claim if result is some(route) {
+    @is_legal(route) and route.exposure == @move().exposure(route.cells)
+  }
 
   proof guides.a_new_guide_is_valid(guide)
   guide.find_safest(@board.goings[@unit.gait], @unit.allowance, threats)
@@ -88,19 +91,24 @@ pub fn Trip.safest_route(self, take guide: Guide, threats: ThreatMap) -> Route? 
 fn Trip.route_of(self, trails: [Trail], last: Size) -> Route {
   proved require @are_legal(trails) and last < trails.size
   claim @is_walk(result) and result.cells.last() == trails[last].cell
+  claim result.cost == trails[last].totals.cost and result.exposure == trails[last].totals.exposure
+  claim result.exposure == @move().exposure(result.cells)
 
   var back: List<Trail> = [trails[last]], at = last
   while at != 0 {
     invariant back[0] == trails[last] and back[back.size - 1] == trails[at]
-    invariant every i in 1..back.size {
-      @is_step(back[i].cell, back[i - 1].cell, back[i - 1].totals.cost - back[i].totals.cost)
-    }
+    invariant every i in 1..back.size { @extends(back[i - 1], back[i]) }
 
     at = trails[at].previous
     back.push(trails[at])
   }
 
   back.reverse()
+  proof rules.risks_add_up(
+    @move(),
+    back.map(trail => trail.cell),
+    back.map(trail => trail.totals.exposure),
+  )
   Route {
     cells: back.map(trail => trail.cell),
     spent: back.map(trail => trail.totals.cost),
@@ -140,17 +148,20 @@ spec fn Trip.is_step(self, start: Cell, end: Cell, cost: Int) -> Bool {
 
 pub spec fn Trip.move(self) -> Move { @occupancy.move(@board, @unit) }
 
+// A trail is another one and a step, with what that adds to its totals.
+spec fn Trip.extends(self, trail: Trail, previous: Trail) -> Bool {
+  @is_step(previous.cell, trail.cell, trail.totals.cost - previous.totals.cost)
+    and trail.totals.exposure == previous.totals.exposure + @move().risk(trail.cell)
+}
+
 spec fn Trip.are_legal(self, trails: [Trail]) -> Bool {
   trails.size >= 1
     and trails[0].cell == @unit.cell
-    and trails[0].totals.cost == 0
-    and (every trail in trails { trail.totals.cost <= @unit.allowance })
+    and trails[0].totals == Totals { exposure: 0, cost: 0 }
+    and (every trail in trails {
+      trail.totals.cost <= @unit.allowance and trail.totals.exposure >= 0
+    })
     and every i in 1..trails.size {
-      trails[i].previous < i
-        and @is_step(
-          trails[trails[i].previous].cell,
-          trails[i].cell,
-          trails[i].totals.cost - trails[trails[i].previous].totals.cost,
-        )
+      trails[i].previous < i and @extends(trails[i], trails[trails[i].previous])
     }
 }

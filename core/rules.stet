@@ -88,3 +88,17 @@ pub spec fn strikers(board: Board, units: [Unit], listed: [Unit], side: Int, cel
 
   listed.count(unit => unit.side != side and Move { board, units, unit }.can_strike(cell))
 }
+
+// The threats to the moving unit on a cell. It shields nothing once it has left its own.
+pub spec fn Move.risk(self, cell: Cell) -> Int {
+  opaque
+
+  claim 0 <= result <= @units.size
+
+  threat(@board, others(@units, @unit.cell), @unit.side, cell)
+}
+
+// The sum of the risks of the cells that a route enters, which is all but its first.
+pub spec fn Move.exposure(self, cells: [Cell]) -> Int {
+  if cells.size == 0 { 0 } else { cells[1..].sum(cell => @risk(cell)) }
+}

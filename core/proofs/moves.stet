@@ -194,3 +194,27 @@ pub proof fn one_more_striker(board: Board, units: [Unit], listed: [Unit], at: I
     unfold strikers(board, units, listed[..at], side, cell)
   }
 }
+
+// Taking a unit off the list changes no count of its own side's enemies.
+pub proof fn the_mover_is_no_striker(move: Move, cell: Cell) {
+  spec rest = others(move.units, move.unit.cell)
+
+  require every unit in move.units { unit.cell != move.unit.cell or unit.side == move.unit.side }
+
+  claim strikers(move.board, rest, move.units, move.unit.side, cell) == move.risk(cell)
+
+  unfold move.risk(cell)
+  unfold strikers(move.board, rest, move.units, move.unit.side, cell)
+  unfold strikers(move.board, rest, rest, move.unit.side, cell)
+}
+
+// Running totals that grow by each cell's risk end with the exposure.
+pub proof fn risks_add_up(move: Move, cells: [Cell], totals: [Int]) {
+  require cells.size >= 1, totals.size == cells.size, totals[0] == 0
+  require every i in 1..cells.size { totals[i] == totals[i - 1] + move.risk(cells[i]) }
+  claim move.exposure(cells) == totals[cells.size - 1]
+
+  if cells.size > 1 {
+    risks_add_up(move, cells[..cells.size - 1], totals[..cells.size - 1])
+  }
+}
