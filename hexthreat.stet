@@ -13,6 +13,8 @@ import ./core/rules
 import ./core/goings
 import ./core/planes
 
+pub type Budget = rules.Budget
+
 pub type Region = rules.Region
 
 pub type Layout = planes.Layout

@@ -426,6 +426,7 @@ pub spec fn Guide.has_spots(self) -> Bool {
         and spot.cheapest >= 0
         and spot.threat >= 0
         and spot.safest.exposure >= 0
+        and spot.safest.cost >= 0
         and every side: Direction {
           if @quest.move.step_into(spot.cell, side) is some(cost) { spot.entry <= cost }
         }

@@ -5,7 +5,7 @@ import ./grid { Cell }
 import ./guides { Guide }
 import ./places { Bounds }
 import ./routes { Route, Trip }
-import ./rules { Move, is_enemy, is_zone, threat }
+import ./rules { Budget, Move, is_enemy, is_zone, threat }
 import ./scout
 import ./threats { ThreatMap }
 import ./units { Occupancy, PlacementError, Unit, are_placed }
@@ -77,8 +77,32 @@ pub fn Placement.threats_to(self, side: Size) -> ThreatMap {
 pub fn Placement.safest_route(self, unit: Size, goal: Cell) -> Route? {
   require unit < @units.size
 
-  claim if result is some(route) { @trip(@units[unit], goal).is_legal(route) }
-  claim if result is some(route) { route.exposure == @move(unit).exposure(route.cells) }
+  spec move = @move(unit)
+  spec trip = @trip(@units[unit], goal)
+  claim (result is not none) == move.can_stop(goal) by {
+    if result is some(route) { routes.legal_routes_are_ways(trip, route) }
+  }
+
+  claim if result is some(route) { trip.is_legal(route) }
+  claim if result is some(route) { route.exposure == move.exposure(route.cells) }
+
+  // No way there that the unit can afford is less exposed, or as exposed and cheaper.
+  claim every budget: Budget {
+    if result is some(route)
+        and move.gets_to(goal, budget)
+        and budget.points <= move.unit.allowance {
+      route.beats(budget)
+    }
+  }
+
+  // A player can't write down a legal route that's safer.
+  claim every rival: Route {
+    if trip.is_legal(rival) {
+      result is some(route) and route.exposure <= move.exposure(rival.cells)
+    }
+  } by {
+    routes.legal_routes_are_ways(trip, rival)
+  }
 
   // A player who follows it never leaves the board, or walks on past an enemy.
   claim if result is some(route) {
@@ -87,10 +111,19 @@ pub fn Placement.safest_route(self, unit: Size, goal: Cell) -> Route? {
         and not is_enemy(@units, @units[unit].side, route.cells[at])
         and (at == route.cells.size - 1 or not is_zone(@units, @units[unit].side, route.cells[at]))
     }
+  } by {
+    if result is some(route) { routes.legal_routes_keep_clear(trip, route) }
   }
 
   mover = @units[unit]
-  proof rules.steps_keep_off_enemies(@trip(mover, goal).move())
+  proof if move.reaches(goal, mover.allowance) {
+    rules.what_is_reached_has_a_way(move, goal, Budget {
+      exposure: mover.allowance * @units.size,
+      points: mover.allowance,
+    })
+  }
+
+  proof unfold move.reaches(goal, mover.allowance)
   if not @board.has(goal) or (goal != mover.cell and @occupancy.has_unit(goal)) { return none }
 
   proof units.sides_are_known(@occupancy)

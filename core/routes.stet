@@ -4,11 +4,13 @@
 // The search takes routes in order of the best totals that they could end with, and follows each
 // one that gets to its cell more cheaply than all those before it. A guide says what each cell has
 // left to pay, at the least, which rules out most routes early.
+part proofs/routes
+
 import ./board { Board }
 import ./grid { Cell, Direction }
 import ./guides { Guide }
 import ./leads { Lead, Leads, Totals }
-import ./rules { Move, is_taken }
+import ./rules { Budget, Move, is_taken }
 import ./threats { ThreatMap }
 import ./units { Occupancy, Unit }
 
@@ -43,8 +45,15 @@ pub fn Trip.safest_route(self, take guide: Guide, threats: ThreatMap) -> Route? 
     @is_legal(route) and route.exposure == @move().exposure(route.cells)
   }
 
+  claim every budget: Budget {
+    if @move().gets_to(@goal, budget) and budget.points <= @unit.allowance {
+      result is some(route) and route.beats(budget)
+    }
+  }
+
   proof guides.a_new_guide_is_valid(guide)
   guide.find_safest(@board.goings[@unit.gait], @unit.allowance, threats)
+  prove @is_guided(guide)
 
   start = Trail { cell: @unit.cell, totals: Totals { exposure: 0, cost: 0 }, previous: 0 }
   var trails = List<Trail>(), leads = Leads<Size>(expected_trails)
@@ -55,37 +64,97 @@ pub fn Trip.safest_route(self, take guide: Guide, threats: ThreatMap) -> Route? 
   // For each spot, the least cost of the routes that have been followed from it. They're as safe as
   // any that come later, so a later one has to be cheaper.
   var followed = List.filled(guide.spots.size, @unit.allowance + 1)
+  spec var search = Search { trails, leads, followed, done: [], level: 0 }
+  proof search_starts(self, guide, search)
   while leads.pop() is some(lead) {
-    invariant @are_legal(trails) and every trail in trails { guide.index_of(trail.cell) >= 0 }
+    invariant search.trails == trails
+      and identical(search.leads, leads)
+      and search.followed == followed
+    invariant @is_under_way(guide, search)
 
+    proof unfold @is_under_way(guide, search)
     trail = trails[lead.item]
-    if trail.cell == @goal { return @route_of(trails, lead.item) }
-    here = guide.find(trail.cell) else panic("every trail ends at a spot")
-    if followed[here] <= trail.totals.cost { continue }
-    followed[here] = trail.totals.cost
-
-    // Only entering a zone stops a unit, so it can leave the one that it starts in.
-    if trail.cell != @unit.cell and @occupancy.is_in_zone(@unit.side, trail.cell) { continue }
-    for direction in Direction.all {
-      cell = trail.cell.neighbor(direction)
-      next = guide.find(cell) else continue
-      spot = guide.spots[next]
-
-      // A river can only add to this, and most steps are ruled out without looking for one.
-      limit = min(@unit.allowance - spot.cheapest, followed[next] - 1)
-      if trail.totals.cost + spot.entry > limit { continue }
-      if cell == @unit.cell or @occupancy.has_enemy(@unit.side, cell) { continue }
-      cost = @board.step_cost(@unit.gait, trail.cell, direction) else continue
-      totals = trail.totals.plus(Totals { exposure: spot.threat, cost })
-      if totals.cost > min(limit, @unit.allowance) { continue }
-
-      proof rules.step_is_allowed(@move(), trail.cell, direction)
-      leads.push(Lead { totals: totals.plus(spot.safest), item: trails.size })
-      trails.push(Trail { cell, totals, previous: lead.item })
+    if trail.cell == @goal {
+      proof the_first_to_arrive_is_best(self, guide, search, lead)
+      return @route_of(trails, lead.item)
     }
+
+    here = guide.find(trail.cell) else panic("every trail ends at a spot")
+    spec left = leads
+    if trail.totals.cost < followed[here] {
+      followed[here] = trail.totals.cost
+      @follow(guide, lead, followed, edit trails, edit leads)
+    }
+
+    spec next = Search {
+      trails,
+      leads,
+      followed,
+      done: search.done_after(lead, here),
+      level: lead.totals.exposure,
+    }
+
+    proof search_goes_on(self, guide, search, lead, left, next)
+    spec search = next
   }
 
+  proof no_way_is_left(self, guide, search)
   none
+}
+
+// Adds a trail for each step that's worth taking from the end of a lead's.
+inline fn Trip.follow(
+  self,
+  guide: Guide,
+  lead: Lead<Size>,
+  followed: [Int],
+  edit trails: List<Trail>,
+  edit leads: Leads<Size>,
+) {
+  proved require @is_guided(guide)
+    and @are_queued(guide, trails, leads, lead.totals.exposure)
+    and is_lead_of(guide, trails, lead)
+  proved require followed.size == guide.spots.size
+  claim @are_queued(guide, trails, leads, lead.totals.exposure)
+    and have_grown(old trails, old leads, trails, leads)
+  claim every direction: Direction {
+    @has_tried(guide, followed, trails, leads, trails[lead.item], direction)
+  }
+
+  trail = trails[lead.item]
+  prove every direction: Direction {
+    @move().step_into(trail.cell.neighbor(direction), direction.opposite())
+      == @charge(trail.cell, direction)
+  } by {
+    rules.step_is_allowed(@move(), trail.cell, direction)
+  }
+
+  // Only entering a zone stops a unit, so it can leave the one that it starts in.
+  if trail.cell != @unit.cell and @occupancy.is_in_zone(@unit.side, trail.cell) { return }
+  for at, direction in Direction.all {
+    invariant @are_queued(guide, trails, leads, lead.totals.exposure)
+      and have_grown(old trails, old leads, trails, leads)
+    invariant every other: Direction {
+      if Int(other) < at { @has_tried(guide, followed, trails, leads, trail, other) }
+    }
+
+    cell = trail.cell.neighbor(direction)
+    next = guide.find(cell) else continue
+    spot = guide.spots[next]
+
+    // A river can only add to this, and most steps are ruled out without looking for one.
+    limit = min(@unit.allowance - spot.cheapest, followed[next] - 1)
+    if trail.totals.cost + spot.entry > limit { continue }
+    if cell == @unit.cell or @occupancy.has_enemy(@unit.side, cell) { continue }
+    cost = @board.step_cost(@unit.gait, trail.cell, direction) else continue
+    totals = trail.totals.plus(Totals { exposure: spot.threat, cost })
+    if totals.cost > limit { continue }
+
+    spec (old_trails, old_leads) = (trails, leads)
+    leads.push(Lead { totals: totals.plus(spot.safest), item: trails.size })
+    trails.push(Trail { cell, totals, previous: lead.item })
+    proof trail_is_added(self, guide, lead, direction, old_trails, old_leads, trails, leads)
+  }
 }
 
 fn Trip.route_of(self, trails: [Trail], last: Size) -> Route {
@@ -118,6 +187,11 @@ fn Trip.route_of(self, trails: [Trail], last: Size) -> Route {
 }
 
 // The claims above are written in terms of these definitions, which are never compiled.
+
+// It's less exposed than a budget allows, or as exposed and no dearer.
+pub spec fn Route.beats(self, budget: Budget) -> Bool {
+  @exposure < budget.exposure or (@exposure == budget.exposure and @cost <= budget.points)
+}
 
 // A legal route ends at the goal, and not on another unit.
 pub spec fn Trip.is_legal(self, route: Route) -> Bool {

@@ -102,3 +102,25 @@ pub spec fn Move.risk(self, cell: Cell) -> Int {
 pub spec fn Move.exposure(self, cells: [Cell]) -> Int {
   if cells.size == 0 { 0 } else { cells[1..].sum(cell => @risk(cell)) }
 }
+
+// The most exposure that a way may have, and the most points that it may cost.
+pub spec data Budget { exposure: Int, points: Int }
+
+// Says whether the unit can get to a cell within a budget, by any way at all.
+pub spec fn Move.gets_to(self, cell: Cell, budget: Budget) -> Bool {
+  opaque
+
+  decreases max(budget.points + 1, 0)
+  claim if result { budget.exposure >= 0 and budget.points >= 0 }
+
+  if budget.exposure < 0 or budget.points < 0 { return false }
+  cell == @unit.cell or any side: Direction {
+    @step_into(cell, side) is some(cost)
+      and @gets_to(cell.neighbor(side), @before(cell, cost, budget))
+  }
+}
+
+// What a budget leaves for the way up to its last step.
+pub spec fn Move.before(self, cell: Cell, cost: Int, budget: Budget) -> Budget {
+  Budget { exposure: budget.exposure - @risk(cell), points: budget.points - cost }
+}

@@ -819,13 +819,14 @@ spec fn Guide.is_seeking_safest(self, is_found: [Bool], level: Totals, pending: 
     and is_found[1]
     and is_found[first_spot]
     and level.exposure >= 0
+    and level.cost >= 0
     and level.cost <= @quest.allowance() + 1
     and (every lead: Lead<Steps> {
       if @leads.holds(lead) {
         level.is_within(lead.totals.exposure, lead.totals.cost)
           and lead.item.spot < @spots.size
           and lead.item.sides < 64
-          and lead.totals.cost <= @quest.allowance() + 1
+          and 0 <= lead.totals.cost <= @quest.allowance() + 1
       }
     })
     and every i, spot in @spots {
@@ -920,7 +921,8 @@ proof fn safest_is_taken(
 
 proof fn spots_are_kept(before: Guide, guide: Guide) {
   require guide.is_alike(before), before.has_spots(), before.has_parents()
-  require guide.spots[0] == before.spots[0], every spot in guide.spots { spot.safest.exposure >= 0 }
+  require guide.spots[0] == before.spots[0],
+    every spot in guide.spots { spot.safest.exposure >= 0 and spot.safest.cost >= 0 }
   claim guide.has_spots() and guide.has_parents()
 
   parents_are_kept(guide.quest, before.spots, guide.spots)

@@ -218,3 +218,42 @@ pub proof fn risks_add_up(move: Move, cells: [Cell], totals: [Int]) {
     risks_add_up(move, cells[..cells.size - 1], totals[..cells.size - 1])
   }
 }
+
+pub proof fn ways_reach(move: Move, cell: Cell, budget: Budget) {
+  require move.gets_to(cell, budget)
+  claim move.reaches(cell, budget.points)
+  decreases budget.points
+
+  unfold move.gets_to(cell, budget)
+  unfold move.reaches(cell, budget.points)
+  prove every side: Direction {
+    if move.step_into(cell, side) is some(cost)
+        and move.gets_to(cell.neighbor(side), move.before(cell, cost, budget)) {
+      move.reaches(cell.neighbor(side), budget.points - cost)
+    }
+  } by {
+    if move.step_into(cell, side) is some(cost) {
+      ways_reach(move, cell.neighbor(side), move.before(cell, cost, budget))
+    }
+  }
+}
+
+// No step is free, and no cell has more threats than there are units.
+pub proof fn what_is_reached_has_a_way(move: Move, cell: Cell, budget: Budget) {
+  require move.reaches(cell, budget.points), budget.exposure >= budget.points * move.units.size
+  claim move.gets_to(cell, budget)
+  decreases budget.points
+
+  unfold move.gets_to(cell, budget)
+  unfold move.reaches(cell, budget.points)
+  prove every side: Direction {
+    if move.step_into(cell, side) is some(cost)
+        and move.reaches(cell.neighbor(side), budget.points - cost) {
+      move.gets_to(cell.neighbor(side), move.before(cell, cost, budget))
+    }
+  } by {
+    if move.step_into(cell, side) is some(cost) {
+      what_is_reached_has_a_way(move, cell.neighbor(side), move.before(cell, cost, budget))
+    }
+  }
+}
