@@ -77,12 +77,16 @@ pub fn Area.count(self) -> Int { @pieces.sum(piece => piece.bits.count_ones()) }
 // Returns its cells row by row, each from west to east.
 pub fn Area.cells(self) -> List<Cell> {
   claim every cell: Cell { result.has(cell) == @holds(cell) } by { unfold any_holds(@pieces, cell) }
+  claim are_in_reading_order(result) and result.size == @count()
 
   var cells = List<Cell>()
   for at, piece in @pieces {
     invariant every cell: Cell {
       cells.has(cell) == any i in 0..at { @pieces[i].holds(cell) }
     }
+
+    invariant are_in_reading_order(cells)
+      and cells.size == @pieces[..at].sum(each => each.bits.count_ones())
 
     var bits = piece.bits
     spec before = cells
@@ -94,6 +98,16 @@ pub fn Area.cells(self) -> List<Cell> {
       invariant every cell: Cell {
         cells.has(cell)
           == (before.has(cell) or piece.holds(cell) and not has_bit32(bits, cell.column & 31))
+      }
+
+      invariant are_in_reading_order(cells)
+        and cells.size + bits.count_ones() == before.size + piece.bits.count_ones()
+      invariant every cell in cells {
+        every k in 0..32 {
+          if has_bit32(bits, k) {
+            (cell.row, cell.column) < (piece.row, piece.strip * strip_width + k)
+          }
+        }
       }
 
       proof lowest_bit_is_cleared(bits)
@@ -177,6 +191,14 @@ pub fn Canvas.drain(edit self) -> List<Piece> {
 // The claims above are written in terms of these definitions, which are never compiled.
 
 pub spec fn Area.holds(self, cell: Cell) -> Bool { any_holds(@pieces, cell) }
+
+spec fn are_in_reading_order(cells: [Cell]) -> Bool {
+  every j in 0..cells.size {
+    every i in 0..j {
+      (cells[i].row, cells[i].column) < (cells[j].row, cells[j].column)
+    }
+  }
+}
 
 pub spec fn Canvas.holds(self, cell: Cell) -> Bool { @layout.bit(@words, 0, cell) }
 

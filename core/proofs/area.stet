@@ -5,6 +5,11 @@ pub proof fn lowest_bit_is_cleared(bits: u32) {
   require bits != 0
   claim bits.trailing_zeros() < 32 and has_bit32(bits, bits.trailing_zeros())
   claim every k in 0..32 {
+    if has_bit32(bits, k) { k >= bits.trailing_zeros() }
+  } by bits
+
+  claim (bits & (bits - 1)).count_ones() == bits.count_ones() - 1 by bits
+  claim every k in 0..32 {
     has_bit32(bits & (bits - 1), k) == (has_bit32(bits, k) and k != bits.trailing_zeros())
   } by bits
 }
