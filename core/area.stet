@@ -56,16 +56,13 @@ internal fn Area.of(take pieces: List<Piece>) -> Area {
   proved require are_apart(pieces)
   claim every cell: Cell { result.holds(cell) == any_holds(pieces, cell) }
 
-  spec unsorted = pieces
   pieces.sort_by(piece => (piece.row, piece.strip))
-  proof sorting_keeps_cells(unsorted, pieces)
   Area { pieces }
 }
 
 pub fn Area.has(self, cell: Cell) -> Bool {
   claim result == @holds(cell)
 
-  proof unfold any_holds(@pieces, cell)
   wanted = Piece.of(cell)
   at = @pieces.partition_point(piece => (piece.row, piece.strip) < (wanted.row, wanted.strip))
   @pieces.get(at) is some(piece) and piece.only(wanted.bits) == wanted
@@ -76,7 +73,7 @@ pub fn Area.count(self) -> Int { @pieces.sum(piece => piece.bits.count_ones()) }
 
 // Returns its cells row by row, each from west to east.
 pub fn Area.cells(self) -> List<Cell> {
-  claim every cell: Cell { result.has(cell) == @holds(cell) } by { unfold any_holds(@pieces, cell) }
+  claim every cell: Cell { result.has(cell) == @holds(cell) }
   claim are_in_reading_order(result) and result.size == @count()
 
   var cells = List<Cell>()
@@ -128,7 +125,6 @@ pub fn Canvas.new(layout: Layout) -> Canvas {
   claim result.layout == layout and result.is_clear()
 
   words = layout.empty_plane()
-  proof unfold is_tracked(layout, words, [])
   Canvas { layout, words, touched: [] }
 }
 
@@ -176,7 +172,6 @@ pub fn Canvas.drain(edit self) -> List<Piece> {
     and every cell: Cell { any_holds(result, cell) == (old self).holds(cell) }
 
   var pieces = copy @touched
-  proof words_are_apart(@layout, @words, @touched)
   for at, edit piece in pieces {
     invariant is_drained(@layout, old @words, @touched, @words, pieces, at)
 

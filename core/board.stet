@@ -67,14 +67,10 @@ pub fn Board.new(terrain: [List<Size>], rivers: [River], gaits: [Gait]) -> Board
   layout = Layout(terrain.first()?.size else 0, terrain.size)
   if terrain.find_where(row => row.size != layout.width) is some(row) { fail :uneven_row(row) }
 
-  prove is_shape_of(layout, terrain)
   by_side = river_planes(layout, rivers)
   var all_goings = List<Going>()
   for at, gait in gaits {
     invariant all_goings.size == at
-    invariant every i in 0..at {
-      is_going_of(layout, terrain, rivers, gaits[i], all_goings[i]) and lists_all(gaits[i], terrain)
-    }
 
     all_goings.push(going_of(layout, terrain, rivers, gait))
   }
@@ -113,6 +109,7 @@ fn river_planes(layout: Layout, rivers: [River]) -> List<Plane> {
 
   var by_side = Direction.all.map(_ => layout.empty_plane())
   for at, river in rivers {
+    // The planes have both banks of each river so far, and nothing else.
     invariant are_rivers(layout, rivers[..at], by_side)
 
     spec before = by_side
@@ -133,13 +130,7 @@ fn banks_in(rivers: [Plane], index: Int) -> u32 {
   }
 
   var banks: u32 = 0
-  for at, plane in rivers {
-    invariant every k in 0..32 {
-      has_bit32(banks, k) == any i in 0..at { has_bit32(rivers[i][index], k) }
-    }
-
-    banks |= plane[index]
-  }
+  for plane in rivers { banks |= plane[index] }
 
   banks
 }
@@ -152,9 +143,6 @@ fn grounds(layout: Layout, terrain: [List<Size>], gait: Gait) -> Map<Cost, Plane
 
   var by_cost = Map<Cost, Plane>()
   for row, kinds in terrain {
-    invariant are_grounds(layout, terrain, gait, by_cost, row, 0)
-      and lists_all(gait, terrain[..row])
-
     for column, kind in kinds {
       invariant are_grounds(layout, terrain, gait, by_cost, row, column)
       invariant every i in 0..column { kinds[i] < gait.costs.size }
@@ -189,7 +177,6 @@ pub fn Board.step_cost(self, gait: Size, start: Cell, direction: Direction) -> I
   claim result == @charge(gait, start, direction)
 
   proof going_is_sound(self, gait)
-  proof unfold @charge(gait, start, direction)
   if not @has(start) { return none }
   end = start.neighbor(direction)
   if not @has(end) { return none }
@@ -203,7 +190,6 @@ internal inline fn Board.rivers_at(self, cell: Cell) -> u8 {
   claim every side in 0..6 { has_side(result, side) == @river(cell, Direction.all[side]) }
   claim result < 64
 
-  proof rivers_are_sound(self)
   if not @layout.is_set(@banks, cell) { return 0 }
   var sides: u8 = 0
   for side in 0..6 {

@@ -53,9 +53,7 @@ pub inline fn stops(
   (home, start) = (TileIndex(field.row_of(unit.cell) / tile_rows), field.only(unit.cell))
   (occupied, enemies) = units_in(occupancy, field, unit.side)
   var blocked = all_either(enemies, all_neighbors(enemies))
-  prove every cell: Cell { field.shows(blocked, cell) == view.is_blocked(cell) } by {
-    unfold view.is_blocked(cell)
-  }
+  prove every cell: Cell { field.shows(blocked, cell) == view.is_blocked(cell) }
 
   // Only entering a zone stops a unit, so it can leave the one that it starts in.
   var reached = [no_cells; field_tiles + 1]
@@ -156,9 +154,7 @@ inline fn reach(
   var on_banks = both(reached[home], patches[home].banks)
   proof search_starts(search, reached, patches, on_banks)
   while search.spent < search.waves and tiles.is_empty(on_banks) {
-    invariant search.is_set_up(board, borders.size)
-      and identical(search.view, view)
-      and search.field == field
+    // `reached` is the model's wave, and the rings are right for each band that's been entered.
     invariant search.is_under_way(blocked, reached, patches, borders, fords, false)
     invariant are_banks_noted(view, field, search.spent, on_banks)
     invariant view.going.toll == 0 or view.is_inland(search.spent - 1)
@@ -196,9 +192,7 @@ inline fn reach(
   }
 
   while search.spent < search.waves {
-    invariant search.is_set_up(board, borders.size)
-      and identical(search.view, view)
-      and search.field == field
+    // The same holds from here on, with the rivers and the fords too.
     invariant search.is_under_way(blocked, reached, patches, borders, fords, true)
 
     _ = search.advance(
@@ -324,7 +318,6 @@ inline fn Search.widen(
     @first -= 1
   }
 
-  prove @are_ready(patches, borders, fords, is_wet)
   if @last < field_tiles - 1 and tiles.used_rows(reached[@last]) >> (tile_rows - 1) != 0 {
     if @last % 2 == 1 {
       @enter(board, @last / 2 + 1, is_wet, edit patches, edit borders, edit fords)
@@ -366,10 +359,7 @@ inline fn Search.enter(
 // Returns a tile's border, if no river is in the way.
 inline fn Search.dry_border(self, index: TileIndex, above: Tile, here: Tile, below: Tile) -> Tile {
   proved require @is_valid() and @may_go(false) and @is_leaving(index, above, here, below)
-  claim @is_border(index, result) by {
-    rules.dry_borders_touch(@view, @spent)
-    rules.touches_are_steps(@view, @spent)
-  }
+  claim @is_border(index, result) by { rules.dry_borders_touch(@view, @spent) }
 
   tiles.neighbors(above, here, below)
 }
@@ -542,11 +532,6 @@ simd fn enter_grounds(
   (upper, lower) = (2 * band, 2 * band + 1)
   wipe(edit borders, band)
   for slot in 0..slots {
-    invariant every i in 0..field_tiles {
-      patches[i].rivers == (old patches)[i].rivers
-        and (i >> 1 == band or patches[i] == (old patches)[i])
-    }
-
     invariant every i in 0..slot {
       is_loaded(
         field,
@@ -562,7 +547,6 @@ simd fn enter_grounds(
     (patches[upper].grounds[slot], patches[lower].grounds[slot]) = (cells[0], cells[1])
   }
 
-  proof tiles.no_cells_are_marked(field)
   banks = if going.toll == 0 { [no_cells; 2] } else { field.load(board.banks, 0, band) }
   (patches[upper].banks, patches[lower].banks) = (banks[0], banks[1])
 }
@@ -587,7 +571,6 @@ simd fn enter_rivers(
   (upper, lower) = (2 * band, 2 * band + 1)
   wipe(edit fords, band)
   for side in 0..6 {
-    invariant only_rivers_differ(old patches, patches, band)
     invariant every i in 0..side {
       is_loaded(
         field,
@@ -607,16 +590,7 @@ simd fn enter_rivers(
 inline fn wipe(edit ring: [Tiles], band: BandIndex) {
   claim is_wiped(old ring, ring, band)
 
-  for at, edit all in ring {
-    invariant every i in 0..ring.size {
-      every index in 0..field_tiles {
-        ring[i][index]
-          == if i < at and index >> 1 == band { no_cells } else { (old ring)[i][index] }
-      }
-    }
-
-    (all[2 * band], all[2 * band + 1]) = (no_cells, no_cells)
-  }
+  for edit all in ring { (all[2 * band], all[2 * band + 1]) = (no_cells, no_cells) }
 }
 
 // This is `reach` for a gait that pays the same for every step, and so needs no history. Each wave
@@ -711,7 +685,6 @@ inline fn differences(occupancy: Occupancy, field: Field, side: Size, digit: Int
     }
   }
 
-  proof numbers.plane_is_apart(occupancy.marks, digit)
   marks = field.load_all(occupancy.marks.plane(digit))
   own = u64.wrap(-((mark_of(side) >> digit) & 1))
   differing = tiles_of(index => tile_of(k => marks[index][k] ^ own))
@@ -720,9 +693,6 @@ inline fn differences(occupancy: Occupancy, field: Field, side: Size, digit: Int
     if field.region().has(cell) {
       field.shows(differing, cell) == (field.shows(marks, cell) != (own != 0))
     }
-  } by {
-    unfold field.marks(differing[field.tile_at(cell)], cell)
-    unfold field.marks(marks[field.tile_at(cell)], cell)
   }
 
   differing

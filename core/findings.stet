@@ -18,7 +18,6 @@ pub inline fn Findings.add_window<n>(edit self, layout: Layout, frame: Frame, wi
   }
 
   for band in 0..n / short_rows {
-    invariant @follows(old self, layout) and @is_before(0, frame.top + band * short_rows)
     invariant every cell: Cell {
       if layout.has(cell) {
         @tally(cell)
@@ -46,7 +45,6 @@ pub inline fn Findings.add_tiles(edit self, layout: Layout, field: Field, all: T
   }
 
   for band in 0..field_bands {
-    invariant @follows(old self, layout) and @is_before(0, field.top + band * short_rows)
     invariant every cell: Cell {
       if layout.has(cell) {
         @tally(cell)
@@ -70,8 +68,6 @@ pub inline fn Findings.add_pieces(edit self, layout: Layout, take found: List<Pi
   claim @follows(old self, layout)
   claim every cell: Cell {
     @tally(cell) == (old self).tally(cell) + Int(any_holds(found, cell))
-  } by {
-    unfold any_holds([], cell)
   }
 
   match edit self {
@@ -85,16 +81,9 @@ inline fn count_pieces(layout: Layout, pieces: [Piece], edit counts: Numbers) {
   claim counts.layout == layout
   claim every cell: Cell {
     counts.value(cell) == (old counts).value(cell) + Int(any_holds(pieces, cell))
-  } by {
-    unfold any_holds(pieces, cell)
   }
 
-  for at, piece in pieces {
-    invariant counts.layout == layout
-    invariant every cell: Cell {
-      counts.value(cell) == (old counts).value(cell) + Int(any i in 0..at { pieces[i].holds(cell) })
-    }
-
+  for piece in pieces {
     proof area.piece_is_word(layout, piece)
     counts.increment(layout.index(piece.strip, piece.row), piece.bits)
   }
@@ -121,7 +110,6 @@ inline fn Findings.add_band<count>(
   }
 
   for side in 0..count {
-    invariant @follows(old self, layout) and @is_before(strip + side, top)
     invariant every cell: Cell {
       if layout.has(cell) {
         @tally(cell)
@@ -147,7 +135,6 @@ inline fn Findings.add_block(edit self, layout: Layout, strip: Size, top: Size, 
     }
   }
 
-  proof block_is_in_place(layout, strip, top, block)
   match edit self {
     :counts(counts) => counts.increment_block(layout.index(strip, top), block)
     :pieces(pieces) => list_block(layout, strip, top, block, edit pieces)
@@ -162,18 +149,12 @@ simd fn list_block(layout: Layout, strip: Int, top: Int, block: Block, edit piec
       Int(any_holds(pieces, cell))
         == Int(any_holds(old pieces, cell)) + Int(is_in_block(strip, top, block, cell))
     }
-  } by {
-    unfold any_holds(pieces, cell)
-    unfold any_holds(old pieces, cell)
   }
 
   var lanes = frames.used_rows(block)
   pieces.reserve(short_rows)
   while lanes != 0 {
     invariant are_on(layout, pieces) and are_before(pieces, strip + 1, top)
-    invariant every k in 0..32 {
-      if has_bit32(lanes, k) { k < short_rows }
-    }
 
     invariant every piece in pieces {
       piece.strip != strip or not has_bit32(lanes, piece.row - top)
@@ -240,23 +221,4 @@ spec fn is_in_block(strip: Int, top: Int, block: Block, cell: Cell) -> Bool {
   cell.column >> 5 == strip
     and block.get(cell.row - top) is some(bits)
     and has_bit32(bits, cell.column & 31)
-}
-
-proof fn block_is_in_place(layout: Layout, strip: Size, top: Size, block: Block) {
-  require has_strip(layout, strip), top + short_rows <= layout.stride
-  claim strip * layout.stride + top + short_rows <= layout.size
-  claim every cell: Cell {
-    if layout.has(cell) {
-      numbers.in_block(layout, strip * layout.stride + top, block, cell)
-        == is_in_block(strip, top, block, cell)
-    }
-  } by {
-    if cell.column >> 5 != strip {
-      planes.planes_are_apart(
-        layout.stride,
-        min(strip, cell.column >> 5),
-        max(strip, cell.column >> 5),
-      )
-    }
-  }
 }

@@ -314,10 +314,6 @@ pub inline fn used_rows<n>(window: [u32; n]) -> u32 {
 
   var rows: u32 = 0
   for k in 0..n {
-    invariant every i in 0..32 { has_bit32(rows, i) == (i < k and window[i] != 0) }
-    invariant (rows == 0) == every i in 0..k { window[i] == 0 }
-
-    proof set_bit_if32(rows, k, window[k] != 0)
     rows |= if window[k] != 0 { u32(1) << k } else { 0 }
   }
 
@@ -329,10 +325,6 @@ pub inline fn either<n>(a: [u32; n], b: [u32; n]) -> [u32; n] {
     every cell: Cell {
       frame.shows(result, cell) == (frame.shows(a, cell) or frame.shows(b, cell))
     }
-  } by {
-    unfold frame.shows(result, cell)
-    unfold frame.shows(a, cell)
-    unfold frame.shows(b, cell)
   }
 
   window_of<n>(k => a[k] | b[k])
@@ -343,10 +335,6 @@ pub inline fn both<n>(a: [u32; n], b: [u32; n]) -> [u32; n] {
     every cell: Cell {
       frame.shows(result, cell) == (frame.shows(a, cell) and frame.shows(b, cell))
     }
-  } by {
-    unfold frame.shows(result, cell)
-    unfold frame.shows(a, cell)
-    unfold frame.shows(b, cell)
   }
 
   window_of<n>(k => a[k] & b[k])
@@ -357,10 +345,6 @@ pub inline fn without<n>(a: [u32; n], b: [u32; n]) -> [u32; n] {
     every cell: Cell {
       frame.shows(result, cell) == (frame.shows(a, cell) and not frame.shows(b, cell))
     }
-  } by {
-    unfold frame.shows(result, cell)
-    unfold frame.shows(a, cell)
-    unfold frame.shows(b, cell)
   }
 
   window_of<n>(k => a[k] & ~b[k])

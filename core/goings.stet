@@ -64,21 +64,18 @@ pub fn Going.new(
     every i in 0..j { costs[i] < costs[j] }
   }
 
-  prove every cost in costs { by_cost.has(cost) }
-  prove every cost, _ in by_cost { costs.has(cost) }
-
   var grounds = List<Ground>(), delays: [Cost; slots] = [1, 2, 2, 2], next_slot = 2
   var words = List.filled(slots * layout.size, u32(0)), usual_delay: Cost = 1, most_cells = 0
 
   // The cost of the ground that's in each plane, or 0 if there's none.
   spec var owners: List<Int> = [0, 0, 0, 0]
-  prove are_planes(layout, by_cost, owners, words)
   for at, cost in costs {
     invariant grounds.size == at and next_slot >= 2 and owners.size == max(next_slot, slots)
     invariant every i in 0..at {
       grounds[i].cost == costs[i] and grounds[i].delay * scale == costs[i]
     }
 
+    // Each plane has just the cells of the ground that owns it.
     invariant are_planes(layout, by_cost, owners, words)
     invariant are_placed(layout, grounds, owners, delays, next_slot)
 
@@ -129,17 +126,11 @@ fn common_divisor(toll: Size, costs: [Cost]) -> Cost {
   var divisor: Size = toll
   for at, cost in costs {
     invariant if at == 0 { divisor == toll } else { divisor > 0 }
-    invariant if toll == 0 and at == 1 { divisor == costs[0] }
     invariant if divisor > 0 {
       toll % divisor == 0 and every i in 0..at { costs[i] % divisor == 0 }
     }
 
-    spec before = divisor
     divisor = divisor.gcd(cost)
-    proof if before > 0 { divides_in_turn(divisor, before, toll) }
-    prove every i in 0..at { costs[i] % divisor == 0 } by {
-      divides_in_turn(divisor, before, costs[i])
-    }
   }
 
   max(divisor, 1)

@@ -83,9 +83,6 @@ pub spec fn steps_between(a: Cell, b: Cell) -> Int {
 pub proof fn a_step_is_one(start: Cell, cell: Cell, side: Direction) {
   require cell.is_finite()
   claim (steps_between(start, cell.neighbor(side)) - steps_between(start, cell)).abs() <= 1
-
-  unfold steps_between(start, cell)
-  unfold steps_between(start, cell.neighbor(side))
 }
 
 pub proof fn some_step_is_nearer(start: Cell, cell: Cell) {
@@ -105,7 +102,5 @@ pub proof fn some_step_is_nearer(start: Cell, cell: Cell) {
     :south_east
   }
 
-  unfold steps_between(start, cell)
-  unfold steps_between(start, cell.neighbor(side))
   prove steps_between(start, cell.neighbor(side)) == steps_between(start, cell) - 1
 }

@@ -79,7 +79,6 @@ pub fn Guide.new(board: Board, occupancy: Occupancy, unit: Unit, goal: Cell) -> 
   guide.find_cheapest(board, unit, goal)
   proof if move.reaches(goal, unit.allowance) { a_way_is_found(guide) }
   if guide.find(unit.cell) is none { return none }
-  proof unfold guide.knows_cheapest()
   guide
 }
 
@@ -119,9 +118,7 @@ pub fn Guide.extent(self) -> Bounds {
   claim every spot in @spots { result.has(spot.cell) }
 
   var first = @places.bounds.last, last = @places.bounds.first
-  for at, spot in @spots {
-    invariant every i in 0..at { Bounds { first, last }.has(@spots[i].cell) }
-
+  for spot in @spots {
     first = Cell(min(first.column, spot.cell.column), min(first.row, spot.cell.row))
     last = Cell(max(last.column, spot.cell.column), max(last.row, spot.cell.row))
   }
@@ -141,16 +138,6 @@ pub fn Guide.find_safest(edit self, going: Going, allowance: Size, threats: Thre
 
   var is_threatened = false
   for at, edit spot in @spots {
-    invariant @spots.size == old @spots.size
-    invariant every i in 0..@spots.size {
-      @spots[i]
-        == if i < at {
-          Spot { ..(old @spots)[i], threat: threats.count((old @spots)[i].cell) }
-        } else {
-          (old @spots)[i]
-        }
-    }
-
     invariant is_threatened or every i in 0..at { @spots[i].threat == 0 }
 
     spot.threat = threats.at(spot.cell)
@@ -182,7 +169,6 @@ pub fn Guide.find_safest(edit self, going: Going, allowance: Size, threats: Thre
         and @is_seeking_safest(is_found, level, Steps { spot: lead.item.spot, sides })
       invariant sides < 64 and @are_unfound(is_found, end, sides)
 
-      proof safest_is_known(self, is_found, level, Steps { spot: lead.item.spot, sides })
       spec (earlier, was_found, pending) = (self, is_found, sides)
       side = take_side(edit sides)
       place = Int(@places.get(end.neighbor(side)))
@@ -237,15 +223,10 @@ fn rule_out_zones(edit places: Places, occupancy: Occupancy, unit: Unit) {
       and has_only_zones(places, occupancy.units, unit.side)
 
     for row in max(first.row, 0)..min(last.row + 1, layout.height) {
-      invariant places.bounds == old places.bounds
-        and has_only_zones(places, occupancy.units, unit.side)
-
       index = layout.index(strip, row)
       if occupancy.units_in(index) == 0 { continue }
       var enemies = occupancy.enemies_in(unit.side, index)
       while enemies != 0 {
-        invariant places.bounds == old places.bounds
-          and has_only_zones(places, occupancy.units, unit.side)
         invariant every cell: Cell {
           if layout.in_word(index, enemies, cell) { is_enemy(occupancy.units, unit.side, cell) }
         }
@@ -257,13 +238,9 @@ fn rule_out_zones(edit places: Places, occupancy: Occupancy, unit: Unit) {
         if places.bounds.gap_to(enemy) > 0 { continue }
         places.put(enemy, ruled_out)
         for direction in Direction.all {
-          invariant places.bounds == old places.bounds
-            and has_only_zones(places, occupancy.units, unit.side)
-
           cell = enemy.neighbor(direction)
           prove is_zone(occupancy.units, unit.side, cell) by {
             grid.steps_lead_back(enemy, direction)
-            unfold is_zone(occupancy.units, unit.side, cell)
           }
 
           if places.bounds.gap_to(cell) == 0 { places.put(cell, ruled_out) }
@@ -282,7 +259,6 @@ fn Guide.find_cheapest(edit self, board: Board, unit: Unit, goal: Cell) {
   going = board.goings[unit.gait]
   proof the_goal_is_near(self)
   @add_spot(board, going, unit, goal, 0)
-  proof cheapest_starts(old self, self)
   spec var level = 0, before = self
   while @leads.pop() is some(lead) {
     invariant identical(before, self)
@@ -305,7 +281,6 @@ fn Guide.find_cheapest(edit self, board: Board, unit: Unit, goal: Cell) {
     proof cheapest_is_taken(before, self, level, lead, sides)
     spec level = cost
     while sides != 0 {
-      invariant identical(@quest, old @quest) and @places.bounds == old @places.bounds
       invariant @is_seeking_cheapest(level, Steps { spot: lead.item.spot, sides })
       invariant sides < 64 and @are_unseen(Steps { spot: lead.item.spot, sides }, end, cost)
 

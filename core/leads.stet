@@ -40,10 +40,7 @@ pub inline fn Leads.new(room: Size) -> Leads<T> {
 
 pub inline fn Leads.push(edit self, lead: Lead<T>) {
   claim @holds(lead)
-  claim every other: Lead<T> { @holds(other) == (other == lead or (old self).holds(other)) } by {
-    unfold @holds(other)
-    unfold (old self).holds(other)
-  }
+  claim every other: Lead<T> { @holds(other) == (other == lead or (old self).holds(other)) }
 
   @heap.push(lead, is_before)
 }
@@ -52,9 +49,6 @@ pub inline fn Leads.pop(edit self) -> Lead<T>? {
   claim if result is some(lead) { (old self).holds(lead) }
   claim every other: Lead<T> {
     if @holds(other) { (old self).holds(other) }
-  } by {
-    unfold @holds(other)
-    unfold (old self).holds(other)
   }
 
   claim every other: Lead<T> {
@@ -63,9 +57,6 @@ pub inline fn Leads.pop(edit self) -> Lead<T>? {
         and lead.totals.is_within(other.totals.exposure, other.totals.cost)
         and (other == lead or @holds(other))
     }
-  } by {
-    unfold @holds(other)
-    unfold (old self).holds(other)
   }
 
   @heap.pop(is_before)

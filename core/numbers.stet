@@ -39,9 +39,6 @@ pub fn Numbers.for_counting(layout: Layout, largest: Size) -> Numbers {
   var words = List<u32>()
   if largest >> count_digits != 0 { words.reserve(largest.bit_width() * layout.size) }
   words.grow_to(count_digits * layout.size, 0)
-  prove every cell: Cell { low_digits(layout, words, cell, 63) == 0 } by {
-    digits_match(layout, words, cell, 0, 63)
-  }
 
   Numbers { layout, digits: count_digits, words }
 }
@@ -60,7 +57,6 @@ pub fn Numbers.of_two_digits(layout: Layout, take words: List<u32>) -> Numbers {
       == Int(layout.bit(words, 0, cell)) + 2 * Int(layout.bit(words, layout.size, cell))
   } by {
     no_more_digits(layout, words, cell, 2, 63)
-    unfold low_digits(layout, words, cell, 2) 3
   }
 
   Numbers { layout, digits: 2, words }
@@ -72,14 +68,6 @@ fn Numbers.add_digit(edit self) {
 
   @words.grow_by(@layout.size, 0)
   @digits += 1
-  prove every cell: Cell { @value(cell) == (old self).value(cell) } by {
-    prove every digit in 0..63 {
-      @layout.bit(@words, digit * @layout.size, cell)
-        == @layout.bit(old @words, digit * @layout.size, cell)
-    }
-
-    same_digits(@layout, old @words, @words, cell, 63)
-  }
 }
 
 pub inline fn Numbers.plane(self, digit: Int) -> [u32] {
@@ -101,7 +89,6 @@ pub inline fn Numbers.get<least>(self, cell: Cell) -> Int {
     invariant shifted == low_digits(@layout, @words, cell, digit) << shift
 
     proof unfold low_digits(@layout, @words, cell, digit + 1)
-    proof unfold @layout.bit(@words, digit * size, cell)
     proof masked_bit(lowest[index + digit * size], shift)
     shifted += Int(lowest[index + digit * size] & (u32(1) << shift)) << digit
   }
@@ -110,7 +97,6 @@ pub inline fn Numbers.get<least>(self, cell: Cell) -> Int {
   while digit < @digits {
     invariant number == low_digits(@layout, @words, cell, digit) and least <= digit < 64
 
-    proof unfold low_digits(@layout, @words, cell, digit + 1)
     proof unfold @layout.bit(@words, digit * size, cell)
     proof digit_is_added(number, digit)
     number |= Int((@word(digit, index) >> shift) & 1) << digit
@@ -129,7 +115,6 @@ pub fn Numbers.set(edit self, cell: Cell, number: Int) {
   }
 
   while number >> @digits != 0 {
-    invariant @layout == old @layout and @digits >= old @digits
     invariant every other: Cell { @value(other) == (old self).value(other) }
 
     @add_digit()
@@ -139,9 +124,6 @@ pub fn Numbers.set(edit self, cell: Cell, number: Int) {
   index = @layout.index_of(cell)
   bit = planes.bit_of(cell)
   for digit in 0..@digits {
-    invariant @words.size == before.size
-      and is_written(@layout, before, @words, cell, number, digit)
-
     spec last = @words
     edit word = @words[digit * @layout.size + index]
     word = (word & ~bit) | (repeated_digit(number, digit) & bit)
@@ -168,7 +150,6 @@ pub fn Numbers.increment(edit self, index: Int, bits: u32) {
       and 0 <= digit
       and (digit <= @digits or not is_inside)
       and at == index + digit * @layout.size
-    invariant @words.size == @digits * @layout.size
     invariant if is_inside {
       every cell: Cell {
         @value(cell) + weight(@layout.in_word(index, carry, cell), digit)
@@ -206,7 +187,6 @@ pub inline fn Numbers.increment_block(edit self, index: Size, block: Block) {
     (@layout, @words[min(index + (count_digits - 1) * size + short_rows, @words.size)..])
   edit lowest = @words[..index + (count_digits - 1) * size + short_rows]
   var carry = block
-  prove lowest + rest == old @words
   for digit in 0..count_digits {
     invariant if is_inside {
       is_carried(layout, old @words, lowest + rest, index, block, carry, digit)
@@ -242,7 +222,6 @@ simd fn Numbers.carry_on(edit self, index: Size, block: Block) {
       and 0 <= digit
       and (digit <= @digits or not is_inside)
       and at == index + digit * @layout.size
-    invariant @words.size == @digits * @layout.size
     invariant if is_inside {
       every cell: Cell {
         @value(cell) + weight(in_block(@layout, index, carry, cell), digit)
@@ -282,9 +261,7 @@ pub fn Numbers.at_least(self, index: Int, least: Size) -> u32 {
     }
   }
 
-  prove every cell: Cell { @value(cell) == low_digits(@layout, @words, cell, @digits) } by {
-    no_more_digits(@layout, @words, cell, @digits, 63)
-  }
+  prove every cell: Cell { @value(cell) == low_digits(@layout, @words, cell, @digits) }
 
   proof fits_digits(least, @digits)
   if least >> @digits != 0 { return 0 }

@@ -34,11 +34,8 @@ pub fn Placement.movement_area(self, unit: Size) -> Area {
     if result.has(cell) {
       @board.has(cell) and every index, other in @units { index == unit or other.cell != cell }
     }
-  } by {
-    unfold rules.is_taken(@units, cell)
   }
 
-  proof units.sides_are_known(@occupancy)
   scout.area(@board, @occupancy, @units[unit], :stops)
 }
 
@@ -48,7 +45,6 @@ pub fn Placement.strike_area(self, unit: Size) -> Area {
 
   claim every cell: Cell { result.has(cell) == @move(unit).can_strike(cell) }
 
-  proof units.sides_are_known(@occupancy)
   scout.area(@board, @occupancy, @units[unit], :strikes)
 }
 
@@ -62,11 +58,8 @@ pub fn Placement.threats_to(self, side: Size) -> ThreatMap {
   // No cell has more threats than there are enemies.
   claim every cell: Cell {
     result.count(cell) <= @units.count(unit => unit.side != side)
-  } by {
-    unfold rules.strikers(@board, @units, @units, side, cell)
   }
 
-  proof units.sides_are_known(@occupancy)
   ThreatMap.of(@board, @occupancy, @units, side, none)
 }
 
@@ -79,9 +72,7 @@ pub fn Placement.safest_route(self, unit: Size, goal: Cell) -> Route? {
 
   spec move = @move(unit)
   spec trip = @trip(@units[unit], goal)
-  claim (result is not none) == move.can_stop(goal) by {
-    if result is some(route) { routes.legal_routes_are_ways(trip, route) }
-  }
+  claim (result is not none) == move.can_stop(goal)
 
   claim if result is some(route) { trip.is_legal(route) }
   claim if result is some(route) { route.exposure == move.exposure(route.cells) }
@@ -123,12 +114,9 @@ pub fn Placement.safest_route(self, unit: Size, goal: Cell) -> Route? {
     })
   }
 
-  proof unfold move.reaches(goal, mover.allowance)
   if not @board.has(goal) or (goal != mover.cell and @occupancy.has_unit(goal)) { return none }
 
-  proof units.sides_are_known(@occupancy)
   guide = try Guide(@board, @occupancy, mover, goal)
-  proof guides.a_new_guide_is_valid(guide)
   @trip(mover, goal).safest_route(guide, @threats_without(mover, guide.extent()))
 }
 
@@ -143,7 +131,6 @@ fn Placement.threats_without(self, mover: Unit, bounds: Bounds) -> ThreatMap {
   }
 
   occupancy = @occupancy.without(mover.cell)
-  proof units.sides_are_known(occupancy)
   ThreatMap.of(@board, occupancy, @units, mover.side, bounds)
 }
 

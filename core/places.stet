@@ -38,7 +38,6 @@ pub inline fn Places.get(self, cell: Cell) -> u32 {
   proved require @bounds.has(cell)
   claim result == @mark(cell)
 
-  proof unfold @mark(cell)
   @marks[@index_of(cell)]
 }
 
@@ -47,16 +46,6 @@ pub inline fn Places.put(edit self, cell: Cell, mark: u32) {
   claim @bounds == old @bounds
   claim every other: Cell {
     @mark(other) == if other == cell { mark } else { (old self).mark(other) }
-  } by {
-    unfold @mark(other)
-    unfold (old self).mark(other)
-    if other.row != cell.row {
-      planes.planes_are_apart(
-        @width,
-        min(other.row, cell.row) - @bounds.first.row,
-        max(other.row, cell.row) - @bounds.first.row,
-      )
-    }
   }
 
   @marks[@index_of(cell)] = mark
@@ -81,10 +70,7 @@ pub inline fn Places.sides_where(self, cell: Cell, test: fn(u32) -> Bool) -> u8 
 
     direction = Direction.all[side]
     mark = @marks[at + direction.rows * @width + direction.columns_from(cell.row)]
-    prove mark == @mark(cell.neighbor(direction)) by {
-      unfold @mark(cell.neighbor(direction))
-      cases direction
-    }
+    prove mark == @mark(cell.neighbor(direction))
 
     sides |= u8(Int(test(mark))) << side
   }

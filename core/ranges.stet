@@ -21,13 +21,7 @@ pub inline fn Ranges.of(attacks: [Attack]) -> Ranges {
 
   // It isn't a `for`, since vectorizing that costs more than a unit's one or two attacks do.
   while at < attacks.size {
-    invariant 0 <= at <= attacks.size
-    invariant every distance in 0..=far {
-      has_bit(bits, distance) == any i in 0..at { is_covered(attacks[i], distance) }
-    }
-
     attack = attacks[at]
-    proof a_range_is_added(bits, min(attack.min_range, far), min(attack.max_range, far))
     from_min = u64.max_value() <<% min(attack.min_range, far)
     bits |= from_min & (u64.max_value() >> (far - min(attack.max_range, far)))
     at += 1

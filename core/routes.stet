@@ -51,9 +51,7 @@ pub fn Trip.safest_route(self, take guide: Guide, threats: ThreatMap) -> Route? 
     }
   }
 
-  proof guides.a_new_guide_is_valid(guide)
   guide.find_safest(@board.goings[@unit.gait], @unit.allowance, threats)
-  prove @is_guided(guide)
 
   start = Trail { cell: @unit.cell, totals: Totals { exposure: 0, cost: 0 }, previous: 0 }
   var trails = List<Trail>(), leads = Leads<Size>(expected_trails)
@@ -65,14 +63,12 @@ pub fn Trip.safest_route(self, take guide: Guide, threats: ThreatMap) -> Route? 
   // any that come later, so a later one has to be cheaper.
   var followed = List.filled(guide.spots.size, @unit.allowance + 1)
   spec var search = Search { trails, leads, followed, done: [], level: 0 }
-  proof search_starts(self, guide, search)
   while leads.pop() is some(lead) {
     invariant search.trails == trails
       and identical(search.leads, leads)
       and search.followed == followed
     invariant @is_under_way(guide, search)
 
-    proof unfold @is_under_way(guide, search)
     trail = trails[lead.item]
     if trail.cell == @goal {
       proof the_first_to_arrive_is_best(self, guide, search, lead)

@@ -227,7 +227,6 @@ pub fn area(board: Board, occupancy: Occupancy, unit: Unit, question: Question) 
 
   var scout = Scout(board, occupancy), found = Findings.pieces([])
   scout.search(unit, question, edit found)
-  proof pieces_are_the_answer(occupancy.move(board, unit), question, found)
   :pieces(pieces) = take found else panic("a scout keeps the kind of findings that it's given")
   Area.of(pieces)
 }
@@ -260,9 +259,6 @@ pub fn counts(
   var scout = Scout(board, occupancy)
   var found = Findings.counts(Numbers.for_counting(board.layout, units.size))
   for at, unit in units {
-    invariant scout.is_ready()
-      and identical(scout.board, board)
-      and identical(scout.occupancy, occupancy)
     invariant found is :counts(_) and found.is_ready(board.layout)
     invariant every cell: Cell {
       if is_asked(board, bounds, cell) {
@@ -270,7 +266,6 @@ pub fn counts(
       }
     }
 
-    proof rules.one_more_striker(board, occupancy.units, units, at, side)
     if unit.side == side { continue }
     if bounds is some(near) and not may_strike(board, occupancy, unit, near) { continue }
     scout.search(unit, :strikes, edit found)

@@ -52,8 +52,6 @@ pub fn ThreatMap.at_least(self, enemies: Size) -> Area {
   layout = @counts.layout
   var pieces = List<Piece>()
   for row in 0..layout.height {
-    invariant @are_listed(pieces, enemies, row, 0)
-
     for strip in 0..layout.strips {
       invariant @are_listed(pieces, enemies, row, strip)
 
@@ -61,12 +59,6 @@ pub fn ThreatMap.at_least(self, enemies: Size) -> Area {
       bits = @counts.at_least(layout.index(strip, row), enemies) & layout.bits_on_board(strip, row)
       if bits != 0 { pieces.push(Piece { row, strip, bits }) }
     }
-  }
-
-  prove every cell: Cell {
-    area.any_holds(pieces, cell) == (@has(cell) and @count(cell) >= enemies)
-  } by {
-    unfold area.any_holds(pieces, cell)
   }
 
   Area.of(pieces)

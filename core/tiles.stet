@@ -154,8 +154,6 @@ pub inline fn Field.only(self, cell: Cell) -> Tile {
     if @region().has(cell) and @tile_at(other) == @tile_at(cell) {
       @marks(result, other) == (other == cell)
     }
-  } by {
-    unfold @marks(result, other)
   }
 
   lane = u64((cell.row - @top) & (tile_rows - 1))
@@ -198,8 +196,6 @@ pub inline fn Field.has_cells_near(self, layout: Layout, tiles: Tiles, margin: I
 
   prove every cell: Cell {
     if @marks(merged, cell) { has_bit(columns, cell.column - @left) }
-  } by {
-    unfold @marks(merged, cell)
   }
 
   has_margin(rows, margin, @top, field_rows, layout.height)
@@ -225,7 +221,6 @@ pub inline fn Field.split(self, tiles: Tiles, band: BandIndex) -> [Block; 3] {
   var rows = [u64(0); short_rows]
   for k in 0..tile_rows { rows[k] = upper[k] }
   for k in 0..tile_rows { rows[tile_rows + k] = lower[k] }
-  prove every k in 0..short_rows { rows[k] == tiles[2 * band + (k >> 3)][k & 7] }
   low = frames.window_of<short_rows>(k => u32.wrap(rows[k]).rotate_left(shift))
   high = frames.window_of<short_rows>(k => u32.wrap(rows[k] >> 32).rotate_left(shift))
   [
@@ -306,13 +301,8 @@ pub inline fn neighbors(above: Tile, here: Tile, below: Tile) -> Tile {
   eastward = tile_of(k => here[k] | (straight[k] & even_rows[k]))
   westward = tile_of(k => here[k] | (straight[k] & ~even_rows[k]))
   beside = tile_of(k => straight[k] | ((eastward[k] +% eastward[k]) | (westward[k] >> 1)))
-  prove every k in 0..tile_rows {
-    even_rows[k] == if k % 2 == 0 { u64.max_value() } else { 0 }
-  }
 
-  prove every k in 0..tile_rows { beside[k] == touched(here[k], straight[k], k % 2 == 0) } by {
-    cases k % 2
-  }
+  prove every k in 0..tile_rows { beside[k] == touched(here[k], straight[k], k % 2 == 0) }
 
   beside
 }
@@ -334,9 +324,6 @@ pub inline fn used_rows(tile: Tile) -> u8 {
 
   var rows: u8 = 0
   for k in 0..tile_rows {
-    invariant every i in 0..64 { has_bit(rows, i) == (i < k and tile[i] != 0) }
-    invariant (rows == 0) == every i in 0..k { tile[i] == 0 }
-
     rows |= if tile[k] != 0 { u8(1) << k } else { 0 }
   }
 
@@ -348,10 +335,6 @@ pub inline fn either(a: Tile, b: Tile) -> Tile {
     every cell: Cell {
       field.marks(result, cell) == (field.marks(a, cell) or field.marks(b, cell))
     }
-  } by {
-    unfold field.marks(result, cell)
-    unfold field.marks(a, cell)
-    unfold field.marks(b, cell)
   }
 
   tile_of(k => a[k] | b[k])
@@ -362,10 +345,6 @@ pub inline fn both(a: Tile, b: Tile) -> Tile {
     every cell: Cell {
       field.marks(result, cell) == (field.marks(a, cell) and field.marks(b, cell))
     }
-  } by {
-    unfold field.marks(result, cell)
-    unfold field.marks(a, cell)
-    unfold field.marks(b, cell)
   }
 
   tile_of(k => a[k] & b[k])
@@ -376,10 +355,6 @@ pub inline fn without(a: Tile, b: Tile) -> Tile {
     every cell: Cell {
       field.marks(result, cell) == (field.marks(a, cell) and not field.marks(b, cell))
     }
-  } by {
-    unfold field.marks(result, cell)
-    unfold field.marks(a, cell)
-    unfold field.marks(b, cell)
   }
 
   tile_of(k => a[k] & ~b[k])
@@ -444,7 +419,6 @@ pub inline fn all_neighbors(tiles: Tiles) -> Tiles {
     }
 
     (above, below) = (tile_or_none(tiles, index - 1), tile_or_none(tiles, index + 1))
-    prove every field: Field { field.are_around(tiles, index, above, tiles[index], below) }
     beside[index] = neighbors(above, tiles[index], below)
   }
 

@@ -69,13 +69,8 @@ pub fn Occupancy.new(board: Board, units: [Unit]) -> Occupancy fails PlacementEr
   (layout, gaits) = (board.layout, board.goings.size)
   var words = List.filled(2 * layout.size, u32(0))
   sides = mark_units(layout, gaits, units, edit words[..layout.size], edit words[layout.size..])
-  proof planes.same_plane(layout, words, 0, words[..layout.size], 0)
-  proof planes.same_plane(layout, words, layout.size, words[layout.size..], 0)
 
   var marks = Numbers.of_two_digits(layout, words)
-  prove every unit in units {
-    if unit.side <= 1 { marks.value(unit.cell) == mark_of(unit.side) }
-  }
 
   if sides > 1 {
     for at, unit in units {
@@ -89,7 +84,6 @@ pub fn Occupancy.new(board: Board, units: [Unit]) -> Occupancy fails PlacementEr
     }
   }
 
-  proof unfold are_marks(marks, units)
   Occupancy { marks, units: proof_only(units) }
 }
 
@@ -110,7 +104,6 @@ inline fn mark_units(
   }
 
   var sides = 0
-  prove are_marked(layout, units[..0], occupied, odd)
   for index, unit in units {
     invariant are_placed(layout, gaits, units[..index])
       and are_marked(layout, units[..index], occupied, odd)
@@ -135,9 +128,7 @@ inline fn mark_units(
 pub fn Occupancy.without(take self, cell: Cell) -> Occupancy {
   claim result.units == others(@units, cell) and result.marks.layout == @marks.layout
 
-  spec before = @marks
   @marks.set(cell, 0)
-  proof unit_is_removed(before, @marks, @units, cell)
   @units = proof_only(others(@units, cell))
   self
 }
@@ -145,7 +136,6 @@ pub fn Occupancy.without(take self, cell: Cell) -> Occupancy {
 pub fn Occupancy.has_unit(self, cell: Cell) -> Bool {
   claim result == is_taken(@units, cell)
 
-  proof mark_says(self, cell, 0)
   @mark_at(cell) != 0
 }
 
@@ -153,7 +143,6 @@ pub fn Occupancy.has_unit(self, cell: Cell) -> Bool {
 pub fn Occupancy.has_enemy(self, side: Size, cell: Cell) -> Bool {
   claim result == is_enemy(@units, side, cell)
 
-  proof mark_says(self, cell, side)
   mark = @mark_at(cell)
   mark != 0 and mark != mark_of(side)
 }
@@ -196,7 +185,6 @@ pub fn Occupancy.units_in(self, index: Int) -> u32 {
     }
   } by {
     mark_says(self, cell, 0)
-    unfold @marks.layout.bit(@marks.words, 0, cell)
   }
 
   @marks.word(0, index)
@@ -219,15 +207,6 @@ pub fn Occupancy.enemies_in(self, side: Size, index: Int) -> u32 {
       if @marks.layout.is_at(index, cell) {
         has_bit32(differing, cell.column & 31) == @differs(side, cell, digit)
       }
-    }
-
-    prove every cell: Cell {
-      if @marks.layout.is_at(index, cell) {
-        @marks.layout.bit(@marks.words, digit * @marks.layout.size, cell)
-          == has_bit32(@marks.word(digit, index), cell.column & 31)
-      }
-    } by {
-      unfold @marks.layout.bit(@marks.words, digit * @marks.layout.size, cell)
     }
 
     differing |= @marks.word(digit, index) ^ numbers.repeated_digit(mark_of(side), digit)

@@ -54,7 +54,6 @@ pub fn Sweep.stops(edit self, board: Board, occupancy: Occupancy, unit: Unit) ->
   proof search_starts(move, @reached, arrivals, start)
   spec var queued = arrivals
   while arrivals.pop_first() is some(next) {
-    invariant @has_layout(board.layout) and @wave.is_clear() and @dry.is_clear() and @wet.is_clear()
     invariant identical(queued, arrivals)
       and arrivals.is_valid()
       and is_under_way(move, @reached, arrivals)
@@ -67,7 +66,6 @@ pub fn Sweep.stops(edit self, board: Board, occupancy: Occupancy, unit: Unit) ->
     @leave(board, occupancy, unit, wave, spent == 0)
     dry = without_enemies(@dry.drain(), occupancy, unit.side)
     wet = without_enemies(@wet.drain(), occupancy, unit.side)
-    proof going_is_sound(board, unit.gait)
     schedule(edit arrivals, board.layout, going, dry, spent, unit.allowance)
     spec after_dry = arrivals
     if going.river is some(toll) {
@@ -92,7 +90,6 @@ pub fn Sweep.stops(edit self, board: Board, occupancy: Occupancy, unit: Unit) ->
     @wave.add(piece.only(~occupancy.units_in(board.layout.index(piece.strip, piece.row))))
   }
 
-  proof all_hold(reached)
   @wave.add(start)
   @wave.drain()
 }
@@ -111,21 +108,7 @@ fn Sweep.arrive(edit self, pieces: [Piece]) {
       == (any_holds(pieces, cell) and layout.has(cell) and not (old @reached).holds(cell))
   }
 
-  for at, piece in pieces {
-    invariant @has_layout(layout)
-    invariant every cell: Cell {
-      @reached.holds(cell) == ((old @reached).holds(cell) or @wave.holds(cell))
-    }
-
-    invariant every cell: Cell {
-      @wave.holds(cell)
-        == (first_hold(pieces, at, cell) and layout.has(cell) and not (old @reached).holds(cell))
-    }
-
-    @wave.add(@reached.add(piece))
-  }
-
-  proof all_hold(pieces)
+  for piece in pieces { @wave.add(@reached.add(piece)) }
 }
 
 // Takes every step from a wave. Only entering a zone stops a unit, so it can leave the one that it
@@ -152,9 +135,6 @@ fn Sweep.leave(
   }
 
   for at, piece in wave {
-    invariant @has_layout(board.layout)
-      and identical(@reached, old @reached)
-      and identical(@wave, old @wave)
     invariant every cell: Cell {
       @dry.holds(cell) == lands(move, wave, at, is_first, false, cell)
         and @wet.holds(cell) == lands(move, wave, at, is_first, true, cell)
@@ -184,10 +164,8 @@ pub fn Sweep.strikes(edit self, board: Board, occupancy: Occupancy, unit: Unit) 
   proof rules.sides_start(move, whole)
   for at, direction in Direction.all {
     invariant @has_layout(board.layout) and @wave.is_clear() and @dry.is_clear() and @wet.is_clear()
-    invariant are_struck(move, @reached, at, 0)
 
     var side = stops, distance = 0
-    proof all_hold(side)
     while not side.is_empty() {
       invariant @has_layout(board.layout)
         and @wave.is_clear()
@@ -222,17 +200,7 @@ inline fn add_all(edit canvas: Canvas, pieces: [Piece]) {
       == ((old canvas).holds(cell) or canvas.layout.has(cell) and any_holds(pieces, cell))
   }
 
-  for at, piece in pieces {
-    invariant canvas.layout == old canvas.layout
-    invariant every cell: Cell {
-      canvas.holds(cell)
-        == ((old canvas).holds(cell) or canvas.layout.has(cell) and first_hold(pieces, at, cell))
-    }
-
-    canvas.add(piece)
-  }
-
-  proof all_hold(pieces)
+  for piece in pieces { canvas.add(piece) }
 }
 
 // Returns the same side of the next ring. The canvas is scratch space.
@@ -248,7 +216,6 @@ inline fn grown(edit canvas: Canvas, side: [Piece], direction: Direction) -> Lis
   }
 
   for at, piece in side {
-    invariant canvas.layout == old canvas.layout
     invariant every cell: Cell {
       canvas.holds(cell)
         == (canvas.layout.has(cell)
@@ -260,7 +227,6 @@ inline fn grown(edit canvas: Canvas, side: [Piece], direction: Direction) -> Lis
     canvas.add_step(piece, direction.clockwise())
   }
 
-  proof all_hold(side)
   canvas.drain()
 }
 
@@ -276,9 +242,6 @@ fn Sweep.step(edit self, board: Board, piece: Piece) {
 
   index = board.layout.index(piece.strip, piece.row)
   for at, direction in Direction.all {
-    invariant @has_layout(board.layout)
-      and identical(@reached, old @reached)
-      and identical(@wave, old @wave)
     invariant every cell: Cell {
       @dry.holds(cell) == ((old @dry).holds(cell) or steps_to(board, piece, at, false, cell))
         and @wet.holds(cell) == ((old @wet).holds(cell) or steps_to(board, piece, at, true, cell))
@@ -314,9 +277,7 @@ fn schedule(
   claim arrivals.is_valid()
     and is_scheduled(old arrivals, layout, going, landed, spent, allowance, arrivals)
 
-  proof unfold going.fits(layout)
   for at, ground in going.grounds {
-    invariant arrivals.is_valid()
     invariant every total: Int {
       every cell: Cell {
         arrives(arrivals, total, cell)
@@ -331,10 +292,8 @@ fn schedule(
     }
 
     total = spent + ground.cost
-    prove every i in at..going.grounds.size { going.grounds[i].cost >= ground.cost }
     if total > allowance { return }
     entered = in_ground(layout, going, ground, landed)
-    proof all_hold(entered)
     if not entered.is_empty() { add_arrivals(edit arrivals, total, entered) }
   }
 }
@@ -344,8 +303,6 @@ inline fn in_ground(layout: Layout, going: Going, ground: Ground, landed: [Piece
   claim every cell: Cell {
     any_holds(result, cell)
       == (any_holds(landed, cell) and layout.bit(going.planes, ground.offset, cell))
-  } by {
-    unfold any_holds(result, cell)
   }
 
   var entered = List<Piece>()
@@ -356,12 +313,10 @@ inline fn in_ground(layout: Layout, going: Going, ground: Ground, landed: [Piece
     }
 
     cells = going.planes[ground.offset + layout.index(piece.strip, piece.row)]
-    proof plane_masks_piece(layout, going.planes, ground.offset, piece, cells)
     part = piece.only(cells)
     if part.bits != 0 { entered.push(part) }
   }
 
-  proof all_hold(landed)
   entered
 }
 
@@ -378,8 +333,6 @@ inline fn add_arrivals(edit arrivals: Arrivals, total: Int, take pieces: List<Pi
     }
   } by {
     unfold arrives(arrivals, other, cell)
-    unfold arrives(old arrivals, other, cell)
-    unfold any_holds(pieces, cell)
   }
 
   arrivals.get_or_insert(total, []).append(pieces)
@@ -407,14 +360,6 @@ fn without_enemies(take pieces: List<Piece>, occupancy: Occupancy, side: Size) -
     piece.bits &= ~enemies_in(piece, occupancy, side)
   }
 
-  prove every cell: Cell {
-    any_holds(pieces, cell)
-      == (any_holds(before, cell) and not is_enemy(occupancy.units, side, cell))
-  } by {
-    unfold any_holds(pieces, cell)
-    unfold any_holds(before, cell)
-  }
-
   pieces
 }
 
@@ -425,13 +370,10 @@ inline fn enemies_in(piece: Piece, occupancy: Occupancy, side: Size) -> u32 {
     if piece.holds(cell) {
       has_bit32(result, cell.column & 31) == is_enemy(occupancy.units, side, cell)
     }
-  } by {
-    units.mark_says(occupancy, cell, side)
   }
 
   layout = occupancy.marks.layout
   if piece.bits & layout.bits_on_board(piece.strip, piece.row) == 0 { return 0 }
-  proof area.piece_is_word(layout, piece)
   piece.bits & occupancy.enemies_in(side, layout.index(piece.strip, piece.row))
 }
 
@@ -442,8 +384,6 @@ fn zones_in(piece: Piece, occupancy: Occupancy, side: Size) -> u32 {
     if piece.holds(cell) {
       has_bit32(result, cell.column & 31) == is_zone(occupancy.units, side, cell)
     }
-  } by {
-    unfold is_zone(occupancy.units, side, cell)
   }
 
   var zones: u32 = 0

@@ -37,16 +37,13 @@ pub inline fn stops<n>(
   }
 
   view: ProofOnly<View> = proof_only(View { move, going, region: frame.region(n) })
-  proof units.units_are_on_board(occupancy)
   start = frame.only<n>(unit.cell)
   proof if waves == 0 { rules.no_waves_go_nowhere(view) }
   if waves == 0 { return start }
 
   (occupied, enemies) = units_in<n>(occupancy, frame, unit.side)
   blocked = either(enemies, neighbors(enemies))
-  prove every cell: Cell { frame.shows(blocked, cell) == view.is_blocked(cell) } by {
-    unfold view.is_blocked(cell)
-  }
+  prove every cell: Cell { frame.shows(blocked, cell) == view.is_blocked(cell) }
 
   reach = if going.is_simple {
     reach_simply(board, going, waves, frame, start, blocked, view)
@@ -195,7 +192,6 @@ inline fn Search.advance_to_bank(
   }
 
   banks = if going.toll == 0 { [u32(0); n] } else { frame.load<n>(board.banks, 0) }
-  proof unfold view.is_inland(-1)
   while frames.is_empty(both(@leaving, banks)) {
     invariant identical(@view, view) and is_under_way(self, frame, borders)
     invariant going.toll == 0 or view.is_inland(@spent - 1)
@@ -295,7 +291,6 @@ inline fn Search.advance(
     is_under_way(self, frame, borders)
   }
 
-  proof unfold is_under_way(self, frame, borders)
   proof rules.grounds_make_a_wave(view, @spent + 1)
   mask = borders.size - 1
   borders[@spent & mask] = border
@@ -323,9 +318,6 @@ inline fn Search.advance(
     without(either(slower, @start), without(@blocked, @start)),
   )
   @last_border = border
-  proof rules.a_wave_is_entered(view, @spent)
-  prove every cell: Cell { frame.shows(@leaving, cell) == view.leaves(@spent, cell) }
-  proof unfold is_under_way(self, frame, borders)
   none
 }
 
@@ -346,15 +338,12 @@ inline fn unslotted<n>(
   }
 
   var wave = [u32(0); n]
-  proof frames.zeros_show_nothing(frame, wave)
   proof rules.grounds_make_a_wave(view, spent + 1)
-  proof rules.no_other_grounds(view, spent + 1)
   for at, ground in going.grounds[going.slotted..] {
     invariant every cell: Cell {
       frame.shows(wave, cell) == view.enters_others(spent + 1, going.slotted + at, cell)
     }
 
-    proof rules.one_more_ground(view, spent + 1, going.slotted + at)
     if ground.delay > spent + 1 { break }
     proof border_is_recalled(view, frame, borders, spent, ground.delay - 1, ground.delay)
     border = borders[(spent + 1 - ground.delay) & (borders.size - 1)]
@@ -414,7 +403,6 @@ inline fn units_in<n>(occupancy: Occupancy, frame: Frame, side: Size) -> ([u32; 
   lowest = frame.load_each<n, 2>(marks.layout, marks.words)
   var differing = differences(lowest[1], side, 1), digit = 2
   while digit < marks.digits {
-    invariant 2 <= digit <= marks.digits
     invariant every cell: Cell {
       if frame.shows(lowest[0], cell) {
         frame.shows(differing, cell) == occupancy.differs(side, cell, digit)
@@ -437,9 +425,6 @@ inline fn differences<n>(marks: [u32; n], side: Size, digit: Int) -> [u32; n] {
         == (frame.region(n).has(cell)
           and frame.shows(marks, cell) != numbers.has_digit(mark_of(side), digit))
     }
-  } by {
-    unfold frame.shows(result, cell)
-    unfold frame.shows(marks, cell)
   }
 
   own = numbers.repeated_digit(mark_of(side), digit)

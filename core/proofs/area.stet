@@ -14,15 +14,6 @@ pub proof fn lowest_bit_is_cleared(bits: u32) {
   } by bits
 }
 
-proof fn sorting_keeps_cells(unsorted: [Piece], pieces: [Piece]) {
-  require is_permutation(pieces, unsorted)
-  claim if are_apart(unsorted) { are_apart(pieces) }
-  claim every cell: Cell { any_holds(pieces, cell) == any_holds(unsorted, cell) } by {
-    unfold any_holds(pieces, cell)
-    unfold any_holds(unsorted, cell)
-  }
-}
-
 spec fn index_of(layout: Layout, piece: Piece) -> Int { piece.strip * layout.stride + piece.row }
 
 // A piece's cells are the ones at its index.
@@ -31,13 +22,7 @@ pub proof fn piece_is_word(layout: Layout, piece: Piece) {
   claim 0 <= piece.strip * layout.stride + piece.row < layout.size
   claim every cell: Cell {
     layout.is_at(piece.strip * layout.stride + piece.row, cell) == piece.is_at(cell)
-  } by {
-    if layout.is_at(index_of(layout, piece), cell) {
-      planes.cells_are_apart(layout, cell, Cell(piece.strip * strip_width, piece.row))
-    }
   }
-
-  planes.word_is_in_plane(layout, Cell(piece.strip * strip_width, piece.row))
 }
 
 // Each word that isn't 0 has been touched, just once.
@@ -84,51 +69,15 @@ proof fn piece_is_added(
     }
   }
 
-  unfold is_tracked(layout, before, noted)
   piece_is_word(layout, added)
-  prove every cell: Cell {
-    layout.bit(words, 0, cell) == (layout.bit(before, 0, cell) or added.holds(cell))
-      and if added.is_at(cell) {
-        layout.bit(before, 0, cell) == has_bit32(before[at], cell.column & 31)
-      }
-  } by {
-    unfold layout.bit(words, 0, cell)
-    unfold layout.bit(before, 0, cell)
-  }
 
   if before[at] != 0 {
-    lowest_bit_is_cleared(before[at])
     prove layout.bit(
       before,
       0,
       Cell(added.strip * strip_width + before[at].trailing_zeros(), added.row),
     )
   }
-
-  prove any piece in touched { piece.row == added.row and piece.strip == added.strip } by {
-    prove before[at] != 0 or touched[noted.size] == added
-  }
-
-  prove every i in 0..noted.size { touched[i] == noted[i] }
-  unfold is_tracked(layout, words, touched)
-}
-
-proof fn words_are_apart(layout: Layout, words: [u32], touched: [Piece]) {
-  require is_tracked(layout, words, touched)
-  claim every j in 0..touched.size {
-    every i in 0..j { index_of(layout, touched[i]) != index_of(layout, touched[j]) }
-  } by {
-    piece_is_word(layout, touched[i])
-    piece_is_word(layout, touched[j])
-    prove layout.is_at(
-      index_of(layout, touched[i]),
-      Cell(touched[i].strip * strip_width, touched[i].row),
-    )
-  }
-
-  claim every piece in touched { 0 <= index_of(layout, piece) < words.size }
-
-  unfold is_tracked(layout, words, touched)
 }
 
 // The first few touched words have been moved to pieces.
@@ -168,28 +117,4 @@ proof fn all_is_drained(
   claim is_tracked(layout, words, []) and every cell: Cell { not layout.bit(words, 0, cell) }
   claim are_on(layout, pieces)
     and every cell: Cell { any_holds(pieces, cell) == layout.bit(before, 0, cell) }
-
-  unfold is_tracked(layout, before, touched)
-  prove every i in 0..pieces.size {
-    every cell: Cell {
-      if touched[i].is_at(cell) {
-        pieces[i].holds(cell) == layout.bit(before, 0, cell) and not layout.bit(words, 0, cell)
-      }
-    }
-  } by {
-    piece_is_word(layout, touched[i])
-    unfold layout.bit(before, 0, cell)
-    unfold layout.bit(words, 0, cell)
-  }
-
-  prove every cell: Cell { not layout.bit(words, 0, cell) } by {
-    unfold layout.bit(before, 0, cell)
-    unfold layout.bit(words, 0, cell)
-  }
-
-  prove every cell: Cell { any_holds(pieces, cell) == layout.bit(before, 0, cell) } by {
-    unfold any_holds(pieces, cell)
-  }
-
-  unfold is_tracked(layout, words, [])
 }

@@ -35,8 +35,6 @@ spec fn is_sound_going(layout: Layout, rivers: [u32], going: Going) -> Bool {
 
 pub proof fn rivers_are_sound(board: Board) {
   claim has_sound_rivers(board.layout, board.rivers, board.banks)
-
-  unfold is_sound(board.layout, board.rivers, board.banks, board.goings)
 }
 
 pub proof fn going_is_sound(board: Board, gait: Int) {
@@ -45,9 +43,6 @@ pub proof fn going_is_sound(board: Board, gait: Int) {
   claim every cell: Cell {
     if board.goings[gait].price(board.layout, cell) != 0 { board.layout.has(cell) }
   }
-
-  unfold is_sound(board.layout, board.rivers, board.banks, board.goings)
-  unfold board.goings[gait].fits(board.layout)
 }
 
 spec fn is_shape_of(layout: Layout, terrain: [List<Size>]) -> Bool {
@@ -124,15 +119,6 @@ proof fn river_is_added(
   claim are_rivers(layout, rivers[..at + 1], by_side)
 
   grid.steps_lead_back(rivers[at].cell, rivers[at].side)
-  prove every cell: Cell {
-    every side: Direction {
-      if layout.has(cell) {
-        layout.bit(by_side[Int(side)], 0, cell) == is_listed(rivers[..at + 1], cell, side)
-      }
-    }
-  } by {
-    grid.steps_lead_back(cell, side)
-  }
 }
 
 proof fn rivers_are_flattened(layout: Layout, rivers: [River], by_side: [Plane], words: [u32]) {
@@ -206,8 +192,4 @@ proof fn new_board_is_sound(
   } by {
     grid.steps_lead_back(cell, side)
   }
-
-  prove has_sound_rivers(layout, words, banks)
-
-  unfold is_sound(layout, words, banks, all_goings)
 }

@@ -263,7 +263,6 @@ proof fn the_last_wave_has_all(view: View) {
   }
 
   rules.borders_grow(view, view.waves() - 1, view.waves())
-  rules.a_wave_is_entered(view, view.waves())
 }
 
 proof fn a_wave_is_added(view: View, spent: Int) {
@@ -290,14 +289,9 @@ proof fn a_wave_is_added(view: View, spent: Int) {
     if view.leaves(spent, cell) and cell != view.move.unit.cell {
       view.touches(spent, cell) and view.touches(spent - 1, cell)
     }
-  } by {
-    rules.borders_are_touched(view, spent - view.delay(cell), spent, cell)
-    rules.borders_are_touched(view, spent - view.delay(cell), spent - 1, cell)
   }
 
   rules.borders_grow(view, spent, spent + 1)
-  rules.a_wave_is_entered(view, spent)
-  rules.a_wave_is_entered(view, spent + 1)
 }
 
 proof fn an_even_wave_is_added(view: View, spent: Int) {
@@ -323,7 +317,6 @@ proof fn an_even_wave_is_added(view: View, spent: Int) {
     }
   }
 
-  a_wave_is_added(view, spent)
   rules.even_waves(view, spent + 1)
 }
 
@@ -346,8 +339,6 @@ proof fn tiles_are_around(
   }
 
   claim field.are_around(reached, index, above, here, below)
-
-  tiles.no_cells_are_marked(field)
 }
 
 proof fn search_starts(search: Search, reached: Reached, patches: [Patch], on_banks: Tile) {
@@ -370,12 +361,6 @@ proof fn search_starts(search: Search, reached: Reached, patches: [Patch], on_ba
   }
 
   claim are_banks_noted(view, field, 0, on_banks) and view.is_inland(-1)
-
-  rules.the_first_wave(view)
-  tiles.no_cells_are_marked(field)
-  unfold view.is_inland(0)
-  unfold view.is_inland(-1)
-  prove field.shows(reached, view.move.unit.cell)
 }
 
 // A step only leaves the tiles that have been got to from their top row or their bottom one.
@@ -393,8 +378,6 @@ proof fn steps_stay_near(search: Search, reached: Reached) {
         <= field.tile_at(cell)
         <= last + Int(reached[last][tile_rows - 1] != 0)
     }
-  } by {
-    unfold view.touches(search.spent, cell)
   }
 
   a_wave_is_added(view, search.spent)
@@ -406,24 +389,7 @@ proof fn steps_stay_near(search: Search, reached: Reached) {
     }
   } by {
     prove field.shows(reached, cell)
-    unfold field.marks(reached[field.tile_at(cell)], cell)
   }
-}
-
-// What the rings say of a cell only depends on its own tile.
-proof fn rings_agree(search: Search, before: [Tiles], ring: [Tiles], spent: Int, cell: Cell) {
-  require search.field.region().has(cell), ring.size == before.size
-  require every i in 0..ring.size {
-    ring[i][search.field.tile_at(cell)] == before[i][search.field.tile_at(cell)]
-  }
-
-  claim if search.remembers(before, spent, cell) { search.remembers(ring, spent, cell) }
-  claim if search.expects(before, spent, cell) { search.expects(ring, spent, cell) }
-
-  unfold are_borders(search.view, search.field, before, spent, cell)
-  unfold are_borders(search.view, search.field, ring, spent, cell)
-  unfold are_fords(search.view, search.field, before, spent, cell)
-  unfold are_fords(search.view, search.field, ring, spent, cell)
 }
 
 // Empty rings are right about a cell that no step has led to.
@@ -439,11 +405,8 @@ proof fn blank_rings_are_right(search: Search, ring: [Tiles], cell: Cell) {
 
   claim if view.is_inland(spent - 1) { search.expects(ring, spent, cell) }
 
-  tiles.no_cells_are_marked(search.field)
   if view.is_inland(spent - 1) { rules.no_ford_is_due(view, spent) }
   if not view.touches(spent - 1, cell) { rules.untouched_cells_are_clear(view, spent - 1, cell) }
-  unfold are_borders(view, search.field, ring, spent, cell)
-  unfold are_fords(view, search.field, ring, spent, cell)
 }
 
 proof fn band_is_entered(
@@ -473,9 +436,6 @@ proof fn band_is_entered(
   if is_new {
     blank_rings_are_right(search, borders, cell)
     if is_wet { blank_rings_are_right(search, fords, cell) }
-  } else {
-    rings_agree(search, old_borders, borders, search.spent, cell)
-    if is_wet { rings_agree(search, old_fords, fords, search.spent, cell) }
   }
 }
 
@@ -488,11 +448,7 @@ proof fn rivers_are_entered(search: Search, band: Int, before: [Tiles], fords: [
       search.expects(fords, search.spent, cell)
     }
   } by {
-    if search.field.tile_at(cell) >> 1 == band {
-      blank_rings_are_right(search, fords, cell)
-    } else {
-      rings_agree(search, before, fords, search.spent, cell)
-    }
+    if search.field.tile_at(cell) >> 1 == band { blank_rings_are_right(search, fords, cell) }
   }
 }
 
@@ -514,8 +470,6 @@ proof fn border_is_kept(search: Search, before: [Tiles], ring: [Tiles], cell: Ce
   claim search.remembers(ring, spent + 1, cell)
 
   rules.places_differ(spent, ring.size)
-  unfold are_borders(view, field, before, spent, cell)
-  unfold are_borders(view, field, ring, spent + 1, cell)
 }
 
 proof fn border_is_recalled(search: Search, ring: [Tiles], index: TileIndex, lag: Int, delay: Int) {
@@ -531,8 +485,6 @@ proof fn border_is_recalled(search: Search, ring: [Tiles], index: TileIndex, lag
       field.marks(ring[place(spent - lag, ring.size)][index], cell)
         == view.borders(spent + 1 - delay, cell)
     }
-  } by {
-    unfold are_borders(view, field, ring, spent + 1, cell)
   }
 }
 
@@ -589,8 +541,6 @@ proof fn other_tiles_are_kept(search: Search, before: [Tiles], ring: [Tiles], in
         search.remembers(ring, spent, cell)
       }
     }
-  } by {
-    rings_agree(search, before, ring, spent, cell)
   }
 
   claim every spent: Int {
@@ -601,8 +551,6 @@ proof fn other_tiles_are_kept(search: Search, before: [Tiles], ring: [Tiles], in
         search.expects(ring, spent, cell)
       }
     }
-  } by {
-    rings_agree(search, before, ring, spent, cell)
   }
 }
 
@@ -622,10 +570,6 @@ proof fn untouched_cells_are_idle(search: Search, borders: [Tiles], fords: [Tile
     }
   } by {
     rules.untouched_cells_are_clear(view, spent, cell)
-    unfold are_borders(view, field, borders, spent, cell)
-    prove not view.borders(spent - borders.size, cell)
-    prove not field.shows(borders[place(spent, borders.size)], cell)
-    border_is_kept(search, borders, borders, cell)
   }
 
   claim every cell: Cell {
@@ -635,15 +579,6 @@ proof fn untouched_cells_are_idle(search: Search, borders: [Tiles], fords: [Tile
   } by {
     unfold are_fords(view, field, fords, spent, cell)
     rules.fords_move_on(view, spent, fords.size)
-    if spent + search.going.toll < search.waves {
-      unfold view.is_ford(
-        spent,
-        spent + search.going.toll,
-        cell,
-        field.shows(fords[place(spent + search.going.toll, fords.size)], cell),
-      )
-      prove not field.shows(fords[place(spent + search.going.toll, fords.size)], cell)
-    }
 
     ford_is_kept(search, fords, fords, cell)
   }

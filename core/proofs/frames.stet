@@ -26,11 +26,7 @@ proof fn window_is_loaded(frame: Frame, words: [u32], offset: Int, window: [u32]
     frame.shows(window, cell)
       == (frame.region(window.size).has(cell) and frame.layout.bit(words, offset, cell))
   } by {
-    unfold frame.shows(window, cell)
-    unfold frame.layout.bit(words, offset, cell)
     if frame.region(window.size).has(cell) {
-      cases cell.column >> 5 == frame.left >> 5
-      prove frame.layout.covers(cell)
       prove frame.layout.word_of(cell)
         == cell.row
           - frame.top
@@ -58,20 +54,11 @@ proof fn neighbors_are_shown(frame: Frame, window: [u32], beside: [u32], cell: C
       and any side: Direction { frame.shows(window, cell.neighbor(side)) })
 
   if not frame.region(window.size).has(cell) { return }
-  prove every k in 0..window.size { window[k] +% window[k] == window[k] <<% 1 }
-  unfold frame.shows(beside, cell)
-  unfold frame.shows(window, cell.neighbor(:east))
-  unfold frame.shows(window, cell.neighbor(:south_east))
-  unfold frame.shows(window, cell.neighbor(:south_west))
-  unfold frame.shows(window, cell.neighbor(:west))
-  unfold frame.shows(window, cell.neighbor(:north_west))
-  unfold frame.shows(window, cell.neighbor(:north_east))
-  cases cell.row & 1
 }
 
 pub proof fn zeros_show_nothing(frame: Frame, window: [u32]) {
   require every bits in window { bits == 0 }
-  claim every cell: Cell { not frame.shows(window, cell) } by { unfold frame.shows(window, cell) }
+  claim every cell: Cell { not frame.shows(window, cell) }
 }
 
 // The part of a row that falls in the western of the two words that it straddles, or the eastern.
@@ -94,7 +81,4 @@ proof fn row_is_split(frame: Frame, window: [u32], band: Int, blocks: [Block; 2]
 
   claim are_in_blocks(frame.left >> 5, frame.top + band * short_rows, blocks, cell)
     == (frame.shows(window, cell) and (cell.row - frame.top) >> 4 == band)
-
-  unfold frame.shows(window, cell)
-  cases cell.column >> 5 == frame.left >> 5, cell.column >> 5 == (frame.left >> 5) + 1
 }

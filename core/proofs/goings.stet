@@ -1,13 +1,6 @@
 // Why a new going has each cell in the right ground and the right slot.
 part of goings
 
-proof fn divides_in_turn(small: Int, middle: Int, large: Int) {
-  require small > 0, middle > 0, large >= 0, middle % small == 0, large % middle == 0
-  claim large % small == 0
-
-  division_is_unique(large, small, (large / middle) * (middle / small), 0)
-}
-
 // Each plane has the cells of its owner's cost.
 spec fn are_planes(layout: Layout, by_cost: Map<Cost, Plane>, owners: [Int], words: [u32]) -> Bool {
   opaque
@@ -41,23 +34,6 @@ proof fn plane_is_added(
   }
 
   claim are_planes(layout, by_cost, with_owner(owners, slot, cost), words)
-
-  unfold are_planes(layout, by_cost, owners, before)
-  planes.same_plane(layout, words, slot * layout.size, by_cost[cost], 0)
-  prove every other in 0..owners.size {
-    if other != slot {
-      every cell: Cell {
-        layout.bit(words, other * layout.size, cell)
-          == layout.bit(before, other * layout.size, cell)
-      }
-    }
-  } by {
-    planes.planes_are_apart(layout.size, min(other, slot), max(other, slot))
-    planes.planes_are_apart(layout.size, other, owners.size)
-    planes.same_plane(layout, words, other * layout.size, before, other * layout.size)
-  }
-
-  unfold are_planes(layout, by_cost, with_owner(owners, slot, cost), words)
 }
 
 // The plane of the ground at an index. The grounds from plane 2 on are the last ones, in order.
@@ -120,10 +96,6 @@ proof fn ground_is_placed(
     new_delays,
     next_slot + Int(ground.delay > 2),
   )
-
-  prove if ground.delay <= 2 and grounds.size > 0 { grounds[grounds.size - 1].delay <= 2 }
-  prove if ground.delay <= 2 { next_slot == 2 }
-  prove (grounds + [ground])[grounds.size] == ground
 }
 
 proof fn prices_match(
@@ -147,25 +119,11 @@ proof fn prices_match(
 
   claim going.has_grounds(layout)
 
-  unfold are_planes(layout, by_cost, owners, going.planes)
   prove every i in 0..going.grounds.size {
     every cell: Cell {
       layout.bit(going.planes, going.grounds[i].offset, cell)
         == costs_at(layout, by_cost, going.grounds[i].cost, cell)
     }
-  } by {
-    prove owners[plane_of(going.grounds, i, next_slot)] == going.grounds[i].cost
-  }
-
-  prove every cell: Cell {
-    (every cost: Cost {
-      (going.price(layout, cell) == cost) == costs_at(layout, by_cost, cost, cell)
-    })
-      and if going.price(layout, cell) != 0 {
-        any ground in going.grounds { ground.cost == going.price(layout, cell) }
-      }
-  } by {
-    unfold going.price(layout, cell)
   }
 }
 
@@ -186,16 +144,4 @@ proof fn going_fits(
 
   require going.slotted == going.grounds.size - max(next_slot - slots, 0), going.has_delays()
   claim going.fits(layout)
-
-  unfold are_planes(layout, by_cost, owners, going.planes)
-  prove every i in 0..going.slotted {
-    any slot in 0..slots {
-      going.grounds[i].offset == slot * layout.size and going.grounds[i].delay == going.delays[slot]
-    }
-  } by {
-    prove going.delays[plane_of(going.grounds, i, next_slot)] == going.grounds[i].delay
-  }
-
-  prove going.has_slots(layout)
-  unfold going.fits(layout)
 }

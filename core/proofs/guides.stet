@@ -290,25 +290,11 @@ spec fn Guide.has_cheapest(self) -> Bool {
 proof fn more_points_afford(quest: Quest, steps: Int, points: Int, fewer: Int, more: Int) {
   require quest.affords(steps, points), fewer <= steps, points <= more
   claim quest.affords(fewer, more)
-
-  unfold quest.affords(steps, points)
-  unfold quest.affords(fewer, more)
 }
 
 proof fn steps_add_up(quest: Quest, steps: Int, points: Int, more_steps: Int, more_points: Int) {
   require quest.affords(steps, points), quest.affords(more_steps, more_points)
   claim quest.affords(steps + more_steps, points + more_points)
-
-  unfold quest.affords(steps, points)
-  unfold quest.affords(more_steps, more_points)
-  unfold quest.affords(steps + more_steps, points + more_points)
-  if quest.going.grounds.first() is some(ground) {
-    quotient_bound(
-      points + more_points,
-      ground.cost,
-      points / ground.cost + more_points / ground.cost,
-    )
-  }
 }
 
 proof fn an_entry_affords_a_step(quest: Quest, cell: Cell) {
@@ -316,9 +302,6 @@ proof fn an_entry_affords_a_step(quest: Quest, cell: Cell) {
   claim quest.affords(1, quest.entry(cell))
 
   going_is_sound(quest.move.board, quest.move.unit.gait)
-  unfold quest.going.fits(quest.move.board.layout)
-  prove every ground in quest.going.grounds { ground.cost >= quest.going.grounds[0].cost }
-  unfold quest.affords(1, quest.entry(cell))
 }
 
 proof fn settled_stays_settled(
@@ -333,13 +316,6 @@ proof fn settled_stays_settled(
     if is_settled(quest, spots, places, cell, cost) {
       is_settled(quest, spots, places, cell, dearer)
     }
-  } by {
-    unfold is_settled(quest, spots, places, cell, cost)
-    unfold is_settled(quest, spots, places, cell, dearer)
-    spec steps = steps_between(quest.home(), cell)
-    if quest.is_near(cell, dearer) {
-      more_points_afford(quest, steps, quest.allowance() - dearer, steps, quest.allowance() - cost)
-    }
   }
 }
 
@@ -353,16 +329,6 @@ proof fn neighbors_are_no_nearer(quest: Quest, spot: Spot) {
     spot.leads_too_far(quest, side) or (spare >= 0 and steps <= quest.going.steps_for(spare))
   } by {
     grid.a_step_is_one(quest.home(), spot.cell, side)
-    unfold quest.affords(steps, spare)
-    if spot.fare(quest.going, side) is some(fare) {
-      more_points_afford(
-        quest,
-        steps_between(quest.home(), spot.cell.neighbor(side)),
-        quest.allowance() - spot.cheapest - fare,
-        steps,
-        spare,
-      )
-    }
   }
 }
 
@@ -371,38 +337,6 @@ proof fn the_goal_is_near(guide: Guide) {
   claim guide.places.bounds.surrounds(guide.quest.goal)
     and guide.quest.is_near(guide.quest.goal, 0)
     and guide.quest.affords(0, 0)
-
-  prove steps_between(guide.quest.goal, guide.quest.goal) == 0
-
-  unfold guide.quest.affords(
-    steps_between(guide.quest.home(), guide.quest.goal),
-    guide.quest.allowance(),
-  )
-  unfold guide.quest.affords(0, 0)
-}
-
-proof fn cheapest_starts(blank: Guide, guide: Guide) {
-  spec quest = blank.quest
-
-  require quest.is_valid(), blank.is_blank()
-  require if quest.is_closed(quest.goal) {
-    identical(guide, blank)
-  } else {
-    guide.has_added(blank, quest.goal, 0)
-  }
-
-  claim guide.is_seeking_cheapest(0, no_steps)
-
-  the_goal_is_near(blank)
-  prove are_listed(quest, guide.spots, guide.places)
-  prove every cell: Cell {
-    guide.places.mark(cell) == unseen or is_settled(quest, guide.spots, guide.places, cell, 0)
-  } by {
-    unfold is_settled(quest, guide.spots, guide.places, cell, 0)
-  }
-
-  if guide.spots.size > 0 { far_steps_are_settled(guide, guide.spots[0]) }
-  unfold guide.is_seeking_cheapest(0, no_steps)
 }
 
 proof fn far_steps_are_settled(guide: Guide, spot: Spot) {
@@ -423,7 +357,6 @@ proof fn far_cells_are_settled(guide: Guide, cell: Cell, cost: Int) {
 
   claim is_settled(quest, guide.spots, guide.places, cell, cost)
 
-  unfold is_settled(quest, guide.spots, guide.places, cell, cost)
   if guide.spots.get(guide.places.mark(cell) - first_spot) is some(spot) and spot.cheapest > cost {
     more_points_afford(
       quest,
@@ -442,8 +375,6 @@ proof fn cheapest_is_queued(guide: Guide, level: Int, lead: Lead<Steps>) {
     and spot.is_fresh()
     and guide.places.bounds.surrounds(spot.cell)
     and is_offer(lead, guide.quest.going, guide.quest.allowance(), spot)
-
-  unfold guide.is_seeking_cheapest(level, no_steps)
 }
 
 // The best lead has been taken from the queue, and nothing else has changed.
@@ -529,7 +460,6 @@ proof fn cell_is_listed(before: Guide, guide: Guide, cost: Int, parent: Int, sid
   spec (out, back) = (steps_between(quest.home(), cell), steps_between(quest.goal, cell))
   an_entry_affords_a_step(quest, end.cell)
   grid.a_step_is_one(quest.goal, end.cell, side)
-  steps_add_up(quest, steps_between(quest.goal, end.cell), end.cheapest, 1, end.entry)
   more_points_afford(
     quest,
     steps_between(quest.goal, end.cell) + 1,
@@ -538,12 +468,7 @@ proof fn cell_is_listed(before: Guide, guide: Guide, cost: Int, parent: Int, sid
     cost,
   )
   steps_add_up(quest, out, quest.allowance() - cost, back, cost)
-  unfold quest.affords(out + back, quest.allowance())
-  prove guide.places.bounds.surrounds(cell)
-  prove every i in 0..before.spots.size { guide.spots[i] == before.spots[i] }
   prove every i in 1..guide.spots.size { has_parent(quest, guide.spots, i) } by {
-    unfold has_parent(quest, guide.spots, i)
-    unfold has_parent(quest, before.spots, i)
     prove guide.spots[parent] == end
   }
 }
@@ -684,7 +609,6 @@ proof fn a_way_leads_home(guide: Guide, index: Int, points: Int) {
   decreases points
 
   if spot.cell == quest.home() { return }
-  unfold move.reaches(spot.cell, points)
   prove every side: Direction {
     if move.step_into(spot.cell, side) is some(cost)
         and move.reaches(spot.cell.neighbor(side), points - cost) {
@@ -711,7 +635,6 @@ proof fn a_way_is_found(guide: Guide) {
 
   claim guide.index_of(quest.home()) >= 0
 
-  unfold move.reaches(quest.goal, quest.allowance())
   rules.steps_in_planes(move, quest.goal)
   a_way_leads_home(guide, 0, quest.allowance())
 }
@@ -747,9 +670,6 @@ proof fn parents_are_kept(quest: Quest, before: [Spot], spots: [Spot]) {
 
   claim every i in 0..spots.size {
     if has_parent(quest, before, i) { has_parent(quest, spots, i) }
-  } by {
-    unfold has_parent(quest, before, i)
-    unfold has_parent(quest, spots, i)
   }
 }
 
@@ -864,8 +784,6 @@ proof fn safest_starts(noted: Guide, guide: Guide, is_found: [Bool]) {
   }
 
   claim guide.is_seeking_safest(is_found, Totals { exposure: 0, cost: 0 }, no_steps)
-
-  unfold guide.is_seeking_safest(is_found, Totals { exposure: 0, cost: 0 }, no_steps)
 }
 
 proof fn safest_is_known(guide: Guide, is_found: [Bool], level: Totals, pending: Steps) {
@@ -879,8 +797,6 @@ proof fn safest_is_known(guide: Guide, is_found: [Bool], level: Totals, pending:
   claim every lead: Lead<Steps> {
     if guide.leads.holds(lead) { lead.item.spot < guide.spots.size and lead.item.sides < 64 }
   }
-
-  unfold guide.is_seeking_safest(is_found, level, pending)
 }
 
 proof fn safest_is_taken(
@@ -973,7 +889,6 @@ proof fn safest_is_found(
     and guide.are_unfound(is_found, end, sides)
 
   spec left = Steps { ..pending, sides }
-  unfold before.is_seeking_safest(was_found, level, pending)
   prove not was_found[first_spot + index]
   spots_are_kept(before, guide)
   prove every other: Direction { other == side or end.neighbor(other) != end.neighbor(side) }
@@ -1026,15 +941,11 @@ proof fn safest_ends(noted: Guide, before: Guide, guide: Guide, is_found: [Bool]
   require identical(guide, Guide { ..before, leads: guide.leads })
   claim guide.leads_on()
 
-  unfold before.is_seeking_safest(is_found, level, no_steps)
   prove every i in 0..before.spots.size { is_found[first_spot + i] } by {
     spot_is_found(before, is_found, i)
   }
 
-  prove guide.has_all_ways() by {
-    unfold noted.has_all_ways()
-    unfold guide.has_all_ways()
-  }
+  prove guide.has_all_ways()
 
   prove every i, spot in guide.spots {
     every side: Direction {
@@ -1048,8 +959,6 @@ proof fn safest_ends(noted: Guide, before: Guide, guide: Guide, is_found: [Bool]
     fares_are_steps(guide.quest, spot)
     prove is_found[first_spot + i] and before.is_relaxed(is_found, spot, side)
   }
-
-  unfold guide.is_consistent()
 }
 
 pub proof fn a_new_guide_is_valid(guide: Guide) {
@@ -1057,6 +966,4 @@ pub proof fn a_new_guide_is_valid(guide: Guide) {
   claim guide.quest.move.unit.gait < guide.quest.move.board.goings.size
   claim identical(guide.quest.going, guide.quest.move.board.goings[guide.quest.move.unit.gait])
   claim every spot in guide.spots { guide.quest.move.board.has(spot.cell) }
-
-  unfold guide.knows_cheapest()
 }

@@ -55,7 +55,6 @@ pub proof fn no_ford_is_due(view: View, spent: Int) {
   claim every wave: Int {
     every cell: Cell { view.is_ford(spent, wave, cell, false) }
   } by {
-    unfold view.is_ford(spent, wave, cell, false)
     if wave - view.going.toll < spent {
       inland_steps_are_dry(view, spent - 1, wave - view.going.toll)
     }
@@ -70,8 +69,6 @@ pub proof fn fords_move_on(view: View, spent: Size, span: Int) {
   claim toll < span or toll >= view.waves()
   claim every cell: Cell {
     view.is_ford(spent + 1, spent + toll, cell, view.touches(spent, cell))
-  } by {
-    unfold view.is_ford(spent + 1, spent + toll, cell, view.touches(spent, cell))
   }
 
   claim every cell: Cell {
@@ -81,9 +78,6 @@ pub proof fn fords_move_on(view: View, spent: Size, span: Int) {
           and view.is_ford(spent + 1, spent + span, cell, is_set)
       }
     }
-  } by {
-    unfold view.is_ford(spent, spent, cell, is_set)
-    unfold view.is_ford(spent + 1, spent + span, cell, is_set)
   }
 
   claim every wave: Int {
@@ -95,12 +89,8 @@ pub proof fn fords_move_on(view: View, spent: Size, span: Int) {
         }
       }
     }
-  } by {
-    unfold view.is_ford(spent, wave, cell, is_set)
-    unfold view.is_ford(spent + 1, wave, cell, is_set)
   }
 
-  grounds_make_a_wave(view, spent)
   borders_have_fords(view, spent)
   borders_grow(view, spent - toll, spent + span - toll)
 }
@@ -110,13 +100,9 @@ pub proof fn untouched_cells_are_clear(view: View, last: Int, cell: Cell) {
   require not view.touches(last, cell)
   claim every wave: Int {
     if view.borders(wave, cell) { wave > last }
-  } by {
-    borders_are_touched(view, wave, last, cell)
   }
 
   claim every wave: Int { view.is_ford(last + 1, wave, cell, false) } by {
-    unfold view.is_ford(last + 1, wave, cell, false)
-    borders_have_fords(view, wave - view.going.toll)
     if wave - view.going.toll <= last { borders_grow(view, wave - view.going.toll, last) }
   }
 }

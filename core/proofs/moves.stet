@@ -18,10 +18,7 @@ pub proof fn step_is_allowed(move: Move, start: Cell, direction: Direction) {
           move.board.charge(move.unit.gait, start, direction)
         }
 
-  grid.steps_lead_back(start, direction)
   going_is_sound(move.board, move.unit.gait)
-  unfold move.step_into(end, side)
-  unfold move.board.charge(move.unit.gait, start, direction)
 }
 
 pub proof fn steps_keep_off_enemies(move: Move) {
@@ -33,8 +30,6 @@ pub proof fn steps_keep_off_enemies(move: Move) {
             or not is_zone(move.units, move.unit.side, cell.neighbor(side)))
       }
     }
-  } by {
-    unfold move.step_into(cell, side)
   }
 }
 
@@ -44,7 +39,6 @@ pub proof fn more_points_reach(move: Move, cell: Cell, points: Int, more: Int) {
   decreases points
 
   unfold move.reaches(cell, points)
-  unfold move.reaches(cell, more)
   prove every side: Direction {
     if move.step_into(cell, side) is some(cost)
         and move.reaches(cell.neighbor(side), points - cost) {
@@ -78,8 +72,6 @@ pub proof fn steps_in_planes(move: Move, cell: Cell) {
           }
   } by {
     grid.steps_lead_back(cell, side)
-    unfold move.step_into(cell, side)
-    unfold board.charge(move.unit.gait, cell.neighbor(side), side.opposite())
   }
 
   claim every side: Direction {
@@ -106,12 +98,7 @@ pub proof fn steps_cost_at_least(move: Move, cheapest: Int) {
     every side: Direction {
       if move.step_into(cell, side) is some(cost) { cost >= cheapest }
     }
-  } by {
-    steps_in_planes(move, cell)
   }
-
-  going_is_sound(move.board, move.unit.gait)
-  unfold move.board.goings[move.unit.gait].fits(move.board.layout)
 }
 
 pub proof fn reach_is_limited(move: Move, cheapest: Int, cell: Cell, points: Int) {
@@ -139,15 +126,8 @@ pub proof fn stops_are_near_in_waves(move: Move, going: Going, waves: Int, cell:
   require move.counts_in(going, waves), move.can_stop(cell)
   claim steps_between(move.unit.cell, cell) * going.least_delay <= waves
 
-  going_is_sound(move.board, move.unit.gait)
-  unfold going.fits(move.board.layout)
   if cell != move.unit.cell {
     reach_is_limited(move, going.least_delay * going.scale, cell, move.unit.allowance)
-    quotient_bound(
-      move.unit.allowance,
-      going.scale,
-      steps_between(move.unit.cell, cell) * going.least_delay,
-    )
   }
 }
 
@@ -157,12 +137,8 @@ pub proof fn reach_is_near(move: Move, cell: Cell, points: Int) {
   spec going = move.board.goings[move.unit.gait]
   claim steps_between(move.unit.cell, cell) <= going.steps_for(points) <= points
 
-  going_is_sound(move.board, move.unit.gait)
-  unfold going.fits(move.board.layout)
   spec cheapest = if going.grounds.first() is some(ground) { ground.cost } else { points + 1 }
-  prove every ground in going.grounds { ground.cost >= cheapest }
   reach_is_limited(move, cheapest, cell, points)
-  quotient_bound(points, cheapest, steps_between(move.unit.cell, cell))
 }
 
 pub proof fn strikes_are_near(move: Move, cell: Cell) {
@@ -175,7 +151,6 @@ pub proof fn strikes_are_near(move: Move, cell: Cell) {
     max((cell.column - home.column).abs(), (cell.row - home.row).abs()) <= steps + attack.max_range
   }
 
-  unfold move.can_strike(cell)
   prove every stop: Cell {
     if move.can_stop(stop) { steps_between(home, stop) <= steps }
   } by {
@@ -189,9 +164,6 @@ pub proof fn one_more_striker(board: Board, units: [Unit], listed: [Unit], at: I
     strikers(board, units, listed[..at + 1], side, cell)
       == strikers(board, units, listed[..at], side, cell)
         + Int(listed[at].side != side and Move { board, units, unit: listed[at] }.can_strike(cell))
-  } by {
-    unfold strikers(board, units, listed[..at + 1], side, cell)
-    unfold strikers(board, units, listed[..at], side, cell)
   }
 }
 
@@ -202,10 +174,6 @@ pub proof fn the_mover_is_no_striker(move: Move, cell: Cell) {
   require every unit in move.units { unit.cell != move.unit.cell or unit.side == move.unit.side }
 
   claim strikers(move.board, rest, move.units, move.unit.side, cell) == move.risk(cell)
-
-  unfold move.risk(cell)
-  unfold strikers(move.board, rest, move.units, move.unit.side, cell)
-  unfold strikers(move.board, rest, rest, move.unit.side, cell)
 }
 
 // Running totals that grow by each cell's risk end with the exposure.
@@ -225,7 +193,6 @@ pub proof fn ways_reach(move: Move, cell: Cell, budget: Budget) {
   decreases budget.points
 
   unfold move.gets_to(cell, budget)
-  unfold move.reaches(cell, budget.points)
   prove every side: Direction {
     if move.step_into(cell, side) is some(cost)
         and move.gets_to(cell.neighbor(side), move.before(cell, cost, budget)) {
@@ -244,7 +211,6 @@ pub proof fn what_is_reached_has_a_way(move: Move, cell: Cell, budget: Budget) {
   claim move.gets_to(cell, budget)
   decreases budget.points
 
-  unfold move.gets_to(cell, budget)
   unfold move.reaches(cell, budget.points)
   prove every side: Direction {
     if move.step_into(cell, side) is some(cost)

@@ -38,7 +38,6 @@ proof fn digits_match(layout: Layout, words: [u32], cell: Cell, number: Int, dig
 
   claim low_digits(layout, words, cell, digits) == low_part(number, digits)
 
-  unfold low_digits(layout, words, cell, digits)
   if digits > 0 {
     digits_match(layout, words, cell, number, digits - 1)
     low_part_grows(number, digits - 1)
@@ -56,7 +55,6 @@ proof fn digit_is_kept(layout: Layout, words: [u32], cell: Cell, digits: Int, di
   claim has_digit(low_digits(layout, words, cell, digits), digit)
     == layout.bit(words, digit * layout.size, cell)
 
-  unfold low_digits(layout, words, cell, digits)
   top_digit_is_apart(low_digits(layout, words, cell, digits - 1), digits - 1, digit)
   if digit < digits - 1 { digit_is_kept(layout, words, cell, digits - 1, digit) }
 }
@@ -70,9 +68,7 @@ pub proof fn planes_are_digits(numbers: Numbers, cell: Cell) {
     digit_is_kept(numbers.layout, numbers.words, cell, 63, digit)
   }
 
-  claim numbers.value(cell) == low_digits(numbers.layout, numbers.words, cell, numbers.digits) by {
-    no_more_digits(numbers.layout, numbers.words, cell, numbers.digits, 63)
-  }
+  claim numbers.value(cell) == low_digits(numbers.layout, numbers.words, cell, numbers.digits)
 }
 
 proof fn no_more_digits(layout: Layout, words: [u32], cell: Cell, digits: Int, more: Int) {
@@ -80,24 +76,7 @@ proof fn no_more_digits(layout: Layout, words: [u32], cell: Cell, digits: Int, m
   claim low_digits(layout, words, cell, more) == low_digits(layout, words, cell, digits)
   decreases more - digits
 
-  if more > digits {
-    unfold low_digits(layout, words, cell, more)
-    unfold layout.bit(words, (more - 1) * layout.size, cell)
-    planes.planes_are_apart(layout.size, digits - 1, more - 1)
-    no_more_digits(layout, words, cell, digits, more - 1)
-  }
-}
-
-proof fn same_digits(layout: Layout, a: [u32], b: [u32], cell: Cell, digits: Int) {
-  require every digit in 0..digits {
-    layout.bit(a, digit * layout.size, cell) == layout.bit(b, digit * layout.size, cell)
-  }
-
-  claim low_digits(layout, a, cell, digits) == low_digits(layout, b, cell, digits)
-
-  unfold low_digits(layout, a, cell, digits)
-  unfold low_digits(layout, b, cell, digits)
-  if digits > 0 { same_digits(layout, a, b, cell, digits - 1) }
+  if more > digits { no_more_digits(layout, words, cell, digits, more - 1) }
 }
 
 // The two lists differ in one plane at most.
@@ -105,21 +84,6 @@ spec fn differ_at(layout: Layout, a: [u32], b: [u32], digit: Int) -> Bool {
   a.size == b.size and every i in 0..a.size {
     a[i] == b[i] or digit * layout.size <= i < digit * layout.size + layout.size
   }
-}
-
-proof fn other_digit_is_kept(
-  layout: Layout,
-  a: [u32],
-  b: [u32],
-  digit: Int,
-  other: Int,
-  cell: Cell,
-) {
-  require differ_at(layout, a, b, digit), other != digit
-  claim layout.bit(a, other * layout.size, cell) == layout.bit(b, other * layout.size, cell)
-
-  planes.planes_are_apart(layout.size, min(digit, other), max(digit, other))
-  planes.same_plane(layout, a, other * layout.size, b, other * layout.size)
 }
 
 proof fn one_digit_changes(
@@ -141,10 +105,7 @@ proof fn one_digit_changes(
 
   unfold low_digits(layout, a, cell, digits)
   unfold low_digits(layout, b, cell, digits)
-  if digits > 0 {
-    one_digit_changes(layout, a, b, digit, cell, digits - 1)
-    if digit != digits - 1 { other_digit_is_kept(layout, a, b, digit, digits - 1, cell) }
-  }
+  if digits > 0 { one_digit_changes(layout, a, b, digit, cell, digits - 1) }
 }
 
 // A cell's lowest digits have been replaced with a number's.
@@ -189,32 +150,6 @@ proof fn digit_is_written(
   }
 
   claim is_written(layout, before, words, cell, number, digit + 1)
-
-  prove differ_at(layout, last, words, digit)
-  prove every other: Cell {
-    every kept in 0..63 {
-      if kept != digit {
-        layout.bit(words, kept * layout.size, other) == layout.bit(last, kept * layout.size, other)
-      }
-    }
-  } by {
-    other_digit_is_kept(layout, last, words, digit, kept, other)
-  }
-
-  prove every other: Cell {
-    layout.bit(words, digit * layout.size, other)
-      == if other == cell {
-        has_digit(number, digit)
-      } else {
-        layout.bit(last, digit * layout.size, other)
-      }
-  } by {
-    unfold layout.bit(words, digit * layout.size, other)
-    unfold layout.bit(last, digit * layout.size, other)
-    if layout.covers(other) and layout.word_of(other) == layout.word_of(cell) {
-      planes.cells_are_apart(layout, cell, other)
-    }
-  }
 }
 
 proof fn number_is_written(
@@ -233,8 +168,6 @@ proof fn number_is_written(
   claim every other: Cell {
     low_digits(layout, words, other, 63)
       == if other == cell { number } else { low_digits(layout, before, other, 63) }
-  } by {
-    if other != cell { same_digits(layout, before, words, other, 63) }
   }
 
   digits_match(layout, words, cell, number, digits)
@@ -265,8 +198,6 @@ proof fn word_is_added(
       == low_digits(layout, before, cell, 63) + weight(layout.in_word(index, added, cell), digit)
   } by {
     one_digit_changes(layout, before, words, digit, cell, 63)
-    unfold layout.bit(words, digit * layout.size, cell)
-    unfold layout.bit(before, digit * layout.size, cell)
   }
 }
 
@@ -312,8 +243,6 @@ proof fn block_is_added(
       == low_digits(layout, before, cell, 63) + weight(in_block(layout, index, added, cell), digit)
   } by {
     one_digit_changes(layout, before, words, digit, cell, 63)
-    unfold layout.bit(words, digit * layout.size, cell)
-    unfold layout.bit(before, digit * layout.size, cell)
   }
 }
 
@@ -355,15 +284,6 @@ proof fn digit_is_compared(
   )
 
   low_part_grows(least, digit)
-  prove every cell: Cell {
-    if layout.is_at(index, cell) {
-      low_digits(layout, words, cell, digit + 1)
-        == low_digits(layout, words, cell, digit) + weight(has_bit32(word, cell.column & 31), digit)
-    }
-  } by {
-    unfold low_digits(layout, words, cell, digit + 1)
-    unfold layout.bit(words, digit * layout.size, cell)
-  }
 }
 
 // Two numbers that the planes have room for are equal if all their digits are.
@@ -377,7 +297,6 @@ pub proof fn digits_decide(numbers: Numbers, cell: Cell, number: Int) {
 
   planes_are_digits(numbers, cell)
   digits_match(numbers.layout, numbers.words, cell, number, numbers.digits)
-  fits_digits(number, numbers.digits)
 }
 
 pub proof fn plane_is_apart(numbers: Numbers, digit: Int) {
@@ -390,13 +309,4 @@ pub proof fn plane_is_apart(numbers: Numbers, digit: Int) {
     layout.bit(words[digit * layout.size..][..layout.size], 0, cell)
       == layout.bit(words, digit * layout.size, cell)
   }
-
-  planes.planes_are_apart(layout.size, digit, numbers.digits)
-  planes.same_plane(
-    layout,
-    words[digit * layout.size..][..layout.size],
-    0,
-    words,
-    digit * layout.size,
-  )
 }

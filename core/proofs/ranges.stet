@@ -1,15 +1,6 @@
 // Why growing rings, and then a disc, gives just the cells that are in range.
 part of ranges
 
-proof fn a_range_is_added(bits: u64, least: Int, most: Int) {
-  require 0 <= least <= far, 0 <= most <= far
-
-  spec added = (u64.max_value() <<% least) & (u64.max_value() >> (far - most))
-  claim every distance in 0..64 {
-    has_bit(bits | added, distance) == (has_bit(bits, distance) or least <= distance <= most)
-  } by bits
-}
-
 // A cell of the region is within some distance of a stop.
 spec fn is_near(move: Move, region: Region, limit: Int, cell: Cell) -> Bool {
   opaque
@@ -29,23 +20,15 @@ proof fn sides_close(move: Move, region: Region, distance: Int) {
   claim every cell: Cell {
     is_on_sides(move, region, 6, distance, cell)
       == (region.has(cell) and move.has_ring(distance, cell))
-  } by {
-    if region.has(cell) { rules.ring_has_six_sides(move, region, distance, cell) }
   }
 }
 
 pub proof fn rings_start(ranges: Ranges, move: Move, region: Region) {
   require move.stays_in(region)
-  claim every cell: Cell { is_near(move, region, 0, cell) == move.can_stop(cell) } by {
-    unfold is_near(move, region, 0, cell)
-    rules.the_first_ring(move, cell)
-  }
+  claim every cell: Cell { is_near(move, region, 0, cell) == move.can_stop(cell) }
 
   claim every cell: Cell {
     ranges.hit(move, region, 0, cell) == (move.can_stop(cell) and ranges.reach(0))
-  } by {
-    unfold ranges.hit(move, region, 0, cell)
-    rules.the_first_ring(move, cell)
   }
 }
 
@@ -57,9 +40,6 @@ pub proof fn hits_end(ranges: Ranges, move: Move, region: Region, longest: Int) 
 
   claim every cell: Cell {
     ranges.hit(move, region, far, cell) == ranges.hit(move, region, longest, cell)
-  } by {
-    unfold ranges.hit(move, region, far, cell)
-    unfold ranges.hit(move, region, longest, cell)
   }
 }
 
@@ -68,25 +48,16 @@ proof fn one_more_ring(ranges: Ranges, move: Move, region: Region, limit: Int) {
   claim every cell: Cell {
     is_near(move, region, limit + 1, cell)
       == (is_near(move, region, limit, cell) or region.has(cell) and move.has_ring(limit + 1, cell))
-  } by {
-    unfold is_near(move, region, limit + 1, cell)
-    unfold is_near(move, region, limit, cell)
   }
 
   claim every cell: Cell {
     ranges.hit(move, region, limit + 1, cell)
       == (ranges.hit(move, region, limit, cell)
         or region.has(cell) and move.has_ring(limit + 1, cell) and ranges.reach(limit + 1))
-  } by {
-    unfold ranges.hit(move, region, limit + 1, cell)
-    unfold ranges.hit(move, region, limit, cell)
   }
 
   claim every cell: Cell {
     if ranges.hit(move, region, limit, cell) { is_near(move, region, limit, cell) }
-  } by {
-    unfold ranges.hit(move, region, limit, cell)
-    unfold is_near(move, region, limit, cell)
   }
 }
 
@@ -121,18 +92,9 @@ proof fn stops_are_beside(move: Move, region: Region, cell: Cell) {
   require move.stays_in(region), region.has(cell)
   claim move.has_ring(1, cell) == any side: Direction { move.can_stop(cell.neighbor(side)) }
 
-  rules.a_ring_is_beside_the_last(move, region, 0, cell)
-  prove every side: Direction {
-    move.has_ring(0, cell.neighbor(side)) == move.can_stop(cell.neighbor(side))
-  } by {
-    rules.the_first_ring(move, cell.neighbor(side))
-  }
-
   prove every side: Direction {
     if move.can_stop(cell.neighbor(side)) { move.has_ring(1, cell) }
   } by {
-    unfold move.has_ring(1, cell)
-    unfold grid.steps_between(cell.neighbor(side), cell)
     prove grid.steps_between(cell.neighbor(side), cell) == 1
   }
 }
@@ -163,21 +125,11 @@ proof fn disc_reaches(move: Move, region: Region, limit: Int, cell: Cell) {
     == (is_near(move, region, limit, cell)
       or any side: Direction { is_near(move, region, limit, cell.neighbor(side)) })
 
-  unfold is_near(move, region, limit + 1, cell)
-  unfold is_near(move, region, limit, cell)
   rules.a_ring_is_beside_the_last(move, region, limit, cell)
-  prove every side: Direction {
-    if region.has(cell.neighbor(side)) and move.has_ring(limit, cell.neighbor(side)) {
-      is_near(move, region, limit, cell.neighbor(side))
-    }
-  } by {
-    unfold is_near(move, region, limit, cell.neighbor(side))
-  }
 
   prove every side: Direction {
     if is_near(move, region, limit, cell.neighbor(side)) { is_near(move, region, limit + 1, cell) }
   } by {
-    unfold is_near(move, region, limit, cell.neighbor(side))
     prove every distance in 0..=limit {
       if move.has_ring(distance, cell.neighbor(side)) { is_near(move, region, limit + 1, cell) }
     } by {

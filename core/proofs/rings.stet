@@ -29,19 +29,6 @@ spec fn is_on_side(origin: Cell, cell: Cell, side: Direction, distance: Int) -> 
   }
 }
 
-proof fn sides_make_a_ring(origin: Cell, cell: Cell, distance: Int) {
-  claim (steps_between(origin, cell) == distance)
-    == any side: Direction { is_on_side(origin, cell, side, distance) }
-
-  unfold steps_between(origin, cell)
-  unfold is_on_side(origin, cell, :east, distance)
-  unfold is_on_side(origin, cell, :south_east, distance)
-  unfold is_on_side(origin, cell, :south_west, distance)
-  unfold is_on_side(origin, cell, :west, distance)
-  unfold is_on_side(origin, cell, :north_west, distance)
-  unfold is_on_side(origin, cell, :north_east, distance)
-}
-
 // One of the two ways back toward the origin stays in any rectangle that has both ends.
 proof fn side_grows(region: Region, origin: Cell, cell: Cell, side: Direction, distance: Int) {
   require region.has(origin), region.has(cell), distance >= 0
@@ -49,14 +36,8 @@ proof fn side_grows(region: Region, origin: Cell, cell: Cell, side: Direction, d
   spec (first, second) =
     (cell.neighbor(side.opposite()), cell.neighbor(side.clockwise().opposite()))
   claim is_on_side(origin, cell, side, distance + 1)
-      == (region.has(first) and is_on_side(origin, first, side, distance)
-        or region.has(second) and is_on_side(origin, second, side, distance)) by {
-    cases side
-  }
-
-  unfold is_on_side(origin, cell, side, distance + 1)
-  unfold is_on_side(origin, first, side, distance)
-  unfold is_on_side(origin, second, side, distance)
+    == (region.has(first) and is_on_side(origin, first, side, distance)
+      or region.has(second) and is_on_side(origin, second, side, distance))
 }
 
 pub spec fn Move.has_side(
@@ -85,14 +66,6 @@ pub proof fn sides_start(move: Move, region: Region) {
   require move.stays_in(region)
   claim every side: Direction {
     every cell: Cell { move.has_side(region, side, 0, cell) == move.can_stop(cell) }
-  } by {
-    unfold move.has_side(region, side, 0, cell)
-    unfold is_on_side(cell, cell, side, 0)
-    prove every stop: Cell {
-      if is_on_side(stop, cell, side, 0) { stop == cell }
-    } by {
-      sides_make_a_ring(stop, cell, 0)
-    }
   }
 }
 
@@ -126,10 +99,6 @@ proof fn side_reaches(move: Move, region: Region, side: Direction, distance: Int
   } by {
     side_grows(region, stop, cell, side, distance)
   }
-
-  unfold move.has_side(region, side, distance + 1, cell)
-  unfold move.has_side(region, side, distance, first)
-  unfold move.has_side(region, side, distance, second)
 }
 
 pub proof fn an_empty_side_stays_empty(
@@ -158,28 +127,7 @@ pub proof fn ring_has_six_sides(move: Move, region: Region, distance: Int, cell:
   prove every stop: Cell {
     (steps_between(stop, cell) == distance)
       == any side: Direction { is_on_side(stop, cell, side, distance) }
-  } by {
-    sides_make_a_ring(stop, cell, distance)
   }
-
-  prove every side: Direction {
-    if move.has_side(region, side, distance, cell) { move.has_ring(distance, cell) }
-  } by {
-    unfold move.has_side(region, side, distance, cell)
-    unfold move.has_ring(distance, cell)
-  }
-
-  prove every stop: Cell {
-    every side: Direction {
-      if move.can_stop(stop) and is_on_side(stop, cell, side, distance) {
-        move.has_side(region, side, distance, cell)
-      }
-    }
-  } by {
-    unfold move.has_side(region, side, distance, cell)
-  }
-
-  unfold move.has_ring(distance, cell)
 }
 
 pub proof fn strikes_are_rings(move: Move, cell: Cell) {
@@ -187,28 +135,10 @@ pub proof fn strikes_are_rings(move: Move, cell: Cell) {
     == (move.board.has(cell) and any distance: Size {
       move.has_ring(distance, cell) and is_in_range(move.unit, distance)
     })
-
-  unfold move.can_strike(cell)
-  prove every stop: Cell {
-    if move.can_stop(stop) { move.has_ring(steps_between(stop, cell), cell) }
-  } by {
-    unfold move.has_ring(steps_between(stop, cell), cell)
-  }
-
-  prove every distance: Size {
-    if move.board.has(cell) and move.has_ring(distance, cell) and is_in_range(move.unit, distance) {
-      move.can_strike(cell)
-    }
-  } by {
-    unfold move.has_ring(distance, cell)
-  }
 }
 
 pub proof fn the_first_ring(move: Move, cell: Cell) {
   claim move.has_ring(0, cell) == move.can_stop(cell)
-
-  unfold move.has_ring(0, cell)
-  prove steps_between(cell, cell) == 0
 }
 
 pub proof fn a_ring_is_beside_the_last(move: Move, region: Region, distance: Int, cell: Cell) {
@@ -227,11 +157,7 @@ pub proof fn a_ring_is_beside_the_last(move: Move, region: Region, distance: Int
       }
     }
   } by {
-    spec (first, second) =
-      (cell.neighbor(side.opposite()), cell.neighbor(side.clockwise().opposite()))
     side_reaches(move, region, side, distance, cell)
-    if region.has(first) { ring_has_six_sides(move, region, distance, first) }
-    if region.has(second) { ring_has_six_sides(move, region, distance, second) }
   }
 }
 
@@ -240,16 +166,4 @@ pub proof fn a_neighbor_is_a_ring_away(move: Move, distance: Int, cell: Cell, si
   claim move.has_ring(distance - 1, cell)
     or move.has_ring(distance, cell)
     or move.has_ring(distance + 1, cell)
-
-  unfold move.has_ring(distance, cell.neighbor(side))
-  prove every stop: Cell {
-    if move.can_stop(stop) and steps_between(stop, cell.neighbor(side)) == distance {
-      move.has_ring(distance - 1, cell)
-        or move.has_ring(distance, cell)
-        or move.has_ring(distance + 1, cell)
-    }
-  } by {
-    grid.a_step_is_one(stop, cell, side)
-    unfold move.has_ring(steps_between(stop, cell), cell)
-  }
 }

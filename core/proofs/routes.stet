@@ -173,31 +173,6 @@ proof fn more_is_done(done: [Trail], cell: Cell, budget: Budget, longer: [Trail]
     budget.exposure <= larger.exposure,
     budget.points <= larger.points
   claim is_done(longer, cell, larger)
-
-  unfold is_done(done, cell, budget)
-  prove every i in 0..done.size { longer[i] == done[i] }
-  unfold is_done(longer, cell, larger)
-}
-
-proof fn search_starts(trip: Trip, guide: Guide, search: Search) {
-  spec first = Lead<Size> { totals: Totals { exposure: 0, cost: 0 }, item: 0 }
-
-  require trip.is_guided(guide),
-    trip.are_legal(search.trails),
-    search.done.size == 0,
-    search.level == 0
-  require search.leads.holds(first),
-    every lead: Lead<Size> {
-      if search.leads.holds(lead) { lead == first }
-    }
-
-  require search.followed.size == guide.spots.size,
-    every cost in search.followed { cost > trip.unit.allowance }
-
-  claim trip.is_under_way(guide, search)
-
-  unfold is_open(search.trails, search.leads, trip.unit.cell, Budget { exposure: 0, points: 0 })
-  unfold trip.is_under_way(guide, search)
 }
 
 // A step never makes the best totals that a trail could end with any better.
@@ -212,9 +187,6 @@ proof fn steps_are_no_better(trip: Trip, guide: Guide, start: Cell, direction: D
       and guide.spots.get(guide.index_of(cell)) is some(next) {
     here.safest.is_within(next.safest.exposure + next.threat, next.safest.cost + cost)
   }
-
-  grid.steps_lead_back(start, direction)
-  unfold guide.is_consistent()
 }
 
 proof fn trail_is_added(
@@ -251,15 +223,9 @@ proof fn trail_is_added(
     every other: Budget {
       if is_open(old_trails, old_leads, cell, other) { is_open(trails, leads, cell, other) }
     }
-  } by {
-    unfold is_open(old_trails, old_leads, cell, other)
-    unfold is_open(trails, leads, cell, other)
   }
 
   steps_are_no_better(trip, guide, previous.cell, direction)
-  prove trip.extends(trail, previous)
-  prove trip.are_legal(trails)
-  unfold is_open(trails, leads, trail.cell, budget)
 }
 
 // The best lead has been taken from the queue.
@@ -305,13 +271,7 @@ proof fn search_goes_on(
 
   claim trip.is_under_way(guide, next)
 
-  spec own = Budget { exposure: trail.totals.exposure, points: trail.totals.cost }
-  unfold trip.is_under_way(guide, search)
-  prove least_exposure(next.level, guide.spots[here]) == trail.totals.exposure
-    and search.level <= next.level
-  prove search.done.is_prefix_of(next.done)
   records_are_kept(trip, guide, search, trail, next)
-  more_is_done(next.done, trail.cell, Budget { ..own, points: next.followed[here] }, next.done, own)
   all_stays_covered(search, lead, left, next)
   prove every earlier in search.done { trip.is_followed(guide, next, earlier) } by {
     unfold trip.is_followed(guide, search, earlier)
@@ -336,27 +296,6 @@ proof fn records_are_kept(trip: Trip, guide: Guide, search: Search, trail: Trail
     == if trail.totals.cost < search.followed[here] { search.done + [trail] } else { search.done }
 
   claim trip.has_records(guide, next)
-
-  prove every i, spot in guide.spots {
-    next.followed[i] > trip.unit.allowance or is_done(next.done, spot.cell, Budget {
-      exposure: least_exposure(next.level, spot),
-      points: next.followed[i],
-    })
-  } by {
-    spec budget = Budget { exposure: least_exposure(next.level, spot), points: next.followed[i] }
-    if next.followed[i] == search.followed[i] {
-      more_is_done(
-        search.done,
-        spot.cell,
-        Budget { ..budget, exposure: least_exposure(search.level, spot) },
-        next.done,
-        budget,
-      )
-    } else {
-      prove next.done[search.done.size] == trail
-      unfold is_done(next.done, spot.cell, budget)
-    }
-  }
 }
 
 proof fn all_stays_covered(search: Search, lead: Lead<Size>, left: Leads<Size>, next: Search) {
@@ -373,18 +312,12 @@ proof fn all_stays_covered(search: Search, lead: Lead<Size>, left: Leads<Size>, 
     every budget: Budget {
       if is_done(search.done, cell, budget) { next.covers(cell, budget) }
     }
-  } by {
-    more_is_done(search.done, cell, budget, next.done, budget)
   }
 
   claim every cell: Cell {
     every budget: Budget {
       if is_open(search.trails, search.leads, cell, budget) { next.covers(cell, budget) }
     }
-  } by {
-    if trail.is_within(cell, budget) { more_is_done(next.done, cell, own, next.done, budget) }
-    unfold is_open(search.trails, search.leads, cell, budget)
-    unfold is_open(next.trails, next.leads, cell, budget)
   }
 }
 
@@ -405,7 +338,6 @@ proof fn trail_is_followed(trip: Trip, guide: Guide, search: Search, trail: Trai
   } by {
     spec cell = trail.cell.neighbor(direction)
     steps_are_no_better(trip, guide, trail.cell, direction)
-    prove trip.has_tried(guide, search.followed, search.trails, search.leads, trail, direction)
     if trip.after(guide, trail, direction) is some(budget)
         and search.followed[guide.index_of(cell)] <= budget.points {
       spec index = guide.index_of(cell)
@@ -417,8 +349,6 @@ proof fn trail_is_followed(trip: Trip, guide: Guide, search: Search, trail: Trai
       more_is_done(search.done, cell, record, search.done, budget)
     }
   }
-
-  unfold trip.is_followed(guide, search, trail)
 }
 
 // Some lead could end as well as a way to a spot could.
@@ -430,16 +360,6 @@ spec fn Search.rivals(self, spot: guides.Spot, budget: Budget) -> Bool {
         budget.points + spot.safest.cost,
       )
   }
-}
-
-proof fn open_trails_rival(trip: Trip, guide: Guide, search: Search, cell: Cell, budget: Budget) {
-  require trip.is_guided(guide), trip.is_under_way(guide, search), guide.index_of(cell) >= 0
-  claim if is_open(search.trails, search.leads, cell, budget) {
-    search.rivals(guide.spots[guide.index_of(cell)], budget)
-  }
-
-  unfold trip.is_under_way(guide, search)
-  unfold is_open(search.trails, search.leads, cell, budget)
 }
 
 // Any way to a spot that leaves enough to go on with has been matched, or has a rival in the queue.
@@ -509,11 +429,6 @@ proof fn covered_is_matched(
   require budget.exposure <= larger.exposure, budget.points <= larger.points
   claim is_done(search.done, cell, larger)
     or search.rivals(guide.spots[guide.index_of(cell)], larger)
-
-  open_trails_rival(trip, guide, search, cell, budget)
-  if is_done(search.done, cell, budget) {
-    more_is_done(search.done, cell, budget, search.done, larger)
-  }
 }
 
 proof fn step_is_matched(
@@ -538,17 +453,16 @@ proof fn step_is_matched(
 
   claim is_done(search.done, cell, budget) or search.rivals(spot, budget)
 
-  unfold is_done(search.done, start, earlier)
   trail = search.done.first_where(each => each.is_within(start, earlier)) else return
   spec after = Budget {
     exposure: trail.totals.exposure + spot.threat,
     points: trail.totals.cost + cost,
   }
 
-  prove trip.is_followed(guide, search, trail) by { unfold trip.is_under_way(guide, search) }
+  prove trip.is_followed(guide, search, trail)
   grid.steps_lead_back(cell, side)
   prove trip.after(guide, trail, side.opposite()) == after
-  prove search.covers(cell, after) by { unfold trip.is_followed(guide, search, trail) }
+  prove search.covers(cell, after)
   covered_is_matched(trip, guide, search, cell, after, budget)
 }
 
@@ -563,12 +477,6 @@ proof fn ways_have_rivals(trip: Trip, guide: Guide, search: Search, budget: Budg
   }
 
   ways_are_matched(trip, guide, search, trip.goal, budget)
-  prove every trail in search.done { trail.cell != trip.goal } by {
-    unfold trip.is_under_way(guide, search)
-    unfold trip.is_followed(guide, search, trail)
-  }
-
-  unfold is_done(search.done, trip.goal, budget)
 }
 
 proof fn the_first_to_arrive_is_best(trip: Trip, guide: Guide, search: Search, lead: Lead<Size>) {
@@ -600,19 +508,10 @@ proof fn steps_are_a_way(trip: Trip, route: Route, at: Int) {
     points: route.spent[at],
   })
 
-  spec budget = Budget {
-    exposure: trip.move().exposure(route.cells[..at + 1]),
-    points: route.spent[at],
-  }
-
   if at > 0 {
     steps_are_a_way(trip, route, at - 1)
-    prove budget.exposure
-      == trip.move().exposure(route.cells[..at]) + trip.move().risk(route.cells[at])
     prove trip.is_step(route.cells[at - 1], route.cells[at], route.spent[at] - route.spent[at - 1])
   }
-
-  unfold trip.move().gets_to(route.cells[at], budget)
 }
 
 // A legal route is a way to the goal, within its own totals.
@@ -623,7 +522,6 @@ pub proof fn legal_routes_are_ways(trip: Trip, route: Route) {
   claim trip.move().gets_to(trip.goal, budget) and trip.move().can_stop(trip.goal)
 
   steps_are_a_way(trip, route, route.cells.size - 1)
-  prove route.cells[..route.cells.size] == route.cells
   rules.ways_reach(trip.move(), trip.goal, budget)
   rules.more_points_reach(trip.move(), trip.goal, route.cost, trip.unit.allowance)
 }

@@ -52,9 +52,7 @@ spec fn Task.is_framed(self, layout: Layout, frame: Frame, stops: [u32]) -> Bool
 
 proof fn no_ranges_strike_nothing(task: Task) {
   require task.is_valid(), task.ranges.is_empty()
-  claim every cell: Cell { not answers(task.move, task.question, cell) } by {
-    unfold task.move.can_strike(cell)
-  }
+  claim every cell: Cell { not answers(task.move, task.question, cell) }
 
   prove every attack in task.unit.attacks { task.ranges.reach(min(attack.min_range, ranges.far)) }
 }
@@ -68,7 +66,6 @@ proof fn columns_fit(task: Task, frame: Frame, rows: Int) {
   claim move.has_columns_in(frame.region(rows), margin)
 
   if layout.is_small() { return }
-  prove task.waves < (frame_radius + 1 - margin) * task.going.least_delay
   prove every cell: Cell {
     if move.can_stop(cell) {
       grid.steps_between(task.unit.cell, cell) + margin <= frame_radius
@@ -112,12 +109,7 @@ proof fn hit_is_the_answer(task: Task, region: Region, cell: Cell) {
 
   claim task.ranges.hit(move, region, ranges.far, cell) == answers(move, task.question, cell)
 
-  unfold task.ranges.hit(move, region, ranges.far, cell)
-  if task.question is :stops {
-    rules.the_first_ring(move, cell)
-    ranges.in_place_is_no_distance()
-    return
-  }
+  if task.question is :stops { return }
 
   rules.strikes_are_rings(move, cell)
   prove every distance: Size {
@@ -142,26 +134,4 @@ proof fn ring_is_in_sight(move: Move, region: Region, margin: Int, distance: Int
   require margin < ranges.far
     or (region.right - region.left <= 32 and region.bottom - region.top <= 32)
   claim region.has(cell) and distance < ranges.far
-
-  unfold move.has_ring(distance, cell)
-  prove every stop: Cell {
-    if move.can_stop(stop) and grid.steps_between(stop, cell) == distance {
-      region.has(cell) and distance < ranges.far
-    }
-  } by {
-    unfold grid.steps_between(stop, cell)
-  }
-}
-
-proof fn pieces_are_the_answer(move: Move, question: Question, found: Findings) {
-  require is_answered(move, question, :pieces([]), found), move.board.has(move.unit.cell)
-  claim found is :pieces(pieces)
-    and every cell: Cell { any_holds(pieces, cell) == answers(move, question, cell) }
-
-  :pieces(pieces) = found else return
-  prove every cell: Cell { any_holds(pieces, cell) == answers(move, question, cell) } by {
-    unfold any_holds([], cell)
-    unfold any_holds(pieces, cell)
-    unfold move.can_strike(cell)
-  }
 }

@@ -47,18 +47,12 @@ proof fn band_is_loaded(
     (words[field.west + at + k], words[field.middle + at + k], words[field.east + at + k])
   spec strip = (cell.column >> 5) - (field.left >> 5)
   halves_are_joined(frames.straddled(west, middle, shift), frames.straddled(middle, east, shift))
-  unfold field.marks(loaded[field.tile_at(cell) & 1], cell)
-  unfold field.layout.bit(words, offset, cell)
   prove field.layout.covers(cell)
   prove 0 <= strip <= 2
   prove field.layout.word_of(cell)
-      == cell.row
-        - field.top
-        + if strip == 0 { field.west } else if strip == 1 { field.middle } else { field.east } by {
-    cases strip
-  }
-
-  cases strip
+    == cell.row
+      - field.top
+      + if strip == 0 { field.west } else if strip == 1 { field.middle } else { field.east }
 }
 
 proof fn rows_are_added(field: Field, rows: u64, tile: Tile, index: Int) {
@@ -73,9 +67,6 @@ proof fn rows_are_added(field: Field, rows: u64, tile: Tile, index: Int) {
     if field.marks(tile, cell) and field.tile_at(cell) == index {
       has_bit(added, cell.row - field.top)
     }
-  } by {
-    unfold field.marks(tile, cell)
-    prove has_bit(used_rows(tile), (cell.row - field.top) & 7)
   }
 }
 
@@ -96,10 +87,6 @@ proof fn unfold_beside(
         row_of(above, here, below, ((cell.row - field.top) & 7) + side.rows),
         other.column - field.left,
       ))
-
-  unfold field.marks(above, other)
-  unfold field.marks(here, other)
-  unfold field.marks(below, other)
 }
 
 // The cells of a row that are beside those in it, or in the rows above and below it.
@@ -137,19 +124,13 @@ proof fn neighbors_are_marked(
     == any side: Direction { field.marks_beside(above, here, below, cell, side) }
 
   if not field.region().has(cell) { return }
-  unfold field.marks(beside, cell)
-  unfold_beside(field, above, here, below, cell, :east)
   unfold_beside(field, above, here, below, cell, :south_east)
   unfold_beside(field, above, here, below, cell, :south_west)
-  unfold_beside(field, above, here, below, cell, :west)
   unfold_beside(field, above, here, below, cell, :north_west)
   unfold_beside(field, above, here, below, cell, :north_east)
   spec (column, slant) = (cell.column - field.left, if k % 2 == 0 { -1 } else { 1 })
   spec (upper, lower) = (row_of(above, here, below, k - 1), row_of(above, here, below, k + 1))
   prove k % 2 == cell.row & 1
-  prove has_bit(upper | lower, column) == (has_bit(upper, column) or has_bit(lower, column))
-  prove has_bit(upper | lower, column + slant)
-    == (has_bit(upper, column + slant) or has_bit(lower, column + slant))
   prove field.marks_beside(above, here, below, cell, :east) == has_bit(here[k], column + 1)
   prove field.marks_beside(above, here, below, cell, :west) == has_bit(here[k], column - 1)
   prove field.marks_beside(above, here, below, cell, :north_west)
@@ -163,9 +144,7 @@ proof fn neighbors_are_marked(
 }
 
 pub proof fn no_cells_are_marked(field: Field) {
-  claim every cell: Cell { not field.marks(no_cells, cell) } by {
-    unfold field.marks(no_cells, cell)
-  }
+  claim every cell: Cell { not field.marks(no_cells, cell) }
 }
 
 proof fn a_word_has_a_bit(word: u64) {
@@ -222,7 +201,5 @@ proof fn band_is_split(
     == (field.shows(tiles, cell) and field.tile_at(cell) >> 1 == band)
 
   if not (0 <= k < short_rows and 0 <= strip < 3) { return }
-  prove field.tile_at(cell) == 2 * band + (k >> 3) and (cell.row - field.top) & 7 == k & 7
   row_is_spilled(tiles[2 * band + (k >> 3)][k & 7], shift, strip, cell.column & 31)
-  unfold field.marks(tiles[field.tile_at(cell)], cell)
 }

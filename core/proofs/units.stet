@@ -35,22 +35,8 @@ proof fn bit_is_added(layout: Layout, before: [u32], words: [u32], cell: Cell, b
   claim every other: Cell {
     layout.bit(words, 0, other) == (layout.bit(before, 0, other) or other == cell and bit == 1)
   } by {
-    unfold layout.bit(words, 0, other)
-    unfold layout.bit(before, 0, other)
     if layout.is_at(at, other) { planes.cells_are_apart(layout, cell, other) }
   }
-}
-
-proof fn unit_is_removed(before: Numbers, marks: Numbers, units: [Unit], cell: Cell) {
-  require are_marks(before, units), marks.layout == before.layout
-  require every other: Cell {
-    marks.value(other) == if other == cell { 0 } else { before.value(other) }
-  }
-
-  claim are_marks(marks, others(units, cell))
-
-  unfold are_marks(before, units)
-  unfold are_marks(marks, others(units, cell))
 }
 
 pub proof fn mark_says(occupancy: Occupancy, cell: Cell, side: Size) {
@@ -61,18 +47,11 @@ pub proof fn mark_says(occupancy: Occupancy, cell: Cell, side: Size) {
     == (marks.value(cell) != 0 and marks.value(cell) != mark_of(side))
   claim if is_taken(units, cell) { marks.layout.has(cell) }
 
-  unfold are_marks(marks, units)
-  unfold is_taken(units, cell)
-  unfold is_enemy(units, side, cell)
   numbers.planes_are_digits(marks, cell)
-  prove marks.layout.bit(marks.words, 0 * marks.layout.size, cell)
-    == has_digit(marks.value(cell), 0)
 }
 
 pub proof fn sides_are_known(occupancy: Occupancy) {
-  claim every unit in occupancy.units { occupancy.knows(unit.side) } by {
-    unfold occupancy.knows(unit.side)
-  }
+  claim every unit in occupancy.units { occupancy.knows(unit.side) }
 }
 
 pub proof fn digits_say(occupancy: Occupancy, cell: Cell, side: Size) {
@@ -82,8 +61,6 @@ pub proof fn digits_say(occupancy: Occupancy, cell: Cell, side: Size) {
   }
 
   if not occupancy.knows(side) { return }
-  unfold occupancy.knows(side)
-  unfold are_marks(marks, occupancy.units)
   if occupancy.units.first_where(unit => unit.side == side) is some(unit) {
     numbers.planes_are_digits(marks, unit.cell)
   }
@@ -104,7 +81,6 @@ proof fn digit_is_read(marks: Numbers, cell: Cell, digit: Int) {
     == numbers.low_digits(layout, words, cell, digit)
       | (Int(layout.bit(words[digit * layout.size..][..layout.size], 0, cell)) << digit)
 
-  planes.planes_are_apart(layout.size, digit, marks.digits)
   planes.same_plane(
     layout,
     words[digit * layout.size..][..layout.size],
@@ -112,12 +88,9 @@ proof fn digit_is_read(marks: Numbers, cell: Cell, digit: Int) {
     words,
     digit * layout.size,
   )
-  unfold numbers.low_digits(layout, words, cell, digit + 1)
   numbers.digit_is_added(numbers.low_digits(layout, words, cell, digit), digit)
 }
 
 pub proof fn units_are_on_board(occupancy: Occupancy) {
   claim every unit in occupancy.units { occupancy.marks.layout.has(unit.cell) }
-
-  unfold are_marks(occupancy.marks, occupancy.units)
 }

@@ -94,9 +94,6 @@ pub proof fn a_wave_is_entered(view: View, waves: Int) {
   claim every cell: Cell {
     view.leaves(waves, cell)
       == (cell == view.move.unit.cell or view.enters(waves, cell) and not view.is_blocked(cell))
-  } by {
-    unfold view.leaves(waves, cell)
-    unfold view.borders(waves - view.delay(cell), cell)
   }
 }
 
@@ -105,7 +102,6 @@ pub proof fn waves_grow(view: View, waves: Int, later: Int, cell: Cell) {
   claim view.leaves(later, cell)
   decreases waves
 
-  unfold view.leaves(waves, cell)
   unfold view.leaves(later, cell)
   prove every side: Direction {
     delay = view.delay(cell) + view.toll(cell, side)
@@ -128,33 +124,10 @@ pub proof fn borders_grow(view: View, waves: Int, later: Int) {
 
   claim every cell: Cell {
     if view.touches(waves, cell) { view.touches(later, cell) }
-  } by {
-    unfold view.touches(waves, cell)
-    unfold view.touches(later, cell)
-    prove every side: Direction {
-      if view.leaves(waves, cell.neighbor(side)) { view.leaves(later, cell.neighbor(side)) }
-    } by {
-      waves_grow(view, waves, later, cell.neighbor(side))
-    }
   }
 
   claim every cell: Cell {
     if view.borders(waves, cell) { view.borders(later, cell) }
-  } by {
-    unfold view.borders(waves, cell)
-    unfold view.borders(later, cell)
-    prove every side: Direction {
-      if view.leaves(waves - view.toll(cell, side), cell.neighbor(side)) {
-        view.leaves(later - view.toll(cell, side), cell.neighbor(side))
-      }
-    } by {
-      waves_grow(
-        view,
-        waves - view.toll(cell, side),
-        later - view.toll(cell, side),
-        cell.neighbor(side),
-      )
-    }
   }
 }
 
@@ -164,25 +137,16 @@ pub proof fn borders_have_fords(view: View, waves: Int) {
   spec earlier = waves - view.going.toll
   claim every cell: Cell {
     view.borders(waves, cell) == (view.lands(waves, false, cell) or view.lands(earlier, true, cell))
-  } by {
-    unfold view.borders(waves, cell)
-    unfold view.lands(waves, false, cell)
-    unfold view.lands(earlier, true, cell)
   }
 
   claim every cell: Cell {
     if view.touches(earlier, cell) { view.borders(waves, cell) }
   } by {
     borders_grow(view, earlier, waves)
-    unfold view.touches(earlier, cell)
-    unfold view.borders(waves, cell)
   }
 
   claim every cell: Cell {
     if view.lands(waves, true, cell) { view.touches(waves, cell) }
-  } by {
-    unfold view.lands(waves, true, cell)
-    unfold view.touches(waves, cell)
   }
 }
 
@@ -199,16 +163,8 @@ pub proof fn inland_steps_are_dry(view: View, waves: Int, earlier: Int) {
   require view.is_valid(), view.is_inland(waves), earlier <= waves
   claim every cell: Cell { not view.lands(earlier, true, cell) } by {
     unfold view.lands(earlier, true, cell)
-    prove every side: Direction {
-      if view.move.board.river(cell, side) { not view.leaves(earlier, cell.neighbor(side)) }
-    } by {
-      unfold view.leaves(earlier, cell.neighbor(side))
-      prove view.move.board.has(cell.neighbor(side))
-        or not view.leaves(earlier, cell.neighbor(side))
-    }
   }
 
-  unfold view.is_inland(waves)
   borders_grow(view, earlier, waves)
   rivers_are_sound(view.move.board)
   delays_are_prices(view)
@@ -217,11 +173,7 @@ pub proof fn inland_steps_are_dry(view: View, waves: Int, earlier: Int) {
 // Rivers make no difference until a wave gets to a bank.
 pub proof fn dry_borders_touch(view: View, waves: Int) {
   require view.is_valid(), view.going.toll == 0 or view.is_inland(waves)
-  claim every cell: Cell { view.borders(waves, cell) == view.touches(waves, cell) } by {
-    unfold view.touches(waves, cell)
-    unfold view.lands(waves, false, cell)
-    unfold view.lands(waves, true, cell)
-  }
+  claim every cell: Cell { view.borders(waves, cell) == view.touches(waves, cell) }
 
   borders_have_fords(view, waves)
   if view.going.toll != 0 {
@@ -239,16 +191,9 @@ pub proof fn delays_are_prices(view: View) {
       and if view.delay(cell) > 0 {
         layout.has(cell) and any ground in going.grounds { ground.delay == view.delay(cell) }
       }
-  } by {
-    unfold view.delay(cell)
-    if going.grounds.first_where(ground => ground.cost == going.price(layout, cell))
-        is some(ground) {
-      division_is_unique(ground.cost, going.scale, ground.delay, 0)
-    }
   }
 
   going_is_sound(view.move.board, view.move.unit.gait)
-  unfold going.fits(layout)
 }
 
 // Says whether a cell of a slot's plane has been on the border for as long as that slot takes.
@@ -293,10 +238,6 @@ pub proof fn grounds_make_a_wave(view: View, waves: Int) {
   claim if going.is_even {
     every cell: Cell { view.delay(cell) == Int(layout.bit(going.planes, 0, cell)) }
   }
-
-  delays_are_prices(view)
-  going_is_sound(view.move.board, view.move.unit.gait)
-  unfold going.fits(layout)
 }
 
 proof fn a_cell_is_in_a_ground(view: View, waves: Int, cell: Cell) {
@@ -310,15 +251,10 @@ proof fn a_cell_is_in_a_ground(view: View, waves: Int, cell: Cell) {
   delays_are_prices(view)
   going_is_sound(view.move.board, view.move.unit.gait)
   unfold going.fits(layout)
-  prove every ground in going.grounds {
-    layout.bit(going.planes, ground.offset, cell) == (view.delay(cell) == ground.delay)
-  }
 
   prove every slot in 0..slots {
     if layout.bit(going.planes, slot * layout.size, cell) { view.delay(cell) == going.delays[slot] }
   }
-
-  unfold view.enters_others(waves, going.grounds.size, cell)
 }
 
 // No wave gets more than a step further.
@@ -397,12 +333,8 @@ proof fn sight_is_enough(view: View, waves: Int, cell: Cell) {
 
   claim cell == view.move.unit.cell or not is_enemy(view.move.units, view.move.unit.side, cell)
 
-  unfold view.is_trusted()
   waves_grow(view, waves, view.waves() - 1, cell)
   delays_are_prices(view)
-  unfold view.leaves(waves, cell)
-  unfold view.is_blocked(cell)
-  unfold is_zone(view.move.units, view.move.unit.side, cell)
 }
 
 proof fn entered_is_reached(view: View, waves: Int, cell: Cell) {
@@ -415,8 +347,6 @@ proof fn entered_is_reached(view: View, waves: Int, cell: Cell) {
 
   decreases waves
 
-  unfold view.borders(waves - view.delay(cell), cell)
-  unfold move.reaches(cell, waves * scale)
   prove every side: Direction {
     if view.leaves(waves - view.delay(cell) - view.toll(cell, side), cell.neighbor(side)) {
       move.reaches(cell, waves * scale)
@@ -443,8 +373,6 @@ proof fn reached_is_entered(view: View, waves: Int, cell: Cell, points: Int) {
 
   decreases points
 
-  unfold move.reaches(cell, points)
-  unfold view.borders(waves - view.delay(cell), cell)
   prove every side: Direction {
     if move.step_into(cell, side) is some(cost)
         and move.reaches(cell.neighbor(side), points - cost) {
@@ -454,16 +382,9 @@ proof fn reached_is_entered(view: View, waves: Int, cell: Cell, points: Int) {
     spec (start, earlier) = (cell.neighbor(side), waves - view.delay(cell) - view.toll(cell, side))
     spec left = points - (view.delay(cell) + view.toll(cell, side)) * scale
     steps_in_waves(view, cell, side)
-    prove move.reaches(start, left) and left < (earlier + 1) * scale
-    prove earlier >= 0
     if start != move.unit.cell { reached_is_entered(view, earlier, start, left) }
-    a_wave_is_entered(view, earlier)
-    unfold view.is_blocked(start)
-    unfold is_zone(move.units, move.unit.side, start)
-    prove view.leaves(earlier, start)
     sight_is_enough(view, earlier, start)
     grid.steps_lead_back(cell, side)
-    prove view.region.has(start.neighbor(side.opposite()))
   }
 }
 
@@ -478,8 +399,6 @@ pub proof fn the_view_is_right(view: View) {
       == (cell == move.unit.cell
         or view.enters(view.waves(), cell) and not is_taken(move.units, cell))
   } by {
-    unfold is_taken(move.units, cell)
-    unfold is_enemy(move.units, move.unit.side, cell)
     if view.enters(view.waves(), cell) and not is_taken(move.units, cell) {
       entered_is_reached(view, view.waves(), cell)
       more_points_reach(move, cell, view.waves() * view.going.scale, move.unit.allowance)
@@ -489,14 +408,6 @@ pub proof fn the_view_is_right(view: View) {
       reached_is_entered(view, view.waves(), cell, move.unit.allowance)
     }
   }
-
-  prove every cell: Cell {
-    if is_enemy(move.units, move.unit.side, cell) { move.board.has(cell) }
-  } by {
-    unfold is_enemy(move.units, move.unit.side, cell)
-  }
-
-  unfold view.is_trusted()
 }
 
 // The unit's gait is this going, and its allowance pays for this many waves.
@@ -509,8 +420,6 @@ pub spec fn Move.counts_in(self, going: Going, waves: Int) -> Bool {
 pub proof fn the_first_wave(view: View) {
   require view.is_valid()
   claim every cell: Cell { view.leaves(0, cell) == (cell == view.move.unit.cell) }
-
-  a_wave_is_entered(view, 0)
 }
 
 pub proof fn no_waves_go_nowhere(view: View) {
@@ -530,8 +439,6 @@ pub proof fn even_waves(view: View, wave: Int) {
       == (view.region.has(cell)
         and view.delay(cell) == 1
         and any side: Direction { view.leaves(wave - 1, cell.neighbor(side)) })
-  } by {
-    unfold view.touches(wave - 1, cell)
   }
 
   claim every cell: Cell {
@@ -541,15 +448,11 @@ pub proof fn even_waves(view: View, wave: Int) {
 
   grounds_make_a_wave(view, wave)
   dry_borders_touch(view, wave - 1)
-  a_wave_is_entered(view, wave)
-  a_wave_is_entered(view, wave - 1)
   borders_grow(view, wave - 1, wave)
 }
 
 pub proof fn no_other_grounds(view: View, wave: Int) {
-  claim every cell: Cell { not view.enters_others(wave, view.going.slotted, cell) } by {
-    unfold view.enters_others(wave, view.going.slotted, cell)
-  }
+  claim every cell: Cell { not view.enters_others(wave, view.going.slotted, cell) }
 }
 
 // The grounds are in order, so if one is too dear for a wave then the rest are too.
@@ -562,18 +465,12 @@ pub proof fn one_more_ground(view: View, wave: Int, index: Int) {
       == (view.enters_others(wave, index, cell)
         or view.move.board.layout.bit(going.planes, ground.offset, cell)
           and view.borders(wave - ground.delay, cell))
-  } by {
-    unfold view.enters_others(wave, index + 1, cell)
-    unfold view.enters_others(wave, index, cell)
   }
 
   claim every cell: Cell {
     if ground.delay > wave {
       view.enters_others(wave, going.grounds.size, cell) == view.enters_others(wave, index, cell)
     }
-  } by {
-    unfold view.enters_others(wave, going.grounds.size, cell)
-    unfold view.enters_others(wave, index, cell)
   }
 }
 
@@ -609,26 +506,16 @@ pub proof fn one_more_side(view: View, wave: Int, at: Int) {
             and view.leaves(wave, cell.neighbor(side))
             and not (must_be_dry and view.move.board.river(cell, side)))
     }
-  } by {
-    unfold steps_land(view, wave, at + 1, must_be_dry, cell)
-    unfold steps_land(view, wave, at, must_be_dry, cell)
-    prove Int(side.opposite()) == at
   }
 }
 
 pub proof fn all_six_sides(view: View, wave: Int) {
   claim every cell: Cell {
     steps_land(view, wave, 6, false, cell) == view.touches(wave, cell)
-  } by {
-    unfold steps_land(view, wave, 6, false, cell)
-    unfold view.touches(wave, cell)
   }
 
   claim every cell: Cell {
     steps_land(view, wave, 6, true, cell) == view.lands(wave, false, cell)
-  } by {
-    unfold steps_land(view, wave, 6, true, cell)
-    unfold view.lands(wave, false, cell)
   }
 }
 
@@ -636,8 +523,6 @@ pub proof fn touches_are_steps(view: View, wave: Int) {
   claim every cell: Cell {
     view.touches(wave, cell)
       == (view.region.has(cell) and any side: Direction { view.leaves(wave, cell.neighbor(side)) })
-  } by {
-    unfold view.touches(wave, cell)
   }
 }
 
@@ -645,10 +530,7 @@ pub proof fn borders_are_touched(view: View, wave: Int, later: Int, cell: Cell) 
   claim if view.borders(wave, cell) and wave <= later { view.touches(later, cell) }
 
   if wave > later { return }
-  unfold view.borders(wave, cell)
-  unfold view.touches(later, cell)
   borders_grow(view, wave, later)
-  borders_grow(view, wave - view.going.toll, later)
 }
 
 // The region has every row of the board that's within a margin of a stop, or every such column.

@@ -15,8 +15,6 @@ spec fn first_hold(pieces: [Piece], count: Int, cell: Cell) -> Bool {
 proof fn all_hold(pieces: [Piece]) {
   claim every cell: Cell {
     any_holds(pieces, cell) == first_hold(pieces, pieces.size, cell)
-  } by {
-    unfold any_holds(pieces, cell)
   }
 }
 
@@ -26,8 +24,6 @@ proof fn plane_masks_piece(layout: Layout, words: [u32], offset: Int, piece: Pie
     if piece.holds(cell) {
       has_bit32(mask, cell.column & 31) == layout.bit(words, offset, cell)
     }
-  } by {
-    unfold layout.bit(words, offset, cell)
   }
 }
 
@@ -43,8 +39,6 @@ proof fn steps_come_back(piece: Piece, direction: Direction, part: Int, enemies:
       has_bit32(back[0].bits | back[1].bits, cell.column & 31)
         == enemies.holds(cell.neighbor(direction))
     }
-  } by {
-    cases direction, part
   }
 }
 
@@ -72,10 +66,6 @@ proof fn one_more_direction(board: Board, piece: Piece, at: Int, is_wet: Bool, p
     steps_to(board, piece, at + 1, is_wet, cell)
       == (steps_to(board, piece, at, is_wet, cell)
         or board.has(cell) and part.holds(cell.neighbor(direction.opposite())))
-  } by {
-    unfold steps_to(board, piece, at + 1, is_wet, cell)
-    unfold steps_to(board, piece, at, is_wet, cell)
-    prove direction.opposite().opposite() == direction
   }
 }
 
@@ -111,10 +101,6 @@ proof fn piece_lands(move: Move, wave: [Piece], at: Int, is_first: Bool, leaving
         == (lands(move, wave, at, is_first, is_wet, cell)
           or steps_to(move.board, leaving, 6, is_wet, cell))
     }
-  } by {
-    unfold lands(move, wave, at + 1, is_first, is_wet, cell)
-    unfold lands(move, wave, at, is_first, is_wet, cell)
-    unfold steps_to(move.board, leaving, 6, is_wet, cell)
   }
 }
 
@@ -207,19 +193,6 @@ proof fn search_starts(move: Move, reached: Canvas, arrivals: Arrivals, start: P
   require arrivals.get(0) == [start], every total: Int { total == 0 or arrivals.get(total) is none }
   require every total: Int { arrivals.has(total) == (total == 0) }
   claim is_under_way(move, reached, arrivals)
-
-  prove every total: Int {
-    every cell: Cell {
-      arrives(arrivals, total, cell) == (total == 0 and cell == move.unit.cell)
-    }
-  } by {
-    unfold arrives(arrivals, total, cell)
-  }
-
-  prove arrives(arrivals, 0, move.unit.cell)
-
-  unfold move.reaches(move.unit.cell, 0)
-  unfold is_under_way(move, reached, arrivals)
 }
 
 // Whatever costs less than every wave to come has been reached.
@@ -304,27 +277,12 @@ proof fn wave_is_cheapest(
 
   claim is_cheapest(move, spent, wave)
 
-  prove 0 <= spent <= move.unit.allowance by { unfold is_under_way(move, before, queued) }
-  prove every cell: Cell {
-    if any_holds(wave, cell) { move.reaches(cell, spent) }
-  } by {
-    unfold any_holds(pieces, cell)
-    unfold arrives(queued, spent, cell)
-    unfold is_under_way(move, before, queued)
-  }
-
   prove every cell: Cell {
     every points: Int {
       if any_holds(wave, cell) and move.reaches(cell, points) { points >= spent }
     }
   } by {
     cheaper_is_reached(move, before, queued, cell, points)
-  }
-
-  prove every cell: Cell {
-    if any_holds(wave, cell) { (spent == 0) == (cell == move.unit.cell) }
-  } by {
-    unfold move.reaches(cell, 0)
   }
 }
 
@@ -433,24 +391,17 @@ proof fn search_goes_on(
 
   claim is_under_way(move, reached, arrivals)
 
-  unfold is_under_way(move, before, queued)
   prove every total: Int {
     every cell: Cell {
       arrives(queued, total, cell)
         == (arrives(left, total, cell) or total == spent and any_holds(pieces, cell))
     }
-  } by {
-    unfold arrives(queued, total, cell)
-    unfold arrives(left, total, cell)
-    unfold any_holds(pieces, cell)
   }
 
   prove every total: Int {
     every cell: Cell {
       if arrives(arrivals, total, cell) { move.reaches(cell, total) }
     }
-  } by {
-    unfold move.reaches(cell, total)
   }
 
   prove every cell: Cell {
@@ -476,13 +427,10 @@ proof fn search_goes_on(
       }
     }
   } by {
-    unfold is_next(move, cell, side, points)
     if move.step_into(cell, side) is some(cost) {
       prove spent + cost <= points and arrives(arrivals, spent + cost, cell)
     }
   }
-
-  unfold is_under_way(move, reached, arrivals)
 }
 
 proof fn search_ends(move: Move, reached: Canvas, arrivals: Arrivals) {
@@ -493,8 +441,6 @@ proof fn search_ends(move: Move, reached: Canvas, arrivals: Arrivals) {
     if move.reaches(cell, move.unit.allowance) {
       cheaper_is_reached(move, reached, arrivals, cell, move.unit.allowance)
     }
-
-    unfold is_under_way(move, reached, arrivals)
   }
 }
 
@@ -534,9 +480,6 @@ proof fn side_is_struck(move: Move, before: Canvas, struck: Canvas, at: Int, dis
 
   prove every cell: Cell {
     if struck.holds(cell) and not before.holds(cell) { move.can_strike(cell) }
-  } by {
-    rules.ring_has_six_sides(move, whole_board(move), distance, cell)
-    rules.strikes_are_rings(move, cell)
   }
 }
 
@@ -567,7 +510,6 @@ proof fn side_is_done(move: Move, struck: Canvas, at: Int, rings: Int) {
 proof fn all_is_struck(move: Move, struck: Canvas) {
   require are_struck(move, struck, 6, 0)
   claim every cell: Cell { struck.holds(cell) == move.can_strike(cell) } by {
-    rules.strikes_are_rings(move, cell)
     prove every distance: Size {
       if move.board.has(cell)
           and move.has_ring(distance, cell)

@@ -96,15 +96,6 @@ spec fn is_slower(view: View, wave: Int, more: Int, cell: Cell) -> Bool {
     or (more > 1 and view.enters_slot(wave, 3, cell))
 }
 
-proof fn blanks_show_nothing<n>(frame: Frame, ring: [[u32; n]]) {
-  require are_blank(ring)
-  claim every window in ring {
-    every cell: Cell { not frame.shows(window, cell) }
-  } by {
-    unfold frame.shows(window, cell)
-  }
-}
-
 proof fn search_starts<n>(search: Search<n>, frame: Frame, borders: [[u32; n]]) {
   require search.view.is_valid(),
     search.view.waves() >= 1,
@@ -114,12 +105,6 @@ proof fn search_starts<n>(search: Search<n>, frame: Frame, borders: [[u32; n]]) 
     search.leaving == search.start,
     every k in 0..n { search.last_border[k] == 0 }
   claim is_under_way(search, frame, borders)
-
-  rules.the_first_wave(search.view)
-  frames.zeros_show_nothing(frame, search.last_border)
-  blanks_show_nothing(frame, borders)
-  unfold are_borders(search.view, frame, borders, 0)
-  unfold is_under_way(search, frame, borders)
 }
 
 proof fn what_is_known<n>(search: Search<n>, frame: Frame, borders: [[u32; n]]) {
@@ -128,8 +113,6 @@ proof fn what_is_known<n>(search: Search<n>, frame: Frame, borders: [[u32; n]]) 
   claim every cell: Cell {
     frame.shows(search.leaving, cell) == search.view.leaves(search.spent, cell)
   }
-
-  unfold is_under_way(search, frame, borders)
 }
 
 proof fn bank_is_not_reached<n>(
@@ -151,12 +134,8 @@ proof fn bank_is_not_reached<n>(
     view.borders(spent, cell)
       == (view.region.has(cell)
         and any side: Direction { frame.shows(search.leaving, cell.neighbor(side)) })
-  } by {
-    unfold view.touches(spent, cell)
   }
 
-  what_is_known(search, frame, borders)
-  unfold view.is_inland(spent)
   rules.dry_borders_touch(view, spent)
 }
 
@@ -175,8 +154,6 @@ proof fn border_is_kept<n>(
   claim are_borders(view, frame, ring, spent + 1)
 
   rules.places_differ(spent, ring.size)
-  unfold are_borders(view, frame, before, spent)
-  unfold are_borders(view, frame, ring, spent + 1)
 }
 
 proof fn border_is_recalled<n>(
@@ -193,8 +170,6 @@ proof fn border_is_recalled<n>(
     view.is_lag(lag, delay, ring.size)
   claim place(spent - lag, ring.size) == (spent - lag) & (ring.size - 1)
   claim is_border(view, frame, ring[place(spent - lag, ring.size)], spent + 1 - delay)
-
-  unfold are_borders(view, frame, ring, spent + 1)
 }
 
 proof fn fords_start<n>(search: Search<n>, frame: Frame, borders: [[u32; n]], fords: [[u32; n]]) {
@@ -204,10 +179,7 @@ proof fn fords_start<n>(search: Search<n>, frame: Frame, borders: [[u32; n]], fo
   require fords.size == borders.size, are_blank(fords)
   claim are_fords(search.view, frame, fords, search.spent)
 
-  what_is_known(search, frame, borders)
-  blanks_show_nothing(frame, fords)
   rules.no_ford_is_due(search.view, search.spent)
-  unfold are_fords(search.view, frame, fords, search.spent)
 }
 
 proof fn ford_is_kept<n>(
