@@ -241,7 +241,7 @@ pub fn method(board: Board, occupancy: Occupancy, unit: Unit, question: Question
 
 // Returns how many of a side's enemies can strike each cell. If there are bounds, it leaves out the
 // enemies that are too far from them, so the counts are only right within those.
-pub fn counts(
+pub inline fn counts(
   board: Board,
   occupancy: Occupancy,
   units: [Unit],

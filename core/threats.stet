@@ -18,7 +18,7 @@ pub spec fn ThreatMap.has(self, cell: Cell) -> Bool { @counts.layout.has(cell) }
 
 // Counts a side's enemies. Each one's attacks are merged into one set of cells before that's added,
 // which is why it can't count twice. If there are bounds, the counts are only right within them.
-internal fn ThreatMap.of(
+internal inline fn ThreatMap.of(
   board: Board,
   occupancy: Occupancy,
   units: [Unit],
