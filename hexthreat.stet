@@ -9,21 +9,6 @@ import ./core/placement
 import ./core/routes
 import ./core/threats
 import ./core/units
-import ./core/rules
-import ./core/goings
-import ./core/planes
-
-pub type Budget = rules.Budget
-
-pub type Region = rules.Region
-
-pub type Layout = planes.Layout
-
-pub type Ground = goings.Ground
-
-pub type Going = goings.Going
-
-pub type Move = rules.Move
 
 // A place on the grid, written `Cell(column, row)`. Odd rows sit half a cell further east.
 pub type Cell = grid.Cell

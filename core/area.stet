@@ -185,7 +185,7 @@ pub fn Canvas.drain(edit self) -> List<Piece> {
 
 // The claims above are written in terms of these definitions, which are never compiled.
 
-pub spec fn Area.holds(self, cell: Cell) -> Bool { any_holds(@pieces, cell) }
+internal spec fn Area.holds(self, cell: Cell) -> Bool { any_holds(@pieces, cell) }
 
 spec fn are_in_reading_order(cells: [Cell]) -> Bool {
   every j in 0..cells.size {

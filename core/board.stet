@@ -249,7 +249,7 @@ pub spec fn listed_cost(
 }
 
 // The same, read from the board's planes.
-pub spec fn Board.charge(self, gait: Int, start: Cell, direction: Direction) -> Int? {
+internal spec fn Board.charge(self, gait: Int, start: Cell, direction: Direction) -> Int? {
   opaque
 
   claim if result is some(cost) { cost >= 1 and @has(start) }
@@ -261,7 +261,7 @@ pub spec fn Board.charge(self, gait: Int, start: Cell, direction: Direction) -> 
   if @river(start, direction) { entry + try going.river } else { entry }
 }
 
-pub spec fn Board.river(self, cell: Cell, side: Direction) -> Bool {
+internal spec fn Board.river(self, cell: Cell, side: Direction) -> Bool {
   @layout.bit(@rivers, Int(side) * @layout.size, cell)
 }
 

@@ -58,7 +58,7 @@ pub fn Cell.distance(self, other: Cell) -> Int {
 }
 
 // Says whether a cell is near enough to (0, 0) that no step or distance from it overflows.
-pub spec fn Cell.is_finite(self) -> Bool { @column.abs() <= 1 << 58 and @row.abs() <= 1 << 58 }
+internal spec fn Cell.is_finite(self) -> Bool { @column.abs() <= 1 << 58 and @row.abs() <= 1 << 58 }
 
 pub proof fn steps_lead_back(cell: Cell, direction: Direction) {
   require cell.is_finite()
@@ -67,7 +67,7 @@ pub proof fn steps_lead_back(cell: Cell, direction: Direction) {
 }
 
 // How many half cells a cell is from the west.
-pub spec fn Cell.half_cells(self) -> Int { 2 * @column + (@row & 1) }
+internal spec fn Cell.half_cells(self) -> Int { 2 * @column + (@row & 1) }
 
 // The distance, with no limit on its size. The next two lemmas show that it's the fewest steps.
 pub spec fn steps_between(a: Cell, b: Cell) -> Int {

@@ -138,7 +138,7 @@ fn Placement.trip(self, unit: Unit, goal: Cell) -> Trip {
   Trip { board: @board, occupancy: @occupancy, unit, goal }
 }
 
-pub spec fn Placement.move(self, unit: Int) -> Move {
+internal spec fn Placement.move(self, unit: Int) -> Move {
   require 0 <= unit < @units.size
 
   Move { board: @board, units: @units, unit: @units[unit] }

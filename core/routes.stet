@@ -185,7 +185,7 @@ fn Trip.route_of(self, trails: [Trail], last: Size) -> Route {
 // The claims above are written in terms of these definitions, which are never compiled.
 
 // It's less exposed than a budget allows, or as exposed and no dearer.
-pub spec fn Route.beats(self, budget: Budget) -> Bool {
+internal spec fn Route.beats(self, budget: Budget) -> Bool {
   @exposure < budget.exposure or (@exposure == budget.exposure and @cost <= budget.points)
 }
 

@@ -10,11 +10,11 @@ import ./units { Occupancy, Unit }
 
 pub type ThreatMap { counts: Numbers }
 
-pub spec fn ThreatMap.count(self, cell: Cell) -> Int {
+internal spec fn ThreatMap.count(self, cell: Cell) -> Int {
   if @has(cell) { @counts.value(cell) } else { 0 }
 }
 
-pub spec fn ThreatMap.has(self, cell: Cell) -> Bool { @counts.layout.has(cell) }
+internal spec fn ThreatMap.has(self, cell: Cell) -> Bool { @counts.layout.has(cell) }
 
 // Counts a side's enemies. Each one's attacks are merged into one set of cells before that's added,
 // which is why it can't count twice. If there are bounds, the counts are only right within them.
