@@ -90,21 +90,38 @@ Routes are exact, so a very long one that can't afford its safest way is slow: a
 board of 256 by 256, and 2 s across one of 500 by 500.
 
 ## What's proved, and what's tested
-**Proved,** for every route that's returned:
-- It goes from the unit's cell to the goal, a neighbor at a time, and stays on the board.
-- It pays what the board charges for each step, and the total is within the unit's allowance.
+**Proved,** for every call that returns, on a board of any size and whichever search runs:
+- A board or a placement is refused for just the reasons in the table of calls.
+- Each step costs what your terrain, rivers and gaits say, and the units and their zones are where
+  you put them.
+- A movement area has every cell where the unit can legally stop, and no other. It never has another
+  unit's cell, or one off the board.
+- A strike area has just the cells of the board that are in range of one of those.
+- An area's `has`, `cells` and `count` agree, and `cells` lists each once, row by row.
+- Each enemy that can strike a cell counts exactly once toward its threat, in both `at` and
+  `at_least`.
+- You get a route exactly when the goal is in the unit's movement area.
+- A route goes from the unit's cell to the goal, a neighbor at a time, and stays on the board. It
+  pays for each step, and the total is within the unit's allowance.
 - It never enters an enemy's cell, never goes on after entering a zone, and doesn't end on another
   unit.
+- Its exposure adds up the threats of all the enemies, however far off they stand. No legal route is
+  less exposed, or as exposed and cheaper.
 
-Those proofs take the board's and the placement's word for what a step costs, where the units stand
-and which cells are in a zone. Getting those right from your input is only tested.
+**Where the proofs stop:** they don't show that a call returns. So they rule out a wrong answer, but
+not a panic or an endless search. They hold the code to the rules as core/rules.stet and the end of
+core/board.stet state them, and those share the table of a cell's six neighbors with the code.
 
 **Only tested,** by examples and against a plain version that goes a cell at a time
 (tests/plain.tests):
-- Movement areas and strike areas have exactly the right cells, by all three searches.
-- Each enemy counts once toward a cell's threat.
-- A route is found whenever there is one, its exposure is added up correctly, and no other is less
-  exposed.
+- Those rules and that table are the ones that SPEC.md and NOTES.md describe.
+- A valid question gets its answer, with no panic.
+- A refusal names the right row, cell or unit.
+- Two areas with the same cells are equal.
+- Each unit gets the search that the section on speed says. The tests also run each search by
+  itself, so none is compared with itself.
+- Threads that share a board get the same answers as one thread does.
 
-**Checked at run time:** an index that isn't one of the placement's units, a negative number of
-points, a terrain cost of 0 or an attack whose `min_range` is over its `max_range` panics.
+**Checked at run time:** an index that isn't one of the placement's units or the board's gaits, a
+negative number of points, a terrain cost of 0 or an attack whose `min_range` is over its
+`max_range` panics.
