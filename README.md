@@ -6,7 +6,8 @@ counts and the least exposed route to a cell. A threat map takes microseconds, s
 can try thousands of placements in a turn.
 
 ## Using it
-Add this folder to your program with `stet add DIR games/hexthreat`.
+Add this folder to your program with `stet add DIR games/hexthreat`. Your first `stet prove` or
+release goes over some of its proofs again, which takes about a minute.
 
 ```stet
 import games/hexthreat { Attack, Board, Cell, Gait, Placement, River, Unit }

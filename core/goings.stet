@@ -130,7 +130,7 @@ fn common_divisor(toll: Size, costs: [Cost]) -> Cost {
       toll % divisor == 0 and every i in 0..at { costs[i] % divisor == 0 }
     }
 
-    divisor = divisor.gcd(cost)
+    divisor = if divisor == 0 { cost } else { divisor.gcd(cost) }
   }
 
   max(divisor, 1)

@@ -269,6 +269,8 @@ proof fn wave_is_cheapest(
   left: Arrivals,
   wave: [Piece],
 ) {
+  // A lemma's Int can be any size, but what's known of the queue only covers 64 bits.
+  require Int.min_value() <= spent <= Int.max_value()
   require is_under_way(move, before, queued), is_popped(queued, spent, pieces, left)
   require every cell: Cell {
     any_holds(wave, cell)
