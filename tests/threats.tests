@@ -54,6 +54,22 @@ test "nothing off the board is threatened" (cell: Cell) {
   expect Placement(board, scene.units).threats_to(0).at(cell) == Int(board.has(cell))
 }
 
+// Only unit 0 is armed, so a threat map and a strike area are two ways to the same cells.
+test "areas with the same cells are equal, whichever call made them" (seed: u64) {
+  var scene = generated(seed)
+  for edit unit in scene.units[1..] { unit.attacks = [] }
+  board = scene.board()
+  placement = Placement(board, scene.units)
+  map = placement.threats_to(scene.units[0].side + 1)
+  expect map.at_least(1) == placement.strike_area(0)
+
+  var areas = List.filled_by(4, least => map.at_least(least))
+  areas.extend([placement.movement_area(0), placement.strike_area(0)])
+  for a in areas {
+    for b in areas { expect (a == b) == (a.cells() == b.cells()) }
+  }
+}
+
 test "threat counts agree with the plain version" (seed: u64) {
   expect_plain_threats(generated(seed), Size(seed % 4))
 }
