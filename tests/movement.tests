@@ -1,6 +1,6 @@
 import hexthreat { Cell, Gait, Placement, River }
 import ./plain { Rules }
-import ./scenes { Scene, campaign, drawn, generated }
+import ./scenes { Scene, campaign, drawn, extreme, generated }
 
 fn stops(scene: Scene) -> List<Text> {
   board = scene.board()
@@ -75,6 +75,10 @@ test "movement areas agree with the plain version" (seed: u64) {
 
 test "movement areas agree with the plain version across a large board" (seed: u64) {
   expect_plain_stops(campaign(seed))
+}
+
+test "movement areas agree with the plain version when the numbers are extreme" (seed: u64) {
+  expect_plain_stops(extreme(seed))
 }
 
 fn expect_plain_stops(scene: Scene) {

@@ -1,7 +1,7 @@
 import hexthreat { Attack, Cell, Direction, Placement, River, Route, Unit }
 import random
 import ./plain { Rules }
-import ./scenes { Scene, campaign, drawn, generated }
+import ./scenes { Scene, campaign, drawn, extreme, generated }
 
 fn route(scene: Scene, goal: Cell) -> Route? {
   board = scene.board()
@@ -110,6 +110,23 @@ fn expect_plain_routes(scene: Scene, seed: u64) {
     found = placement.safest_route(0, goal)
     expect found.map(each => (each.exposure, each.cost)) == best.get(goal)
     expect (found is not none) == placement.movement_area(0).has(goal)
+    if found is some(each) { expect_legal(rules, unit, threats, each, goal) }
+  }
+}
+
+// The plain version keeps a map for each point, so it can't say which of these routes is safest.
+test "routes are found, and are legal, when the numbers are extreme" (seed: u64) {
+  set_time_limit(120s)
+  scene = extreme(seed)
+  (unit, board, rules) = (scene.units[0], scene.board(), Rules(scene))
+  placement = Placement(board, scene.units)
+  threats = Rules(Scene { ..scene, units: scene.units[1..] }).threats_to(unit.side)
+  stops = rules.stops(unit)
+
+  var rng = random.new(seed)
+  for goal in rng.sample(stops, 8) + rng.sample(scene.cells(), 4) {
+    found = placement.safest_route(0, goal)
+    expect (found is not none) == stops.has(goal)
     if found is some(each) { expect_legal(rules, unit, threats, each, goal) }
   }
 }

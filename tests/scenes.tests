@@ -151,6 +151,34 @@ pub fn Scene.scaled(self, added: Int) -> Scene {
   scaled
 }
 
+// Makes a generated scene, with about half of its numbers swapped for ones at the limit of a search
+// or of a Size.
+pub fn extreme(seed: u64) -> Scene {
+  var scene = generated(seed), rng = random.new(~seed)
+  for edit gait in scene.gaits {
+    gait.costs = gait.costs.map(cost => cost.map(points => Cost(or_limit(edit rng, points))))
+    gait.river = gait.river.map(points => or_limit(edit rng, points))
+  }
+
+  sides = List.filled_by(8, side => or_limit(edit rng, side))
+  for edit unit in scene.units {
+    unit.side = sides[unit.side]
+    unit.allowance = or_limit(edit rng, unit.allowance)
+    for edit attack in unit.attacks {
+      (a, b) = (or_limit(edit rng, attack.min_range), or_limit(edit rng, attack.max_range))
+      attack = Attack { min_range: min(a, b), max_range: max(a, b) }
+    }
+  }
+
+  scene
+}
+
+const limits: List<Size> = [8, 9, 62, 63, 64, 500, 501, 1 << 32, 1 << 55, (1 << 56) - 1, 1 << 56]
+
+fn or_limit(edit rng: Rng, number: Size) -> Size {
+  if rng.chance(0.5) { pick(edit rng, limits) } else { number }
+}
+
 fn any_gait(edit rng: Rng) -> Gait {
   cheapest = pick(edit rng, [1, 1, 1, 2, 5])
   var costs: List<Cost?> = [cheapest]

@@ -2,7 +2,7 @@ import hexthreat { Attack, Cell, Placement, Unit }
 import /core/scout
 import /core/units { Occupancy }
 import ./plain { Rules }
-import ./scenes { Scene, campaign, drawn, generated }
+import ./scenes { Scene, campaign, drawn, extreme, generated }
 
 // Draws the threats to side 0.
 fn threats(scene: Scene) -> List<Text> {
@@ -77,6 +77,12 @@ test "threat counts agree with the plain version" (seed: u64) {
 test "threat counts agree with the plain version across a large board" (seed: u64) {
   set_time_limit(120s)
   expect_plain_threats(campaign(seed), Size(seed % 4))
+}
+
+test "threat counts agree with the plain version when the numbers are extreme" (seed: u64) {
+  set_time_limit(120s)
+  scene = extreme(seed)
+  expect_plain_threats(scene, scene.units[0].side)
 }
 
 fn expect_plain_threats(scene: Scene, side: Size) {
