@@ -1,0 +1,72 @@
+// Times the cases that README.md warns are slow. It takes about half a minute, and 2 GB.
+import hexthreat { Attack, Board, Cell, Cost, Gait, Placement, Unit }
+import random
+
+const unlimited = 1 << 56
+
+// The side of a square of one kind of ground.
+const patch_width = 6
+
+fn time<T, E>(name: Str, query: fn() -> T fails E) -> T fails E {
+  start = Clock.monotonic()
+  answer = query()
+  Console.print("  {name.pad_end(26)}{Clock.monotonic() - start}")
+  answer
+}
+
+// Towers watch the fast ground, so every point that a route saves costs it some safety. That's the
+// hard case for a unit that can't afford its safest way.
+fn march_past_towers(width: Size) {
+  var rng = random.new(1)
+  is_fast = List.filled_by(width, _ => List.filled_by(width, _ => rng.below(2) == 0))
+  terrain = List.filled_by(width, row => {
+    List.filled_by(width, column => {
+      usual = if is_fast[row / patch_width][column / patch_width] { 0 } else { 2 }
+      Size(if rng.chance(0.1) { rng.below(3) } else { usual })
+    })
+  })
+
+  board = Board(terrain, [], [Gait { costs: [10, 17, 31], river: 0 }])
+  var units: List<Unit> = [Unit { cell: Cell(0, 0), side: 0, allowance: unlimited }]
+  for row in patch_width / 2..width - patch_width / 2 + 1 by patch_width {
+    for column in patch_width / 2..width - patch_width / 2 + 1 by patch_width {
+      if not is_fast[row / patch_width][column / patch_width] { continue }
+      attack = Attack { max_range: 4 }
+      units.push(Unit { cell: Cell(column, row), side: 1, allowance: 0, attacks: [attack] })
+    }
+  }
+
+  goal = Placement(board, units).movement_area(0).cells().last() else panic("it can stay put")
+  Console.print("A march past towers, across a board of width {width}")
+  for name in ["safest route", "with 70% of its points"] {
+    route = time(name, () => Placement(board, units).safest_route(0, goal))
+    units[0].allowance = (route?.cost else panic("the goal is out of reach")) * 7 / 10
+  }
+}
+
+// A board keeps a bitboard for each different cost, and each wave looks at all that it can afford.
+fn walk_over_many_costs(width: Size, kinds: Size) {
+  var rng = random.new(1)
+  terrain = List.filled_by(width, _ => List.filled_by(width, _ => Size(rng.below(kinds))))
+  gait = Gait { costs: List.filled_by(kinds, kind => Cost.of(kinds + kind)), river: 0 }
+  board = Board(terrain, [], [gait])
+  unit = Unit { cell: Cell(width / 2, width / 2), side: 0, allowance: 20 * kinds }
+  Console.print("A walk over {kinds} different costs, on a board of width {width}")
+  _ = time("movement area", () => Placement(board, [unit]).movement_area(0))
+}
+
+// The sparse search moves every stop once for each cell of range.
+fn strike_from_everywhere(width: Size) {
+  board = Board(List.filled(width, List.filled(width, 0)), [], [Gait { costs: [1], river: 0 }])
+  attack = Attack { max_range: unlimited }
+  unit = Unit { cell: Cell(0, 0), side: 0, allowance: unlimited, attacks: [attack] }
+  Console.print("A unit with no limit on its move or its range, on a board of width {width}")
+  _ = time("movement area", () => Placement(board, [unit]).movement_area(0))
+  _ = time("strike area", () => Placement(board, [unit]).strike_area(0))
+}
+
+fn main() {
+  for width in [128, 256, 500] { march_past_towers(width) }
+  for kinds in [10, 1000, 65_536] { walk_over_many_costs(256, kinds) }
+  for width in [256, 1000] { strike_from_everywhere(width) }
+}
