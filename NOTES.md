@@ -12,6 +12,14 @@ SPEC.md doesn't settle these, and games differ. Each says what the package does 
   doesn't end the move.
 - **What is a route's exposure?** The sum of the threat counts of the cells that it enters. The
   counts are made with the moving unit off the board, because it shields nothing once it has left.
+- **Does an enemy count if another would have to move out of its way first?** No. Each enemy is
+  taken by itself, with everyone else standing still. So if an unarmed enemy holds the only cell from
+  which a swordsman could strike my unit, its threat count is 0, though their player could move one
+  and then the other. Letting enemies stop on their friends' cells would count those, and some
+  attacks that can't be made.
+- **Must a very long route be the safest, however long that takes to find?** Yes. One of hundreds of
+  steps can take half a minute and gigabytes (README.md has the times). Giving up at a limit would
+  bound that, but would break rule 6.
 
 ## Rules that must always hold
 1. No route costs more than my unit's allowance.
@@ -25,8 +33,8 @@ SPEC.md doesn't settle these, and games differ. Each says what the package does 
 ## Other rules
 - There can be any number of sides, and every other side is an enemy. So two enemies of different
   sides block each other, and have zones against each other.
-- A threat map takes each enemy by itself, with its whole allowance and everyone else standing still.
-  Two enemies both count even if they'd need the same cell to attack from.
+- A threat map gives each enemy its whole allowance. Two enemies both count even if they'd need the
+  same cell to attack from.
 - Terrain, rivers and units never block an attack. Any cell on the board can be threatened, even one
   that's occupied or closed, and no cell off it is.
 - A unit with no attacks threatens nothing, but still has a zone.

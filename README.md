@@ -46,7 +46,14 @@ fn main() {
 | `placement.movement_area(i)` | The cells where `units[i]` can stop, including its own. An area has `has(cell)`, `count()` and `cells()`. |
 | `placement.strike_area(i)` | The cells that it can attack from any of those. |
 | `placement.threats_to(side)` | How many of that side's enemies can strike each cell, by `at(cell)` and `at_least(n)`. |
-| `placement.safest_route(i, goal)` | The route whose cells' threat counts add up to the least, and then the cheapest. It's none if the unit can't stop there. |
+| `placement.safest_route(i, goal)` | The least exposed route, and then the cheapest. It's none if the unit can't stop there. |
+
+A threat map is for the units where they stand, so a count of 0 doesn't always mean that a cell is
+safe. Your own unit may be shielding it, or an enemy may be in another's way. To see what a move
+would expose you to, make a placement with the unit moved.
+
+A route's exposure adds up the threats on the cells that it enters, counted with the moving unit off
+the board. So it can be more than the sum of those cells in `threats_to`.
 
 The board is a rectangle of cells with a point at the top, and odd rows sit half a cell further
 east. For another shape, use closed terrain. Queries change nothing, so threads can share a board.
@@ -65,7 +72,7 @@ of three searches that its move and its range fit in.
 | Sparse bitboards, tens of times slower for each cell | Any distance | core/waves.stet |
 
 A unit with over 500 points also takes the sparse search. Points are counted in the greatest common
-divisor of its gait's costs, so costs of 10, 20 and 50 are as quick as 1, 2 and 5.
+divisor of its gait's costs and river toll, so costs of 10, 20 and 50 are as quick as 1, 2 and 5.
 
 These times are the best of several runs on one core of a shared Xeon with AVX-512. With only AVX2,
 threat maps take about twice as long. In bench/turns.stet, a computer player imagines each of its
@@ -87,8 +94,14 @@ bench/main.stet has a wider range of sizes.
 | 1000 by 1000 | 10,000 | 8 | 3 ms | 0.6 µs | 0.2 ms |
 | 256 by 256, partly sparse | 200 | 40 | 27 ms | 110 µs | 4 ms |
 
-Routes are exact, so a very long one that can't afford its safest way is slow: about 25 ms across a
-board of 256 by 256, and 2 s across one of 500 by 500.
+Three cases are much slower, and nothing limits their time or memory. bench/limits.stet has them.
+- **A route of hundreds of steps that can't afford its safest way.** Routes are exact, so it weighs
+  every detour. Where enemies watch the fast ground, crossing a board takes 0.2 s at 128 by 128, 3 s
+  at 256 by 256, and 30 s and 2 GB at 500 by 500.
+- **Very many different costs in one gait.** Each takes a bitboard of the whole board. At 256 by
+  256, a move of 15 steps or so takes 50 µs with 10 costs, 9 ms with 1,000, and over a second with
+  65,536. So round your costs to a few values.
+- **A long range with a long move.** A unit with no limit on either takes 1.5 s at 1000 by 1000.
 
 ## What's proved, and what's tested
 **Proved,** for every call that returns, on a board of any size and whichever search runs:
@@ -106,17 +119,18 @@ board of 256 by 256, and 2 s across one of 500 by 500.
   pays for each step, and the total is within the unit's allowance.
 - It never enters an enemy's cell, never goes on after entering a zone, and doesn't end on another
   unit.
-- Its exposure adds up the threats of all the enemies, however far off they stand. No legal route is
-  less exposed, or as exposed and cheaper.
+- Its exposure adds up the threats of all the enemies, however far off they stand, with the moving
+  unit off the board. No legal route is less exposed, or as exposed and cheaper.
 
 **Where the proofs stop:** they don't show that a call returns. So they rule out a wrong answer, but
-not a panic or an endless search. They hold the code to the rules as core/rules.stet and the end of
-core/board.stet state them, and those share the table of a cell's six neighbors with the code.
+not a panic or an endless search. They hold the code to the rules as they're stated in
+core/rules.stet and at the ends of core/board.stet and core/routes.stet. Those share the table of a
+cell's six neighbors with the code.
 
 **Only tested,** by examples and against a plain version that goes a cell at a time
 (tests/plain.tests):
 - Those rules and that table are the ones that SPEC.md and NOTES.md describe.
-- A valid question gets its answer, with no panic.
+- A valid question gets its answer, with no panic, even at the largest costs, allowances and ranges.
 - A refusal names the right row, cell or unit.
 - Two areas with the same cells are equal.
 - Each unit gets the search that the section on speed says. The tests also run each search by
@@ -125,4 +139,4 @@ core/board.stet state them, and those share the table of a cell's six neighbors 
 
 **Checked at run time:** an index that isn't one of the placement's units or the board's gaits, a
 negative number of points, a terrain cost of 0 or an attack whose `min_range` is over its
-`max_range` panics.
+`max_range` panics. So does a cell's `distance` or `neighbor`, if it overflows an Int.
