@@ -1,25 +1,11 @@
 # Notes
 
 ## Open questions
-SPEC.md doesn't settle these, and games differ. Each says what the package does today.
-
-- **May a unit that starts in an enemy's zone leave it?** Yes, since it didn't enter it in this
-  move. It may also step straight into another cell of a zone, and stops there.
-- **Does a friend cancel a zone on its cell?** No. A unit would have to stop there, and can't, so
-  that cell is closed to it.
-- **Does a zone reach across a river?** Yes. It's all six cells beside the enemy.
-- **What does a river do?** Crossing one costs extra points, or is impossible for some units. It
-  doesn't end the move.
-- **What is a route's exposure?** The sum of the threat counts of the cells that it enters. The
-  counts are made with the moving unit off the board, because it shields nothing once it has left.
-- **Does an enemy count if another would have to move out of its way first?** No. Each enemy is
-  taken by itself, with everyone else standing still. So if an unarmed enemy holds the only cell from
-  which a swordsman could strike my unit, its threat count is 0, though their player could move one
-  and then the other. Letting enemies stop on their friends' cells would count those, and some
-  attacks that can't be made.
-- **Must a very long route be the safest, however long that takes to find?** Yes. One of hundreds of
-  steps can take half a minute and gigabytes (README.md has the times). Giving up at a limit would
-  bound that, but would break rule 6.
+- **Is it all right that a pattern which lists all of an attack's fields has to gain a `..`?** Old
+  programs are meant to build unchanged, but Stet refuses `Attack { min_range, max_range } = attack`
+  once an attack has any other field. Code that makes attacks or reads their fields is unaffected.
+  The way around it is to describe direct and standing attacks apart from the units that have them,
+  which every new program would pay for. So today they're two more fields of an attack.
 
 ## Rules that must always hold
 1. No route costs more than my unit's allowance.
@@ -29,16 +15,51 @@ SPEC.md doesn't settle these, and games differ. Each says what the package does 
 5. Each enemy that can strike a cell counts exactly once toward its threat, however many ways it
    can attack it.
 6. If my unit can stop on a cell, I get a route to it, and no legal route is less exposed.
+7. No direct attack strikes through an obstacle, and none with a clear shot is missed.
+8. A line is clear one way exactly when it's clear the other way.
+9. A unit has a firing position against a cell exactly when that cell is in its strike area.
 
 ## Other rules
+### Moves and routes
 - There can be any number of sides, and every other side is an enemy. So two enemies of different
   sides block each other, and have zones against each other.
-- A threat map gives each enemy its whole allowance. Two enemies both count even if they'd need the
-  same cell to attack from.
-- Terrain, rivers and units never block an attack. Any cell on the board can be threatened, even one
-  that's occupied or closed, and no cell off it is.
-- A unit with no attacks threatens nothing, but still has a zone.
-- An attack whose `min_range` is 0 also strikes the cell that it's made from.
+- A unit that starts in an enemy's zone may leave it. It may also step straight into another cell of
+  a zone, and stops there.
+- A friend doesn't cancel a zone on its cell. A unit would have to stop there, and can't, so that
+  cell is closed to it.
+- A zone is all six cells beside the enemy, even across a river.
+- Crossing a river costs extra points, or is impossible for some units. It doesn't end the move.
 - A unit has to pay a step's whole cost. There's no free first step into terrain that it can't afford.
 - A unit may be placed on terrain that it couldn't enter, and can leave it.
+- A route's exposure is the sum of the threat counts of the cells that it enters. The counts are made
+  with the moving unit off the board, so it's in no enemy's way and blocks no shot.
 - The route to a unit's own cell has no steps, so its cost and its exposure are 0.
+- A route is the safest, however long that takes to find.
+
+### Attacks and threats
+- A threat map gives each enemy its whole allowance. Two enemies both count even if they'd need the
+  same cell to attack from.
+- Each enemy is taken by itself, with everyone else standing still. It doesn't count if another would
+  have to move out of its way, or out of its line of fire, first.
+- A direct attack needs a clear line from the cell that it's made from to its target. Nothing blocks
+  any other attack.
+- A standing attack can be made only from the cell where the unit is now. An attack can be direct,
+  standing, both or neither, and one unit can mix them.
+- Any cell on the board can be threatened, even one that's occupied or closed, and no cell off it is.
+- A unit with no attacks threatens nothing, but still has a zone.
+- An attack whose `min_range` is 0 also strikes the cell that it's made from.
+- A unit's firing positions against a cell are the cells where it can stop, and from which one of
+  its attacks can strike that cell. There are none against a cell that's off the board.
+
+### Lines of fire
+- A line runs straight from the center of one cell to the center of another, with the cells as
+  regular hexagons. It isn't clear if either of them is off the board.
+- A cell blocks if the board names its kind of terrain as blocking, whatever that costs to enter, or
+  if any unit stands on it. Rivers and zones never block.
+- A board may name a blocking kind twice, or one that no cell has or no gait lists.
+- The two end cells never block. A line is stopped by any other blocking cell whose inside it
+  crosses, however slightly. Touching only a corner doesn't count.
+- Where a line runs exactly along the edge between two cells, it's stopped only if both block. Each
+  such edge is judged by itself, and a cell off the board counts as blocking.
+- A unit that moves and then shoots has left its old cell, which then blocks only if its terrain
+  does. When I just ask whether a line is clear, every unit stands where it is.
