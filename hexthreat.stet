@@ -16,7 +16,8 @@ pub type Cell = grid.Cell
 // One of a cell's six sides.
 pub type Direction = grid.Direction
 
-// The terrain and rivers of a rectangular map. Make it once, with `Board(terrain, rivers, gaits)`.
+// The terrain and rivers of a rectangular map. Make it once, with `Board(terrain, rivers, gaits)`,
+// and add `blocking: kinds` if some kinds of terrain block fire.
 pub type Board = board.Board
 
 // What each kind of terrain, and crossing a river, costs one kind of unit.

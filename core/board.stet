@@ -40,12 +40,19 @@ pub type Board {
   internal readonly banks: Plane,
   // For each gait.
   internal readonly goings: List<Going>,
+  // The cells whose terrain blocks fire.
+  internal readonly cover: Plane,
 }
   claim is_sound(@layout, @rivers, @banks, @goings)
 
 // The kind of terrain in a cell is `terrain[row][column]`, which is an index into each gait's
-// costs.
-pub fn Board.new(terrain: [List<Size>], rivers: [River], gaits: [Gait]) -> Board fails BoardError {
+// costs. The kinds in `blocking` block fire, whatever they cost.
+pub fn Board.new(
+  terrain: [List<Size>],
+  rivers: [River],
+  gaits: [Gait],
+  blocking: [Size] = [],
+) -> Board fails BoardError {
   claim succeeds == is_valid(terrain, rivers, gaits)
   claim if succeeds {
     result.goings.size == gaits.size
@@ -61,6 +68,13 @@ pub fn Board.new(terrain: [List<Size>], rivers: [River], gaits: [Gait]) -> Board
             == listed_cost(terrain, rivers, gait, start, direction)
         }
       }
+    }
+  }
+
+  // Just the cells of the blocking kinds block fire.
+  claim if succeeds {
+    every cell: Cell {
+      result.is_cover(cell) == is_of_kinds(terrain, blocking, cell)
     }
   }
 
@@ -80,7 +94,8 @@ pub fn Board.new(terrain: [List<Size>], rivers: [River], gaits: [Gait]) -> Board
   proof rivers_are_flattened(layout, rivers, by_side, words)
   proof banks_are_merged(layout, by_side, banks)
   proof new_board_is_sound(layout, terrain, rivers, gaits, words, banks, all_goings)
-  board = Board { layout, banks, rivers: words, goings: all_goings }
+  cover = cells_of_kinds(layout, terrain, blocking)
+  board = Board { layout, banks, rivers: words, goings: all_goings, cover }
   prove every index, gait in gaits {
     every start: Cell {
       every direction: Direction {
@@ -157,6 +172,24 @@ fn grounds(layout: Layout, terrain: [List<Size>], gait: Gait) -> Map<Cost, Plane
   by_cost
 }
 
+fn cells_of_kinds(layout: Layout, terrain: [List<Size>], kinds: [Size]) -> Plane {
+  proved require is_shape_of(layout, terrain)
+  claim every cell: Cell {
+    layout.bit(result, 0, cell) == is_of_kinds(terrain, kinds, cell)
+  }
+
+  var plane = layout.empty_plane()
+  if kinds.is_empty() { return plane }
+  wanted = Set.of(kinds)
+  for row, row_kinds in terrain {
+    for column, kind in row_kinds {
+      if wanted.has(kind) { layout.set(edit plane, Cell { column, row }) }
+    }
+  }
+
+  plane
+}
+
 pub fn Board.width(self) -> Size { @layout.width }
 
 pub fn Board.height(self) -> Size { @layout.height }
@@ -227,6 +260,10 @@ spec fn listed_entry(terrain: [List<Size>], gait: Gait, cell: Cell) -> Int {
   if gait.costs.get(terrain[cell.row][cell.column]) is some(some(cost)) { cost } else { 0 }
 }
 
+spec fn is_of_kinds(terrain: [List<Size>], kinds: [Size], cell: Cell) -> Bool {
+  is_on(terrain, cell) and kinds.has(terrain[cell.row][cell.column])
+}
+
 // A river may have been listed from either bank.
 spec fn is_listed(rivers: [River], cell: Cell, side: Direction) -> Bool {
   cell.is_finite() and any river in rivers {
@@ -264,5 +301,7 @@ internal spec fn Board.charge(self, gait: Int, start: Cell, direction: Direction
 internal spec fn Board.river(self, cell: Cell, side: Direction) -> Bool {
   @layout.bit(@rivers, Int(side) * @layout.size, cell)
 }
+
+internal spec fn Board.is_cover(self, cell: Cell) -> Bool { @layout.bit(@cover, 0, cell) }
 
 pub spec fn has_side(sides: u8, side: Int) -> Bool { 0 <= side < 8 and (sides >> side) & 1 == 1 }

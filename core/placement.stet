@@ -3,9 +3,10 @@ import ./area { Area }
 import ./board { Board }
 import ./grid { Cell }
 import ./guides { Guide }
+import ./lines { Sight }
 import ./places { Bounds }
 import ./routes { Route, Trip }
-import ./rules { Budget, Move, is_enemy, is_zone, threat }
+import ./rules { Budget, Line, Move, is_enemy, is_zone, threat }
 import ./scout
 import ./threats { ThreatMap }
 import ./units { Occupancy, PlacementError, Unit, are_placed }
@@ -46,6 +47,15 @@ pub fn Placement.strike_area(self, unit: Size) -> Area {
   claim every cell: Cell { result.has(cell) == @move(unit).can_strike(cell) }
 
   scout.area(@board, @occupancy, @units[unit], :strikes)
+}
+
+// Says whether a direct attack could be made from one cell to another, with every unit where it
+// stands. It's false if either is off the board.
+pub fn Placement.is_line_clear(self, start: Cell, end: Cell) -> Bool {
+  claim result == rules.is_clear(@board, @units, Line { start, end })
+  claim result == rules.is_clear(@board, @units, Line { start: end, end: start })
+
+  @board.has(start) and @board.has(end) and Sight(@board, @occupancy).is_clear(start, end)
 }
 
 // Returns how many of a side's enemies can strike each cell. Each enemy is taken by itself, with

@@ -27,6 +27,68 @@ pub spec fn is_zone(units: [Unit], side: Int, cell: Cell) -> Bool {
 // The units that are left when one has gone from a cell.
 pub spec fn others(units: [Unit], cell: Cell) -> [Unit] { units.filter(unit => unit.cell != cell) }
 
+// A cell off the board blocks fire too, so that no shot slips around the end of a wall.
+pub spec fn blocks(board: Board, units: [Unit], cell: Cell) -> Bool {
+  opaque
+
+  not board.has(cell) or board.is_cover(cell) or is_taken(units, cell)
+}
+
+// No blocking cell is crossed, and no edge is followed that has one on both sides.
+pub spec fn is_clear(board: Board, units: [Unit], line: Line) -> Bool {
+  opaque
+
+  claim if result { board.has(line.start) and board.has(line.end) }
+
+  board.has(line.start) and board.has(line.end) and every cell: Cell {
+    if line.passes(cell) and blocks(board, units, cell) {
+      not line.crosses(cell) and every side: Direction {
+        not (line.follows(cell, side) and blocks(board, units, cell.neighbor(side)))
+      }
+    }
+  }
+}
+
+// The straight line between the centers of two cells.
+pub spec data Line { start: Cell, end: Cell }
+
+// A cell is between the line's ends, and is neither of them.
+pub spec fn Line.passes(self, cell: Cell) -> Bool {
+  length = steps_between(@start, @end)
+  cell.is_finite() and steps_between(@start, cell) < length and steps_between(cell, @end) < length
+}
+
+// It goes through the inside of a cell, which has corners on both sides of it.
+pub spec fn Line.crosses(self, cell: Cell) -> Bool {
+  opaque
+
+  (any side: Direction { @corner(cell, side) < 0 })
+    and any side: Direction { @corner(cell, side) > 0 }
+}
+
+// It runs along one of a cell's edges, so the corners at both ends of that are on it.
+pub spec fn Line.follows(self, cell: Cell, side: Direction) -> Bool {
+  opaque
+
+  any before: Direction {
+    before.clockwise() == side and @corner(cell, before) == 0 and @corner(cell, side) == 0
+  }
+}
+
+// Says which side of the line a corner of a cell is on, by its sign. The corner is at the clockwise
+// end of one of the cell's edges, in the middle of the three cells that meet there.
+pub spec fn Line.corner(self, cell: Cell, side: Direction) -> Int {
+  @offset(cell) + @offset(cell.neighbor(side)) + @offset(cell.neighbor(side.clockwise()))
+}
+
+// A cross product, which grows with the distance of a cell's center to the right of the line.
+pub spec fn Line.offset(self, cell: Cell) -> Int {
+  opaque
+
+  (@end.half_cells() - @start.half_cells()) * (cell.row - @start.row)
+    - (@end.row - @start.row) * (cell.half_cells() - @start.half_cells())
+}
+
 // One unit's move, with all the units standing where they are.
 pub spec data Move { board: Board, units: List<Unit>, unit: Unit }
 

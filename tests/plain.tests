@@ -72,6 +72,73 @@ pub fn Rules.stops(self, unit: Unit) -> List<Cell> {
   cheapest.keys().filter(cell => @may_stop(unit, cell)).sorted_by(cell => (cell.row, cell.column))
 }
 
+// The points whose x is `times` their y, give or take `radius`, are between two parallel edges of
+// the hexagon around (0, 0). The three bands overlap in just that hexagon. Here x counts half
+// cells, and y counts rows.
+const bands = [(0, 1), (3, 2), (-3, 2)]
+
+// A fraction of the way along a line. `whole` is positive.
+data Part { part: Int, whole: Int }
+
+fn Part.is_before(self, other: Part) -> Bool { @part * other.whole < other.part * @whole }
+
+fn across(cell: Cell, times: Int) -> Int {
+  2 * cell.column + cell.row.floor_mod(2) - times * cell.row
+}
+
+pub type Meeting = apart | inside | along_edge
+
+// Cuts the line down to its part in each band in turn, and sees whether more than a point is left.
+pub fn meeting(start: Cell, end: Cell, cell: Cell) -> Meeting {
+  var first = Part { part: 0, whole: 1 }, last = Part { part: 1, whole: 1 }, is_on_rim = false
+  for (times, radius) in bands {
+    gap = across(cell, times) - across(start, times)
+    speed = across(end, times) - across(start, times)
+    if speed == 0 {
+      if gap.abs() > radius { return :apart }
+      if gap.abs() == radius { is_on_rim = true }
+      continue
+    }
+
+    enters = Part { part: gap * speed.sign() - radius, whole: speed.abs() }
+    leaves = Part { part: gap * speed.sign() + radius, whole: speed.abs() }
+    if first.is_before(enters) { first = enters }
+    if leaves.is_before(last) { last = leaves }
+  }
+
+  if not first.is_before(last) { :apart } else if is_on_rim { :along_edge } else { :inside }
+}
+
+fn Rules.kind(self, cell: Cell) -> Size? { try (try @scene.terrain.get(cell.row)).get(cell.column) }
+
+fn Rules.blocks(self, cell: Cell, vacated: Cell?) -> Bool {
+  kind = @kind(cell) else return true
+  @scene.blocking.has(kind) or (vacated != cell and @scene.units.any(unit => unit.cell == cell))
+}
+
+// Says whether a line is clear, when a unit may have left its cell. It spreads from the start to
+// every cell that the line meets.
+pub fn Rules.is_clear(self, start: Cell, end: Cell, vacated: Cell? = none) -> Bool {
+  if @kind(start) is none or @kind(end) is none { return false }
+  var met: List<Cell> = [start], at = 0
+  while met.get(at) is some(reached) {
+    cell = reached
+    at += 1
+    is_obstacle = cell != start and cell != end and @blocks(cell, vacated)
+    here = meeting(start, end, cell)
+    if is_obstacle and here is :inside { return false }
+    for direction in Direction.all {
+      next = beside(cell, direction)
+      there = meeting(start, end, next)
+      if there is :apart { continue }
+      if is_obstacle and there is :along_edge and @blocks(next, vacated) { return false }
+      met.push_unique(next)
+    }
+  }
+
+  true
+}
+
 // Returns the cells that a unit can attack this turn, in reading order.
 pub fn Rules.strikes(self, unit: Unit) -> List<Cell> {
   stops = @stops(unit)

@@ -7,9 +7,10 @@ pub data Scene {
   rivers: List<River>,
   gaits: List<Gait>,
   units: List<Unit>,
+  blocking: List<Size> = [],
 }
 
-pub fn Scene.board(self) -> Board { Board(@terrain, @rivers, @gaits) }
+pub fn Scene.board(self) -> Board { Board(@terrain, @rivers, @gaits, @blocking) }
 
 pub fn Scene.cells(self) -> List<Cell> {
   var cells = List<Cell>()
@@ -51,6 +52,11 @@ pub fn drawn(rows: [Str], allowance: Size) -> Scene {
   }
 
   Scene { terrain, rivers: [], gaits: [Gait { costs, river: 2 }], units }
+}
+
+// The same, but each # is a wall, which blocks fire.
+pub fn walled(rows: [Str], allowance: Size) -> Scene {
+  Scene { ..drawn(rows, allowance), blocking: [0] }
 }
 
 // Makes a scene whose units are close enough to get in each other's way. The sizes favor the ends
@@ -170,6 +176,13 @@ pub fn extreme(seed: u64) -> Scene {
     }
   }
 
+  scene
+}
+
+// Makes some of a scene's kinds of terrain block fire.
+pub fn Scene.with_fire(self, seed: u64) -> Scene {
+  var scene = copy self, rng = random.new(seed ^ 1)
+  scene.blocking = List.filled_by(rng.below(4), _ => Size(rng.between(1, 4)))
   scene
 }
 

@@ -1,0 +1,109 @@
+import hexthreat { Board, Cell, Direction, Gait, Placement, River, Unit }
+import random
+import ./plain { Rules }
+import ./scenes { Scene, campaign, drawn, generated, walled }
+
+// Asks both ways, which have to agree.
+fn is_clear(scene: Scene, start: Cell, end: Cell) -> Bool {
+  board = scene.board()
+  placement = Placement(board, scene.units)
+  expect placement.is_line_clear(start, end) == placement.is_line_clear(end, start)
+  placement.is_line_clear(start, end)
+}
+
+fn with_walls(width: Size, height: Size, walls: [Cell]) -> Scene {
+  var scene = walled([], 0)
+  scene.terrain = List.filled(height, List.filled(width, 1))
+  for wall in walls { scene.terrain[wall.row][wall.column] = 0 }
+  scene
+}
+
+test "a line along an edge is stopped only if both sides block" {
+  (start, end, west, east) = (Cell(1, 0), Cell(1, 2), Cell(0, 1), Cell(1, 1))
+  (one, other) = each((west, east), (east, west))
+  var scene = with_walls(5, 5, [one])
+  expect is_clear(scene, start, end)
+  expect not is_clear(with_walls(5, 5, [one, other]), start, end)
+  scene.units.push(Unit { cell: other, side: 0, allowance: 0 })
+  expect not is_clear(scene, start, end)
+}
+
+test "each edge is judged by itself, and a cell off the board blocks" {
+  scene = with_walls(5, 5, [Cell(0, 1), Cell(1, 3)])
+  expect is_clear(scene, Cell(1, 0), Cell(1, 4))
+  expect not is_clear(scene, Cell(0, 0), Cell(0, 2))
+  expect is_clear(scene, Cell(0, 2), Cell(0, 4))
+}
+
+test "no shot slips around the east end of a wall, wherever the strips end" {
+  last = each(0, 4, 30, 31, 32, 63, 64)
+  expect is_clear(with_walls(last + 1, 4, []), Cell(last, 1), Cell(last, 3))
+  expect not is_clear(with_walls(last + 1, 4, [Cell(last, 2)]), Cell(last, 1), Cell(last, 3))
+}
+
+test "a line is stopped by each cell that it crosses, but not by a corner" {
+  (start, end) = (Cell(0, 0), Cell(4, 1))
+  wall = each(Cell(1, 0), Cell(2, 0), Cell(2, 1), Cell(3, 1))
+  expect not is_clear(with_walls(5, 2, [wall]), start, end)
+  expect is_clear(with_walls(5, 2, [Cell(0, 1), Cell(1, 1), Cell(3, 0), Cell(4, 0)]), start, end)
+}
+
+test "no line that leaves the board is clear" (cell: Cell) {
+  scene = with_walls(5, 2, [])
+  expect not is_clear(scene, Cell(0, 0), Cell(5, 0))
+  expect is_clear(scene, Cell(0, 0), cell) == scene.cells().has(cell)
+  expect is_clear(scene, cell, cell) == scene.cells().has(cell)
+}
+
+test "the end cells never block" {
+  expect is_clear(walled([each("#.#", "@.E", "#.E")], 0), Cell(0, 0), Cell(2, 0))
+  scene = walled(["###", "###", "###"], 0)
+  expect is_clear(scene, Cell(1, 1), Cell(1, 1))
+  expect is_clear(scene, Cell(1, 1), Cell(1, 1).neighbor(each(Direction.all)))
+}
+
+test "any unit blocks, and rivers and zones don't" {
+  expect not is_clear(walled([each(".@.", ".F.", ".E.", ".T.")], 0), Cell(0, 0), Cell(2, 0))
+  var scene = walled(["@ . . .", " . E . ."], 0)
+  scene.rivers = Direction.all.map(side => River { cell: Cell(1, 0), side })
+  expect is_clear(scene, Cell(0, 0), Cell(3, 0))
+}
+
+test "only the kinds that a board names block, whatever they cost" {
+  var scene = drawn([".#.2."], 0)
+  expect is_clear(scene, Cell(0, 0), Cell(4, 0))
+  scene.blocking = [2, 1 << 56, 2]
+  expect is_clear(scene, Cell(0, 0), Cell(2, 0)) and not is_clear(scene, Cell(2, 0), Cell(4, 0))
+  board = Board([[0, 1, 0]], [], [Gait { costs: [1, none], river: 0 }])
+  expect Placement(board, []).is_line_clear(Cell(0, 0), Cell(2, 0))
+}
+
+// The wall goes on each cell in turn, so this finds just which cells each line crosses.
+test "one wall casts the plain version's shadow, in every direction" {
+  set_time_limit(120s)
+  center = Cell(7, each(6, 7))
+  for wall in with_walls(15, 14, []).cells() {
+    scene = with_walls(15, 14, [wall])
+    (board, rules) = (scene.board(), Rules(scene))
+    placement = Placement(board, [])
+    for cell in scene.cells() {
+      expect placement.is_line_clear(center, cell) == rules.is_clear(center, cell)
+    }
+  }
+}
+
+test "lines agree with the plain version, both ways" (seed: u64) {
+  set_time_limit(120s)
+  scene = (if seed % 4 == 0 { campaign(seed) } else { generated(seed) }).with_fire(seed)
+  (board, rules, cells) = (scene.board(), Rules(scene), scene.cells())
+  placement = Placement(board, scene.units)
+  var rng = random.new(seed)
+  for start in rng.sample(cells, 4) + [scene.units[0].cell] {
+    near = cells.filter(cell => cell.distance(start) <= 5)
+    for end in rng.sample(near, 20) + rng.sample(cells, 10) {
+      expected = rules.is_clear(start, end)
+      expect placement.is_line_clear(start, end) == expected
+      expect placement.is_line_clear(end, start) == expected
+    }
+  }
+}
