@@ -30,7 +30,8 @@ pub type BoardError = board.BoardError
 // A unit's cell, its side and what it can do. Units of different sides are enemies.
 pub type Unit = units.Unit
 
-// The least and greatest distance at which a unit can attack. `Attack {}` reaches its neighbors.
+// The least and greatest distance at which a unit can attack, and whether it needs a clear line or
+// has to stay where it is. `Attack {}` reaches its neighbors.
 pub type Attack = units.Attack
 
 pub type PlacementError = units.PlacementError

@@ -151,6 +151,14 @@ pub inline fn Canvas.add(edit self, piece: Piece) -> ignorable Piece {
   added.only(~before)
 }
 
+// Returns the cells of a word that are on the board, and haven't been added.
+pub inline fn Canvas.missing(self, strip: Int, row: Int) -> Piece {
+  require 0 <= strip < @layout.strips, 0 <= row < @layout.height
+
+  bits = @layout.bits_on_board(strip, row) & ~@words[@layout.index(strip, row)]
+  Piece { row, strip, bits }
+}
+
 // Adds the cells that are a step away from a piece's.
 pub inline fn Canvas.add_step(edit self, piece: Piece, direction: Direction) {
   claim @layout == old @layout

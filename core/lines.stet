@@ -1,5 +1,6 @@
 // Says whether lines of fire are clear. Cells of one row that are the same way from their targets
 // have lines of the same shape, so one walk follows up to 32 of them, with a bit for each.
+import ./area { Piece }
 import ./board { Board }
 import ./grid { Cell, Direction }
 import ./planes { strip_width }
@@ -32,10 +33,13 @@ inline fn Course.new(start: Cell, end: Cell) -> Course {
   Course { first: :north_east, firsts: -south, seconds: south_east }
 }
 
-// What a shot can pass through.
-pub type Sight { board: read Board, occupancy: read Occupancy }
+// What a shot can pass through. The unit that makes it has left the cells of `vacated`.
+pub type Sight { board: read Board, occupancy: read Occupancy, vacated: Piece }
 
-pub fn Sight.new(board: Board, occupancy: Occupancy) -> Sight { Sight { board, occupancy } }
+pub fn Sight.new(board: Board, occupancy: Occupancy, shooter: Cell?) -> Sight {
+  vacated = shooter.map(cell => Piece.of(cell)) else Piece { row: 0, strip: 0, bits: 0 }
+  Sight { board, occupancy, vacated }
+}
 
 // Both cells have to be on the board.
 pub fn Sight.is_clear(self, start: Cell, end: Cell) -> Bool { @clear_lanes(start, end, 1) != 0 }
@@ -80,5 +84,6 @@ inline fn Sight.open_in(self, strip: Int, row: Int) -> u32 {
   on_board = @board.layout.bits_on_board(strip, row)
   if on_board == 0 { return 0 }
   index = @board.layout.index(strip, row)
-  on_board & ~(@board.cover[index] | @occupancy.units_in(index))
+  vacated = if strip == @vacated.strip and row == @vacated.row { @vacated.bits } else { 0 }
+  on_board & ~@board.cover[index] & (vacated | ~@occupancy.units_in(index))
 }

@@ -37,7 +37,7 @@ pub fn Placement.movement_area(self, unit: Size) -> Area {
     }
   }
 
-  scout.area(@board, @occupancy, @units[unit], :stops)
+  scout.movement_area(@board, @occupancy, @units[unit])
 }
 
 // Returns the cells that a unit can attack this turn, with or without moving first.
@@ -46,7 +46,7 @@ pub fn Placement.strike_area(self, unit: Size) -> Area {
 
   claim every cell: Cell { result.has(cell) == @move(unit).can_strike(cell) }
 
-  scout.area(@board, @occupancy, @units[unit], :strikes)
+  scout.strike_area(@board, @occupancy, @units[unit])
 }
 
 // Says whether a direct attack could be made from one cell to another, with every unit where it
@@ -55,7 +55,7 @@ pub fn Placement.is_line_clear(self, start: Cell, end: Cell) -> Bool {
   claim result == rules.is_clear(@board, @units, Line { start, end })
   claim result == rules.is_clear(@board, @units, Line { start: end, end: start })
 
-  @board.has(start) and @board.has(end) and Sight(@board, @occupancy).is_clear(start, end)
+  @board.has(start) and @board.has(end) and Sight(@board, @occupancy, none).is_clear(start, end)
 }
 
 // Returns how many of a side's enemies can strike each cell. Each enemy is taken by itself, with

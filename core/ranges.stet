@@ -8,7 +8,8 @@ import ./units { Attack }
 // No two cells of a frame are this far apart.
 pub const far = 63
 
-// Bit d is set if a unit attacks at distance d. Every distance from `far` on shares the last bit.
+// Bit d is set if a unit has an ordinary attack at distance d. Every distance from `far` on shares
+// the last bit.
 pub type Ranges { bits: u64 }
 
 // What's struck at these ranges is just the cells where the unit can stop.
@@ -23,7 +24,8 @@ pub inline fn Ranges.of(attacks: [Attack]) -> Ranges {
   while at < attacks.size {
     attack = attacks[at]
     from_min = u64.max_value() <<% min(attack.min_range, far)
-    bits |= from_min & (u64.max_value() >> (far - min(attack.max_range, far)))
+    covered = from_min & (u64.max_value() >> (far - min(attack.max_range, far)))
+    if attack.is_ordinary() { bits |= covered }
     at += 1
   }
 
@@ -187,7 +189,7 @@ pub inline fn Ranges.strikes<Window: Plain, P: Place of Window>(
 pub spec fn Ranges.reach(self, distance: Int) -> Bool { has_bit(@bits, distance) }
 
 spec fn is_covered(attack: Attack, distance: Int) -> Bool {
-  min(attack.min_range, far) <= distance <= attack.max_range
+  attack.is_ordinary() and min(attack.min_range, far) <= distance <= attack.max_range
 }
 
 pub spec fn Ranges.are_of(self, attacks: [Attack]) -> Bool {

@@ -4,7 +4,7 @@ part proofs/moves, proofs/rings, proofs/views, proofs/history
 
 import ./board { Board }
 import ./grid { Cell, Direction, steps_between }
-import ./units { Unit }
+import ./units { Attack, Unit }
 
 pub spec fn is_taken(units: [Unit], cell: Cell) -> Bool {
   opaque
@@ -128,13 +128,23 @@ pub spec fn Move.can_stop(self, cell: Cell) -> Bool {
 pub spec fn Move.can_strike(self, target: Cell) -> Bool {
   opaque
 
-  @board.has(target) and any stop: Cell {
-    @can_stop(stop) and is_in_range(@unit, steps_between(stop, target))
-  }
+  any stop: Cell { @is_firing_position(stop, target) }
 }
 
-pub spec fn is_in_range(unit: Unit, distance: Int) -> Bool {
-  any attack in unit.attacks { attack.min_range <= distance <= attack.max_range }
+pub spec fn Move.is_firing_position(self, stop: Cell, target: Cell) -> Bool {
+  opaque
+
+  @board.has(target)
+    and @can_stop(stop)
+    and any attack in @unit.attacks { @can_use(attack, stop, target) }
+}
+
+// A unit that moves and then shoots has left its old cell.
+pub spec fn Move.can_use(self, attack: Attack, stop: Cell, target: Cell) -> Bool {
+  attack.min_range <= steps_between(stop, target) <= attack.max_range
+    and (not attack.is_standing or stop == @unit.cell)
+    and (not attack.is_direct
+      or is_clear(@board, others(@units, @unit.cell), Line { start: stop, end: target }))
 }
 
 // How many of a side's enemies can strike a cell. Each counts once, if it can strike it at all.

@@ -2,18 +2,20 @@
 // their scratch space from one unit to the next.
 part proofs/scout
 
-import ./area { Area, any_holds }
+import ./area { Area, Canvas, Piece, any_holds }
 import ./board { Board }
 import ./fields { Notes }
 import ./findings { Findings }
 import ./frames { Frame, frame_radius, short_rows, tall_rows }
 import ./goings { Going }
 import ./grid { Cell }
+import ./lines { Sight }
 import ./places { Bounds }
 import ./numbers { Numbers }
 import ./planes { Layout }
 import ./ranges { Ranges }
 import ./rules { Move, Region }
+import ./shots
 import ./tiles { Field }
 import ./units { Occupancy, Unit }
 import ./waves { Sweep }
@@ -25,9 +27,10 @@ const max_waves = 500
 // A unit that gets this many steps on its usual ground is likely to fit in a short frame.
 const short_radius = 6
 
+// A search says where a unit can stop, or what its ordinary attacks strike from there.
 pub type Question = stops | strikes
 
-// The search that answered a question. A unit with no attacks needs none to say what it strikes.
+// The search that answered a question. A unit with no ordinary attacks needs none for those.
 pub type Method = needless | short_frame | tall_frame | field | sparse
 
 // Each search's scratch space is made when a unit first needs it.
@@ -38,6 +41,7 @@ type Scout {
   tall_history: List<[u32; tall_rows]> = [],
   notes: Notes = Notes(),
   sweep: Sweep? = none,
+  struck: Canvas? = none,
 }
 
 fn Scout.new(board: Board, occupancy: Occupancy) -> Scout { Scout { board, occupancy } }
@@ -218,20 +222,69 @@ fn Scout.search_sparse(edit self, unit: Unit, question: Question, edit found: Fi
   found.add_pieces(@board.layout, pieces)
 }
 
-// Returns the cells that answer a question about one unit.
-pub fn area(board: Board, occupancy: Occupancy, unit: Unit, question: Question) -> Area {
+inline fn Scout.list(edit self, unit: Unit, question: Question) -> List<Piece> {
+  var found = Findings.pieces([])
+  @search(unit, question, edit found)
+  pieces_of(found)
+}
+
+inline fn pieces_of(take found: Findings) -> List<Piece> {
+  :pieces(pieces) = take found else panic("a scout keeps the kind of findings that it's given")
+  pieces
+}
+
+// Finds the cells that any of a unit's attacks can strike.
+inline fn Scout.find_strikes(edit self, unit: Unit, edit found: Findings) {
+  if unit.attacks.all(attack => attack.is_ordinary()) {
+    @search(unit, :strikes, edit found)
+  } else {
+    found.add_pieces(@board.layout, @merge_strikes(unit))
+  }
+}
+
+// The ordinary attacks go first, since no line has to be walked to a cell that's already struck.
+fn Scout.merge_strikes(edit self, unit: Unit) -> List<Piece> {
+  in_range = @list(unit, :strikes)
+  is_mobile = unit.attacks.any(attack => attack.is_direct and not attack.is_standing)
+  stops = if is_mobile { @list(unit, :stops) } else { List<Piece>() }
+
+  if @struck is none { @struck = Canvas(@board.layout) }
+  edit struck = @struck else panic("it was just made")
+  for piece in in_range { struck.add(piece) }
+  sight = Sight(@board, @occupancy, unit.cell)
+  for attack in unit.attacks {
+    if attack.is_standing {
+      shots.add_strikes(edit struck, sight, attack, [Piece.of(unit.cell)])
+    } else if attack.is_direct {
+      shots.add_strikes(edit struck, sight, attack, stops)
+    }
+  }
+
+  struck.drain()
+}
+
+pub fn movement_area(board: Board, occupancy: Occupancy, unit: Unit) -> Area {
   proved require occupancy.suits(board, unit)
   claim every cell: Cell {
-    result.holds(cell) == answers(occupancy.move(board, unit), question, cell)
+    result.holds(cell) == occupancy.move(board, unit).can_stop(cell)
+  }
+
+  var scout = Scout(board, occupancy)
+  Area.of(scout.list(unit, :stops))
+}
+
+pub fn strike_area(board: Board, occupancy: Occupancy, unit: Unit) -> Area {
+  proved require occupancy.suits(board, unit)
+  claim every cell: Cell {
+    result.holds(cell) == occupancy.move(board, unit).can_strike(cell)
   }
 
   var scout = Scout(board, occupancy), found = Findings.pieces([])
-  scout.search(unit, question, edit found)
-  :pieces(pieces) = take found else panic("a scout keeps the kind of findings that it's given")
-  Area.of(pieces)
+  scout.find_strikes(unit, edit found)
+  Area.of(pieces_of(found))
 }
 
-// Returns the search that `area` would use, so that a test can be sure of what it compares.
+// Returns the search that answers a question, so that a test can be sure of what it compares.
 pub fn method(board: Board, occupancy: Occupancy, unit: Unit, question: Question) -> Method {
   proved require occupancy.suits(board, unit)
 
@@ -268,7 +321,7 @@ pub inline fn counts(
 
     if unit.side == side { continue }
     if bounds is some(near) and not may_strike(board, occupancy, unit, near) { continue }
-    scout.search(unit, :strikes, edit found)
+    scout.find_strikes(unit, edit found)
   }
 
   :counts(totals) = take found else panic("a scout keeps the kind of findings that it's given")
@@ -289,7 +342,7 @@ inline fn may_strike(board: Board, occupancy: Occupancy, enemy: Unit, bounds: Bo
 }
 
 pub spec fn answers(move: Move, question: Question, cell: Cell) -> Bool {
-  if question is :stops { move.can_stop(cell) } else { move.can_strike(cell) }
+  if question is :stops { move.can_stop(cell) } else { move.has_in_range(cell) }
 }
 
 pub spec fn is_asked(board: Board, bounds: Bounds?, cell: Cell) -> Bool {

@@ -7,8 +7,22 @@ import ./numbers { Numbers, has_digit }
 import ./planes { Layout, strip_width }
 import ./rules { Move, is_enemy, is_taken, is_zone, others }
 
-// One way to attack. It reaches every cell whose distance is in its range, whatever is in between.
-pub data Attack { min_range: Size = 1, max_range: Size = 1 } where min_range <= max_range
+// One way to attack the cells whose distance is in its range.
+pub data Attack {
+  min_range: Size = 1,
+  max_range: Size = 1,
+  // It needs a clear line from the cell that it's made from to its target.
+  is_direct: Bool = false,
+  // It can be made only from the cell where the unit is now.
+  is_standing: Bool = false,
+} where min_range <= max_range
+
+// An ordinary attack is made from any cell where the unit can stop, whatever is in the way.
+internal inline fn Attack.is_ordinary(self) -> Bool { not @is_direct and not @is_standing }
+
+internal inline fn Attack.covers(self, distance: Int) -> Bool {
+  @min_range <= distance <= @max_range
+}
 
 // Units of the same side are friends, and all others are their enemies.
 pub data Unit {
@@ -18,7 +32,7 @@ pub data Unit {
   allowance: Size,
   // An index into the gaits that the board was made with.
   gait: Size = 0,
-  // It may use any of these from any cell where it can end its move.
+  // It may use any one of these in a turn.
   attacks: List<Attack> = [],
 }
 
@@ -26,10 +40,21 @@ internal inline fn Unit.most_steps(self, board: Board) -> Size {
   board.goings[@gait].most_steps(@allowance)
 }
 
-internal inline fn Unit.strikes_at(self, distance: Int) -> Bool {
+internal inline fn Unit.has_ordinary_range(self, distance: Int) -> Bool {
   claim result == rules.is_in_range(self, distance)
 
-  @attacks.any(attack => attack.min_range <= distance <= attack.max_range)
+  @attacks.any(attack => attack.is_ordinary() and attack.covers(distance))
+}
+
+internal inline fn Unit.longest_ordinary_range(self) -> Size {
+  claim every attack in @attacks { not attack.is_ordinary() or attack.max_range <= result }
+
+  var longest: Size = 0
+  for attack in @attacks {
+    if attack.is_ordinary() { longest = max(longest, attack.max_range) }
+  }
+
+  longest
 }
 
 internal inline fn Unit.longest_range(self) -> Size {

@@ -146,7 +146,7 @@ fn Sweep.leave(
   }
 }
 
-// Returns the cells that a unit can attack from any of its stops.
+// Returns the cells that a unit strikes with its ordinary attacks, from any of its stops.
 //
 // The ring at some distance from a cell has six sides. Each side is where that many steps lead, if
 // they all go in one of two adjacent directions, so the sides grow outward apart from each other.
@@ -156,10 +156,10 @@ pub fn Sweep.strikes(edit self, board: Board, occupancy: Occupancy, unit: Unit) 
   spec move = occupancy.move(board, unit)
   proved require occupancy.suits(board, unit) and @is_clear(board.layout)
   claim @is_clear(board.layout) and are_on(board.layout, result)
-  claim every cell: Cell { any_holds(result, cell) == move.can_strike(cell) }
+  claim every cell: Cell { any_holds(result, cell) == move.has_in_range(cell) }
 
   stops = @stops(board, occupancy, unit)
-  longest = unit.longest_range()
+  longest = unit.longest_ordinary_range()
   spec whole = whole_board(move)
   proof rules.sides_start(move, whole)
   for at, direction in Direction.all {
@@ -177,7 +177,7 @@ pub fn Sweep.strikes(edit self, board: Board, occupancy: Occupancy, unit: Unit) 
       }
 
       spec before = @reached
-      if unit.strikes_at(distance) { add_all(edit @reached, side) }
+      if unit.has_ordinary_range(distance) { add_all(edit @reached, side) }
       proof side_is_struck(move, before, @reached, at, distance)
       if distance == longest { break }
       side = grown(edit @wave, side, direction)

@@ -1,6 +1,6 @@
 // The plain version, written from the spec a cell at a time. It shares the package's data types,
 // and calls none of its code.
-import hexthreat { Cell, Direction, Unit }
+import hexthreat { Attack, Cell, Direction, Unit }
 import ./scenes { Scene }
 
 pub type Rules { scene: Scene, rivers: Set<(Cell, Cell)> }
@@ -139,13 +139,17 @@ pub fn Rules.is_clear(self, start: Cell, end: Cell, vacated: Cell? = none) -> Bo
   true
 }
 
+fn Rules.can_use(self, unit: Unit, attack: Attack, stop: Cell, target: Cell) -> Bool {
+  if attack.is_standing and stop != unit.cell { return false }
+  attack.min_range <= distance(stop, target) <= attack.max_range
+    and (not attack.is_direct or @is_clear(stop, target, vacated: unit.cell))
+}
+
 // Returns the cells that a unit can attack this turn, in reading order.
 pub fn Rules.strikes(self, unit: Unit) -> List<Cell> {
   stops = @stops(unit)
   @scene.cells().filter(target => {
-    unit.attacks.any(attack => {
-      stops.any(stop => attack.min_range <= distance(stop, target) <= attack.max_range)
-    })
+    unit.attacks.any(attack => { stops.any(stop => @can_use(unit, attack, stop, target)) })
   })
 }
 

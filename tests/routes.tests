@@ -94,6 +94,11 @@ test "routes agree with the plain version across a large board" (seed: u64) {
   expect_plain_routes(campaign(seed), seed)
 }
 
+test "routes agree with the plain version under direct and standing attacks" (seed: u64) {
+  set_time_limit(120s)
+  expect_plain_routes(generated(seed).with_fire(seed), seed)
+}
+
 // Tries some goals that unit 0 can stop on, and some from the whole board. The dearest goals are
 // always tried, since their routes go nearest to the guide's bounds.
 fn expect_plain_routes(scene: Scene, seed: u64) {

@@ -179,10 +179,17 @@ pub fn extreme(seed: u64) -> Scene {
   scene
 }
 
-// Makes some of a scene's kinds of terrain block fire.
+// Makes some of a scene's kinds of terrain block fire, and most of its attacks direct, standing or
+// both.
 pub fn Scene.with_fire(self, seed: u64) -> Scene {
   var scene = copy self, rng = random.new(seed ^ 1)
   scene.blocking = List.filled_by(rng.below(4), _ => Size(rng.between(1, 4)))
+  for edit unit in scene.units {
+    for edit attack in unit.attacks {
+      attack = Attack { ..attack, is_direct: rng.chance(0.7), is_standing: rng.chance(0.3) }
+    }
+  }
+
   scene
 }
 

@@ -8,6 +8,21 @@ pub spec fn Region.has(self, cell: Cell) -> Bool {
   @left <= cell.column < @right and @top <= cell.row < @bottom and cell.is_finite()
 }
 
+// One of the unit's ordinary attacks can strike a cell. Rings only find those.
+pub spec fn Move.has_in_range(self, target: Cell) -> Bool {
+  opaque
+
+  @board.has(target) and any stop: Cell {
+    @can_stop(stop) and is_in_range(@unit, steps_between(stop, target))
+  }
+}
+
+pub spec fn is_in_range(unit: Unit, distance: Int) -> Bool {
+  any attack in unit.attacks {
+    attack.is_ordinary() and attack.min_range <= distance <= attack.max_range
+  }
+}
+
 pub spec fn Move.stays_in(self, region: Region) -> Bool {
   every cell: Cell {
     if @can_stop(cell) { region.has(cell) }
@@ -131,7 +146,7 @@ pub proof fn ring_has_six_sides(move: Move, region: Region, distance: Int, cell:
 }
 
 pub proof fn strikes_are_rings(move: Move, cell: Cell) {
-  claim move.can_strike(cell)
+  claim move.has_in_range(cell)
     == (move.board.has(cell) and any distance: Size {
       move.has_ring(distance, cell) and is_in_range(move.unit, distance)
     })

@@ -54,7 +54,9 @@ proof fn no_ranges_strike_nothing(task: Task) {
   require task.is_valid(), task.ranges.is_empty()
   claim every cell: Cell { not answers(task.move, task.question, cell) }
 
-  prove every attack in task.unit.attacks { task.ranges.reach(min(attack.min_range, ranges.far)) }
+  prove every attack in task.unit.attacks {
+    not attack.is_ordinary() or task.ranges.reach(min(attack.min_range, ranges.far))
+  }
 }
 
 proof fn columns_fit(task: Task, frame: Frame, rows: Int) {

@@ -454,7 +454,7 @@ spec fn whole_board(move: Move) -> Region {
 // ring, and on the next side of the first few rings.
 spec fn are_struck(move: Move, struck: Canvas, sides: Int, rings: Int) -> Bool {
   (every cell: Cell {
-    if struck.holds(cell) { move.can_strike(cell) }
+    if struck.holds(cell) { move.has_in_range(cell) }
   })
     and every cell: Cell {
       every side: Direction {
@@ -481,7 +481,7 @@ proof fn side_is_struck(move: Move, before: Canvas, struck: Canvas, at: Int, dis
   claim are_struck(move, struck, at, distance + 1)
 
   prove every cell: Cell {
-    if struck.holds(cell) and not before.holds(cell) { move.can_strike(cell) }
+    if struck.holds(cell) and not before.holds(cell) { move.has_in_range(cell) }
   }
 }
 
@@ -493,8 +493,9 @@ proof fn side_is_done(move: Move, struck: Canvas, at: Int, rings: Int) {
 
   spec (whole, side) = (whole_board(move), Direction.all[at])
 
-  require (every attack in move.unit.attacks { attack.max_range < rings })
-    or every cell: Cell { not move.has_side(whole, side, rings, cell) }
+  require (every attack in move.unit.attacks {
+    not attack.is_ordinary() or attack.max_range < rings
+  }) or every cell: Cell { not move.has_side(whole, side, rings, cell) }
 
   claim are_struck(move, struck, at + 1, 0)
 
@@ -511,7 +512,7 @@ proof fn side_is_done(move: Move, struck: Canvas, at: Int, rings: Int) {
 
 proof fn all_is_struck(move: Move, struck: Canvas) {
   require are_struck(move, struck, 6, 0)
-  claim every cell: Cell { struck.holds(cell) == move.can_strike(cell) } by {
+  claim every cell: Cell { struck.holds(cell) == move.has_in_range(cell) } by {
     prove every distance: Size {
       if move.board.has(cell)
           and move.has_ring(distance, cell)
