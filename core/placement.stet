@@ -8,6 +8,7 @@ import ./places { Bounds }
 import ./routes { Route, Trip }
 import ./rules { Budget, Line, Move, is_enemy, is_zone, threat }
 import ./scout
+import ./shots
 import ./threats { ThreatMap }
 import ./units { Occupancy, PlacementError, Unit, are_placed }
 
@@ -47,6 +48,23 @@ pub fn Placement.strike_area(self, unit: Size) -> Area {
   claim every cell: Cell { result.has(cell) == @move(unit).can_strike(cell) }
 
   scout.strike_area(@board, @occupancy, @units[unit])
+}
+
+// Returns the cells where a unit can stop, and from which one of its attacks can strike a target.
+pub fn Placement.firing_positions(self, unit: Size, target: Cell) -> Area {
+  require unit < @units.size
+
+  claim every cell: Cell {
+    result.has(cell) == @move(unit).is_firing_position(cell, target)
+  }
+
+  // It has one exactly when the target is in its strike area.
+  claim (any cell: Cell { result.has(cell) }) == @move(unit).can_strike(target)
+
+  if not @board.has(target) { return Area.of([]) }
+  shooter = @units[unit]
+  stops = @movement_area(unit).pieces
+  Area.of(shots.positions(Sight(@board, @occupancy, shooter.cell), shooter, stops, target))
 }
 
 // Says whether a direct attack could be made from one cell to another, with every unit where it

@@ -5,7 +5,7 @@ import ./area { Canvas, Piece }
 import ./grid { Cell }
 import ./lines { Sight }
 import ./planes { strip_width }
-import ./units { Attack }
+import ./units { Attack, Unit }
 
 // Adds the cells that an attack strikes from any of some origins. The nearest rows go first, since
 // their lines are the likeliest to be clear, and a cell that's struck isn't tried again.
@@ -51,4 +51,22 @@ inline fn hits(sight: Sight, attack: Attack, origin: Piece, targets: Piece) -> P
 
 inline fn shifted(bits: u32, shift: Int) -> u32 {
   u32.wrap((u64(bits) << strip_width) >> (strip_width - shift))
+}
+
+// Returns those of a unit's stops from which one of its attacks can strike a cell of the board.
+pub fn positions(sight: Sight, unit: Unit, stops: [Piece], target: Cell) -> List<Piece> {
+  var found = List<Piece>()
+  for piece in stops {
+    kept =
+      piece.filter(stop => unit.attacks.any(attack => can_use(sight, unit, attack, stop, target)))
+    if kept.bits != 0 { found.push(kept) }
+  }
+
+  found
+}
+
+inline fn can_use(sight: Sight, unit: Unit, attack: Attack, stop: Cell, target: Cell) -> Bool {
+  attack.covers(stop.distance(target))
+    and (not attack.is_standing or stop == unit.cell)
+    and (not attack.is_direct or sight.is_clear(stop, target))
 }

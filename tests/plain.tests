@@ -153,6 +153,12 @@ pub fn Rules.strikes(self, unit: Unit) -> List<Cell> {
   })
 }
 
+// Returns the cells from which a unit can attack a target this turn, in reading order.
+pub fn Rules.firing_positions(self, unit: Unit, target: Cell) -> List<Cell> {
+  if @kind(target) is none { return [] }
+  @stops(unit).filter(stop => unit.attacks.any(attack => @can_use(unit, attack, stop, target)))
+}
+
 // Returns how many of a side's enemies can strike each cell, leaving out the cells that none can.
 pub fn Rules.threats_to(self, side: Size) -> Map<Cell, Int> {
   var counts = Map<Cell, Int>()

@@ -1,4 +1,5 @@
 import hexthreat { Attack, Cell, Placement, Unit }
+import random
 import ./plain { Rules }
 import ./scenes { Scene, campaign, extreme, generated, walled }
 
@@ -108,4 +109,69 @@ fn expect_plain_strikes(scene: Scene) {
 
   (threats, cells) = (placement.threats_to(side), scene.cells())
   expect cells.map(cell => threats.at(cell)) == cells.map(cell => counts.get(cell) else 0)
+}
+
+fn positions(scene: Scene, unit: Size, target: Cell) -> List<Cell> {
+  board = scene.board()
+  Placement(board, scene.units).firing_positions(unit, target).cells()
+}
+
+test "a firing position may be behind the cell that the unit has left" {
+  expect positions(armed([".@...."], 1, [direct(3, 3)]), 0, Cell(3, 0)) == [Cell(0, 0)]
+  expect positions(armed([".@F..."], 1, [direct(3, 3)]), 0, Cell(3, 0)) == []
+}
+
+test "each attack gives its own firing positions" {
+  scene = armed(["@........"], 2, [Attack {}, standing(5, 6)])
+  expect positions(scene, 0, Cell(1, 0)) == [Cell(0, 0), Cell(2, 0)]
+  expect positions(scene, 0, Cell(5, 0)) == [Cell(0, 0)]
+  expect positions(scene, 0, Cell(7, 0)) == [] and positions(scene, 0, Cell(9, 0)) == []
+}
+
+test "a target may be empty, occupied or closed, but not off the board" (target: Cell) {
+  scene = armed(["@.F#E"], 0, [Attack { min_range: 0, max_range: 1 << 56 }])
+  expect positions(scene, 0, Cell(each(0..5), 0)) == [Cell(0, 0)]
+  expect positions(scene, 0, target).size == Int(scene.cells().has(target))
+}
+
+// The enemy is unit 1. Returns its firing positions against unit 0, and the threat count there.
+fn behind_a_wall(allowance: Size) -> (List<Cell>, Int) {
+  var scene = walled(["......", "......", "E..#@.", "......", "......"], allowance)
+  scene.units[1].attacks = [direct(2, 3), direct(3, 4)]
+  board = scene.board()
+  (positions(scene, 1, Cell(4, 2)), Placement(board, scene.units).threats_to(0).at(Cell(4, 2)))
+}
+
+test "an enemy has to go around a wall for a shot, and counts once however many it has" {
+  expect behind_a_wall(1) == ([], 0)
+  expect behind_a_wall(2) == ([Cell(1, 0), Cell(1, 4)], 1)
+  expect behind_a_wall(3)
+    == ([Cell(1, 0), Cell(2, 0), Cell(2, 1), Cell(2, 3), Cell(1, 4), Cell(2, 4)], 1)
+}
+
+test "firing positions agree with the plain version" (seed: u64) {
+  set_time_limit(120s)
+  scene = (if seed % 4 == 0 { extreme(seed) } else { generated(seed) }).with_fire(seed)
+  (board, rules) = (scene.board(), Rules(scene))
+  placement = Placement(board, scene.units)
+  var rng = random.new(seed)
+  for index, unit in scene.units {
+    struck = placement.strike_area(index).cells()
+    for target in rng.sample(struck, 2) + rng.sample(scene.cells(), 1) {
+      found = placement.firing_positions(index, target)
+      expect found.cells() == rules.firing_positions(unit, target)
+      expect (found == placement.movement_area(index)) == (found.cells() == rules.stops(unit))
+    }
+  }
+}
+
+test "a unit has a firing position against just the cells of its strike area" (seed: u64) {
+  set_time_limit(120s)
+  scene = generated(seed).with_fire(seed)
+  board = scene.board()
+  placement = Placement(board, scene.units)
+  (struck, nowhere) = (placement.strike_area(0), placement.firing_positions(0, Cell(-1, 0)))
+  for target in scene.cells() {
+    expect (placement.firing_positions(0, target) != nowhere) == struck.has(target)
+  }
 }
