@@ -65,8 +65,27 @@ fn strike_from_everywhere(width: Size) {
   _ = time("strike area", () => Placement(board, [unit]).strike_area(0))
 }
 
+// Each line is walked until something blocks it, so open ground is the hard case for a long range.
+fn shoot_without_limit(width: Size, height: Size, forests: F64, allowance: Size) {
+  var rng = random.new(1)
+  terrain = List.filled_by(height, _ => List.filled_by(width, _ => Size(Int(rng.chance(forests)))))
+  board = Board(terrain, [], [Gait { costs: [1, 1], river: 0 }], blocking: [1])
+  attack = Attack { max_range: unlimited, is_direct: true }
+  unit = Unit { cell: Cell(width / 2, height / 2), side: 0, allowance, attacks: [attack] }
+  Console.print("Direct fire with {allowance} points, on {width} by {height} with {forests} forest")
+  _ = time("strike area", () => Placement(board, [unit]).strike_area(0))
+  _ = time("firing positions", () => Placement(board, [unit]).firing_positions(0, Cell(0, 0)))
+}
+
 fn main() {
   for width in [128, 256, 500] { march_past_towers(width) }
   for kinds in [10, 1000, 65_536] { walk_over_many_costs(256, kinds) }
   for width in [256, 1000] { strike_from_everywhere(width) }
+  for width in [64, 256, 1000] {
+    for forests in [0.0, 0.3] {
+      for allowance in [0, 5, unlimited] { shoot_without_limit(width, width, forests, allowance) }
+    }
+  }
+
+  shoot_without_limit(100_000, 1, 0.0, 0)
 }

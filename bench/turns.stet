@@ -1,16 +1,21 @@
-// Times a computer player's turns in three battles. The totals that it prints depend only on the
+// Times a computer player's turns in some battles. The totals that it prints depend only on the
 // answers, down to each route's cells, so a change that's only meant to be faster keeps them.
 //
 //     turns [TURNS]
 import hexthreat { Attack, Board, Cell, Gait, Placement, River, Unit }
 import random { Rng }
 
-data Battle { width: Size, height: Size, units_per_side: Size }
+// With lines of fire, forests and hills block, archers are direct, and guns are direct and
+// standing.
+data Battle { width: Size, height: Size, units_per_side: Size, has_lines: Bool = false }
 
 const battles = [
   Battle { width: 30, height: 24, units_per_side: 20 },
   Battle { width: 64, height: 48, units_per_side: 40 },
   Battle { width: 128, height: 80, units_per_side: 100 },
+  Battle { width: 30, height: 24, units_per_side: 20, has_lines: true },
+  Battle { width: 64, height: 48, units_per_side: 40, has_lines: true },
+  Battle { width: 128, height: 80, units_per_side: 100, has_lines: true },
 ]
 
 const open = 0
@@ -65,19 +70,20 @@ fn rivers(battle: Battle) -> List<River> {
   rivers
 }
 
-fn any_unit(edit rng: Rng, number: Int, cell: Cell, side: Size) -> Unit {
+fn blocking(battle: Battle) -> List<Size> {
+  if battle.has_lines { [forest, hills] } else { [] }
+}
+
+fn any_unit(edit rng: Rng, battle: Battle, number: Int, cell: Cell, side: Size) -> Unit {
   sword = Attack {}
+  bow = Attack { min_range: 2, max_range: 3, is_direct: battle.has_lines }
+  gun = Attack { ..bow, min_range: 3, max_range: 10, is_standing: battle.has_lines }
   unit = Unit { cell, side, allowance: rng.between(8, 12), gait: foot, attacks: [sword] }
   match number % 10 {
     0..=4 => unit
-    5 | 6 => Unit { ..unit, attacks: [sword, Attack { min_range: 2, max_range: 3 }] }
+    5 | 6 => Unit { ..unit, attacks: [sword, bow] }
     7 => Unit { ..unit, allowance: rng.between(18, 24), gait: horse }
-    8 => Unit {
-      ..unit,
-      allowance: 6,
-      gait: wheels,
-      attacks: [Attack { min_range: 3, max_range: 10 }],
-    }
+    8 => Unit { ..unit, allowance: 6, gait: wheels, attacks: [gun] }
     else => Unit {
       ..unit,
       allowance: rng.between(24, 36),
@@ -99,7 +105,7 @@ fn armies(edit rng: Rng, battle: Battle, terrain: [List<Size>]) -> List<Unit> {
         continue
       }
 
-      units.push(any_unit(edit rng, units.size, cell, side))
+      units.push(any_unit(edit rng, battle, units.size, cell, side))
     }
   }
 
@@ -142,12 +148,25 @@ fn find_routes(placement: Placement, mover: Size, cells: [Cell], edit tally: Tal
   tally.time += Clock.monotonic() - start
 }
 
+// Asks whether a unit has a clear line to each other unit, and where it could strike each from.
+fn take_aim(placement: Placement, units: [Unit], mover: Size, edit lines: Tally, edit aims: Tally) {
+  start = Clock.monotonic()
+  lines.total += units.count(unit => placement.is_line_clear(units[mover].cell, unit.cell))
+  middle = Clock.monotonic()
+  aims.total += units.sum(unit => placement.firing_positions(mover, unit.cell).count())
+  lines.calls += units.size
+  lines.time += middle - start
+  aims.calls += units.size
+  aims.time += Clock.monotonic() - middle
+}
+
 // The sides take turns, and the armies are drawn up afresh for each.
 fn fight(battle: Battle, turns: Int) {
   var rng = random.new(1), placements = Tally {}, routes = Tally {}
+  var lines = Tally {}, aims = Tally {}
   terrain = any_map(edit rng, battle)
   start = Clock.monotonic()
-  board = Board(terrain, rivers(battle), gaits)
+  board = Board(terrain, rivers(battle), gaits, blocking(battle))
   Console.print("{battle}, made in {Clock.monotonic() - start}")
   for turn in 0..turns {
     var units = armies(edit rng, battle, terrain)
@@ -156,11 +175,19 @@ fn fight(battle: Battle, turns: Int) {
       cells = Placement(board, units).movement_area(mover).cells()
       imagine(board, edit units, mover, cells, edit placements)
       find_routes(Placement(board, units), mover, cells, edit routes)
+      if battle.has_lines {
+        take_aim(Placement(board, units), units, mover, edit lines, edit aims)
+      }
     }
   }
 
   placements.print("placements", turns)
   routes.print("routes", turns)
+  if battle.has_lines {
+    lines.print("lines", turns)
+    aims.print("firing positions", turns)
+  }
+
   Console.print("  {(Clock.monotonic() - start) / turns} a turn")
 }
 

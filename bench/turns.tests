@@ -4,13 +4,19 @@ import /tests/scenes { Scene }
 fn drawn_up(battle: Battle) -> Scene {
   var rng = random.new(1)
   terrain = any_map(edit rng, battle)
-  Scene { units: armies(edit rng, battle, terrain), terrain, rivers: rivers(battle), gaits }
+  Scene {
+    units: armies(edit rng, battle, terrain),
+    terrain,
+    rivers: rivers(battle),
+    gaits,
+    blocking: blocking(battle),
+  }
 }
 
-// The plain version takes too long over the largest battle.
+// The plain version takes too long over the largest battles.
 test "the benchmark's threats and routes agree with the plain version" {
   set_time_limit(120s)
-  scene = drawn_up(battles[each(0, 1)])
+  scene = drawn_up(battles[each(0, 1, 3, 4)])
   board = scene.board()
   placement = Placement(board, scene.units)
   (threats, expected) = (placement.threats_to(0), Rules(scene).threats_to(0))
