@@ -63,10 +63,10 @@ pub inline fn Sight.clear_lanes(self, start: Cell, end: Cell, lanes: u32) -> u32
     if is_turn { gap -= length }
     left = left.neighbor(if is_turn { second } else { first })
     right = left.neighbor(second.clockwise())
-    (open_left, open_right) = (@open_from(left), @open_from(right))
-    clear &= open_left | open_right
-    if 3 * gap < reach { clear &= open_left }
-    if 3 * (length - gap) < reach { clear &= open_right }
+    (crosses_left, crosses_right) = (3 * gap < reach, 3 * (length - gap) < reach)
+    if crosses_left { clear &= @open_from(left) }
+    if crosses_right { clear &= @open_from(right) }
+    if not crosses_left and not crosses_right { clear &= @open_from(left) | @open_from(right) }
     if clear == 0 { break }
   }
 
