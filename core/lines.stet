@@ -1,15 +1,21 @@
 // Says whether lines of fire are clear. Cells of one row that are the same way from their targets
 // have lines of the same shape, so one walk follows up to 32 of them, with a bit for each.
+part proofs/lines
+
 import ./area { Piece }
 import ./board { Board }
-import ./grid { Cell, Direction }
+import ./grid { Cell, Direction, steps_between }
 import ./planes { strip_width }
-import ./units { Occupancy }
+import ./rules { Line, is_taken, others }
+import ./units { Occupancy, Unit }
 
 // A line is some steps in one direction, and some in the next one clockwise.
 data Course { first: Direction, firsts: Int, seconds: Int }
 
 inline fn Course.new(start: Cell, end: Cell) -> Course {
+  proved require is_lane_start(start) and is_lane_start(end)
+  claim result.is_of(Line { start, end }) and result.length() <= 1 << 57
+
   south = end.row - start.row
   south_east = end.column - start.column + (end.row + 1) / 2 - (start.row + 1) / 2
   east = south_east - south
@@ -34,15 +40,33 @@ inline fn Course.new(start: Cell, end: Cell) -> Course {
 }
 
 // What a shot can pass through. The unit that makes it has left the cells of `vacated`.
-pub type Sight { board: read Board, occupancy: read Occupancy, vacated: Piece }
+pub type Sight {
+  pub readonly board: read Board,
+  occupancy: read Occupancy,
+  vacated: Piece,
+  pub readonly units: ProofOnly<List<Unit>>,
+}
+  claim @occupancy.marks.layout == @board.layout
+  claim every cell: Cell {
+    is_taken(@units, cell) == (is_taken(@occupancy.units, cell) and not @vacated.holds(cell))
+  }
 
 pub fn Sight.new(board: Board, occupancy: Occupancy, shooter: Cell?) -> Sight {
+  spec units = if shooter is some(cell) { others(occupancy.units, cell) } else { occupancy.units }
+  proved require occupancy.marks.layout == board.layout
+  claim identical(result.board, board) and result.units == units
+
   vacated = shooter.map(cell => Piece.of(cell)) else Piece { row: 0, strip: 0, bits: 0 }
-  Sight { board, occupancy, vacated }
+  Sight { board, occupancy, vacated, units: proof_only(units) }
 }
 
-// Both cells have to be on the board.
-pub fn Sight.is_clear(self, start: Cell, end: Cell) -> Bool { @clear_lanes(start, end, 1) != 0 }
+pub fn Sight.is_clear(self, start: Cell, end: Cell) -> Bool {
+  proved require @board.has(start) and @board.has(end)
+  claim result == rules.is_clear(@board, @units, Line { start, end })
+
+  prove in_lane(Line { start, end }, 0) == Line { start, end }
+  @clear_lanes(start, end, 1) != 0
+}
 
 // Bit k of the lanes stands for the line that's k columns east of the given one. This returns those
 // whose lines are clear.
@@ -50,6 +74,19 @@ pub fn Sight.is_clear(self, start: Cell, end: Cell) -> Bool { @clear_lanes(start
 // The line passes between two neighboring cells of each ring around its start, and can only meet
 // those. It crosses one of them or both, or else it runs along the edge between them.
 pub inline fn Sight.clear_lanes(self, start: Cell, end: Cell, lanes: u32) -> u32 {
+  spec line = Line { start, end }
+  proved require is_lane_start(start) and is_lane_start(end)
+  proved require every lane in 0..32 {
+    if has_bit32(lanes, lane) {
+      @board.has(east_of(start, lane)) and @board.has(east_of(end, lane))
+    }
+  }
+
+  claim every lane in 0..32 {
+    has_bit32(result, lane)
+      == (has_bit32(lanes, lane) and rules.is_clear(@board, @units, in_lane(line, lane)))
+  }
+
   course = Course(start, end)
   (first, second) = (course.first, course.first.clockwise())
   length = course.firsts + course.seconds
@@ -57,12 +94,21 @@ pub inline fn Sight.clear_lanes(self, start: Cell, end: Cell, lanes: u32) -> u32
   // The gap between two neighbors counts as `length`, and a cell reaches a third of this far.
   reach = length + max(course.firsts, course.seconds)
   var clear = lanes, left = start, gap = 0
-  for _ in 1..length {
+  proof lanes_have_rings(self, course, line)
+  for ring in 1..length {
+    invariant length == 0 or course.is_beside(line, ring - 1, left, gap)
+    invariant every lane in 0..32 {
+      has_bit32(clear, lane)
+        == (has_bit32(lanes, lane) and @is_clear_to(in_lane(line, lane), first, ring - 1))
+    }
+
+    proof walk_goes_on(course, line, ring - 1, left, gap)
     gap += course.seconds
     is_turn = gap >= length
     if is_turn { gap -= length }
     left = left.neighbor(if is_turn { second } else { first })
     right = left.neighbor(second.clockwise())
+    proof lanes_pass_ring(self, course, line, ring, left, gap)
     (crosses_left, crosses_right) = (3 * gap < reach, 3 * (length - gap) < reach)
     if crosses_left { clear &= @open_from(left) }
     if crosses_right { clear &= @open_from(right) }
@@ -75,15 +121,46 @@ pub inline fn Sight.clear_lanes(self, start: Cell, end: Cell, lanes: u32) -> u32
 
 // Returns a bit for each of the 32 cells from this one eastward, which is set if it doesn't block.
 inline fn Sight.open_from(self, cell: Cell) -> u32 {
+  proved require cell.is_finite()
+  claim every lane in 0..32 { has_bit32(result, lane) == @is_open(east_of(cell, lane)) }
+
   strip = planes.strip_of(cell)
   both = u64(@open_in(strip, cell.row)) | (u64(@open_in(strip + 1, cell.row)) << strip_width)
   u32.wrap(both >> (cell.column & (strip_width - 1)))
 }
 
 inline fn Sight.open_in(self, strip: Int, row: Int) -> u32 {
+  claim every cell: Cell {
+    if cell.row == row and cell.column >> 5 == strip {
+      has_bit32(result, cell.column & 31) == @is_open(cell)
+    }
+  }
+
   on_board = @board.layout.bits_on_board(strip, row)
   if on_board == 0 { return 0 }
+  proof area.piece_is_word(@board.layout, Piece { row, strip, bits: 0 })
   index = @board.layout.index(strip, row)
   vacated = if strip == @vacated.strip and row == @vacated.row { @vacated.bits } else { 0 }
   on_board & ~@board.cover[index] & (vacated | ~@occupancy.units_in(index))
+}
+
+// The claims above are written in terms of these definitions, which are never compiled.
+
+spec fn Sight.is_open(self, cell: Cell) -> Bool { not rules.blocks(@board, @units, cell) }
+
+// Lane 0 may be a little way off the board, to the east or the west.
+pub spec fn is_lane_start(cell: Cell) -> Bool {
+  -64 <= cell.column <= (1 << 56) + 64 and 0 <= cell.row <= 1 << 56
+}
+
+pub spec fn east_of(cell: Cell, lane: Int) -> Cell {
+  if cell.is_finite() and 0 <= lane < 32 {
+    Cell { ..cell, column: cell.column + lane }
+  } else {
+    cell
+  }
+}
+
+pub spec fn in_lane(line: Line, lane: Int) -> Line {
+  Line { start: east_of(line.start, lane), end: east_of(line.end, lane) }
 }
