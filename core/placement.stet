@@ -1,7 +1,7 @@
 // The questions that a game can ask about some units on a board.
 import ./area { Area }
 import ./board { Board }
-import ./grid { Cell }
+import ./grid { Cell, Direction, steps_between }
 import ./guides { Guide }
 import ./lines { Sight }
 import ./places { Bounds }
@@ -71,9 +71,37 @@ pub fn Placement.firing_positions(self, unit: Size, target: Cell) -> Area {
 // stands. It's false if either is off the board.
 pub fn Placement.is_line_clear(self, start: Cell, end: Cell) -> Bool {
   claim result == rules.is_clear(@board, @units, Line { start, end })
-  claim result == rules.is_clear(@board, @units, Line { start: end, end: start })
+  claim result == rules.is_clear(@board, @units, Line { start: end, end: start }) by {
+    lines.lines_go_both_ways(@board, @units, start, end)
+  }
 
-  @board.has(start) and @board.has(end) and Sight(@board, @occupancy, none).is_clear(start, end)
+  // The rest don't rely on how the rules draw a line. Nothing hides a cell from its neighbor.
+  spec are_on_board = @board.has(start) and @board.has(end)
+  claim if steps_between(start, end) <= 1 { result == are_on_board }
+
+  // A shot along a row is stopped by any obstacle in between, and by nothing else.
+  claim if are_on_board and start.row == end.row and start.column < end.column {
+    result == every cell: Cell {
+      if cell.row == start.row and start.column < cell.column < end.column {
+        not rules.blocks(@board, @units, cell)
+      }
+    }
+  } by {
+    lines.rows_are_straight(@board, @units, Line { start, end })
+  }
+
+  // No shot slips out between six obstacles, at any angle.
+  claim if result and steps_between(start, end) > 1 {
+    any side: Direction { not rules.blocks(@board, @units, start.neighbor(side)) }
+  }
+
+  if not @board.has(start) or not @board.has(end) { return false }
+  sight = Sight(@board, @occupancy, none)
+  proof if rules.is_clear(@board, @units, Line { start, end }) and steps_between(start, end) > 1 {
+    lines.shots_need_a_way_out(sight, Line { start, end })
+  }
+
+  sight.is_clear(start, end)
 }
 
 // Returns how many of a side's enemies can strike each cell. Each enemy is taken by itself, with

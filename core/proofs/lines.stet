@@ -329,3 +329,70 @@ proof fn walk_goes_on(course: Course, line: Line, ring: Int, left: Cell, gap: In
   a_step_drifts(course, line, left, course.first)
   a_step_drifts(course, line, left, course.first.clockwise())
 }
+
+// Turning a line around only swaps its left and its right.
+pub proof fn lines_go_both_ways(board: Board, units: [Unit], start: Cell, end: Cell) {
+  spec (line, back) = (Line { start, end }, Line { start: end, end: start })
+  claim rules.is_clear(board, units, line) == rules.is_clear(board, units, back)
+
+  prove every cell: Cell { back.offset(cell) == -line.offset(cell) }
+  prove every cell: Cell { back.passes(cell) == line.passes(cell) }
+  prove every cell: Cell {
+    if cell.is_finite() { back.crosses(cell) == line.crosses(cell) }
+  }
+
+  prove every cell: Cell {
+    every side: Direction {
+      if cell.is_finite() { back.follows(cell, side) == line.follows(cell, side) }
+    }
+  }
+}
+
+pub proof fn rows_are_straight(board: Board, units: [Unit], line: Line) {
+  spec (start, end) = (line.start, line.end)
+
+  require board.has(start), board.has(end), start.row == end.row, start.column < end.column
+
+  claim rules.is_clear(board, units, line) == every cell: Cell {
+    if cell.row == start.row and start.column < cell.column < end.column {
+      not rules.blocks(board, units, cell)
+    }
+  }
+
+  spec course = Course { first: :east, firsts: end.column - start.column, seconds: 0 }
+  prove every cell: Cell {
+    if cell.row == start.row {
+      line.passes(cell) == (start.column < cell.column < end.column)
+    }
+  }
+
+  prove every cell: Cell {
+    if cell.is_finite() {
+      line.crosses(cell) == (cell.row == start.row)
+        and every side: Direction { not line.follows(cell, side) }
+    }
+  } by {
+    offset_in_steps(course, line, cell)
+    prove line.offset(cell) == 2 * course.firsts * (cell.row - start.row)
+    prove cell.row == start.row or line.offset(cell).abs() >= 2 * course.firsts
+    offset_says(course, line, cell)
+  }
+}
+
+pub proof fn shots_need_a_way_out(sight: Sight, line: Line) {
+  require rules.is_clear(sight.board, sight.units, line), steps_between(line.start, line.end) > 1
+  claim any side: Direction {
+    not rules.blocks(sight.board, sight.units, line.start.neighbor(side))
+  }
+
+  spec course = Course(line.start, line.end)
+  spec side = if course.firsts == 0 { course.first.clockwise() } else { course.first }
+  spec (left, across) = (line.start.neighbor(side), course.first.clockwise().clockwise())
+  distance_in_steps(course.first, line.start, line.start, line.end)
+  rings_are_all(sight, course, line)
+  walk_goes_on(course, line, 0, line.start, 0)
+  ring_is_passed(sight, course, line, 1, left, if course.firsts == 0 { 0 } else { course.seconds })
+  prove course.firsts == 0 or left.neighbor(across) == line.start.neighbor(side.clockwise()) by {
+    cases course.first
+  }
+}
