@@ -163,9 +163,22 @@ pub inline fn Canvas.add(edit self, piece: Piece) -> ignorable Piece {
   added.only(~before)
 }
 
+pub inline fn Canvas.add_all(edit self, pieces: [Piece]) {
+  claim @layout == old @layout
+  claim every cell: Cell {
+    @holds(cell) == ((old self).holds(cell) or @layout.has(cell) and any_holds(pieces, cell))
+  }
+
+  for piece in pieces { @add(piece) }
+}
+
 // Returns the cells of a word that are on the board, and haven't been added.
 pub inline fn Canvas.missing(self, strip: Int, row: Int) -> Piece {
   require 0 <= strip < @layout.strips, 0 <= row < @layout.height
+  claim result.row == row and result.strip == strip
+  claim every cell: Cell {
+    result.holds(cell) == (result.is_at(cell) and @layout.has(cell) and not @holds(cell))
+  }
 
   bits = @layout.bits_on_board(strip, row) & ~@words[@layout.index(strip, row)]
   Piece { row, strip, bits }

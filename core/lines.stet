@@ -61,11 +61,10 @@ pub fn Sight.new(board: Board, occupancy: Occupancy, shooter: Cell?) -> Sight {
 }
 
 pub fn Sight.is_clear(self, start: Cell, end: Cell) -> Bool {
-  proved require @board.has(start) and @board.has(end)
   claim result == rules.is_clear(@board, @units, Line { start, end })
 
   prove in_lane(Line { start, end }, 0) == Line { start, end }
-  @clear_lanes(start, end, 1) != 0
+  @board.has(start) and @board.has(end) and @clear_lanes(start, end, 1) != 0
 }
 
 // Bit k of the lanes stands for the line that's k columns east of the given one. This returns those

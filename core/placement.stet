@@ -95,7 +95,6 @@ pub fn Placement.is_line_clear(self, start: Cell, end: Cell) -> Bool {
     any side: Direction { not rules.blocks(@board, @units, start.neighbor(side)) }
   }
 
-  if not @board.has(start) or not @board.has(end) { return false }
   sight = Sight(@board, @occupancy, none)
   proof if rules.is_clear(@board, @units, Line { start, end }) and steps_between(start, end) > 1 {
     lines.shots_need_a_way_out(sight, Line { start, end })

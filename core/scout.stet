@@ -2,7 +2,7 @@
 // their scratch space from one unit to the next.
 part proofs/scout
 
-import ./area { Area, Canvas, Piece, any_holds }
+import ./area { Area, Canvas, Piece, any_holds, are_on }
 import ./board { Board }
 import ./fields { Notes }
 import ./findings { Findings }
@@ -17,7 +17,7 @@ import ./ranges { Ranges }
 import ./rules { Move, Region }
 import ./shots
 import ./tiles { Field }
-import ./units { Occupancy, Unit }
+import ./units { Attack, Occupancy, Unit }
 import ./waves { Sweep }
 import ./windows
 
@@ -223,6 +223,15 @@ fn Scout.search_sparse(edit self, unit: Unit, question: Question, edit found: Fi
 }
 
 inline fn Scout.list(edit self, unit: Unit, question: Question) -> List<Piece> {
+  proved require @occupancy.suits(@board, unit) and @is_ready()
+  claim @is_ready() and identical(@board, old @board) and identical(@occupancy, old @occupancy)
+  claim are_on(@board.layout, result)
+  claim every cell: Cell {
+    if @board.has(cell) {
+      any_holds(result, cell) == answers(@occupancy.move(@board, unit), question, cell)
+    }
+  }
+
   var found = Findings.pieces([])
   @search(unit, question, edit found)
   pieces_of(found)
@@ -235,7 +244,18 @@ inline fn pieces_of(take found: Findings) -> List<Piece> {
 
 // Finds the cells that any of a unit's attacks can strike.
 inline fn Scout.find_strikes(edit self, unit: Unit, edit found: Findings) {
+  spec move = (old @occupancy).move(old @board, unit)
+  proved require @occupancy.suits(@board, unit) and @is_ready() and found.is_ready(@board.layout)
+  claim @is_ready() and identical(@board, old @board) and identical(@occupancy, old @occupancy)
+  claim found.follows(old found, @board.layout)
+  claim every cell: Cell {
+    if @board.has(cell) {
+      found.tally(cell) == (old found).tally(cell) + Int(move.can_strike(cell))
+    }
+  }
+
   if unit.attacks.all(attack => attack.is_ordinary()) {
+    proof strikes_are_of_two_sorts(move)
     @search(unit, :strikes, edit found)
   } else {
     found.add_pieces(@board.layout, @merge_strikes(unit))
@@ -244,22 +264,37 @@ inline fn Scout.find_strikes(edit self, unit: Unit, edit found: Findings) {
 
 // The ordinary attacks go first, since no line has to be walked to a cell that's already struck.
 fn Scout.merge_strikes(edit self, unit: Unit) -> List<Piece> {
+  spec move = (old @occupancy).move(old @board, unit)
+  proved require @occupancy.suits(@board, unit) and @is_ready()
+  claim @is_ready() and identical(@board, old @board) and identical(@occupancy, old @occupancy)
+  claim are_on(@board.layout, result)
+  claim every cell: Cell { any_holds(result, cell) == move.can_strike(cell) }
+
   in_range = @list(unit, :strikes)
   is_mobile = unit.attacks.any(attack => attack.is_direct and not attack.is_standing)
   stops = if is_mobile { @list(unit, :stops) } else { List<Piece>() }
 
   if @struck is none { @struck = Canvas(@board.layout) }
   edit struck = @struck else panic("it was just made")
-  for piece in in_range { struck.add(piece) }
+  struck.add_all(in_range)
   sight = Sight(@board, @occupancy, unit.cell)
-  for attack in unit.attacks {
+  for at, attack in unit.attacks {
+    invariant struck.layout == move.board.layout
+    invariant every cell: Cell {
+      struck.holds(cell)
+        == (move.has_in_range(cell) or any i in 0..at { is_shot(move, unit.attacks[i], cell) })
+    }
+
     if attack.is_standing {
+      proof hits_are_shots(move, sight, attack, [Piece.of(unit.cell)])
       shots.add_strikes(edit struck, sight, attack, [Piece.of(unit.cell)])
     } else if attack.is_direct {
+      proof hits_are_shots(move, sight, attack, stops)
       shots.add_strikes(edit struck, sight, attack, stops)
     }
   }
 
+  proof strikes_are_of_two_sorts(move)
   struck.drain()
 }
 

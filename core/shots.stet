@@ -1,18 +1,40 @@
 // Direct and standing attacks. What they strike depends on which cell they're made from, so they
 // can't be grown as rings. Each is tried at every offset in its range, from a word of cells at
 // once.
-import ./area { Canvas, Piece }
-import ./grid { Cell }
-import ./lines { Sight }
+part proofs/shots
+
+import ./area { Canvas, Piece, any_holds }
+import ./grid { Cell, steps_between }
+import ./lines { Sight, east_of, is_lane_start }
 import ./planes { strip_width }
+import ./rules { Line }
 import ./units { Attack, Unit }
 
 // Adds the cells that an attack strikes from any of some origins. The nearest rows go first, since
 // their lines are the likeliest to be clear, and a cell that's struck isn't tried again.
 pub fn add_strikes(edit struck: Canvas, sight: Sight, attack: Attack, origins: [Piece]) {
+  spec layout = sight.board.layout
+  proved require struck.layout == layout and every origin in origins { origin.is_on(layout) }
+  claim struck.layout == layout
+  claim every cell: Cell {
+    struck.holds(cell)
+      == ((old struck).holds(cell)
+        or layout.has(cell) and any origin in origins { is_hit(sight, attack, origin, cell) })
+  }
+
   height = struck.layout.height
   for rows in 0..min(attack.max_range + 1, height) {
-    for origin in origins {
+    for at, origin in origins {
+      invariant struck.layout == layout
+      invariant every cell: Cell {
+        struck.holds(cell)
+          == ((old struck).holds(cell)
+            or layout.has(cell) and any i in 0..origins.size {
+              is_hit(sight, attack, origins[i], cell)
+                and (cell.row - origins[i].row).abs() < rows + Int(i < at)
+            })
+      }
+
       (north, south) = (origin.row - rows, origin.row + rows)
       if north >= 0 { strike_row(edit struck, sight, attack, origin, north) }
       if rows > 0 and south < height { strike_row(edit struck, sight, attack, origin, south) }
@@ -21,35 +43,91 @@ pub fn add_strikes(edit struck: Canvas, sight: Sight, attack: Attack, origins: [
 }
 
 fn strike_row(edit struck: Canvas, sight: Sight, attack: Attack, origin: Piece, row: Int) {
+  spec layout = sight.board.layout
+  proved require struck.layout == layout and origin.is_on(layout)
+  claim struck.layout == layout
+  claim every cell: Cell {
+    struck.holds(cell)
+      == ((old struck).holds(cell)
+        or layout.has(cell) and cell.row == row and is_hit(sight, attack, origin, cell))
+  }
+
   left = origin.strip * strip_width
   (west, east) = (left + origin.bits.trailing_zeros(), left + origin.bits.bit_width() - 1)
   last_column = min(east + attack.max_range, struck.layout.width - 1)
+  prove every cell: Cell {
+    if is_hit(sight, attack, origin, cell) {
+      west - attack.max_range <= cell.column <= east + attack.max_range
+    }
+  } by {
+    bits_are_within(origin.bits)
+  }
+
   for strip in max(west - attack.max_range, 0) / strip_width..last_column / strip_width + 1 {
+    invariant struck.layout == layout
+    invariant every cell: Cell {
+      struck.holds(cell)
+        == ((old struck).holds(cell)
+          or layout.has(cell)
+            and cell.row == row
+            and cell.column >> 5 < strip
+            and is_hit(sight, attack, origin, cell))
+    }
+
     struck.add(hits(sight, attack, origin, struck.missing(strip, row)))
   }
 }
 
 // Returns those of some targets that an attack strikes from any cell of a piece.
 inline fn hits(sight: Sight, attack: Attack, origin: Piece, targets: Piece) -> Piece {
+  proved require origin.is_on(sight.board.layout) and targets.is_on(sight.board.layout)
+  claim every cell: Cell {
+    result.holds(cell) == (targets.holds(cell) and is_hit(sight, attack, origin, cell))
+  }
+
   end = Cell(targets.strip * strip_width, targets.row)
   apart = (targets.strip - origin.strip) * strip_width
   first =
     max(targets.bits.trailing_zeros() + 1 - origin.bits.bit_width(), -attack.max_range - apart)
   last = min(targets.bits.bit_width() - 1 - origin.bits.trailing_zeros(), attack.max_range - apart)
   var missed = targets.bits
+  prove every cell: Cell {
+    if targets.holds(cell) {
+      not is_hit_before(sight, attack, origin, cell, first)
+        and is_hit_before(sight, attack, origin, cell, max(first, last + 1))
+          == is_hit(sight, attack, origin, cell)
+    }
+  } by {
+    bits_are_within(origin.bits)
+    bits_are_within(targets.bits)
+  }
 
   // Each shift lines up the origins with the targets that are one offset from them.
   for shift in first..last + 1 {
+    invariant every lane in 0..32 {
+      has_bit32(missed, lane)
+        == (has_bit32(targets.bits, lane)
+          and not is_hit_before(sight, attack, origin, east_of(end, lane), shift))
+    }
+
     start = Cell(origin.strip * strip_width - shift, origin.row)
+    proof shift_lines_up(origin, targets, shift, start, end)
+    proof one_more_shift(sight, attack, origin, shift, start, end)
     lanes = missed & shifted(origin.bits, shift)
     if lanes == 0 or not attack.covers(start.distance(end)) { continue }
     missed &= ~(if attack.is_direct { sight.clear_lanes(start, end, lanes) } else { lanes })
+  }
+
+  prove every cell: Cell {
+    if targets.holds(cell) { cell == east_of(end, cell.column & 31) }
   }
 
   targets.only(~missed)
 }
 
 inline fn shifted(bits: u32, shift: Int) -> u32 {
+  claim every lane in 0..32 { has_bit32(result, lane) == has_bit32(bits, lane - shift) }
+
   u32.wrap((u64(bits) << strip_width) >> (strip_width - shift))
 }
 
@@ -69,4 +147,20 @@ inline fn can_use(sight: Sight, unit: Unit, attack: Attack, stop: Cell, target: 
   attack.covers(stop.distance(target))
     and (not attack.is_standing or stop == unit.cell)
     and (not attack.is_direct or sight.is_clear(stop, target))
+}
+
+// The claims above are written in terms of these definitions, which are never compiled.
+
+pub spec fn can_hit(sight: Sight, attack: Attack, stop: Cell, target: Cell) -> Bool {
+  attack.min_range <= steps_between(stop, target) <= attack.max_range
+    and (not attack.is_direct
+      or rules.is_clear(sight.board, sight.units, Line { start: stop, end: target }))
+}
+
+pub spec fn is_hit(sight: Sight, attack: Attack, origin: Piece, target: Cell) -> Bool {
+  opaque
+
+  claim if result { (target.row - origin.row).abs() <= attack.max_range }
+
+  any stop: Cell { origin.holds(stop) and can_hit(sight, attack, stop, target) }
 }

@@ -177,7 +177,7 @@ pub fn Sweep.strikes(edit self, board: Board, occupancy: Occupancy, unit: Unit) 
       }
 
       spec before = @reached
-      if unit.has_ordinary_range(distance) { add_all(edit @reached, side) }
+      if unit.has_ordinary_range(distance) { @reached.add_all(side) }
       proof side_is_struck(move, before, @reached, at, distance)
       if distance == longest { break }
       side = grown(edit @wave, side, direction)
@@ -191,16 +191,6 @@ pub fn Sweep.strikes(edit self, board: Board, occupancy: Occupancy, unit: Unit) 
 
   proof all_is_struck(move, @reached)
   @reached.drain()
-}
-
-inline fn add_all(edit canvas: Canvas, pieces: [Piece]) {
-  claim canvas.layout == old canvas.layout
-  claim every cell: Cell {
-    canvas.holds(cell)
-      == ((old canvas).holds(cell) or canvas.layout.has(cell) and any_holds(pieces, cell))
-  }
-
-  for piece in pieces { canvas.add(piece) }
 }
 
 // Returns the same side of the next ring. The canvas is scratch space.
