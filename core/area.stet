@@ -18,18 +18,6 @@ pub fn Piece.of(cell: Cell) -> Piece {
 // Returns just those of its cells that are in a mask.
 pub inline fn Piece.only(self, mask: u32) -> Piece { Piece { ..self, bits: @bits & mask } }
 
-// Returns just those of its cells that pass a test.
-pub inline fn Piece.filter(self, test: fn(Cell) -> Bool) -> Piece {
-  var left = @bits, kept: u32 = 0
-  while left != 0 {
-    lane = left.trailing_zeros()
-    left &= left - 1
-    if test(Cell(@strip * strip_width + lane, @row)) { kept |= u32(1) << lane }
-  }
-
-  Piece { ..self, bits: kept }
-}
-
 // Moves all of its cells a step. That gives two pieces, since one cell may cross to the next strip.
 pub inline fn Piece.step(self, direction: Direction) -> [Piece; 2] {
   claim every cell: Cell {

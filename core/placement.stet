@@ -63,7 +63,7 @@ pub fn Placement.firing_positions(self, unit: Size, target: Cell) -> Area {
 
   if not @board.has(target) { return Area.of([]) }
   shooter = @units[unit]
-  stops = @movement_area(unit).pieces
+  stops = scout.movement_area(@board, @occupancy, shooter).pieces
   Area.of(shots.positions(Sight(@board, @occupancy, shooter.cell), shooter, stops, target))
 }
 

@@ -3,7 +3,7 @@
 // once.
 part proofs/shots
 
-import ./area { Canvas, Piece, any_holds }
+import ./area { Canvas, Piece, any_holds, are_apart }
 import ./grid { Cell, steps_between }
 import ./lines { Sight, east_of, is_lane_start }
 import ./planes { strip_width }
@@ -133,20 +133,63 @@ inline fn shifted(bits: u32, shift: Int) -> u32 {
 
 // Returns those of a unit's stops from which one of its attacks can strike a cell of the board.
 pub fn positions(sight: Sight, unit: Unit, stops: [Piece], target: Cell) -> List<Piece> {
+  proved require are_apart(stops)
+  claim are_apart(result)
+  claim every cell: Cell {
+    any_holds(result, cell) == (any_holds(stops, cell) and has_shot(sight, unit, cell, target))
+  }
+
   var found = List<Piece>()
-  for piece in stops {
-    kept =
-      piece.filter(stop => unit.attacks.any(attack => can_use(sight, unit, attack, stop, target)))
+  for at, piece in stops {
+    invariant are_apart(found) and every each in found {
+      any i in 0..at { stops[i].row == each.row and stops[i].strip == each.strip }
+    }
+
+    invariant every cell: Cell {
+      (any each in found { each.holds(cell) })
+        == ((any i in 0..at { stops[i].holds(cell) }) and has_shot(sight, unit, cell, target))
+    }
+
+    kept = positions_in(sight, unit, piece, target)
     if kept.bits != 0 { found.push(kept) }
   }
 
   found
 }
 
-inline fn can_use(sight: Sight, unit: Unit, attack: Attack, stop: Cell, target: Cell) -> Bool {
-  attack.covers(stop.distance(target))
-    and (not attack.is_standing or stop == unit.cell)
-    and (not attack.is_direct or sight.is_clear(stop, target))
+inline fn positions_in(sight: Sight, unit: Unit, stops: Piece, target: Cell) -> Piece {
+  claim result.row == stops.row and result.strip == stops.strip
+  claim every cell: Cell {
+    result.holds(cell) == (stops.holds(cell) and has_shot(sight, unit, cell, target))
+  }
+
+  var untried = stops.bits, kept: u32 = 0
+  while untried != 0 {
+    invariant every cell: Cell {
+      if stops.holds(cell) {
+        has_bit32(kept, cell.column & 31)
+          == (not has_bit32(untried, cell.column & 31) and has_shot(sight, unit, cell, target))
+      }
+    }
+
+    proof area.lowest_bit_is_cleared(untried)
+    lane = untried.trailing_zeros()
+    untried &= untried - 1
+    stop = Cell(stops.strip * strip_width + lane, stops.row)
+    if can_fire(sight, unit, stop, target) { kept |= u32(1) << lane }
+  }
+
+  stops.only(kept)
+}
+
+inline fn can_fire(sight: Sight, unit: Unit, stop: Cell, target: Cell) -> Bool {
+  claim result == has_shot(sight, unit, stop, target)
+
+  unit.attacks.any(attack => {
+    attack.covers(stop.distance(target))
+      and (not attack.is_standing or stop == unit.cell)
+      and (not attack.is_direct or sight.is_clear(stop, target))
+  })
 }
 
 // The claims above are written in terms of these definitions, which are never compiled.
@@ -163,4 +206,12 @@ pub spec fn is_hit(sight: Sight, attack: Attack, origin: Piece, target: Cell) ->
   claim if result { (target.row - origin.row).abs() <= attack.max_range }
 
   any stop: Cell { origin.holds(stop) and can_hit(sight, attack, stop, target) }
+}
+
+pub spec fn has_shot(sight: Sight, unit: Unit, stop: Cell, target: Cell) -> Bool {
+  opaque
+
+  any attack in unit.attacks {
+    (not attack.is_standing or stop == unit.cell) and can_hit(sight, attack, stop, target)
+  }
 }
