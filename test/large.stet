@@ -29,7 +29,18 @@ fn game(width: Size, unit_count: Size, scale: Int) -> Game {
   })
 
   gait = Gait { costs: [scale, 2 * scale, 3 * scale, none], river: scale + Int(scale > 1) }
-  Game { board: Board(terrain, rivers, [gait]), units }
+  Game { board: Board(terrain, rivers, [gait], blocking: [2]), units }
+}
+
+// Gives each unit a bow or a gun as well.
+fn Game.with_fire(take self) -> Game {
+  bow = Attack { min_range: 2, max_range: 5, is_direct: true }
+  gun = Attack { min_range: 3, max_range: 10, is_direct: true, is_standing: true }
+  for index, edit unit in @units {
+    unit.attacks.push(if index % 2 == 0 { bow } else { gun })
+  }
+
+  self
 }
 
 // The comparisons below would show nothing if both games got the same search.
@@ -66,8 +77,7 @@ fn check_placements() {
   }
 }
 
-fn check_large_board() {
-  (near, far) = (game(1000, 20_000, 1), game(1000, 20_000, 1000))
+fn check_large_board(near: Game, far: Game) {
   check_methods(near, far)
   placement = Placement(near.board, near.units)
   far_placement = Placement(far.board, far.units)
@@ -90,7 +100,30 @@ fn check_large_board() {
   }
 }
 
+// The other units are the only obstacles, so some lines are clear for hundreds of cells.
+fn check_unlimited_range(take units: List<Unit>) {
+  board = Board(List.filled(1000, List.filled(1000, Size(0))), [], [Gait { costs: [1], river: 0 }])
+  units[0].attacks = [
+    Attack { min_range: 0, max_range: 1 << 56, is_direct: true, is_standing: true },
+  ]
+  placement = Placement(board, units)
+  (gun, struck) = (units[0].cell, placement.strike_area(0))
+  if struck.cells().all(cell => cell.distance(gun) < 100) { panic("no long line is clear") }
+
+  for at in 0..1000 * 1000 {
+    cell = Cell(at % 1000, at / 1000)
+    is_clear = placement.is_line_clear(cell, gun)
+    if struck.has(cell) != is_clear { panic("the strike area and the line differ for {cell}") }
+    if placement.firing_positions(0, cell).count() != Int(is_clear) {
+      panic("the firing positions and the line differ for {cell}")
+    }
+  }
+}
+
 fn main() {
   check_placements()
-  check_large_board()
+  (near, far) = (game(1000, 20_000, 1), game(1000, 20_000, 1000))
+  check_large_board(near, far)
+  check_large_board(near.with_fire(), far.with_fire())
+  check_unlimited_range(near.units)
 }
