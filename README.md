@@ -1,9 +1,9 @@
 # hexthreat
 
 A Stet package that works out where the units of a hex tactics game can move and strike. It knows
-about terrain costs, rivers along edges and zones of control, and gives you movement areas, threat
-counts and the least exposed route to a cell. A threat map takes microseconds, so a computer player
-can try thousands of placements in a turn.
+about terrain costs, rivers along edges, zones of control and lines of fire, and gives you movement
+areas, threat counts, firing positions and the least exposed route to a cell. A threat map takes
+microseconds, so a computer player can try thousands of placements in a turn.
 
 ## Using it
 Add this folder to your program with `stet add DIR games/hexthreat`. Your first `stet prove` or
@@ -41,10 +41,12 @@ fn main() {
 
 | Call | What it gives |
 |-|-|
-| `Board(terrain, rivers, gaits)` | The map. A gait is what terrain and rivers cost one kind of unit. It fails on uneven rows, terrain that a gait doesn't list, or a river off the board. |
+| `Board(terrain, rivers, gaits, blocking: kinds)` | The map. A gait is what terrain and rivers cost one kind of unit. `blocking` lists the kinds of terrain that block fire, and is empty if you leave it out. It fails on uneven rows, terrain that a gait doesn't list, or a river off the board. |
 | `Placement(board, units)` | Something to ask. It fails if a unit is off the board, shares a cell or has an unknown gait. |
 | `placement.movement_area(i)` | The cells where `units[i]` can stop, including its own. An area has `has(cell)`, `count()` and `cells()`. |
-| `placement.strike_area(i)` | The cells that it can attack from any of those. |
+| `placement.strike_area(i)` | The cells that it can attack this turn, with or without moving first. |
+| `placement.firing_positions(i, target)` | The area where it can stop and strike that cell. It's empty if there's nowhere, or the target is off the board. |
+| `placement.is_line_clear(start, end)` | Whether a direct attack could go between two cells, with every unit where it stands. It's false if either is off the board. |
 | `placement.threats_to(side)` | How many of that side's enemies can strike each cell, by `at(cell)` and `at_least(n)`. |
 | `placement.safest_route(i, goal)` | The least exposed route, and then the cheapest. It's none if the unit can't stop there. |
 
@@ -60,6 +62,44 @@ east. For another shape, use closed terrain. Queries change nothing, so threads 
 NOTES.md has the finer rules. demo/main.stet draws a small battle:
 
     stet build demo/main.stet -o tmp/demo && tmp/demo
+
+## Taking cover
+An attack with `is_direct: true` needs a clear line to its target, and one with `is_standing: true`
+can be made only from the cell where the unit is now. By default an attack is neither.
+
+A line runs between the centers of two cells. It's stopped by any cell that it crosses on the way,
+if that has blocking terrain or a unit of any side. Along an edge, it's stopped only if both cells
+block. The two ends never block, so a unit hides behind a forest, and not in it.
+
+```stet
+import games/hexthreat { Attack, Board, Cell, Gait, Placement, Unit }
+
+fn main() {
+  // Terrain 1 is forest, which costs 2 to enter and blocks fire.
+  terrain: List<List<Size>> = [[0, 0, 0, 0, 0, 0], [0, 0, 0, 0, 0, 0], [0, 0, 0, 1, 0, 0]]
+  board = Board(terrain, [], [Gait { costs: [1, 2], river: 0 }], blocking: [1])
+
+  gun = Attack { min_range: 2, max_range: 10, is_direct: true, is_standing: true }
+  bow = Attack { min_range: 2, max_range: 3, is_direct: true }
+  var units = [
+    Unit { cell: Cell(4, 0), side: 0, allowance: 2, attacks: [bow] },
+    Unit { cell: Cell(0, 2), side: 1, allowance: 2, attacks: [gun] },
+  ]
+
+  placement = Placement(board, units)
+  Console.print("In the gun's sight: {placement.is_line_clear(units[1].cell, units[0].cell)}")
+  Console.print("Shoot back from {placement.firing_positions(0, units[1].cell).cells()}")
+
+  // The archer screens the cells behind it, so move it before asking whether one is safe.
+  for cell in placement.movement_area(0).cells() {
+    units[0].cell = cell
+    if Placement(board, units).threats_to(0).at(cell) == 0 { Console.print("Hide at {cell}") }
+  }
+}
+```
+
+The archer is in the gun's sight. It can shoot back from (2, 0) or (2, 1), or hide behind the forest
+at (5, 1), (4, 2) or (5, 2).
 
 ## Speed
 A unit's move is found in waves, with one bitboard for each point spent. Each unit gets the fastest
@@ -85,6 +125,16 @@ routes for each. The whole program takes under 600 KB.
 | 64 by 48 | 40 | 8 µs | 13 µs | 5,300 | 48 ms |
 | 128 by 80 | 100 | 20 µs | 13 µs | 15,000 | 0.31 s |
 
+Those battles have no direct or standing attacks. In these, forests and hills block fire. Of each 20
+units, four are archers (direct, range 2 to 3) and two are guns (direct and standing, 3 to 10). Their
+lines are walked a step at a time, for up to 32 cells of a row at once (core/lines.stet).
+
+| Board | Units a side | New placement, threat map and counts | Route | Firing positions | Line | Turn |
+|-|-:|-:|-:|-:|-:|-:|
+| 30 by 24 | 20 | 23 µs | 28 µs | 0.6 µs | 0.05 µs | 43 ms |
+| 64 by 48 | 40 | 84 µs | 37 µs | 0.8 µs | 0.06 µs | 0.44 s |
+| 128 by 80 | 100 | 300 µs | 29 µs | 1 µs | 0.07 µs | 4.7 s |
+
 bench/main.stet has a wider range of sizes.
 
 | Board | Units a side | Allowance up to | New placement and threat map | Movement area | Route |
@@ -94,7 +144,7 @@ bench/main.stet has a wider range of sizes.
 | 1000 by 1000 | 10,000 | 8 | 3 ms | 0.6 µs | 0.2 ms |
 | 256 by 256, partly sparse | 200 | 40 | 27 ms | 110 µs | 4 ms |
 
-Three cases are much slower, and nothing limits their time or memory. bench/limits.stet has them.
+Four cases are much slower, and nothing limits their time or memory. bench/limits.stet has them.
 - **A route of hundreds of steps that can't afford its safest way.** Routes are exact, so it weighs
   every detour. Where enemies watch the fast ground, crossing a board takes 0.2 s at 128 by 128, 3 s
   at 256 by 256, and 30 s and 2 GB at 500 by 500.
@@ -102,15 +152,27 @@ Three cases are much slower, and nothing limits their time or memory. bench/limi
   256, a move of 15 steps or so takes 50 µs with 10 costs, 9 ms with 1,000, and over a second with
   65,536. So round your costs to a few values.
 - **A long range with a long move.** A unit with no limit on either takes 1.5 s at 1000 by 1000.
+- **A direct attack with a very long range.** Each line is walked until something stops it. With no
+  limit on the range, a strike area on open ground takes 1.4 ms at 64 by 64, 75 ms at 256 by 256,
+  4 s at 1000 by 1000 and 23 s at 100,000 by 1. With no limit on the move either, it takes 7 s at
+  1000 by 1000, and firing positions take 10 s.
 
 ## What's proved, and what's tested
 **Proved,** for every call that returns, on a board of any size and whichever search runs:
 - A board or a placement is refused for just the reasons in the table of calls.
-- Each step costs what your terrain, rivers and gaits say, and the units and their zones are where
-  you put them.
+- Each step costs what your terrain, rivers and gaits say, just the kinds of terrain that you named
+  block fire, and the units and their zones are where you put them.
 - A movement area has every cell where the unit can legally stop, and no other. It never has another
   unit's cell, or one off the board.
-- A strike area has just the cells of the board that are in range of one of those.
+- A line is clear exactly when both its ends are on the board, and between them it crosses no
+  blocking cell and follows no edge between two. It's clear one way exactly when it's clear the other.
+- A line to a neighbor on the board is always clear, and one along a row is stopped by just the
+  obstacles in between. No longer one gets out of a cell whose six neighbors all block.
+- A unit's firing positions against a cell are just the cells where it can stop, and where one of its
+  attacks has the range, has a clear line if it's direct, and hasn't moved if it's standing. The unit
+  never blocks its own shot.
+- A strike area has just the cells that the unit has a firing position against. So no direct attack
+  strikes through an obstacle, and none with a clear shot is missed.
 - An area's `has`, `cells` and `count` agree, and `cells` lists each once, row by row.
 - Each enemy that can strike a cell counts exactly once toward its threat, in both `at` and
   `at_least`.
@@ -129,7 +191,8 @@ cell's six neighbors with the code.
 
 **Only tested,** by examples and against a plain version that goes a cell at a time
 (tests/plain.tests):
-- Those rules and that table are the ones that SPEC.md and NOTES.md describe.
+- Those rules and that table are the ones that SPEC.md and NOTES.md describe. The rules find the
+  cells that a line crosses from their corners, and the plain version clips it to each hexagon.
 - A valid question gets its answer, with no panic, even at the largest costs, allowances and ranges.
 - A refusal names the right row, cell or unit.
 - Two areas with the same cells are equal.
