@@ -63,7 +63,6 @@ pub fn Sight.new(board: Board, occupancy: Occupancy, shooter: Cell?) -> Sight {
 pub fn Sight.is_clear(self, start: Cell, end: Cell) -> Bool {
   claim result == rules.is_clear(@board, @units, Line { start, end })
 
-  prove in_lane(Line { start, end }, 0) == Line { start, end }
   @board.has(start) and @board.has(end) and @clear_lanes(start, end, 1) != 0
 }
 

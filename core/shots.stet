@@ -25,7 +25,6 @@ pub fn add_strikes(edit struck: Canvas, sight: Sight, attack: Attack, origins: [
   height = struck.layout.height
   for rows in 0..min(attack.max_range + 1, height) {
     for at, origin in origins {
-      invariant struck.layout == layout
       invariant every cell: Cell {
         struck.holds(cell)
           == ((old struck).holds(cell)
@@ -59,12 +58,9 @@ fn strike_row(edit struck: Canvas, sight: Sight, attack: Attack, origin: Piece, 
     if is_hit(sight, attack, origin, cell) {
       west - attack.max_range <= cell.column <= east + attack.max_range
     }
-  } by {
-    bits_are_within(origin.bits)
   }
 
   for strip in max(west - attack.max_range, 0) / strip_width..last_column / strip_width + 1 {
-    invariant struck.layout == layout
     invariant every cell: Cell {
       struck.holds(cell)
         == ((old struck).holds(cell)
@@ -172,7 +168,6 @@ inline fn positions_in(sight: Sight, unit: Unit, stops: Piece, target: Cell) -> 
       }
     }
 
-    proof area.lowest_bit_is_cleared(untried)
     lane = untried.trailing_zeros()
     untried &= untried - 1
     stop = Cell(stops.strip * strip_width + lane, stops.row)

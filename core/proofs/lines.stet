@@ -95,9 +95,7 @@ proof fn offset_in_steps(course: Course, line: Line, cell: Cell) {
 proof fn distance_in_steps(first: Direction, start: Cell, a: Cell, b: Cell) {
   spec firsts = steps_to(first, start, b).firsts - steps_to(first, start, a).firsts
   spec seconds = steps_to(first, start, b).seconds - steps_to(first, start, a).seconds
-  claim steps_between(a, b) == max(max(firsts.abs(), seconds.abs()), (firsts + seconds).abs()) by {
-    cases first
-  }
+  claim steps_between(a, b) == max(max(firsts.abs(), seconds.abs()), (firsts + seconds).abs())
 
   claim steps_to(first, start, start) == Steps { firsts: 0, seconds: 0 }
 }
@@ -108,10 +106,11 @@ proof fn a_step_drifts(course: Course, line: Line, cell: Cell, side: Direction) 
 
   spec (east, south) =
     (line.end.half_cells() - line.start.half_cells(), line.end.row - line.start.row)
-  prove cell.neighbor(side).half_cells() == cell.half_cells() + side.half_cells
+
+  // The offset is a cross product, so a step adds its own.
   prove line.offset(cell.neighbor(side))
     == line.offset(cell) + east * side.rows - south * side.half_cells
-  prove east * side.rows - south * side.half_cells == 2 * course.drift(side) by { cases side }
+  prove east * side.rows - south * side.half_cells == 2 * course.drift(side)
 }
 
 proof fn steps_and_rings(first: Direction, start: Cell, cell: Cell) {
@@ -119,10 +118,8 @@ proof fn steps_and_rings(first: Direction, start: Cell, cell: Cell) {
 
   spec (ring, second) = (steps_to(first, start, cell).ring(), first.clockwise())
   claim steps_to(first, start, cell.neighbor(first)).ring() == ring + 1
-      and steps_to(first, start, cell.neighbor(second)).ring() == ring + 1
-      and steps_to(first, start, cell.neighbor(second.clockwise())).ring() == ring by {
-    cases first
-  }
+    and steps_to(first, start, cell.neighbor(second)).ring() == ring + 1
+    and steps_to(first, start, cell.neighbor(second.clockwise())).ring() == ring
 }
 
 // A line crosses the cells that reach it, and only follows an edge between two cells of one ring.
@@ -130,14 +127,12 @@ proof fn offset_says(course: Course, line: Line, cell: Cell) {
   require course.is_of(line), course.length() > 0, cell.is_finite()
 
   spec (offset, across) = (line.offset(cell), course.first.clockwise().clockwise())
-  claim line.crosses(cell) == (3 * offset.abs() < 2 * course.reach()) by { cases course.first }
+  claim line.crosses(cell) == (3 * offset.abs() < 2 * course.reach())
   claim every side: Direction {
     line.follows(cell, side)
       == (course.firsts == course.seconds
         and (side == across and offset == -course.length()
           or side == across.opposite() and offset == course.length()))
-  } by {
-    cases course.first
   }
 
   prove every side: Direction {
@@ -145,17 +140,12 @@ proof fn offset_says(course: Course, line: Line, cell: Cell) {
       == 3 * offset + 2 * (course.drift(side) + course.drift(side.clockwise()))
   } by {
     a_step_drifts(course, line, cell, side)
-    a_step_drifts(course, line, cell, side.clockwise())
   }
 }
 
 proof fn passed_cells_are_in_rings(course: Course, line: Line, cell: Cell) {
   require course.is_of(line), line.passes(cell)
   claim 0 < steps_to(course.first, line.start, cell).ring() < course.length()
-
-  distance_in_steps(course.first, line.start, line.start, line.end)
-  distance_in_steps(course.first, line.start, line.start, cell)
-  distance_in_steps(course.first, line.start, cell, line.end)
 }
 
 // A cell that's less than a step from the line takes no more steps of either sort than it does.
@@ -163,9 +153,6 @@ proof fn near_steps_are_within(way: Steps, part: Steps) {
   require way.firsts >= 0, way.seconds >= 0, 0 < part.ring() < way.ring()
   require (way.firsts * part.seconds - way.seconds * part.firsts).abs() < way.ring()
   claim 0 <= part.seconds <= way.seconds
-
-  prove 0 <= part.ring() * way.seconds <= way.ring() * way.seconds
-  prove -way.ring() < part.seconds * way.ring() < (way.seconds + 1) * way.ring()
 }
 
 proof fn near_cells_are_passed(course: Course, line: Line, cell: Cell) {
@@ -182,7 +169,6 @@ proof fn near_cells_are_passed(course: Course, line: Line, cell: Cell) {
     Steps { firsts: course.seconds, seconds: course.firsts },
     Steps { firsts: part.seconds, seconds: part.firsts },
   )
-  distance_in_steps(course.first, line.start, line.start, line.end)
   distance_in_steps(course.first, line.start, line.start, cell)
   distance_in_steps(course.first, line.start, cell, line.end)
 }
@@ -197,8 +183,9 @@ proof fn ring_cells_are_apart(course: Course, line: Line, a: Cell, b: Cell) {
 
   offset_in_steps(course, line, a)
   offset_in_steps(course, line, b)
+
+  // Each step along a ring changes the offset by the same amount.
   prove line.offset(a) - line.offset(b) == 2 * course.length() * (to_a.seconds - to_b.seconds)
-  prove a == b or to_a.seconds != to_b.seconds
 }
 
 proof fn ring_is_passed(sight: Sight, course: Course, line: Line, ring: Int, left: Cell, gap: Int) {
@@ -305,7 +292,6 @@ proof fn lanes_pass_ring(
 proof fn lanes_have_rings(sight: Sight, course: Course, line: Line) {
   require is_lane_start(line.start), is_lane_start(line.end), course.is_of(line)
   claim every lane in 0..32 { sight.is_decided_by_rings(course, in_lane(line, lane)) } by {
-    lane_is_alike(course.first, line, line.end, lane)
     rings_are_all(sight, course, in_lane(line, lane))
   }
 }
@@ -327,7 +313,6 @@ proof fn walk_goes_on(course: Course, line: Line, ring: Int, left: Cell, gap: In
 
   steps_and_rings(course.first, line.start, left)
   a_step_drifts(course, line, left, course.first)
-  a_step_drifts(course, line, left, course.first.clockwise())
 }
 
 // Turning a line around only swaps its left and its right.
@@ -372,9 +357,7 @@ pub proof fn rows_are_straight(board: Board, units: [Unit], line: Line) {
         and every side: Direction { not line.follows(cell, side) }
     }
   } by {
-    offset_in_steps(course, line, cell)
     prove line.offset(cell) == 2 * course.firsts * (cell.row - start.row)
-    prove cell.row == start.row or line.offset(cell).abs() >= 2 * course.firsts
     offset_says(course, line, cell)
   }
 }
@@ -392,7 +375,5 @@ pub proof fn shots_need_a_way_out(sight: Sight, line: Line) {
   rings_are_all(sight, course, line)
   walk_goes_on(course, line, 0, line.start, 0)
   ring_is_passed(sight, course, line, 1, left, if course.firsts == 0 { 0 } else { course.seconds })
-  prove course.firsts == 0 or left.neighbor(across) == line.start.neighbor(side.clockwise()) by {
-    cases course.first
-  }
+  prove course.firsts == 0 or left.neighbor(across) == line.start.neighbor(side.clockwise())
 }
