@@ -183,6 +183,13 @@ fn cells_of_kinds(layout: Layout, terrain: [List<Size>], kinds: [Size]) -> Plane
   wanted = Set.of(kinds)
   for row, row_kinds in terrain {
     for column, kind in row_kinds {
+      // The plane has the blocking cells that come before this one.
+      invariant every cell: Cell {
+        layout.bit(plane, 0, cell)
+          == ((cell.row < row or cell.row == row and cell.column < column)
+            and is_of_kinds(terrain, kinds, cell))
+      }
+
       if wanted.has(kind) { layout.set(edit plane, Cell { column, row }) }
     }
   }

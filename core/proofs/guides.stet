@@ -550,6 +550,21 @@ proof fn cell_is_seen(
 
   prove guide.are_unseen(left, end, cost)
   unfold guide.is_seeking_cheapest(cost, left)
+
+  // The other parts, one at a time. A caller's prover has no saved search to find them with.
+  prove guide.quest.is_valid() and guide.is_bounded() and guide.are_unseen(left, end, cost)
+  prove every spot in guide.spots { spot.is_fresh() }
+  prove every other: Cell {
+    guide.places.mark(other) == unseen or is_settled(quest, guide.spots, guide.places, other, cost)
+  }
+
+  prove every lead: Lead<Steps> {
+    if guide.leads.holds(lead) {
+      lead.totals.cost >= cost
+        and guide.spots.get(lead.item.spot) is some(spot)
+        and is_offer(lead, quest.going, quest.allowance(), spot)
+    }
+  }
 }
 
 proof fn cheapest_ends(before: Guide, guide: Guide, level: Int) {

@@ -122,6 +122,42 @@ proof fn steps_and_rings(first: Direction, start: Cell, cell: Cell) {
     and steps_to(first, start, cell.neighbor(second.clockwise())).ring() == ring
 }
 
+// How far a corner is to the right of its cell's center, in thirds.
+spec fn Course.spread(self, side: Direction) -> Int {
+  opaque
+
+  @drift(side) + @drift(side.clockwise())
+}
+
+proof fn corners_spread(course: Course, line: Line, cell: Cell) {
+  require course.is_of(line), cell.is_finite()
+  claim every side: Direction {
+    line.corner(cell, side) == 3 * line.offset(cell) + 2 * course.spread(side)
+  } by {
+    a_step_drifts(course, line, cell, side)
+    a_step_drifts(course, line, cell, side.clockwise())
+  }
+}
+
+// The corners reach as far to the left as to the right, and only two edges can be parallel to the
+// line.
+proof fn spreads_are_known(course: Course) {
+  require course.firsts >= 0, course.seconds >= 0, course.length() > 0
+
+  spec across = course.first.clockwise().clockwise()
+  spec widest = if course.firsts >= course.seconds { course.first.clockwise() } else { across }
+  claim every side: Direction { course.spread(side).abs() <= course.reach() }
+  claim course.spread(widest) == course.reach()
+    and course.spread(widest.opposite()) == -course.reach()
+  claim course.spread(across) == course.length() + course.seconds
+    and course.spread(across.opposite()) == -course.spread(across)
+  claim every side: Direction {
+    (course.spread(side) == course.spread(side.clockwise()))
+      == (course.firsts == course.seconds
+        and (side.clockwise() == across or side.clockwise() == across.opposite()))
+  }
+}
+
 // A line crosses the cells that reach it, and only follows an edge between two cells of one ring.
 proof fn offset_says(course: Course, line: Line, cell: Cell) {
   require course.is_of(line), course.length() > 0, cell.is_finite()
@@ -133,14 +169,21 @@ proof fn offset_says(course: Course, line: Line, cell: Cell) {
       == (course.firsts == course.seconds
         and (side == across and offset == -course.length()
           or side == across.opposite() and offset == course.length()))
+  } by {
+    // An edge begins at the corner that ends the one before it.
+    spec before = side.opposite().clockwise().clockwise()
+    prove before.clockwise() == side
+    prove line.follows(cell, side)
+        == (line.corner(cell, before) == 0 and line.corner(cell, side) == 0) by {
+      unfold line.follows(cell, side)
+    }
   }
 
-  prove every side: Direction {
-    line.corner(cell, side)
-      == 3 * offset + 2 * (course.drift(side) + course.drift(side.clockwise()))
-  } by {
-    a_step_drifts(course, line, cell, side)
-  }
+  corners_spread(course, line, cell)
+  spreads_are_known(course)
+
+  // A caller's prover has no saved search, and gets lost in the other definitions without this.
+  unfold line.crosses(cell)
 }
 
 proof fn passed_cells_are_in_rings(course: Course, line: Line, cell: Cell) {
