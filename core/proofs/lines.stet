@@ -134,6 +134,7 @@ proof fn corners_spread(course: Course, line: Line, cell: Cell) {
   claim every side: Direction {
     line.corner(cell, side) == 3 * line.offset(cell) + 2 * course.spread(side)
   } by {
+    // A corner is between a cell and two of its neighbors.
     a_step_drifts(course, line, cell, side)
     a_step_drifts(course, line, cell, side.clockwise())
   }
@@ -174,9 +175,7 @@ proof fn offset_says(course: Course, line: Line, cell: Cell) {
     spec before = side.opposite().clockwise().clockwise()
     prove before.clockwise() == side
     prove line.follows(cell, side)
-        == (line.corner(cell, before) == 0 and line.corner(cell, side) == 0) by {
-      unfold line.follows(cell, side)
-    }
+      == (line.corner(cell, before) == 0 and line.corner(cell, side) == 0)
   }
 
   corners_spread(course, line, cell)
@@ -224,10 +223,9 @@ proof fn ring_cells_are_apart(course: Course, line: Line, a: Cell, b: Cell) {
 
   claim a == b or (line.offset(a) - line.offset(b)).abs() >= 2 * course.length()
 
+  // Each step along a ring changes the offset by the same amount.
   offset_in_steps(course, line, a)
   offset_in_steps(course, line, b)
-
-  // Each step along a ring changes the offset by the same amount.
   prove line.offset(a) - line.offset(b) == 2 * course.length() * (to_a.seconds - to_b.seconds)
 }
 
