@@ -1,11 +1,11 @@
 # Notes
 
 ## Open questions
-- **Is it all right that a pattern which lists all of an attack's fields has to gain a `..`?** Old
-  programs are meant to build unchanged, but Stet refuses `Attack { min_range, max_range } = attack`
-  once an attack has any other field. Code that makes attacks or reads their fields is unaffected.
-  The way around it is to describe direct and standing attacks apart from the units that have them,
-  which every new program would pay for. So today they're two more fields of an attack.
+- **Should a shot *at* high ground pass over units too?** The ticket on high ground only speaks of
+  lines from a high cell. But by rule 8, if the line down from a hill is clear, so is the line back
+  up, and by rule 7 a direct attack can use it. So today a line passes over units if either end is
+  high, and infantry doesn't screen the gun on the hill behind it. For height to help only the
+  shooter, rule 8 would have to go.
 
 ## Rules that must always hold
 1. No route costs more than my unit's allowance.
@@ -18,6 +18,8 @@
 7. No direct attack strikes through an obstacle, and none with a clear shot is missed.
 8. A line is clear one way exactly when it's clear the other way.
 9. A unit has a firing position against a cell exactly when that cell is in its strike area.
+10. No unit screens a cell from a direct attack that's made from high ground.
+11. Height never lets a shot through blocking terrain.
 
 ## Other rules
 ### Moves and routes
@@ -55,11 +57,17 @@
 - A line runs straight from the center of one cell to the center of another, with the cells as
   regular hexagons. It isn't clear if either of them is off the board.
 - A cell blocks if the board names its kind of terrain as blocking, whatever that costs to enter, or
-  if any unit stands on it. Rivers and zones never block.
-- A board may name a blocking kind twice, or one that no cell has or no gait lists.
+  if any unit stands on it and neither end of the line is high. Rivers and zones never block.
+- A cell is high if the board names its kind of terrain as high, whatever that costs to enter. A kind
+  can be high, blocking, both or neither.
+- A line with a high end passes over every unit, even one that's on high ground itself. High ground
+  that a line only crosses changes nothing.
+- A board may name a blocking or high kind twice, or one that no cell has or no gait lists.
 - The two end cells never block. A line is stopped by any other blocking cell whose inside it
   crosses, however slightly. Touching only a corner doesn't count.
 - Where a line runs exactly along the edge between two cells, it's stopped only if both block. Each
   such edge is judged by itself, and a cell off the board counts as blocking.
 - A unit that moves and then shoots has left its old cell, which then blocks only if its terrain
   does. When I just ask whether a line is clear, every unit stands where it is.
+- A unit shoots from the height of the cell where it stops. It can climb and then fire over heads in
+  one turn, and takes no height with it when it comes down.
