@@ -17,7 +17,7 @@ pub type Cell = grid.Cell
 pub type Direction = grid.Direction
 
 // The terrain and rivers of a rectangular map. Make it once, with `Board(terrain, rivers, gaits)`,
-// and add `blocking: kinds` if some kinds of terrain block fire.
+// and add `blocking: kinds` if some kinds of terrain block fire, or `high: kinds` if some are high.
 pub type Board = board.Board
 
 // What each kind of terrain, and crossing a river, costs one kind of unit.

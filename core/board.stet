@@ -42,16 +42,19 @@ pub type Board {
   internal readonly goings: List<Going>,
   // The cells whose terrain blocks fire.
   internal readonly cover: Plane,
+  // The cells whose terrain is high, or none if no kind is.
+  internal readonly high_ground: Plane?,
 }
   claim is_sound(@layout, @rivers, @banks, @goings)
 
 // The kind of terrain in a cell is `terrain[row][column]`, which is an index into each gait's
-// costs. The kinds in `blocking` block fire, whatever they cost.
+// costs. The kinds in `blocking` block fire, and those in `high` are high, whatever they cost.
 pub fn Board.new(
   terrain: [List<Size>],
   rivers: [River],
   gaits: [Gait],
   blocking: [Size] = [],
+  high: [Size] = [],
 ) -> Board fails BoardError {
   claim succeeds == is_valid(terrain, rivers, gaits)
   claim if succeeds {
@@ -95,7 +98,8 @@ pub fn Board.new(
   proof banks_are_merged(layout, by_side, banks)
   proof new_board_is_sound(layout, terrain, rivers, gaits, words, banks, all_goings)
   cover = cells_of_kinds(layout, terrain, blocking)
-  board = Board { layout, banks, rivers: words, goings: all_goings, cover }
+  high_ground = if high.is_empty() { none } else { cells_of_kinds(layout, terrain, high) }
+  board = Board { layout, banks, rivers: words, goings: all_goings, cover, high_ground }
   prove every index, gait in gaits {
     every start: Cell {
       every direction: Direction {
@@ -183,7 +187,7 @@ fn cells_of_kinds(layout: Layout, terrain: [List<Size>], kinds: [Size]) -> Plane
   wanted = Set.of(kinds)
   for row, row_kinds in terrain {
     for column, kind in row_kinds {
-      // The plane has the blocking cells that come before this one.
+      // The plane has the wanted cells that come before this one.
       invariant every cell: Cell {
         layout.bit(plane, 0, cell)
           == ((cell.row < row or cell.row == row and cell.column < column)

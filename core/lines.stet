@@ -5,7 +5,7 @@ part proofs/lines
 import ./area { Piece }
 import ./board { Board }
 import ./grid { Cell, Direction, steps_between }
-import ./planes { strip_width }
+import ./planes { Layout, strip_width }
 import ./rules { Line, is_taken, others }
 import ./units { Occupancy, Unit }
 
@@ -68,10 +68,31 @@ pub fn Sight.is_clear(self, start: Cell, end: Cell) -> Bool {
 
 // Bit k of the lanes stands for the line that's k columns east of the given one. This returns those
 // whose lines are clear.
+pub inline fn Sight.clear_lanes(self, start: Cell, end: Cell, lanes: u32) -> u32 {
+  spec line = Line { start, end }
+  proved require is_lane_start(start) and is_lane_start(end)
+  proved require every lane in 0..32 {
+    if has_bit32(lanes, lane) {
+      @board.has(east_of(start, lane)) and @board.has(east_of(end, lane))
+    }
+  }
+
+  claim every lane in 0..32 {
+    has_bit32(result, lane)
+      == (has_bit32(lanes, lane) and rules.is_clear(@board, @units, in_lane(line, lane)))
+  }
+
+  // A board with no high ground gets its own copy of the walk, which spends nothing on height.
+  high = @board.high_ground else return @walk(start, end, lanes, 0)
+  layout = @board.layout
+  @walk(start, end, lanes, lanes_of(layout, high, start) | lanes_of(layout, high, end))
+}
+
+// The same, given the lanes that are raised: those that have a high end, and so pass over units.
 //
 // The line passes between two neighboring cells of each ring around its start, and can only meet
 // those. It crosses one of them or both, or else it runs along the edge between them.
-pub inline fn Sight.clear_lanes(self, start: Cell, end: Cell, lanes: u32) -> u32 {
+inline fn Sight.walk(self, start: Cell, end: Cell, lanes: u32, raised: u32) -> u32 {
   spec line = Line { start, end }
   proved require is_lane_start(start) and is_lane_start(end)
   proved require every lane in 0..32 {
@@ -108,26 +129,31 @@ pub inline fn Sight.clear_lanes(self, start: Cell, end: Cell, lanes: u32) -> u32
     right = left.neighbor(second.clockwise())
     proof lanes_pass_ring(self, course, line, ring, left, gap)
     (crosses_left, crosses_right) = (3 * gap < reach, 3 * (length - gap) < reach)
-    if crosses_left { clear &= @open_from(left) }
-    if crosses_right { clear &= @open_from(right) }
-    if not crosses_left and not crosses_right { clear &= @open_from(left) | @open_from(right) }
+    if crosses_left { clear &= @open_from(left, raised) }
+    if crosses_right { clear &= @open_from(right, raised) }
+    if not crosses_left and not crosses_right {
+      clear &= @open_from(left, raised) | @open_from(right, raised)
+    }
+
     if clear == 0 { break }
   }
 
   clear
 }
 
-// Returns a bit for each of the 32 cells from this one eastward, which is set if it doesn't block.
-inline fn Sight.open_from(self, cell: Cell) -> u32 {
+// Returns a bit for each of the 32 cells from this one eastward, which is set if it doesn't block
+// its lane.
+inline fn Sight.open_from(self, cell: Cell, raised: u32) -> u32 {
   proved require cell.is_finite()
   claim every lane in 0..32 { has_bit32(result, lane) == @is_open(east_of(cell, lane)) }
 
   strip = planes.strip_of(cell)
-  both = u64(@open_in(strip, cell.row)) | (u64(@open_in(strip + 1, cell.row)) << strip_width)
-  u32.wrap(both >> (cell.column & (strip_width - 1)))
+  overflown = raised.rotate_left(cell.column & (strip_width - 1))
+  joined(@open_in(strip, cell.row, overflown), @open_in(strip + 1, cell.row, overflown), cell)
 }
 
-inline fn Sight.open_in(self, strip: Int, row: Int) -> u32 {
+// No unit blocks in the columns that are overflown.
+inline fn Sight.open_in(self, strip: Int, row: Int, overflown: u32) -> u32 {
   claim every cell: Cell {
     if cell.row == row and cell.column >> 5 == strip {
       has_bit32(result, cell.column & 31) == @is_open(cell)
@@ -139,7 +165,23 @@ inline fn Sight.open_in(self, strip: Int, row: Int) -> u32 {
   proof area.piece_is_word(@board.layout, Piece { row, strip, bits: 0 })
   index = @board.layout.index(strip, row)
   vacated = if strip == @vacated.strip and row == @vacated.row { @vacated.bits } else { 0 }
-  on_board & ~@board.cover[index] & (vacated | ~@occupancy.units_in(index))
+  on_board & ~@board.cover[index] & (overflown | vacated | ~@occupancy.units_in(index))
+}
+
+// Returns a plane's bits for the 32 cells from this one eastward.
+inline fn lanes_of(layout: Layout, plane: [u32], cell: Cell) -> u32 {
+  strip = planes.strip_of(cell)
+  joined(word_of(layout, plane, strip, cell.row), word_of(layout, plane, strip + 1, cell.row), cell)
+}
+
+inline fn word_of(layout: Layout, plane: [u32], strip: Int, row: Int) -> u32 {
+  if layout.bits_on_board(strip, row) == 0 { return 0 }
+  plane[layout.index(strip, row)]
+}
+
+// Returns the 32 bits from a cell's eastward, given its word and the next one.
+inline fn joined(word: u32, next: u32, cell: Cell) -> u32 {
+  u32.wrap((u64(word) | (u64(next) << strip_width)) >> (cell.column & (strip_width - 1)))
 }
 
 // The claims above are written in terms of these definitions, which are never compiled.

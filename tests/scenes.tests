@@ -8,9 +8,10 @@ pub data Scene {
   gaits: List<Gait>,
   units: List<Unit>,
   blocking: List<Size> = [],
+  high: List<Size> = [],
 }
 
-pub fn Scene.board(self) -> Board { Board(@terrain, @rivers, @gaits, @blocking) }
+pub fn Scene.board(self) -> Board { Board(@terrain, @rivers, @gaits, @blocking, @high) }
 
 pub fn Scene.cells(self) -> List<Cell> {
   var cells = List<Cell>()
