@@ -1,7 +1,7 @@
 import hexthreat { Board, Cell, Direction, Gait, Placement, River, Unit }
 import random
 import ./plain { Rules }
-import ./scenes { Scene, campaign, drawn, generated, walled }
+import ./scenes { Scene, campaign, drawn, generated, highlands, walled }
 
 // Asks both ways, which have to agree.
 fn is_clear(scene: Scene, start: Cell, end: Cell) -> Bool {
@@ -94,7 +94,18 @@ test "one wall casts the plain version's shadow, in every direction" {
 
 test "lines agree with the plain version, both ways" (seed: u64) {
   set_time_limit(120s)
-  scene = (if seed % 4 == 0 { campaign(seed) } else { generated(seed) }).with_fire(seed)
+  expect_plain_lines(
+    (if seed % 4 == 0 { campaign(seed) } else { generated(seed) }).with_fire(seed),
+    seed,
+  )
+}
+
+test "they agree where some ground is high" (seed: u64) {
+  set_time_limit(120s)
+  expect_plain_lines(highlands(seed), seed)
+}
+
+fn expect_plain_lines(scene: Scene, seed: u64) {
   (board, rules, cells) = (scene.board(), Rules(scene), scene.cells())
   placement = Placement(board, scene.units)
   var rng = random.new(seed)

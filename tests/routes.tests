@@ -1,7 +1,7 @@
 import hexthreat { Attack, Cell, Direction, Placement, River, Route, Unit }
 import random
 import ./plain { Rules }
-import ./scenes { Scene, campaign, drawn, extreme, generated }
+import ./scenes { Scene, campaign, drawn, extreme, generated, highlands }
 
 fn route(scene: Scene, goal: Cell) -> Route? {
   board = scene.board()
@@ -97,6 +97,11 @@ test "routes agree with the plain version across a large board" (seed: u64) {
 test "routes agree with the plain version under direct and standing attacks" (seed: u64) {
   set_time_limit(120s)
   expect_plain_routes(generated(seed).with_fire(seed), seed)
+}
+
+test "routes agree with the plain version where some ground is high" (seed: u64) {
+  set_time_limit(120s)
+  expect_plain_routes(highlands(seed), seed)
 }
 
 // Tries some goals that unit 0 can stop on, and some from the whole board. The dearest goals are

@@ -194,6 +194,20 @@ pub fn Scene.with_fire(self, seed: u64) -> Scene {
   scene
 }
 
+// Makes a scene with lines of fire, where one or two kinds of terrain are high. Unit 0 has a crowd
+// of unarmed friends, so that someone is often in the way.
+pub fn highlands(seed: u64) -> Scene {
+  var scene = generated(seed).with_fire(seed), rng = random.new(seed ^ 2)
+  scene.high = List.filled_by(rng.between(1, 2), _ => Size(rng.below(4)))
+  near = scene.cells().filter(cell => cell.distance(scene.units[0].cell) <= 4)
+  for cell in rng.sample(near, 8) {
+    if scene.units.any(unit => unit.cell == cell) { continue }
+    scene.units.push(Unit { cell, side: scene.units[0].side, allowance: 0 })
+  }
+
+  scene
+}
+
 const limits: List<Size> = [8, 9, 62, 63, 64, 500, 501, 1 << 32, 1 << 55, (1 << 56) - 1, 1 << 56]
 
 fn or_limit(edit rng: Rng, number: Size) -> Size {

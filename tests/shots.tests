@@ -1,7 +1,7 @@
 import hexthreat { Attack, Cell, Placement, Unit }
 import random
 import ./plain { Rules }
-import ./scenes { Scene, campaign, extreme, generated, walled }
+import ./scenes { Scene, campaign, extreme, generated, highlands, walled }
 
 fn direct(min_range: Size, max_range: Size) -> Attack {
   Attack { min_range, max_range, is_direct: true }
@@ -96,6 +96,11 @@ test "they agree when the numbers are extreme" (seed: u64) {
   expect_plain_strikes(extreme(seed).with_fire(seed))
 }
 
+test "they agree where some ground is high" (seed: u64) {
+  set_time_limit(120s)
+  expect_plain_strikes(highlands(seed))
+}
+
 fn expect_plain_strikes(scene: Scene) {
   (board, rules, side) = (scene.board(), Rules(scene), scene.units[0].side)
   placement = Placement(board, scene.units)
@@ -152,6 +157,15 @@ test "an enemy has to go around a wall for a shot, and counts once however many 
 test "firing positions agree with the plain version" (seed: u64) {
   set_time_limit(120s)
   scene = (if seed % 4 == 0 { extreme(seed) } else { generated(seed) }).with_fire(seed)
+  expect_plain_positions(scene, seed)
+}
+
+test "firing positions agree where some ground is high" (seed: u64) {
+  set_time_limit(120s)
+  expect_plain_positions(highlands(seed), seed)
+}
+
+fn expect_plain_positions(scene: Scene, seed: u64) {
   (board, rules) = (scene.board(), Rules(scene))
   placement = Placement(board, scene.units)
   var rng = random.new(seed)
