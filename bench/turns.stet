@@ -6,8 +6,14 @@ import hexthreat { Attack, Board, Cell, Gait, Placement, River, Unit }
 import random { Rng }
 
 // With lines of fire, forests and hills block, archers are direct, and guns are direct and
-// standing.
-data Battle { width: Size, height: Size, units_per_side: Size, has_lines: Bool = false }
+// standing. With heights, hills are high too.
+data Battle {
+  width: Size,
+  height: Size,
+  units_per_side: Size,
+  has_lines: Bool = false,
+  has_heights: Bool = false,
+}
 
 const battles = [
   Battle { width: 30, height: 24, units_per_side: 20 },
@@ -16,6 +22,8 @@ const battles = [
   Battle { width: 30, height: 24, units_per_side: 20, has_lines: true },
   Battle { width: 64, height: 48, units_per_side: 40, has_lines: true },
   Battle { width: 128, height: 80, units_per_side: 100, has_lines: true },
+  Battle { width: 30, height: 24, units_per_side: 20, has_lines: true, has_heights: true },
+  Battle { width: 64, height: 48, units_per_side: 40, has_lines: true, has_heights: true },
 ]
 
 const open = 0
@@ -72,6 +80,10 @@ fn rivers(battle: Battle) -> List<River> {
 
 fn blocking(battle: Battle) -> List<Size> {
   if battle.has_lines { [forest, hills] } else { [] }
+}
+
+fn high(battle: Battle) -> List<Size> {
+  if battle.has_heights { [hills] } else { [] }
 }
 
 fn any_unit(edit rng: Rng, battle: Battle, number: Int, cell: Cell, side: Size) -> Unit {
@@ -166,7 +178,7 @@ fn fight(battle: Battle, turns: Int) {
   var lines = Tally {}, aims = Tally {}
   terrain = any_map(edit rng, battle)
   start = Clock.monotonic()
-  board = Board(terrain, rivers(battle), gaits, blocking(battle))
+  board = Board(terrain, rivers(battle), gaits, blocking(battle), high(battle))
   Console.print("{battle}, made in {Clock.monotonic() - start}")
   for turn in 0..turns {
     var units = armies(edit rng, battle, terrain)

@@ -10,13 +10,14 @@ fn drawn_up(battle: Battle) -> Scene {
     rivers: rivers(battle),
     gaits,
     blocking: blocking(battle),
+    high: high(battle),
   }
 }
 
 // The plain version takes too long over the largest battles.
 test "the benchmark's threats and routes agree with the plain version" {
   set_time_limit(120s)
-  scene = drawn_up(battles[each(0, 1, 3, 4)])
+  scene = drawn_up(battles[each(0, 1, 3, 4, 6, 7)])
   board = scene.board()
   placement = Placement(board, scene.units)
   (threats, expected) = (placement.threats_to(0), Rules(scene).threats_to(0))
