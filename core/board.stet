@@ -74,10 +74,11 @@ pub fn Board.new(
     }
   }
 
-  // Just the cells of the blocking kinds block fire.
+  // Just the cells of the blocking kinds block fire, and just those of the high kinds are high.
   claim if succeeds {
     every cell: Cell {
       result.is_cover(cell) == is_of_kinds(terrain, blocking, cell)
+        and result.is_high(cell) == is_of_kinds(terrain, high, cell)
     }
   }
 
@@ -229,6 +230,25 @@ pub fn Board.step_cost(self, gait: Size, start: Cell, direction: Direction) -> I
   if @has_river(start, direction) { cost + try going.river } else { cost }
 }
 
+internal inline fn Board.has_high(self, cell: Cell) -> Bool {
+  claim result == @is_high(cell)
+
+  @high_ground is some(plane) and @layout.is_set(plane, cell)
+}
+
+// Returns the high cells of a word that's on the board.
+internal inline fn Board.high_in(self, strip: Int, row: Int) -> u32 {
+  proved require 0 <= strip < @layout.strips and 0 <= row < @layout.height
+  claim every cell: Cell {
+    if cell.row == row and cell.column >> 5 == strip {
+      has_bit32(result, cell.column & 31) == @is_high(cell)
+    }
+  }
+
+  plane = @high_ground else return 0
+  plane[@layout.index(strip, row)]
+}
+
 // Returns a bit for each direction in which a cell has a river.
 internal inline fn Board.rivers_at(self, cell: Cell) -> u8 {
   claim every side in 0..6 { has_side(result, side) == @river(cell, Direction.all[side]) }
@@ -314,5 +334,11 @@ internal spec fn Board.river(self, cell: Cell, side: Direction) -> Bool {
 }
 
 internal spec fn Board.is_cover(self, cell: Cell) -> Bool { @layout.bit(@cover, 0, cell) }
+
+internal spec fn Board.is_high(self, cell: Cell) -> Bool {
+  opaque
+
+  @high_ground is some(plane) and @layout.bit(plane, 0, cell)
+}
 
 pub spec fn has_side(sides: u8, side: Int) -> Bool { 0 <= side < 8 and (sides >> side) & 1 == 1 }

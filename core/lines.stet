@@ -5,8 +5,8 @@ part proofs/lines
 import ./area { Piece }
 import ./board { Board }
 import ./grid { Cell, Direction, steps_between }
-import ./planes { Layout, strip_width }
-import ./rules { Line, is_taken, others }
+import ./planes { strip_width }
+import ./rules { Line, is_raised, is_taken, others }
 import ./units { Occupancy, Unit }
 
 // A line is some steps in one direction, and some in the next one clockwise.
@@ -63,41 +63,32 @@ pub fn Sight.new(board: Board, occupancy: Occupancy, shooter: Cell?) -> Sight {
 pub fn Sight.is_clear(self, start: Cell, end: Cell) -> Bool {
   claim result == rules.is_clear(@board, @units, Line { start, end })
 
-  @board.has(start) and @board.has(end) and @clear_lanes(start, end, 1) != 0
+  if not @board.has(start) or not @board.has(end) { return false }
+  if @board.has_high(start) or @board.has_high(end) { return @is_clear_overhead(start, end) }
+  @clear_lanes(start, end, 1, raised: 0) != 0
+}
+
+// This is kept out of `is_clear`, where a second walk would slow down the first.
+fn Sight.is_clear_overhead(self, start: Cell, end: Cell) -> Bool {
+  proved require @board.has(start) and @board.has(end) and is_raised(@board, Line { start, end })
+  claim result == rules.is_clear(@board, @units, Line { start, end })
+
+  @clear_lanes(start, end, 1, raised: 1) != 0
 }
 
 // Bit k of the lanes stands for the line that's k columns east of the given one. This returns those
-// whose lines are clear.
-pub inline fn Sight.clear_lanes(self, start: Cell, end: Cell, lanes: u32) -> u32 {
-  spec line = Line { start, end }
-  proved require is_lane_start(start) and is_lane_start(end)
-  proved require every lane in 0..32 {
-    if has_bit32(lanes, lane) {
-      @board.has(east_of(start, lane)) and @board.has(east_of(end, lane))
-    }
-  }
-
-  claim every lane in 0..32 {
-    has_bit32(result, lane)
-      == (has_bit32(lanes, lane) and rules.is_clear(@board, @units, in_lane(line, lane)))
-  }
-
-  // A board with no high ground gets its own copy of the walk, which spends nothing on height.
-  high = @board.high_ground else return @walk(start, end, lanes, 0)
-  layout = @board.layout
-  @walk(start, end, lanes, lanes_of(layout, high, start) | lanes_of(layout, high, end))
-}
-
-// The same, given the lanes that are raised: those that have a high end, and so pass over units.
+// whose lines are clear. The raised lanes are those with a high end, which pass over units.
 //
 // The line passes between two neighboring cells of each ring around its start, and can only meet
 // those. It crosses one of them or both, or else it runs along the edge between them.
-inline fn Sight.walk(self, start: Cell, end: Cell, lanes: u32, raised: u32) -> u32 {
+pub inline fn Sight.clear_lanes(self, start: Cell, end: Cell, lanes: u32, raised: u32) -> u32 {
   spec line = Line { start, end }
   proved require is_lane_start(start) and is_lane_start(end)
   proved require every lane in 0..32 {
     if has_bit32(lanes, lane) {
-      @board.has(east_of(start, lane)) and @board.has(east_of(end, lane))
+      @board.has(east_of(start, lane))
+        and @board.has(east_of(end, lane))
+        and has_bit32(raised, lane) == is_raised(@board, in_lane(line, lane))
     }
   }
 
@@ -145,18 +136,22 @@ inline fn Sight.walk(self, start: Cell, end: Cell, lanes: u32, raised: u32) -> u
 // its lane.
 inline fn Sight.open_from(self, cell: Cell, raised: u32) -> u32 {
   proved require cell.is_finite()
-  claim every lane in 0..32 { has_bit32(result, lane) == @is_open(east_of(cell, lane)) }
+  claim every lane in 0..32 {
+    has_bit32(result, lane) == @is_open(east_of(cell, lane), has_bit32(raised, lane))
+  }
 
-  strip = planes.strip_of(cell)
-  overflown = raised.rotate_left(cell.column & (strip_width - 1))
-  joined(@open_in(strip, cell.row, overflown), @open_in(strip + 1, cell.row, overflown), cell)
+  (strip, shift) = (planes.strip_of(cell), cell.column & (strip_width - 1))
+  overflown = u64(raised) << shift
+  west = @open_in(strip, cell.row, u32.wrap(overflown))
+  east = @open_in(strip + 1, cell.row, u32(overflown >> strip_width))
+  u32.wrap((u64(west) | (u64(east) << strip_width)) >> shift)
 }
 
-// No unit blocks in the columns that are overflown.
+// No unit blocks in the cells that are overflown.
 inline fn Sight.open_in(self, strip: Int, row: Int, overflown: u32) -> u32 {
   claim every cell: Cell {
     if cell.row == row and cell.column >> 5 == strip {
-      has_bit32(result, cell.column & 31) == @is_open(cell)
+      has_bit32(result, cell.column & 31) == @is_open(cell, has_bit32(overflown, cell.column & 31))
     }
   }
 
@@ -168,25 +163,11 @@ inline fn Sight.open_in(self, strip: Int, row: Int, overflown: u32) -> u32 {
   on_board & ~@board.cover[index] & (overflown | vacated | ~@occupancy.units_in(index))
 }
 
-// Returns a plane's bits for the 32 cells from this one eastward.
-inline fn lanes_of(layout: Layout, plane: [u32], cell: Cell) -> u32 {
-  strip = planes.strip_of(cell)
-  joined(word_of(layout, plane, strip, cell.row), word_of(layout, plane, strip + 1, cell.row), cell)
-}
-
-inline fn word_of(layout: Layout, plane: [u32], strip: Int, row: Int) -> u32 {
-  if layout.bits_on_board(strip, row) == 0 { return 0 }
-  plane[layout.index(strip, row)]
-}
-
-// Returns the 32 bits from a cell's eastward, given its word and the next one.
-inline fn joined(word: u32, next: u32, cell: Cell) -> u32 {
-  u32.wrap((u64(word) | (u64(next) << strip_width)) >> (cell.column & (strip_width - 1)))
-}
-
 // The claims above are written in terms of these definitions, which are never compiled.
 
-spec fn Sight.is_open(self, cell: Cell) -> Bool { not rules.blocks(@board, @units, cell) }
+spec fn Sight.is_open(self, cell: Cell, raised: Bool) -> Bool {
+  not rules.blocks(@board, @units, cell, raised)
+}
 
 // Lane 0 may be a little way off the board, to the east or the west.
 pub spec fn is_lane_start(cell: Cell) -> Bool {

@@ -80,10 +80,11 @@ pub fn Placement.is_line_clear(self, start: Cell, end: Cell) -> Bool {
   claim if steps_between(start, end) <= 1 { result == are_on_board }
 
   // A shot along a row is stopped by any obstacle in between, and by nothing else.
+  spec raised = @board.is_high(start) or @board.is_high(end)
   claim if are_on_board and start.row == end.row and start.column < end.column {
     result == every cell: Cell {
       if cell.row == start.row and start.column < cell.column < end.column {
-        not rules.blocks(@board, @units, cell)
+        not rules.blocks(@board, @units, cell, raised)
       }
     }
   } by {
@@ -92,7 +93,9 @@ pub fn Placement.is_line_clear(self, start: Cell, end: Cell) -> Bool {
 
   // No shot slips out between six obstacles, at any angle.
   claim if result and steps_between(start, end) > 1 {
-    any side: Direction { not rules.blocks(@board, @units, start.neighbor(side)) }
+    any side: Direction {
+      not rules.blocks(@board, @units, start.neighbor(side), raised)
+    }
   }
 
   sight = Sight(@board, @occupancy, none)

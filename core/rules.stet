@@ -27,11 +27,16 @@ pub spec fn is_zone(units: [Unit], side: Int, cell: Cell) -> Bool {
 // The units that are left when one has gone from a cell.
 pub spec fn others(units: [Unit], cell: Cell) -> [Unit] { units.filter(unit => unit.cell != cell) }
 
+// A line with a high end is raised, and passes over units.
+pub spec fn is_raised(board: Board, line: Line) -> Bool {
+  board.is_high(line.start) or board.is_high(line.end)
+}
+
 // A cell off the board blocks fire too, so that no shot slips around the end of a wall.
-pub spec fn blocks(board: Board, units: [Unit], cell: Cell) -> Bool {
+pub spec fn blocks(board: Board, units: [Unit], cell: Cell, raised: Bool) -> Bool {
   opaque
 
-  not board.has(cell) or board.is_cover(cell) or is_taken(units, cell)
+  not board.has(cell) or board.is_cover(cell) or (is_taken(units, cell) and not raised)
 }
 
 // No blocking cell is crossed, and no edge is followed that has one on both sides.
@@ -40,10 +45,11 @@ pub spec fn is_clear(board: Board, units: [Unit], line: Line) -> Bool {
 
   claim if result { board.has(line.start) and board.has(line.end) }
 
+  raised = is_raised(board, line)
   board.has(line.start) and board.has(line.end) and every cell: Cell {
-    if line.passes(cell) and blocks(board, units, cell) {
+    if line.passes(cell) and blocks(board, units, cell, raised) {
       not line.crosses(cell) and every side: Direction {
-        not (line.follows(cell, side) and blocks(board, units, cell.neighbor(side)))
+        not (line.follows(cell, side) and blocks(board, units, cell.neighbor(side), raised))
       }
     }
   }

@@ -4,6 +4,7 @@
 part proofs/shots
 
 import ./area { Canvas, Piece, any_holds, are_apart }
+import ./board { Board }
 import ./grid { Cell, steps_between }
 import ./lines { Sight, east_of, is_lane_start }
 import ./planes { strip_width }
@@ -41,9 +42,26 @@ pub fn add_strikes(edit struck: Canvas, sight: Sight, attack: Attack, origins: [
   }
 }
 
-fn strike_row(edit struck: Canvas, sight: Sight, attack: Attack, origin: Piece, row: Int) {
+// A board with no high ground has one level, and gets a copy of the search that spends nothing on
+// height. Choosing for each line instead costs such a board about 10%.
+inline fn strike_row(edit struck: Canvas, sight: Sight, attack: Attack, origin: Piece, row: Int) {
+  if sight.board.high_ground is none {
+    strike_words<1>(edit struck, sight, attack, origin, row)
+  } else {
+    strike_words<2>(edit struck, sight, attack, origin, row)
+  }
+}
+
+fn strike_words<levels>(
+  edit struck: Canvas,
+  sight: Sight,
+  attack: Attack,
+  origin: Piece,
+  row: Int,
+) {
   spec layout = sight.board.layout
   proved require struck.layout == layout and origin.is_on(layout)
+  proved require if levels == 1 { sight.board.high_ground is none }
   claim struck.layout == layout
   claim every cell: Cell {
     struck.holds(cell)
@@ -70,13 +88,14 @@ fn strike_row(edit struck: Canvas, sight: Sight, attack: Attack, origin: Piece, 
             and is_hit(sight, attack, origin, cell))
     }
 
-    struck.add(hits(sight, attack, origin, struck.missing(strip, row)))
+    struck.add(hits<levels>(sight, attack, origin, struck.missing(strip, row)))
   }
 }
 
 // Returns those of some targets that an attack strikes from any cell of a piece.
-inline fn hits(sight: Sight, attack: Attack, origin: Piece, targets: Piece) -> Piece {
+inline fn hits<levels>(sight: Sight, attack: Attack, origin: Piece, targets: Piece) -> Piece {
   proved require origin.is_on(sight.board.layout) and targets.is_on(sight.board.layout)
+  proved require if levels == 1 { sight.board.high_ground is none }
   claim every cell: Cell {
     result.holds(cell) == (targets.holds(cell) and is_hit(sight, attack, origin, cell))
   }
@@ -111,7 +130,8 @@ inline fn hits(sight: Sight, attack: Attack, origin: Piece, targets: Piece) -> P
     proof one_more_shift(sight, attack, origin, shift, start, end)
     lanes = missed & shifted(origin.bits, shift)
     if lanes == 0 or not attack.covers(start.distance(end)) { continue }
-    missed &= ~(if attack.is_direct { sight.clear_lanes(start, end, lanes) } else { lanes })
+    raised = if levels == 1 { 0 } else { raised_lanes(sight.board, origin, targets, shift) }
+    missed &= ~(if attack.is_direct { sight.clear_lanes(start, end, lanes, raised) } else { lanes })
   }
 
   prove every cell: Cell {
@@ -119,6 +139,12 @@ inline fn hits(sight: Sight, attack: Attack, origin: Piece, targets: Piece) -> P
   }
 
   targets.only(~missed)
+}
+
+// Returns the lanes in which the origin or the target is high.
+inline fn raised_lanes(board: Board, origin: Piece, targets: Piece, shift: Int) -> u32 {
+  shifted(board.high_in(origin.strip, origin.row), shift)
+    | board.high_in(targets.strip, targets.row)
 }
 
 inline fn shifted(bits: u32, shift: Int) -> u32 {

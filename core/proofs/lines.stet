@@ -62,10 +62,11 @@ spec fn Course.gets_by(self, gap: Int, is_left_open: Bool, is_right_open: Bool) 
 spec fn Sight.stops(self, line: Line, cell: Cell) -> Bool {
   opaque
 
+  raised = is_raised(@board, line)
   line.passes(cell)
-    and not @is_open(cell)
+    and not @is_open(cell, raised)
     and (line.crosses(cell) or any side: Direction {
-      line.follows(cell, side) and not @is_open(cell.neighbor(side))
+      line.follows(cell, side) and not @is_open(cell.neighbor(side), raised)
     })
 }
 
@@ -235,7 +236,8 @@ proof fn ring_is_passed(sight: Sight, course: Course, line: Line, ring: Int, lef
 
   spec (first, across) = (course.first, course.first.clockwise().clockwise())
   spec right = left.neighbor(across)
-  spec gets_by = course.gets_by(gap, sight.is_open(left), sight.is_open(right))
+  spec raised = is_raised(sight.board, line)
+  spec gets_by = course.gets_by(gap, sight.is_open(left, raised), sight.is_open(right, raised))
   claim sight.is_clear_to(line, first, ring)
     == (sight.is_clear_to(line, first, ring - 1) and gets_by)
 
@@ -319,8 +321,8 @@ proof fn lanes_pass_ring(
       == (sight.is_clear_to(in_lane(line, lane), course.first, ring - 1)
         and course.gets_by(
           gap,
-          sight.is_open(east_of(left, lane)),
-          sight.is_open(east_of(right, lane)),
+          sight.is_open(east_of(left, lane), is_raised(sight.board, in_lane(line, lane))),
+          sight.is_open(east_of(right, lane), is_raised(sight.board, in_lane(line, lane))),
         ))
   } by {
     lane_is_alike(course.first, line, line.end, lane)
@@ -381,7 +383,7 @@ pub proof fn rows_are_straight(board: Board, units: [Unit], line: Line) {
 
   claim rules.is_clear(board, units, line) == every cell: Cell {
     if cell.row == start.row and start.column < cell.column < end.column {
-      not rules.blocks(board, units, cell)
+      not rules.blocks(board, units, cell, is_raised(board, line))
     }
   }
 
@@ -406,7 +408,12 @@ pub proof fn rows_are_straight(board: Board, units: [Unit], line: Line) {
 pub proof fn shots_need_a_way_out(sight: Sight, line: Line) {
   require rules.is_clear(sight.board, sight.units, line), steps_between(line.start, line.end) > 1
   claim any side: Direction {
-    not rules.blocks(sight.board, sight.units, line.start.neighbor(side))
+    not rules.blocks(
+      sight.board,
+      sight.units,
+      line.start.neighbor(side),
+      is_raised(sight.board, line),
+    )
   }
 
   spec course = Course(line.start, line.end)
