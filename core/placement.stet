@@ -6,7 +6,7 @@ import ./guides { Guide }
 import ./lines { Sight }
 import ./places { Bounds }
 import ./routes { Route, Trip }
-import ./rules { Budget, Line, Move, is_enemy, is_zone, threat }
+import ./rules { Budget, Line, Move, is_enemy, is_walled_off, is_zone, threat }
 import ./scout
 import ./shots
 import ./threats { ThreatMap }
@@ -61,6 +61,36 @@ pub fn Placement.firing_positions(self, unit: Size, target: Cell) -> Area {
   // It has one exactly when the target is in its strike area.
   claim (any cell: Cell { result.has(cell) }) == @move(unit).can_strike(target)
 
+  // No unit screens a target from a direct attack that's made from high ground.
+  claim every cell: Cell {
+    every attack in @units[unit].attacks {
+      if @board.has(target)
+          and @move(unit).can_stop(cell)
+          and @board.is_high(cell)
+          and attack.min_range <= steps_between(cell, target) <= attack.max_range
+          and (not attack.is_standing or cell == @units[unit].cell) {
+        result.has(cell) or is_walled_off(@board, Line { start: cell, end: target })
+      }
+    }
+  } by {
+    lines.walls_decide(@board, rules.others(@units, @units[unit].cell), Line {
+      start: cell,
+      end: target,
+    })
+  }
+
+  // However high it stands, it takes an attack that isn't direct to strike behind terrain.
+  claim every cell: Cell {
+    if result.has(cell) and is_walled_off(@board, Line { start: cell, end: target }) {
+      any attack in @units[unit].attacks { not attack.is_direct }
+    }
+  } by {
+    lines.walls_decide(@board, rules.others(@units, @units[unit].cell), Line {
+      start: cell,
+      end: target,
+    })
+  }
+
   if not @board.has(target) { return Area.of([]) }
   shooter = @units[unit]
   stops = scout.movement_area(@board, @occupancy, shooter).pieces
@@ -98,7 +128,14 @@ pub fn Placement.is_line_clear(self, start: Cell, end: Cell) -> Bool {
     }
   }
 
+  // No height lets a shot through terrain, and nothing but terrain stops one from high ground.
+  claim if is_walled_off(@board, Line { start, end }) { not result }
+  claim if are_on_board and @board.is_high(start) {
+    result or is_walled_off(@board, Line { start, end })
+  }
+
   sight = Sight(@board, @occupancy, none)
+  proof lines.walls_decide(@board, @units, Line { start, end })
   proof if rules.is_clear(@board, @units, Line { start, end }) and steps_between(start, end) > 1 {
     lines.shots_need_a_way_out(sight, Line { start, end })
   }

@@ -55,6 +55,24 @@ pub spec fn is_clear(board: Board, units: [Unit], line: Line) -> Bool {
   }
 }
 
+// The terrain or the board's rim is in a line's way. This says nothing of units or of height, so
+// that it can't share a mistake about them with `is_clear`.
+pub spec fn is_walled_off(board: Board, line: Line) -> Bool {
+  opaque
+
+  any cell: Cell {
+    line.passes(cell)
+      and is_wall(board, cell)
+      and (line.crosses(cell) or any side: Direction {
+        line.follows(cell, side) and is_wall(board, cell.neighbor(side))
+      })
+  }
+}
+
+pub spec fn is_wall(board: Board, cell: Cell) -> Bool {
+  not board.has(cell) or board.is_cover(cell)
+}
+
 // The straight line between the centers of two cells.
 pub spec data Line { start: Cell, end: Cell }
 

@@ -376,6 +376,24 @@ pub proof fn lines_go_both_ways(board: Board, units: [Unit], start: Cell, end: C
   }
 }
 
+// A wall stops any line, and nothing else stops one from high ground.
+pub proof fn walls_decide(board: Board, units: [Unit], line: Line) {
+  claim if is_walled_off(board, line) { not rules.is_clear(board, units, line) }
+  claim if board.has(line.start) and board.has(line.end) and board.is_high(line.start) {
+    rules.is_clear(board, units, line) or is_walled_off(board, line)
+  }
+
+  spec raised = is_raised(board, line)
+  prove every cell: Cell {
+    if raised or rules.is_wall(board, cell) {
+      rules.blocks(board, units, cell, raised) == rules.is_wall(board, cell)
+    }
+  }
+
+  unfold is_walled_off(board, line)
+  unfold rules.is_clear(board, units, line)
+}
+
 pub proof fn rows_are_straight(board: Board, units: [Unit], line: Line) {
   spec (start, end) = (line.start, line.end)
 
