@@ -120,10 +120,38 @@ fn check_unlimited_range(take units: List<Unit>) {
   }
 }
 
+// A line with a high end is as clear as it would be on level ground with no units.
+fn check_high_ground(take units: List<Unit>) {
+  var rng = random.new(7)
+  terrain = List.filled_by(1000, _ => List.filled_by(1000, _ => Size(max(rng.between(-12, 3), 0))))
+  (gaits, high) = ([Gait { costs: [1, 2, 2, none], river: 0 }], [Size(1), 2])
+  level = Board(terrain, [], gaits, blocking: [2, 3])
+  hilly = Board(terrain, [], gaits, blocking: [2, 3], high: high)
+  for edit unit in units {
+    unit.attacks = [Attack { min_range: 0, max_range: 10, is_direct: true, is_standing: true }]
+  }
+
+  (empty, crowded, placement) =
+    (Placement(level, []), Placement(level, units), Placement(hilly, units))
+  for index, unit in units {
+    struck = placement.strike_area(index)
+    for at in 0..21 * 21 {
+      cell = Cell(unit.cell.column + at % 21 - 10, unit.cell.row + at / 21 - 10)
+      if not level.has(cell) or cell.distance(unit.cell) > 10 { continue }
+      is_raised = [unit.cell, cell].any(end => high.has(terrain[end.row][end.column]))
+      is_clear = (if is_raised { empty } else { crowded }).is_line_clear(unit.cell, cell)
+      if struck.has(cell) != is_clear or placement.is_line_clear(cell, unit.cell) != is_clear {
+        panic("unit {index}'s line to {cell} is wrong")
+      }
+    }
+  }
+}
+
 fn main() {
   check_placements()
   (near, far) = (game(1000, 20_000, 1), game(1000, 20_000, 1000))
   check_large_board(near, far)
   check_large_board(near.with_fire(), far.with_fire())
   check_unlimited_range(near.units)
+  check_high_ground(near.units)
 }
