@@ -1,9 +1,9 @@
 # hexthreat
 
 A Stet package that works out where the units of a hex tactics game can move and strike. It knows
-about terrain costs, rivers along edges, zones of control and lines of fire, and gives you movement
-areas, threat counts, firing positions and the least exposed route to a cell. A threat map takes
-microseconds, so a computer player can try thousands of placements in a turn.
+about terrain costs, rivers along edges, zones of control, lines of fire and high ground, and gives
+you movement areas, threat counts, firing positions and the least exposed route to a cell. A threat
+map takes microseconds, so a computer player can try thousands of placements in a turn.
 
 ## Using it
 Add this folder to your program with `stet add DIR games/hexthreat`. Your first `stet prove` or
@@ -41,7 +41,7 @@ fn main() {
 
 | Call | What it gives |
 |-|-|
-| `Board(terrain, rivers, gaits, blocking: kinds)` | The map. A gait is what terrain and rivers cost one kind of unit. `blocking` lists the kinds of terrain that block fire, and is empty if you leave it out. It fails on uneven rows, terrain that a gait doesn't list, or a river off the board. |
+| `Board(terrain, rivers, gaits, blocking: kinds, high: kinds)` | The map. A gait is what terrain and rivers cost one kind of unit. `blocking` lists the kinds of terrain that block fire, and `high` those that are high ground. Each is empty if you leave it out. It fails on uneven rows, terrain that a gait doesn't list, or a river off the board. |
 | `Placement(board, units)` | Something to ask. It fails if a unit is off the board, shares a cell or has an unknown gait. |
 | `placement.movement_area(i)` | The cells where `units[i]` can stop, including its own. An area has `has(cell)`, `count()` and `cells()`. |
 | `placement.strike_area(i)` | The cells that it can attack this turn, with or without moving first. |
@@ -101,6 +101,12 @@ fn main() {
 The archer is in the gun's sight. It can shoot back from (2, 0) or (2, 1), or hide behind the forest
 at (5, 1), (4, 2) or (5, 2).
 
+**High ground** lets a gun fire over heads. Name its kinds of terrain with `Board(…, high: kinds)`. A
+line with a high cell at either end passes over all units, so they give no cover from a gun on a
+hill, and none to it. Blocking terrain stops that line like any other, and a kind can be both high
+and blocking. High ground that a line only crosses changes nothing. A unit shoots from the height of
+the cell where it stops.
+
 ## Speed
 A unit's move is found in waves, with one bitboard for each point spent. Each unit gets the fastest
 of three searches that its move and its range fit in.
@@ -135,6 +141,9 @@ lines are walked a step at a time, for up to 32 cells of a row at once (core/lin
 | 64 by 48 | 40 | 84 µs | 37 µs | 0.8 µs | 0.06 µs | 0.44 s |
 | 128 by 80 | 100 | 300 µs | 29 µs | 1 µs | 0.07 µs | 4.7 s |
 
+If the hills are high as well, those threat maps take about a tenth longer. A board with no high
+ground has its own copy of the walk, which spends nothing on height.
+
 bench/main.stet has a wider range of sizes.
 
 | Board | Units a side | Allowance up to | New placement and threat map | Movement area | Route |
@@ -161,11 +170,14 @@ Four cases are much slower, and nothing limits their time or memory. bench/limit
 **Proved,** for every call that returns, on a board of any size and whichever search runs:
 - A board or a placement is refused for just the reasons in the table of calls.
 - Each step costs what your terrain, rivers and gaits say, just the kinds of terrain that you named
-  block fire, and the units and their zones are where you put them.
+  block fire or are high, and the units and their zones are where you put them.
 - A movement area has every cell where the unit can legally stop, and no other. It never has another
   unit's cell, or one off the board.
 - A line is clear exactly when both its ends are on the board, and between them it crosses no
-  blocking cell and follows no edge between two. It's clear one way exactly when it's clear the other.
+  blocking cell and follows no edge between two. A unit blocks only a line that has no high end.
+- A line is clear one way exactly when it's clear the other.
+- No unit screens a cell from a direct attack that's made from high ground, and no height lets a line
+  or a direct attack through blocking terrain.
 - A line to a neighbor on the board is always clear, and one along a row is stopped by just the
   obstacles in between. No longer one gets out of a cell whose six neighbors all block.
 - A unit's firing positions against a cell are just the cells where it can stop, and where one of its
