@@ -141,7 +141,7 @@ lines are walked a step at a time, for up to 32 cells of a row at once (core/lin
 | 64 by 48 | 40 | 84 µs | 37 µs | 0.8 µs | 0.06 µs | 0.44 s |
 | 128 by 80 | 100 | 300 µs | 29 µs | 1 µs | 0.07 µs | 4.7 s |
 
-If the hills are high as well, those threat maps take about a tenth longer. A board with no high
+If the hills are high as well, those threat maps take up to a fifth longer. A board with no high
 ground has its own copy of the walk, which spends nothing on height.
 
 bench/main.stet has a wider range of sizes.
