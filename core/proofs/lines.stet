@@ -383,13 +383,6 @@ pub proof fn walls_decide(board: Board, units: [Unit], line: Line) {
     rules.is_clear(board, units, line) or is_walled_off(board, line)
   }
 
-  spec raised = is_raised(board, line)
-  prove every cell: Cell {
-    if raised or rules.is_wall(board, cell) {
-      rules.blocks(board, units, cell, raised) == rules.is_wall(board, cell)
-    }
-  }
-
   unfold is_walled_off(board, line)
   unfold rules.is_clear(board, units, line)
 }
