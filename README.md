@@ -173,33 +173,34 @@ Four cases are much slower, and nothing limits their time or memory. bench/limit
   block fire or are high, and the units and their zones are where you put them.
 - A movement area has every cell where the unit can legally stop, and no other. It never has another
   unit's cell, or one off the board.
-- A line is clear exactly when both its ends are on the board, and between them it crosses no
-  blocking cell and follows no edge between two. A unit blocks only a line that has no high end.
+- A line is clear exactly when both its ends are on the board and, between them, it neither crosses
+  a cell that blocks nor runs along an edge where both cells do. A cell blocks if it has blocking
+  terrain or is off the board, or if it has a unit and neither end of the line is high.
 - A line is clear one way exactly when it's clear the other.
 - No unit screens a cell from a direct attack that's made from high ground, and no height lets a line
   or a direct attack through blocking terrain.
 - A line to a neighbor on the board is always clear, and one along a row is stopped by just the
-  obstacles in between. No longer one gets out of a cell whose six neighbors all block.
-- A unit's firing positions against a cell are just the cells where it can stop, and where one of its
-  attacks has the range, has a clear line if it's direct, and hasn't moved if it's standing. The unit
-  never blocks its own shot.
+  cells in between that block. If all six of a cell's neighbors block, no line gets past them.
+- A unit's firing positions against a cell are just the cells where it can stop and use one of its
+  attacks on that cell. The attack has to be in range. A direct one also needs a clear line, and a
+  standing one needs the unit to stay where it is. The unit never blocks its own shot.
 - A strike area has just the cells that the unit has a firing position against. So no direct attack
   strikes through an obstacle, and none with a clear shot is missed.
 - An area's `has`, `cells` and `count` agree, and `cells` lists each once, row by row.
 - Each enemy that can strike a cell counts exactly once toward its threat, in both `at` and
-  `at_least`.
+  `at_least`. Each is taken by itself, with all the other units where they stand.
 - You get a route exactly when the goal is in the unit's movement area.
 - A route goes from the unit's cell to the goal, a neighbor at a time, and stays on the board. It
   pays for each step, and the total is within the unit's allowance.
-- It never enters an enemy's cell, never goes on after entering a zone, and doesn't end on another
-  unit.
-- Its exposure adds up the threats of all the enemies, however far off they stand, with the moving
-  unit off the board. No legal route is less exposed, or as exposed and cheaper.
+- A route never enters an enemy's cell, never goes on after entering a zone, and doesn't end on
+  another unit.
+- A route's exposure adds up the threats of all the enemies, however far off they stand, with the
+  moving unit off the board. No legal route is less exposed, or as exposed and cheaper.
 
-**Where the proofs stop:** they don't show that a call returns. So they rule out a wrong answer, but
-not a panic or an endless search. They hold the code to the rules as they're stated in
-core/rules.stet and at the ends of core/board.stet and core/routes.stet. Those share the table of a
-cell's six neighbors with the code.
+**Where the proofs stop:** they don't show that a call returns, or how long it takes. So they rule
+out a wrong answer, but not a panic or an endless search. They hold the code to the rules as they're
+stated in core/rules.stet and at the ends of core/board.stet and core/routes.stet. Those rules use
+the same table of a cell's six neighbors as the code, so the proofs could miss a mistake in it.
 
 **Only tested,** by examples and against a plain version that goes a cell at a time
 (tests/plain.tests):
