@@ -1,0 +1,100 @@
+// Times long direct attacks in the built package, and checks their answers. Each limit is counted
+// in a yardstick that's timed on this machine, so a slow one gets longer.
+import hexthreat { Attack, Board, Cell, Gait, Placement, Unit }
+
+const unlimited = 1 << 56
+
+const open = 0
+const forest = 1
+const wall = 2
+
+fn square(width: Size, kind: fn(Int, Int) -> Size) -> Board {
+  terrain = List.filled_by(width, row => List.filled_by(width, column => kind(column, row)))
+  Board(terrain, [], [Gait { costs: [1, 1, none], river: 0 }], blocking: [forest, wall])
+}
+
+fn cells_of(board: Board) -> List<Cell> {
+  List.filled_by(board.width() * board.height(), at => Cell(at % board.width(), at / board.width()))
+}
+
+fn tank(cell: Cell, allowance: Size, min_range: Size = 1, max_range: Size = unlimited) -> Unit {
+  Unit { cell, side: 0, allowance, attacks: [Attack { min_range, max_range, is_direct: true }] }
+}
+
+// The yardstick is how long it takes to walk a quarter of a million lines, which is under a second.
+data Timer { yardstick: Duration }
+
+fn Timer.new() -> Timer {
+  board = square(500, (_, _) => open)
+  (placement, cells) = (Placement(board, []), cells_of(board))
+  start = Clock.monotonic()
+  check("the yardstick", cells.all(cell => placement.is_line_clear(Cell(250, 250), cell)))
+  Timer { yardstick: Clock.monotonic() - start }
+}
+
+fn Timer.time<T, E>(self, name: Str, yardsticks: Int, query: fn() -> T fails E) -> T fails E {
+  start = Clock.monotonic()
+  answer = query()
+  (taken, limit) = (Clock.monotonic() - start, @yardstick * yardsticks)
+  Console.print("{name.pad_end(24)}{taken} of {limit}")
+  if taken > limit { panic("that took too long") }
+  answer
+}
+
+fn check(name: Str, is_right: Bool) {
+  if not is_right { panic("{name} has the wrong answer") }
+}
+
+fn check_area(timer: Timer, name: Str, yardsticks: Int, board: Board, unit: Unit, count: Int) {
+  struck = timer.time(name, yardsticks, () => Placement(board, [unit]).strike_area(0))
+  check(name, struck.count() == count)
+}
+
+fn check_small_wall(timer: Timer) {
+  board = square(256, (column, _) => if column == 192 { wall } else { open })
+  units = [tank(Cell(128, 128), 40), Unit { cell: Cell(250, 5), side: 1, allowance: 1 }]
+  placement = Placement(board, units)
+  threats = timer.time("threats behind a wall", 1, () => placement.threats_to(1))
+  check("that map", threats.at_least(1).count() == 49_376 and threats.at_least(2).count() == 0)
+  route = timer.time("a step behind a wall", 1, () => placement.safest_route(1, Cell(251, 5)))
+  check("that route", route?.cost == 1 and route?.exposure == 0)
+  check_area(timer, "a wall and any move", 8, board, tank(Cell(128, 128), unlimited), 49_408)
+}
+
+fn check_large_boards(timer: Timer) {
+  center = Cell(500, 500)
+  walled = square(1000, (column, _) => if column == 750 { wall } else { open })
+  check_area(timer, "a long wall", 11, walled, tank(center, 20), 750_694)
+
+  block = square(1000, (c, r) => if 125 <= c <= 134 and 125 <= r <= 134 { wall } else { open })
+  check_area(timer, "a block and any move", 14, block, tank(center, unlimited), 999_936)
+
+  woods = square(1000, (c, r) => {
+    if (c * c + 3 * r * r + c * r + c) % 53 == 0 { forest } else { open }
+  })
+
+  check_area(timer, "scattered forest", 12, woods, tank(center, 20), 283_934)
+
+  plain = square(1000, (_, _) => open)
+  check_area(timer, "a least range", 14, plain, tank(center, unlimited, min_range: 1000), 749_500)
+}
+
+fn check_armies(timer: Timer) {
+  board = square(256, (_, _) => open)
+  cells = cells_of(board)
+  units = cells.filter(cell => cell.column % 16 == 8 and cell.row % 16 == 8).map(cell => {
+    Unit { ..tank(cell, 10, max_range: 400), side: cell.column / 128 }
+  })
+
+  threats = timer.time("two armies", 11, () => Placement(board, units).threats_to(0))
+  check("their total", cells.sum(cell => threats.at(cell)) == 8_228_699)
+  check("a corner", threats.at(Cell(0, 0)) == 121 and threats.at(Cell(255, 255)) == 128)
+  check("their overlap", threats.at_least(128).count() == 39_833)
+}
+
+fn main() {
+  timer = Timer()
+  check_small_wall(timer)
+  check_large_boards(timer)
+  check_armies(timer)
+}
