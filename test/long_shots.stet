@@ -1,16 +1,19 @@
 // Times long direct attacks in the built package, and checks their answers. Each limit is counted
 // in a yardstick that's timed on this machine, so a slow one gets longer.
 import hexthreat { Attack, Board, Cell, Gait, Placement, Unit }
+import random { Rng }
 
 const unlimited = 1 << 56
 
 const open = 0
 const forest = 1
 const wall = 2
+const hill = 3
 
 fn square(width: Size, kind: fn(Int, Int) -> Size) -> Board {
   terrain = List.filled_by(width, row => List.filled_by(width, column => kind(column, row)))
-  Board(terrain, [], [Gait { costs: [1, 1, none], river: 0 }], blocking: [forest, wall])
+  high: List<Size> = if terrain.any(kinds => kinds.has(hill)) { [hill] } else { [] }
+  Board(terrain, [], [Gait { costs: [1, 1, none, 1], river: 0 }], [forest, wall], high)
 }
 
 fn cells_of(board: Board) -> List<Cell> {
@@ -92,9 +95,56 @@ fn check_armies(timer: Timer) {
   check("their overlap", threats.at_least(128).count() == 39_833)
 }
 
+// What hides part of a drawn board from its tank. A fence is a wall with gaps, and a rank is a wall
+// of units.
+type Cover = nothing | wall | fence | pen | block | woods | rank
+
+// Draws a board whose cover is anywhere and at any angle, and a tank that's somewhere on it.
+fn any_scene(edit rng: Rng, cover: Cover) -> (Board, List<Unit>) {
+  (home, spot) = (Cell(rng.below(256), rng.below(256)), Cell(rng.below(256), rng.below(256)))
+  (east, south, size) = (rng.between(-8, 8), rng.between(1, 8), rng.between(10, 100))
+  hills = [0.0, 0.05, 0.5][rng.below(3)]
+  min_range = if cover is :nothing { rng.between(200, 350) } else { [1, 1, 50][rng.below(3)] }
+  var units: List<Unit> = [tank(home, [20, 60, unlimited][rng.below(3)], min_range)]
+  kinds = List.filled_by(256 * 256, at => {
+    cell = Cell(at % 256, at / 256)
+    aside = east * (cell.column - spot.column) + south * (cell.row - spot.row)
+    is_in_line = aside.abs() < east.abs() + south
+    match cover {
+      :nothing => {}
+      :wall => if is_in_line { return wall }
+      :fence => if is_in_line and rng.chance(0.9) { return wall }
+      :pen => if cell.distance(home) == size { return wall }
+      :block => if cell.distance(spot) < size { return wall }
+      :woods => if rng.below(size) == 0 { return forest }
+      :rank => if is_in_line and cell != home { units.push(Unit { cell, side: 1, allowance: 0 }) }
+    }
+
+    if rng.chance(hills) { hill } else { open }
+  })
+
+  (square(256, (column, row) => kinds[row * 256 + column]), units)
+}
+
+// Firing positions are found a line at a time, so they're a check on the strike area.
+fn check_any_scenes(timer: Timer) {
+  var rng = random.new(1)
+  for cover in Cover.all {
+    for number in 0..6 {
+      (board, units) = any_scene(edit rng, cover)
+      (name, placement) = ("{cover.name} {number}", Placement(board, units))
+      struck = timer.time(name, 3, () => placement.strike_area(0))
+      for cell in rng.sample(cells_of(board), 20) {
+        check(name, struck.has(cell) == (placement.firing_positions(0, cell).count() > 0))
+      }
+    }
+  }
+}
+
 fn main() {
   timer = Timer()
   check_small_wall(timer)
   check_large_boards(timer)
   check_armies(timer)
+  check_any_scenes(timer)
 }
