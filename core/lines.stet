@@ -148,7 +148,7 @@ inline fn Sight.open_from(self, cell: Cell, raised: u32) -> u32 {
 }
 
 // No unit blocks in the cells that are overflown.
-inline fn Sight.open_in(self, strip: Int, row: Int, overflown: u32) -> u32 {
+pub inline fn Sight.open_in(self, strip: Int, row: Int, overflown: u32) -> u32 {
   claim every cell: Cell {
     if cell.row == row and cell.column >> 5 == strip {
       has_bit32(result, cell.column & 31) == @is_open(cell, has_bit32(overflown, cell.column & 31))

@@ -1,0 +1,87 @@
+// A quarter of the board, as it's seen from one cell. Each is mirrored so that `x` counts half
+// cells away from that eye and `y` counts rows away from it, which lets one search serve all four.
+import ./area { Piece }
+import ./grid { Cell }
+import ./planes { strip_width }
+
+pub data Quadrant { eye: Cell, is_east: Bool, is_south: Bool }
+
+// Where a cell is in a quadrant.
+pub data Point { x: Int, y: Int }
+
+pub inline fn Quadrant.point(self, cell: Cell) -> Point {
+  (east, south) = (across(cell) - across(@eye), cell.row - @eye.row)
+  Point { x: if @is_east { east } else { -east }, y: if @is_south { south } else { -south } }
+}
+
+// Returns the cells of one row whose x is in an interval.
+pub inline fn Quadrant.span(self, y: Int, xs: Interval) -> Span {
+  row = if @is_south { @eye.row + y } else { @eye.row - y }
+  middle = across(@eye) - (row & 1)
+  eastward = xs.seen_from(0, @is_east)
+  Span { row, west: (middle + eastward.least + 1) >> 1, east: (middle + eastward.most) >> 1 }
+}
+
+inline fn across(cell: Cell) -> Int { 2 * cell.column + (cell.row & 1) }
+
+// The cells of a row from one column to another, including both.
+pub data Span { row: Int, west: Int, east: Int }
+
+// Returns its cells in a strip, which is between those of its ends.
+pub inline fn Span.piece(self, strip: Int) -> Piece {
+  from_west = u32.max_value() <<% max(@west - strip * strip_width, 0)
+  to_east = u32.max_value() >> max((strip + 1) * strip_width - 1 - @east, 0)
+  Piece { row: @row, strip, bits: from_west & to_east }
+}
+
+// The numbers from one to another, including both.
+pub data Interval { least: Int, most: Int }
+
+pub inline fn Interval.within(self, least: Int, most: Int) -> Interval {
+  Interval { least: max(@least, least), most: min(@most, most) }
+}
+
+pub inline fn Interval.is_empty(self) -> Bool { @least > @most }
+
+inline fn Interval.including(self, number: Int) -> Interval {
+  Interval { least: min(@least, number), most: max(@most, number) }
+}
+
+inline fn Interval.seen_from(self, zero: Int, is_forward: Bool) -> Interval {
+  if is_forward { return Interval { least: @least - zero, most: @most - zero } }
+  Interval { least: zero - @most, most: zero - @least }
+}
+
+// An octagon around some cells, which limits their x, their y, x + y and x - y. A rectangle
+// wouldn't say how many steps away the furthest of them is.
+pub data Hull { xs: Interval, ys: Interval, sums: Interval, differences: Interval }
+
+pub fn Hull.of(cells: [Cell]) -> Hull {
+  nothing = Interval { least: 1 << 60, most: -(1 << 60) }
+  var hull = Hull { xs: nothing, ys: nothing, sums: nothing, differences: nothing }
+  for cell in cells {
+    (x, y) = (across(cell), cell.row)
+    hull = Hull {
+      xs: hull.xs.including(x),
+      ys: hull.ys.including(y),
+      sums: hull.sums.including(x + y),
+      differences: hull.differences.including(x - y),
+    }
+  }
+
+  hull
+}
+
+// Returns the same octagon, in a quadrant's terms.
+pub inline fn Hull.seen_in(self, quadrant: Quadrant) -> Hull {
+  (x, y) = (across(quadrant.eye), quadrant.eye.row)
+  sums = @sums.seen_from(x + y, quadrant.is_east)
+  differences = @differences.seen_from(x - y, quadrant.is_east)
+  is_mirrored = quadrant.is_east != quadrant.is_south
+  Hull {
+    xs: @xs.seen_from(x, quadrant.is_east),
+    ys: @ys.seen_from(y, quadrant.is_south),
+    sums: if is_mirrored { differences } else { sums },
+    differences: if is_mirrored { sums } else { differences },
+  }
+}
