@@ -172,6 +172,11 @@ pub inline fn Canvas.missing(self, strip: Int, row: Int) -> Piece {
   Piece { row, strip, bits }
 }
 
+// Says whether any cell of a piece has been added.
+pub inline fn Canvas.has_any(self, piece: Piece) -> Bool {
+  @words[@layout.index(piece.strip, piece.row)] & piece.bits != 0
+}
+
 // Adds the cells that are a step away from a piece's.
 pub inline fn Canvas.add_step(edit self, piece: Piece, direction: Direction) {
   claim @layout == old @layout

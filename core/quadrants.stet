@@ -2,7 +2,7 @@
 // cells away from that eye and `y` counts rows away from it, which lets one search serve all four.
 import ./area { Piece }
 import ./grid { Cell }
-import ./planes { strip_width }
+import ./planes { Layout, strip_width }
 
 pub data Quadrant { eye: Cell, is_east: Bool, is_south: Bool }
 
@@ -41,6 +41,8 @@ pub inline fn Interval.within(self, least: Int, most: Int) -> Interval {
   Interval { least: max(@least, least), most: min(@most, most) }
 }
 
+pub inline fn Interval.size(self) -> Int { max(@most - @least + 1, 0) }
+
 pub inline fn Interval.is_empty(self) -> Bool { @least > @most }
 
 inline fn Interval.including(self, number: Int) -> Interval {
@@ -70,6 +72,25 @@ pub fn Hull.of(cells: [Cell]) -> Hull {
   }
 
   hull
+}
+
+pub fn Hull.of_board(layout: Layout) -> Hull {
+  (x, y) = (2 * layout.width - 1, layout.height - 1)
+  Hull {
+    xs: Interval { least: 0, most: x },
+    ys: Interval { least: 0, most: y },
+    sums: Interval { least: 0, most: x + y },
+    differences: Interval { least: -y, most: x },
+  }
+}
+
+// These have every cell that's within some steps of one in the hull.
+pub inline fn Hull.rows_near(self, steps: Size) -> Interval {
+  Interval { least: @ys.least - steps, most: @ys.most + steps }
+}
+
+pub inline fn Hull.columns_near(self, steps: Size) -> Interval {
+  Interval { least: (@xs.least >> 1) - steps, most: (@xs.most >> 1) + steps }
 }
 
 // Returns the same octagon, in a quadrant's terms.

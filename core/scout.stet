@@ -42,6 +42,7 @@ type Scout {
   notes: Notes = Notes(),
   sweep: Sweep? = none,
   struck: Canvas? = none,
+  spare: Canvas? = none,
 }
 
 fn Scout.new(board: Board, occupancy: Occupancy) -> Scout { Scout { board, occupancy } }
@@ -287,10 +288,10 @@ fn Scout.merge_strikes(edit self, unit: Unit) -> List<Piece> {
 
     if attack.is_standing {
       proof hits_are_shots(move, sight, attack, [Piece.of(unit.cell)])
-      shots.add_strikes(edit struck, sight, attack, [Piece.of(unit.cell)])
+      shots.add_strikes(edit struck, edit @spare, sight, attack, [Piece.of(unit.cell)])
     } else if attack.is_direct {
       proof hits_are_shots(move, sight, attack, stops)
-      shots.add_strikes(edit struck, sight, attack, stops)
+      shots.add_strikes(edit struck, edit @spare, sight, attack, stops)
     }
   }
 

@@ -1,6 +1,6 @@
 // Direct and standing attacks. What they strike depends on which cell they're made from, so they
 // can't be grown as rings. Each is tried at every offset in its range, from a word of cells at
-// once.
+// once, unless it's a long direct one (volleys.stet).
 part proofs/shots
 
 import ./area { Canvas, Piece, any_holds, are_apart }
@@ -10,10 +10,20 @@ import ./lines { Sight, east_of, is_lane_start }
 import ./planes { strip_width }
 import ./rules { Line }
 import ./units { Attack, Unit }
+import ./volleys
+
+// Past this range, it's quicker to cast shadows than to walk lines.
+pub const max_walked_range = 24
 
 // Adds the cells that an attack strikes from any of some origins. The nearest rows go first, since
 // their lines are the likeliest to be clear, and a cell that's struck isn't tried again.
-pub fn add_strikes(edit struck: Canvas, sight: Sight, attack: Attack, origins: [Piece]) {
+pub fn add_strikes(
+  edit struck: Canvas,
+  edit spare: Canvas?,
+  sight: Sight,
+  attack: Attack,
+  origins: [Piece],
+) {
   spec layout = sight.board.layout
   proved require struck.layout == layout and every origin in origins { origin.is_on(layout) }
   claim struck.layout == layout
@@ -21,6 +31,10 @@ pub fn add_strikes(edit struck: Canvas, sight: Sight, attack: Attack, origins: [
     struck.holds(cell)
       == ((old struck).holds(cell)
         or layout.has(cell) and any origin in origins { is_hit(sight, attack, origin, cell) })
+  }
+
+  if attack.is_direct and attack.max_range > max_walked_range {
+    return volleys.add_strikes(edit struck, edit spare, sight, attack, origins)
   }
 
   height = struck.layout.height

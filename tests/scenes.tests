@@ -1,6 +1,7 @@
 // The games that the tests play, drawn by hand or generated.
 import hexthreat { Area, Attack, Board, Cell, Cost, Direction, Gait, River, Unit }
 import random { Rng }
+import /core/shots { max_walked_range }
 
 pub data Scene {
   terrain: List<List<Size>>,
@@ -203,6 +204,20 @@ pub fn highlands(seed: u64) -> Scene {
   for cell in rng.sample(near, 8) {
     if scene.units.any(unit => unit.cell == cell) { continue }
     scene.units.push(Unit { cell, side: scene.units[0].side, allowance: 0 })
+  }
+
+  scene
+}
+
+// Makes all of a scene's attacks direct, and too long for their lines to be walked.
+pub fn Scene.with_long_fire(self, seed: u64) -> Scene {
+  var scene = copy self, rng = random.new(seed ^ 3)
+  for edit unit in scene.units {
+    for edit attack in unit.attacks {
+      max_range = pick(edit rng, [max_walked_range + 1, max_walked_range + 10, 1 << 56])
+      min_range = pick(edit rng, [0, 1, 2, 10, max_walked_range + 1])
+      attack = Attack { ..attack, min_range, max_range, is_direct: true }
+    }
   }
 
   scene

@@ -101,6 +101,20 @@ test "they agree where some ground is high" (seed: u64) {
   expect_plain_strikes(highlands(seed))
 }
 
+// The plain version tries every stop for each hidden cell, so this keeps the moves short.
+test "they agree at long range" (seed: u64) {
+  set_time_limit(120s)
+  var scene = long_scene(seed)
+  for edit unit in scene.units { unit.allowance %= 3 }
+  expect_plain_strikes(scene)
+}
+
+fn long_scene(seed: u64) -> Scene {
+  (if seed % 2 == 0 { highlands(seed) } else { generated(seed).with_fire(seed) }).with_long_fire(
+    seed
+  )
+}
+
 fn expect_plain_strikes(scene: Scene) {
   (board, rules, side) = (scene.board(), Rules(scene), scene.units[0].side)
   placement = Placement(board, scene.units)
@@ -181,7 +195,15 @@ fn expect_plain_positions(scene: Scene, seed: u64) {
 
 test "a unit has a firing position against just the cells of its strike area" (seed: u64) {
   set_time_limit(120s)
-  scene = generated(seed).with_fire(seed)
+  expect_positions_against_strikes(generated(seed).with_fire(seed))
+}
+
+test "it does at long range, where only its firing positions walk lines" (seed: u64) {
+  set_time_limit(120s)
+  expect_positions_against_strikes(long_scene(seed))
+}
+
+fn expect_positions_against_strikes(scene: Scene) {
   board = scene.board()
   placement = Placement(board, scene.units)
   (struck, nowhere) = (placement.strike_area(0), placement.firing_positions(0, Cell(-1, 0)))
