@@ -126,7 +126,6 @@ fn any_scene(edit rng: Rng, cover: Cover) -> (Board, List<Unit>) {
   (square(256, (column, row) => kinds[row * 256 + column]), units)
 }
 
-// Firing positions are found a line at a time, so they're a check on the strike area.
 fn check_any_scenes(timer: Timer) {
   var rng = random.new(1)
   for cover in Cover.all {
@@ -134,11 +133,19 @@ fn check_any_scenes(timer: Timer) {
       (board, units) = any_scene(edit rng, cover)
       (name, placement) = ("{cover.name} {number}", Placement(board, units))
       struck = timer.time(name, 3, () => placement.strike_area(0))
-      for cell in rng.sample(cells_of(board), 20) {
-        check(name, struck.has(cell) == (placement.firing_positions(0, cell).count() > 0))
-      }
+      targets = rng.sample(cells_of(board), 20)
+      check(name, targets.filter(cell => struck.has(cell)) == walk_to(targets, board, units))
     }
   }
+}
+
+// Returns the targets that unit 0 can strike, by walking lines from its stops.
+fn walk_to(targets: [Cell], board: Board, units: [Unit]) -> List<Cell> {
+  stops = Placement(board, units).movement_area(0).cells()
+  (others, min_range) = (Placement(board, units[1..]), units[0].attacks[0].min_range)
+  targets.filter(target => {
+    stops.any(stop => stop.distance(target) >= min_range and others.is_line_clear(stop, target))
+  })
 }
 
 fn main() {
