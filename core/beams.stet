@@ -37,34 +37,29 @@ pub fn Lamp.shine(edit self, sight: Sight, attack: Attack, eye: Cell, hull: Hull
   }
 }
 
-// One pass over a quadrant, as far as the point `last`. A raised one goes over units, so it only
+// One pass over the part of a hull that's in a quadrant. A raised one goes over units, so it only
 // lights the cells whose lines have a high end.
-data Pass { sight: read Sight, attack: Attack, quadrant: Quadrant, last: Point, is_raised: Bool }
+data Pass { sight: read Sight, attack: Attack, quadrant: Quadrant, hull: Hull, is_raised: Bool }
 
-inline fn Lamp.fill(edit self, sight: Sight, attack: Attack, quadrant: Quadrant, hull: Hull) {
-  seen = hull.seen_in(quadrant)
-  xs = seen.xs.within(0, 2 * attack.max_range)
-  ys = seen.ys.within(0, attack.max_range)
-  sums = seen.sums.within(0, 2 * attack.max_range)
-  if xs.is_empty() or ys.is_empty() or sums.is_empty() { return }
-  if max(ys.most, sums.most / 2) < attack.min_range { return }
-
-  last = Point { x: xs.most, y: ys.most }
-  wedge = Wedge.around(Point { x: xs.least, y: ys.least }, last)
+inline fn Lamp.fill(edit self, sight: Sight, attack: Attack, quadrant: Quadrant, whole: Hull) {
+  hull = whole.seen_in(quadrant).within(attack.max_range)
+  if not hull.reaches(attack.min_range) { return }
   if not sight.board.has_high(quadrant.eye) {
-    @spread(Pass { sight, attack, quadrant, last, is_raised: false }, wedge)
+    @spread(Pass { sight, attack, quadrant, hull, is_raised: false })
   }
 
   if sight.board.high_ground is not none {
-    @spread(Pass { sight, attack, quadrant, last, is_raised: true }, wedge)
+    @spread(Pass { sight, attack, quadrant, hull, is_raised: true })
   }
 }
 
-fn Lamp.spread(edit self, pass: Pass, wedge: Wedge) {
-  @light(pass, 0, Interval { least: 0, most: 0 })
-  @beams.push(Beam { wedge, next: Point { x: 1, y: 0 } })
+fn Lamp.spread(edit self, pass: Pass) {
+  @light_row(pass, 0, Interval { least: 0, most: 0 })
+  @beams.push(Beam { wedge: Wedge.around(pass.hull), next: Point { x: 1, y: 0 } })
   while @beams.pop() is some(beam) {
-    obstacle = @follow(pass, beam) else continue
+    found = pass.follow(beam)
+    @light(pass, beam, found else Point { x: pass.hull.xs.most, y: pass.last_row(beam) })
+    obstacle = found else continue
     (inner, outer) = beam.wedge.without(pass.shadow(obstacle))
     next = Point { ..obstacle, x: obstacle.x + 1 }
     if not outer.is_empty() { @beams.push(Beam { wedge: outer, next }) }
@@ -72,31 +67,40 @@ fn Lamp.spread(edit self, pass: Pass, wedge: Wedge) {
   }
 }
 
-// Lights a beam's cells as far as the first obstacle that may touch it, and returns that.
-inline fn Lamp.follow(edit self, pass: Pass, beam: Beam) -> Point? {
-  (inner, outer, limit) = (beam.wedge.inner, beam.wedge.outer, pass.last.x + 1)
-  for y in beam.next.y..pass.last.y + 1 {
-    @work += step_work
-    inside = Interval { least: inner.first_x(y, limit), most: outer.first_x(y, limit) - 1 }
-    if inside.least == limit { return none }
+inline fn Pass.last_row(self, beam: Beam) -> Int {
+  beam.wedge.inner.last_y(@hull.xs.most, @hull.ys.most)
+}
 
-    // A cell reaches less than a row up and down, and half a cell to each side.
-    near = Interval {
-      least: inner.first_x(max(y - 1, 0), limit) - 1,
-      most: outer.first_x(y + 1, limit),
-    }
+inline fn Beam.start(self, y: Int) -> Int {
+  if y == @next.y { @next.x } else { 0 }
+}
 
-    start = if y == beam.next.y { beam.next.x } else { 0 }
-    obstacle = pass.first_obstacle(y, near.within(start, max(pass.last.x, 1)))
-    @light(pass, y, inside.within(start, obstacle?.x else limit))
+// Returns the first obstacle that may touch a beam.
+inline fn Pass.follow(self, beam: Beam) -> Point? {
+  limit = max(@hull.xs.most, 1)
+  for y in beam.next.y..@last_row(beam) + 1 {
+    obstacle = @first_obstacle(y, beam.wedge.touched(y, limit).within(beam.start(y), limit))
     if obstacle is not none { return obstacle }
   }
 
   none
 }
 
+// Lights a beam's cells, up to and including a point.
+inline fn Lamp.light(edit self, pass: Pass, beam: Beam, end: Point) {
+  @work += step_work * max(end.y - beam.next.y + 1, 1)
+  limit = pass.hull.xs.most
+  for y in max(beam.next.y, pass.hull.ys.least)..end.y + 1 {
+    @light_row(
+      pass,
+      y,
+      beam.wedge.inside(y, limit).within(beam.start(y), if y == end.y { end.x } else { limit }),
+    )
+  }
+}
+
 // Lights the cells of part of a row, where the pass has met nothing in their way.
-inline fn Lamp.light(edit self, pass: Pass, y: Int, xs: Interval) {
+inline fn Lamp.light_row(edit self, pass: Pass, y: Int, xs: Interval) {
   (board, attack) = (pass.sight.board, pass.attack)
   in_range = xs.within(
     if y < attack.min_range { 2 * attack.min_range - y } else { 0 },

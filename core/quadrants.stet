@@ -93,6 +93,22 @@ pub inline fn Hull.columns_near(self, steps: Size) -> Interval {
   Interval { least: (@xs.least >> 1) - steps, most: (@xs.most >> 1) + steps }
 }
 
+// Returns the part of it that's in the quadrant, and within some steps of the eye.
+pub inline fn Hull.within(self, steps: Size) -> Hull {
+  Hull {
+    ..self,
+    xs: @xs.within(0, 2 * steps),
+    ys: @ys.within(0, steps),
+    sums: @sums.within(0, 2 * steps),
+  }
+}
+
+// This is only false if none of it is that many steps from the eye.
+pub inline fn Hull.reaches(self, steps: Size) -> Bool {
+  not (@xs.is_empty() or @ys.is_empty() or @sums.is_empty())
+    and max(@ys.most, @sums.most / 2) >= steps
+}
+
 // Returns the same octagon, in a quadrant's terms.
 pub inline fn Hull.seen_in(self, quadrant: Quadrant) -> Hull {
   (x, y) = (across(quadrant.eye), quadrant.eye.row)

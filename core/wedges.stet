@@ -1,6 +1,6 @@
 // The directions in which a quadrant's eye can look, and those that a cell hides from it. They go
 // outward from the one where x is 0 to the one where y is, and are compared exactly.
-import ./quadrants { Point }
+import ./quadrants { Hull, Interval, Point }
 
 // A cut divides the directions in two. It's just before the direction of (x, y) if its bias is 0,
 // and just after it if that's 1.
@@ -26,19 +26,40 @@ inline fn later(a: Cut, b: Cut) -> Cut {
   if a.is_before(b) { b } else { a }
 }
 
-// Returns the least x that's past the cut in a row, or the limit if that's less.
-pub inline fn Cut.first_x(self, y: Int, limit: Int) -> Int {
-  if @y == 0 { limit } else { min((y * @x + @bias + @y - 1) / @y, limit) }
+// Returns the last row in which a point with this x is past the cut, or the limit if that's less.
+pub inline fn Cut.last_y(self, x: Int, limit: Int) -> Int {
+  if @x == 0 { limit } else { min(x * @y / @x, limit) }
 }
 
 // The directions between two cuts. It may be just one, since a shot can pass between two corners.
 pub data Wedge { inner: Cut, outer: Cut }
 
-// Returns a wedge that has all of the rectangle between two points.
-pub inline fn Wedge.around(near: Point, far: Point) -> Wedge {
+// Returns the x of the points of a row that are in it, up to a limit.
+pub inline fn Wedge.inside(self, y: Int, limit: Int) -> Interval {
+  Interval {
+    least: (y * @inner.x + @inner.bias + @inner.y - 1) / @inner.y,
+    most: if @outer.y == 0 {
+      limit
+    } else {
+      (y * @outer.x + @outer.bias + @outer.y - 1) / @outer.y - 1
+    },
+  }
+}
+
+// The same for the cells that it may touch. A cell reaches two thirds of a row up and down, and
+// half a cell to each side.
+pub inline fn Wedge.touched(self, y: Int, limit: Int) -> Interval {
+  Interval {
+    least: max(3 * y - 2, 0) * @inner.x / (3 * @inner.y),
+    most: if @outer.y == 0 { limit } else { (3 * y + 2) * @outer.x / (3 * @outer.y) + 1 },
+  }
+}
+
+// Returns a wedge that has all of a hull, which is in the quadrant.
+pub inline fn Wedge.around(hull: Hull) -> Wedge {
   Wedge {
-    inner: Cut(near.x, far.y + 1, is_after: false),
-    outer: Cut(far.x, near.y, is_after: true),
+    inner: Cut(hull.xs.least, hull.ys.most + 1, is_after: false),
+    outer: Cut(hull.xs.most, hull.ys.least, is_after: true),
   }
 }
 
