@@ -12,8 +12,8 @@ import ./rules { Line }
 import ./units { Attack, Unit }
 import ./volleys
 
-// Past this range, it's quicker to cast shadows than to walk lines.
-pub const max_walked_range = 24
+// Up to about this range, walking 32 lines at once is as quick as casting shadows, or quicker.
+pub const max_walked_range = 40
 
 // Adds the cells that an attack strikes from any of some origins. The nearest rows go first, since
 // their lines are the likeliest to be clear, and a cell that's struck isn't tried again.
@@ -33,11 +33,11 @@ pub fn add_strikes(
         or layout.has(cell) and any origin in origins { is_hit(sight, attack, origin, cell) })
   }
 
-  if attack.is_direct and attack.max_range > max_walked_range {
+  (width, height) = (struck.layout.width, struck.layout.height)
+  if attack.is_direct and min(attack.max_range, max(width, height)) > max_walked_range {
     return volleys.add_strikes(edit struck, edit spare, sight, attack, origins)
   }
 
-  height = struck.layout.height
   for rows in 0..min(attack.max_range + 1, height) {
     for at, origin in origins {
       invariant every cell: Cell {

@@ -64,9 +64,22 @@ pub fn walled(rows: [Str], allowance: Size) -> Scene {
 // Makes a scene whose units are close enough to get in each other's way. The sizes favor the ends
 // of strips, and the allowances go from nothing to more than enough to cross the board.
 pub fn generated(seed: u64) -> Scene {
+  generated_in(seed, [
+    (1, 40),
+    (40, 1),
+    (5, 6),
+    (9, 9),
+    (32, 5),
+    (33, 7),
+    (70, 4),
+    (7, 37),
+    (36, 35),
+  ])
+}
+
+fn generated_in(seed: u64, sizes: [(Int, Int)]) -> Scene {
   var rng = random.new(seed)
-  (width, height) =
-    pick(edit rng, [(1, 40), (40, 1), (5, 6), (9, 9), (32, 5), (33, 7), (70, 4), (7, 37), (36, 35)])
+  (width, height) = pick(edit rng, sizes)
   rough = pick(edit rng, [0.0, 0.2, 0.7])
   terrain = List.filled_by(height, _ => {
     List.filled_by(width, _ => Size(if rng.chance(rough) { rng.below(4) } else { 0 }))
@@ -209,13 +222,16 @@ pub fn highlands(seed: u64) -> Scene {
   scene
 }
 
-// Makes all of a scene's attacks direct, and too long for their lines to be walked.
-pub fn Scene.with_long_fire(self, seed: u64) -> Scene {
-  var scene = copy self, rng = random.new(seed ^ 3)
+// Makes a scene with lines of fire, whose board and attacks are too long for those to be walked.
+pub fn long_shots(seed: u64) -> Scene {
+  long = max_walked_range + 1
+  sizes = [(1, long), (long, 1), (70, 4), (5, long + 4), (long, 16)]
+  var scene = generated_in(seed, sizes).with_fire(seed), rng = random.new(seed ^ 3)
+  scene.high = List.filled_by(rng.below(3), _ => Size(rng.below(4)))
   for edit unit in scene.units {
     for edit attack in unit.attacks {
-      max_range = pick(edit rng, [max_walked_range + 1, max_walked_range + 10, 1 << 56])
-      min_range = pick(edit rng, [0, 1, 2, 10, max_walked_range + 1])
+      min_range = pick(edit rng, [0, 1, 2, 10, 30, long])
+      max_range = pick(edit rng, [long, long + 10, 1 << 56])
       attack = Attack { ..attack, min_range, max_range, is_direct: true }
     }
   }

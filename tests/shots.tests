@@ -1,7 +1,7 @@
 import hexthreat { Attack, Cell, Placement, Unit }
 import random
 import ./plain { Rules }
-import ./scenes { Scene, campaign, extreme, generated, highlands, walled }
+import ./scenes { Scene, campaign, extreme, generated, highlands, long_shots, walled }
 
 fn direct(min_range: Size, max_range: Size) -> Attack {
   Attack { min_range, max_range, is_direct: true }
@@ -104,15 +104,9 @@ test "they agree where some ground is high" (seed: u64) {
 // The plain version tries every stop for each hidden cell, so this keeps the moves short.
 test "they agree at long range" (seed: u64) {
   set_time_limit(120s)
-  var scene = long_scene(seed)
-  for edit unit in scene.units { unit.allowance %= 3 }
+  var scene = long_shots(seed)
+  for edit unit in scene.units { unit.allowance %= 4 }
   expect_plain_strikes(scene)
-}
-
-fn long_scene(seed: u64) -> Scene {
-  (if seed % 2 == 0 { highlands(seed) } else { generated(seed).with_fire(seed) }).with_long_fire(
-    seed
-  )
 }
 
 fn expect_plain_strikes(scene: Scene) {
@@ -200,7 +194,7 @@ test "a unit has a firing position against just the cells of its strike area" (s
 
 test "it does at long range, where only its firing positions walk lines" (seed: u64) {
   set_time_limit(120s)
-  expect_positions_against_strikes(long_scene(seed))
+  expect_positions_against_strikes(long_shots(seed))
 }
 
 fn expect_positions_against_strikes(scene: Scene) {
