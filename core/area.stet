@@ -18,6 +18,26 @@ pub fn Piece.of(cell: Cell) -> Piece {
 // Returns just those of its cells that are in a mask.
 pub inline fn Piece.only(self, mask: u32) -> Piece { Piece { ..self, bits: @bits & mask } }
 
+pub inline fn Piece.westmost(self) -> Cell {
+  proved require @bits != 0
+  claim @holds(result) and every cell: Cell {
+    if @holds(cell) { result.column <= cell.column }
+  }
+
+  proof bits_are_within(@bits)
+  Cell(@strip * strip_width + @bits.trailing_zeros(), @row)
+}
+
+pub inline fn Piece.eastmost(self) -> Cell {
+  proved require @bits != 0
+  claim @holds(result) and every cell: Cell {
+    if @holds(cell) { cell.column <= result.column }
+  }
+
+  proof bits_are_within(@bits)
+  Cell(@strip * strip_width + @bits.bit_width() - 1, @row)
+}
+
 // Moves all of its cells a step. That gives two pieces, since one cell may cross to the next strip.
 pub inline fn Piece.step(self, direction: Direction) -> [Piece; 2] {
   claim every cell: Cell {
@@ -174,7 +194,16 @@ pub inline fn Canvas.missing(self, strip: Int, row: Int) -> Piece {
 
 // Says whether any cell of a piece has been added.
 pub inline fn Canvas.has_any(self, piece: Piece) -> Bool {
-  @words[@layout.index(piece.strip, piece.row)] & piece.bits != 0
+  proved require every cell: Cell {
+    if piece.holds(cell) { @layout.has(cell) }
+  }
+
+  claim result == any cell: Cell { piece.holds(cell) and @holds(cell) }
+
+  shared = piece.only(@words[@layout.index(piece.strip, piece.row)])
+  prove every cell: Cell { shared.holds(cell) == (piece.holds(cell) and @holds(cell)) }
+  prove if shared.bits != 0 { shared.holds(shared.westmost()) }
+  shared.bits != 0
 }
 
 // Adds the cells that are a step away from a piece's.

@@ -147,8 +147,17 @@ inline fn Sight.open_from(self, cell: Cell, raised: u32) -> u32 {
   u32.wrap((u64(west) | (u64(east) << strip_width)) >> shift)
 }
 
+// Returns those of a piece's cells that block a line, which may be a raised one.
+pub inline fn Sight.obstacles_in(self, piece: Piece, is_raised: Bool) -> Piece {
+  claim every cell: Cell {
+    result.holds(cell) == (piece.holds(cell) and rules.blocks(@board, @units, cell, is_raised))
+  }
+
+  piece.only(~@open_in(piece.strip, piece.row, if is_raised { u32.max_value() } else { 0 }))
+}
+
 // No unit blocks in the cells that are overflown.
-pub inline fn Sight.open_in(self, strip: Int, row: Int, overflown: u32) -> u32 {
+inline fn Sight.open_in(self, strip: Int, row: Int, overflown: u32) -> u32 {
   claim every cell: Cell {
     if cell.row == row and cell.column >> 5 == strip {
       has_bit32(result, cell.column & 31) == @is_open(cell, has_bit32(overflown, cell.column & 31))

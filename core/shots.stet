@@ -3,7 +3,7 @@
 // once, unless it's a long direct one (volleys.stet).
 part proofs/shots
 
-import ./area { Canvas, Piece, any_holds, are_apart }
+import ./area { Canvas, Piece, any_holds, are_apart, are_on }
 import ./board { Board }
 import ./grid { Cell, steps_between }
 import ./lines { Sight, east_of, is_lane_start }
@@ -25,7 +25,7 @@ pub fn add_strikes(
   origins: [Piece],
 ) {
   spec layout = sight.board.layout
-  proved require struck.layout == layout and every origin in origins { origin.is_on(layout) }
+  proved require struck.layout == layout and are_on(layout, origins)
   claim struck.layout == layout
   claim every cell: Cell {
     struck.holds(cell)
@@ -127,8 +127,8 @@ inline fn hits<levels>(sight: Sight, attack: Attack, origin: Piece, targets: Pie
           == is_hit(sight, attack, origin, cell)
     }
   } by {
-    bits_are_within(origin.bits)
-    bits_are_within(targets.bits)
+    area.bits_are_within(origin.bits)
+    area.bits_are_within(targets.bits)
   }
 
   // Each shift lines up the origins with the targets that are one offset from them.

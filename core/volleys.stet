@@ -2,12 +2,15 @@
 // struck from there. Lines go both ways, so a lamp on a target shows whether it's struck from
 // anywhere. Trying every origin is enough, and so is trying every target that isn't struck yet.
 // Either can be thousands of times quicker than the other, so the two race until one has finished.
+part proofs/volleys
+
 import random
-import ./area { Area, Canvas, Piece }
+import ./area { Area, Canvas, Piece, any_holds, are_on }
 import ./beams { Lamp }
 import ./grid { Cell }
 import ./lines { Sight }
 import ./quadrants { Hull }
+import ./shots { can_hit }
 import ./units { Attack }
 
 // Adds the cells that a direct attack strikes from any of some origins. The spare canvas is scratch
@@ -19,6 +22,13 @@ pub fn add_strikes(
   attack: Attack,
   origins: [Piece],
 ) {
+  proved require attack.is_direct and struck.layout == sight.board.layout
+  proved require are_on(struck.layout, origins)
+  claim struck.layout == old struck.layout
+  claim every cell: Cell {
+    struck.holds(cell) == ((old struck).holds(cell) or is_target(sight, attack, origins, cell))
+  }
+
   layout = struck.layout
   if spare?.layout != layout { spare = Canvas(layout) }
   edit stops = spare else panic("it was just made")
@@ -29,23 +39,37 @@ pub fn add_strikes(
   (around_stops, everywhere) = (Hull.of(untried), Hull.of_board(layout))
   rows = around_stops.rows_near(attack.max_range).within(0, layout.height - 1)
   columns = around_stops.columns_near(attack.max_range).within(0, layout.width - 1)
+  prove every cell: Cell {
+    if is_target(sight, attack, origins, cell) { rows.has(cell.row) and columns.has(cell.column) }
+  }
 
   // Neighbors see much the same, so the origins go in a scattered order.
   var rng = random.new(0), lamp = Lamp()
   var race = Race { targets_left: rows.size() * columns.size() }
   for row in rows.least..rows.most + 1 {
+    invariant is_under_way(sight, attack, origins, old struck, struck, untried)
+    invariant is_done_before(sight, attack, origins, struck, Cell(columns.least, row))
+
     for column in columns.least..columns.most + 1 {
+      invariant is_under_way(sight, attack, origins, old struck, struck, untried)
+      invariant is_done_before(sight, attack, origins, struck, Cell(column, row))
+
       target = Cell(column, row)
       while not struck.has_any(Piece.of(target)) {
+        invariant is_under_way(sight, attack, origins, old struck, struck, untried)
+        invariant is_done_before(sight, attack, origins, struck, target)
+
         if untried.is_empty() { return }
         if race.is_origins_turn(untried.size) {
-          lamp.shine(sight, attack, untried.swap_remove(rng.below(untried.size)), everywhere)
+          lamp.shine(sight, attack, take_any(edit untried, edit rng), everywhere)
           race.note_origin(lamp.work, add_counting(edit struck, lamp.lit))
           continue
         }
 
         lamp.shine(sight, attack, target, around_stops)
-        is_struck = lamp.lit.any(piece => stops.has_any(piece))
+        is_struck = overlaps(stops, lamp.lit)
+        proof shots_go_both_ways(sight, attack, target)
+        prove is_struck == is_target(sight, attack, origins, target)
         race.note_target(lamp.work, is_struck)
         if not is_struck { break }
         struck.add(Piece.of(target))
@@ -54,11 +78,34 @@ pub fn add_strikes(
   }
 }
 
+fn take_any(edit cells: List<Cell>, edit rng: random.Rng) -> Cell {
+  claim (old cells).has(result)
+  claim every cell: Cell { cell == result or cells.has(cell) == (old cells).has(cell) }
+
+  cells.swap_remove(rng.below(cells.size))
+}
+
 // Returns how many of the cells are new.
 fn add_counting(edit struck: Canvas, pieces: [Piece]) -> Int {
+  claim struck.layout == old struck.layout
+  claim every cell: Cell {
+    struck.holds(cell)
+      == ((old struck).holds(cell) or struck.layout.has(cell) and any_holds(pieces, cell))
+  }
+
   var count = 0
   for piece in pieces { count += struck.add(piece).bits.count_ones() }
   count
+}
+
+fn overlaps(canvas: Canvas, pieces: [Piece]) -> Bool {
+  proved require every cell: Cell {
+    if any_holds(pieces, cell) { canvas.layout.has(cell) }
+  }
+
+  claim result == any cell: Cell { any_holds(pieces, cell) and canvas.holds(cell) }
+
+  pieces.any(piece => canvas.has_any(piece))
 }
 
 // How the two ways are getting on. It only decides which goes next, so it can't change an answer.
@@ -102,3 +149,11 @@ fn Effort.add(edit self, work: Int) {
 }
 
 fn Effort.estimate(self, lamps: Int) -> F64 { F64(lamps) * F64(@work) / F64(max(@lamps, 1)) }
+
+pub spec fn is_target(sight: Sight, attack: Attack, origins: [Piece], cell: Cell) -> Bool {
+  opaque
+
+  any stop: Cell {
+    any_holds(origins, stop) and can_hit(sight, attack, stop, cell)
+  }
+}

@@ -14,6 +14,16 @@ pub proof fn lowest_bit_is_cleared(bits: u32) {
   } by bits
 }
 
+pub proof fn bits_are_within(bits: u32) {
+  claim every k in 0..32 {
+    if has_bit32(bits, k) { bits.trailing_zeros() <= k < bits.bit_width() }
+  } by bits
+
+  claim if bits != 0 {
+    has_bit32(bits, bits.trailing_zeros()) and has_bit32(bits, bits.bit_width() - 1)
+  } by bits
+}
+
 spec fn index_of(layout: Layout, piece: Piece) -> Int { piece.strip * layout.stride + piece.row }
 
 // A piece's cells are the ones at its index.

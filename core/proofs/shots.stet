@@ -50,9 +50,3 @@ proof fn one_more_shift(
         or origin.holds(stop) and can_hit(sight, attack, stop, target))
   }
 }
-
-proof fn bits_are_within(bits: u32) {
-  claim every k in 0..32 {
-    if has_bit32(bits, k) { bits.trailing_zeros() <= k < bits.bit_width() }
-  } by bits
-}
