@@ -35,3 +35,37 @@ test "JSON that's edited to hold an impossible value fails to load" {
   )
   expect json.decode<Game>(json.encode(game()).replace(saved, edited)) fails json.Error { .. }
 }
+
+fn expect_round_trips<T: Json + Bytes<bytes.Anywhere> + Equal>(value: T) {
+  expect json.try_decode<T>(json.encode(value)) == value
+  expect bytes.try_decode<T>(bytes.encode(value)) == value
+}
+
+test "any game loads back equal, and so does each part by itself" (any_game: Game) {
+  expect_round_trips(any_game)
+  expect_round_trips(any_game.units)
+  expect_round_trips(any_game.rivers)
+  expect_round_trips(any_game.gaits)
+  expect_round_trips(any_game.cursor)
+  for unit in any_game.units { expect_round_trips(unit.attacks) }
+  if any_game.plan is some(route) { expect_round_trips(route) }
+}
+
+// These are written like an Attack and a Gait, but can hold any numbers.
+data LooseAttack is Json, Bytes { min_range: Int, max_range: Int }
+data LooseGait is Json, Bytes { costs: List<Int?>, river: Int? }
+
+test "an attack loads just if it could have been made" {
+  (min_range, max_range) = (each(-1, 0, 1, 2), each(0, 1, 2, 1 << 56, (1 << 56) + 1))
+  (loose, is_valid) = (LooseAttack { min_range, max_range }, 0 <= min_range <= max_range <= 1 << 56)
+  expect (json.try_decode<Attack>(json.encode(loose)) is not none) == is_valid
+  expect (bytes.try_decode<Attack>(bytes.encode(loose)) is not none) == is_valid
+}
+
+test "a gait loads just if it could have been made" {
+  (cost, river) = (each(-1, 0, 1, 1 << 56, (1 << 56) + 1), each(-1, 0))
+  (loose, is_valid) =
+    (LooseGait { costs: [cost, none], river }, 1 <= cost <= 1 << 56 and river >= 0)
+  expect (json.try_decode<Gait>(json.encode(loose)) is not none) == is_valid
+  expect (bytes.try_decode<Gait>(bytes.encode(loose)) is not none) == is_valid
+}
