@@ -2,6 +2,8 @@
 // and what they cost. It's turned into bitboards once, so that no query has to.
 part proofs/board
 
+import bytes { Bytes }
+import json { Json }
 import ./goings { Going }
 import ./grid { Cell, Direction }
 import ./planes { Layout, Plane }
@@ -10,7 +12,7 @@ import ./planes { Layout, Plane }
 pub type Cost = Size where it >= 1
 
 // A way of getting about, such as on foot, on horseback or by boat.
-pub data Gait {
+pub data Gait is Json, Bytes {
   // The cost of entering each kind of terrain, or none where that's impossible.
   costs: List<Cost?>,
   // The extra points for crossing a river, or none if that's impossible.
@@ -18,7 +20,7 @@ pub data Gait {
 }
 
 // A river along one side of a cell. It's also along the facing side of that cell's neighbor.
-pub data River { cell: Cell, side: Direction }
+pub data River is Json, Bytes { cell: Cell, side: Direction }
 
 pub type BoardError = uneven_row(Int) | unknown_terrain(Cell) | river_off_board(Cell)
 

@@ -5,7 +5,10 @@
 //         (0, 1)  (1, 1)  (2, 1)
 //     (0, 2)  (1, 2)  (2, 2)
 
-pub data Cell { column: Int, row: Int }
+import bytes { Bytes }
+import json { Json }
+
+pub data Cell is Json, Bytes { column: Int, row: Int }
 
 Cell is Shown {
   fn text(self) -> Text { "({@column}, {@row})" }

@@ -6,6 +6,8 @@
 // left to pay, at the least, which rules out most routes early.
 part proofs/routes
 
+import bytes { Bytes }
+import json { Json }
 import ./board { Board }
 import ./grid { Cell, Direction }
 import ./guides { Guide }
@@ -17,7 +19,7 @@ import ./units { Occupancy, Unit }
 // Room for this many saves most searches from growing their lists.
 const expected_trails = 32
 
-pub data Route {
+pub data Route is Json, Bytes {
   // From the unit's own cell to the goal, including both.
   cells: List<Cell>,
   // The movement points spent on getting to each of those cells, and in all.

@@ -1,6 +1,8 @@
 // Units, and the bitboards that say where each side's units stand.
 part proofs/units
 
+import bytes { Bytes }
+import json { Json }
 import ./board { Board }
 import ./grid { Cell, Direction }
 import ./numbers { Numbers, has_digit }
@@ -8,7 +10,7 @@ import ./planes { Layout, strip_width }
 import ./rules { Move, is_enemy, is_taken, is_zone, others }
 
 // One way to attack the cells whose distance is in its range.
-pub data Attack {
+pub data Attack is Json, Bytes {
   min_range: Size = 1,
   max_range: Size = 1,
   // It needs a clear line from the cell that it's made from to its target.
@@ -25,7 +27,7 @@ internal inline fn Attack.covers(self, distance: Int) -> Bool {
 }
 
 // Units of the same side are friends, and all others are their enemies.
-pub data Unit {
+pub data Unit is Json, Bytes {
   cell: Cell,
   side: Size,
   // The movement points that it may spend.
