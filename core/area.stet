@@ -192,18 +192,21 @@ pub inline fn Canvas.missing(self, strip: Int, row: Int) -> Piece {
   Piece { row, strip, bits }
 }
 
-// Says whether any cell of a piece has been added.
-pub inline fn Canvas.has_any(self, piece: Piece) -> Bool {
+pub inline fn Canvas.has(self, cell: Cell) -> Bool {
+  claim result == @holds(cell)
+
+  @layout.is_set(@words, cell)
+}
+
+// Returns those of a piece's cells that have been added.
+pub inline fn Canvas.among(self, piece: Piece) -> Piece {
   proved require every cell: Cell {
     if piece.holds(cell) { @layout.has(cell) }
   }
 
-  claim result == any cell: Cell { piece.holds(cell) and @holds(cell) }
+  claim every cell: Cell { result.holds(cell) == (piece.holds(cell) and @holds(cell)) }
 
-  shared = piece.only(@words[@layout.index(piece.strip, piece.row)])
-  prove every cell: Cell { shared.holds(cell) == (piece.holds(cell) and @holds(cell)) }
-  prove if shared.bits != 0 { shared.holds(shared.westmost()) }
-  shared.bits != 0
+  piece.only(@words[@layout.index(piece.strip, piece.row)])
 }
 
 // Adds the cells that are a step away from a piece's.

@@ -55,24 +55,28 @@ pub fn add_strikes(
       invariant is_done_before(sight, attack, origins, struck, Cell(column, row))
 
       target = Cell(column, row)
-      while not struck.has_any(Piece.of(target)) {
+      while not struck.has(target) {
         invariant is_under_way(sight, attack, origins, old struck, struck, untried)
         invariant is_done_before(sight, attack, origins, struck, target)
 
         if untried.is_empty() { return }
         if race.is_origins_turn(untried.size) {
           lamp.shine(sight, attack, take_any(edit untried, edit rng), everywhere)
-          race.note_origin(lamp.work, add_counting(edit struck, lamp.lit))
-          continue
+        } else {
+          lamp.shine(sight, attack, target, around_stops)
+          found = first_shared(stops, lamp.lit)
+          proof shots_go_both_ways(sight, attack, target)
+          prove (found is not none) == is_target(sight, attack, origins, target)
+          race.note_target(lamp.work, is_struck: found is not none)
+          origin = found else break
+          struck.add(Piece.of(target))
+
+          // An origin that strikes a cell which others missed is likely to strike more.
+          if not race.owes_origins() { break }
+          lamp.shine(sight, attack, origin, everywhere)
         }
 
-        lamp.shine(sight, attack, target, around_stops)
-        is_struck = overlaps(stops, lamp.lit)
-        proof shots_go_both_ways(sight, attack, target)
-        prove is_struck == is_target(sight, attack, origins, target)
-        race.note_target(lamp.work, is_struck)
-        if not is_struck { break }
-        struck.add(Piece.of(target))
+        race.note_origin(lamp.work, add_counting(edit struck, lamp.lit))
       }
     }
   }
@@ -98,14 +102,22 @@ fn add_counting(edit struck: Canvas, pieces: [Piece]) -> Int {
   count
 }
 
-fn overlaps(canvas: Canvas, pieces: [Piece]) -> Bool {
+fn first_shared(canvas: Canvas, pieces: [Piece]) -> Cell? {
   proved require every cell: Cell {
     if any_holds(pieces, cell) { canvas.layout.has(cell) }
   }
 
-  claim result == any cell: Cell { any_holds(pieces, cell) and canvas.holds(cell) }
+  claim if result is some(cell) { any_holds(pieces, cell) and canvas.holds(cell) }
+  claim every cell: Cell {
+    if any_holds(pieces, cell) and canvas.holds(cell) { result is not none }
+  }
 
-  pieces.any(piece => canvas.has_any(piece))
+  for piece in pieces {
+    shared = canvas.among(piece)
+    if shared.bits != 0 { return shared.westmost() }
+  }
+
+  none
 }
 
 // How the two ways are getting on. It only decides which goes next, so it can't change an answer.
@@ -124,13 +136,14 @@ data Effort { lamps: Int = 0, work: Int = 0 }
 const favor = 16
 
 fn Race.is_origins_turn(self, origins_left: Int) -> Bool {
-  if @origins.work <= @avoidable_work { return true }
   if @origins.estimate(origins_left) <= @targets.estimate(@targets_left) {
     @origins.work <= @targets.work * favor
   } else {
     @origins.work * favor <= @targets.work
   }
 }
+
+fn Race.owes_origins(self) -> Bool { @origins.work <= @avoidable_work }
 
 fn Race.note_origin(edit self, work: Int, newly_struck: Int) {
   @origins.add(work)
