@@ -58,8 +58,13 @@ A route's exposure adds up the threats on the cells that it enters, counted with
 the board. So it can be more than the sum of those cells in `threats_to`.
 
 The board is a rectangle of cells with a point at the top, and odd rows sit half a cell further
-east. For another shape, use closed terrain. Queries change nothing, so threads can share a board.
-NOTES.md has the finer rules. demo/main.stet draws a small battle:
+east. For another shape, fill the rest with a kind of terrain that's closed to every gait **and**
+named in `blocking`. Then it stops moves and shots as the board's rim does. Terrain that's only
+closed is like a lake, which shots cross. The cells that you left out can still be struck, as a wall
+can, so ignore them in strike areas and threat maps.
+
+Queries change nothing, so threads can share a board. NOTES.md has the finer rules. demo/main.stet
+draws a small battle:
 
     stet build demo/main.stet -o tmp/demo && tmp/demo
 

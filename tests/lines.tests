@@ -41,6 +41,44 @@ test "no shot slips around the east end of a wall, wherever the strips end" {
   expect not is_clear(with_walls(last + 1, 4, [Cell(last, 2)]), Cell(last, 1), Cell(last, 3))
 }
 
+test "terrain that's closed and blocks is like the board's rim, and a lake isn't" {
+  expect not is_clear(with_walls(2, 3, [Cell(0, 1)]), Cell(0, 0), Cell(0, 2))
+
+  // Terrain 1 is a wall, and 2 is left out of the map.
+  var scene = Scene {
+    terrain: [[2, 0, 0], [2, 1, 0], [2, 0, 0]],
+    rivers: [],
+    gaits: [Gait { costs: [1, none, none], river: 0 }],
+    units: [],
+    blocking: [1, 2],
+  }
+
+  expect not is_clear(scene, Cell(1, 0), Cell(1, 2))
+  scene.blocking = [1]
+  expect is_clear(scene, Cell(1, 0), Cell(1, 2))
+}
+
+// Adds two columns on the east and two rows on the south, which are left out as README.md advises.
+fn with_margin(take scene: Scene) -> Scene {
+  outside = scene.gaits[0].costs.size
+  for edit gait in scene.gaits { gait.costs.push(none) }
+  scene.blocking.push(outside)
+  for edit kinds in scene.terrain { kinds.grow_by(2, outside) }
+  scene.terrain.grow_by(2, List.filled(scene.terrain[0].size, outside))
+  scene
+}
+
+test "a shaped map has the same moves and strikes as a board with that rim" (seed: u64) {
+  scene = highlands(seed)
+  (board, larger) = (scene.board(), with_margin(scene).board())
+  (rimmed, shaped) = (Placement(board, scene.units), Placement(larger, scene.units))
+  for unit in 0..scene.units.size {
+    expect shaped.movement_area(unit) == rimmed.movement_area(unit)
+    expect shaped.strike_area(unit).cells().filter(cell => board.has(cell))
+      == rimmed.strike_area(unit).cells()
+  }
+}
+
 test "a line is stopped by each cell that it crosses, but not by a corner" {
   (start, end) = (Cell(0, 0), Cell(4, 1))
   wall = each(Cell(1, 0), Cell(2, 0), Cell(2, 1), Cell(3, 1))
