@@ -1,4 +1,7 @@
-// Times the cases that README.md warns are slow. It takes about half a minute, and 2 GB.
+// Times the cases that README.md warns are slow. It takes six minutes, and 2.6 GB. To measure the
+// memory of one part, name it.
+//
+//     limits [towers | costs | board | route | range | direct | cover]
 import hexthreat { Attack, Board, Cell, Cost, Gait, Placement, Unit }
 import random
 
@@ -55,6 +58,36 @@ fn walk_over_many_costs(width: Size, kinds: Size) {
   _ = time("movement area", () => Placement(board, [unit]).movement_area(0))
 }
 
+// Each cell's cost is random, from 1 to the dearest, and then rounded up to a multiple of a step.
+fn random_costs(width: Size, dearest: Size, step: Size) -> Board {
+  var rng = random.new(1)
+  terrain = List.filled_by(width, _ => List.filled_by(width, _ => Size(rng.below(dearest))))
+  gait = Gait {
+    costs: List.filled_by(dearest, kind => Cost.of((kind + 1).round_up(step))),
+    river: 0,
+  }
+
+  Console.print("Costs up to {dearest} in steps of {step}, on a board of width {width}")
+  time("board", () => Board(terrain, [], [gait]))
+}
+
+// With many costs, few routes to a cell tie, so there are more to weigh.
+fn march_over_many_costs(step: Size) {
+  board = random_costs(256, 1000, step)
+  var units: List<Unit> = [Unit { cell: Cell(0, 0), side: 0, allowance: unlimited }]
+  for row in 4..256 by 8 {
+    for column in 4..256 by 8 {
+      attack = Attack { max_range: 40 }
+      units.push(Unit { cell: Cell(column, row), side: 1, allowance: 0, attacks: [attack] })
+    }
+  }
+
+  for name in ["safest route", "with half its points"] {
+    route = time(name, () => Placement(board, units).safest_route(0, Cell(255, 255)))
+    units[0].allowance = (route?.cost else panic("the goal is out of reach")) / 2
+  }
+}
+
 // The sparse search moves every stop once for each cell of range.
 fn strike_from_everywhere(width: Size) {
   board = Board(List.filled(width, List.filled(width, 0)), [], [Gait { costs: [1], river: 0 }])
@@ -65,7 +98,7 @@ fn strike_from_everywhere(width: Size) {
   _ = time("strike area", () => Placement(board, [unit]).strike_area(0))
 }
 
-// Each line is walked until something blocks it, so open ground is the hard case for a long range.
+// Firing positions walk each line until something blocks it, so open ground is their hard case.
 fn shoot_without_limit(width: Size, height: Size, forests: F64, allowance: Size) {
   var rng = random.new(1)
   terrain = List.filled_by(height, _ => List.filled_by(width, _ => Size(Int(rng.chance(forests)))))
@@ -77,15 +110,62 @@ fn shoot_without_limit(width: Size, height: Size, forests: F64, allowance: Size)
   _ = time("firing positions", () => Placement(board, [unit]).firing_positions(0, Cell(0, 0)))
 }
 
+// A strike area is slow if it has both many stops and many hidden cells, and those see a long way.
+// Terrain 1 is forest, 2 is wall and 3 is hill.
+fn shoot_past_cover(name: Str, allowance: Size, range: (Size, Size), kind: fn(Int) -> Size) {
+  terrain = List.filled_by(1000, _ => List.filled_by(1000, column => kind(column)))
+  high: List<Size> = if terrain.any(kinds => kinds.has(3)) { [3] } else { [] }
+  board = Board(terrain, [], [Gait { costs: [1, 1, none, 1], river: 0 }], [1, 2], high)
+  attack = Attack { min_range: range.0, max_range: range.1, is_direct: true }
+  unit = Unit { cell: Cell(500, 500), side: 0, allowance, attacks: [attack] }
+  Console.print("Direct fire past {name}, with {allowance} points and a range of {range}")
+  _ = time("strike area", () => Placement(board, [unit]).strike_area(0))
+}
+
+fn shoot_past_any_cover() {
+  var rng = random.new(1)
+  shoot_past_cover("a wall", unlimited, (1, unlimited), column => if column == 750 { 2 } else { 0 })
+  shoot_past_cover("thin forest and hills", 20, (1, unlimited), _ => {
+    if rng.chance(0.005) { 1 } else if rng.chance(0.1) { 3 } else { 0 }
+  })
+
+  shoot_past_cover("forest", 200, (1, unlimited), _ => if rng.chance(0.02) { 1 } else { 0 })
+  shoot_past_cover("forest", unlimited, (500, unlimited), _ => if rng.chance(0.02) { 1 } else { 0 })
+  shoot_past_cover("dense forest", unlimited, (30, 40), _ => if rng.chance(0.3) { 1 } else { 0 })
+}
+
+fn is_wanted(part: Str) -> Bool { Env.args().all(name => name == part) }
+
 fn main() {
-  for width in [128, 256, 500] { march_past_towers(width) }
-  for kinds in [10, 1000, 65_536] { walk_over_many_costs(256, kinds) }
-  for width in [256, 1000] { strike_from_everywhere(width) }
-  for width in [64, 256, 1000] {
-    for forests in [0.0, 0.3] {
-      for allowance in [0, 5, unlimited] { shoot_without_limit(width, width, forests, allowance) }
-    }
+  if is_wanted("towers") {
+    for width in [128, 256, 500] { march_past_towers(width) }
   }
 
-  shoot_without_limit(100_000, 1, 0.0, 0)
+  if is_wanted("costs") {
+    for kinds in [10, 1000, 65_536] { walk_over_many_costs(256, kinds) }
+  }
+
+  if is_wanted("board") {
+    for step in [1000, 1] { _ = random_costs(1000, 10_000, step) }
+  }
+
+  if is_wanted("route") {
+    for step in [100, 1] { march_over_many_costs(step) }
+  }
+
+  if is_wanted("range") {
+    for width in [256, 1000] { strike_from_everywhere(width) }
+  }
+
+  if is_wanted("direct") {
+    for width in [64, 256, 1000] {
+      for forests in [0.0, 0.3] {
+        for allowance in [0, 5, unlimited] { shoot_without_limit(width, width, forests, allowance) }
+      }
+    }
+
+    shoot_without_limit(100_000, 1, 0.0, 0)
+  }
+
+  if is_wanted("cover") { shoot_past_any_cover() }
 }
