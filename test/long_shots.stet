@@ -95,6 +95,28 @@ fn check_armies(timer: Timer) {
   check("their overlap", threats.at_least(128).count() == 39_833)
 }
 
+// Of the scenes that were tried, this kind gains the least over walking lines.
+fn check_scattered_armies(timer: Timer) {
+  var rng = random.new(1)
+  board = square(256, (_, _) => {
+    if rng.chance(0.01) { forest } else if rng.chance(0.1) { hill } else { open }
+  })
+
+  units = rng.sample(cells_of(board), 64).map(cell => {
+    Unit { ..tank(cell, 10, max_range: 400), side: cell.column / 128 }
+  })
+
+  placement = Placement(board, units)
+  threats = timer.time("armies, woods and hills", 20, () => placement.threats_to(0))
+  for cell in rng.sample(cells_of(board), 100) {
+    strikers = List.filled_by(units.size, index => {
+      units[index].side == 1 and placement.firing_positions(index, cell).count() > 0
+    })
+
+    check("a count", threats.at(cell) == strikers.count(can_strike => can_strike))
+  }
+}
+
 // What hides part of a drawn board from its tank. A fence is a wall with gaps, and a rank is a wall
 // of units.
 type Cover = nothing | wall | fence | pen | block | woods | rank
@@ -153,5 +175,6 @@ fn main() {
   check_small_wall(timer)
   check_large_boards(timer)
   check_armies(timer)
+  check_scattered_armies(timer)
   check_any_scenes(timer)
 }
