@@ -1,11 +1,7 @@
 # Notes
 
 ## Open questions
-- **Should a shot *at* high ground pass over units too?** The ticket on high ground only speaks of
-  lines from a high cell. But by rule 8, if the line down from a hill is clear, so is the line back
-  up, and by rule 7 a direct attack can use it. So today a line passes over units if either end is
-  high, and infantry doesn't screen the gun on the hill behind it. For height to help only the
-  shooter, rule 8 would have to go.
+None.
 
 ## Rules that must always hold
 1. No route costs more than my unit's allowance.
@@ -20,6 +16,7 @@
 9. A unit has a firing position against a cell exactly when that cell is in its strike area.
 10. No unit screens a cell from a direct attack that's made from high ground.
 11. Height never lets a shot through blocking terrain.
+12. What I save loads back equal.
 
 ## Other rules
 ### Moves and routes
@@ -50,6 +47,7 @@
 - Any cell on the board can be threatened, even one that's occupied or closed, and no cell off it is.
 - A unit with no attacks threatens nothing, but still has a zone.
 - An attack whose `min_range` is 0 also strikes the cell that it's made from.
+- Strike areas and threats are exact at any range, however long that takes.
 - A unit's firing positions against a cell are the cells where it can stop, and from which one of
   its attacks can strike that cell. There are none against a cell that's off the board.
 
@@ -71,3 +69,10 @@
   does. When I just ask whether a line is clear, every unit stands where it is.
 - A unit shoots from the height of the cell where it stops. It can climb and then fire over heads in
   one turn, and takes no height with it when it comes down.
+
+### Saving
+- In JSON, each field has its name in the package, and a river's side is a word such as
+  `"south_east"`. Closed terrain is a `null` cost, and a gait that can't cross rivers has no `river`.
+- A field that has a default may be left out of what's loaded.
+- Loading checks each value by itself. A unit or a river that's off the board is only refused when I
+  make a placement or a board with it, and a loaded route isn't checked against any board.

@@ -112,6 +112,29 @@ hill, and none to it. Blocking terrain stops that line like any other, and a kin
 and blocking. High ground that a line only crosses changes nothing. A unit shoots from the height of
 the cell where it stops.
 
+## Saving a game
+Cells, rivers, gaits, attacks, units and routes can be saved as JSON or as bytes, by themselves or in
+your own types. Boards, placements, areas and threat maps can't, so save what you make them from.
+
+```stet
+import bytes { Bytes }
+import games/hexthreat { Cell, Gait, Unit }
+import json { Json }
+
+data Game is Json, Bytes { turn: Int, units: List<Unit> }
+
+fn main() {
+  game = Game { turn: 3, units: [Unit { cell: Cell(1, 2), side: 0, allowance: 5 }] }
+  Console.print("Loads back: {bytes.try_decode<Game>(bytes.encode(game)) == game}")
+  Console.print(json.encode(game.units[0].cell))
+  _ = json.decode<Gait>(`{"costs":[0]}`) catch _ { Console.print("No step is free") }
+}
+```
+
+In JSON that cell is `{"column":1,"row":2}`. Loading a value that you couldn't have made, such as
+that gait, is a failure and not a panic. Numbers are written in full, so JavaScript may round one
+that's over 2^53 if it reads your file.
+
 ## Speed
 A unit's move is found in waves, with one bitboard for each point spent. Each unit gets the fastest
 of three searches that its move and its range fit in.
@@ -158,18 +181,53 @@ bench/main.stet has a wider range of sizes.
 | 1000 by 1000 | 10,000 | 8 | 3 ms | 0.6 µs | 0.2 ms |
 | 256 by 256, partly sparse | 200 | 40 | 27 ms | 110 µs | 4 ms |
 
-Four cases are much slower, and nothing limits their time or memory. bench/limits.stet has them.
+### Long direct attacks
+If a direct attack's range and the board's longer side are both over 40, its strikes are found by
+casting shadows, and no line is walked (core/volleys.stet). The answers are the same. In these scenes
+from test/long_shots.stet, a tank in the middle of the board can move and then fire at any range.
+
+| Board | Scene | Allowance | Question | Time |
+|-|-|-:|-|-:|
+| 256 by 256 | One wall across it | 40 | Threat map, or a step behind the wall | 55 ms |
+| 256 by 256 | One wall across it | No limit | Strike area | 0.3 s |
+| 1000 by 1000 | One wall across it | 20 | Strike area | 0.6 s |
+| 1000 by 1000 | A block of 100 walls | No limit | Strike area | 0.15 s |
+| 1000 by 1000 | 2% forest | 20 | Strike area | 0.6 s |
+| 1000 by 1000 | Open, with a least range of 1000 | No limit | Strike area | 0.2 s |
+| 256 by 256 | Open, with 128 tanks a side | 10 | Threat map | 2 s |
+| 256 by 256 | 1% forest and 10% hills, with about 32 tanks a side | 10 | Threat map | 4 s |
+
+With walls, fences, woods or ranks of units drawn anywhere on 256 by 256, each of 42 strike areas
+takes under a second. High ground can double a time. On open ground with no least range, one takes
+7 ms at 1000 by 1000, or 0.2 s with no limit on the move.
+
+### What's still slow
+Nothing limits the time or the memory of these. The figures are from single runs of
+bench/limits.stet.
 - **A route of hundreds of steps that can't afford its safest way.** Routes are exact, so it weighs
-  every detour. Where enemies watch the fast ground, crossing a board takes 0.2 s at 128 by 128, 3 s
-  at 256 by 256, and 30 s and 2 GB at 500 by 500.
-- **Very many different costs in one gait.** Each takes a bitboard of the whole board. At 256 by
-  256, a move of 15 steps or so takes 50 µs with 10 costs, 9 ms with 1,000, and over a second with
-  65,536. So round your costs to a few values.
-- **A long range with a long move.** A unit with no limit on either takes 1.5 s at 1000 by 1000.
-- **A direct attack with a very long range.** Each line is walked until something stops it. With no
-  limit on the range, a strike area on open ground takes 1.4 ms at 64 by 64, 75 ms at 256 by 256,
-  4 s at 1000 by 1000 and 23 s at 100,000 by 1. With no limit on the move either, it takes 7 s at
-  1000 by 1000, and firing positions take 10 s.
+  every detour. With three different costs, where enemies watch the fast ground, crossing a board
+  takes 0.2 s at 128 by 128, 3 s at 256 by 256, and 30 s and 2 GB at 500 by 500.
+- **Very many different costs in one gait,** so round yours to a few values.
+  - Each cost takes a bitboard of the whole board. With random costs from 1 to 10,000, just making
+    a board of 1000 by 1000 takes 1 s and 2.6 GB.
+  - A hard route gets much harder. Take 256 by 256, with random costs from 1 to 1,000, an enemy of
+    range 40 on every eighth cell of every eighth row, and half the points that the safest way
+    needs. Crossing it takes 29 s and 450 MB, or 0.2 s with the costs rounded up to hundreds.
+  - At 256 by 256, a move of 15 steps or so takes 70 µs with 10 costs, 24 ms with 1,000, and 1.8 s
+    with 65,536, whose board takes 700 MB to make.
+- **A long range with a long move,** for an attack that isn't direct. A unit with no limit on either
+  takes 2 s at 1000 by 1000.
+- **A long direct attack with very many stops and very many hidden cells.** At 1000 by 1000, with no
+  limit on the range, one strike area takes these times, and under 30 MB. A threat map or a route
+  pays that for each such enemy.
+  - 8 s with an allowance of 20, in 0.5% forest with hills.
+  - 11 s with an allowance of 200, in 2% forest.
+  - 24 s with no limit on the move, and one wall across the board.
+  - 3 minutes with no limit on the move, 2% forest and a least range of 500.
+- **A direct range just short enough to be walked, with a least range and a long move.** A range of
+  30 to 40 takes 23 s at 1000 by 1000, in 30% forest with no limit on the move.
+- **Firing positions for a long direct attack with a long move,** since a line is walked from each
+  stop. With no limit on either, they take 14 s on open ground at 1000 by 1000.
 
 ## What's proved, and what's tested
 **Proved,** for every call that returns, on a board of any size and whichever search runs:
@@ -217,6 +275,9 @@ the same table of a cell's six neighbors as the code, so the proofs could miss a
 - Each unit gets the search that the section on speed says. The tests also run each search by
   itself, so none is compared with itself.
 - Threads that share a board get the same answers as one thread does.
+- Long direct attacks take seconds at most in the scenes of test/long_shots.stet.
+- What you save loads back equal, and a value that you couldn't have made fails to load.
+- A map that's shaped with closed, blocking terrain has the moves and shots of a board with that rim.
 
 **Checked at run time:** an index that isn't one of the placement's units or the board's gaits, a
 negative number of points, a terrain cost of 0 or an attack whose `min_range` is over its

@@ -31,3 +31,11 @@ Hide at (5, 1)
 Hide at (4, 2)
 Hide at (5, 2)
 END
+
+use_example 3
+stet run > "$work/printed"
+diff - "$work/printed" <<'END'
+Loads back: true
+{"column":1,"row":2}
+No step is free
+END
