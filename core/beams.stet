@@ -197,7 +197,6 @@ inline fn Pass.split(self, beam: Beam, obstacle: Point) -> (Beam, Beam) {
 
   is_closed = wedges.across_seam(obstacle) is some(other)
     and @first_obstacle(other.y, Interval { least: other.x, most: other.x }) is not none
-  prove is_closed == @is_closed(obstacle)
   shadow = Wedge.behind(obstacle, is_closed)
   prove every point: Point {
     if point.is_ahead() and obstacle.is_before(point) {

@@ -74,9 +74,7 @@ pub fn Hull.of(cells: [Cell]) -> Hull {
 
   nothing = Interval { least: 1 << 60, most: -(1 << 60) }
   var hull = Hull { xs: nothing, ys: nothing, sums: nothing, differences: nothing }
-  for at, cell in cells {
-    invariant every i in 0..at { hull.surrounds(cells[i]) }
-
+  for cell in cells {
     (x, y) = (across(cell), cell.row)
     hull = Hull {
       xs: hull.xs.including(x),

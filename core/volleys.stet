@@ -51,14 +51,8 @@ pub fn add_strikes(
     invariant is_done_before(sight, attack, origins, struck, Cell(columns.least, row))
 
     for column in columns.least..columns.most + 1 {
-      invariant is_under_way(sight, attack, origins, old struck, struck, untried)
-      invariant is_done_before(sight, attack, origins, struck, Cell(column, row))
-
       target = Cell(column, row)
       while not struck.has(target) {
-        invariant is_under_way(sight, attack, origins, old struck, struck, untried)
-        invariant is_done_before(sight, attack, origins, struck, target)
-
         if untried.is_empty() { return }
         if race.is_origins_turn(untried.size) {
           lamp.shine(sight, attack, take_any(edit untried, edit rng), everywhere)

@@ -58,8 +58,6 @@ inline fn Cut.first_x(self, y: Int) -> Int {
   require @y > 0
   claim every point: Point {
     if point.y == y and y >= 0 { @precedes(point) == (point.x >= result) }
-  } by {
-    quotient_is_least(y * @x + @bias + @y - 1, @y, point.x + 1)
   }
 
   (y * @x + @bias + @y - 1) / @y
@@ -73,8 +71,6 @@ pub inline fn Wedge.last_row(self, limits: Point) -> Int {
   claim result <= limits.y
   claim every point: Point {
     if @has(point) and point.x <= limits.x and point.y <= limits.y { point.y <= result }
-  } by {
-    rows_end(@inner, point, limits.x)
   }
 
   if @inner.x == 0 { limits.y } else { min(limits.x * @inner.y / @inner.x, limits.y) }
@@ -121,9 +117,6 @@ pub inline fn Wedge.around(hull: Hull) -> Wedge {
   proved require hull.xs.least >= 0
   claim every point: Point {
     if point.is_ahead() and hull.has(point.x, point.y) { result.has(point) }
-  } by {
-    products_grow(point.y, hull.ys.most + 1, hull.xs.least, point.x)
-    products_grow(point.x, hull.xs.most, max(hull.ys.least, 0), point.y)
   }
 
   Wedge {

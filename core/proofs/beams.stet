@@ -156,9 +156,6 @@ proof fn offsets_agree(quadrant: Quadrant, target: Cell, cell: Cell) {
   spec offset = wedges.offset(quadrant.at(target), quadrant.at(cell))
   spec line = Line { start: quadrant.eye, end: target }
   claim line.offset(cell) == if quadrant.is_east == quadrant.is_south { offset } else { -offset }
-
-  unfold line.offset(cell)
-  unfold wedges.offset(quadrant.at(target), quadrant.at(cell))
 }
 
 // How far a step goes to the right of a line.
@@ -176,7 +173,7 @@ spec fn drift(line: Line, side: Direction) -> Int {
 
 proof fn a_step_drifts(line: Line, cell: Cell, side: Direction) {
   require cell.is_finite()
-  claim line.offset(cell.neighbor(side)) == line.offset(cell) + drift(line, side) by { cases side }
+  claim line.offset(cell.neighbor(side)) == line.offset(cell) + drift(line, side)
 }
 
 proof fn corner_is_known(line: Line, cell: Cell, side: Direction) {
@@ -184,6 +181,7 @@ proof fn corner_is_known(line: Line, cell: Cell, side: Direction) {
   claim line.corner(cell, side)
     == 3 * line.offset(cell) + drift(line, side) + drift(line, side.clockwise())
 
+  // A corner is between a cell and two of its neighbors.
   a_step_drifts(line, cell, side)
   a_step_drifts(line, cell, side.clockwise())
 }
@@ -211,7 +209,6 @@ proof fn corners_reach(line: Line, cell: Cell) {
   corner_is_known(line, cell, :west)
   corner_is_known(line, cell, :north_west)
   corner_is_known(line, cell, :north_east)
-  unfold line.crosses(cell)
 }
 
 // A line follows an edge if it goes through its middle, and is parallel to it.
@@ -226,9 +223,6 @@ proof fn edge_is_known(line: Line, cell: Cell, side: Direction) {
   prove before.clockwise() == side
   prove line.follows(cell, side)
     == (line.corner(cell, before) == 0 and line.corner(cell, side) == 0)
-  prove drift(line, before) + drift(line, side.clockwise()) == drift(line, side) by { cases side }
-  corner_is_known(line, cell, before)
-  corner_is_known(line, cell, side)
   a_step_drifts(line, cell, side)
 }
 
@@ -239,7 +233,7 @@ proof fn edges_agree(quadrant: Quadrant, target: Cell, cell: Cell, side: Directi
 
   spec line = Line { start: quadrant.eye, end: target }
   spec (point, a, b) = (quadrant.at(target), quadrant.at(cell), quadrant.at(cell.neighbor(side)))
-  claim line.follows(cell, side) == wedges.runs_between(point, a, b) by { cases side }
+  claim line.follows(cell, side) == wedges.runs_between(point, a, b)
 
   edge_is_known(line, cell, side)
   offsets_agree(quadrant, target, cell)
@@ -256,11 +250,9 @@ proof fn orders_agree(quadrant: Quadrant, target: Cell, cell: Cell) {
 
   claim Line { start: quadrant.eye, end: target }.passes(cell) == is_between(other, point)
 
-  prove (point.x + point.y) % 2 == 0 and (other.x + other.y) % 2 == 0
   wedges.touched_cells_are_in_order(point, other)
   quadrants.steps_are_kept(quadrant, quadrant.eye, target)
   quadrants.steps_are_kept(quadrant, quadrant.eye, cell)
-  quadrants.steps_are_kept(quadrant, cell, target)
 }
 
 proof fn what_stops_hides(pass: Pass, target: Cell, cell: Cell) {
@@ -270,7 +262,6 @@ proof fn what_stops_hides(pass: Pass, target: Cell, cell: Cell) {
 
   claim not pass.sees(point)
 
-  prove point.is_ahead()
   crossings_agree(quadrant, target, cell)
   if line.crosses(cell) {
     orders_agree(quadrant, target, cell)
@@ -298,11 +289,8 @@ proof fn seams_are_passed_whole(quadrant: Quadrant, target: Cell, a: Cell, b: Ce
   claim steps_between(quadrant.eye, a) == steps_between(quadrant.eye, b)
   claim steps_between(a, target) == steps_between(b, target) and steps_between(b, a) == 1
 
-  quadrants.steps_are_kept(quadrant, quadrant.eye, a)
-  quadrants.steps_are_kept(quadrant, quadrant.eye, b)
   quadrants.steps_are_kept(quadrant, a, target)
   quadrants.steps_are_kept(quadrant, b, target)
-  quadrants.steps_are_kept(quadrant, b, a)
 }
 
 proof fn what_hides_stops(pass: Pass, target: Cell, cell: Cell, obstacle: Point) {

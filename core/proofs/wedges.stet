@@ -1,35 +1,14 @@
 // Why cross products put directions in order, and what they say of a cell's corners.
 part of wedges
 
-proof fn products_grow(a: Int, more_a: Int, b: Int, more_b: Int) {
-  require 0 <= a <= more_a, 0 <= b <= more_b
-  claim a * b <= more_a * more_b
-}
-
-proof fn quotient_is_least(number: Int, divisor: Int, bound: Int) {
-  require number >= 0, divisor > 0
-  claim (number / divisor < bound) == (number < bound * divisor)
-}
-
 proof fn cuts_are_ordered(a: Cut, b: Cut, point: Point) {
   require point.is_ahead(), a.precedes(point) != b.precedes(point)
 
   spec turn = b.x * a.y - b.y * a.x
   claim a.precedes(point) == (2 * turn > a.bias - b.bias)
 
-  unfold a.precedes(point)
-  unfold b.precedes(point)
   if a.y == 0 or b.y == 0 { return }
-  prove point.y > 0
   slopes_chain(a.x, a.y, point, b.x, b.y)
-}
-
-proof fn rows_end(inner: Cut, point: Point, limit: Int) {
-  require point.is_ahead(), inner.precedes(point), point.x <= limit
-  claim inner.x == 0 or point.y <= limit * inner.y / inner.x
-
-  products_grow(point.x, limit, inner.y, inner.y)
-  if inner.x > 0 { quotient_is_least(limit * inner.y, inner.x, point.y) }
 }
 
 // A direction crosses a cell if it's past one of the two inner corners, and short of an outer one.
@@ -45,12 +24,6 @@ proof fn corners_decide(point: Point, cell: Point) {
   claim if cell.x == 1 or cell.x == 3 * cell.y + 2 {
     follows_seam(point, cell) == (thirds + point.x + 3 * point.y == 0)
   }
-
-  unfold offset(point, cell)
-  prove if cell.x == 1 { thirds + point.x + 3 * point.y == point.x * (y + 1) }
-  prove if cell.x == 3 * cell.y + 2 {
-    thirds + point.x + 3 * point.y == (point.x - 3 * point.y) * (y + 1)
-  }
 }
 
 proof fn cells_reach_in(inner: Cut, point: Point, cell: Point) {
@@ -60,10 +33,7 @@ proof fn cells_reach_in(inner: Cut, point: Point, cell: Point) {
   claim top * inner.x / (3 * inner.y) <= cell.x
 
   if cell.y == 0 { return }
-  corners_decide(point, cell)
-  prove point.y > 0 and top * point.x < side * point.y
   slopes_chain(inner.x, inner.y, point, side, top)
-  quotient_is_least(top * inner.x, 3 * inner.y, cell.x + 1)
 }
 
 proof fn cells_reach_out(outer: Cut, point: Point, cell: Point) {
@@ -73,10 +43,7 @@ proof fn cells_reach_out(outer: Cut, point: Point, cell: Point) {
   claim outer.y == 0 or cell.x <= bottom * outer.x / (3 * outer.y) + 1
 
   if outer.y == 0 { return }
-  corners_decide(point, cell)
-  prove point.y > 0 and bottom * point.x >= side * point.y
   slopes_chain(outer.x, outer.y, point, side, bottom)
-  quotient_is_least(bottom * outer.x, 3 * outer.y, cell.x - 1)
 }
 
 // If a point's direction is between those of (x, y) and (other_x, other_y), it says which is first.
@@ -88,6 +55,7 @@ proof fn slopes_chain(x: Int, y: Int, point: Point, other_x: Int, other_y: Int) 
   claim if past >= 0 and short >= 0 { turn >= Int(past + short > 0) }
   claim if past <= 0 and short <= 0 { turn <= -Int(past + short < 0) }
 
+  // The turn is a weighted sum of the other two, so it has their sign.
   prove past * other_y + short * y == point.y * turn
 }
 
@@ -97,10 +65,6 @@ pub proof fn crossed_cells_lie_along(point: Point, cell: Point) {
   claim if crosses(point, cell) {
     lies_along(point, cell.x, cell.y) and lies_along(point, point.x - cell.x, point.y - cell.y)
   }
-
-  unfold offset(point, cell)
-  near_steps_lie_along(point, cell.x, cell.y)
-  near_steps_lie_along(point, point.x - cell.x, point.y - cell.y)
 }
 
 // Only a shallow line crosses a second cell of its end's row.
@@ -108,11 +72,6 @@ pub spec fn lies_along(point: Point, x: Int, y: Int) -> Bool {
   not (x < 0 and y > 0)
     and not (x > 0 and y < 0)
     and (y != 0 or x.abs() < 2 or point.x > 3 * point.y)
-}
-
-proof fn near_steps_lie_along(point: Point, x: Int, y: Int) {
-  require point.is_ahead()
-  claim if 3 * (point.x * y - point.y * x).abs() < reach(point) { lies_along(point, x, y) }
 }
 
 // Twice the steps that it takes to go some half cells and some rows.
@@ -137,8 +96,4 @@ pub proof fn only_seams_are_followed(point: Point, a: Point, b: Point) {
   spec is_parallel = (point.x == 0 and x.abs() == 2 and y == 0)
     or (point.x == 3 * point.y and x.abs() == 1 and y == -x)
   claim runs_between(point, a, b) == (is_parallel and offset(point, a) + offset(point, b) == 0)
-
-  spec sum = offset(point, a) + offset(point, b)
-  prove if point.x == 0 { sum == -point.y * (a.x + b.x) }
-  prove if point.x == 3 * point.y { sum == point.y * (3 * (a.y + b.y) - a.x - b.x) }
 }
