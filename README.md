@@ -70,7 +70,8 @@ draws a small battle:
 
 ## Taking cover
 An attack with `is_direct: true` needs a clear line to its target, and one with `is_standing: true`
-can be made only from the cell where the unit is now. By default an attack is neither.
+can be made only from the cell where the unit is now. An attack can be both, and by default
+it's neither. Nothing blocks one that isn't direct, and a unit can have attacks of every sort.
 
 A line runs between the centers of two cells. It's stopped by any cell that it crosses on the way,
 if that has blocking terrain or a unit of any side. Along an edge, it's stopped only if both cells

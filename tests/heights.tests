@@ -98,7 +98,7 @@ test "no unit screens a cell or a route from a gun on high ground" {
   expect placement.safest_route(2, Cell(6, 0)).map(route => (route.cost, route.exposure)) == (3, 2)
 }
 
-// A line is clear one way exactly when it's clear the other way. See the question in NOTES.md.
+// A line is clear one way exactly when it's clear the other way.
 test "a shot at high ground passes over heads too" {
   scene = landscape(["....^."], battery)
   expect strikes(scene) == ["-o--o-"] and positions(scene, Cell(4, 0)) == [Cell(0, 0)]
