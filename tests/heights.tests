@@ -1,4 +1,6 @@
 import hexthreat { Attack, Board, Cell, Gait, Placement, Unit }
+import ./fixtures { direct, enemy, friend }
+import ./questions { is_clear, positions, strike_area, strikes, threats, totals }
 import ./scenes { Scene }
 
 // The kinds of terrain are open ground, a rise, a hill and a wall.
@@ -14,33 +16,7 @@ fn landscape(rows: [Str], units: [Unit] = []) -> Scene {
   Scene { terrain, rivers: [], gaits: [gait], units, blocking: [2, 3], high: [1, 2] }
 }
 
-fn gun(cell: Cell, allowance: Size, min_range: Size, max_range: Size) -> Unit {
-  Unit { cell, side: 0, allowance, attacks: [Attack { min_range, max_range, is_direct: true }] }
-}
-
-fn friend(column: Int, row: Int) -> Unit { Unit { cell: Cell(column, row), side: 0, allowance: 0 } }
-
-fn enemy(column: Int, row: Int) -> Unit { Unit { ..friend(column, row), side: 1 } }
-
-// Asks both ways, which have to agree.
-fn is_clear(scene: Scene, start: Cell, end: Cell) -> Bool {
-  board = scene.board()
-  placement = Placement(board, scene.units)
-  expect placement.is_line_clear(start, end) == placement.is_line_clear(end, start)
-  placement.is_line_clear(start, end)
-}
-
-fn strikes(scene: Scene) -> List<Text> {
-  board = scene.board()
-  scene.picture_of(Placement(board, scene.units).strike_area(0))
-}
-
-fn positions(scene: Scene, target: Cell) -> List<Cell> {
-  board = scene.board()
-  Placement(board, scene.units).firing_positions(0, target).cells()
-}
-
-const battery = [gun(Cell(0, 0), 0, 1, 5), friend(1, 0), enemy(3, 0)]
+const battery = [friend(Cell(0, 0), 0, [direct(1, 5)]), friend(Cell(1, 0)), enemy(Cell(3, 0))]
 
 test "a line from high ground passes over friends and enemies" {
   var scene = landscape(["^......"], battery)
@@ -57,8 +33,8 @@ test "it passes over a unit on high ground, but not through a hill" {
 
 test "along an edge, only walls and the board's rim stop a line from high ground" {
   (scene, is_inner_clear, is_rim_clear) = each(
-    (landscape(["^^.", "...", "..."], [friend(0, 1), enemy(1, 1)]), true, true),
-    (landscape(["^^.", "#..", "..."], [enemy(1, 1)]), true, false),
+    (landscape(["^^.", "...", "..."], [friend(Cell(0, 1)), enemy(Cell(1, 1))]), true, true),
+    (landscape(["^^.", "#..", "..."], [enemy(Cell(1, 1))]), true, false),
     (landscape(["^^.", "##.", "..."]), false, false),
   )
   expect is_clear(scene, Cell(1, 0), Cell(1, 2)) == is_inner_clear
@@ -66,7 +42,7 @@ test "along an edge, only walls and the board's rim stop a line from high ground
 }
 
 test "a unit can climb and then fire over heads" {
-  var scene = landscape(["^....."], [gun(Cell(1, 0), 2, 3, 4), friend(2, 0)])
+  var scene = landscape(["^....."], [friend(Cell(1, 0), 2, [direct(3, 4)]), friend(Cell(2, 0))])
   expect positions(scene, Cell(4, 0)) == [Cell(0, 0)]
   edit unit = scene.units[0]
   if each(true, false) { unit.allowance = 1 } else { unit.attacks[0].is_standing = true }
@@ -74,28 +50,19 @@ test "a unit can climb and then fire over heads" {
 }
 
 test "a unit takes no height with it when it comes down" {
-  expect strikes(landscape(["^....."], [gun(Cell(0, 0), 1, 3, 3), friend(2, 0)])) == ["---o--"]
+  expect strikes(landscape(["^....."], [friend(Cell(0, 0), 1, [direct(3, 3)]), friend(Cell(2, 0))]))
+    == ["---o--"]
 }
 
 test "high ground that a line only crosses changes nothing" {
   expect is_clear(landscape([".^.."]), Cell(0, 0), Cell(3, 0))
-  expect not is_clear(landscape([".^.."], [friend(each(1, 2), 0)]), Cell(0, 0), Cell(3, 0))
+  expect not is_clear(landscape([".^.."], [friend(Cell(each(1, 2), 0))]), Cell(0, 0), Cell(3, 0))
 }
 
 test "no unit screens a cell or a route from a gun on high ground" {
-  scene = landscape(
-    ["^......"],
-    [
-      Unit { ..gun(Cell(0, 0), 0, 1, 5), side: 1 },
-      friend(2, 0),
-      Unit { ..friend(3, 0), allowance: 3 },
-    ],
-  )
-  board = scene.board()
-  placement = Placement(board, scene.units)
-  threats = placement.threats_to(0)
-  expect scene.cells().map(cell => threats.at(cell)) == [0, 1, 1, 1, 1, 1, 0]
-  expect placement.safest_route(2, Cell(6, 0)).map(route => (route.cost, route.exposure)) == (3, 2)
+  units = [friend(Cell(3, 0), 3), friend(Cell(2, 0)), enemy(Cell(0, 0), 0, [direct(1, 5)])]
+  scene = landscape(["^......"], units)
+  expect threats(scene) == ["0111110"] and totals(scene, Cell(6, 0)) == (3, 2)
 }
 
 // A line is clear one way exactly when it's clear the other way.
@@ -107,7 +74,7 @@ test "a shot at high ground passes over heads too" {
 
 test "a board may name a high kind twice, or one that no cell has, and by default has none" {
   terrain: List<List<Size>> = [[1, 0, 0, 0]]
-  (gaits, units) = ([Gait { costs: [1, none, 1], river: 0 }], [friend(2, 0)])
+  (gaits, units) = ([Gait { costs: [1, none, 1], river: 0 }], [friend(Cell(2, 0))])
   (named, unnamed) =
     (Board(terrain, [], gaits, high: [1, 2, 1 << 56, 1]), Board(terrain, [], gaits))
   expect Placement(named, units).is_line_clear(Cell(0, 0), Cell(3, 0))
@@ -118,10 +85,11 @@ test "a board may name a high kind twice, or one that no cell has, and by defaul
 // Its three stops' lines are walked together, and only the middle one is raised.
 test "height lifts just its own line, wherever the strips end" {
   (column, step) = (each(10..80), each(-1, 1))
-  var scene =
-    landscape([".".repeat(90)], [gun(Cell(column, 0), 1, 7, 7), friend(column + 3 * step, 0)])
+  var scene = landscape(
+    [".".repeat(90)],
+    [friend(Cell(column, 0), 1, [direct(7, 7)]), friend(Cell(column + 3 * step, 0))],
+  )
   scene.terrain[0][column + each(0, 7) * step] = 1
-  board = scene.board()
-  struck = Placement(board, scene.units).strike_area(0)
+  struck = strike_area(scene)
   expect [6, 7, 8].map(steps => struck.has(Cell(column + steps * step, 0))) == [false, true, false]
 }

@@ -1,15 +1,8 @@
 import hexthreat { Board, Cell, Direction, Gait, Placement, River, Unit }
 import random
 import ./plain { Rules }
+import ./questions { is_clear }
 import ./scenes { Scene, campaign, drawn, generated, highlands, walled }
-
-// Asks both ways, which have to agree.
-fn is_clear(scene: Scene, start: Cell, end: Cell) -> Bool {
-  board = scene.board()
-  placement = Placement(board, scene.units)
-  expect placement.is_line_clear(start, end) == placement.is_line_clear(end, start)
-  placement.is_line_clear(start, end)
-}
 
 fn with_walls(width: Size, height: Size, walls: [Cell]) -> Scene {
   var scene = walled([], 0)

@@ -1,11 +1,7 @@
 import hexthreat { Cell, Gait, Placement, River }
 import ./plain { Rules }
+import ./questions { stops }
 import ./scenes { Scene, campaign, drawn, extreme, generated }
-
-fn stops(scene: Scene) -> List<Text> {
-  board = scene.board()
-  scene.picture_of(Placement(board, scene.units).movement_area(0))
-}
 
 test "a unit spends its whole allowance, and no more" {
   expect stops(drawn(["....@22."], 3)) == ["-ooooo--"]

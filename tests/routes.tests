@@ -1,16 +1,8 @@
 import hexthreat { Attack, Cell, Direction, Placement, River, Route, Unit }
 import random
 import ./plain { Rules }
+import ./questions { route, totals }
 import ./scenes { Scene, campaign, drawn, extreme, generated, highlands }
-
-fn route(scene: Scene, goal: Cell) -> Route? {
-  board = scene.board()
-  Placement(board, scene.units).safest_route(0, goal)
-}
-
-fn totals(scene: Scene, goal: Cell) -> (Int, Int)? {
-  route(scene, goal).map(found => (found.cost, found.exposure))
-}
 
 // Makes every enemy stay where it is, and attack at just one distance.
 fn with_towers(take scene: Scene, range: Size) -> Scene {

@@ -61,6 +61,13 @@ pub fn walled(rows: [Str], allowance: Size) -> Scene {
   Scene { ..drawn(rows, allowance), blocking: [0] }
 }
 
+// The same, and unit 0 has the given attacks.
+pub fn armed(rows: [Str], allowance: Size, attacks: [Attack]) -> Scene {
+  var scene = walled(rows, allowance)
+  scene.units[0].attacks = attacks
+  scene
+}
+
 // Makes a scene whose units are close enough to get in each other's way. The sizes favor the ends
 // of strips, and the allowances go from nothing to more than enough to cross the board.
 pub fn generated(seed: u64) -> Scene {

@@ -1,26 +1,9 @@
 import hexthreat { Attack, Cell, Placement, Unit }
 import random
+import ./fixtures { direct, standing }
 import ./plain { Rules }
-import ./scenes { Scene, campaign, extreme, generated, highlands, long_shots, walled }
-
-fn direct(min_range: Size, max_range: Size) -> Attack {
-  Attack { min_range, max_range, is_direct: true }
-}
-
-fn standing(min_range: Size, max_range: Size) -> Attack {
-  Attack { min_range, max_range, is_standing: true }
-}
-
-fn armed(rows: [Str], allowance: Size, attacks: [Attack]) -> Scene {
-  var scene = walled(rows, allowance)
-  scene.units[0].attacks = attacks
-  scene
-}
-
-fn strikes(scene: Scene) -> List<Text> {
-  board = scene.board()
-  scene.picture_of(Placement(board, scene.units).strike_area(0))
-}
+import ./questions { positions, strike_area, strikes, threats, totals }
+import ./scenes { Scene, armed, campaign, extreme, generated, highlands, long_shots, walled }
 
 test "a direct attack strikes a wall, and nothing behind it" {
   expect strikes(armed(["@.#..."], 0, [direct(1, 5)])) == ["-oo---"]
@@ -40,8 +23,7 @@ test "the terrain that a unit has left still blocks" {
 
 test "a unit that has left its cell doesn't close the edge beside it" {
   scene = armed(["# . #", " # @ #", "# # #"], 1, [direct(2, 2)])
-  board = scene.board()
-  expect Placement(board, scene.units).strike_area(0).has(Cell(1, 2))
+  expect strike_area(scene).has(Cell(1, 2))
 }
 
 test "a standing attack is only made from the unit's own cell" {
@@ -57,19 +39,12 @@ test "only a direct standing attack is blocked" {
 test "a unit screens the cells behind it, until it sets off" {
   var scene = walled(["E..@..."], 2)
   scene.units[1] = Unit { ..scene.units[1], allowance: 0, attacks: [direct(1, 6)] }
-  board = scene.board()
-  placement = Placement(board, scene.units)
-  threats = placement.threats_to(0)
-  expect scene.cells().map(cell => threats.at(cell)) == [0, 1, 1, 1, 0, 0, 0]
-  expect placement.safest_route(0, Cell(5, 0)).map(route => (route.cost, route.exposure)) == (2, 2)
+  expect threats(scene) == ["0111000"] and totals(scene, Cell(5, 0)) == (2, 2)
 }
 
 test "an enemy counts once, whatever sorts of attack it has" {
   attacks = [Attack { min_range: 0, max_range: 2 }, direct(0, 3), direct(1, 2), standing(0, 3)]
-  scene = armed(["@....."], 1, attacks)
-  board = scene.board()
-  threats = Placement(board, scene.units).threats_to(1)
-  expect scene.cells().map(cell => threats.at(cell)) == [1, 1, 1, 1, 1, 0]
+  expect threats(armed(["@....."], 1, attacks), side: 1) == ["111110"]
 }
 
 test "the longest direct range crosses several strips, and stops at the board's edge" {
@@ -77,8 +52,7 @@ test "the longest direct range crosses several strips, and stops at the board's 
   (width, height) = each((130, 3), (1, 130), (70, 70))
   scene.terrain = List.filled(height, List.filled(width, 1))
   scene.units[0].cell = each(Cell(0, 0), Cell(width - 1, height - 1))
-  board = scene.board()
-  expect Placement(board, scene.units).strike_area(0).cells() == scene.cells()
+  expect strike_area(scene).cells() == scene.cells()
 }
 
 test "strikes and threats of every sort agree with the plain version" (seed: u64) {
@@ -120,31 +94,26 @@ fn expect_plain_strikes(scene: Scene) {
     for cell in struck { counts.increment(cell) }
   }
 
-  (threats, cells) = (placement.threats_to(side), scene.cells())
-  expect cells.map(cell => threats.at(cell)) == cells.map(cell => counts.get(cell) else 0)
-}
-
-fn positions(scene: Scene, unit: Size, target: Cell) -> List<Cell> {
-  board = scene.board()
-  Placement(board, scene.units).firing_positions(unit, target).cells()
+  (map, cells) = (placement.threats_to(side), scene.cells())
+  expect cells.map(cell => map.at(cell)) == cells.map(cell => counts.get(cell) else 0)
 }
 
 test "a firing position may be behind the cell that the unit has left" {
-  expect positions(armed([".@...."], 1, [direct(3, 3)]), 0, Cell(3, 0)) == [Cell(0, 0)]
-  expect positions(armed([".@F..."], 1, [direct(3, 3)]), 0, Cell(3, 0)) == []
+  expect positions(armed([".@...."], 1, [direct(3, 3)]), Cell(3, 0)) == [Cell(0, 0)]
+  expect positions(armed([".@F..."], 1, [direct(3, 3)]), Cell(3, 0)) == []
 }
 
 test "each attack gives its own firing positions" {
   scene = armed(["@........"], 2, [Attack {}, standing(5, 6)])
-  expect positions(scene, 0, Cell(1, 0)) == [Cell(0, 0), Cell(2, 0)]
-  expect positions(scene, 0, Cell(5, 0)) == [Cell(0, 0)]
-  expect positions(scene, 0, Cell(7, 0)) == [] and positions(scene, 0, Cell(9, 0)) == []
+  expect positions(scene, Cell(1, 0)) == [Cell(0, 0), Cell(2, 0)]
+  expect positions(scene, Cell(5, 0)) == [Cell(0, 0)]
+  expect positions(scene, Cell(7, 0)) == [] and positions(scene, Cell(9, 0)) == []
 }
 
 test "a target may be empty, occupied or closed, but not off the board" (target: Cell) {
   scene = armed(["@.F#E"], 0, [Attack { min_range: 0, max_range: 1 << 56 }])
-  expect positions(scene, 0, Cell(each(0..5), 0)) == [Cell(0, 0)]
-  expect positions(scene, 0, target).size == Int(scene.cells().has(target))
+  expect positions(scene, Cell(each(0..5), 0)) == [Cell(0, 0)]
+  expect positions(scene, target).size == Int(scene.cells().has(target))
 }
 
 // The enemy is unit 1. Returns its firing positions against unit 0, and the threat count there.
@@ -152,7 +121,10 @@ fn behind_a_wall(allowance: Size) -> (List<Cell>, Int) {
   var scene = walled(["......", "......", "E..#@.", "......", "......"], allowance)
   scene.units[1].attacks = [direct(2, 3), direct(3, 4)]
   board = scene.board()
-  (positions(scene, 1, Cell(4, 2)), Placement(board, scene.units).threats_to(0).at(Cell(4, 2)))
+  (
+    positions(scene, Cell(4, 2), unit: 1),
+    Placement(board, scene.units).threats_to(0).at(Cell(4, 2)),
+  )
 }
 
 test "an enemy has to go around a wall for a shot, and counts once however many it has" {

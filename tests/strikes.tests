@@ -1,40 +1,33 @@
 import hexthreat { Attack, Cell, Cost, Placement, River, Unit }
 import /core/scout { Method }
 import /core/units { Occupancy }
+import ./fixtures { ordinary }
 import ./plain { Rules }
-import ./scenes { Scene, campaign, drawn, generated }
-
-fn strikes(rows: [Str], allowance: Size, attacks: [Attack]) -> List<Text> {
-  var scene = drawn(rows, allowance)
-  scene.units[0].attacks = attacks
-  board = scene.board()
-  scene.picture_of(Placement(board, scene.units).strike_area(0))
-}
-
-fn range(min_range: Size, max_range: Size) -> Attack { Attack { min_range, max_range } }
+import ./questions { strike_area, strikes }
+import ./scenes { Scene, armed, campaign, drawn, generated }
 
 test "a unit that stays put strikes a ring, over any terrain" {
   rows = [". . . . .", " . # # . .", ". # @ E .", " . # # . .", ". . . . ."]
-  expect strikes(rows, 0, [range(2, 2)]) == ["-ooo-", "o--o-", "o---o", "o--o-", "-ooo-"]
+  expect strikes(armed(rows, 0, [ordinary(2, 2)])) == ["-ooo-", "o--o-", "o---o", "o--o-", "-ooo-"]
 }
 
 test "what's too near one stop may be in range of another" {
-  expect strikes(["...#@.#..."], 1, [range(3, 3)]) == ["-oo----oo-"]
-  expect strikes(["#@..#.."], 2, [range(2, 2)]) == ["oo-ooo-"]
+  expect strikes(armed(["...#@.#..."], 1, [ordinary(3, 3)])) == ["-oo----oo-"]
+  expect strikes(armed(["#@..#.."], 2, [ordinary(2, 2)])) == ["oo-ooo-"]
 }
 
 test "a unit doesn't strike from a friend's cell" {
-  expect strikes(["@F..."], 1, [range(2, 2)]) == ["--o--"]
+  expect strikes(armed(["@F..."], 1, [ordinary(2, 2)])) == ["--o--"]
 }
 
 test "attacks may leave gaps between them" {
-  expect strikes(["@......"], 0, [range(4, 5), range(1, 1)]) == ["-o--oo-"]
-  expect strikes(["@.."], 0, [range(0, 0)]) == ["o--"]
-  expect strikes(["@.."], 2, []) == ["---"]
+  expect strikes(armed(["@......"], 0, [ordinary(4, 5), ordinary(1, 1)])) == ["-o--oo-"]
+  expect strikes(armed(["@.."], 0, [ordinary(0, 0)])) == ["o--"]
+  expect strikes(armed(["@.."], 2, [])) == ["---"]
 }
 
 test "the longest range takes no longer than crossing the board" {
-  expect strikes(["@", ".", ".", "."], 0, [range(2, 1 << 56)]) == ["-", "-", "o", "o"]
+  expect strikes(armed(["@", ".", ".", "."], 0, [ordinary(2, 1 << 56)])) == ["-", "-", "o", "o"]
 }
 
 test "strike areas agree with the plain version" (seed: u64) {
@@ -89,9 +82,8 @@ test "a unit in the open strikes a hexagon, at each size where the search change
   center = Cell(each(16, 17, 31, 32, 46), each(20, 21))
   var scene = drawn(["@"], allowance)
   scene.terrain = List.filled(42, List.filled(66, 1))
-  scene.units[0] = Unit { ..scene.units[0], cell: center, attacks: [range(0, reach)] }
-  board = scene.board()
-  expect Placement(board, scene.units).strike_area(0).cells()
+  scene.units[0] = Unit { ..scene.units[0], cell: center, attacks: [ordinary(0, reach)] }
+  expect strike_area(scene).cells()
     == scene.cells().filter(cell => cell.distance(center) <= allowance + reach)
 }
 
@@ -100,9 +92,8 @@ test "a unit in the open strikes a hexagon, at each size where it outgrows a fie
   center = Cell(each(31, 32, 40), each(34, 35))
   var scene = drawn(["@"], allowance)
   scene.terrain = List.filled(70, List.filled(76, 1))
-  scene.units[0] = Unit { ..scene.units[0], cell: center, attacks: [range(0, reach)] }
-  board = scene.board()
-  expect Placement(board, scene.units).strike_area(0).cells()
+  scene.units[0] = Unit { ..scene.units[0], cell: center, attacks: [ordinary(0, reach)] }
+  expect strike_area(scene).cells()
     == scene.cells().filter(cell => cell.distance(center) <= allowance + reach)
 }
 
@@ -110,9 +101,8 @@ test "a range that's too long for a field's searches reaches the far corner of o
   var scene = drawn(["@"], 0)
   scene.terrain = List.filled(64, List.filled(64, 1))
   longest = each(62, 63, 64, 1000)
-  scene.units[0].attacks = [range(1, longest)]
-  board = scene.board()
-  expect Placement(board, scene.units).strike_area(0).cells()
+  scene.units[0].attacks = [ordinary(1, longest)]
+  expect strike_area(scene).cells()
     == scene.cells()[1..].filter(cell => cell.distance(Cell(0, 0)) <= longest)
 }
 
@@ -123,7 +113,7 @@ test "a road may or may not take a unit out of its frame" {
   for column in 0..66 { scene.terrain[20][column] = 1 }
   for row in 0..44 { scene.terrain[row][60] = 1 }
   cell = each(Cell(30, 22), Cell(31, 23), Cell(58, 30), Cell(30, 35))
-  scene.units[0] = Unit { ..scene.units[0], cell, attacks: [range(1, each(1, 2))] }
+  scene.units[0] = Unit { ..scene.units[0], cell, attacks: [ordinary(1, each(1, 2))] }
   board = scene.board()
   placement = Placement(board, scene.units)
   rules = Rules(scene)
@@ -137,16 +127,13 @@ test "a unit on a road gets to the very last column of its frame, and past it" {
   (allowance, reach) = (each(13..=17), each(0, 1, 2))
   var scene = drawn(["@"], allowance)
   scene.terrain = [List.filled(66, 1), List.filled(66, 3), List.filled(66, 3)]
-  scene.units[0] = Unit { ..scene.units[0], cell: Cell(33, 0), attacks: [range(0, reach)] }
-  board = scene.board()
-  expect Placement(board, scene.units).strike_area(0).cells()
-    == Rules(scene).strikes(scene.units[0])
+  scene.units[0] = Unit { ..scene.units[0], cell: Cell(33, 0), attacks: [ordinary(0, reach)] }
+  expect strike_area(scene).cells() == Rules(scene).strikes(scene.units[0])
 }
 
 test "a long range reaches the far corner of a board that fits one frame" {
   var scene = drawn(["@"], 0)
   scene.terrain = List.filled(each(16, 32), List.filled(32, 1))
-  scene.units[0].attacks = [range(1, 1000)]
-  board = scene.board()
-  expect Placement(board, scene.units).strike_area(0).cells() == scene.cells()[1..]
+  scene.units[0].attacks = [ordinary(1, 1000)]
+  expect strike_area(scene).cells() == scene.cells()[1..]
 }

@@ -2,14 +2,8 @@ import hexthreat { Attack, Cell, Placement, Unit }
 import /core/scout
 import /core/units { Occupancy }
 import ./plain { Rules }
+import ./questions { threats }
 import ./scenes { Scene, campaign, drawn, extreme, generated }
-
-// Draws the threats to side 0.
-fn threats(scene: Scene) -> List<Text> {
-  board = scene.board()
-  map = Placement(board, scene.units).threats_to(0)
-  scene.picture(cell => "{map.at(cell)}")
-}
 
 test "every other side's units are counted, and friends aren't" {
   expect threats(drawn(["F....E...T..."], 1)) == ["0001111211110"]
