@@ -26,8 +26,8 @@ test "the benchmark's threats and routes agree with the plain version" {
 
   // This is one of the cavalry.
   mover = 7
-  others = Scene { ..scene, units: scene.units[..mover] + scene.units[mover + 1..] }
-  best = Rules(scene).safest(scene.units[mover], Rules(others).threats_to(0))
+  (rules, unit) = (Rules(scene), scene.units[mover])
+  best = rules.safest(unit, rules.threats_without(unit))
   expect placement.movement_area(mover).count() == best.size
   for goal, totals in best {
     expect placement.safest_route(mover, goal).map(route => (route.exposure, route.cost)) == totals

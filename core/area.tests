@@ -25,7 +25,7 @@ test "an area has the cells that were added, if they're on the board" (
   expect canvas.drain().is_empty() and canvas.words.all(word => word == 0)
 }
 
-test "a step moves each cell to its neighbor" (bits: u32, direction: Direction) {
+test "a step moves each cell of a piece to its neighbor" (bits: u32, direction: Direction) {
   layout = Layout(66, 4)
   for row in 0..4 {
     for strip in 0..3 {

@@ -55,7 +55,10 @@ test "a tall frame shows a short one's cells in their places" (
   expect cells_of(tall, tall.heighten(short, window)) == cells_of(short, window)
 }
 
-test "a step moves each cell to its neighbor" (window: [u32; 16], direction: Direction) {
+test "a step moves each cell of a window to its neighbor" (
+  window: [u32; 16],
+  direction: Direction,
+) {
   layout = Layout(32, 16)
   frame = Frame.around<16>(layout, Cell(0, 0))
   expected = cells_of(frame, window).map(cell => cell.neighbor(direction))

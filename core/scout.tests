@@ -1,6 +1,6 @@
+import /tests/fixtures { friend, ordinary }
 import /tests/plain { Rules }
-import /tests/scenes { Scene, campaign, drawn, generated }
-import ./units { Attack }
+import /tests/scenes { Scene, campaign, generated, open_board }
 
 // Runs one search, whichever the thresholds would have picked. It returns false if that search
 // isn't meant for the task, or gives up.
@@ -72,13 +72,10 @@ test "each search answers many of the generated questions" {
 }
 
 // Returns the search that's picked for a unit in the middle of an open square.
-fn method_in_the_open(width: Size, allowance: Size, reach: Size) -> Method {
-  var scene = drawn(["@"], allowance)
-  scene.terrain = List.filled(width, List.filled(width, 1))
-  scene.units[0].cell = Cell(width / 2, width / 2)
-  scene.units[0].attacks = [Attack { min_range: 0, max_range: reach }]
-  board = scene.board()
-  method(board, Occupancy(board, scene.units), scene.units[0], :strikes)
+fn method_in_the_open(width: Size, allowance: Size, range: Size) -> Method {
+  unit = friend(Cell(width / 2, width / 2), allowance, [ordinary(0, range)])
+  board = open_board(width, width).board()
+  method(board, Occupancy(board, [unit]), unit, :strikes)
 }
 
 // These are the limits that README.md gives, and that tests/strikes.tests tries each side of.

@@ -25,7 +25,7 @@ test "a line from high ground passes over friends and enemies" {
   expect strikes(scene) == ["-o-----"] and not is_clear(scene, Cell(0, 0), Cell(6, 0))
 }
 
-test "it passes over a unit on high ground, but not through a hill" {
+test "a line from high ground passes over a unit on high ground, but not through a hill" {
   expect strikes(landscape(["^..^.."], battery)) == ["-ooooo"]
   expect strikes(landscape(["^..A.."], battery[..each(2, 3)])) == ["-ooo--"]
   expect strikes(landscape(["A..^.."], battery)) == ["-ooooo"]
@@ -66,7 +66,7 @@ test "no unit screens a cell or a route from a gun on high ground" {
 }
 
 // A line is clear one way exactly when it's clear the other way.
-test "a shot at high ground passes over heads too" {
+test "a shot at high ground passes over heads, as one from it does" {
   scene = landscape(["....^."], battery)
   expect strikes(scene) == ["-o--o-"] and positions(scene, Cell(4, 0)) == [Cell(0, 0)]
   expect strikes(landscape(["..#.^."], battery)) == ["-o----"]

@@ -2,27 +2,20 @@ import hexthreat { Board, Cell, Direction, Gait, Placement, River, Unit }
 import random
 import ./plain { Rules }
 import ./questions { is_clear }
-import ./scenes { Scene, campaign, drawn, generated, highlands, walled }
-
-fn with_walls(width: Size, height: Size, walls: [Cell]) -> Scene {
-  var scene = walled([], 0)
-  scene.terrain = List.filled(height, List.filled(width, 1))
-  for wall in walls { scene.terrain[wall.row][wall.column] = 0 }
-  scene
-}
+import ./scenes { Scene, campaign, drawn, generated, highlands, open_board, walled }
 
 test "a line along an edge is stopped only if both sides block" {
   (start, end, west, east) = (Cell(1, 0), Cell(1, 2), Cell(0, 1), Cell(1, 1))
   (one, other) = each((west, east), (east, west))
-  var scene = with_walls(5, 5, [one])
+  var scene = open_board(5, 5).with_walls([one])
   expect is_clear(scene, start, end)
-  expect not is_clear(with_walls(5, 5, [one, other]), start, end)
+  expect not is_clear(open_board(5, 5).with_walls([one, other]), start, end)
   scene.units.push(Unit { cell: other, side: 0, allowance: 0 })
   expect not is_clear(scene, start, end)
 }
 
 test "each edge is judged by itself, and a cell off the board blocks" {
-  scene = with_walls(5, 5, [Cell(0, 1), Cell(1, 3)])
+  scene = open_board(5, 5).with_walls([Cell(0, 1), Cell(1, 3)])
   expect is_clear(scene, Cell(1, 0), Cell(1, 4))
   expect not is_clear(scene, Cell(0, 0), Cell(0, 2))
   expect is_clear(scene, Cell(0, 2), Cell(0, 4))
@@ -30,12 +23,16 @@ test "each edge is judged by itself, and a cell off the board blocks" {
 
 test "no shot slips around the east end of a wall, wherever the strips end" {
   last = each(0, 4, 30, 31, 32, 63, 64)
-  expect is_clear(with_walls(last + 1, 4, []), Cell(last, 1), Cell(last, 3))
-  expect not is_clear(with_walls(last + 1, 4, [Cell(last, 2)]), Cell(last, 1), Cell(last, 3))
+  expect is_clear(open_board(last + 1, 4), Cell(last, 1), Cell(last, 3))
+  expect not is_clear(
+    open_board(last + 1, 4).with_walls([Cell(last, 2)]),
+    Cell(last, 1),
+    Cell(last, 3),
+  )
 }
 
 test "terrain that's closed and blocks is like the board's rim, and a lake isn't" {
-  expect not is_clear(with_walls(2, 3, [Cell(0, 1)]), Cell(0, 0), Cell(0, 2))
+  expect not is_clear(open_board(2, 3).with_walls([Cell(0, 1)]), Cell(0, 0), Cell(0, 2))
 
   // Terrain 1 is a wall, and 2 is left out of the map.
   var scene = Scene {
@@ -75,12 +72,16 @@ test "a shaped map has the same moves and strikes as a board with that rim" (see
 test "a line is stopped by each cell that it crosses, but not by a corner" {
   (start, end) = (Cell(0, 0), Cell(4, 1))
   wall = each(Cell(1, 0), Cell(2, 0), Cell(2, 1), Cell(3, 1))
-  expect not is_clear(with_walls(5, 2, [wall]), start, end)
-  expect is_clear(with_walls(5, 2, [Cell(0, 1), Cell(1, 1), Cell(3, 0), Cell(4, 0)]), start, end)
+  expect not is_clear(open_board(5, 2).with_walls([wall]), start, end)
+  expect is_clear(
+    open_board(5, 2).with_walls([Cell(0, 1), Cell(1, 1), Cell(3, 0), Cell(4, 0)]),
+    start,
+    end,
+  )
 }
 
 test "no line that leaves the board is clear" (cell: Cell) {
-  scene = with_walls(5, 2, [])
+  scene = open_board(5, 2)
   expect not is_clear(scene, Cell(0, 0), Cell(5, 0))
   expect is_clear(scene, Cell(0, 0), cell) == scene.cells().has(cell)
   expect is_clear(scene, cell, cell) == scene.cells().has(cell)
@@ -113,8 +114,8 @@ test "only the kinds that a board names block, whatever they cost" {
 test "one wall casts the plain version's shadow, in every direction" {
   set_time_limit(120s)
   center = Cell(7, each(6, 7))
-  for wall in with_walls(15, 14, []).cells() {
-    scene = with_walls(15, 14, [wall])
+  for wall in open_board(15, 14).cells() {
+    scene = open_board(15, 14).with_walls([wall])
     (board, rules) = (scene.board(), Rules(scene))
     placement = Placement(board, [])
     for cell in scene.cells() {
@@ -131,7 +132,7 @@ test "lines agree with the plain version, both ways" (seed: u64) {
   )
 }
 
-test "they agree where some ground is high" (seed: u64) {
+test "lines agree with the plain version where some ground is high" (seed: u64) {
   set_time_limit(120s)
   expect_plain_lines(highlands(seed), seed)
 }

@@ -177,6 +177,12 @@ pub fn Rules.threats_to(self, side: Size) -> Map<Cell, Int> {
   counts
 }
 
+// Returns the threats that a unit's routes are exposed to, which are counted with it off the board.
+pub fn Rules.threats_without(self, mover: Unit) -> Map<Cell, Int> {
+  others = @scene.units.filter(unit => unit.cell != mover.cell)
+  Rules(Scene { ..@scene, units: others }).threats_to(mover.side)
+}
+
 // Returns the least exposure, and then the least cost, with which a unit can stop on each cell. It
 // keeps the least exposure for every cell and every exact number of points spent.
 pub fn Rules.safest(self, unit: Unit, threats: Map<Cell, Int>) -> Map<Cell, (Int, Int)> {

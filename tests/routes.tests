@@ -1,8 +1,9 @@
 import hexthreat { Attack, Cell, Direction, Placement, River, Route, Unit }
 import random
+import ./fixtures { enemy, friend, ordinary }
 import ./plain { Rules }
 import ./questions { route, totals }
-import ./scenes { Scene, campaign, drawn, extreme, generated, highlands }
+import ./scenes { Scene, campaign, drawn, extreme, generated, highlands, open_board }
 
 // Makes every enemy stay where it is, and attack at just one distance.
 fn with_towers(take scene: Scene, range: Size) -> Scene {
@@ -103,7 +104,7 @@ fn expect_plain_routes(scene: Scene, seed: u64) {
   board = scene.board()
   placement = Placement(board, scene.units)
   rules = Rules(scene)
-  threats = Rules(Scene { ..scene, units: scene.units[1..] }).threats_to(unit.side)
+  threats = rules.threats_without(unit)
   best = rules.safest(unit, threats)
 
   var rng = random.new(seed)
@@ -122,7 +123,7 @@ test "routes are found, and are legal, when the numbers are extreme" (seed: u64)
   scene = extreme(seed)
   (unit, board, rules) = (scene.units[0], scene.board(), Rules(scene))
   placement = Placement(board, scene.units)
-  threats = Rules(Scene { ..scene, units: scene.units[1..] }).threats_to(unit.side)
+  threats = rules.threats_without(unit)
   stops = rules.stops(unit)
 
   var rng = random.new(seed)
@@ -154,7 +155,7 @@ test "a unit spends its spare points on the detours that help most" (seed: u64) 
     tower.attacks = [Attack { min_range: range, max_range: range }]
   }
 
-  threats = Rules(Scene { ..scene, units: scene.units[1..] }).threats_to(0)
+  threats = Rules(scene).threats_without(scene.units[0])
   for allowance in 28..=48 by 4 {
     scene.units[0].allowance = allowance
     best = Rules(scene).safest(scene.units[0], threats)
@@ -167,38 +168,24 @@ test "a unit spends its spare points on the detours that help most" (seed: u64) 
 
 // Each step costs 2, so the enemy needs a spare point for the fifth, which brings it in range.
 test "an enemy that can only just strike a route is counted" {
-  (direction, reach, spare) = (each(Direction.all), each(1, 3), each(0, 1))
-  var scene = drawn(["@"], 2)
-  scene.terrain = List.filled(31, List.filled(31, 2))
+  (direction, range, spare) = (each(Direction.all), each(1, 3), each(0, 1))
   goal = Cell(15, 15).neighbor(direction)
   var far = goal
-  for _ in 0..5 + reach { far = far.neighbor(direction) }
-  scene.units = [
-    Unit { cell: Cell(15, 15), side: 0, allowance: 2 },
-    Unit { cell: far, side: 1, allowance: 9 + spare, attacks: [Attack { max_range: reach }] },
-  ]
+  for _ in 0..5 + range { far = far.neighbor(direction) }
+  units = [friend(Cell(15, 15), 2), enemy(far, 9 + spare, [ordinary(1, range)])]
+  expect totals(open_board(31, 31, units, cost: 2), goal) == (2, spare)
+}
 
-  expect totals(scene, goal) == (2, spare)
+fn turned(along: Int, aside: Int, is_across: Bool) -> Cell {
+  if is_across { Cell(aside, along) } else { Cell(along, aside) }
 }
 
 // The wall's one gap is as far aside as the unit can afford to go.
 test "a route may spend all its points on a detour, to any side" {
   (is_across, gap, shift) = (each(false, true), each(3, 21), each(0, 1))
-  var scene = drawn(["@"], 99)
-  scene.terrain = List.filled_by(26, row => {
-    List.filled_by(26, column => {
-      (along, aside) = if is_across { (row, column) } else { (column, row) }
-      Size(if along == 12 + shift and aside != gap { 0 } else { 1 })
-    })
-  })
-
-  (start, goal) = if is_across {
-    (Cell(12, 11 + shift), Cell(12, 13 + shift))
-  } else {
-    (Cell(11 + shift, 12), Cell(13 + shift, 12))
-  }
-
-  scene.units[0].cell = start
+  (start, goal) = (turned(11 + shift, 12, is_across), turned(13 + shift, 12, is_across))
+  wall = List.filled_by(26, aside => turned(12 + shift, aside, is_across))
+  var scene = open_board(26, 26, [friend(start, 99)]).with_walls(wall[..gap] + wall[gap + 1..])
   (_, cost) = Rules(scene).safest(scene.units[0], Map()).get(goal) else panic("there's a gap")
   scene.units[0].allowance = cost
   expect totals(scene, goal) == (cost, 0)

@@ -35,12 +35,30 @@ pub fn Scene.picture_of(self, area: Area) -> List<Text> {
   @picture(cell => if area.has(cell) { "o" } else { "-" })
 }
 
+// Terrain 0 can't be entered, and each other kind up to 9 costs its number. Crossing a river costs
+// 2 more.
+pub fn mapped(terrain: [List<Size>], units: [Unit]) -> Scene {
+  gait = Gait { costs: [none, 1, 2, 3, 4, 5, 6, 7, 8, 9], river: 2 }
+  Scene { terrain, rivers: [], gaits: [gait], units }
+}
+
+// Every cell costs the same.
+pub fn open_board(width: Size, height: Size, units: [Unit] = [], cost: Size = 1) -> Scene {
+  mapped(List.filled(height, List.filled(width, cost)), units)
+}
+
+// A wall can't be entered, and blocks fire.
+pub fn Scene.with_walls(take self, walls: [Cell]) -> Scene {
+  for wall in walls { @terrain[wall.row][wall.column] = 0 }
+  @blocking = [0]
+  self
+}
+
 // Reads a drawing in which a period costs 1, a digit costs that much, and # can't be entered. The
 // other cells cost 1 and hold a unit with the given allowance: @ is unit 0, F is a friend of it, E
-// is an enemy, and T is of a third side. All attack their neighbors. Crossing a river costs 2 more.
+// is an enemy, and T is of a third side. All attack their neighbors.
 pub fn drawn(rows: [Str], allowance: Size) -> Scene {
-  var costs: List<Cost?> = [none], terrain = List<List<Size>>(), units = List<Unit>()
-  for cost in 1..=9 { costs.push(cost) }
+  var terrain = List<List<Size>>(), units = List<Unit>()
   for row, line in rows {
     var kinds = List<Size>()
     for column, symbol in line.replace(" ", "").bytes {
@@ -53,7 +71,7 @@ pub fn drawn(rows: [Str], allowance: Size) -> Scene {
     terrain.push(kinds)
   }
 
-  Scene { terrain, rivers: [], gaits: [Gait { costs, river: 2 }], units }
+  mapped(terrain, units)
 }
 
 // The same, but each # is a wall, which blocks fire.

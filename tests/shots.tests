@@ -1,9 +1,11 @@
 import hexthreat { Attack, Cell, Placement, Unit }
 import random
-import ./fixtures { direct, standing }
+import ./fixtures { direct, friend, standing, unlimited }
 import ./plain { Rules }
 import ./questions { positions, strike_area, strikes, threats, totals }
-import ./scenes { Scene, armed, campaign, extreme, generated, highlands, long_shots, walled }
+import ./scenes {
+  Scene, armed, campaign, extreme, generated, highlands, long_shots, open_board, walled,
+}
 
 test "a direct attack strikes a wall, and nothing behind it" {
   expect strikes(armed(["@.#..."], 0, [direct(1, 5)])) == ["-oo---"]
@@ -48,10 +50,9 @@ test "an enemy counts once, whatever sorts of attack it has" {
 }
 
 test "the longest direct range crosses several strips, and stops at the board's edge" {
-  var scene = armed(["@"], each(0, 3), [direct(0, 1 << 56)])
   (width, height) = each((130, 3), (1, 130), (70, 70))
-  scene.terrain = List.filled(height, List.filled(width, 1))
-  scene.units[0].cell = each(Cell(0, 0), Cell(width - 1, height - 1))
+  corner = each(Cell(0, 0), Cell(width - 1, height - 1))
+  scene = open_board(width, height, [friend(corner, each(0, 3), [direct(0, unlimited)])])
   expect strike_area(scene).cells() == scene.cells()
 }
 
@@ -60,23 +61,23 @@ test "strikes and threats of every sort agree with the plain version" (seed: u64
   expect_plain_strikes(generated(seed).with_fire(seed))
 }
 
-test "they agree across a large board" (seed: u64) {
+test "direct and standing attacks agree with the plain version across a large board" (seed: u64) {
   set_time_limit(120s)
   expect_plain_strikes(campaign(seed).with_fire(seed))
 }
 
-test "they agree when the numbers are extreme" (seed: u64) {
+test "direct and standing attacks agree with the plain version with extreme numbers" (seed: u64) {
   set_time_limit(120s)
   expect_plain_strikes(extreme(seed).with_fire(seed))
 }
 
-test "they agree where some ground is high" (seed: u64) {
+test "direct and standing attacks agree with the plain version among hills" (seed: u64) {
   set_time_limit(120s)
   expect_plain_strikes(highlands(seed))
 }
 
 // The plain version tries every stop for each hidden cell, so this keeps the moves short.
-test "they agree at long range" (seed: u64) {
+test "direct and standing attacks agree with the plain version at long range" (seed: u64) {
   set_time_limit(120s)
   var scene = long_shots(seed)
   for edit unit in scene.units { unit.allowance %= 4 }
@@ -140,7 +141,7 @@ test "firing positions agree with the plain version" (seed: u64) {
   expect_plain_positions(scene, seed)
 }
 
-test "firing positions agree where some ground is high" (seed: u64) {
+test "firing positions agree with the plain version where some ground is high" (seed: u64) {
   set_time_limit(120s)
   expect_plain_positions(highlands(seed), seed)
 }
@@ -164,7 +165,10 @@ test "a unit has a firing position against just the cells of its strike area" (s
   expect_positions_against_strikes(generated(seed).with_fire(seed))
 }
 
-test "it does at long range, where only its firing positions walk lines" (seed: u64) {
+// Its strike area is found by casting shadows, and its firing positions by walking lines.
+test "a unit has a firing position against just the cells that it strikes at long range" (
+  seed: u64,
+) {
   set_time_limit(120s)
   expect_positions_against_strikes(long_shots(seed))
 }

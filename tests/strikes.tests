@@ -1,10 +1,10 @@
 import hexthreat { Attack, Cell, Cost, Placement, River, Unit }
 import /core/scout { Method }
 import /core/units { Occupancy }
-import ./fixtures { ordinary }
+import ./fixtures { friend, ordinary }
 import ./plain { Rules }
 import ./questions { strike_area, strikes }
-import ./scenes { Scene, armed, campaign, drawn, generated }
+import ./scenes { Scene, armed, campaign, generated, open_board }
 
 test "a unit that stays put strikes a ring, over any terrain" {
   rows = [". . . . .", " . # # . .", ". # @ E .", " . # # . .", ". . . . ."]
@@ -40,13 +40,11 @@ test "strike areas agree with the plain version" (seed: u64) {
   }
 }
 
-test "the answers are the same when every cost and allowance is a thousand times as large" (
-  seed: u64,
-) {
+test "areas are the same when every cost and allowance is a thousand times as large" (seed: u64) {
   expect_same_when_scaled(generated(seed), each(0, 1))
 }
 
-test "the sparse search agrees with the others across a large board" (seed: u64) {
+test "the sparse search agrees with frames and fields across a large board" (seed: u64) {
   // A cell that's a point dearer than the road makes sure that no gait pays the same for every
   // step.
   var scene = campaign(seed)
@@ -77,63 +75,53 @@ fn expect_same_when_scaled(scene: Scene, added: Int) {
 
 // A wrong frame would only show when a unit gets to its rim, which takes open ground.
 test "a unit in the open strikes a hexagon, at each size where the search changes" {
-  (allowance, reach) =
+  (allowance, range) =
     each((6, 1), (7, 1), (2, 5), (14, 1), (15, 1), (0, 15), (0, 16), (15, 0), (16, 0))
   center = Cell(each(16, 17, 31, 32, 46), each(20, 21))
-  var scene = drawn(["@"], allowance)
-  scene.terrain = List.filled(42, List.filled(66, 1))
-  scene.units[0] = Unit { ..scene.units[0], cell: center, attacks: [ordinary(0, reach)] }
+  scene = open_board(66, 42, [friend(center, allowance, [ordinary(0, range)])])
   expect strike_area(scene).cells()
-    == scene.cells().filter(cell => cell.distance(center) <= allowance + reach)
+    == scene.cells().filter(cell => cell.distance(center) <= allowance + range)
 }
 
 test "a unit in the open strikes a hexagon, at each size where it outgrows a field" {
-  (allowance, reach) = each((27, 0), (28, 0), (30, 1), (31, 1), (32, 0), (3, 28), (3, 29))
+  (allowance, range) = each((27, 0), (28, 0), (30, 1), (31, 1), (32, 0), (3, 28), (3, 29))
   center = Cell(each(31, 32, 40), each(34, 35))
-  var scene = drawn(["@"], allowance)
-  scene.terrain = List.filled(70, List.filled(76, 1))
-  scene.units[0] = Unit { ..scene.units[0], cell: center, attacks: [ordinary(0, reach)] }
+  scene = open_board(76, 70, [friend(center, allowance, [ordinary(0, range)])])
   expect strike_area(scene).cells()
-    == scene.cells().filter(cell => cell.distance(center) <= allowance + reach)
+    == scene.cells().filter(cell => cell.distance(center) <= allowance + range)
 }
 
 test "a range that's too long for a field's searches reaches the far corner of one" {
-  var scene = drawn(["@"], 0)
-  scene.terrain = List.filled(64, List.filled(64, 1))
   longest = each(62, 63, 64, 1000)
-  scene.units[0].attacks = [ordinary(1, longest)]
+  scene = open_board(64, 64, [friend(Cell(0, 0), 0, [ordinary(1, longest)])])
   expect strike_area(scene).cells()
     == scene.cells()[1..].filter(cell => cell.distance(Cell(0, 0)) <= longest)
 }
 
 // The road makes every unit look fast, and only those that are near it get far.
 test "a road may or may not take a unit out of its frame" {
-  var scene = drawn(["@"], each(17, 18, 19, 20))
-  scene.terrain = List.filled(44, List.filled(66, 3))
+  cell = each(Cell(30, 22), Cell(31, 23), Cell(58, 30), Cell(30, 35))
+  unit = friend(cell, each(17, 18, 19, 20), [ordinary(1, each(1, 2))])
+  var scene = open_board(66, 44, [unit], cost: 3)
   for column in 0..66 { scene.terrain[20][column] = 1 }
   for row in 0..44 { scene.terrain[row][60] = 1 }
-  cell = each(Cell(30, 22), Cell(31, 23), Cell(58, 30), Cell(30, 35))
-  scene.units[0] = Unit { ..scene.units[0], cell, attacks: [ordinary(1, each(1, 2))] }
   board = scene.board()
   placement = Placement(board, scene.units)
   rules = Rules(scene)
-  struck = rules.strikes(scene.units[0])
-  expect placement.movement_area(0).cells() == rules.stops(scene.units[0])
+  struck = rules.strikes(unit)
+  expect placement.movement_area(0).cells() == rules.stops(unit)
   expect placement.strike_area(0).cells() == struck
   expect placement.threats_to(1).at_least(1).cells() == struck
 }
 
 test "a unit on a road gets to the very last column of its frame, and past it" {
-  (allowance, reach) = (each(13..=17), each(0, 1, 2))
-  var scene = drawn(["@"], allowance)
-  scene.terrain = [List.filled(66, 1), List.filled(66, 3), List.filled(66, 3)]
-  scene.units[0] = Unit { ..scene.units[0], cell: Cell(33, 0), attacks: [ordinary(0, reach)] }
-  expect strike_area(scene).cells() == Rules(scene).strikes(scene.units[0])
+  unit = friend(Cell(33, 0), each(13..=17), [ordinary(0, each(0, 1, 2))])
+  var scene = open_board(66, 3, [unit], cost: 3)
+  scene.terrain[0] = List.filled(66, 1)
+  expect strike_area(scene).cells() == Rules(scene).strikes(unit)
 }
 
 test "a long range reaches the far corner of a board that fits one frame" {
-  var scene = drawn(["@"], 0)
-  scene.terrain = List.filled(each(16, 32), List.filled(32, 1))
-  scene.units[0].attacks = [ordinary(1, 1000)]
+  scene = open_board(32, each(16, 32), [friend(Cell(0, 0), 0, [ordinary(1, 1000)])])
   expect strike_area(scene).cells() == scene.cells()[1..]
 }
