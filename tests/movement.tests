@@ -1,7 +1,7 @@
 import hexthreat { Cell, Gait, Placement, River }
 import ./plain { Rules }
-import ./questions { stops }
-import ./scenes { Scene, campaign, drawn, extreme, generated }
+import ./questions { route, stops, threats }
+import ./scenes { Scene, campaign, drawn, extreme, generated, walled }
 
 test "a unit spends its whole allowance, and no more" {
   expect stops(drawn(["....@22."], 3)) == ["-ooooo--"]
@@ -28,6 +28,13 @@ test "a unit can leave the zone that it starts in, but not through an enemy" {
 
 test "a friend in a zone closes the way" {
   expect stops(drawn(["@ . F . .", " # # T # #"], 9)) == ["oo---", "-----"]
+}
+
+test "an enemy with no attacks threatens nothing, but still has a zone" {
+  var scene = walled(["@ . . . .", " # # E # #"], 9)
+  scene.units[1].attacks = []
+  expect threats(scene) == ["00000", "00000"]
+  expect stops(scene) == ["ooo--", "-----"] and route(scene, Cell(3, 0)) is none
 }
 
 test "a river costs extra, or can't be crossed" {

@@ -42,6 +42,14 @@ test "of equally safe routes, the cheapest is chosen" {
   expect totals(scene, Cell(2, 0)) == (5, 0)
 }
 
+test "a route says what it has spent at each cell, with a river's toll in its step" {
+  var scene = drawn(["@.2."], 6)
+  scene.rivers = [River { cell: Cell(1, 0), side: :east }]
+  expect route(scene, Cell(3, 0))?.spent == [0, 1, 5, 6]
+  scene.units[0].allowance = 5
+  expect route(scene, Cell(3, 0)) is none and route(scene, Cell(2, 0))?.cost == 5
+}
+
 test "a route passes through a friend, but can't end on one" {
   expect totals(drawn(["@F."], 2), Cell(2, 0)) == (2, 0)
   expect route(drawn(["@F."], 2), Cell(1, 0)) is none

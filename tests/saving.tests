@@ -1,6 +1,7 @@
 import bytes { Bytes }
 import hexthreat { Attack, Board, Cell, Gait, Placement, River, Route, Unit }
 import json { Json }
+import ./scenes { open_board }
 
 data Game { units: List<Unit>, rivers: List<River>, gaits: List<Gait>, cursor: Cell, plan: Route? }
 Game is Json, Bytes
@@ -23,6 +24,25 @@ test "a saved game loads back equal" {
 test "a cell is an object in JSON, and prints as a pair" {
   expect json.encode(Cell(-1, 5)) == `{"column":-1,"row":5}`
   expect "{Cell(-1, 5)}" == "(-1, 5)"
+}
+
+test "in JSON a side is a word, a closed cost is null, and a river toll of none is left out" {
+  expect json.encode(River { cell: Cell(0, 1), side: :south_east })
+    == `{"cell":{"column":0,"row":1},"side":"south_east"}`
+  expect json.encode(Gait { costs: [1, 2, none], river: none }) == `{"costs":[1,2,null]}`
+}
+
+test "a game's bytes fail to load if they're cut short anywhere" {
+  saved = bytes.encode(game())
+  for size in 0..saved.size { expect bytes.try_decode<Game>(saved[..size]) is none }
+}
+
+test "a unit loads with its defaults, and only a placement refuses it for being off the board" {
+  unit = json.decode<Unit>(`{"cell":{"column":9,"row":2},"side":1,"allowance":3,"attacks":[{}]}`)
+  attack = Attack { min_range: 1, max_range: 1, is_direct: false, is_standing: false }
+  expect unit == Unit { cell: Cell(9, 2), side: 1, allowance: 3, gait: 0, attacks: [attack] }
+  board = open_board(3, 3).board()
+  expect Placement(board, [unit]) fails error and "{error}" == "unit 0 is off the board"
 }
 
 test "JSON that's edited to hold an impossible value fails to load" {

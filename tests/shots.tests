@@ -1,6 +1,6 @@
 import hexthreat { Attack, Cell, Placement, Unit }
 import random
-import ./fixtures { direct, friend, standing, unlimited }
+import ./fixtures { direct, enemy, friend, ordinary, standing, unlimited }
 import ./plain { Rules }
 import ./questions { positions, strike_area, strikes, threats, totals }
 import ./scenes {
@@ -44,6 +44,13 @@ test "a unit screens the cells behind it, until it sets off" {
   expect threats(scene) == ["0111000"] and totals(scene, Cell(5, 0)) == (2, 2)
 }
 
+test "an enemy's own friend screens its shot, even one that could step aside" {
+  (screen, count) = each((Cell(1, 1), 0), (Cell(1, 0), 1))
+  units = [friend(Cell(5, 1), 1), enemy(Cell(0, 1), 0, [direct(1, 5)]), enemy(screen, 1)]
+  scene = open_board(6, 3, units)
+  expect threats(scene)[1].ends_with("{count}") and totals(scene, Cell(4, 1)) == (1, count)
+}
+
 test "an enemy counts once, whatever sorts of attack it has" {
   attacks = [Attack { min_range: 0, max_range: 2 }, direct(0, 3), direct(1, 2), standing(0, 3)]
   expect threats(armed(["@....."], 1, attacks), side: 1) == ["111110"]
@@ -54,6 +61,37 @@ test "the longest direct range crosses several strips, and stops at the board's 
   corner = each(Cell(0, 0), Cell(width - 1, height - 1))
   scene = open_board(width, height, [friend(corner, each(0, 3), [direct(0, unlimited)])])
   expect strike_area(scene).cells() == scene.cells()
+}
+
+// A range of 40 is walked, and one of 41 casts shadows.
+test "one more cell of direct range only adds the cells at that range" {
+  shorter = past_a_wall(40)
+  longer = past_a_wall(41)
+  expect shorter.size == 104 and longer.size == 106
+  expect longer.filter(cell => not shorter.has(cell)) == [Cell(42, 0), Cell(42, 2)]
+}
+
+fn past_a_wall(range: Size) -> List<Cell> {
+  unit = friend(Cell(0, 1), 1, [direct(2, range)])
+  strike_area(open_board(60, 3, [unit]).with_walls([Cell(20, 1)])).cells()
+}
+
+test "a unit screens a long direct attack unless that's from high ground, but never its route" {
+  var scene = open_board(60, 1, [friend(Cell(50, 0), 3), enemy(Cell(0, 0), 0, [direct(1, 52)])])
+  (kind, last) = each((1, 50), (2, 52))
+  if kind == 2 { scene.high = [2] }
+  scene.terrain[0][0] = kind
+  expect threats(scene) == ["0" + "1".repeat(last) + "0".repeat(59 - last)]
+  expect totals(scene, Cell(53, 0)) == (3, 2)
+}
+
+test "a unit's long attacks of each sort are merged, and it counts once" {
+  gun = Attack { ..standing(55, unlimited), is_direct: true }
+  unit = friend(Cell(1, 0), 1, [direct(45, 50), gun, ordinary(59, 59)])
+  scene = open_board(60, 1, [unit]).with_walls([Cell(57, 0)])
+  struck = [45, 46, 47, 48, 49, 50, 51, 52, 56, 57, 59].map(column => Cell(column, 0))
+  expect strike_area(scene).cells() == struck
+  expect threats(scene, side: 1) == scene.picture(cell => "{Int(struck.has(cell))}")
 }
 
 test "strikes and threats of every sort agree with the plain version" (seed: u64) {
