@@ -2,10 +2,11 @@
 // memory of one part, name it.
 //
 //     limits [towers | costs | board | route | range | direct | cover]
-import hexthreat { Attack, Board, Cell, Cost, Gait, Placement, Unit }
+import hexthreat { Board, Cell, Cost, Gait, Placement, Unit }
 import random
-
-const unlimited = 1 << 56
+import /tests/fixtures {
+  direct, enemy, firing_range, forest, friend, hill, open, ordinary, unlimited, wall,
+}
 
 // The side of a square of one kind of ground.
 const patch_width = 6
@@ -15,6 +16,16 @@ fn time<T, E>(name: Str, query: fn() -> T fails E) -> T fails E {
   answer = query()
   Console.print("  {name.pad_end(26)}{Clock.monotonic() - start}")
   answer
+}
+
+// Times a unit's route from the corner, with all the points that it could want, and then with some
+// percent of what that route cost.
+fn march(board: Board, towers: [Unit], goal: Cell, percent: Int) {
+  var units = [friend(Cell(0, 0), unlimited)] + towers
+  for name in ["safest route", "with {percent}% of its points"] {
+    route = time(name, () => Placement(board, units).safest_route(0, goal))
+    units[0].allowance = (route?.cost else panic("the goal is out of reach")) * percent / 100
+  }
 }
 
 // Towers watch the fast ground, so every point that a route saves costs it some safety. That's the
@@ -30,21 +41,16 @@ fn march_past_towers(width: Size) {
   })
 
   board = Board(terrain, [], [Gait { costs: [10, 17, 31], river: 0 }])
-  var units: List<Unit> = [Unit { cell: Cell(0, 0), side: 0, allowance: unlimited }]
+  var towers = List<Unit>()
   for row in patch_width / 2..width - patch_width / 2 + 1 by patch_width {
     for column in patch_width / 2..width - patch_width / 2 + 1 by patch_width {
       if not is_fast[row / patch_width][column / patch_width] { continue }
-      attack = Attack { max_range: 4 }
-      units.push(Unit { cell: Cell(column, row), side: 1, allowance: 0, attacks: [attack] })
+      towers.push(enemy(Cell(column, row), 0, [ordinary(1, 4)]))
     }
   }
 
-  goal = Placement(board, units).movement_area(0).cells().last() else panic("it can stay put")
   Console.print("A march past towers, across a board of width {width}")
-  for name in ["safest route", "with 70% of its points"] {
-    route = time(name, () => Placement(board, units).safest_route(0, goal))
-    units[0].allowance = (route?.cost else panic("the goal is out of reach")) * 7 / 10
-  }
+  march(board, towers, Cell(width - 1, width - 1), percent: 70)
 }
 
 // A board keeps a bitboard for each different cost, and each wave looks at all that it can afford.
@@ -74,64 +80,58 @@ fn random_costs(width: Size, dearest: Size, step: Size) -> Board {
 // With many costs, few routes to a cell tie, so there are more to weigh.
 fn march_over_many_costs(step: Size) {
   board = random_costs(256, 1000, step)
-  var units: List<Unit> = [Unit { cell: Cell(0, 0), side: 0, allowance: unlimited }]
+  var towers = List<Unit>()
   for row in 4..256 by 8 {
-    for column in 4..256 by 8 {
-      attack = Attack { max_range: 40 }
-      units.push(Unit { cell: Cell(column, row), side: 1, allowance: 0, attacks: [attack] })
-    }
+    for column in 4..256 by 8 { towers.push(enemy(Cell(column, row), 0, [ordinary(1, 40)])) }
   }
 
-  for name in ["safest route", "with half its points"] {
-    route = time(name, () => Placement(board, units).safest_route(0, Cell(255, 255)))
-    units[0].allowance = (route?.cost else panic("the goal is out of reach")) / 2
-  }
+  march(board, towers, Cell(255, 255), percent: 50)
 }
 
 // The sparse search moves every stop once for each cell of range.
 fn strike_from_everywhere(width: Size) {
-  board = Board(List.filled(width, List.filled(width, 0)), [], [Gait { costs: [1], river: 0 }])
-  attack = Attack { max_range: unlimited }
-  unit = Unit { cell: Cell(0, 0), side: 0, allowance: unlimited, attacks: [attack] }
+  board = firing_range(width, width, (_, _) => open)
+  unit = friend(Cell(0, 0), unlimited, [ordinary(1, unlimited)])
   Console.print("A unit with no limit on its move or its range, on a board of width {width}")
   _ = time("movement area", () => Placement(board, [unit]).movement_area(0))
   _ = time("strike area", () => Placement(board, [unit]).strike_area(0))
 }
 
+fn woodland(edit rng: random.Rng, forests: F64) -> Size {
+  if rng.chance(forests) { forest } else { open }
+}
+
 // Firing positions walk each line until something blocks it, so open ground is their hard case.
 fn shoot_without_limit(width: Size, height: Size, forests: F64, allowance: Size) {
   var rng = random.new(1)
-  terrain = List.filled_by(height, _ => List.filled_by(width, _ => Size(Int(rng.chance(forests)))))
-  board = Board(terrain, [], [Gait { costs: [1, 1], river: 0 }], blocking: [1])
-  attack = Attack { max_range: unlimited, is_direct: true }
-  unit = Unit { cell: Cell(width / 2, height / 2), side: 0, allowance, attacks: [attack] }
+  board = firing_range(width, height, (_, _) => woodland(edit rng, forests))
+  unit = friend(Cell(width / 2, height / 2), allowance, [direct(1, unlimited)])
   Console.print("Direct fire with {allowance} points, on {width} by {height} with {forests} forest")
   _ = time("strike area", () => Placement(board, [unit]).strike_area(0))
   _ = time("firing positions", () => Placement(board, [unit]).firing_positions(0, Cell(0, 0)))
 }
 
 // A strike area is slow if it has both many stops and many hidden cells, and those see a long way.
-// Terrain 1 is forest, 2 is wall and 3 is hill.
 fn shoot_past_cover(name: Str, allowance: Size, range: (Size, Size), kind: fn(Int) -> Size) {
-  terrain = List.filled_by(1000, _ => List.filled_by(1000, column => kind(column)))
-  high: List<Size> = if terrain.any(kinds => kinds.has(3)) { [3] } else { [] }
-  board = Board(terrain, [], [Gait { costs: [1, 1, none, 1], river: 0 }], [1, 2], high)
-  attack = Attack { min_range: range.0, max_range: range.1, is_direct: true }
-  unit = Unit { cell: Cell(500, 500), side: 0, allowance, attacks: [attack] }
+  board = firing_range(1000, 1000, (column, _) => kind(column))
+  unit = friend(Cell(500, 500), allowance, [direct(range.0, range.1)])
   Console.print("Direct fire past {name}, with {allowance} points and a range of {range}")
   _ = time("strike area", () => Placement(board, [unit]).strike_area(0))
 }
 
 fn shoot_past_any_cover() {
   var rng = random.new(1)
-  shoot_past_cover("a wall", unlimited, (1, unlimited), column => if column == 750 { 2 } else { 0 })
-  shoot_past_cover("thin forest and hills", 20, (1, unlimited), _ => {
-    if rng.chance(0.005) { 1 } else if rng.chance(0.1) { 3 } else { 0 }
+  shoot_past_cover("a wall", unlimited, (1, unlimited), column => {
+    if column == 750 { wall } else { open }
   })
 
-  shoot_past_cover("forest", 200, (1, unlimited), _ => if rng.chance(0.02) { 1 } else { 0 })
-  shoot_past_cover("forest", unlimited, (500, unlimited), _ => if rng.chance(0.02) { 1 } else { 0 })
-  shoot_past_cover("dense forest", unlimited, (30, 40), _ => if rng.chance(0.3) { 1 } else { 0 })
+  shoot_past_cover("thin forest and hills", 20, (1, unlimited), _ => {
+    if rng.chance(0.005) { forest } else if rng.chance(0.1) { hill } else { open }
+  })
+
+  shoot_past_cover("forest", 200, (1, unlimited), _ => woodland(edit rng, 0.02))
+  shoot_past_cover("forest", unlimited, (500, unlimited), _ => woodland(edit rng, 0.02))
+  shoot_past_cover("dense forest", unlimited, (30, 40), _ => woodland(edit rng, 0.3))
 }
 
 fn is_wanted(part: Str) -> Bool { Env.args().all(name => name == part) }

@@ -1,34 +1,20 @@
 // Times long direct attacks in the built package, and checks their answers. Each limit is counted
 // in a yardstick that's timed on this machine, so a slow one gets longer.
-import hexthreat { Attack, Board, Cell, Gait, Placement, Unit }
+import hexthreat { Board, Cell, Placement, Unit }
 import random { Rng }
+import /tests/fixtures { direct, enemy, firing_range, forest, friend, hill, open, unlimited, wall }
 
-const unlimited = 1 << 56
-
-const open = 0
-const forest = 1
-const wall = 2
-const hill = 3
-
-fn square(width: Size, kind: fn(Int, Int) -> Size) -> Board {
-  terrain = List.filled_by(width, row => List.filled_by(width, column => kind(column, row)))
-  high: List<Size> = if terrain.any(kinds => kinds.has(hill)) { [hill] } else { [] }
-  Board(terrain, [], [Gait { costs: [1, 1, none, 1], river: 0 }], [forest, wall], high)
-}
+const any_range = direct(1, unlimited)
 
 fn cells_of(board: Board) -> List<Cell> {
   List.filled_by(board.width() * board.height(), at => Cell(at % board.width(), at / board.width()))
-}
-
-fn tank(cell: Cell, allowance: Size, min_range: Size = 1, max_range: Size = unlimited) -> Unit {
-  Unit { cell, side: 0, allowance, attacks: [Attack { min_range, max_range, is_direct: true }] }
 }
 
 // The yardstick is how long it takes to walk a quarter of a million lines, which is under a second.
 data Timer { yardstick: Duration }
 
 fn Timer.new() -> Timer {
-  board = square(500, (_, _) => open)
+  board = firing_range(500, 500, (_, _) => open)
   (placement, cells) = (Placement(board, []), cells_of(board))
   start = Clock.monotonic()
   check("the yardstick", cells.all(cell => placement.is_line_clear(Cell(250, 250), cell)))
@@ -54,40 +40,49 @@ fn check_area(timer: Timer, name: Str, yardsticks: Int, board: Board, unit: Unit
 }
 
 fn check_small_wall(timer: Timer) {
-  board = square(256, (column, _) => if column == 192 { wall } else { open })
-  units = [tank(Cell(128, 128), 40), Unit { cell: Cell(250, 5), side: 1, allowance: 1 }]
+  board = firing_range(256, 256, (column, _) => if column == 192 { wall } else { open })
+  units = [friend(Cell(128, 128), 40, [any_range]), enemy(Cell(250, 5), 1)]
   placement = Placement(board, units)
   threats = timer.time("threats behind a wall", 1, () => placement.threats_to(1))
   check("that map", threats.at_least(1).count() == 49_376 and threats.at_least(2).count() == 0)
   route = timer.time("a step behind a wall", 1, () => placement.safest_route(1, Cell(251, 5)))
   check("that route", route?.cost == 1 and route?.exposure == 0)
-  check_area(timer, "a wall and any move", 8, board, tank(Cell(128, 128), unlimited), 49_408)
+  fast = Unit { ..units[0], allowance: unlimited }
+  check_area(timer, "a wall and any move", 8, board, fast, 49_408)
 }
 
 fn check_large_boards(timer: Timer) {
-  center = Cell(500, 500)
-  walled = square(1000, (column, _) => if column == 750 { wall } else { open })
-  check_area(timer, "a long wall", 11, walled, tank(center, 20), 750_694)
+  slow = friend(Cell(500, 500), 20, [any_range])
+  fast = Unit { ..slow, allowance: unlimited }
+  walled = firing_range(1000, 1000, (column, _) => if column == 750 { wall } else { open })
+  check_area(timer, "a long wall", 11, walled, slow, 750_694)
 
-  block = square(1000, (c, r) => if 125 <= c <= 134 and 125 <= r <= 134 { wall } else { open })
-  check_area(timer, "a block and any move", 14, block, tank(center, unlimited), 999_936)
+  block = firing_range(1000, 1000, (c, r) => {
+    if 125 <= c <= 134 and 125 <= r <= 134 { wall } else { open }
+  })
 
-  woods = square(1000, (c, r) => {
+  check_area(timer, "a block and any move", 14, block, fast, 999_936)
+
+  woods = firing_range(1000, 1000, (c, r) => {
     if (c * c + 3 * r * r + c * r + c) % 53 == 0 { forest } else { open }
   })
 
-  check_area(timer, "scattered forest", 12, woods, tank(center, 20), 283_934)
+  check_area(timer, "scattered forest", 12, woods, slow, 283_934)
 
-  plain = square(1000, (_, _) => open)
-  check_area(timer, "a least range", 14, plain, tank(center, unlimited, min_range: 1000), 749_500)
+  plain = firing_range(1000, 1000, (_, _) => open)
+  distant = Unit { ..fast, attacks: [direct(1000, unlimited)] }
+  check_area(timer, "a least range", 14, plain, distant, 749_500)
+}
+
+// The armies face each other across the middle of a board that's 256 wide.
+fn soldier_at(cell: Cell) -> Unit {
+  Unit { cell, side: cell.column / 128, allowance: 10, attacks: [direct(1, 400)] }
 }
 
 fn check_armies(timer: Timer) {
-  board = square(256, (_, _) => open)
+  board = firing_range(256, 256, (_, _) => open)
   cells = cells_of(board)
-  units = cells.filter(cell => cell.column % 16 == 8 and cell.row % 16 == 8).map(cell => {
-    Unit { ..tank(cell, 10, max_range: 400), side: cell.column / 128 }
-  })
+  units = cells.filter(cell => cell.column % 16 == 8 and cell.row % 16 == 8).map(soldier_at)
 
   threats = timer.time("two armies", 11, () => Placement(board, units).threats_to(0))
   check("their total", cells.sum(cell => threats.at(cell)) == 8_228_699)
@@ -98,13 +93,11 @@ fn check_armies(timer: Timer) {
 // Of the scenes that were tried, this kind gains the least over walking lines.
 fn check_scattered_armies(timer: Timer) {
   var rng = random.new(1)
-  board = square(256, (_, _) => {
+  board = firing_range(256, 256, (_, _) => {
     if rng.chance(0.01) { forest } else if rng.chance(0.1) { hill } else { open }
   })
 
-  units = rng.sample(cells_of(board), 64).map(cell => {
-    Unit { ..tank(cell, 10, max_range: 400), side: cell.column / 128 }
-  })
+  units = rng.sample(cells_of(board), 64).map(soldier_at)
 
   placement = Placement(board, units)
   threats = timer.time("armies, woods and hills", 20, () => placement.threats_to(0))
@@ -117,17 +110,18 @@ fn check_scattered_armies(timer: Timer) {
   }
 }
 
-// What hides part of a drawn board from its tank. A fence is a wall with gaps, and a rank is a wall
+// What hides part of a drawn board from its unit. A fence is a wall with gaps, and a rank is a wall
 // of units.
 type Cover = nothing | wall | fence | pen | block | woods | rank
 
-// Draws a board whose cover is anywhere and at any angle, and a tank that's somewhere on it.
+// Draws a board whose cover is anywhere and at any angle, and a unit that's somewhere on it.
 fn any_scene(edit rng: Rng, cover: Cover) -> (Board, List<Unit>) {
   (home, spot) = (Cell(rng.below(256), rng.below(256)), Cell(rng.below(256), rng.below(256)))
   (east, south, size) = (rng.between(-8, 8), rng.between(1, 8), rng.between(10, 100))
   hills = [0.0, 0.05, 0.5][rng.below(3)]
   min_range = if cover is :nothing { rng.between(200, 350) } else { [1, 1, 50][rng.below(3)] }
-  var units: List<Unit> = [tank(home, [20, 60, unlimited][rng.below(3)], min_range)]
+  allowance = [20, 60, unlimited][rng.below(3)]
+  var units: List<Unit> = [friend(home, allowance, [direct(min_range, unlimited)])]
   kinds = List.filled_by(256 * 256, at => {
     cell = Cell(at % 256, at / 256)
     aside = east * (cell.column - spot.column) + south * (cell.row - spot.row)
@@ -139,13 +133,13 @@ fn any_scene(edit rng: Rng, cover: Cover) -> (Board, List<Unit>) {
       :pen => if cell.distance(home) == size { return wall }
       :block => if cell.distance(spot) < size { return wall }
       :woods => if rng.below(size) == 0 { return forest }
-      :rank => if is_in_line and cell != home { units.push(Unit { cell, side: 1, allowance: 0 }) }
+      :rank => if is_in_line and cell != home { units.push(enemy(cell)) }
     }
 
     if rng.chance(hills) { hill } else { open }
   })
 
-  (square(256, (column, row) => kinds[row * 256 + column]), units)
+  (firing_range(256, 256, (column, row) => kinds[row * 256 + column]), units)
 }
 
 fn check_any_scenes(timer: Timer) {
