@@ -686,7 +686,8 @@ inline fn differences(occupancy: Occupancy, field: Field, side: Size, digit: Int
   }
 
   marks = field.load_all(occupancy.marks.plane(digit))
-  own = u64.wrap(-((mark_of(side) >> digit) & 1))
+  half = u64(numbers.repeated_digit(mark_of(side), digit))
+  own = half | (half << 32)
   differing = tiles_of(index => tile_of(k => marks[index][k] ^ own))
   prove own == if numbers.has_digit(mark_of(side), digit) { u64.max_value() } else { 0 }
   prove every cell: Cell {

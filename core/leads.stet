@@ -39,7 +39,6 @@ pub inline fn Leads.new(room: Size) -> Leads<T> {
 }
 
 pub inline fn Leads.push(edit self, lead: Lead<T>) {
-  claim @holds(lead)
   claim every other: Lead<T> { @holds(other) == (other == lead or (old self).holds(other)) }
 
   @heap.push(lead, is_before)

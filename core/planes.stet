@@ -139,12 +139,6 @@ pub proof fn cells_are_apart(layout: Layout, a: Cell, b: Cell) {
   claim a.row == b.row and a.column >> 5 == b.column >> 5
 }
 
-// The planes of a list don't overlap.
-pub proof fn planes_are_apart(size: Int, a: Int, b: Int) {
-  require size >= 0, a < b
-  claim a * size + size <= b * size
-}
-
 // A plane has the same cells, wherever its words are.
 pub proof fn same_plane(layout: Layout, a: [u32], a_at: Int, b: [u32], b_at: Int) {
   require every i in 0..layout.size { (a.get(a_at + i) else 0) == (b.get(b_at + i) else 0) }

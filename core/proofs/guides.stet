@@ -975,10 +975,3 @@ proof fn safest_ends(noted: Guide, before: Guide, guide: Guide, is_found: [Bool]
     prove is_found[first_spot + i] and before.is_relaxed(is_found, spot, side)
   }
 }
-
-pub proof fn a_new_guide_is_valid(guide: Guide) {
-  require guide.knows_cheapest()
-  claim guide.quest.move.unit.gait < guide.quest.move.board.goings.size
-  claim identical(guide.quest.going, guide.quest.move.board.goings[guide.quest.move.unit.gait])
-  claim every spot in guide.spots { guide.quest.move.board.has(spot.cell) }
-}

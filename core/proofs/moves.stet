@@ -158,15 +158,6 @@ pub proof fn strikes_are_near(move: Move, cell: Cell) {
   }
 }
 
-pub proof fn one_more_striker(board: Board, units: [Unit], listed: [Unit], at: Int, side: Int) {
-  require 0 <= at < listed.size
-  claim every cell: Cell {
-    strikers(board, units, listed[..at + 1], side, cell)
-      == strikers(board, units, listed[..at], side, cell)
-        + Int(listed[at].side != side and Move { board, units, unit: listed[at] }.can_strike(cell))
-  }
-}
-
 // Taking a unit off the list changes no count of its own side's enemies.
 pub proof fn the_mover_is_no_striker(move: Move, cell: Cell) {
   spec rest = others(move.units, move.unit.cell)

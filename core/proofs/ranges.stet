@@ -137,7 +137,3 @@ proof fn disc_reaches(move: Move, region: Region, limit: Int, cell: Cell) {
     }
   }
 }
-
-pub proof fn in_place_is_no_distance() {
-  claim every distance in 0..=far { in_place.reach(distance) == (distance == 0) }
-}

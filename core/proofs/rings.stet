@@ -152,10 +152,6 @@ pub proof fn strikes_are_rings(move: Move, cell: Cell) {
     })
 }
 
-pub proof fn the_first_ring(move: Move, cell: Cell) {
-  claim move.has_ring(0, cell) == move.can_stop(cell)
-}
-
 pub proof fn a_ring_is_beside_the_last(move: Move, region: Region, distance: Int, cell: Cell) {
   require move.stays_in(region), region.has(cell), distance >= 0
   claim if move.has_ring(distance + 1, cell) {

@@ -50,10 +50,6 @@ pub proof fn mark_says(occupancy: Occupancy, cell: Cell, side: Size) {
   numbers.planes_are_digits(marks, cell)
 }
 
-pub proof fn sides_are_known(occupancy: Occupancy) {
-  claim every unit in occupancy.units { occupancy.knows(unit.side) }
-}
-
 pub proof fn digits_say(occupancy: Occupancy, cell: Cell, side: Size) {
   spec marks = occupancy.marks
   claim if occupancy.knows(side) {

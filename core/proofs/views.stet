@@ -519,13 +519,6 @@ pub proof fn all_six_sides(view: View, wave: Int) {
   }
 }
 
-pub proof fn touches_are_steps(view: View, wave: Int) {
-  claim every cell: Cell {
-    view.touches(wave, cell)
-      == (view.region.has(cell) and any side: Direction { view.leaves(wave, cell.neighbor(side)) })
-  }
-}
-
 pub proof fn borders_are_touched(view: View, wave: Int, later: Int, cell: Cell) {
   claim if view.borders(wave, cell) and wave <= later { view.touches(later, cell) }
 
