@@ -142,9 +142,9 @@ of three searches that its move and its range fit in.
 
 | Search | How far it goes | Where |
 |-|-|-|
-| A frame, held in vector registers | 15 cells, or any board up to 32 by 32 | core/windows.stet |
-| A field, worked on eight rows at a time | About 30 cells, or any board up to 64 by 64 with ranges under 63 | core/fields.stet |
-| Sparse bitboards, tens of times slower for each cell | Any distance | core/waves.stet |
+| A frame, held in vector registers | 15 cells, or any board up to 32 by 32 | core/frame_search.stet |
+| A field, worked on eight rows at a time | About 30 cells, or any board up to 64 by 64 with ranges under 63 | core/field_search.stet |
+| Sparse bitboards, tens of times slower for each cell | Any distance | core/sparse_search.stet |
 
 A unit with over 500 points also takes the sparse search. Points are counted in the greatest common
 divisor of its gait's costs and river toll, so costs of 10, 20 and 50 are as quick as 1, 2 and 5.

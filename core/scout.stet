@@ -4,22 +4,22 @@ part proofs/scout
 
 import ./area { Area, Canvas, Piece, any_holds, are_on }
 import ./board { Board }
-import ./fields { Notes }
+import ./field_search { Notes }
 import ./findings { Findings }
+import ./frame_search
 import ./frames { Frame, frame_radius, short_rows, tall_rows }
 import ./goings { Going }
 import ./grid { Cell }
 import ./lines { Sight }
-import ./places { Bounds }
 import ./numbers { Numbers }
+import ./places { Bounds }
 import ./planes { Layout }
 import ./ranges { Ranges }
 import ./rules { Move, Region }
 import ./shots
+import ./sparse_search { Sweep }
 import ./tiles { Field }
 import ./units { Attack, Occupancy, Unit }
-import ./waves { Sweep }
-import ./windows
 
 // A window has to take every wave, even an empty one, so past this the sparse search is better.
 const max_waves = 500
@@ -151,7 +151,7 @@ inline fn stops_in<n>(
   frame: Frame,
   edit history: List<[u32; n]>,
 ) -> [u32; n]? {
-  windows.stops<n>(board, occupancy, task.unit, task.going, task.waves, frame, edit history)
+  frame_search.stops<n>(board, occupancy, task.unit, task.going, task.waves, frame, edit history)
 }
 
 // Adds the cells that are in range of some stops, unless those are too near the frame's top or
@@ -168,7 +168,7 @@ inline fn strike<n>(
 
   if not frame.has_rows_near(layout, stops, task.ranges.longest()) { return false }
   proof hits_are_the_answer(task, frame.region(n))
-  found.add_window(layout, frame, windows.strikes(task.ranges, stops, task.move, frame))
+  found.add_window(layout, frame, frame_search.strikes(task.ranges, stops, task.move, frame))
   true
 }
 
@@ -193,7 +193,7 @@ simd fn Scout.search_field(edit self, task: Task, edit found: Findings) -> Bool 
 
   layout = @board.layout
   field = Field.around(layout, task.unit.cell)
-  stops = fields.stops(
+  stops = field_search.stops(
     @board,
     @occupancy,
     task.unit,
@@ -204,7 +204,7 @@ simd fn Scout.search_field(edit self, task: Task, edit found: Findings) -> Bool 
     edit @notes,
   ) else return false
   proof hits_are_the_answer(task, field.region())
-  found.add_tiles(layout, field, fields.strikes(task.ranges, stops, task.move, field))
+  found.add_tiles(layout, field, field_search.strikes(task.ranges, stops, task.move, field))
   true
 }
 

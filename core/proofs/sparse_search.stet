@@ -1,5 +1,5 @@
 // Why the sparse search finds just the cells that the rules allow.
-part of waves
+part of sparse_search
 
 spec fn Sweep.has_layout(self, layout: Layout) -> Bool {
   @reached.layout == layout

@@ -3,7 +3,7 @@
 // Wave n is the cells that the unit first reaches by spending n points. Each wave takes a step in
 // all six directions, and the cells that it lands on join later waves, by what they cost. A wave
 // that gets no cells is never visited, so large costs take no longer than small ones.
-part proofs/waves
+part proofs/sparse_search
 
 import sorted { SortedMap }
 import ./area { Canvas, Piece, any_holds, are_on }

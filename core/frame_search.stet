@@ -4,7 +4,7 @@
 // A wave here has all the cells that some points can pay for, including those of earlier waves. Its
 // border is the cells that a step from it leads to, once any river has been paid for. So the next
 // wave is the cells of each ground that were on the border as long ago as that ground costs.
-part proofs/windows
+part proofs/frame_search
 
 import ./board { Board }
 import ./frames { Frame, both, either, neighbors, step, window_of, without }

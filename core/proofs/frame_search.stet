@@ -1,5 +1,5 @@
 // Why a search in a frame keeps up with the model in views.stet.
-part of windows
+part of frame_search
 
 spec fn is_framed(
   view: View,

@@ -1,5 +1,5 @@
 // Why a search in a field keeps up with the model in views.stet.
-part of fields
+part of field_search
 
 // What a search should have got to, after some waves.
 spec fn has_reached(view: View, spent: Int, cell: Cell) -> Bool {

@@ -1,6 +1,7 @@
-// Finds where a unit can go, when all of that is in one field. It's the search of windows.stet, but
-// a wave only visits the tiles that the unit has got to, and their terrain isn't read until then.
-part proofs/fields
+// Finds where a unit can go, when all of that is in one field. It's the same search as in
+// frame_search.stet, but a wave only visits the tiles that the unit has got to, and their terrain
+// isn't read until then.
+part proofs/field_search
 
 import ./board { Board }
 import ./goings { Going, slots }
