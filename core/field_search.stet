@@ -4,16 +4,16 @@
 part proofs/field_search
 
 import ./board { Board }
-import ./goings { Going, slots }
-import ./grid { Cell, Direction }
-import ./ranges { Ranges, far }
-import ./rules { Move, View, is_enemy, is_taken, place, steps_land }
-import ./tiles {
+import ./fields {
   BandIndex, Field, Tile, TileIndex, Tiles, all_both, all_either, all_neighbors, all_without, both,
   either, field_tiles, no_cells, tile_of, tile_rows, tiles_of, without,
 }
-import ./units { Occupancy, Unit, mark_of }
+import ./goings { Going, slots }
+import ./grid { Cell, Direction }
 import ./numbers
+import ./ranges { Ranges, far }
+import ./rules { Move, View, is_enemy, is_taken, place, steps_land }
+import ./units { Occupancy, Unit, mark_of }
 
 // The planes that each wave reads, for one tile.
 data Patch { grounds: [Tile; slots], banks: Tile, rivers: [Tile; 6] }
@@ -59,7 +59,7 @@ pub inline fn stops(
   // Only entering a zone stops a unit, so it can leave the one that it starts in.
   var reached = [no_cells; field_tiles + 1]
   reached[home] = start
-  proof tiles.no_cells_are_marked(field)
+  proof fields.no_cells_are_marked(field)
   proof rules.the_first_wave(view)
   prove is_reached(view, field, reached, 0)
   if going.is_even {
@@ -154,7 +154,7 @@ inline fn reach(
   search.enter(board, home / 2, false, edit patches, edit borders, edit fords)
   var on_banks = both(reached[home], patches[home].banks)
   proof search_starts(search, reached, patches, on_banks)
-  while search.spent < search.waves and tiles.is_empty(on_banks) {
+  while search.spent < search.waves and fields.is_empty(on_banks) {
     // `reached` is the model's wave, and the rings are right for each band that's been entered.
     invariant search.is_under_way(blocked, reached, patches, borders, fords, false)
     invariant are_banks_noted(view, field, search.spent, on_banks)
@@ -172,7 +172,7 @@ inline fn reach(
   }
 
   if search.spent == search.waves { return }
-  proof tiles.a_tile_is_empty_or_marks(field, on_banks)
+  proof fields.a_tile_is_empty_or_marks(field, on_banks)
   for band in search.first / 2..search.last / 2 + 1 {
     invariant every cell: Cell {
       if search.has_entered(cell) {
@@ -234,7 +234,7 @@ inline fn Search.advance(
 
   @widen(board, is_wet, reached, edit patches, edit borders, edit fords)
   if @spent == @waves - 1 { blocked = [no_cells; field_tiles] }
-  proof tiles.no_cells_are_marked(field)
+  proof fields.no_cells_are_marked(field)
   proof a_wave_is_added(view, @spent)
   proof unfold view.is_inland(@spent)
 
@@ -311,7 +311,7 @@ inline fn Search.widen(
   claim @has_tiles_for(@spent) and @are_ready(patches, borders, fords, is_wet)
 
   proof steps_stay_near(self, reached)
-  if @first > 0 and tiles.used_rows(reached[@first]) & 1 != 0 {
+  if @first > 0 and fields.used_rows(reached[@first]) & 1 != 0 {
     if @first % 2 == 0 {
       @enter(board, @first / 2 - 1, is_wet, edit patches, edit borders, edit fords)
     }
@@ -319,7 +319,7 @@ inline fn Search.widen(
     @first -= 1
   }
 
-  if @last < field_tiles - 1 and tiles.used_rows(reached[@last]) >> (tile_rows - 1) != 0 {
+  if @last < field_tiles - 1 and fields.used_rows(reached[@last]) >> (tile_rows - 1) != 0 {
     if @last % 2 == 1 {
       @enter(board, @last / 2 + 1, is_wet, edit patches, edit borders, edit fords)
     }
@@ -362,7 +362,7 @@ inline fn Search.dry_border(self, index: TileIndex, above: Tile, here: Tile, bel
   proved require @is_valid() and @may_go(false) and @is_leaving(index, above, here, below)
   claim @is_border(index, result) by { rules.dry_borders_touch(@view, @spent) }
 
-  tiles.neighbors(above, here, below)
+  fields.neighbors(above, here, below)
 }
 
 // Returns a tile's border, and notes its steps as a ford.
@@ -393,7 +393,7 @@ inline fn Search.wet_border(
 
   (toll, mask) = (@going.toll, fords.size - 1)
   var border = fords[@spent & mask][index], ford = no_cells
-  proof tiles.no_cells_are_marked(@field)
+  proof fields.no_cells_are_marked(@field)
   for side in 0..6 {
     invariant every cell: Cell {
       if @is_in(index, cell) {
@@ -410,7 +410,7 @@ inline fn Search.wet_border(
     }
 
     proof rules.one_more_side(@view, @spent, side)
-    landed = tiles.step(above, here, below, Direction.all[side])
+    landed = fields.step(above, here, below, Direction.all[side])
     prove every cell: Cell {
       if @is_in(index, cell) {
         @field.marks(patch.rivers[(side + 3) % 6], cell)
@@ -638,7 +638,7 @@ inline fn reach_evenly(
 
       below = reached[index + 1]
       proof tiles_are_around(field, before, first, index, above, here, below)
-      reached[index] = either(here, both(tiles.neighbors(above, here, below), free[index]))
+      reached[index] = either(here, both(fields.neighbors(above, here, below), free[index]))
       (above, here) = (here, below)
       index += 1
     }
@@ -713,11 +713,11 @@ pub inline fn strikes(
 
   ranges.strikes(
     origins,
-    (all, direction) => tiles.step_all(all, direction),
+    (all, direction) => fields.step_all(all, direction),
     all => all_neighbors(all),
     (a, b) => all_either(a, b),
     (a, b) => all_without(a, b),
-    all => tiles.are_empty(all),
+    all => fields.are_empty(all),
     move,
     Tiling { field },
   )

@@ -1,10 +1,10 @@
 // Where a search puts the cells that it finds for a unit. Each of them is put there just once.
 import ./area { Piece, any_holds, are_on }
+import ./fields { Field, Tiles, field_bands }
 import ./frames { Block, Frame, are_in_blocks, short_rows }
 import ./grid { Cell }
 import ./numbers { Numbers }
 import ./planes { Layout, strip_width }
-import ./tiles { Field, Tiles, field_bands }
 
 pub type Findings = counts(Numbers) | pieces(List<Piece>)
 
@@ -53,7 +53,7 @@ pub inline fn Findings.add_tiles(edit self, layout: Layout, field: Field, all: T
       }
     }
 
-    if tiles.is_empty(tiles.either(all[2 * band], all[2 * band + 1])) { continue }
+    if fields.is_empty(fields.either(all[2 * band], all[2 * band + 1])) { continue }
     @add_band(
       layout,
       field.left / strip_width,

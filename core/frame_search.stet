@@ -1,5 +1,6 @@
 // Finds where a unit can go, when all of that is in one frame. It's the same search as in
-// waves.stet, but each wave is a whole window, and takes a dozen or two vector instructions.
+// sparse_search.stet, but each wave is a whole window, and takes a dozen or two vector
+// instructions.
 //
 // A wave here has all the cells that some points can pay for, including those of earlier waves. Its
 // border is the cells that a step from it leads to, once any river has been paid for. So the next

@@ -5,8 +5,8 @@ import ./board { Cost }
 import ./grid { Cell }
 import ./planes { Layout, Plane }
 
-// A search in a window keeps this many grounds at hand, in slots. The first two slots are for the
-// grounds whose delays are 1 and 2, and the rest are for the cheapest of the others.
+// A search in a frame or a field keeps this many grounds at hand, in slots. The first two are for
+// the grounds whose delays are 1 and 2, and the rest are for the cheapest of the others.
 pub const slots = 4
 
 // A gait is simple if its grounds all have slots, and no search has to look further back than this.

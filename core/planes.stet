@@ -9,7 +9,7 @@ pub const strip_width = 32
 // fits in it (frames.stet).
 pub const min_stride = 32
 
-// A board that's larger than a frame is padded until a field fits in it (tiles.stet).
+// A board that's larger than a frame is padded until a field fits in it (fields.stet).
 pub const field_rows = 64
 
 // One bit for each cell of a board. Bits that aren't on the board are always 0.

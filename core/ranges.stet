@@ -1,4 +1,4 @@
-// Turns the cells where a unit can stop into the cells that it can strike, in any kind of window.
+// Turns the cells where a unit can stop into the cells that it can strike, in a frame or a field.
 part proofs/ranges
 
 import ./grid { Cell, Direction }
@@ -57,32 +57,32 @@ inline fn Ranges.unbroken_from(self) -> Int {
   (~@bits & (u64.max_value() >> (far - @longest()))).bit_width()
 }
 
-// Where a kind of window is on the board, which only a proof needs to know.
+// Where a kind of bitboard is on the board, which only a proof needs to know.
 pub trait Place {
-  type Window
+  type Bitboard
   spec region(self) -> Region
-  spec shows(self, window: Self.Window, cell: Cell) -> Bool
+  spec shows(self, bitboard: Self.Bitboard, cell: Cell) -> Bool
 }
 
-// Returns the cells that are in range of any origin. The functions are the window's operations.
+// Returns the cells that are in range of any origin. The functions are a bitboard's operations.
 //
 // A cell is in range if its nearest origin is, so most of the answer is the disc that the origins
 // grow to, which is cheap to find. Only the cells that are too near an origin are in doubt, since
 // they may be in range of another. So this grows exact rings until all of those have been struck,
 // and a disc from then on. The rings grow by their six sides, as in Sweep.strikes.
 //
-// The last two parameters are only for the proof. They say which cells a window stands for.
-pub inline fn Ranges.strikes<Window: Plain, P: Place of Window>(
+// The last two parameters are only for the proof. They say which cells a bitboard stands for.
+pub inline fn Ranges.strikes<Bitboard: Plain, P: Place of Bitboard>(
   self,
-  origins: Window,
-  step: fn(Window, Direction) -> Window,
-  neighbors: fn(Window) -> Window,
-  either: fn(Window, Window) -> Window,
-  without: fn(Window, Window) -> Window,
-  is_empty: fn(Window) -> Bool,
+  origins: Bitboard,
+  step: fn(Bitboard, Direction) -> Bitboard,
+  neighbors: fn(Bitboard) -> Bitboard,
+  either: fn(Bitboard, Bitboard) -> Bitboard,
+  without: fn(Bitboard, Bitboard) -> Bitboard,
+  is_empty: fn(Bitboard) -> Bool,
   move: ProofOnly<Move>,
   place: P,
-) -> Window {
+) -> Bitboard {
   require not @is_empty()
   spec region = place.region()
   proved require every cell: Cell { place.shows(origins, cell) == move.can_stop(cell) }

@@ -5,6 +5,7 @@ part proofs/scout
 import ./area { Area, Canvas, Piece, any_holds, are_on }
 import ./board { Board }
 import ./field_search { Notes }
+import ./fields { Field }
 import ./findings { Findings }
 import ./frame_search
 import ./frames { Frame, frame_radius, short_rows, tall_rows }
@@ -18,10 +19,10 @@ import ./ranges { Ranges }
 import ./rules { Move, Region }
 import ./shots
 import ./sparse_search { Sweep }
-import ./tiles { Field }
 import ./units { Attack, Occupancy, Unit }
 
-// A window has to take every wave, even an empty one, so past this the sparse search is better.
+// A search in a frame or a field has to take every wave, even an empty one, so past this the sparse
+// search is better.
 const max_waves = 500
 
 // A unit that gets this many steps on its usual ground is likely to fit in a short frame.
@@ -47,7 +48,7 @@ type Scout {
 
 fn Scout.new(board: Board, occupancy: Occupancy) -> Scout { Scout { board, occupancy } }
 
-// What a search in a window is asked.
+// What a search in a frame or a field is asked.
 data Task {
   unit: read Unit,
   going: read Going,
@@ -88,13 +89,17 @@ simd fn Scout.search(
   task = Task(@board, @occupancy, unit, question)
   proof if task.ranges.is_empty() { no_ranges_strike_nothing(task) }
   if task.ranges.is_empty() { return :needless }
-  if task.waves <= max_waves and @search_windows(task, edit found) is some(method) { return method }
+  if task.waves <= max_waves and @search_frames_or_field(task, edit found) is some(method) {
+    return method
+  }
+
   @search_sparse(unit, question, edit found)
   :sparse
 }
 
-// Each of these searches returns false, and adds nothing, if the unit gets too far for it.
-inline fn Scout.search_windows(edit self, task: Task, edit found: Findings) -> Method? {
+// Tries a short frame, a tall one and then a field, and returns the one that answered. It adds
+// nothing, and returns none, if the unit gets too far for them all.
+inline fn Scout.search_frames_or_field(edit self, task: Task, edit found: Findings) -> Method? {
   proved require task.suits(@board, @occupancy) and found.is_ready(@board.layout)
   claim @is_like(old self) and task.is_done(result is not none, old found, found)
 
@@ -113,6 +118,7 @@ inline fn Task.fits_columns(self, layout: Layout) -> Bool {
   @waves < (frame_radius + 1 - @ranges.longest()) * @going.least_delay or layout.is_small()
 }
 
+// This search and the next two return false, and add nothing, if the unit gets too far for them.
 inline fn Scout.search_short(edit self, task: Task, edit found: Findings) -> Bool {
   proved require task.suits(@board, @occupancy) and found.is_ready(@board.layout)
   claim @is_like(old self) and task.is_done(result, old found, found)

@@ -46,7 +46,7 @@ fn Game.with_fire(take self) -> Game {
 // The comparisons below would show nothing if both games got the same search.
 fn check_methods(near: Game, far: Game) {
   if sparse_searches(near) != 0 { panic("a unit of the unscaled game gets the sparse search") }
-  if sparse_searches(far) != far.units.size { panic("a unit of the scaled game gets a window") }
+  if sparse_searches(far) != far.units.size { panic("a scaled unit misses the sparse search") }
 }
 
 fn sparse_searches(game: Game) -> Int {

@@ -153,7 +153,7 @@ spec fn Search.is_under_way(
 }
 
 spec fn Search.is_leaving(self, index: Int, above: Tile, here: Tile, below: Tile) -> Bool {
-  tiles.is_edged(above, below, index) and every cell: Cell {
+  fields.is_edged(above, below, index) and every cell: Cell {
     if @is_in(index, cell) {
       every side: Direction {
         @field.marks_beside(above, here, below, cell, side)
@@ -590,7 +590,7 @@ proof fn untouched_cells_are_idle(search: Search, borders: [Tiles], fords: [Tile
 data Tiling { field: Field }
 
 Tiling is ranges.Place {
-  Window = Tiles
+  Bitboard = Tiles
 
   spec fn region(self) -> rules.Region { @field.region() }
 

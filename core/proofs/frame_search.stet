@@ -239,7 +239,7 @@ proof fn ford_is_kept<n>(
 data Framing<n> { frame: Frame }
 
 Framing<n> is ranges.Place {
-  Window = [u32; n]
+  Bitboard = [u32; n]
 
   spec fn region(self) -> rules.Region { @frame.region(n) }
 

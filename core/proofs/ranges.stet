@@ -61,23 +61,23 @@ proof fn one_more_ring(ranges: Ranges, move: Move, region: Region, limit: Int) {
   }
 }
 
-spec fn is_beside<Window: Plain, P: Place of Window>(
+spec fn is_beside<Bitboard: Plain, P: Place of Bitboard>(
   place: P,
-  window: Window,
-  beside: Window,
+  bitboard: Bitboard,
+  beside: Bitboard,
 ) -> Bool {
   every cell: Cell {
     place.shows(beside, cell)
       == (place.region().has(cell)
-        and any side: Direction { place.shows(window, cell.neighbor(side)) })
+        and any side: Direction { place.shows(bitboard, cell.neighbor(side)) })
   }
 }
 
-proof fn first_ring<Window: Plain, P: Place of Window>(
+proof fn first_ring<Bitboard: Plain, P: Place of Bitboard>(
   place: P,
   move: Move,
-  origins: Window,
-  beside: Window,
+  origins: Bitboard,
+  beside: Bitboard,
 ) {
   require move.stays_in(place.region()), is_beside(place, origins, beside)
   require every cell: Cell { place.shows(origins, cell) == move.can_stop(cell) }
@@ -99,12 +99,12 @@ proof fn stops_are_beside(move: Move, region: Region, cell: Cell) {
   }
 }
 
-proof fn disc_grows<Window: Plain, P: Place of Window>(
+proof fn disc_grows<Bitboard: Plain, P: Place of Bitboard>(
   place: P,
   move: Move,
   limit: Int,
-  disc: Window,
-  around: Window,
+  disc: Bitboard,
+  around: Bitboard,
 ) {
   require move.stays_in(place.region()), limit >= 0, is_beside(place, disc, around)
   require every cell: Cell {

@@ -1,6 +1,6 @@
 // A field is a part of the board that's 64 columns by 64 rows, for a unit that gets too far for a
 // frame. Its bitboards are too large for the registers, so they're worked on a tile at a time.
-part proofs/tiles
+part proofs/fields
 
 import ./frames { Block, has_margin, short_rows }
 import ./grid { Cell, Direction }

@@ -1,5 +1,5 @@
 // Why a tile's bits are the cells that they should be.
-part of tiles
+part of fields
 
 // A row of a tile, or the nearest one of the tile above or below it.
 spec fn row_of(above: Tile, here: Tile, below: Tile, k: Int) -> u64 {
