@@ -62,7 +62,7 @@ inline fn Lamp.fill(edit self, sight: Sight, attack: Attack, quadrant: Quadrant,
   }
 
   hull = whole.seen_in(quadrant).within(attack.max_range)
-  if not hull.reaches(attack.min_range) { return }
+  if not hull.extends_to(attack.min_range) { return }
   if not sight.board.has_high(quadrant.eye) {
     @spread(Pass { sight, attack, quadrant, hull, is_raised: false })
   }
@@ -211,7 +211,7 @@ inline fn Pass.split(self, beam: Beam, obstacle: Point) -> (Beam, Beam) {
 
 // Lights a beam's cells, up to and including a point.
 inline fn Lamp.light(edit self, pass: Pass, beam: Beam, end: Point) {
-  proved require pass.is_valid() and beam.next.is_ahead() and pass.reaches(end)
+  proved require pass.is_valid() and beam.next.is_ahead() and pass.is_in_bounds(end)
   claim @beams == old @beams
   claim every cell: Cell {
     point = pass.quadrant.at(cell)

@@ -63,7 +63,7 @@ pub inline fn stops(
   proof rules.the_first_wave(view)
   prove is_reached(view, field, reached, 0)
   if going.is_even {
-    reach_evenly(going, waves, field, field.row_of(unit.cell), blocked, view, edit reached)
+    search_evenly(going, waves, field, field.row_of(unit.cell), blocked, view, edit reached)
   } else if waves > 0 {
     span = going.span(waves)
     if notes.history.size < 2 * span { notes.history.grow_to(2 * span, [no_cells; field_tiles]) }
@@ -75,7 +75,7 @@ pub inline fn stops(
       })
     }
 
-    reach(
+    search_anyhow(
       board,
       Search.new(going, waves, field, home, view),
       edit blocked,
@@ -131,8 +131,9 @@ inline fn Search.new(
   Search { going, waves, field, lags, first: home, last: home, spent: 0, view }
 }
 
-// Adds every wave to `reached`. The borders and the fords are rings, as in windows.stet.
-inline fn reach(
+// Adds every wave to `reached`, for any gait. The borders and the fords are circular buffers, as in
+// frame_search.stet.
+inline fn search_anyhow(
   board: Board,
   take search: Search,
   edit blocked: Tiles,
@@ -155,7 +156,7 @@ inline fn reach(
   var on_banks = both(reached[home], patches[home].banks)
   proof search_starts(search, reached, patches, on_banks)
   while search.spent < search.waves and fields.is_empty(on_banks) {
-    // `reached` is the model's wave, and the rings are right for each band that's been entered.
+    // `reached` is the model's wave, and the buffers are right for each band that's been entered.
     invariant search.is_under_way(blocked, reached, patches, borders, fords, false)
     invariant are_banks_noted(view, field, search.spent, on_banks)
     invariant view.going.toll == 0 or view.is_inland(search.spent - 1)
@@ -588,15 +589,15 @@ simd fn enter_rivers(
   }
 }
 
-inline fn wipe(edit ring: [Tiles], band: BandIndex) {
-  claim is_wiped(old ring, ring, band)
+inline fn wipe(edit buffer: [Tiles], band: BandIndex) {
+  claim is_wiped(old buffer, buffer, band)
 
-  for edit all in ring { (all[2 * band], all[2 * band + 1]) = (no_cells, no_cells) }
+  for edit all in buffer { (all[2 * band], all[2 * band + 1]) = (no_cells, no_cells) }
 }
 
-// This is `reach` for a gait that pays the same for every step, and so needs no history. Each wave
+// Adds every wave for a gait that pays the same for every step, and so needs no history. Each wave
 // is taken to get a row further, which is quicker than looking to see if it did.
-inline fn reach_evenly(
+inline fn search_evenly(
   going: Going,
   waves: Size,
   field: Field,

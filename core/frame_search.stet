@@ -17,7 +17,7 @@ import ./rules { Move, View, is_enemy, is_taken, place, steps_land }
 import ./units { Occupancy, Unit, mark_of }
 
 // A search returns the cells that a step was paid into, and those that one was taken from.
-data Reach<n> { entered: [u32; n], left: [u32; n] }
+data Visited<n> { entered: [u32; n], left: [u32; n] }
 
 // Returns the cells where a unit can end its move, or none if it may get out of the frame. The
 // history is scratch space, which can be passed from one call to the next.
@@ -46,14 +46,14 @@ pub inline fn stops<n>(
   blocked = either(enemies, neighbors(enemies))
   prove every cell: Cell { frame.shows(blocked, cell) == view.is_blocked(cell) }
 
-  reach = if going.is_simple {
-    reach_simply(board, going, waves, frame, start, blocked, view)
+  visited = if going.is_simple {
+    search_simply(board, going, waves, frame, start, blocked, view)
   } else {
-    reach_anyhow(board, going, waves, frame, start, blocked, view, edit history)
+    search_anyhow(board, going, waves, frame, start, blocked, view, edit history)
   }
 
-  if not frame.has_rows_near(board.layout, reach.left, 1) { return none }
-  if waves > frames.frame_radius and not frame.has_columns_near(board.layout, reach.left, 1) {
+  if not frame.has_rows_near(board.layout, visited.left, 1) { return none }
+  if waves > frames.frame_radius and not frame.has_columns_near(board.layout, visited.left, 1) {
     return none
   }
 
@@ -64,11 +64,11 @@ pub inline fn stops<n>(
   }
 
   proof rules.the_view_is_right(view)
-  either(without(reach.entered, occupied), start)
+  either(without(visited.entered, occupied), start)
 }
 
 // Searches for a simple gait, whose history fits on the stack.
-inline fn reach_simply<n>(
+inline fn search_simply<n>(
   board: Board,
   going: Going,
   waves: Size,
@@ -76,7 +76,7 @@ inline fn reach_simply<n>(
   start: [u32; n],
   blocked: [u32; n],
   view: ProofOnly<View>,
-) -> Reach<n> {
+) -> Visited<n> {
   proved require is_framed(view, board, going, waves, frame, n)
     and is_opening(view, frame, start, blocked)
     and going.is_simple
@@ -84,7 +84,7 @@ inline fn reach_simply<n>(
 
   proof rules.grounds_make_a_wave(view, 0)
   if going.is_even {
-    return reach_evenly(
+    return search_evenly(
       frame.load<n>(going.planes, 0),
       waves,
       start,
@@ -99,8 +99,8 @@ inline fn reach_simply<n>(
   lags = [going.delays[2] - 1, going.delays[3] - 1]
   var search = Search.new(grounds, lags, start, blocked, view)
   proof search_starts(search, frame, borders)
-  if search.advance_to_bank(board, going, waves, frame, edit borders, true) is some(reach) {
-    return reach
+  if search.advance_to_bank(board, going, waves, frame, edit borders, true) is some(visited) {
+    return visited
   }
 
   var fords = [[u32(0); n]; simple_span]
@@ -108,7 +108,7 @@ inline fn reach_simply<n>(
 }
 
 // Searches for any gait.
-inline fn reach_anyhow<n>(
+inline fn search_anyhow<n>(
   board: Board,
   going: Going,
   waves: Size,
@@ -117,7 +117,7 @@ inline fn reach_anyhow<n>(
   blocked: [u32; n],
   view: ProofOnly<View>,
   edit history: List<[u32; n]>,
-) -> Reach<n> {
+) -> Visited<n> {
   proved require is_framed(view, board, going, waves, frame, n)
     and is_opening(view, frame, start, blocked)
   claim result.is_right(view, frame)
@@ -131,8 +131,8 @@ inline fn reach_anyhow<n>(
   var search = Search.new(grounds, lags, start, blocked, view)
   proof search_starts(search, frame, history[..span])
   if search.advance_to_bank(board, going, waves, frame, edit history[..span], false)
-      is some(reach) {
-    return reach
+      is some(visited) {
+    return visited
   }
 
   search.advance_over_rivers(
@@ -146,7 +146,8 @@ inline fn reach_anyhow<n>(
   )
 }
 
-// A search that's under way. The borders of its last few waves are kept apart, in a ring.
+// A search that's under way. The borders of its last few waves are kept apart, in a circular
+// buffer.
 data Search<n> {
   grounds: [[u32; n]; slots],
   // How many borders before the latest one the last two slots are entered from.
@@ -180,14 +181,14 @@ inline fn Search.advance_to_bank(
   frame: Frame,
   edit borders: [[u32; n]],
   is_simple: Bool,
-) -> Reach<n>? {
+) -> Visited<n>? {
   spec view = old @view
   proved require is_framed(view, board, going, waves, frame, n)
     and (going.is_simple or not is_simple)
   proved require @spent == 0 and is_under_way(self, frame, borders)
   claim identical(@view, view)
-  claim if result is some(reach) {
-    reach.is_right(view, frame)
+  claim if result is some(visited) {
+    visited.is_right(view, frame)
   } else {
     is_under_way(self, frame, borders) and going.toll != 0 and view.is_inland(@spent - 1)
   }
@@ -198,16 +199,17 @@ inline fn Search.advance_to_bank(
     invariant going.toll == 0 or view.is_inland(@spent - 1)
 
     proof bank_is_not_reached(self, frame, borders, banks)
-    if @advance(going, waves, frame, neighbors(@leaving), edit borders, is_simple) is some(reach) {
-      return reach
+    if @advance(going, waves, frame, neighbors(@leaving), edit borders, is_simple)
+        is some(visited) {
+      return visited
     }
   }
 
   none
 }
 
-// The fords are a ring of where each wave's steps lead, whether or not they cross a river. Each is
-// kept in the place of the wave that will have paid its toll.
+// The fords are a buffer of where each wave's steps lead, whether or not they cross a river. Each
+// is kept in the place of the wave that will have paid its toll.
 inline fn Search.advance_over_rivers(
   edit self,
   board: Board,
@@ -217,7 +219,7 @@ inline fn Search.advance_over_rivers(
   edit borders: [[u32; n]],
   edit fords: [[u32; n]],
   is_simple: Bool,
-) -> Reach<n> {
+) -> Visited<n> {
   require fords.size.is_power_of_two()
   spec view = old @view
   proved require is_framed(view, board, going, waves, frame, n)
@@ -263,8 +265,8 @@ inline fn Search.advance_over_rivers(
     spec before = fords
     if @spent + toll < waves { fords[(@spent + toll) & mask] = ford }
     proof ford_is_kept(view, frame, before, @spent, ford, border, fords)
-    if @advance(going, waves, frame, border, edit borders, is_simple) is some(reach) {
-      return reach
+    if @advance(going, waves, frame, border, edit borders, is_simple) is some(visited) {
+      return visited
     }
   }
 }
@@ -279,15 +281,15 @@ inline fn Search.advance(
   border: [u32; n],
   edit borders: [[u32; n]],
   is_simple: Bool,
-) -> Reach<n>? {
+) -> Visited<n>? {
   require borders.size.is_power_of_two()
   spec view = old @view
   proved require is_framed(view, view.move.board, going, waves, frame, n)
     and (going.is_simple or not is_simple)
   proved require is_under_way(self, frame, borders) and is_border(view, frame, border, @spent)
   claim identical(@view, view) and @spent == old @spent + 1
-  claim if result is some(reach) {
-    reach.is_right(view, frame)
+  claim if result is some(visited) {
+    visited.is_right(view, frame)
   } else {
     is_under_way(self, frame, borders)
   }
@@ -310,7 +312,7 @@ inline fn Search.advance(
 
   @spent += 1
   if @spent >= waves {
-    return Reach { entered: either(slower, both(border, @grounds[0])), left: @leaving }
+    return Visited { entered: either(slower, both(border, @grounds[0])), left: @leaving }
   }
 
   // The border is the last thing to be ready, so it's the last to be used.
@@ -355,14 +357,14 @@ inline fn unslotted<n>(
 }
 
 // Searches for a gait that pays the same for every step, and so needs no history.
-inline fn reach_evenly<n>(
+inline fn search_evenly<n>(
   ground: [u32; n],
   waves: Size,
   start: [u32; n],
   blocked: [u32; n],
   view: ProofOnly<View>,
   frame: ProofOnly<Frame>,
-) -> Reach<n> {
+) -> Visited<n> {
   proved require is_framed(view, view.move.board, view.going, waves, frame, n)
     and is_opening(view, frame, start, blocked)
     and view.going.is_even
@@ -383,7 +385,7 @@ inline fn reach_evenly<n>(
   }
 
   proof rules.even_waves(view, waves)
-  Reach { entered: both(neighbors(leaving), ground), left: leaving }
+  Visited { entered: both(neighbors(leaving), ground), left: leaving }
 }
 
 // Returns the cells that hold any unit, and those that hold an enemy of a side.

@@ -101,8 +101,8 @@ pub inline fn Sight.clear_lanes(self, start: Cell, end: Cell, lanes: u32, raised
   (first, second) = (course.first, course.first.clockwise())
   length = course.firsts + course.seconds
 
-  // The gap between two neighbors counts as `length`, and a cell reaches a third of this far.
-  reach = length + max(course.firsts, course.seconds)
+  // Across the line, the gap between two neighbors counts as `length`, and this is in thirds.
+  half_width = length + max(course.firsts, course.seconds)
   var clear = lanes, left = start, gap = 0
   proof lanes_have_rings(self, course, line)
   for ring in 1..length {
@@ -119,7 +119,7 @@ pub inline fn Sight.clear_lanes(self, start: Cell, end: Cell, lanes: u32, raised
     left = left.neighbor(if is_turn { second } else { first })
     right = left.neighbor(second.clockwise())
     proof lanes_pass_ring(self, course, line, ring, left, gap)
-    (crosses_left, crosses_right) = (3 * gap < reach, 3 * (length - gap) < reach)
+    (crosses_left, crosses_right) = (3 * gap < half_width, 3 * (length - gap) < half_width)
     if crosses_left { clear &= @open_from(left, raised) }
     if crosses_right { clear &= @open_from(right, raised) }
     if not crosses_left and not crosses_right {

@@ -121,7 +121,7 @@ pub inline fn Hull.within(self, steps: Size) -> Hull {
 }
 
 // This is only false if none of it is that many steps from the eye.
-pub inline fn Hull.reaches(self, steps: Size) -> Bool {
+pub inline fn Hull.extends_to(self, steps: Size) -> Bool {
   not (@xs.is_empty() or @ys.is_empty() or @sums.is_empty())
     and max(@ys.most, @sums.most / 2) >= steps
 }

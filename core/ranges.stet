@@ -35,9 +35,9 @@ pub inline fn Ranges.of(attacks: [Attack]) -> Ranges {
 pub inline fn Ranges.is_empty(self) -> Bool { @bits == 0 }
 
 pub inline fn Ranges.longest(self) -> Int {
-  claim 0 <= result <= far and (@bits == 0 or @reach(result))
+  claim 0 <= result <= far and (@bits == 0 or @holds(result))
   claim every distance in 0..64 {
-    if @reach(distance) { distance <= result }
+    if @holds(distance) { distance <= result }
   }
 
   (@bits >> 1).bit_width()
@@ -47,9 +47,9 @@ inline fn Ranges.has(self, distance: Int) -> Bool { (@bits >> distance) & 1 == 1
 
 // Returns the least distance from which there's no gap, up to the longest.
 inline fn Ranges.unbroken_from(self) -> Int {
-  claim result == 0 or not @reach(result - 1)
+  claim result == 0 or not @holds(result - 1)
   claim every distance in 0..64 {
-    if result <= distance <= @longest() { @reach(distance) }
+    if result <= distance <= @longest() { @holds(distance) }
   }
 
   claim @bits == 0 or 0 <= result <= @longest()
@@ -186,7 +186,7 @@ pub inline fn Ranges.strikes<Bitboard: Plain, P: Place of Bitboard>(
 
 // The claims above are written in terms of these definitions, which are never compiled.
 
-pub spec fn Ranges.reach(self, distance: Int) -> Bool { has_bit(@bits, distance) }
+pub spec fn Ranges.holds(self, distance: Int) -> Bool { has_bit(@bits, distance) }
 
 spec fn is_covered(attack: Attack, distance: Int) -> Bool {
   attack.is_ordinary() and min(attack.min_range, far) <= distance <= attack.max_range
@@ -194,7 +194,7 @@ spec fn is_covered(attack: Attack, distance: Int) -> Bool {
 
 pub spec fn Ranges.are_of(self, attacks: [Attack]) -> Bool {
   every distance in 0..=far {
-    @reach(distance) == any attack in attacks { is_covered(attack, distance) }
+    @holds(distance) == any attack in attacks { is_covered(attack, distance) }
   }
 }
 
@@ -205,5 +205,5 @@ pub spec fn Ranges.hit(self, move: Move, region: Region, limit: Int, cell: Cell)
   claim if result { region.has(cell) }
 
   region.has(cell)
-    and any distance in 0..=limit { move.has_ring(distance, cell) and @reach(distance) }
+    and any distance in 0..=limit { move.has_ring(distance, cell) and @holds(distance) }
 }

@@ -1,4 +1,4 @@
-// Tries the fastest search that a unit's reach is likely to fit, and then the larger ones. It keeps
+// Tries the fastest search that a unit's move is likely to fit, and then the larger ones. It keeps
 // their scratch space from one unit to the next.
 part proofs/scout
 

@@ -88,7 +88,7 @@ pub inline fn Wedge.inside(self, y: Int, limit: Int) -> Interval {
   }
 }
 
-// The same for the cells that it may touch. A cell reaches two thirds of a row up and down, and
+// The same for the cells that it may touch. A cell extends two thirds of a row up and down, and
 // half a cell to each side.
 pub inline fn Wedge.touched(self, y: Int, limit: Int) -> Interval {
   claim every point: Point {
@@ -102,8 +102,8 @@ pub inline fn Wedge.touched(self, y: Int, limit: Int) -> Interval {
       }
     }
   } by {
-    cells_reach_in(@inner, point, cell)
-    cells_reach_out(@outer, point, cell)
+    inner_cut_bounds_cells(@inner, point, cell)
+    outer_cut_bounds_cells(@outer, point, cell)
   }
 
   Interval {
@@ -193,11 +193,12 @@ pub spec fn offset(point: Point, cell: Point) -> Int {
   point.x * cell.y - point.y * cell.x
 }
 
-// The most that a corner's offset differs from its center's, in thirds.
-pub spec fn reach(point: Point) -> Int { point.x + max(point.x, 3 * point.y) }
+// A cell's half width across a direction, in thirds. No corner's offset differs more than this from
+// its center's.
+pub spec fn half_width(point: Point) -> Int { point.x + max(point.x, 3 * point.y) }
 
 pub spec fn crosses(point: Point, cell: Point) -> Bool {
-  3 * offset(point, cell).abs() < reach(point)
+  3 * offset(point, cell).abs() < half_width(point)
 }
 
 pub spec fn follows_seam(point: Point, cell: Point) -> Bool {

@@ -39,7 +39,9 @@ spec fn Pass.surrounds(self, cell: Cell) -> Bool {
   @hull.has(@quadrant.x_of(cell), @quadrant.y_of(cell))
 }
 
-spec fn Pass.reaches(self, point: Point) -> Bool { point.x <= @far().x and point.y <= @far().y }
+spec fn Pass.is_in_bounds(self, point: Point) -> Bool {
+  point.x <= @far().x and point.y <= @far().y
+}
 
 // The pass lights this cell if nothing is in its way.
 spec fn Pass.wants(self, cell: Cell) -> Bool {
@@ -99,7 +101,7 @@ spec fn Pass.covers(self, beam: Beam, point: Point) -> Bool {
   beam.wedge.has(point)
     and not point.is_before(beam.next)
     and point.y >= @hull.ys.least
-    and @reaches(point)
+    and @is_in_bounds(point)
 }
 
 spec fn Pass.is_pending(self, beams: [Beam], point: Point) -> Bool {
@@ -124,7 +126,7 @@ spec fn Pass.is_unbroken(self, beam: Beam) -> Bool {
 spec fn Pass.is_first(self, beam: Beam, obstacle: Point) -> Bool {
   @is_blocked(obstacle)
     and obstacle.is_ahead()
-    and @reaches(obstacle)
+    and @is_in_bounds(obstacle)
     and not obstacle.is_before(beam.next)
     and @is_clear_to(beam, obstacle)
 }

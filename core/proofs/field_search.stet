@@ -79,29 +79,29 @@ spec fn has_rivers(board: Board, field: Field, rivers: [Tile; 6], cell: Cell) ->
   }
 }
 
-// The ring says whether a cell was on the border of each of the last few waves before some wave.
-spec fn Search.remembers(self, ring: [Tiles], end: Int, cell: Cell) -> Bool {
-  are_borders(@view, @field, ring, end, cell)
+// The buffer says whether a cell was on the border of each of the last few waves before some wave.
+spec fn Search.remembers(self, buffer: [Tiles], end: Int, cell: Cell) -> Bool {
+  are_borders(@view, @field, buffer, end, cell)
 }
 
-spec fn are_borders(view: View, field: Field, ring: [Tiles], end: Int, cell: Cell) -> Bool {
+spec fn are_borders(view: View, field: Field, buffer: [Tiles], end: Int, cell: Cell) -> Bool {
   opaque
 
-  every wave in end - ring.size..end {
-    ring.get(place(wave, ring.size)) is some(all)
+  every wave in end - buffer.size..end {
+    buffer.get(place(wave, buffer.size)) is some(all)
       and field.shows(all, cell) == view.borders(wave, cell)
   }
 }
 
-spec fn Search.expects(self, ring: [Tiles], spent: Int, cell: Cell) -> Bool {
-  are_fords(@view, @field, ring, spent, cell)
+spec fn Search.expects(self, buffer: [Tiles], spent: Int, cell: Cell) -> Bool {
+  are_fords(@view, @field, buffer, spent, cell)
 }
 
-spec fn are_fords(view: View, field: Field, ring: [Tiles], spent: Int, cell: Cell) -> Bool {
+spec fn are_fords(view: View, field: Field, buffer: [Tiles], spent: Int, cell: Cell) -> Bool {
   opaque
 
-  every wave in spent..spent + ring.size {
-    ring.get(place(wave, ring.size)) is some(all)
+  every wave in spent..spent + buffer.size {
+    buffer.get(place(wave, buffer.size)) is some(all)
       and view.is_ford(spent, wave, cell, field.shows(all, cell))
   }
 }
@@ -218,16 +218,16 @@ spec fn are_banks_noted(view: View, field: Field, spent: Int, on_banks: Tile) ->
       or any cell: Cell { field.marks(on_banks, cell) })
 }
 
-spec fn only_differ_at(before: [Tiles], ring: [Tiles], index: Int) -> Bool {
-  ring.size == before.size and every i in 0..ring.size {
-    every other in 0..field_tiles { other == index or ring[i][other] == before[i][other] }
+spec fn only_differ_at(before: [Tiles], buffer: [Tiles], index: Int) -> Bool {
+  buffer.size == before.size and every i in 0..buffer.size {
+    every other in 0..field_tiles { other == index or buffer[i][other] == before[i][other] }
   }
 }
 
-spec fn is_wiped(before: [Tiles], ring: [Tiles], band: Int) -> Bool {
-  ring.size == before.size and every i in 0..ring.size {
+spec fn is_wiped(before: [Tiles], buffer: [Tiles], band: Int) -> Bool {
+  buffer.size == before.size and every i in 0..buffer.size {
     every index in 0..field_tiles {
-      ring[i][index] == if index >> 1 == band { no_cells } else { before[i][index] }
+      buffer[i][index] == if index >> 1 == band { no_cells } else { before[i][index] }
     }
   }
 }
@@ -392,18 +392,18 @@ proof fn steps_stay_near(search: Search, reached: Reached) {
   }
 }
 
-// Empty rings are right about a cell that no step has led to.
-proof fn blank_rings_are_right(search: Search, ring: [Tiles], cell: Cell) {
+// Empty buffers are right about a cell that no step has led to.
+proof fn blank_buffers_are_right(search: Search, buffer: [Tiles], cell: Cell) {
   spec (view, spent) = (search.view, search.spent)
 
   require search.is_valid(), search.field.region().has(cell)
-  require every i in 0..ring.size { ring[i][search.field.tile_at(cell)] == no_cells }
+  require every i in 0..buffer.size { buffer[i][search.field.tile_at(cell)] == no_cells }
 
   claim if not view.touches(spent - 1, cell) {
-    search.remembers(ring, spent, cell) and search.expects(ring, spent, cell)
+    search.remembers(buffer, spent, cell) and search.expects(buffer, spent, cell)
   }
 
-  claim if view.is_inland(spent - 1) { search.expects(ring, spent, cell) }
+  claim if view.is_inland(spent - 1) { search.expects(buffer, spent, cell) }
 
   if view.is_inland(spent - 1) { rules.no_ford_is_due(view, spent) }
   if not view.touches(spent - 1, cell) { rules.untouched_cells_are_clear(view, spent - 1, cell) }
@@ -434,8 +434,8 @@ proof fn band_is_entered(
   }
 
   if is_new {
-    blank_rings_are_right(search, borders, cell)
-    if is_wet { blank_rings_are_right(search, fords, cell) }
+    blank_buffers_are_right(search, borders, cell)
+    if is_wet { blank_buffers_are_right(search, fords, cell) }
   }
 }
 
@@ -448,47 +448,53 @@ proof fn rivers_are_entered(search: Search, band: Int, before: [Tiles], fords: [
       search.expects(fords, search.spent, cell)
     }
   } by {
-    if search.field.tile_at(cell) >> 1 == band { blank_rings_are_right(search, fords, cell) }
+    if search.field.tile_at(cell) >> 1 == band { blank_buffers_are_right(search, fords, cell) }
   }
 }
 
-proof fn border_is_kept(search: Search, before: [Tiles], ring: [Tiles], cell: Cell) {
+proof fn border_is_kept(search: Search, before: [Tiles], buffer: [Tiles], cell: Cell) {
   spec (view, field, spent) = (search.view, search.field, search.spent)
 
   require view.has_room(before.size),
-    ring.size == before.size,
+    buffer.size == before.size,
     search.remembers(before, spent, cell)
-  require every i in 0..ring.size {
-    field.shows(ring[i], cell)
-      == if i == place(spent, ring.size) {
+  require every i in 0..buffer.size {
+    field.shows(buffer[i], cell)
+      == if i == place(spent, buffer.size) {
         view.borders(spent, cell)
       } else {
         field.shows(before[i], cell)
       }
   }
 
-  claim search.remembers(ring, spent + 1, cell)
+  claim search.remembers(buffer, spent + 1, cell)
 
-  rules.places_differ(spent, ring.size)
+  rules.places_differ(spent, buffer.size)
 }
 
-proof fn border_is_recalled(search: Search, ring: [Tiles], index: TileIndex, lag: Int, delay: Int) {
+proof fn border_is_recalled(
+  search: Search,
+  buffer: [Tiles],
+  index: TileIndex,
+  lag: Int,
+  delay: Int,
+) {
   spec (view, field, spent) = (search.view, search.field, search.spent)
 
-  require view.has_room(ring.size), spent < view.waves(), view.is_lag(lag, delay, ring.size)
+  require view.has_room(buffer.size), spent < view.waves(), view.is_lag(lag, delay, buffer.size)
   require every cell: Cell {
-    if search.is_in(index, cell) { search.remembers(ring, spent + 1, cell) }
+    if search.is_in(index, cell) { search.remembers(buffer, spent + 1, cell) }
   }
 
   claim every cell: Cell {
     if search.is_in(index, cell) {
-      field.marks(ring[place(spent - lag, ring.size)][index], cell)
+      field.marks(buffer[place(spent - lag, buffer.size)][index], cell)
         == view.borders(spent + 1 - delay, cell)
     }
   }
 }
 
-proof fn ford_is_kept(search: Search, before: [Tiles], ring: [Tiles], cell: Cell) {
+proof fn ford_is_kept(search: Search, before: [Tiles], buffer: [Tiles], cell: Cell) {
   spec (view, field, spent, toll, span) =
     (search.view, search.field, search.spent, search.going.toll, before.size)
 
@@ -497,9 +503,9 @@ proof fn ford_is_kept(search: Search, before: [Tiles], ring: [Tiles], cell: Cell
     toll != 0,
     spent < search.waves,
     search.expects(before, spent, cell),
-    ring.size == span
+    buffer.size == span
   require every i in 0..span {
-    field.shows(ring[i], cell)
+    field.shows(buffer[i], cell)
       == if spent + toll < search.waves and i == place(spent + toll, span) {
         view.touches(spent, cell)
       } else {
@@ -509,14 +515,14 @@ proof fn ford_is_kept(search: Search, before: [Tiles], ring: [Tiles], cell: Cell
 
   claim view.borders(spent, cell)
     == (field.shows(before[place(spent, span)], cell) or view.lands(spent, false, cell))
-  claim search.expects(ring, spent + 1, cell)
+  claim search.expects(buffer, spent + 1, cell)
 
   unfold are_fords(view, field, before, spent, cell)
   rules.fords_move_on(view, spent, span)
   rules.places_differ(spent, span)
   if spent + toll < view.waves() { rules.places_differ(spent + toll, span) }
   prove every wave in spent + 1..spent + 1 + span {
-    view.is_ford(spent + 1, wave, cell, field.shows(ring[place(wave, span)], cell))
+    view.is_ford(spent + 1, wave, cell, field.shows(buffer[place(wave, span)], cell))
   } by {
     cases wave == spent + span, wave == spent + toll
     prove view.is_ford(
@@ -527,18 +533,18 @@ proof fn ford_is_kept(search: Search, before: [Tiles], ring: [Tiles], cell: Cell
     )
   }
 
-  unfold are_fords(view, field, ring, spent + 1, cell)
+  unfold are_fords(view, field, buffer, spent + 1, cell)
 }
 
-// Changing one tile of a ring leaves what it says of the others' cells.
-proof fn other_tiles_are_kept(search: Search, before: [Tiles], ring: [Tiles], index: Int) {
-  require only_differ_at(before, ring, index)
+// Changing one tile of a buffer leaves what it says of the others' cells.
+proof fn other_tiles_are_kept(search: Search, before: [Tiles], buffer: [Tiles], index: Int) {
+  require only_differ_at(before, buffer, index)
   claim every spent: Int {
     every cell: Cell {
       if search.field.region().has(cell)
           and search.field.tile_at(cell) != index
           and search.remembers(before, spent, cell) {
-        search.remembers(ring, spent, cell)
+        search.remembers(buffer, spent, cell)
       }
     }
   }
@@ -548,13 +554,13 @@ proof fn other_tiles_are_kept(search: Search, before: [Tiles], ring: [Tiles], in
       if search.field.region().has(cell)
           and search.field.tile_at(cell) != index
           and search.expects(before, spent, cell) {
-        search.expects(ring, spent, cell)
+        search.expects(buffer, spent, cell)
       }
     }
   }
 }
 
-// The rings needn't be written for a cell that no step has led to.
+// The buffers needn't be written for a cell that no step has led to.
 proof fn untouched_cells_are_idle(search: Search, borders: [Tiles], fords: [Tiles], is_wet: Bool) {
   spec (view, field, spent) = (search.view, search.field, search.spent)
 

@@ -26,7 +26,7 @@ spec fn is_opening(view: View, frame: Frame, start: [u32], blocked: [u32]) -> Bo
   }
 }
 
-spec fn Reach.is_right(self, view: View, frame: Frame) -> Bool {
+spec fn Visited.is_right(self, view: View, frame: Frame) -> Bool {
   every cell: Cell {
     frame.shows(@entered, cell) == view.enters(view.waves(), cell)
       and frame.shows(@left, cell) == view.leaves(view.waves() - 1, cell)
@@ -37,27 +37,27 @@ spec fn is_border(view: View, frame: Frame, window: [u32], wave: Int) -> Bool {
   every cell: Cell { frame.shows(window, cell) == view.borders(wave, cell) }
 }
 
-spec fn are_blank<n>(ring: [[u32; n]]) -> Bool {
-  every window in ring {
+spec fn are_blank<n>(buffer: [[u32; n]]) -> Bool {
+  every window in buffer {
     every k in 0..n { window[k] == 0 }
   }
 }
 
-// The ring has the border of each of the last few waves before some wave.
-spec fn are_borders<n>(view: View, frame: Frame, ring: [[u32; n]], end: Int) -> Bool {
+// The buffer has the border of each of the last few waves before some wave.
+spec fn are_borders<n>(view: View, frame: Frame, buffer: [[u32; n]], end: Int) -> Bool {
   opaque
 
-  every wave in end - ring.size..end {
-    ring.get(place(wave, ring.size)) is some(window) and is_border(view, frame, window, wave)
+  every wave in end - buffer.size..end {
+    buffer.get(place(wave, buffer.size)) is some(window) and is_border(view, frame, window, wave)
   }
 }
 
 // Each ford leads only where it may by its wave, and has all the wet steps that are due then.
-spec fn are_fords<n>(view: View, frame: Frame, ring: [[u32; n]], spent: Int) -> Bool {
+spec fn are_fords<n>(view: View, frame: Frame, buffer: [[u32; n]], spent: Int) -> Bool {
   opaque
 
-  every wave in spent..spent + ring.size {
-    ring.get(place(wave, ring.size)) is some(window)
+  every wave in spent..spent + buffer.size {
+    buffer.get(place(wave, buffer.size)) is some(window)
       and every cell: Cell { view.is_ford(spent, wave, cell, frame.shows(window, cell)) }
   }
 }
@@ -145,31 +145,31 @@ proof fn border_is_kept<n>(
   before: [[u32; n]],
   spent: Size,
   border: [u32; n],
-  ring: [[u32; n]],
+  buffer: [[u32; n]],
 ) {
   require view.has_room(before.size),
     are_borders(view, frame, before, spent),
     is_border(view, frame, border, spent)
-  require ring == before.with_item_at(place(spent, before.size), border)
-  claim are_borders(view, frame, ring, spent + 1)
+  require buffer == before.with_item_at(place(spent, before.size), border)
+  claim are_borders(view, frame, buffer, spent + 1)
 
-  rules.places_differ(spent, ring.size)
+  rules.places_differ(spent, buffer.size)
 }
 
 proof fn border_is_recalled<n>(
   view: View,
   frame: Frame,
-  ring: [[u32; n]],
+  buffer: [[u32; n]],
   spent: Size,
   lag: Int,
   delay: Int,
 ) {
-  require view.has_room(ring.size),
-    are_borders(view, frame, ring, spent + 1),
+  require view.has_room(buffer.size),
+    are_borders(view, frame, buffer, spent + 1),
     spent < view.waves(),
-    view.is_lag(lag, delay, ring.size)
-  claim place(spent - lag, ring.size) == (spent - lag) & (ring.size - 1)
-  claim is_border(view, frame, ring[place(spent - lag, ring.size)], spent + 1 - delay)
+    view.is_lag(lag, delay, buffer.size)
+  claim place(spent - lag, buffer.size) == (spent - lag) & (buffer.size - 1)
+  claim is_border(view, frame, buffer[place(spent - lag, buffer.size)], spent + 1 - delay)
 }
 
 proof fn fords_start<n>(search: Search<n>, frame: Frame, borders: [[u32; n]], fords: [[u32; n]]) {
@@ -189,7 +189,7 @@ proof fn ford_is_kept<n>(
   spent: Size,
   ford: [u32; n],
   border: [u32; n],
-  ring: [[u32; n]],
+  buffer: [[u32; n]],
 ) {
   spec (toll, span) = (view.going.toll, before.size)
 
@@ -204,14 +204,14 @@ proof fn ford_is_kept<n>(
       == (frame.shows(before[place(spent, span)], cell) or view.lands(spent, false, cell))
   }
 
-  require ring
+  require buffer
     == if spent + toll < view.waves() {
       before.with_item_at(place(spent + toll, span), ford)
     } else {
       before
     }
 
-  claim is_border(view, frame, border, spent) and are_fords(view, frame, ring, spent + 1)
+  claim is_border(view, frame, border, spent) and are_fords(view, frame, buffer, spent + 1)
 
   unfold are_fords(view, frame, before, spent)
   rules.fords_move_on(view, spent, span)
@@ -219,7 +219,7 @@ proof fn ford_is_kept<n>(
   if spent + toll < view.waves() { rules.places_differ(spent + toll, span) }
   prove every wave in spent + 1..spent + 1 + span {
     every cell: Cell {
-      view.is_ford(spent + 1, wave, cell, frame.shows(ring[place(wave, span)], cell))
+      view.is_ford(spent + 1, wave, cell, frame.shows(buffer[place(wave, span)], cell))
     }
   } by {
     cases wave == spent + span, wave == spent + toll
@@ -232,7 +232,7 @@ proof fn ford_is_kept<n>(
   }
 
   prove is_border(view, frame, border, spent)
-  unfold are_fords(view, frame, ring, spent + 1)
+  unfold are_fords(view, frame, buffer, spent + 1)
 }
 
 // These tell the proof of `Ranges.strikes` which cells a window stands for.

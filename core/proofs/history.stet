@@ -1,7 +1,8 @@
-// A search in a frame or a field keeps its last few borders in one ring, and its fords in another.
+// A search in a frame or a field keeps its last few borders in one circular buffer, and its fords
+// in another.
 part of rules
 
-// The place of a wave in a ring.
+// The place of a wave in a buffer.
 pub spec fn place(wave: Int, span: Int) -> Int {
   claim if span >= 1 { 0 <= result < span }
 
@@ -10,7 +11,7 @@ pub spec fn place(wave: Int, span: Int) -> Int {
 
 pub spec fn is_span(span: Int) -> Bool { 1 <= span <= 1 << 57 and span & (span - 1) == 0 }
 
-// A ring of this size goes as far back as any step that the unit can afford.
+// A buffer of this size goes as far back as any step that the unit can afford.
 pub spec fn View.has_room(self, span: Int) -> Bool {
   is_span(span) and span > min(@going.lag - 1, @waves())
 }

@@ -24,7 +24,7 @@ spec fn Steps.ring(self) -> Int { @firsts + @seconds }
 
 spec fn Course.length(self) -> Int { @firsts + @seconds }
 
-spec fn Course.reach(self) -> Int { @length() + max(@firsts, @seconds) }
+spec fn Course.half_width(self) -> Int { @length() + max(@firsts, @seconds) }
 
 spec fn Course.is_of(self, line: Line) -> Bool {
   steps = steps_to(@first, line.start, line.end)
@@ -55,8 +55,8 @@ spec fn Course.is_beside(self, line: Line, ring: Int, left: Cell, gap: Int) -> B
 // Says whether a line gets between two cells of a ring.
 spec fn Course.gets_by(self, gap: Int, is_left_open: Bool, is_right_open: Bool) -> Bool {
   (is_left_open or is_right_open)
-    and (is_left_open or 3 * gap >= @reach())
-    and (is_right_open or 3 * (@length() - gap) >= @reach())
+    and (is_left_open or 3 * gap >= @half_width())
+    and (is_right_open or 3 * (@length() - gap) >= @half_width())
 }
 
 spec fn Sight.stops(self, line: Line, cell: Cell) -> Bool {
@@ -148,9 +148,9 @@ proof fn spreads_are_known(course: Course) {
 
   spec across = course.first.clockwise().clockwise()
   spec widest = if course.firsts >= course.seconds { course.first.clockwise() } else { across }
-  claim every side: Direction { course.spread(side).abs() <= course.reach() }
-  claim course.spread(widest) == course.reach()
-    and course.spread(widest.opposite()) == -course.reach()
+  claim every side: Direction { course.spread(side).abs() <= course.half_width() }
+  claim course.spread(widest) == course.half_width()
+    and course.spread(widest.opposite()) == -course.half_width()
   claim course.spread(across) == course.length() + course.seconds
     and course.spread(across.opposite()) == -course.spread(across)
   claim every side: Direction {
@@ -165,7 +165,7 @@ proof fn offset_says(course: Course, line: Line, cell: Cell) {
   require course.is_of(line), course.length() > 0, cell.is_finite()
 
   spec (offset, across) = (line.offset(cell), course.first.clockwise().clockwise())
-  claim line.crosses(cell) == (3 * offset.abs() < 2 * course.reach())
+  claim line.crosses(cell) == (3 * offset.abs() < 2 * course.half_width())
   claim every side: Direction {
     line.follows(cell, side)
       == (course.firsts == course.seconds

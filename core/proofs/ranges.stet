@@ -28,14 +28,14 @@ pub proof fn rings_start(ranges: Ranges, move: Move, region: Region) {
   claim every cell: Cell { is_near(move, region, 0, cell) == move.can_stop(cell) }
 
   claim every cell: Cell {
-    ranges.hit(move, region, 0, cell) == (move.can_stop(cell) and ranges.reach(0))
+    ranges.hit(move, region, 0, cell) == (move.can_stop(cell) and ranges.holds(0))
   }
 }
 
 pub proof fn hits_end(ranges: Ranges, move: Move, region: Region, longest: Int) {
   require 0 <= longest <= far,
     every distance in 0..64 {
-      if ranges.reach(distance) { distance <= longest }
+      if ranges.holds(distance) { distance <= longest }
     }
 
   claim every cell: Cell {
@@ -53,7 +53,7 @@ proof fn one_more_ring(ranges: Ranges, move: Move, region: Region, limit: Int) {
   claim every cell: Cell {
     ranges.hit(move, region, limit + 1, cell)
       == (ranges.hit(move, region, limit, cell)
-        or region.has(cell) and move.has_ring(limit + 1, cell) and ranges.reach(limit + 1))
+        or region.has(cell) and move.has_ring(limit + 1, cell) and ranges.holds(limit + 1))
   }
 
   claim every cell: Cell {
@@ -115,11 +115,11 @@ proof fn disc_grows<Bitboard: Plain, P: Place of Bitboard>(
     is_near(move, place.region(), limit + 1, cell)
       == (place.shows(disc, cell) or place.shows(around, cell))
   } by {
-    if place.region().has(cell) { disc_reaches(move, place.region(), limit, cell) }
+    if place.region().has(cell) { disc_takes_in_a_cell(move, place.region(), limit, cell) }
   }
 }
 
-proof fn disc_reaches(move: Move, region: Region, limit: Int, cell: Cell) {
+proof fn disc_takes_in_a_cell(move: Move, region: Region, limit: Int, cell: Cell) {
   require move.stays_in(region), limit >= 0, region.has(cell)
   claim is_near(move, region, limit + 1, cell)
     == (is_near(move, region, limit, cell)

@@ -92,11 +92,17 @@ pub proof fn sides_grow(move: Move, region: Region, side: Direction, distance: I
         and (move.has_side(region, side, distance, cell.neighbor(side.opposite()))
           or move.has_side(region, side, distance, cell.neighbor(side.clockwise().opposite()))))
   } by {
-    if region.has(cell) { side_reaches(move, region, side, distance, cell) }
+    if region.has(cell) { side_takes_in_a_cell(move, region, side, distance, cell) }
   }
 }
 
-proof fn side_reaches(move: Move, region: Region, side: Direction, distance: Int, cell: Cell) {
+proof fn side_takes_in_a_cell(
+  move: Move,
+  region: Region,
+  side: Direction,
+  distance: Int,
+  cell: Cell,
+) {
   require move.stays_in(region), distance >= 0, region.has(cell)
 
   spec (first, second) =
@@ -168,7 +174,7 @@ pub proof fn a_ring_is_beside_the_last(move: Move, region: Region, distance: Int
       }
     }
   } by {
-    side_reaches(move, region, side, distance, cell)
+    side_takes_in_a_cell(move, region, side, distance, cell)
   }
 }
 

@@ -57,7 +57,7 @@ proof fn no_ranges_strike_nothing(task: Task) {
   claim every cell: Cell { not answers(task.move, task.question, cell) }
 
   prove every attack in task.unit.attacks {
-    not attack.is_ordinary() or task.ranges.reach(min(attack.min_range, ranges.far))
+    not attack.is_ordinary() or task.ranges.holds(min(attack.min_range, ranges.far))
   }
 }
 
@@ -118,14 +118,14 @@ proof fn hit_is_the_answer(task: Task, region: Region, cell: Cell) {
   rules.strikes_are_rings(move, cell)
   prove every distance: Size {
     if move.has_ring(distance, cell)
-        and (task.ranges.reach(distance) or rules.is_in_range(task.unit, distance)) {
+        and (task.ranges.holds(distance) or rules.is_in_range(task.unit, distance)) {
       region.has(cell)
         and distance < ranges.far
-        and task.ranges.reach(distance)
+        and task.ranges.holds(distance)
         and rules.is_in_range(task.unit, distance)
     }
   } by {
-    prove task.ranges.reach(min(distance, ranges.far))
+    prove task.ranges.holds(min(distance, ranges.far))
     ring_is_in_sight(move, region, margin, distance, cell)
   }
 }

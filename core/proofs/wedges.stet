@@ -26,7 +26,7 @@ proof fn corners_decide(point: Point, cell: Point) {
   }
 }
 
-proof fn cells_reach_in(inner: Cut, point: Point, cell: Point) {
+proof fn inner_cut_bounds_cells(inner: Cut, point: Point, cell: Point) {
   require point.is_ahead(), cell.is_ahead(), inner.precedes(point), touches(point, cell)
 
   spec (top, side) = (max(3 * cell.y - 2, 0), 3 * (cell.x + 1))
@@ -36,7 +36,7 @@ proof fn cells_reach_in(inner: Cut, point: Point, cell: Point) {
   slopes_chain(inner.x, inner.y, point, side, top)
 }
 
-proof fn cells_reach_out(outer: Cut, point: Point, cell: Point) {
+proof fn outer_cut_bounds_cells(outer: Cut, point: Point, cell: Point) {
   require point.is_ahead(), cell.is_ahead(), not outer.precedes(point), touches(point, cell)
 
   spec (bottom, side) = (3 * cell.y + 2, 3 * (cell.x - 1))
