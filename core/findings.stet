@@ -76,6 +76,21 @@ pub inline fn Findings.add_pieces(edit self, layout: Layout, take found: List<Pi
   }
 }
 
+// Findings keep their kind, so whoever made them can prove which of these two to call.
+pub inline fn Findings.into_pieces(take self) -> List<Piece> {
+  proved require self is :pieces(_)
+
+  :pieces(pieces) = take self else panic("they're counts")
+  pieces
+}
+
+pub inline fn Findings.into_counts(take self) -> Numbers {
+  proved require self is :counts(_)
+
+  :counts(counts) = take self else panic("they're pieces")
+  counts
+}
+
 inline fn count_pieces(layout: Layout, pieces: [Piece], edit counts: Numbers) {
   proved require counts.layout == layout and are_on(layout, pieces)
   claim counts.layout == layout

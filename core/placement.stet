@@ -9,6 +9,7 @@ import ./routes { Route, Trip }
 import ./rules { Budget, Line, Move, is_enemy, is_walled_off, is_zone, threat }
 import ./scout
 import ./shots
+import ./strikes
 import ./threats { ThreatMap }
 import ./units { Occupancy, PlacementError, Unit, are_placed }
 
@@ -47,7 +48,7 @@ pub fn Placement.strike_area(self, unit: Size) -> Area {
 
   claim every cell: Cell { result.has(cell) == @move(unit).can_strike(cell) }
 
-  scout.strike_area(@board, @occupancy, @units[unit])
+  strikes.strike_area(@board, @occupancy, @units[unit])
 }
 
 // Returns the cells where a unit can stop, and from which one of its attacks can strike a target.

@@ -2,7 +2,7 @@
 // their scratch space from one unit to the next.
 part proofs/scout
 
-import ./area { Area, Canvas, Piece, any_holds, are_on }
+import ./area { Area, Piece, any_holds, are_on }
 import ./board { Board }
 import ./field_search { Notes }
 import ./fields { Field }
@@ -11,15 +11,11 @@ import ./frame_search
 import ./frames { Frame, frame_radius, short_rows, tall_rows }
 import ./goings { Going }
 import ./grid { Cell }
-import ./lines { Sight }
-import ./numbers { Numbers }
-import ./places { Bounds }
 import ./planes { Layout }
 import ./ranges { Ranges }
 import ./rules { Move, Region }
-import ./shots
 import ./sparse_search { Sweep }
-import ./units { Attack, Occupancy, Unit }
+import ./units { Occupancy, Unit }
 
 // A search in a frame or a field has to take every wave, even an empty one, so past this the sparse
 // search is better.
@@ -35,18 +31,16 @@ pub type Question = stops | strikes
 pub type Method = needless | short_frame | tall_frame | field | sparse
 
 // Each search's scratch space is made when a unit first needs it.
-type Scout {
-  board: read Board,
-  occupancy: read Occupancy,
+pub type Scout {
+  pub readonly board: read Board,
+  pub readonly occupancy: read Occupancy,
   short_history: List<[u32; short_rows]> = [],
   tall_history: List<[u32; tall_rows]> = [],
   notes: Notes = Notes(),
   sweep: Sweep? = none,
-  struck: Canvas? = none,
-  spare: Canvas? = none,
 }
 
-fn Scout.new(board: Board, occupancy: Occupancy) -> Scout { Scout { board, occupancy } }
+pub fn Scout.new(board: Board, occupancy: Occupancy) -> Scout { Scout { board, occupancy } }
 
 // What a search in a frame or a field is asked.
 data Task {
@@ -76,7 +70,7 @@ inline fn Task.new(board: Board, occupancy: Occupancy, unit: Unit, question: Que
 }
 
 // Finds the cells that answer a question about a unit.
-simd fn Scout.search(
+pub simd fn Scout.search(
   edit self,
   unit: Unit,
   question: Question,
@@ -229,7 +223,8 @@ fn Scout.search_sparse(edit self, unit: Unit, question: Question, edit found: Fi
   found.add_pieces(@board.layout, pieces)
 }
 
-inline fn Scout.list(edit self, unit: Unit, question: Question) -> List<Piece> {
+// Returns the cells that answer a question about a unit.
+pub inline fn Scout.list(edit self, unit: Unit, question: Question) -> List<Piece> {
   proved require @occupancy.suits(@board, unit) and @is_ready()
   claim @is_ready() and identical(@board, old @board) and identical(@occupancy, old @occupancy)
   claim are_on(@board.layout, result)
@@ -241,68 +236,7 @@ inline fn Scout.list(edit self, unit: Unit, question: Question) -> List<Piece> {
 
   var found = Findings.pieces([])
   @search(unit, question, edit found)
-  pieces_of(found)
-}
-
-inline fn pieces_of(take found: Findings) -> List<Piece> {
-  :pieces(pieces) = take found else panic("a scout keeps the kind of findings that it's given")
-  pieces
-}
-
-// Finds the cells that any of a unit's attacks can strike.
-inline fn Scout.find_strikes(edit self, unit: Unit, edit found: Findings) {
-  spec move = (old @occupancy).move(old @board, unit)
-  proved require @occupancy.suits(@board, unit) and @is_ready() and found.is_ready(@board.layout)
-  claim @is_ready() and identical(@board, old @board) and identical(@occupancy, old @occupancy)
-  claim found.follows(old found, @board.layout)
-  claim every cell: Cell {
-    if @board.has(cell) {
-      found.tally(cell) == (old found).tally(cell) + Int(move.can_strike(cell))
-    }
-  }
-
-  if unit.attacks.all(attack => attack.is_ordinary()) {
-    proof strikes_are_of_two_sorts(move)
-    @search(unit, :strikes, edit found)
-  } else {
-    found.add_pieces(@board.layout, @merge_strikes(unit))
-  }
-}
-
-// The ordinary attacks go first, since no line has to be walked to a cell that's already struck.
-fn Scout.merge_strikes(edit self, unit: Unit) -> List<Piece> {
-  spec move = (old @occupancy).move(old @board, unit)
-  proved require @occupancy.suits(@board, unit) and @is_ready()
-  claim @is_ready() and identical(@board, old @board) and identical(@occupancy, old @occupancy)
-  claim are_on(@board.layout, result)
-  claim every cell: Cell { any_holds(result, cell) == move.can_strike(cell) }
-
-  in_range = @list(unit, :strikes)
-  is_mobile = unit.attacks.any(attack => attack.is_direct and not attack.is_standing)
-  stops = if is_mobile { @list(unit, :stops) } else { List<Piece>() }
-
-  if @struck is none { @struck = Canvas(@board.layout) }
-  edit struck = @struck else panic("it was just made")
-  struck.add_all(in_range)
-  sight = Sight(@board, @occupancy, unit.cell)
-  for at, attack in unit.attacks {
-    invariant struck.layout == move.board.layout
-    invariant every cell: Cell {
-      struck.holds(cell)
-        == (move.has_in_range(cell) or any i in 0..at { is_shot(move, unit.attacks[i], cell) })
-    }
-
-    if attack.is_standing {
-      proof hits_are_shots(move, sight, attack, [Piece.of(unit.cell)])
-      shots.add_strikes(edit struck, edit @spare, sight, attack, [Piece.of(unit.cell)])
-    } else if attack.is_direct {
-      proof hits_are_shots(move, sight, attack, stops)
-      shots.add_strikes(edit struck, edit @spare, sight, attack, stops)
-    }
-  }
-
-  proof strikes_are_of_two_sorts(move)
-  struck.drain()
+  found.into_pieces()
 }
 
 pub fn movement_area(board: Board, occupancy: Occupancy, unit: Unit) -> Area {
@@ -315,17 +249,6 @@ pub fn movement_area(board: Board, occupancy: Occupancy, unit: Unit) -> Area {
   Area.of(scout.list(unit, :stops))
 }
 
-pub fn strike_area(board: Board, occupancy: Occupancy, unit: Unit) -> Area {
-  proved require occupancy.suits(board, unit)
-  claim every cell: Cell {
-    result.holds(cell) == occupancy.move(board, unit).can_strike(cell)
-  }
-
-  var scout = Scout(board, occupancy), found = Findings.pieces([])
-  scout.find_strikes(unit, edit found)
-  Area.of(pieces_of(found))
-}
-
 // Returns the search that answers a question, so that a test can be sure of what it compares.
 pub fn method(board: Board, occupancy: Occupancy, unit: Unit, question: Question) -> Method {
   proved require occupancy.suits(board, unit)
@@ -334,59 +257,21 @@ pub fn method(board: Board, occupancy: Occupancy, unit: Unit, question: Question
   scout.search(unit, question, edit found)
 }
 
-// Returns how many of a side's enemies can strike each cell. If there are bounds, it leaves out the
-// enemies that are too far from them, so the counts are only right within those.
-pub inline fn counts(
-  board: Board,
-  occupancy: Occupancy,
-  units: [Unit],
-  side: Size,
-  bounds: Bounds?,
-) -> Numbers {
-  proved require every unit in units { unit.side == side or occupancy.suits(board, unit) }
-  claim result.layout == board.layout
-  claim every cell: Cell {
-    if is_asked(board, bounds, cell) {
-      result.value(cell) == rules.strikers(board, occupancy.units, units, side, cell)
-    }
-  }
+// The claims above are written in terms of these definitions, which are never compiled.
 
-  var scout = Scout(board, occupancy)
-  var found = Findings.counts(Numbers.for_counting(board.layout, units.size))
-  for at, unit in units {
-    invariant found is :counts(_) and found.is_ready(board.layout)
-    invariant every cell: Cell {
-      if is_asked(board, bounds, cell) {
-        found.tally(cell) == rules.strikers(board, occupancy.units, units[..at], side, cell)
-      }
-    }
-
-    if unit.side == side { continue }
-    if bounds is some(near) and not may_strike(board, occupancy, unit, near) { continue }
-    scout.find_strikes(unit, edit found)
-  }
-
-  :counts(totals) = take found else panic("a scout keeps the kind of findings that it's given")
-  totals
-}
-
-// This is only false if the enemy is too far away, even on the cheapest ground.
-inline fn may_strike(board: Board, occupancy: Occupancy, enemy: Unit, bounds: Bounds) -> Bool {
-  proved require occupancy.suits(board, enemy)
-  claim every cell: Cell {
-    if bounds.has(cell) and occupancy.move(board, enemy).can_strike(cell) { result }
-  } by {
-    rules.strikes_are_near(occupancy.move(board, enemy), cell)
-  }
-
-  steps = bounds.gap_to(enemy.cell) - enemy.longest_range()
-  steps <= enemy.allowance and steps <= enemy.most_steps(board)
+pub spec fn Scout.is_ready(self) -> Bool {
+  if @sweep is some(sweep) { sweep.is_clear(@board.layout) }
 }
 
 pub spec fn answers(move: Move, question: Question, cell: Cell) -> Bool {
   if question is :stops { move.can_stop(cell) } else { move.has_in_range(cell) }
 }
 
-pub spec fn is_asked(board: Board, bounds: Bounds?, cell: Cell) -> Bool {
-  board.has(cell) and if bounds is some(near) { near.has(cell) }
+// Each cell of the answer has been found once more, and no other cell of the board has.
+pub spec fn is_answered(move: Move, question: Question, before: Findings, found: Findings) -> Bool {
+  found.follows(before, move.board.layout) and every cell: Cell {
+    if move.board.has(cell) {
+      found.tally(cell) == before.tally(cell) + Int(answers(move, question, cell))
+    }
+  }
 }

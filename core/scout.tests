@@ -41,8 +41,7 @@ fn expect_plain_answers(scene: Scene) -> List<Method> {
       for method in Method.all {
         var found = Findings.pieces([])
         has_answered = scout.force(method, unit, question, edit found)
-        :pieces(pieces) = take found else panic("it began as pieces")
-        expect Area.of(pieces).cells() == if has_answered { expected } else { [] }
+        expect Area.of(found.into_pieces()).cells() == if has_answered { expected } else { [] }
         if has_answered { answered.push(method) }
       }
     }

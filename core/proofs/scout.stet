@@ -1,26 +1,11 @@
 // Why each search's answer is the whole answer, whenever it doesn't give up.
 part of scout
 
-spec fn Scout.is_ready(self) -> Bool {
-  (if @sweep is some(sweep) { sweep.is_clear(@board.layout) })
-    and if @struck is some(struck) { struck.layout == @board.layout and struck.is_clear() }
-}
-
 // Only the scratch space of the frames and the field may differ.
 spec fn Scout.is_like(self, other: Scout) -> Bool {
   identical(@board, other.board)
     and identical(@occupancy, other.occupancy)
     and identical(@sweep, other.sweep)
-    and identical(@struck, other.struck)
-}
-
-// Each cell of the answer has been found once more, and no other cell of the board has.
-spec fn is_answered(move: Move, question: Question, before: Findings, found: Findings) -> Bool {
-  found.follows(before, move.board.layout) and every cell: Cell {
-    if move.board.has(cell) {
-      found.tally(cell) == before.tally(cell) + Int(answers(move, question, cell))
-    }
-  }
 }
 
 spec fn Task.is_done(self, has_answered: Bool, before: Findings, found: Findings) -> Bool {
@@ -138,39 +123,4 @@ proof fn ring_is_in_sight(move: Move, region: Region, margin: Int, distance: Int
   require margin < ranges.far
     or (region.right - region.left <= 32 and region.bottom - region.top <= 32)
   claim region.has(cell) and distance < ranges.far
-}
-
-// A direct or standing attack can strike a cell.
-spec fn is_shot(move: Move, attack: Attack, cell: Cell) -> Bool {
-  opaque
-
-  claim if result { not attack.is_ordinary() }
-
-  not attack.is_ordinary()
-    and move.board.has(cell)
-    and any stop: Cell { move.can_stop(stop) and move.can_use(attack, stop, cell) }
-}
-
-proof fn strikes_are_of_two_sorts(move: Move) {
-  claim every cell: Cell {
-    move.can_strike(cell)
-      == (move.has_in_range(cell)
-        or any attack in move.unit.attacks { is_shot(move, attack, cell) })
-  }
-}
-
-proof fn hits_are_shots(move: Move, sight: Sight, attack: Attack, origins: [Piece]) {
-  require identical(sight.board, move.board),
-    sight.units == rules.others(move.units, move.unit.cell)
-  require not attack.is_ordinary(),
-    every stop: Cell {
-      any_holds(origins, stop)
-        == if attack.is_standing { stop == move.unit.cell } else { move.can_stop(stop) }
-    }
-
-  claim every cell: Cell {
-    is_shot(move, attack, cell)
-      == (move.board.has(cell)
-        and any origin in origins { shots.is_hit(sight, attack, origin, cell) })
-  }
 }

@@ -1,0 +1,37 @@
+// Why a unit's ordinary attacks and its shots add up to all that it can strike.
+part of strikes
+
+// A direct or standing attack can strike a cell.
+spec fn is_shot(move: Move, attack: Attack, cell: Cell) -> Bool {
+  opaque
+
+  claim if result { not attack.is_ordinary() }
+
+  not attack.is_ordinary()
+    and move.board.has(cell)
+    and any stop: Cell { move.can_stop(stop) and move.can_use(attack, stop, cell) }
+}
+
+proof fn strikes_are_of_two_sorts(move: Move) {
+  claim every cell: Cell {
+    move.can_strike(cell)
+      == (move.has_in_range(cell)
+        or any attack in move.unit.attacks { is_shot(move, attack, cell) })
+  }
+}
+
+proof fn hits_are_shots(move: Move, sight: Sight, attack: Attack, origins: [Piece]) {
+  require identical(sight.board, move.board),
+    sight.units == rules.others(move.units, move.unit.cell)
+  require not attack.is_ordinary(),
+    every stop: Cell {
+      any_holds(origins, stop)
+        == if attack.is_standing { stop == move.unit.cell } else { move.can_stop(stop) }
+    }
+
+  claim every cell: Cell {
+    is_shot(move, attack, cell)
+      == (move.board.has(cell)
+        and any origin in origins { shots.is_hit(sight, attack, origin, cell) })
+  }
+}
