@@ -4,9 +4,11 @@ part proofs/beams
 
 import ./area { Piece, any_holds }
 import ./grid { Cell, Direction, steps_between }
+import ./hulls { Hull }
+import ./intervals { Interval }
 import ./lines { Sight }
 import ./planes { strip_width }
-import ./quadrants { Hull, Interval, Point, Quadrant }
+import ./quadrants { Point, Quadrant }
 import ./rules { Line }
 import ./shots { can_hit }
 import ./units { Attack }

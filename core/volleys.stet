@@ -8,8 +8,8 @@ import random
 import ./area { Area, Canvas, Piece, any_holds, are_on }
 import ./beams { Lamp }
 import ./grid { Cell }
+import ./hulls { Hull }
 import ./lines { Sight }
-import ./quadrants { Hull }
 import ./shots { can_hit }
 import ./units { Attack }
 

@@ -2,7 +2,9 @@
 // outward from the one where x is 0 to the one where y is, and are compared exactly.
 part proofs/wedges
 
-import ./quadrants { Hull, Interval, Point }
+import ./hulls { Hull }
+import ./intervals { Interval }
+import ./quadrants { Point }
 
 // A cut divides the directions in two. It's just before the direction of (x, y) if its bias is 0,
 // and just after it if that's 1.
