@@ -6,11 +6,10 @@ import ./area { Piece, any_holds }
 import ./grid { Cell, Direction, steps_between }
 import ./hulls { Hull }
 import ./intervals { Interval }
-import ./lines { Sight }
+import ./lines { Sight, hits_from_cell }
 import ./planes { strip_width }
 import ./quadrants { Point, Quadrant }
 import ./rules { Line }
-import ./shots { can_hit }
 import ./units { Attack }
 import ./wedges { Wedge }
 
@@ -34,7 +33,7 @@ pub fn Lamp.shine(edit self, sight: Sight, attack: Attack, eye: Cell, hull: Hull
   proved require attack.is_direct and sight.board.has(eye)
   claim every cell: Cell {
     if any_holds(@lit, cell) or hull.surrounds(cell) {
-      any_holds(@lit, cell) == can_hit(sight, attack, eye, cell)
+      any_holds(@lit, cell) == hits_from_cell(sight, attack, eye, cell)
     }
   }
 
@@ -56,7 +55,7 @@ inline fn Lamp.fill(edit self, sight: Sight, attack: Attack, quadrant: Quadrant,
     if any_holds(old @lit, cell) {
       any_holds(@lit, cell)
     } else if any_holds(@lit, cell) or (quadrant.has(cell) and whole.surrounds(cell)) {
-      any_holds(@lit, cell) == can_hit(sight, attack, quadrant.eye, cell)
+      any_holds(@lit, cell) == hits_from_cell(sight, attack, quadrant.eye, cell)
     }
   } by {
     quadrants.steps_are_kept(quadrant, quadrant.eye, cell)

@@ -2,12 +2,12 @@
 // have lines of the same shape, so one walk follows up to 32 of them, with a bit for each.
 part proofs/lines
 
-import ./area { Piece }
+import ./area { Piece, any_holds }
 import ./board { Board }
 import ./grid { Cell, Direction, steps_between }
 import ./planes { strip_width }
 import ./rules { Line, is_raised, is_taken, is_walled_off, others }
-import ./units { Occupancy, Unit }
+import ./units { Attack, Occupancy, Unit }
 
 // A line is some steps in one direction, and some in the next one clockwise.
 data Course { first: Direction, firsts: Int, seconds: Int }
@@ -173,6 +173,27 @@ inline fn Sight.open_in(self, strip: Int, row: Int, overflown: u32) -> u32 {
 }
 
 // The claims above are written in terms of these definitions, which are never compiled.
+
+// A target is in an attack's range from one cell, and has a clear line from it if that's needed.
+pub spec fn hits_from_cell(sight: Sight, attack: Attack, origin: Cell, target: Cell) -> Bool {
+  attack.min_range <= steps_between(origin, target) <= attack.max_range
+    and (not attack.is_direct
+      or rules.is_clear(sight.board, sight.units, Line { start: origin, end: target }))
+}
+
+// The same, from any of all the cells that the attack can be made from.
+pub spec fn hits_from_origins(
+  sight: Sight,
+  attack: Attack,
+  origins: [Piece],
+  target: Cell,
+) -> Bool {
+  opaque
+
+  any origin: Cell {
+    any_holds(origins, origin) and hits_from_cell(sight, attack, origin, target)
+  }
+}
 
 spec fn Sight.is_open(self, cell: Cell, raised: Bool) -> Bool {
   not rules.blocks(@board, @units, cell, raised)

@@ -6,9 +6,8 @@ part proofs/shots
 import ./area { Canvas, Piece, any_holds, are_apart, are_on }
 import ./board { Board }
 import ./grid { Cell, steps_between }
-import ./lines { Sight, east_of, is_lane_start }
+import ./lines { Sight, east_of, hits_from_cell, is_lane_start }
 import ./planes { strip_width }
-import ./rules { Line }
 import ./units { Attack, Unit }
 import ./volleys
 
@@ -30,7 +29,8 @@ pub fn add_strikes(
   claim every cell: Cell {
     struck.holds(cell)
       == ((old struck).holds(cell)
-        or layout.has(cell) and any origin in origins { is_hit(sight, attack, origin, cell) })
+        or layout.has(cell)
+          and any origin in origins { hits_from_piece(sight, attack, origin, cell) })
   }
 
   (width, height) = (struck.layout.width, struck.layout.height)
@@ -44,7 +44,7 @@ pub fn add_strikes(
         struck.holds(cell)
           == ((old struck).holds(cell)
             or layout.has(cell) and any i in 0..origins.size {
-              is_hit(sight, attack, origins[i], cell)
+              hits_from_piece(sight, attack, origins[i], cell)
                 and (cell.row - origins[i].row).abs() < rows + Int(i < at)
             })
       }
@@ -80,14 +80,14 @@ fn strike_words<levels>(
   claim every cell: Cell {
     struck.holds(cell)
       == ((old struck).holds(cell)
-        or layout.has(cell) and cell.row == row and is_hit(sight, attack, origin, cell))
+        or layout.has(cell) and cell.row == row and hits_from_piece(sight, attack, origin, cell))
   }
 
   left = origin.strip * strip_width
   (west, east) = (left + origin.bits.trailing_zeros(), left + origin.bits.bit_width() - 1)
   last_column = min(east + attack.max_range, struck.layout.width - 1)
   prove every cell: Cell {
-    if is_hit(sight, attack, origin, cell) {
+    if hits_from_piece(sight, attack, origin, cell) {
       west - attack.max_range <= cell.column <= east + attack.max_range
     }
   }
@@ -99,7 +99,7 @@ fn strike_words<levels>(
           or layout.has(cell)
             and cell.row == row
             and cell.column >> 5 < strip
-            and is_hit(sight, attack, origin, cell))
+            and hits_from_piece(sight, attack, origin, cell))
     }
 
     struck.add(hits<levels>(sight, attack, origin, struck.missing(strip, row)))
@@ -111,7 +111,7 @@ inline fn hits<levels>(sight: Sight, attack: Attack, origin: Piece, targets: Pie
   proved require origin.is_on(sight.board.layout) and targets.is_on(sight.board.layout)
   proved require if levels == 1 { sight.board.high_ground is none }
   claim every cell: Cell {
-    result.holds(cell) == (targets.holds(cell) and is_hit(sight, attack, origin, cell))
+    result.holds(cell) == (targets.holds(cell) and hits_from_piece(sight, attack, origin, cell))
   }
 
   end = Cell(targets.strip * strip_width, targets.row)
@@ -122,9 +122,9 @@ inline fn hits<levels>(sight: Sight, attack: Attack, origin: Piece, targets: Pie
   var missed = targets.bits
   prove every cell: Cell {
     if targets.holds(cell) {
-      not is_hit_before(sight, attack, origin, cell, first)
-        and is_hit_before(sight, attack, origin, cell, max(first, last + 1))
-          == is_hit(sight, attack, origin, cell)
+      not hits_before_shift(sight, attack, origin, cell, first)
+        and hits_before_shift(sight, attack, origin, cell, max(first, last + 1))
+          == hits_from_piece(sight, attack, origin, cell)
     }
   } by {
     area.bits_are_within(origin.bits)
@@ -136,7 +136,7 @@ inline fn hits<levels>(sight: Sight, attack: Attack, origin: Piece, targets: Pie
     invariant every lane in 0..32 {
       has_bit32(missed, lane)
         == (has_bit32(targets.bits, lane)
-          and not is_hit_before(sight, attack, origin, east_of(end, lane), shift))
+          and not hits_before_shift(sight, attack, origin, east_of(end, lane), shift))
     }
 
     start = Cell(origin.strip * strip_width - shift, origin.row)
@@ -172,7 +172,8 @@ pub fn positions(sight: Sight, unit: Unit, stops: [Piece], target: Cell) -> List
   proved require are_apart(stops)
   claim are_apart(result)
   claim every cell: Cell {
-    any_holds(result, cell) == (any_holds(stops, cell) and has_shot(sight, unit, cell, target))
+    any_holds(result, cell)
+      == (any_holds(stops, cell) and any_attack_hits(sight, unit, cell, target))
   }
 
   var found = List<Piece>()
@@ -183,7 +184,8 @@ pub fn positions(sight: Sight, unit: Unit, stops: [Piece], target: Cell) -> List
 
     invariant every cell: Cell {
       (any each in found { each.holds(cell) })
-        == ((any i in 0..at { stops[i].holds(cell) }) and has_shot(sight, unit, cell, target))
+        == ((any i in 0..at { stops[i].holds(cell) })
+          and any_attack_hits(sight, unit, cell, target))
     }
 
     kept = positions_in(sight, unit, piece, target)
@@ -196,7 +198,7 @@ pub fn positions(sight: Sight, unit: Unit, stops: [Piece], target: Cell) -> List
 inline fn positions_in(sight: Sight, unit: Unit, stops: Piece, target: Cell) -> Piece {
   claim result.row == stops.row and result.strip == stops.strip
   claim every cell: Cell {
-    result.holds(cell) == (stops.holds(cell) and has_shot(sight, unit, cell, target))
+    result.holds(cell) == (stops.holds(cell) and any_attack_hits(sight, unit, cell, target))
   }
 
   var untried = stops.bits, kept: u32 = 0
@@ -204,7 +206,8 @@ inline fn positions_in(sight: Sight, unit: Unit, stops: Piece, target: Cell) -> 
     invariant every cell: Cell {
       if stops.holds(cell) {
         has_bit32(kept, cell.column & 31)
-          == (not has_bit32(untried, cell.column & 31) and has_shot(sight, unit, cell, target))
+          == (not has_bit32(untried, cell.column & 31)
+            and any_attack_hits(sight, unit, cell, target))
       }
     }
 
@@ -218,7 +221,7 @@ inline fn positions_in(sight: Sight, unit: Unit, stops: Piece, target: Cell) -> 
 }
 
 inline fn can_fire(sight: Sight, unit: Unit, stop: Cell, target: Cell) -> Bool {
-  claim result == has_shot(sight, unit, stop, target)
+  claim result == any_attack_hits(sight, unit, stop, target)
 
   unit.attacks.any(attack => {
     attack.covers(stop.distance(target))
@@ -229,24 +232,22 @@ inline fn can_fire(sight: Sight, unit: Unit, stop: Cell, target: Cell) -> Bool {
 
 // The claims above are written in terms of these definitions, which are never compiled.
 
-pub spec fn can_hit(sight: Sight, attack: Attack, stop: Cell, target: Cell) -> Bool {
-  attack.min_range <= steps_between(stop, target) <= attack.max_range
-    and (not attack.is_direct
-      or rules.is_clear(sight.board, sight.units, Line { start: stop, end: target }))
-}
-
-pub spec fn is_hit(sight: Sight, attack: Attack, origin: Piece, target: Cell) -> Bool {
+// One attack hits a target from some cell of a piece.
+pub spec fn hits_from_piece(sight: Sight, attack: Attack, origin: Piece, target: Cell) -> Bool {
   opaque
 
   claim if result { (target.row - origin.row).abs() <= attack.max_range }
 
-  any stop: Cell { origin.holds(stop) and can_hit(sight, attack, stop, target) }
+  any stop: Cell {
+    origin.holds(stop) and hits_from_cell(sight, attack, stop, target)
+  }
 }
 
-pub spec fn has_shot(sight: Sight, unit: Unit, stop: Cell, target: Cell) -> Bool {
+// At least one of a unit's attacks hits a target from a stop.
+pub spec fn any_attack_hits(sight: Sight, unit: Unit, stop: Cell, target: Cell) -> Bool {
   opaque
 
   any attack in unit.attacks {
-    (not attack.is_standing or stop == unit.cell) and can_hit(sight, attack, stop, target)
+    (not attack.is_standing or stop == unit.cell) and hits_from_cell(sight, attack, stop, target)
   }
 }

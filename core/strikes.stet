@@ -62,14 +62,15 @@ fn Spotter.merge_strikes(edit self, unit: Unit) -> List<Piece> {
     invariant struck.layout == move.board.layout
     invariant every cell: Cell {
       struck.holds(cell)
-        == (move.has_in_range(cell) or any i in 0..at { is_shot(move, unit.attacks[i], cell) })
+        == (move.has_in_range(cell)
+          or any i in 0..at { hits_this_turn(move, unit.attacks[i], cell) })
     }
 
     if attack.is_standing {
-      proof hits_are_shots(move, sight, attack, [Piece.of(unit.cell)])
+      proof origins_are_this_turns(move, sight, attack, [Piece.of(unit.cell)])
       shots.add_strikes(edit struck, edit @spare, sight, attack, [Piece.of(unit.cell)])
     } else if attack.is_direct {
-      proof hits_are_shots(move, sight, attack, stops)
+      proof origins_are_this_turns(move, sight, attack, stops)
       shots.add_strikes(edit struck, edit @spare, sight, attack, stops)
     }
   }

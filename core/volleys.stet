@@ -9,8 +9,7 @@ import ./area { Area, Canvas, Piece, any_holds, are_on }
 import ./beams { Lamp }
 import ./grid { Cell }
 import ./hulls { Hull }
-import ./lines { Sight }
-import ./shots { can_hit }
+import ./lines { Sight, hits_from_cell, hits_from_origins }
 import ./units { Attack }
 
 // Adds the cells that a direct attack strikes from any of some origins. The spare canvas is scratch
@@ -26,7 +25,8 @@ pub fn add_strikes(
   proved require are_on(struck.layout, origins)
   claim struck.layout == old struck.layout
   claim every cell: Cell {
-    struck.holds(cell) == ((old struck).holds(cell) or is_target(sight, attack, origins, cell))
+    struck.holds(cell)
+      == ((old struck).holds(cell) or hits_from_origins(sight, attack, origins, cell))
   }
 
   layout = struck.layout
@@ -40,7 +40,9 @@ pub fn add_strikes(
   rows = around_stops.rows_near(attack.max_range).within(0, layout.height - 1)
   columns = around_stops.columns_near(attack.max_range).within(0, layout.width - 1)
   prove every cell: Cell {
-    if is_target(sight, attack, origins, cell) { rows.has(cell.row) and columns.has(cell.column) }
+    if hits_from_origins(sight, attack, origins, cell) {
+      rows.has(cell.row) and columns.has(cell.column)
+    }
   }
 
   // Neighbors see much the same, so the origins go in a scattered order.
@@ -60,7 +62,7 @@ pub fn add_strikes(
           lamp.shine(sight, attack, target, around_stops)
           found = first_shared(stops, lamp.lit)
           proof shots_go_both_ways(sight, attack, target)
-          prove (found is not none) == is_target(sight, attack, origins, target)
+          prove (found is not none) == hits_from_origins(sight, attack, origins, target)
           race.note_target(lamp.work, is_struck: found is not none)
           origin = found else break
           struck.add(Piece.of(target))
@@ -156,11 +158,3 @@ fn Effort.add(edit self, work: Int) {
 }
 
 fn Effort.estimate(self, lamps: Int) -> F64 { F64(lamps) * F64(@work) / F64(max(@lamps, 1)) }
-
-pub spec fn is_target(sight: Sight, attack: Attack, origins: [Piece], cell: Cell) -> Bool {
-  opaque
-
-  any stop: Cell {
-    any_holds(origins, stop) and can_hit(sight, attack, stop, cell)
-  }
-}

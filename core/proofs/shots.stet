@@ -15,7 +15,7 @@ proof fn shift_lines_up(origin: Piece, targets: Piece, shift: Int, start: Cell, 
 }
 
 // A target is hit from one of the origins that a smaller shift than this lines up with it.
-spec fn is_hit_before(
+spec fn hits_before_shift(
   sight: Sight,
   attack: Attack,
   origin: Piece,
@@ -27,7 +27,7 @@ spec fn is_hit_before(
   any stop: Cell {
     origin.holds(stop)
       and (target.column & 31) - (stop.column & 31) < shift
-      and can_hit(sight, attack, stop, target)
+      and hits_from_cell(sight, attack, stop, target)
   }
 }
 
@@ -45,8 +45,8 @@ proof fn one_more_shift(
   require is_lane_start(end), end.column & 31 == 0
   claim every lane in 0..32 {
     (stop, target) = (east_of(start, lane), east_of(end, lane))
-    is_hit_before(sight, attack, origin, target, shift + 1)
-      == (is_hit_before(sight, attack, origin, target, shift)
-        or origin.holds(stop) and can_hit(sight, attack, stop, target))
+    hits_before_shift(sight, attack, origin, target, shift + 1)
+      == (hits_before_shift(sight, attack, origin, target, shift)
+        or origin.holds(stop) and hits_from_cell(sight, attack, stop, target))
   }
 }

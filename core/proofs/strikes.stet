@@ -1,8 +1,8 @@
 // Why a unit's ordinary attacks and its shots add up to all that it can strike.
 part of strikes
 
-// A direct or standing attack can strike a cell.
-spec fn is_shot(move: Move, attack: Attack, cell: Cell) -> Bool {
+// A direct or standing attack hits a cell from some stop that its unit can move to this turn.
+spec fn hits_this_turn(move: Move, attack: Attack, cell: Cell) -> Bool {
   opaque
 
   claim if result { not attack.is_ordinary() }
@@ -16,11 +16,11 @@ proof fn strikes_are_of_two_sorts(move: Move) {
   claim every cell: Cell {
     move.can_strike(cell)
       == (move.has_in_range(cell)
-        or any attack in move.unit.attacks { is_shot(move, attack, cell) })
+        or any attack in move.unit.attacks { hits_this_turn(move, attack, cell) })
   }
 }
 
-proof fn hits_are_shots(move: Move, sight: Sight, attack: Attack, origins: [Piece]) {
+proof fn origins_are_this_turns(move: Move, sight: Sight, attack: Attack, origins: [Piece]) {
   require identical(sight.board, move.board),
     sight.units == rules.others(move.units, move.unit.cell)
   require not attack.is_ordinary(),
@@ -30,8 +30,8 @@ proof fn hits_are_shots(move: Move, sight: Sight, attack: Attack, origins: [Piec
     }
 
   claim every cell: Cell {
-    is_shot(move, attack, cell)
+    hits_this_turn(move, attack, cell)
       == (move.board.has(cell)
-        and any origin in origins { shots.is_hit(sight, attack, origin, cell) })
+        and any origin in origins { shots.hits_from_piece(sight, attack, origin, cell) })
   }
 }

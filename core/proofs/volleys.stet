@@ -15,7 +15,7 @@ spec fn is_under_way(
       if before.holds(cell) {
         struck.holds(cell)
       } else if struck.holds(cell) {
-        is_target(sight, attack, origins, cell)
+        hits_from_origins(sight, attack, origins, cell)
       }
     })
     and every stop: Cell {
@@ -23,7 +23,7 @@ spec fn is_under_way(
         any_holds(origins, stop)
       } else if any_holds(origins, stop) {
         every cell: Cell {
-          if can_hit(sight, attack, stop, cell) { struck.holds(cell) }
+          if hits_from_cell(sight, attack, stop, cell) { struck.holds(cell) }
         }
       }
     }
@@ -38,7 +38,7 @@ spec fn is_done_before(
   next: Cell,
 ) -> Bool {
   every cell: Cell {
-    if is_target(sight, attack, origins, cell)
+    if hits_from_origins(sight, attack, origins, cell)
         and (cell.row, cell.column) < (next.row, next.column) {
       struck.holds(cell)
     }
@@ -47,7 +47,7 @@ spec fn is_done_before(
 
 proof fn shots_go_both_ways(sight: Sight, attack: Attack, target: Cell) {
   claim every stop: Cell {
-    can_hit(sight, attack, stop, target) == can_hit(sight, attack, target, stop)
+    hits_from_cell(sight, attack, stop, target) == hits_from_cell(sight, attack, target, stop)
   } by {
     lines.lines_go_both_ways(sight.board, sight.units, stop, target)
   }
