@@ -1,43 +1,30 @@
 // Direct and standing attacks. What they strike depends on which cell they're made from, so they
 // can't be grown as rings. Each is tried at every offset in its range, from a word of cells at
-// once, unless it's a long direct one (volleys.stet).
+// once. That's too slow for a long direct one, which strikes.stet gives to volleys.stet instead.
 part proofs/shots
 
 import ./area { Canvas, Piece, any_holds, are_apart, are_on }
 import ./board { Board }
 import ./grid { Cell, steps_between }
-import ./lines { Sight, east_of, hits_from_cell, is_lane_start }
+import ./lines { Sight, east_of, hits_from_cell, hits_from_origins, is_lane_start }
 import ./planes { strip_width }
 import ./units { Attack, Unit }
-import ./volleys
-
-// Up to about this range, walking 32 lines at once is as quick as casting shadows, or quicker.
-pub const max_walked_range = 40
 
 // Adds the cells that an attack strikes from any of some origins. The nearest rows go first, since
 // their lines are the likeliest to be clear, and a cell that's struck isn't tried again.
-pub fn add_strikes(
-  edit struck: Canvas,
-  edit spare: Canvas?,
-  sight: Sight,
-  attack: Attack,
-  origins: [Piece],
-) {
+pub fn add_strikes(edit struck: Canvas, sight: Sight, attack: Attack, origins: [Piece]) {
   spec layout = sight.board.layout
   proved require struck.layout == layout and are_on(layout, origins)
   claim struck.layout == layout
   claim every cell: Cell {
     struck.holds(cell)
       == ((old struck).holds(cell)
-        or layout.has(cell)
-          and any origin in origins { hits_from_piece(sight, attack, origin, cell) })
+        or layout.has(cell) and hits_from_origins(sight, attack, origins, cell))
+  } by {
+    origins_are_pieces(sight, attack, origins, cell)
   }
 
-  (width, height) = (struck.layout.width, struck.layout.height)
-  if attack.is_direct and min(attack.max_range, max(width, height)) > max_walked_range {
-    return volleys.add_strikes(edit struck, edit spare, sight, attack, origins)
-  }
-
+  height = struck.layout.height
   for rows in 0..min(attack.max_range + 1, height) {
     for at, origin in origins {
       invariant every cell: Cell {
@@ -233,7 +220,7 @@ inline fn can_fire(sight: Sight, unit: Unit, stop: Cell, target: Cell) -> Bool {
 // The claims above are written in terms of these definitions, which are never compiled.
 
 // One attack hits a target from some cell of a piece.
-pub spec fn hits_from_piece(sight: Sight, attack: Attack, origin: Piece, target: Cell) -> Bool {
+spec fn hits_from_piece(sight: Sight, attack: Attack, origin: Piece, target: Cell) -> Bool {
   opaque
 
   claim if result { (target.row - origin.row).abs() <= attack.max_range }

@@ -6,15 +6,20 @@ import ./area { Area, Canvas, Piece, any_holds, are_on }
 import ./board { Board }
 import ./findings { Findings }
 import ./grid { Cell }
-import ./lines { Sight }
+import ./lines { Sight, hits_from_origins }
+import ./planes { Layout }
 import ./rules { Move }
 import ./scout { Scout }
 import ./shots
 import ./units { Attack, Occupancy, Unit }
+import ./volleys { Battery }
+
+// Up to about this range, walking 32 lines at once is as quick as casting shadows, or quicker.
+pub const max_walked_range = 40
 
 // It keeps its scratch space from one unit to the next, and makes each part when that's first
 // needed.
-pub type Spotter { pub readonly scout: Scout, struck: Canvas? = none, spare: Canvas? = none }
+pub type Spotter { pub readonly scout: Scout, struck: Canvas? = none, battery: Battery = Battery() }
 
 pub inline fn Spotter.new(board: Board, occupancy: Occupancy) -> Spotter {
   Spotter { scout: Scout(board, occupancy) }
@@ -53,6 +58,7 @@ fn Spotter.merge_strikes(edit self, unit: Unit) -> List<Piece> {
   in_range = @scout.list(unit, :strikes)
   is_mobile = unit.attacks.any(attack => attack.is_direct and not attack.is_standing)
   stops = if is_mobile { @scout.list(unit, :stops) } else { List<Piece>() }
+  home = [Piece.of(unit.cell)]
 
   if @struck is none { @struck = Canvas(@scout.board.layout) }
   edit struck = @struck else panic("it was just made")
@@ -66,17 +72,22 @@ fn Spotter.merge_strikes(edit self, unit: Unit) -> List<Piece> {
           or any i in 0..at { hits_this_turn(move, unit.attacks[i], cell) })
     }
 
-    if attack.is_standing {
-      proof origins_are_this_turns(move, sight, attack, [Piece.of(unit.cell)])
-      shots.add_strikes(edit struck, edit @spare, sight, attack, [Piece.of(unit.cell)])
-    } else if attack.is_direct {
-      proof origins_are_this_turns(move, sight, attack, stops)
-      shots.add_strikes(edit struck, edit @spare, sight, attack, stops)
+    if attack.is_ordinary() { continue }
+    origins = if attack.is_standing { home[..] } else { stops[..] }
+    proof origins_are_this_turns(move, sight, attack, origins)
+    if is_long_and_direct(attack, struck.layout) {
+      @battery.add_strikes(edit struck, sight, attack, origins)
+    } else {
+      shots.add_strikes(edit struck, sight, attack, origins)
     }
   }
 
   proof strikes_are_of_two_sorts(move)
   struck.drain()
+}
+
+inline fn is_long_and_direct(attack: Attack, layout: Layout) -> Bool {
+  attack.is_direct and min(attack.max_range, max(layout.width, layout.height)) > max_walked_range
 }
 
 pub fn strike_area(board: Board, occupancy: Occupancy, unit: Unit) -> Area {

@@ -9,73 +9,159 @@ import ./area { Area, Canvas, Piece, any_holds, are_on }
 import ./beams { Lamp }
 import ./grid { Cell }
 import ./hulls { Hull }
+import ./intervals { Interval }
 import ./lines { Sight, hits_from_cell, hits_from_origins }
 import ./units { Attack }
 
-// Adds the cells that a direct attack strikes from any of some origins. The spare canvas is scratch
-// space, which is made when it's first needed.
-pub fn add_strikes(
+// Fires one volley after another. It keeps a canvas for their origins, since a new one would cost
+// as much as the whole board, and makes that when it's first needed.
+pub type Battery { origins: Canvas? = none }
+
+pub inline fn Battery.new() -> Battery { Battery {} }
+
+// Adds the cells that a direct attack strikes from any of some origins.
+pub fn Battery.add_strikes(
+  edit self,
   edit struck: Canvas,
-  edit spare: Canvas?,
   sight: Sight,
   attack: Attack,
   origins: [Piece],
 ) {
-  proved require attack.is_direct and struck.layout == sight.board.layout
-  proved require are_on(struck.layout, origins)
-  claim struck.layout == old struck.layout
+  spec layout = sight.board.layout
+  proved require attack.is_direct and struck.layout == layout and are_on(layout, origins)
+  claim struck.layout == layout
   claim every cell: Cell {
     struck.holds(cell)
       == ((old struck).holds(cell) or hits_from_origins(sight, attack, origins, cell))
   }
 
-  layout = struck.layout
-  if spare?.layout != layout { spare = Canvas(layout) }
-  edit stops = spare else panic("it was just made")
-  _ = stops.drain()
-  stops.add_all(origins)
+  if @origins?.layout != struck.layout { @origins = Canvas(struck.layout) }
+  edit canvas = @origins else panic("it was just made")
+  _ = canvas.drain()
+  canvas.add_all(origins)
+  Volley(sight, attack, origins, canvas).fire(edit struck)
+}
 
-  var untried = Area.of(origins).cells()
-  (around_stops, everywhere) = (Hull.of(untried), Hull.of_board(layout))
-  rows = around_stops.rows_near(attack.max_range).within(0, layout.height - 1)
-  columns = around_stops.columns_near(attack.max_range).within(0, layout.width - 1)
-  prove every cell: Cell {
-    if hits_from_origins(sight, attack, origins, cell) {
-      rows.has(cell.row) and columns.has(cell.column)
-    }
+// One attack, from all of its origins.
+data Volley {
+  sight: read Sight,
+  attack: Attack,
+  origins: [Piece],
+  // The same cells, which are quicker to look up in this.
+  origin_canvas: read Canvas,
+  around_origins: Hull,
+  everywhere: Hull,
+  // Every target is in these.
+  rows: Interval,
+  columns: Interval,
+  untried: List<Cell>,
+  // Neighbors see much the same, so the origins go in a scattered order.
+  rng: random.Rng = random.new(0),
+  lamp: Lamp = Lamp(),
+  race: Race,
+}
+
+inline fn Volley.new(
+  sight: Sight,
+  attack: Attack,
+  origins: [Piece],
+  origin_canvas: Canvas,
+) -> Volley {
+  proved require attack.is_direct and are_on(sight.board.layout, origins)
+  proved require origin_canvas.layout == sight.board.layout
+    and every cell: Cell { origin_canvas.holds(cell) == any_holds(origins, cell) }
+
+  claim result.is_valid() and result.is_of(sight, attack, origins)
+  claim every cell: Cell { result.untried.has(cell) == any_holds(origins, cell) }
+
+  (layout, untried) = (sight.board.layout, Area.of(origins).cells())
+  around_origins = Hull.of(untried)
+  rows = around_origins.rows_near(attack.max_range).within(0, layout.height - 1)
+  columns = around_origins.columns_near(attack.max_range).within(0, layout.width - 1)
+  Volley {
+    sight,
+    attack,
+    origins,
+    origin_canvas,
+    around_origins,
+    everywhere: Hull.of_board(layout),
+    rows,
+    columns,
+    untried,
+    race: Race { targets_left: rows.size() * columns.size() },
+  }
+}
+
+// Settles each target in turn, unless every origin has been tried first.
+inline fn Volley.fire(take self, edit struck: Canvas) {
+  spec start = old self
+  proved require @is_under_way(struck, struck)
+  claim struck.layout == old struck.layout
+  claim every cell: Cell {
+    struck.holds(cell) == ((old struck).holds(cell) or start.hits(cell))
   }
 
-  // Neighbors see much the same, so the origins go in a scattered order.
-  var rng = random.new(0), lamp = Lamp()
-  var race = Race { targets_left: rows.size() * columns.size() }
+  (rows, columns) = (@rows, @columns)
   for row in rows.least..rows.most + 1 {
-    invariant is_under_way(sight, attack, origins, old struck, struck, untried)
-    invariant is_done_before(sight, attack, origins, struck, Cell(columns.least, row))
+    invariant @is_like(start) and @is_under_way(old struck, struck)
+    invariant start.is_done_before(struck, Cell(columns.least, row))
 
     for column in columns.least..columns.most + 1 {
-      target = Cell(column, row)
-      while not struck.has(target) {
-        if untried.is_empty() { return }
-        if race.is_origins_turn(untried.size) {
-          lamp.shine(sight, attack, take_any(edit untried, edit rng), everywhere)
-        } else {
-          lamp.shine(sight, attack, target, around_stops)
-          found = first_shared(stops, lamp.lit)
-          proof shots_go_both_ways(sight, attack, target)
-          prove (found is not none) == hits_from_origins(sight, attack, origins, target)
-          race.note_target(lamp.work, is_struck: found is not none)
-          origin = found else break
-          struck.add(Piece.of(target))
+      invariant @is_like(start) and @is_under_way(old struck, struck)
+      invariant start.is_done_before(struck, Cell(column, row))
 
-          // An origin that strikes a cell which others missed is likely to strike more.
-          if not race.owes_origins() { break }
-          lamp.shine(sight, attack, origin, everywhere)
-        }
-
-        race.note_origin(lamp.work, add_counting(edit struck, lamp.lit))
-      }
+      if struck.has(Cell(column, row)) { continue }
+      if @untried.is_empty() { return }
+      @settle(edit struck, Cell(column, row))
     }
   }
+}
+
+// Tries origins while it's their turn, and then the target itself, if that's still in doubt.
+inline fn Volley.settle(edit self, edit struck: Canvas, target: Cell) {
+  proved require @is_under_way(struck, struck) and struck.layout.has(target)
+  claim @is_like(old self) and @is_under_way(old struck, struck)
+  claim if @hits(target) { struck.holds(target) }
+
+  while not struck.has(target) and not @untried.is_empty() {
+    invariant @is_like(old self) and @is_under_way(old struck, struck)
+
+    if not @race.is_origins_turn(@untried.size) { return @try_target(edit struck, target) }
+    @try_origin(edit struck, take_any(edit @untried, edit @rng))
+  }
+}
+
+// Adds all that's struck from one origin.
+fn Volley.try_origin(edit self, edit struck: Canvas, origin: Cell) {
+  proved require @is_valid()
+    and struck.layout == @sight.board.layout
+    and any_holds(@origins, origin)
+  claim @is_like(old self) and @untried == old @untried and struck.layout == old struck.layout
+  claim every cell: Cell {
+    struck.holds(cell)
+      == ((old struck).holds(cell) or hits_from_cell(@sight, @attack, origin, cell))
+  }
+
+  @lamp.shine(@sight, @attack, origin, @everywhere)
+  @race.note_origin(@lamp.work, add_counting(edit struck, @lamp.lit))
+}
+
+// Adds one target, if it's struck from any origin.
+fn Volley.try_target(edit self, edit struck: Canvas, target: Cell) {
+  proved require @is_under_way(struck, struck) and struck.layout.has(target)
+  claim @is_like(old self) and @is_under_way(old struck, struck)
+  claim if @hits(target) { struck.holds(target) }
+
+  @lamp.shine(@sight, @attack, target, @around_origins)
+  found = first_shared(@origin_canvas, @lamp.lit)
+  proof shots_go_both_ways(@sight, @attack, target)
+  prove (found is not none) == @hits(target)
+  @race.note_target(@lamp.work, is_struck: found is not none)
+  origin = found else return
+  struck.add(Piece.of(target))
+
+  // An origin that strikes a cell which others missed is likely to strike more.
+  if @race.owes_origins() { @try_origin(edit struck, origin) }
 }
 
 fn take_any(edit cells: List<Cell>, edit rng: random.Rng) -> Cell {

@@ -1,7 +1,7 @@
 // The games that the tests play, drawn by hand or generated.
 import hexthreat { Area, Attack, Board, Cell, Cost, Direction, Gait, River, Unit }
 import random { Rng }
-import /core/shots { max_walked_range }
+import /core/strikes { max_walked_range }
 
 pub data Scene {
   terrain: List<List<Size>>,

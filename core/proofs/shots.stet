@@ -1,6 +1,11 @@
 // Why trying each shift of each word finds every shot.
 part of shots
 
+proof fn origins_are_pieces(sight: Sight, attack: Attack, origins: [Piece], target: Cell) {
+  claim hits_from_origins(sight, attack, origins, target)
+    == any origin in origins { hits_from_piece(sight, attack, origin, target) }
+}
+
 // A shift lines up each target with just one origin.
 proof fn shift_lines_up(origin: Piece, targets: Piece, shift: Int, start: Cell, end: Cell) {
   require is_lane_start(start),

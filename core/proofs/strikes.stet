@@ -31,7 +31,6 @@ proof fn origins_are_this_turns(move: Move, sight: Sight, attack: Attack, origin
 
   claim every cell: Cell {
     hits_this_turn(move, attack, cell)
-      == (move.board.has(cell)
-        and any origin in origins { shots.hits_from_piece(sight, attack, origin, cell) })
+      == (move.board.has(cell) and hits_from_origins(sight, attack, origins, cell))
   }
 }
