@@ -64,16 +64,16 @@ pub fn Sight.is_clear(self, start: Cell, end: Cell) -> Bool {
   claim result == rules.is_clear(@board, @units, Line { start, end })
 
   if not @board.has(start) or not @board.has(end) { return false }
-  if @board.has_high(start) or @board.has_high(end) { return @is_clear_overhead(start, end) }
-  @clear_lanes(start, end, 1, raised: 0) != 0
+  if @board.has_high(start) or @board.has_high(end) { return @is_raised_line_clear(start, end) }
+  @clear_lanes(start, end, 1, raised_lanes: 0) != 0
 }
 
 // This is kept out of `is_clear`, where a second walk would slow down the first.
-fn Sight.is_clear_overhead(self, start: Cell, end: Cell) -> Bool {
+fn Sight.is_raised_line_clear(self, start: Cell, end: Cell) -> Bool {
   proved require @board.has(start) and @board.has(end) and is_raised(@board, Line { start, end })
   claim result == rules.is_clear(@board, @units, Line { start, end })
 
-  @clear_lanes(start, end, 1, raised: 1) != 0
+  @clear_lanes(start, end, 1, raised_lanes: 1) != 0
 }
 
 // Bit k of the lanes stands for the line that's k columns east of the given one. This returns those
@@ -81,14 +81,20 @@ fn Sight.is_clear_overhead(self, start: Cell, end: Cell) -> Bool {
 //
 // The line passes between two neighboring cells of each ring around its start, and can only meet
 // those. It crosses one of them or both, or else it runs along the edge between them.
-pub inline fn Sight.clear_lanes(self, start: Cell, end: Cell, lanes: u32, raised: u32) -> u32 {
+pub inline fn Sight.clear_lanes(
+  self,
+  start: Cell,
+  end: Cell,
+  lanes: u32,
+  raised_lanes: u32,
+) -> u32 {
   spec line = Line { start, end }
   proved require is_lane_start(start) and is_lane_start(end)
   proved require every lane in 0..32 {
     if has_bit32(lanes, lane) {
       @board.has(east_of(start, lane))
         and @board.has(east_of(end, lane))
-        and has_bit32(raised, lane) == is_raised(@board, in_lane(line, lane))
+        and has_bit32(raised_lanes, lane) == is_raised(@board, in_lane(line, lane))
     }
   }
 
@@ -120,10 +126,10 @@ pub inline fn Sight.clear_lanes(self, start: Cell, end: Cell, lanes: u32, raised
     right = left.neighbor(second.clockwise())
     proof lanes_pass_ring(self, course, line, ring, left, gap)
     (crosses_left, crosses_right) = (3 * gap < half_width, 3 * (length - gap) < half_width)
-    if crosses_left { clear &= @open_from(left, raised) }
-    if crosses_right { clear &= @open_from(right, raised) }
+    if crosses_left { clear &= @open_from(left, raised_lanes) }
+    if crosses_right { clear &= @open_from(right, raised_lanes) }
     if not crosses_left and not crosses_right {
-      clear &= @open_from(left, raised) | @open_from(right, raised)
+      clear &= @open_from(left, raised_lanes) | @open_from(right, raised_lanes)
     }
 
     if clear == 0 { break }
@@ -134,16 +140,16 @@ pub inline fn Sight.clear_lanes(self, start: Cell, end: Cell, lanes: u32, raised
 
 // Returns a bit for each of the 32 cells from this one eastward, which is set if it doesn't block
 // its lane.
-inline fn Sight.open_from(self, cell: Cell, raised: u32) -> u32 {
+inline fn Sight.open_from(self, cell: Cell, raised_lanes: u32) -> u32 {
   proved require cell.is_finite()
   claim every lane in 0..32 {
-    has_bit32(result, lane) == @is_open(east_of(cell, lane), has_bit32(raised, lane))
+    has_bit32(result, lane) == @is_open(east_of(cell, lane), has_bit32(raised_lanes, lane))
   }
 
   (strip, shift) = (planes.strip_of(cell), cell.column & (strip_width - 1))
-  overflown = u64(raised) << shift
-  west = @open_in(strip, cell.row, u32.wrap(overflown))
-  east = @open_in(strip + 1, cell.row, u32(overflown >> strip_width))
+  shifted = u64(raised_lanes) << shift
+  west = @open_in(strip, cell.row, raised_lanes: u32.wrap(shifted))
+  east = @open_in(strip + 1, cell.row, raised_lanes: u32(shifted >> strip_width))
   u32.wrap((u64(west) | (u64(east) << strip_width)) >> shift)
 }
 
@@ -156,11 +162,12 @@ pub inline fn Sight.obstacles_in(self, piece: Piece, is_raised: Bool) -> Piece {
   piece.only(~@open_in(piece.strip, piece.row, if is_raised { u32.max_value() } else { 0 }))
 }
 
-// No unit blocks in the cells that are overflown.
-inline fn Sight.open_in(self, strip: Int, row: Int, overflown: u32) -> u32 {
+// The same as `open_from`, for the cells of one word. No unit blocks a raised lane.
+inline fn Sight.open_in(self, strip: Int, row: Int, raised_lanes: u32) -> u32 {
   claim every cell: Cell {
     if cell.row == row and cell.column >> 5 == strip {
-      has_bit32(result, cell.column & 31) == @is_open(cell, has_bit32(overflown, cell.column & 31))
+      has_bit32(result, cell.column & 31)
+        == @is_open(cell, has_bit32(raised_lanes, cell.column & 31))
     }
   }
 
@@ -169,7 +176,7 @@ inline fn Sight.open_in(self, strip: Int, row: Int, overflown: u32) -> u32 {
   proof area.piece_is_word(@board.layout, Piece { row, strip, bits: 0 })
   index = @board.layout.index(strip, row)
   vacated = if strip == @vacated.strip and row == @vacated.row { @vacated.bits } else { 0 }
-  on_board & ~@board.cover[index] & (overflown | vacated | ~@occupancy.units_in(index))
+  on_board & ~@board.cover[index] & (raised_lanes | vacated | ~@occupancy.units_in(index))
 }
 
 // The claims above are written in terms of these definitions, which are never compiled.

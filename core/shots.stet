@@ -43,26 +43,40 @@ pub fn add_strikes(edit struck: Canvas, sight: Sight, attack: Attack, origins: [
   }
 }
 
-// A board with no high ground has one level, and gets a copy of the search that spends nothing on
-// height. Choosing for each line instead costs such a board about 10%.
+// A board with no high ground gets its own copy of the walk, which spends nothing on height.
+// Choosing for each line instead costs such a board about 10%.
 inline fn strike_row(edit struck: Canvas, sight: Sight, attack: Attack, origin: Piece, row: Int) {
   if sight.board.high_ground is none {
-    strike_words<1>(edit struck, sight, attack, origin, row)
+    strike_level_row(edit struck, sight, attack, origin, row)
   } else {
-    strike_words<2>(edit struck, sight, attack, origin, row)
+    strike_hilly_row(edit struck, sight, attack, origin, row)
   }
 }
 
-fn strike_words<levels>(
+fn strike_level_row(edit struck: Canvas, sight: Sight, attack: Attack, origin: Piece, row: Int) {
+  proved require struck.layout == sight.board.layout and origin.is_on(struck.layout)
+  proved require sight.board.high_ground is none
+
+  strike_words(edit struck, sight, attack, origin, row, has_high_ground: false)
+}
+
+fn strike_hilly_row(edit struck: Canvas, sight: Sight, attack: Attack, origin: Piece, row: Int) {
+  proved require struck.layout == sight.board.layout and origin.is_on(struck.layout)
+
+  strike_words(edit struck, sight, attack, origin, row, has_high_ground: true)
+}
+
+inline fn strike_words(
   edit struck: Canvas,
   sight: Sight,
   attack: Attack,
   origin: Piece,
   row: Int,
+  has_high_ground: Bool,
 ) {
   spec layout = sight.board.layout
   proved require struck.layout == layout and origin.is_on(layout)
-  proved require if levels == 1 { sight.board.high_ground is none }
+  proved require has_high_ground or sight.board.high_ground is none
   claim struck.layout == layout
   claim every cell: Cell {
     struck.holds(cell)
@@ -89,14 +103,20 @@ fn strike_words<levels>(
             and hits_from_piece(sight, attack, origin, cell))
     }
 
-    struck.add(hits<levels>(sight, attack, origin, struck.missing(strip, row)))
+    struck.add(hits(sight, attack, origin, struck.missing(strip, row), has_high_ground))
   }
 }
 
 // Returns those of some targets that an attack strikes from any cell of a piece.
-inline fn hits<levels>(sight: Sight, attack: Attack, origin: Piece, targets: Piece) -> Piece {
+inline fn hits(
+  sight: Sight,
+  attack: Attack,
+  origin: Piece,
+  targets: Piece,
+  has_high_ground: Bool,
+) -> Piece {
   proved require origin.is_on(sight.board.layout) and targets.is_on(sight.board.layout)
-  proved require if levels == 1 { sight.board.high_ground is none }
+  proved require has_high_ground or sight.board.high_ground is none
   claim every cell: Cell {
     result.holds(cell) == (targets.holds(cell) and hits_from_piece(sight, attack, origin, cell))
   }
@@ -131,8 +151,14 @@ inline fn hits<levels>(sight: Sight, attack: Attack, origin: Piece, targets: Pie
     proof one_more_shift(sight, attack, origin, shift, start, end)
     lanes = missed & shifted(origin.bits, shift)
     if lanes == 0 or not attack.covers(start.distance(end)) { continue }
-    raised = if levels == 1 { 0 } else { raised_lanes(sight.board, origin, targets, shift) }
-    missed &= ~(if attack.is_direct { sight.clear_lanes(start, end, lanes, raised) } else { lanes })
+    raised_lanes = if has_high_ground {
+      raised_lanes_at(sight.board, origin, targets, shift)
+    } else {
+      0
+    }
+
+    hit = if attack.is_direct { sight.clear_lanes(start, end, lanes, raised_lanes) } else { lanes }
+    missed &= ~hit
   }
 
   prove every cell: Cell {
@@ -142,8 +168,8 @@ inline fn hits<levels>(sight: Sight, attack: Attack, origin: Piece, targets: Pie
   targets.only(~missed)
 }
 
-// Returns the lanes in which the origin or the target is high.
-inline fn raised_lanes(board: Board, origin: Piece, targets: Piece, shift: Int) -> u32 {
+// Returns the lanes that are raised at a shift, since their origin or their target is high.
+inline fn raised_lanes_at(board: Board, origin: Piece, targets: Piece, shift: Int) -> u32 {
   shifted(board.high_in(origin.strip, origin.row), shift)
     | board.high_in(targets.strip, targets.row)
 }

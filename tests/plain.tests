@@ -113,31 +113,29 @@ fn Rules.kind(self, cell: Cell) -> Size? { try (try @scene.terrain.get(cell.row)
 
 fn Rules.is_high(self, cell: Cell) -> Bool { @kind(cell) is some(kind) and @scene.high.has(kind) }
 
-fn Rules.blocks(self, cell: Cell, vacated: Cell?, is_overhead: Bool) -> Bool {
+fn Rules.blocks(self, cell: Cell, vacated: Cell?, is_raised: Bool) -> Bool {
   kind = @kind(cell) else return true
   if @scene.blocking.has(kind) { return true }
-  not is_overhead and vacated != cell and @scene.units.any(unit => unit.cell == cell)
+  not is_raised and vacated != cell and @scene.units.any(unit => unit.cell == cell)
 }
 
 // Says whether a line is clear, when a unit may have left its cell. It spreads from the start to
 // every cell that the line meets.
 pub fn Rules.is_clear(self, start: Cell, end: Cell, vacated: Cell? = none) -> Bool {
   if @kind(start) is none or @kind(end) is none { return false }
-  is_overhead = @is_high(start) or @is_high(end)
+  is_raised = @is_high(start) or @is_high(end)
   var met: List<Cell> = [start], at = 0
   while met.get(at) is some(reached) {
     cell = reached
     at += 1
-    is_obstacle = cell != start and cell != end and @blocks(cell, vacated, is_overhead)
+    is_obstacle = cell != start and cell != end and @blocks(cell, vacated, is_raised)
     here = meeting(start, end, cell)
     if is_obstacle and here is :inside { return false }
     for direction in Direction.all {
       next = beside(cell, direction)
       there = meeting(start, end, next)
       if there is :apart { continue }
-      if is_obstacle and there is :along_edge and @blocks(next, vacated, is_overhead) {
-        return false
-      }
+      if is_obstacle and there is :along_edge and @blocks(next, vacated, is_raised) { return false }
 
       met.push_unique(next)
     }
