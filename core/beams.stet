@@ -88,8 +88,7 @@ fn Lamp.spread(edit self, pass: Pass) {
     if any_holds(old @lit, cell) {
       any_holds(@lit, cell)
     } else if any_holds(@lit, cell) or pass.surrounds(cell) {
-      any_holds(@lit, cell)
-        == (pass.wants(cell) and is_open(pass.sight, pass.line(cell), pass.is_raised))
+      any_holds(@lit, cell) == (pass.wants(cell) and pass.gets_to(cell))
     }
   } by {
     if pass.wants(cell) { shadows_are_the_rule(pass, cell) }

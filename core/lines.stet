@@ -6,7 +6,7 @@ import ./area { Piece, any_holds }
 import ./board { Board }
 import ./grid { Cell, Direction, steps_between }
 import ./planes { strip_width }
-import ./rules { Line, is_raised, is_taken, is_walled_off, others }
+import ./rules { Line, is_raised, is_taken, others }
 import ./units { Attack, Occupancy, Unit }
 
 // A line is some steps in one direction, and some in the next one clockwise.

@@ -74,7 +74,7 @@ pub fn Placement.firing_positions(self, unit: Size, target: Cell) -> Area {
       }
     }
   } by {
-    lines.walls_decide(@board, rules.others(@units, @units[unit].cell), Line {
+    rules.walls_decide(@board, rules.others(@units, @units[unit].cell), Line {
       start: cell,
       end: target,
     })
@@ -86,7 +86,7 @@ pub fn Placement.firing_positions(self, unit: Size, target: Cell) -> Area {
       any attack in @units[unit].attacks { not attack.is_direct }
     }
   } by {
-    lines.walls_decide(@board, rules.others(@units, @units[unit].cell), Line {
+    rules.walls_decide(@board, rules.others(@units, @units[unit].cell), Line {
       start: cell,
       end: target,
     })
@@ -103,7 +103,7 @@ pub fn Placement.firing_positions(self, unit: Size, target: Cell) -> Area {
 pub fn Placement.is_line_clear(self, start: Cell, end: Cell) -> Bool {
   claim result == rules.is_clear(@board, @units, Line { start, end })
   claim result == rules.is_clear(@board, @units, Line { start: end, end: start }) by {
-    lines.lines_go_both_ways(@board, @units, start, end)
+    rules.lines_go_both_ways(@board, @units, start, end)
   }
 
   // The rest don't rely on how the rules draw a line. Nothing hides a cell from its neighbor.
@@ -136,7 +136,7 @@ pub fn Placement.is_line_clear(self, start: Cell, end: Cell) -> Bool {
   }
 
   sight = Sight(@board, @occupancy, none)
-  proof lines.walls_decide(@board, @units, Line { start, end })
+  proof rules.walls_decide(@board, @units, Line { start, end })
   proof if rules.is_clear(@board, @units, Line { start, end }) and steps_between(start, end) > 1 {
     lines.shots_need_a_way_out(sight, Line { start, end })
   }

@@ -1,6 +1,6 @@
 // The rules of NOTES.md, a cell at a time. The package's claims are written in these terms, which
 // are never compiled, and which know nothing of bitboards.
-part proofs/moves, proofs/rings, proofs/views, proofs/history
+part proofs/moves, proofs/rings, proofs/views, proofs/history, proofs/geometry
 
 import ./board { Board }
 import ./grid { Cell, Direction, steps_between }

@@ -11,6 +11,7 @@ import ./grid { Cell }
 import ./hulls { Hull }
 import ./intervals { Interval }
 import ./lines { Sight, hits_from_cell, hits_from_origins }
+import ./rules
 import ./units { Attack }
 
 // Fires one volley after another. It keeps a canvas for their origins, since a new one would cost

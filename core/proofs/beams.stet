@@ -1,32 +1,20 @@
 // What a beam stands for, and why the shadows that it meets are just what stops a line.
 part of beams
 
-// The same as `rules.is_clear`, for a line that's taken to be raised or not.
-spec fn is_open(sight: Sight, line: Line, raised: Bool) -> Bool {
-  opaque
-
-  every cell: Cell { not stops(sight, line, raised, cell) }
-}
-
-spec fn stops(sight: Sight, line: Line, raised: Bool, cell: Cell) -> Bool {
-  line.passes(cell)
-    and rules.blocks(sight.board, sight.units, cell, raised)
-    and (line.crosses(cell) or any side: Direction {
-      line.follows(cell, side)
-        and rules.blocks(sight.board, sight.units, cell.neighbor(side), raised)
-    })
-}
-
 // A line that gets past the units would get over them too.
 proof fn two_passes_decide(sight: Sight, line: Line) {
   spec raised = rules.is_raised(sight.board, line)
   claim rules.is_clear(sight.board, sight.units, line)
-    == (sight.board.has(line.start) and sight.board.has(line.end) and is_open(sight, line, raised))
-  claim if is_open(sight, line, false) { is_open(sight, line, true) }
+    == (sight.board.has(line.start)
+      and sight.board.has(line.end)
+      and line.gets_through(sight.board, sight.units, raised))
+  claim if line.gets_through(sight.board, sight.units, false) {
+    line.gets_through(sight.board, sight.units, true)
+  }
+
   claim if raised { sight.board.high_ground is not none }
 
-  unfold rules.is_clear(sight.board, sight.units, line)
-  unfold is_open(sight, line, raised)
+  rules.clear_lines_get_through(sight.board, sight.units, line)
 }
 
 spec fn Pass.is_valid(self) -> Bool {
@@ -53,6 +41,14 @@ spec fn Pass.wants(self, cell: Cell) -> Bool {
 
 spec fn Pass.blocks(self, cell: Cell) -> Bool {
   rules.blocks(@sight.board, @sight.units, cell, @is_raised)
+}
+
+spec fn Pass.stops(self, target: Cell, cell: Cell) -> Bool {
+  @line(target).is_stopped_at(@sight.board, @sight.units, @is_raised, cell)
+}
+
+spec fn Pass.gets_to(self, target: Cell) -> Bool {
+  @line(target).gets_through(@sight.board, @sight.units, @is_raised)
 }
 
 spec fn Pass.is_blocked(self, point: Point) -> Bool {
@@ -160,34 +156,6 @@ proof fn offsets_agree(quadrant: Quadrant, target: Cell, cell: Cell) {
   claim line.offset(cell) == if quadrant.is_east == quadrant.is_south { offset } else { -offset }
 }
 
-// How far a step goes to the right of a line.
-spec fn drift(line: Line, side: Direction) -> Int {
-  (east, south) = (line.end.half_cells() - line.start.half_cells(), line.end.row - line.start.row)
-  match side {
-    :east => -2 * south
-    :south_east => east - south
-    :south_west => east + south
-    :west => 2 * south
-    :north_west => south - east
-    :north_east => -east - south
-  }
-}
-
-proof fn a_step_drifts(line: Line, cell: Cell, side: Direction) {
-  require cell.is_finite()
-  claim line.offset(cell.neighbor(side)) == line.offset(cell) + drift(line, side)
-}
-
-proof fn corner_is_known(line: Line, cell: Cell, side: Direction) {
-  require cell.is_finite()
-  claim line.corner(cell, side)
-    == 3 * line.offset(cell) + drift(line, side) + drift(line, side.clockwise())
-
-  // A corner is between a cell and two of its neighbors.
-  a_step_drifts(line, cell, side)
-  a_step_drifts(line, cell, side.clockwise())
-}
-
 proof fn crossings_agree(quadrant: Quadrant, target: Cell, cell: Cell) {
   require quadrant.eye.is_finite(), target.is_finite(), cell.is_finite(), quadrant.has(target)
 
@@ -195,37 +163,7 @@ proof fn crossings_agree(quadrant: Quadrant, target: Cell, cell: Cell) {
   claim line.crosses(cell) == wedges.crosses(quadrant.at(target), quadrant.at(cell))
 
   offsets_agree(quadrant, target, cell)
-  corners_reach(line, cell)
-}
-
-proof fn corners_reach(line: Line, cell: Cell) {
-  require cell.is_finite()
-
-  spec x = (line.end.half_cells() - line.start.half_cells()).abs()
-  spec y = (line.end.row - line.start.row).abs()
-  claim line.crosses(cell) == (3 * line.offset(cell).abs() < x + max(x, 3 * y))
-
-  corner_is_known(line, cell, :east)
-  corner_is_known(line, cell, :south_east)
-  corner_is_known(line, cell, :south_west)
-  corner_is_known(line, cell, :west)
-  corner_is_known(line, cell, :north_west)
-  corner_is_known(line, cell, :north_east)
-}
-
-// A line follows an edge if it goes through its middle, and is parallel to it.
-proof fn edge_is_known(line: Line, cell: Cell, side: Direction) {
-  require cell.is_finite()
-
-  spec before = side.opposite().clockwise().clockwise()
-  claim line.follows(cell, side)
-    == (line.offset(cell) + line.offset(cell.neighbor(side)) == 0
-      and drift(line, before) == drift(line, side.clockwise()))
-
-  prove before.clockwise() == side
-  prove line.follows(cell, side)
-    == (line.corner(cell, before) == 0 and line.corner(cell, side) == 0)
-  a_step_drifts(line, cell, side)
+  rules.crossing_is_known(line, cell)
 }
 
 // The only edges that a line can follow are seams.
@@ -237,7 +175,7 @@ proof fn edges_agree(quadrant: Quadrant, target: Cell, cell: Cell, side: Directi
   spec (point, a, b) = (quadrant.at(target), quadrant.at(cell), quadrant.at(cell.neighbor(side)))
   claim line.follows(cell, side) == wedges.runs_between(point, a, b)
 
-  edge_is_known(line, cell, side)
+  rules.edge_is_known(line, cell, side)
   offsets_agree(quadrant, target, cell)
   offsets_agree(quadrant, target, cell.neighbor(side))
   wedges.only_seams_are_followed(point, a, b)
@@ -260,7 +198,7 @@ proof fn orders_agree(quadrant: Quadrant, target: Cell, cell: Cell) {
 proof fn what_stops_hides(pass: Pass, target: Cell, cell: Cell) {
   spec (quadrant, line, point) = (pass.quadrant, pass.line(target), pass.quadrant.at(target))
 
-  require pass.is_valid(), pass.wants(target), stops(pass.sight, line, pass.is_raised, cell)
+  require pass.is_valid(), pass.wants(target), pass.stops(target, cell)
 
   claim not pass.sees(point)
 
@@ -301,7 +239,7 @@ proof fn what_hides_stops(pass: Pass, target: Cell, cell: Cell, obstacle: Point)
   require pass.is_valid(), pass.wants(target)
   require quadrant.is_at(cell, obstacle), pass.blocks(cell), pass.hides(obstacle, point)
 
-  claim stops(pass.sight, line, pass.is_raised, cell)
+  claim pass.stops(target, cell)
 
   prove cell.is_finite() and quadrant.at(cell) == obstacle
   crossings_agree(quadrant, target, cell)
@@ -331,22 +269,20 @@ proof fn what_hides_stops(pass: Pass, target: Cell, cell: Cell, obstacle: Point)
 proof fn shadows_are_the_rule(pass: Pass, target: Cell) {
   require pass.is_valid(), pass.wants(target)
 
-  spec (line, point) = (pass.line(target), pass.quadrant.at(target))
-  claim pass.sees(point) == is_open(pass.sight, line, pass.is_raised)
+  spec point = pass.quadrant.at(target)
+  claim pass.sees(point) == pass.gets_to(target)
 
   prove every cell: Cell {
-    if stops(pass.sight, line, pass.is_raised, cell) { not pass.sees(point) }
+    if pass.stops(target, cell) { not pass.sees(point) }
   } by {
     what_stops_hides(pass, target, cell)
   }
 
   prove every obstacle: Point {
-    if pass.hides(obstacle, point) { not is_open(pass.sight, line, pass.is_raised) }
+    if pass.hides(obstacle, point) { not pass.gets_to(target) }
   } by {
     prove every cell: Cell {
-      if pass.quadrant.is_at(cell, obstacle) and pass.blocks(cell) {
-        stops(pass.sight, line, pass.is_raised, cell)
-      }
+      if pass.quadrant.is_at(cell, obstacle) and pass.blocks(cell) { pass.stops(target, cell) }
     } by {
       what_hides_stops(pass, target, cell, obstacle)
     }

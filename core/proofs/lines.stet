@@ -31,18 +31,6 @@ spec fn Course.is_of(self, line: Line) -> Bool {
   @firsts >= 0 and @seconds >= 0 and steps.firsts == @firsts and steps.seconds == @seconds
 }
 
-// How far a step goes to the right of the line.
-spec fn Course.drift(self, side: Direction) -> Int {
-  match (Int(side) - Int(@first) + 6) % 6 {
-    0 => -@seconds
-    1 => @firsts
-    2 => @length()
-    3 => @seconds
-    4 => -@firsts
-    else => -@length()
-  }
-}
-
 // The line goes through a ring at some gap to the right of a cell's center.
 spec fn Course.is_beside(self, line: Line, ring: Int, left: Cell, gap: Int) -> Bool {
   steps_to(@first, line.start, left).ring() == ring
@@ -59,22 +47,13 @@ spec fn Course.gets_by(self, gap: Int, is_left_open: Bool, is_right_open: Bool) 
     and (is_right_open or 3 * (@length() - gap) >= @half_width())
 }
 
-spec fn Sight.stops(self, line: Line, cell: Cell) -> Bool {
-  opaque
-
-  raised = is_raised(@board, line)
-  line.passes(cell)
-    and not @is_open(cell, raised)
-    and (line.crosses(cell) or any side: Direction {
-      line.follows(cell, side) and not @is_open(cell.neighbor(side), raised)
-    })
-}
-
 spec fn Sight.is_clear_to(self, line: Line, first: Direction, ring: Int) -> Bool {
   opaque
 
   every cell: Cell {
-    if @stops(line, cell) { steps_to(first, line.start, cell).ring() > ring }
+    if line.is_stopped_at(@board, @units, is_raised(@board, line), cell) {
+      steps_to(first, line.start, cell).ring() > ring
+    }
   }
 }
 
@@ -101,19 +80,6 @@ proof fn distance_in_steps(first: Direction, start: Cell, a: Cell, b: Cell) {
   claim steps_to(first, start, start) == Steps { firsts: 0, seconds: 0 }
 }
 
-proof fn a_step_drifts(course: Course, line: Line, cell: Cell, side: Direction) {
-  require course.is_of(line), cell.is_finite()
-  claim line.offset(cell.neighbor(side)) == line.offset(cell) + 2 * course.drift(side)
-
-  spec (east, south) =
-    (line.end.half_cells() - line.start.half_cells(), line.end.row - line.start.row)
-
-  // The offset is a cross product, so a step adds its own.
-  prove line.offset(cell.neighbor(side))
-    == line.offset(cell) + east * side.rows - south * side.half_cells
-  prove east * side.rows - south * side.half_cells == 2 * course.drift(side)
-}
-
 proof fn steps_and_rings(first: Direction, start: Cell, cell: Cell) {
   require cell.is_finite()
 
@@ -123,44 +89,25 @@ proof fn steps_and_rings(first: Direction, start: Cell, cell: Cell) {
     and steps_to(first, start, cell.neighbor(second.clockwise())).ring() == ring
 }
 
-// How far a corner is to the right of its cell's center, in thirds.
-spec fn Course.spread(self, side: Direction) -> Int {
-  opaque
+// A course has its line's drifts and half width, at half their scale.
+proof fn course_says(course: Course, line: Line) {
+  require course.is_of(line)
 
-  @drift(side) + @drift(side.clockwise())
-}
-
-proof fn corners_spread(course: Course, line: Line, cell: Cell) {
-  require course.is_of(line), cell.is_finite()
+  spec (first, second) = (course.first, course.first.clockwise())
+  spec across = second.clockwise()
+  claim line.drift(first) == -2 * course.seconds and line.drift(second) == 2 * course.firsts
+  claim line.drift(across) == 2 * course.length()
+    and line.drift(across.opposite()) == -2 * course.length()
+  claim line.half_width() == 2 * course.half_width()
   claim every side: Direction {
-    line.corner(cell, side) == 3 * line.offset(cell) + 2 * course.spread(side)
-  } by {
-    // A corner is between a cell and two of its neighbors.
-    a_step_drifts(course, line, cell, side)
-    a_step_drifts(course, line, cell, side.clockwise())
+    course.length() == 0
+      or line.is_parallel(side)
+        == (course.firsts == course.seconds and (side == across or side == across.opposite()))
   }
 }
 
-// The corners reach as far to the left as to the right, and only two edges can be parallel to the
-// line.
-proof fn spreads_are_known(course: Course) {
-  require course.firsts >= 0, course.seconds >= 0, course.length() > 0
-
-  spec across = course.first.clockwise().clockwise()
-  spec widest = if course.firsts >= course.seconds { course.first.clockwise() } else { across }
-  claim every side: Direction { course.spread(side).abs() <= course.half_width() }
-  claim course.spread(widest) == course.half_width()
-    and course.spread(widest.opposite()) == -course.half_width()
-  claim course.spread(across) == course.length() + course.seconds
-    and course.spread(across.opposite()) == -course.spread(across)
-  claim every side: Direction {
-    (course.spread(side) == course.spread(side.clockwise()))
-      == (course.firsts == course.seconds
-        and (side.clockwise() == across or side.clockwise() == across.opposite()))
-  }
-}
-
-// A line crosses the cells that reach it, and only follows an edge between two cells of one ring.
+// A line crosses the cells that are less than half a width from it, and only follows an edge
+// between two cells of one ring.
 proof fn offset_says(course: Course, line: Line, cell: Cell) {
   require course.is_of(line), course.length() > 0, cell.is_finite()
 
@@ -172,18 +119,12 @@ proof fn offset_says(course: Course, line: Line, cell: Cell) {
         and (side == across and offset == -course.length()
           or side == across.opposite() and offset == course.length()))
   } by {
-    // An edge begins at the corner that ends the one before it.
-    spec before = side.opposite().clockwise().clockwise()
-    prove before.clockwise() == side
-    prove line.follows(cell, side)
-      == (line.corner(cell, before) == 0 and line.corner(cell, side) == 0)
+    rules.edge_is_known(line, cell, side)
+    rules.a_step_drifts(line, cell, side)
   }
 
-  corners_spread(course, line, cell)
-  spreads_are_known(course)
-
-  // A caller's prover has no saved search, and gets lost in the other definitions without this.
-  unfold line.crosses(cell)
+  course_says(course, line)
+  rules.crossing_is_known(line, cell)
 }
 
 proof fn passed_cells_are_in_rings(course: Course, line: Line, cell: Cell) {
@@ -236,17 +177,20 @@ proof fn ring_is_passed(sight: Sight, course: Course, line: Line, ring: Int, lef
 
   spec (first, across) = (course.first, course.first.clockwise().clockwise())
   spec right = left.neighbor(across)
-  spec raised = is_raised(sight.board, line)
+  spec (board, units, raised) = (sight.board, sight.units, is_raised(sight.board, line))
   spec gets_by = course.gets_by(gap, sight.is_open(left, raised), sight.is_open(right, raised))
   claim sight.is_clear_to(line, first, ring)
     == (sight.is_clear_to(line, first, ring - 1) and gets_by)
 
   prove line.offset(right) == 2 * (course.length() - gap) by {
-    a_step_drifts(course, line, left, across)
+    course_says(course, line)
+    rules.a_step_drifts(line, left, across)
   }
 
   steps_and_rings(first, line.start, left)
-  prove gets_by == not (sight.stops(line, left) or sight.stops(line, right)) by {
+  prove gets_by
+      == not (line.is_stopped_at(board, units, raised, left)
+        or line.is_stopped_at(board, units, raised, right)) by {
     grid.steps_lead_back(left, across)
     offset_says(course, line, left)
     offset_says(course, line, right)
@@ -255,7 +199,8 @@ proof fn ring_is_passed(sight: Sight, course: Course, line: Line, ring: Int, lef
   }
 
   prove every cell: Cell {
-    if sight.stops(line, cell) and steps_to(first, line.start, cell).ring() == ring {
+    if line.is_stopped_at(board, units, raised, cell)
+        and steps_to(first, line.start, cell).ring() == ring {
       cell == left or cell == right
     }
   } by {
@@ -281,18 +226,16 @@ proof fn rings_are_all(sight: Sight, course: Course, line: Line) {
   require course.is_of(line)
   claim sight.is_decided_by_rings(course, line)
 
+  spec (board, units, raised) = (sight.board, sight.units, is_raised(sight.board, line))
   prove every cell: Cell {
-    if sight.stops(line, cell) {
+    if line.is_stopped_at(board, units, raised, cell) {
       0 < steps_to(course.first, line.start, cell).ring() < course.length()
     }
   } by {
     passed_cells_are_in_rings(course, line, cell)
   }
 
-  prove if sight.board.has(line.start) and sight.board.has(line.end) {
-    rules.is_clear(sight.board, sight.units, line)
-      == every cell: Cell { not sight.stops(line, cell) }
-  }
+  rules.clear_lines_get_through(board, units, line)
 }
 
 // Each lane's line has the same shape.
@@ -355,36 +298,9 @@ proof fn walk_goes_on(course: Course, line: Line, ring: Int, left: Cell, gap: In
   }
 
   steps_and_rings(course.first, line.start, left)
-  a_step_drifts(course, line, left, course.first)
-}
-
-// Turning a line around only swaps its left and its right.
-pub proof fn lines_go_both_ways(board: Board, units: [Unit], start: Cell, end: Cell) {
-  spec (line, back) = (Line { start, end }, Line { start: end, end: start })
-  claim rules.is_clear(board, units, line) == rules.is_clear(board, units, back)
-
-  prove every cell: Cell { back.offset(cell) == -line.offset(cell) }
-  prove every cell: Cell { back.passes(cell) == line.passes(cell) }
-  prove every cell: Cell {
-    if cell.is_finite() { back.crosses(cell) == line.crosses(cell) }
-  }
-
-  prove every cell: Cell {
-    every side: Direction {
-      if cell.is_finite() { back.follows(cell, side) == line.follows(cell, side) }
-    }
-  }
-}
-
-// A wall stops any line, and nothing else stops one from high ground.
-pub proof fn walls_decide(board: Board, units: [Unit], line: Line) {
-  claim if is_walled_off(board, line) { not rules.is_clear(board, units, line) }
-  claim if board.has(line.start) and board.has(line.end) and board.is_high(line.start) {
-    rules.is_clear(board, units, line) or is_walled_off(board, line)
-  }
-
-  unfold is_walled_off(board, line)
-  unfold rules.is_clear(board, units, line)
+  course_says(course, line)
+  rules.a_step_drifts(line, left, course.first)
+  rules.a_step_drifts(line, left, course.first.clockwise())
 }
 
 pub proof fn rows_are_straight(board: Board, units: [Unit], line: Line) {

@@ -53,6 +53,6 @@ proof fn shots_go_both_ways(sight: Sight, attack: Attack, target: Cell) {
   claim every origin: Cell {
     hits_from_cell(sight, attack, origin, target) == hits_from_cell(sight, attack, target, origin)
   } by {
-    lines.lines_go_both_ways(sight.board, sight.units, origin, target)
+    rules.lines_go_both_ways(sight.board, sight.units, origin, target)
   }
 }
