@@ -1,4 +1,4 @@
-// Times the cases that README.md warns are slow. It takes six minutes, and 2.6 GB. To measure the
+// Times the cases that SPEED.md warns are slow. It takes six minutes, and 2.6 GB. To measure the
 // memory of one part, name it.
 //
 //     limits [towers | costs | board | route | range | direct | cover]

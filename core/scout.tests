@@ -77,7 +77,7 @@ fn method_in_the_open(width: Size, allowance: Size, range: Size) -> Method {
   method(board, Occupancy(board, [unit]), unit, :strikes)
 }
 
-// These are the limits that README.md gives, and that tests/strikes.tests tries each side of.
+// These are the limits that SPEED.md gives, and that tests/strikes.tests tries each side of.
 test method_in_the_open {
   100, 6, 1   => :short_frame
   100, 7, 1   => :tall_frame
