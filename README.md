@@ -1,13 +1,36 @@
 # hexthreat
 
-A Stet package that works out where the units of a hex tactics game can move and strike. It knows
-about terrain costs, rivers along edges, zones of control, lines of fire and high ground, and gives
-you movement areas, threat counts, firing positions and the least exposed route to a cell. A threat
-map takes microseconds, so a computer player can try thousands of placements in a turn.
+This Stet package works out where the units of a hex tactics game can move and strike. You give it a
+map and some units. It tells you where each unit can go, how many enemies can strike each cell, and
+which route to a cell is least exposed to them. A threat map usually takes microseconds, so a
+computer player can try thousands of placements in a turn.
 
-## Using it
-Add this folder to your program with `stet add DIR games/hexthreat`. Your first `stet prove` or
-release goes over some of its proofs again, which takes about a minute.
+## The grid
+A board is a rectangle of hexagons with a point at the top. A cell is written `Cell(column, row)`,
+counting from 0 at the north-west corner, and odd rows sit half a cell further east.
+
+    (0, 0)  (1, 0)  (2, 0)
+        (0, 1)  (1, 1)  (2, 1)
+    (0, 2)  (1, 2)  (2, 2)
+
+Each cell has a kind of terrain, which is a number that you choose, and a river can run along any of
+its six sides. A *gait*, such as on foot or on horseback, says how many points it costs to enter
+each kind of terrain, and how many more to cross a river. A cost of `none` forbids that step.
+
+A unit has an *allowance* of points to spend on its move, and some attacks, each with a range in
+cells. It can pass through its friends, but not through an enemy. The six cells beside an enemy are
+that enemy's *zone*, and a unit that enters one has to stop.
+
+## A first program
+Make a program and add this package to it. DIR is the folder that this file is in.
+
+```sh
+stet new game tool empty
+cd game
+stet add DIR games/hexthreat
+```
+
+Put this in src/main.stet, and then run `stet run`.
 
 ```stet
 import games/hexthreat { Attack, Board, Cell, Gait, Placement, River, Unit }
@@ -15,12 +38,16 @@ import games/hexthreat { Attack, Board, Cell, Gait, Placement, River, Unit }
 fn main() {
   // Terrain 0 costs 1 to enter, 1 costs 2, and 2 is closed. Crossing a river costs 1 more.
   on_foot = Gait { costs: [1, 2, none], river: 1 }
-  board = Board(
-    [[0, 0, 0, 0, 0, 0], [0, 1, 0, 0, 0, 0], [0, 0, 2, 0, 0, 0], [0, 0, 0, 0, 0, 0]],
-    [River { cell: Cell(0, 1), side: :east }],
-    [on_foot],
-  )
+  terrain: List<List<Size>> = [
+    [0, 0, 0, 0, 0, 0],
+    [0, 1, 0, 0, 0, 0],
+    [0, 0, 2, 0, 0, 0],
+    [0, 0, 0, 0, 0, 0],
+  ]
 
+  board = Board(terrain, [River { cell: Cell(0, 1), side: :east }], [on_foot])
+
+  // Unit 0 is ours, and attacks its neighbors. Unit 1 is an enemy, with a range of 2.
   var units = [
     Unit { cell: Cell(0, 1), side: 0, allowance: 5, attacks: [Attack {}] },
     Unit { cell: Cell(4, 0), side: 1, allowance: 1, attacks: [Attack { max_range: 2 }] },
@@ -39,43 +66,53 @@ fn main() {
 }
 ```
 
-| Call | What it gives |
+It prints this:
+
+```text
+17 cells to stop on
+1 enemy can strike (2, 1)
+[(0, 1), (1, 2), (1, 3), (2, 3), (3, 3)] costs 4, with an exposure of 2
+22 cells in danger
+```
+
+Your first `stet prove` or release goes over some of the package's proofs again, which takes a
+minute or two. To see a small battle drawn out, run `stet run demo/main.stet` in this folder.
+
+## What you can ask
+| Call | What it does |
 |-|-|
-| `Board(terrain, rivers, gaits, blocking: kinds, high: kinds)` | The map. A gait is what terrain and rivers cost one kind of unit. `blocking` lists the kinds of terrain that block fire, and `high` those that are high ground. Each is empty if you leave it out. It fails on uneven rows, terrain that a gait doesn't list, or a river off the board. |
-| `Placement(board, units)` | Something to ask. It fails if a unit is off the board, shares a cell or has an unknown gait. |
-| `placement.movement_area(i)` | The cells where `units[i]` can stop, including its own. An area has `has(cell)`, `count()` and `cells()`. |
-| `placement.strike_area(i)` | The cells that it can attack this turn, with or without moving first. |
-| `placement.firing_positions(i, target)` | The area where it can stop and strike that cell. It's empty if there's nowhere, or the target is off the board. |
-| `placement.is_line_clear(start, end)` | Whether a direct attack could go between two cells, with every unit where it stands. It's false if either is off the board. |
-| `placement.threats_to(side)` | How many of that side's enemies can strike each cell, by `at(cell)` and `at_least(n)`. |
-| `placement.safest_route(i, goal)` | The least exposed route, and then the cheapest. It's none if the unit can't stop there. |
+| `Board(terrain, rivers, gaits, blocking: kinds, high: kinds)` | It makes the map. The last two list the kinds of terrain that block fire and that are high, and can be left out. It fails on uneven rows, terrain that a gait doesn't list, or a river off the board. |
+| `Placement(board, units)` | It puts units on the map. It fails if a unit is off the board, shares a cell or has an unknown gait. |
+| `placement.movement_area(i)` | It returns the cells where `units[i]` can stop, including its own. An area has `has(cell)`, `count()` and `cells()`. |
+| `placement.strike_area(i)` | It returns the cells that the unit can attack this turn, with or without moving first. |
+| `placement.firing_positions(i, target)` | It returns the cells where the unit can stop and strike the target. There are none if that's off the board. |
+| `placement.is_line_clear(start, end)` | It says whether a direct attack could go between two cells, with every unit where it stands. It's false if either is off the board. |
+| `placement.threats_to(side)` | It counts the side's enemies that can strike each cell. Read the counts with `at(cell)` and `at_least(n)`. |
+| `placement.safest_route(i, goal)` | It returns the least exposed route, and the cheapest if several tie. It returns none if the unit can't stop there. |
 
-A threat map is for the units where they stand, so a count of 0 doesn't always mean that a cell is
-safe. Your own unit may be shielding it, or an enemy may be in another's way. To see what a move
-would expose you to, make a placement with the unit moved.
+A threat map takes each enemy by itself, with everyone else standing still. So a count of 0 doesn't
+always mean that a cell is safe, since your own unit may be shielding it, or one enemy may be in
+another's way. To see what a move would expose you to, make a placement with the unit moved.
 
-A route's exposure adds up the threats on the cells that it enters, counted with the moving unit off
-the board. So it can be more than the sum of those cells in `threats_to`.
+A route's *exposure* adds up the threats on the cells that it enters, counted with the moving unit
+off the board. So it can be more than the sum of those cells in `threats_to`.
 
-The board is a rectangle of cells with a point at the top, and odd rows sit half a cell further
-east. For another shape, fill the rest with a kind of terrain that's closed to every gait **and**
-named in `blocking`. Then it stops moves and shots as the board's rim does. Terrain that's only
-closed is like a lake, which shots cross. The cells that you left out can still be struck, as a wall
-can, so ignore them in strike areas and threat maps.
+For a map that isn't a rectangle, fill the rest with a kind of terrain that's closed to every gait
+**and** named in `blocking`. Then it stops moves and shots as the board's rim does, whereas shots
+cross terrain that's only closed. Those cells can still be struck, as a wall can, so ignore them in
+strike areas and threat maps.
 
-Queries change nothing, so threads can share a board. NOTES.md has the finer rules. demo/main.stet
-draws a small battle:
-
-    stet build demo/main.stet -o tmp/demo && tmp/demo
+Questions change nothing, so threads can share a board. [NOTES.md](NOTES.md) has the finer rules.
 
 ## Taking cover
 An attack with `is_direct: true` needs a clear line to its target, and one with `is_standing: true`
-can be made only from the cell where the unit is now. An attack can be both, and by default
-it's neither. Nothing blocks one that isn't direct, and a unit can have attacks of every sort.
+can be made only from the cell where the unit is now. An attack can be both, and by default it's
+neither. Nothing blocks one that isn't direct, and a unit can have attacks of every sort.
 
 A line runs between the centers of two cells. It's stopped by any cell that it crosses on the way,
 if that has blocking terrain or a unit of any side. Along an edge, it's stopped only if both cells
-block. The two ends never block, so a unit hides behind a forest, and not in it.
+block, and a cell off the board counts as blocking. The two ends never block, so a unit hides behind
+a forest, and not in it. A unit that moves and then shoots has left its old cell.
 
 ```stet
 import games/hexthreat { Attack, Board, Cell, Gait, Placement, Unit }
@@ -104,8 +141,15 @@ fn main() {
 }
 ```
 
-The archer is in the gun's sight. It can shoot back from (2, 0) or (2, 1), or hide behind the forest
-at (5, 1), (4, 2) or (5, 2).
+The archer can shoot back from two cells, or hide behind the forest in three:
+
+```text
+In the gun's sight: true
+Shoot back from [(2, 0), (2, 1)]
+Hide at (5, 1)
+Hide at (4, 2)
+Hide at (5, 2)
+```
 
 **High ground** lets a gun fire over heads. Name its kinds of terrain with `Board(…, high: kinds)`. A
 line with a high cell at either end passes over all units, so they give no cover from a gun on a
@@ -132,9 +176,16 @@ fn main() {
 }
 ```
 
-In JSON that cell is `{"column":1,"row":2}`. Loading a value that you couldn't have made, such as
-that gait, is a failure and not a panic. Numbers are written in full, so JavaScript may round one
-that's over 2^53 if it reads your file.
+It prints this:
+
+```text
+Loads back: true
+{"column":1,"row":2}
+No step is free
+```
+
+Loading a value that you couldn't have made, such as that gait, is a failure and not a panic.
+Numbers are written in full, so JavaScript may round one that's over 2^53 if it reads your file.
 
 ## Speed
 A new placement and its threat map take about 3 µs for 20 units a side on a board of 30 by 24, or
@@ -149,7 +200,7 @@ take seconds or minutes, and the first two can take gigabytes:
 [SPEED.md](SPEED.md) has the measured times, and more on each slow case.
 
 ## What's proved, and what's tested
-**Proved,** for every call that returns, on a board of any size and whichever search runs:
+**These are proved** for every call that returns, on a board of any size:
 - A board or a placement is refused for just the reasons in the table of calls.
 - Each step costs what your terrain, rivers and gaits say, just the kinds of terrain that you named
   block fire or are high, and the units and their zones are where you put them.
@@ -179,25 +230,25 @@ take seconds or minutes, and the first two can take gigabytes:
 - A route's exposure adds up the threats of all the enemies, however far off they stand, with the
   moving unit off the board. No legal route is less exposed, or as exposed and cheaper.
 
-**Where the proofs stop:** they don't show that a call returns, or how long it takes. So they rule
-out a wrong answer, but not a panic or an endless search. They hold the code to the rules as they're
-stated in core/rules.stet and at the ends of core/board.stet and core/routes.stet. Those rules use
-the same table of a cell's six neighbors as the code, so the proofs could miss a mistake in it.
+**The proofs don't show that a call returns,** or how long it takes. So they rule out a wrong answer,
+but not a panic or an endless search. They hold the code to the rules as they're stated in
+core/rules.stet and at the ends of core/board.stet and core/routes.stet. Those rules use the same
+table of a cell's six neighbors as the code, so the proofs could miss a mistake in it.
 
-**Only tested,** by examples and against a plain version that goes a cell at a time
+**These are only tested,** by examples and against a plain version that goes a cell at a time
 (tests/plain.tests):
-- Those rules and that table are the ones that SPEC.md and NOTES.md describe. The rules find the
-  cells that a line crosses from their corners, and the plain version clips it to each hexagon.
+- The stated rules and the table of neighbors are the ones that this page, SPEC.md and NOTES.md
+  describe.
 - A valid question gets its answer, with no panic, even at the largest costs, allowances and ranges.
 - A refusal names the right row, cell or unit.
 - Two areas with the same cells are equal.
-- Each unit gets the search that SPEED.md says. The tests also run each search by
-  itself, so none is compared with itself.
+- Each unit gets the search that SPEED.md says, and each search is right when it's run by itself.
 - Threads that share a board get the same answers as one thread does.
 - Long direct attacks take seconds at most in the scenes of test/long_shots.stet.
 - What you save loads back equal, and a value that you couldn't have made fails to load.
 - A map that's shaped with closed, blocking terrain has the moves and shots of a board with that rim.
 
-**Checked at run time:** an index that isn't one of the placement's units or the board's gaits, a
-negative number of points, a terrain cost of 0 or an attack whose `min_range` is over its
-`max_range` panics. So does a cell's `distance` or `neighbor`, if it overflows an Int.
+**A caller's mistakes are checked at run time.** The package panics on an index that isn't one of the
+placement's units or the board's gaits, a negative number of points, a terrain cost of 0 or an
+attack whose `min_range` is over its `max_range`. A cell's `distance` or `neighbor` panics if it
+overflows an Int.

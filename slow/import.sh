@@ -1,41 +1,27 @@
 #!/bin/sh
-# Adds the package to a new program, as the README says, and runs the README's examples there. A
-# caller's `stet prove` goes over the package's claims again, without proofs/found/, and a proof
-# that passes here can fail there. Run it from the package's top after you change or prune a proof.
+# Adds the package to a new program by the README's own commands, and checks that its examples print
+# what it shows. A caller's `stet prove` goes over the package's claims again, without
+# proofs/found/, and a proof that passes here can fail there. Run it from the package's top after
+# you change the README's examples, or change or prune a proof.
 set -eu
 
 package=$PWD
 work=$(mktemp -d)
 trap 'rm -rf "$work"' EXIT
 
-use_example() {
-  awk -v wanted="$1" '/^```/ { is_code = /stet/ && ++seen == wanted; next } is_code' \
-    "$package/README.md" > src/main.stet
+# Prints the README's nth block of a language.
+block() {
+  awk -v fence="\`\`\`$1" -v wanted="$2" \
+    '/^```/ { is_wanted = $0 == fence && ++seen == wanted; next } is_wanted' "$package/README.md"
 }
 
 cd "$work"
-stet new game tool > /dev/null
-cd game
-rm src/* test/*
-use_example 1
-stet add "$package" games/hexthreat
-stet prove --thorough --fresh
-stet run | grep -x '17 cells to stop on'
+block sh 1 | sed 's/DIR/"$package"/' > setup.sh
+. ./setup.sh
 
-use_example 2
-stet run > "$work/printed"
-diff - "$work/printed" <<'END'
-In the gun's sight: true
-Shoot back from [(2, 0), (2, 1)]
-Hide at (5, 1)
-Hide at (4, 2)
-Hide at (5, 2)
-END
-
-use_example 3
-stet run > "$work/printed"
-diff - "$work/printed" <<'END'
-Loads back: true
-{"column":1,"row":2}
-No step is free
-END
+for example in 1 2 3; do
+  block stet $example > src/main.stet
+  if [ $example = 1 ]; then stet prove --thorough --fresh; fi
+  stet run > "$work/printed"
+  block text $example | diff - "$work/printed"
+done
