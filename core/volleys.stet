@@ -105,10 +105,8 @@ inline fn Volley.fire(take self, edit struck: Canvas) {
   (rows, columns) = (@rows, @columns)
   for row in rows.least..rows.most + 1 {
     invariant @is_like(start) and @is_under_way(old struck, struck)
-    invariant start.is_done_before(struck, Cell(columns.least, row))
 
     for column in columns.least..columns.most + 1 {
-      invariant @is_like(start) and @is_under_way(old struck, struck)
       invariant start.is_done_before(struck, Cell(column, row))
 
       if struck.has(Cell(column, row)) { continue }
@@ -125,8 +123,6 @@ inline fn Volley.settle(edit self, edit struck: Canvas, target: Cell) {
   claim if @hits(target) { struck.holds(target) }
 
   while not struck.has(target) and not @untried.is_empty() {
-    invariant @is_like(old self) and @is_under_way(old struck, struck)
-
     if not @race.is_origins_turn(@untried.size) { return @try_target(edit struck, target) }
     @try_origin(edit struck, take_any(edit @untried, edit @rng))
   }

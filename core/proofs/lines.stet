@@ -300,7 +300,6 @@ proof fn walk_goes_on(course: Course, line: Line, ring: Int, left: Cell, gap: In
   steps_and_rings(course.first, line.start, left)
   course_says(course, line)
   rules.a_step_drifts(line, left, course.first)
-  rules.a_step_drifts(line, left, course.first.clockwise())
 }
 
 pub proof fn rows_are_straight(board: Board, units: [Unit], line: Line) {
